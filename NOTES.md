@@ -1,0 +1,46 @@
+# Notes
+
+## Open questions
+The brief leaves these open. Each says what the app does today.
+
+- **May a deckhand or a watch leader vouch, or only a skipper?** Anyone with a level may, up to that level.
+- **What if a writer's own level falls?** Their references stay, and count only up to the level that the writer holds now. If the writer gets the level back, so do the references.
+- **Can a manager strike out a reference, or a level that was earned by references?** No, since only its writer can withdraw one. That holds even when the writer has left the firm, and their references go on counting. A manager can only change the appointments that a chain rests on.
+- **Can there be several managers?** Yes. None can appoint themselves, but one can appoint another.
+
+## Rules that always hold
+
+### Levels
+- A sailor holds the highest level that they were appointed to, or that two different qualified people support. Someone is qualified for a level if they hold it, or a higher one.
+- Every level traces back to a manager's appointments. Sailors who vouch for one another in a circle gain nothing by it.
+- A level falls as soon as what it rests on is taken away, and so does every level that rests on it.
+- Only a manager makes, changes or ends an appointment, and never their own.
+
+### References
+- Nobody vouches for themselves, or in someone else's name.
+- Nobody vouches above the level that they hold as they write.
+- A reference comes from a passage that both sailors have confirmed they were on.
+- Only its writer can withdraw or reword a reference. Its level, its passage and whom it's for never change.
+
+### Passages
+- A passage is logged only after it has arrived, going by the date in Cape Town.
+- Only you can confirm that you were aboard, or take that back.
+- Once a shipmate has confirmed a passage, it can't be deleted, and only a manager can correct it.
+- Nobody is on two passages at once, so no miles count twice. One may begin on the day that another ends.
+
+### Who sees and does what
+- A visitor can only join or sign in.
+- Someone who has joined waits for a manager to let them in. Until then they see and change nothing but their own account.
+- A sailor sees every profile, passage, reference and appointment, and the logbook. They edit their own profile, log passages and write references.
+- A manager does all that a sailor does, and also appoints, invites, lets people in and marks them as having left. Only managers see email addresses.
+- The private advice in a reference is read only by its writer and the sailor that it's for, and not by a manager.
+- Every appointment, reference and withdrawal goes in the logbook, which nobody can alter.
+
+## Other rules
+- A reference for a level supports the lower levels too.
+- A sailor writes one reference for each shipmate on each passage. All of them stand until they're withdrawn, but one writer only ever counts as one person.
+- An appointment is a floor: references can raise an appointed sailor above it.
+- Miles and passages count on a profile only once that sailor has confirmed them.
+- You can't take back that you were aboard while a reference by you or for you comes from that passage.
+- A withdrawn reference's words are erased. The logbook keeps who withdrew it, and whose levels fell.
+- Someone who has left can't sign in, be appointed or be named on a new passage. Their profile and their level stay.
