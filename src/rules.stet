@@ -1,0 +1,9 @@
+// The tests behind `State.rules`. Each compares the State before a change with the State after it.
+import ./state { State }
+
+// Whoever is making the change.
+pub data Actor { id: Text, is_manager: Bool }
+
+pub fn only_own_profile(before: State, after: State, actor: Actor) -> Bool {
+  actor.is_manager or after.people.all_changes(before.people, (id, _, _) => id == actor.id)
+}
