@@ -42,3 +42,9 @@
 .sign-in-again > .row { order: -1 }
 .sign-in-again::backdrop { background: var(--background) }
 fieldset[name=code] { display: contents }
+
+/* Tables and forms */
+.two-lines { display: grid; min-width: 0 }
+.two-lines small { color: var(--muted-foreground); font-weight: normal }
+.cell-buttons { --gap: .25rem; justify-content: end }
+form.invite { display: grid; grid-template-columns: repeat(auto-fit, minmax(11rem, 1fr)); align-items: end; max-width: none }

@@ -1,6 +1,7 @@
 // Who may see and do what. Queries and mutations get their rows from these functions, and don't
 // test the caller themselves.
-import server/backend { User }
+import calls
+import server/backend { Staff, User }
 import ./roles
 import ./rows { Person }
 import ./state { State }
@@ -8,15 +9,34 @@ import ./state { State }
 // A caller who belongs to the firm. Only this module can make one.
 pub check Viewer { pub readonly id: Text, pub readonly is_manager: Bool }
 
-pub fn viewer(user: User) -> Viewer {
-  Viewer { id: user.id, is_manager: roles.with_rank(user.role) is :manager }
+pub fn viewer(db: State, user: User) -> Viewer {
+  claim succeeds == (db.people.row(user.id)?.status == :active)
+  claim if succeeds { result.id == user.id }
+
+  if db.people.get(user.id)?.status != :active {
+    fail calls.forbidden("You've joined. The manager has yet to let you in.").with_code("waiting")
+  }
+
+  Viewer { id: user.id, is_manager: is_manager(user) }
 }
+
+pub fn is_manager(user: User) -> Bool { roles.with_rank(user.role) is :manager }
 
 // ## People
 
+// This is all that someone may see while they wait to be let in.
 pub fn own_row(db: State, user: User) -> Person {
-  db.people.get(user.id) else panic("every account is made with a row")
+  db.people.get(user.id) else fail calls.not_found()
 }
 
-// Everyone in the firm, by id.
-pub fn sailors(db: State, _viewer: Viewer) -> Map<Text, Person> { db.people.all().to_map() }
+// Everyone who is in the firm or has been, by id.
+pub fn sailors(db: State, _viewer: Viewer) -> Map<Text, Person> {
+  var everyone = db.people.all().to_map()
+  everyone.retain((_, person) => person.status.is_listed)
+  everyone
+}
+
+// Managers can also see those who haven't been let in.
+pub fn anyone(db: State, _manager: Staff, id: Str) -> Person {
+  db.people.get(id) else fail calls.not_found("That account has been deleted.")
+}

@@ -1,3 +1,4 @@
+import calls { Seen }
 import server/access_test { Customer }
 import server/scenarios { anonymous }
 import server/two_worlds
@@ -31,16 +32,23 @@ test "only managers can tell what someone's email address is" with scenarios {
   })
 }
 
+// What a newcomer may use is listed after `except`, so that a route that's added later is tested
+// too.
+const only_for_crew = """
+  /_calls/* except /_calls/account/* /_calls/reset/* /_calls/session /_calls/sign_out
+  """
+
 // This is called for each of two users, on one server.
 fn set_up_users(name: Str) -> Customer {
-  (user, signed_out, manager) = (joined(name), joined("old-{name}"), signed_in("manager"))
+  ((user, _), (signed_out, _)) = (invited(name), invited("old-{name}"))
+  (manager, waiting) = (signed_in("manager"), joined("new-{name}"))
   expect signed_out.post("/_calls/sign_out", "").status() == 204
   (leaver, leaver_id) = invited("left-{name}", :manager)
   Customer {
     people: [user],
     staff: [copy manager],
     staff_only: ["/_calls/people/*"],
-    refused: [(signed_out, "/_calls/account/me")],
-    leavers: [(leaver, manager.new_call(Server.people.set_disabled(leaver_id, true)))],
+    refused: [(signed_out, "/_calls/account/me"), (waiting, only_for_crew)],
+    leavers: [(leaver, manager.new_call(Server.people.shut_out(leaver_id, Seen.of(:active))))],
   }
 }

@@ -1,17 +1,24 @@
 // Joining, signing in, and a user's own account.
-import calls
+import calls { Edit }
 import server/backend { Password, Session, User }
 import ../share/joining { anyone_may_join }
 import ./access
 import ./account_mail
-import ./rows { Person, UserName }
+import ./rows { Person, Profile, UserName }
 import ./state { database, State }
 
-pub data Me { id: Text, name: Text, is_manager: Bool }
+pub data Me { id: Text, profile: Profile, is_manager: Bool, is_waiting: Bool }
 
 export query me(user: User, db: State) -> Me {
-  viewer = access.viewer(user)
-  Me { id: viewer.id, name: access.own_row(db, user).name, is_manager: viewer.is_manager }
+  Person { profile, status } = access.own_row(db, user)
+  Me { id: user.id, profile, is_manager: access.is_manager(user), is_waiting: status is :waiting }
+}
+
+export mutation edit_profile(user: User, edit db: State, change: Edit<Profile>) -> Profile {
+  var person = access.own_row(db, user)
+  person.profile = change.over(person.profile)
+  db.people.put(user.id, person)
+  person.profile
 }
 
 // The page calls this twice: the first call mails a code, and the second brings it. Without that, a
@@ -30,7 +37,7 @@ export mutation join(
   if not anyone_may_join { fail calls.forbidden("You need an invitation to join.") }
   account_mail.check_can_send()
   backend.sign_up_with_code(edit session, email, password, code, database, (draft, user) => {
-    draft.state.people.insert(user.id, Person { name })
+    draft.state.people.insert(user.id, Person(name, :waiting))
   })
 }
 

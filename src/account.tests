@@ -81,3 +81,18 @@ test "nobody joins without the code that was mailed to their address" with scena
     expect anonymous().send(Server.account.sign_in("bo@example.com", "a-password")) fails _
   })
 }
+
+test "people edit their own profile, but can't leave the name blank" with scenarios, test_tabs {
+  play(() => {
+    ann = joined("ann")
+    tab = ann.open_tab("/account")
+    tab.type("Name", " ")
+    tab.click("Save profile")
+    expect tab.is_visible("Enter a name of up to 60 characters.")
+    tab.type("Name", "Ann Smit")
+    tab.type("Home port", "Hout Bay")
+    tab.click("Save profile")
+    expect ann.send(Server.account.me()).profile
+      == Profile { name: "Ann Smit", home_port: "Hout Bay" }
+  })
+}

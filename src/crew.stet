@@ -9,5 +9,6 @@ pub data CrewRow { key id: Text, name: Text }
 pub CrewRow is fields.Fields
 
 export query list(user: User, db: State) -> List<CrewRow> {
-  access.sailors(db, access.viewer(user)).map((id, person) => CrewRow { id, name: person.name })
+  access.sailors(db, access.viewer(db, user))
+    .map((id, person) => CrewRow { id, name: person.profile.name })
 }

@@ -3,13 +3,16 @@
 //
 // Nothing here sets a password or an address, since whoever can do that can sign in as anyone, and
 // read what's private to them. People choose their own passwords, by a link that's mailed to them.
+import calls { Seen }
+import fields
 import server/backend { After, Staff, Tx }
 import server/members
 import server/password_reset
+import ./access
 import ./account_mail
 import ./roles
 import ./roles { Role }
-import ./rows { Person, UserName }
+import ./rows { Person, Status, UserName }
 import ./state { database, State }
 
 // If the role went to whoever joined first, a stranger could take over a new server. If no manager
@@ -21,7 +24,7 @@ pub fn add_first_manager() {
     database,
     Role.manager.rank(),
     (draft, manager) => {
-      draft.state.people.insert(manager.id, Person { name: "Manager" })
+      draft.state.people.insert(manager.id, Person("Manager", :active))
     },
   )
 }
@@ -31,24 +34,29 @@ pub data Account {
   name: Text,
   email: Text,
   role: Role,
+  status: Status,
   is_invited: Bool,
-  is_disabled: Bool,
   may_change: Bool,
 }
 
+pub Account is fields.Fields
+
 export query list(staff: Staff) -> List<Account> {
-  database.members().list().items.map(member => Account {
-    id: member.id,
-    name: database.state().people.get(member.id)?.name else "",
-    email: member.name,
-    role: roles.with_rank(member.role),
-    is_invited: member.invited,
-    is_disabled: member.disabled,
-    may_change: member.id != staff.id,
+  database.members().list().items.map(member => {
+    person = access.anyone(database.state(), staff, member.id)
+    Account {
+      id: member.id,
+      name: person.profile.name,
+      email: member.name,
+      role: roles.with_rank(member.role),
+      status: person.status,
+      is_invited: member.invited,
+      may_change: member.id != staff.id,
+    }
   })
 }
 
-// Adds a member, and mails them a link. Until they've used it, inviting them again sends a new one.
+// Adds someone, and mails them a link. Until they've used it, inviting them again sends a new one.
 // Checking the mail settings needs a port, which a transaction can't use. So this returns `After`,
 // and Invitation's `save` is the transaction.
 export mutation invite(_: Staff, name: UserName, email: Text, role: Role) -> After<Invitation, ()> {
@@ -62,7 +70,7 @@ Invitation is backend.Change {
   fn save(self, staff: Staff, edit db: State, edit tx: Tx) {
     member = password_reset.invite(edit tx, @email, members.as_staff(staff), database)
     members.set_role(edit tx, member.id, @role.rank(), members.as_staff(staff), database)
-    db.people.put(member.id, Person { name: @name })
+    db.people.put(member.id, Person(@name, :active))
   }
 }
 
@@ -72,21 +80,27 @@ export mutation withdraw(staff: Staff, edit db: State, edit tx: Tx, id: Text) {
   db.people.remove(id)
 }
 
-export mutation set_role(staff: Staff, edit _db: State, edit tx: Tx, id: Text, role: Role) {
+export mutation set_role(staff: Staff, edit db: State, edit tx: Tx, id: Text, role: Role) {
+  if role is :manager and access.anyone(db, staff, id).status is not :active {
+    fail calls.invalid("Let them in before you make them a manager.")
+  }
+
   members.set_role(edit tx, id, role.rank(), members.as_staff(staff), database)
 }
 
-// For someone who has left. They're signed out and can't sign in, and their rows stay.
-export mutation set_disabled(
-  staff: Staff,
-  edit _db: State,
-  edit tx: Tx,
-  id: Text,
-  is_disabled: Bool,
-) {
-  if is_disabled {
-    members.disable(edit tx, id, members.as_staff(staff), database)
-  } else {
-    members.enable(edit tx, id, members.as_staff(staff), database)
-  }
+// For a newcomer, or for someone who has come back.
+export mutation let_in(staff: Staff, edit db: State, edit tx: Tx, id: Text, seen: Seen<Status>) {
+  person = access.anyone(db, staff, id)
+  seen.check_unchanged(person.status)
+  members.enable(edit tx, id, members.as_staff(staff), database)
+  db.people.put(id, Person { ..person, status: :active })
+}
+
+// Turns a newcomer away, or marks someone as having left. Either way they can't sign in again.
+export mutation shut_out(staff: Staff, edit db: State, edit tx: Tx, id: Text, seen: Seen<Status>) {
+  person = access.anyone(db, staff, id)
+  seen.check_unchanged(person.status)
+  members.disable(edit tx, id, members.as_staff(staff), database)
+  status = if person.status.is_listed { Status.left } else { Status.turned_away }
+  db.people.put(id, Person { ..person, status })
 }

@@ -1,10 +1,12 @@
+import calls { Seen }
 import test_tabs { open_tab }
-import server/scenarios { TestClient, anonymous, checkpoint }
-import ./account { mailed_code, signed_in }
+import server/scenarios { TestClient, anonymous, becomes_true, checkpoint }
+import ./account { join_by_form, joined, mailed_code, signed_in }
 import ./main { play }
 import ./people
 import ./reset
 import ./roles { Role }
+import ./crew
 
 // Returns someone whom the manager has invited, and their account's id.
 pub fn invited(name: Str, role: Role = :sailor) -> (TestClient, Text) {
@@ -20,11 +22,11 @@ fn id_of(manager: TestClient, name: Str) -> Text {
     else panic("not listed")).id
 }
 
-test "a manager invites another, demotes them, and disables them" with scenarios, test_tabs {
+test "a manager invites another, demotes them, and marks them as having left"
+    with scenarios, test_tabs {
   play(() => {
-    (office, since) = (signed_in("manager").open_tab("/account"), checkpoint())
-    office.click("People")
-    office.type("Their name", "ann")
+    (office, since) = (signed_in("manager").open_tab("/people"), checkpoint())
+    office.type("Their name", "Ann")
     office.type("Their email", "ann@example.com")
     office.type("Their role", "manager")
     office.click("Invite")
@@ -32,18 +34,55 @@ test "a manager invites another, demotes them, and disables them" with scenarios
 
     ann = signed_in("ann")
     expect ann.send(Server.people.list()).size == 2
-    office.click("Make ann@example.com sailor")
+    office.click("Make ann@example.com a sailor")
     expect ann.send(Server.people.list()) fails e and e.kind is :forbidden
-    office.click("Disable ann@example.com")
+    office.click("Mark ann@example.com as having left")
+    office.click("They've left")
     expect ann.send(Server.people.list()) fails e and e.kind is :signed_out
+    office.click("Let ann@example.com in")
+    expect not signed_in("ann").send(Server.account.me()).is_waiting
   })
 }
 
-test "a manager can disable another, even the first, but not themselves" with scenarios {
+test "a manager can shut out another, even the first, but not themselves" with scenarios {
   play(() => {
     ((ann, ann_id), first) = (invited("ann", :manager), signed_in("manager"))
-    ann.send(Server.people.set_disabled(id_of(ann, "manager"), true))
+    ann.send(Server.people.shut_out(id_of(ann, "manager"), Seen.of(:active)))
     expect first.send(Server.people.list()) fails e and e.kind is :signed_out
-    expect ann.send(Server.people.set_disabled(ann_id, true)) fails e and e.kind is :forbidden
+    expect ann.send(Server.people.shut_out(ann_id, Seen.of(:active))) fails e
+      and e.kind is :forbidden
+  })
+}
+
+test "a newcomer sees nothing until a manager lets them in" with scenarios, test_tabs {
+  play(() => {
+    newcomer = open_tab("/")
+    join_by_form(newcomer, "Ann")
+    expect newcomer.is_visible("You're on the dock")
+    signed_in("manager").open_tab("/people").click("Let ann@example.com in")
+    expect becomes_true(15s, () => not newcomer.is_visible("You're on the dock"))
+  })
+}
+
+test "a newcomer can't let themselves in, be made a manager, or be turned away unseen"
+    with scenarios {
+  play(() => {
+    (ann, manager) = (joined("ann"), signed_in("manager"))
+    id = id_of(manager, "ann")
+    expect ann.send(Server.people.let_in(id, Seen.of(:waiting))) fails e and e.kind is :forbidden
+    expect manager.send(Server.people.set_role(id, :manager)) fails e
+      and e.message.contains("Let them in")
+    manager.send(Server.people.let_in(id, Seen.of(:waiting)))
+    expect manager.send(Server.people.shut_out(id, Seen.of(:waiting))) fails e
+      and e.code == "changed_elsewhere"
+  })
+}
+
+test "someone who is waiting or was turned away isn't on the crew list" with scenarios {
+  play(() => {
+    (_, bo, manager) = (joined("ann"), joined("bo"), signed_in("manager"))
+    manager.send(Server.people.shut_out(id_of(manager, "bo"), Seen.of(:waiting)))
+    expect bo.send(Server.account.me()) fails e and e.kind is :signed_out
+    expect manager.send(Server.crew.list()).map(row => row.name) == ["Manager"]
   })
 }

@@ -7,3 +7,9 @@ pub data Actor { id: Text, is_manager: Bool }
 pub fn only_own_profile(before: State, after: State, actor: Actor) -> Bool {
   actor.is_manager or after.people.all_changes(before.people, (id, _, _) => id == actor.id)
 }
+
+pub fn only_manager_lets_in(before: State, after: State, actor: Actor) -> Bool {
+  actor.is_manager or after.people.all_changes(before.people, (_, old_row, new_row) => {
+    new_row?.status == (old_row?.status else :waiting)
+  })
+}

@@ -41,5 +41,11 @@ pub State is saved_state.Stored {
       rules.only_own_profile(before, after, actor),
     )
     proved require kept_own_profile
+
+    kept_letting_in = tx.keeps_rule(
+      "only a manager lets someone in",
+      rules.only_manager_lets_in(before, after, actor),
+    )
+    proved require kept_letting_in
   }
 }

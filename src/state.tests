@@ -3,7 +3,7 @@
 
 fn sample() -> State {
   var firm = State {}
-  for id in ["meg", "ann", "bo"] { firm.people.insert(id, Person { name: "Someone" }) }
+  for id in ["meg", "ann", "bo"] { firm.people.insert(id, Person("Someone", :active)) }
   firm
 }
 
@@ -18,8 +18,15 @@ fn broken_by(user_id: Str, make_edit: fn(edit State)) -> Text? {
 }
 
 test "a sailor changes only their own profile" {
-  renamed = Person { name: "Ann" }
+  renamed = Person("Ann", :active)
   expect broken_by(each("ann", "meg"), db => db.people.put("ann", renamed)) is none
   expect broken_by("bo", db => db.people.put("ann", renamed))
     == "a sailor changes only their own profile"
+}
+
+test "only a manager lets someone in" {
+  expect broken_by("di", db => db.people.put("di", Person("Di", :waiting))) is none
+  expect broken_by("meg", db => db.people.put("di", Person("Di", :active))) is none
+  expect broken_by("di", db => db.people.put("di", Person("Di", :active)))
+    == "only a manager lets someone in"
 }

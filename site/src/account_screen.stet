@@ -1,21 +1,60 @@
-// A user's own account.
+// Someone's own profile and password.
+import editing { Draft }
+import widgets/toasts
 import ../../src/account
+import ../../src/rows { Profile }
 import ./layout { Field, Shell }
 
 view AccountScreen() at "/account" in Shell {
-  var is_changed = false
+  live me = await Server.account.me()
 
   <title>"Your account"</title>
   <h1>"Your account"</h1>
+  <div class="columns">
+    <ProfileForm profile={@me.profile}/>
+    <PasswordForm/>
+  </div>
+}
+
+view ProfileForm(profile: Profile) {
+  var draft = Draft.of(profile)
+
+  <form
+    class="card"
+    edits={edit @draft}
+    key={1}
+    on.submit={
+      await Server.account.edit_profile(form)
+      toasts.show("Your profile has been saved.", kind: :success)
+    }
+  >
+    <h2>"Profile"</h2>
+    <Field label="Name" value={edit @draft.name} required autocomplete="name"/>
+    <Field label="Home port" value={edit @draft.home_port}/>
+    <div>
+      <label>
+        "About you"
+        <textarea
+          rows="4"
+          placeholder="Tickets, skills and when you're free"
+          value={edit @draft.about}
+        ></textarea>
+      </label>
+    </div>
+    <footer><button class="primary">"Save profile"</button></footer>
+  </form>
+}
+
+view PasswordForm() {
   <form
     class="card"
     on.submit={
-      @is_changed = false
       await Server.account.change_password(form)
       form.reset()
-      @is_changed = true
+      toasts.show("Your password has been changed.", kind: :success)
     }
   >
+    <h2>"Password"</h2>
     <Field
       label="Current password"
       name="old_password"
@@ -30,9 +69,6 @@ view AccountScreen() at "/account" in Shell {
       required
       autocomplete="new-password"
     />
-    <button class="primary">"Change password"</button>
-    <p role="status">
-      if @is_changed { "Your password has been changed." }
-    </p>
+    <footer><button>"Change password"</button></footer>
   </form>
 }

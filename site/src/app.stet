@@ -18,10 +18,26 @@ view ErrorPage(error: CallError) at else in Layout {
   // If a session has just ended, the layout is already offering a sign-in.
   if error.kind is :signed_out and not Server.session_ended {
     <Doorway><SignInForm/></Doorway>
+  } else if error.code == "waiting" {
+    <Waiting/>
   } else {
     <main class="flow narrow">
       <h1>{error.message}</h1>
       <a href="/">"Go to the first page"</a>
     </main>
   }
+}
+
+// The screen that they asked for takes this one's place as soon as they're let in.
+view Waiting() {
+  task live { await Server.follow_changes() }
+
+  <Doorway>
+    <h2>"You're on the dock"</h2>
+    <p>"Your account is ready. You'll see the crew here once the manager has let you in."</p>
+    <div class="row">
+      <a class="button" href="/account">"Fill in your profile"</a>
+      <button class="ghost" on.click={Server.sign_out("/")}>"Sign out"</button>
+    </div>
+  </Doorway>
 }

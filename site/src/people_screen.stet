@@ -1,23 +1,119 @@
 // The manager's list of accounts. For anyone else the query is refused, and they get the error
 // page.
+import calls
+import extra/data_table { DataTable }
+import widgets/dialog
+import widgets/toasts
 import ../../src/people { Account }
 import ../../src/roles { Role }
 import ./layout { Field, Shell }
 
 view PeopleScreen() at "/people" in Shell {
   live everyone = await Server.people.list()
+  live columns = [
+    data_table.column("name", "Name", also_shows: ["email"]),
+    data_table.column("role", "Role"),
+    data_table.column("status", "Status"),
+    data_table.actions_column("Actions", width: 330),
+  ]
+  live table =
+    data_table.table(@everyone, person => person.id, @columns, default_sort: "status,name")
 
   <title>"People"</title>
-  <h1>"People"</h1>
-  <ul class="list">
-    for person in @everyone { <PersonRow person={person}/> }
-  </ul>
-  <h2>"Invite someone"</h2>
+  <hgroup>
+    <h1>"People"</h1>
+    <p>
+      "Check who a newcomer is before you let them in, since each account counts as one person."
+    </p>
+  </hgroup>
+  <InviteForm/>
+  <DataTable table={@table} label="People">
+    view cell(person, field) {
+      match field {
+        "name" => <div class="two-lines">{person.name} <small>{person.email}</small></div>
+        "role" => {
+          if person.role is :manager { "Manager" } else { "Sailor" }
+        }
+        "status" => <StatusWord person={person}/>
+        else => if person.may_change { <AccountButtons person={person}/> }
+      }
+    }
+  </DataTable>
+}
+
+view StatusWord(person: Account) {
+  match person.status {
+    :active if person.is_invited => <span class="status primary">"Invited"</span>
+    :active => <span class="status success">{person.status.label}</span>
+    :waiting => <span class="status warning">{person.status.label}</span>
+    :turned_away | :left => <span class="status">{person.status.label}</span>
+  }
+}
+
+view AccountButtons(person: Account) {
+  live decision = calls.deciding_on(person.status)
+  live other_role = if person.role is :manager { Role.sailor } else { Role.manager }
+
+  fn mark_as_left() {
+    detail = "They can't sign in again until you let them back in. Their level stays, and their references go on counting."
+    if await dialog.confirm("Has {person.name} left?", detail: detail, accept: "They've left") {
+      await Server.people.shut_out(person.id, @decision.seen)
+    }
+  }
+
+  <div class="row cell-buttons">
+    if person.status is :active {
+      <button
+        class="small ghost"
+        aria-label="Make {person.email} a {@other_role.name}"
+        on.click={await Server.people.set_role(person.id, @other_role)}
+      >
+        "Make {@other_role.name}"
+      </button>
+      <button
+        class="small ghost"
+        aria-label="Mark {person.email} as having left"
+        on.click={await mark_as_left()}
+      >
+        "Has left"
+      </button>
+    } else {
+      <button
+        class="small"
+        aria-label="Let {person.email} in"
+        on.click={await Server.people.let_in(person.id, @decision.seen)}
+      >
+        "Let in"
+      </button>
+    }
+    if person.status is :waiting {
+      <button
+        class="small ghost"
+        aria-label="Turn {person.email} away"
+        on.click={await Server.people.shut_out(person.id, @decision.seen)}
+      >
+        "Turn away"
+      </button>
+    }
+    if person.is_invited {
+      <button
+        class="small ghost"
+        aria-label="Delete {person.email}"
+        on.click={await Server.people.withdraw(person.id)}
+      >
+        "Delete"
+      </button>
+    }
+  </div>
+}
+
+view InviteForm() {
   <form
-    class="card"
+    class="card invite"
     on.submit={
       await Server.people.invite(form)
       form.reset()
+      toasts.show("The invitation is on its way.", kind: :success)
     }
   >
     <Field label="Their name" name="name" required autocomplete="off"/>
@@ -25,48 +121,10 @@ view PeopleScreen() at "/people" in Shell {
     <label>
       "Their role"
       <select name="role">
-        for role in Role.all key role {
-          <option value={role}>{role.name}</option>
-        }
+        <option value={Role.sailor}>"Sailor"</option>
+        <option value={Role.manager}>"Manager, who can appoint and remove anyone else"</option>
       </select>
     </label>
     <button class="primary">"Invite"</button>
   </form>
-}
-
-view PersonRow(person: Account) {
-  <li tabindex="-1">
-    <div>
-      "{person.name} ({person.email})"
-      <small>
-        {person.role.name}
-        if person.is_invited { ", invited" }
-      </small>
-    </div>
-    if person.may_change {
-      for role in Role.all.filter(it => it != person.role) key role {
-        <button
-          aria-label="Make {person.email} {role.name}"
-          on.click={await Server.people.set_role(person.id, role)}
-        >
-          "Make {role.name}"
-        </button>
-      }
-      verb = if person.is_disabled { "Enable" } else { "Disable" }
-      <button
-        aria-label="{verb} {person.email}"
-        on.click={await Server.people.set_disabled(person.id, not person.is_disabled)}
-      >
-        {verb}
-      </button>
-      if person.is_invited {
-        <button
-          aria-label="Delete {person.email}"
-          on.click={await Server.people.withdraw(person.id)}
-        >
-          "Delete"
-        </button>
-      }
-    }
-  </li>
 }
