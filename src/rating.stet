@@ -4,6 +4,7 @@
 // and a reference only counts once its writer has been awarded the level. That's why a circle gains
 // nothing, and why it can't hold itself up after the references that it began from are withdrawn.
 import ../share/level { Level }
+import ./rating_proofs
 
 // What matters about a reference here.
 pub data Vouch { id: Text, writer_id: Text, sailor_id: Text, level: Level }
@@ -22,8 +23,7 @@ pub type Awards = Map<Text, Award>
 pub fn level_of(awards: Awards, sailor_id: Str) -> Level? { awards.get(sailor_id)?.level }
 
 pub fn rate(evidence: Evidence) -> Awards {
-  claim is_traceable(evidence, result)
-  claim every level: Level { is_complete(evidence, result, level) }
+  claim is_rating_of(evidence, result)
 
   // The highest level goes first, so whoever already has an award is qualified for the next one
   // down.
@@ -39,6 +39,11 @@ fn award_level(evidence: Evidence, level: Level, edit awards: Awards) {
   proved require is_traceable(evidence, awards) and all_reach(awards, level)
   claim is_traceable(evidence, awards) and only_adds(old awards, awards, level)
   claim is_complete(evidence, awards, level)
+  claim every higher: Level {
+    if higher.rank > level.rank and is_complete(evidence, old awards, higher) {
+      is_complete(evidence, awards, higher)
+    }
+  }
 
   award_appointed(evidence, level, edit awards)
   while award_vouched(evidence, level, edit awards) {
@@ -66,7 +71,19 @@ fn award_vouched(evidence: Evidence, level: Level, edit awards: Awards) -> Bool 
   claim if not result { has_vouched_for(evidence, awards, level) }
 
   var first_for = Map<Text, Vouch>(), has_awarded = false
-  for vouch in evidence.vouches {
+  for at, vouch in evidence.vouches {
+    invariant is_traceable(evidence, awards) and only_adds(old awards, awards, level)
+    invariant every id, first in first_for {
+      evidence.vouches.has(first) and first.sailor_id == id and supports(awards, first, level)
+    }
+
+    // Until someone is awarded, each unrated sailor's support so far has come from one writer.
+    invariant has_awarded or every earlier in evidence.vouches[..at] {
+      if supports(awards, earlier, level) and not awards.has(earlier.sailor_id) {
+        first_for.get(earlier.sailor_id)?.writer_id == earlier.writer_id
+      }
+    }
+
     if vouch.level.rank < level.rank or awards.has(vouch.sailor_id) { continue }
     if not awards.has(vouch.writer_id) { continue }
 
@@ -89,6 +106,10 @@ fn links_of(awards: Awards, sailor_id: Str) -> Size {
 
 // ## What the awards have to be
 
+pub spec fn is_rating_of(evidence: Evidence, awards: Awards) -> Bool {
+  is_traceable(evidence, awards) and every level: Level { is_complete(evidence, awards, level) }
+}
+
 pub spec fn holds(awards: Awards, sailor_id: Text, level: Level) -> Bool {
   awards.get(sailor_id) is some(award) and award.level.rank >= level.rank
 }
@@ -100,7 +121,7 @@ pub spec fn supports(awards: Awards, vouch: Vouch, level: Level) -> Bool {
 
 // Each award is an appointment, or cites references by two different qualified people. Those people
 // have fewer links, so following the citations always ends at appointments.
-pub spec fn is_traceable(evidence: Evidence, awards: Awards) -> Bool {
+spec fn is_traceable(evidence: Evidence, awards: Awards) -> Bool {
   every id, award in awards {
     match award.basis {
       :appointed => evidence.appointments.get(id) == award.level
@@ -126,7 +147,7 @@ spec fn is_fair_citation(
 }
 
 // Nobody is denied `level` who was appointed to it, or whom two qualified people support for it.
-pub spec fn is_complete(evidence: Evidence, awards: Awards, level: Level) -> Bool {
+spec fn is_complete(evidence: Evidence, awards: Awards, level: Level) -> Bool {
   has_appointed(evidence, awards, level) and has_vouched_for(evidence, awards, level)
 }
 
