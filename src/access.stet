@@ -3,7 +3,7 @@
 import calls
 import server/backend { Staff, User }
 import ./roles
-import ./rows { Person }
+import ./rows { Appointment, Person }
 import ./state { State }
 
 // A caller who belongs to the firm. Only this module can make one.
@@ -19,6 +19,9 @@ pub fn viewer(db: State, user: User) -> Viewer {
 
   Viewer { id: user.id, is_manager: is_manager(user) }
 }
+
+// Only someone who has been let in is ever made a manager.
+pub fn manager(staff: Staff) -> Viewer { Viewer { id: staff.id, is_manager: true } }
 
 pub fn is_manager(user: User) -> Bool { roles.with_rank(user.role) is :manager }
 
@@ -36,7 +39,23 @@ pub fn sailors(db: State, _viewer: Viewer) -> Map<Text, Person> {
   everyone
 }
 
+pub fn sailor(db: State, _viewer: Viewer, id: Str) -> Person {
+  if db.people.get(id) is some(person) and person.status.is_listed { return person }
+  fail calls.not_found("There's no such sailor in the firm.")
+}
+
 // Managers can also see those who haven't been let in.
 pub fn anyone(db: State, _manager: Staff, id: Str) -> Person {
   db.people.get(id) else fail calls.not_found("That account has been deleted.")
+}
+
+// ## Appointments
+
+// By sailor.
+pub fn appointments(db: State, _viewer: Viewer) -> Map<Text, Appointment> {
+  db.appointments.all().to_map()
+}
+
+pub fn may_appoint(viewer: Viewer, sailor_id: Str) -> Bool {
+  viewer.is_manager and viewer.id != sailor_id
 }

@@ -14,6 +14,7 @@ test "each route keeps users apart" with scenarios {
     :shared("/_calls/account/join"),
     :shared("/_calls/reset/*"),
     :shared("/_calls/crew/list"),
+    :shared("/_calls/appointments/list"),
   ])
 }
 
@@ -47,7 +48,7 @@ fn set_up_users(name: Str) -> Customer {
   Customer {
     people: [user],
     staff: [copy manager],
-    staff_only: ["/_calls/people/*"],
+    staff_only: ["/_calls/people/*", "/_calls/appointments/decision", "/_calls/appointments/set"],
     refused: [(signed_out, "/_calls/account/me"), (waiting, only_for_crew)],
     leavers: [(leaver, manager.new_call(Server.people.shut_out(leaver_id, Seen.of(:active))))],
   }

@@ -76,6 +76,12 @@ Invitation is backend.Change {
 
 // Removes someone who hasn't accepted, which ends their link and frees their address.
 export mutation withdraw(staff: Staff, edit db: State, edit tx: Tx, id: Text) {
+  if db.mentions(id) {
+    fail calls.invalid(
+      "They're already in the firm's records, so mark them as having left instead."
+    )
+  }
+
   members.withdraw_invitation(edit tx, id, members.as_staff(staff), database)
   db.people.remove(id)
 }

@@ -7,6 +7,7 @@ import ./people
 import ./reset
 import ./roles { Role }
 import ./crew
+import ./appointments
 
 // Returns someone whom the manager has invited, and their account's id.
 pub fn invited(name: Str, role: Role = :sailor) -> (TestClient, Text) {
@@ -84,5 +85,21 @@ test "someone who is waiting or was turned away isn't on the crew list" with sce
     manager.send(Server.people.shut_out(id_of(manager, "bo"), Seen.of(:waiting)))
     expect bo.send(Server.account.me()) fails e and e.kind is :signed_out
     expect manager.send(Server.crew.list()).map(row => row.name) == ["Manager"]
+  })
+}
+
+test "an invitation can be deleted until the records mention that person" with scenarios {
+  play(() => {
+    manager = signed_in("manager")
+    for name in ["ann", "bo"] {
+      manager.send(Server.people.invite(name, "{name}@example.com", :sailor))
+    }
+
+    (ann_id, bo_id) = (id_of(manager, "ann"), id_of(manager, "bo"))
+    decision = manager.send(Server.appointments.decision(ann_id))
+    manager.send(Server.appointments.set(Seen.of(decision), :deckhand))
+    expect manager.send(Server.people.withdraw(ann_id)) fails e and e.message.contains("records")
+    manager.send(Server.people.withdraw(bo_id))
+    expect manager.send(Server.crew.list()).map(row => row.name).sorted() == ["Manager", "ann"]
   })
 }

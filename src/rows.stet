@@ -1,4 +1,7 @@
 // The rows that the server saves. A form shows the message that follows each `where`.
+import ../share/level { Level }
+
+// ## People
 
 pub type UserName = Text
   where not it.is_blank() and it.char_count() <= 60, "Enter a name of up to 60 characters."
@@ -22,3 +25,11 @@ pub data Person { profile: Profile, status: Status }
 pub fn Person.new(name: UserName, status: Status) -> Person {
   Person { profile: Profile { name }, status }
 }
+
+// ## Levels
+
+pub type Reason = Text where it.char_count() <= 200, "Keep the reason to 200 characters."
+
+pub data Appointment { level: Level, reason: Reason, manager_id: Text, made_at: Moment }
+
+pub data LevelChange { sailor_id: Text, from: Level?, to: Level? }

@@ -13,3 +13,11 @@ pub fn only_manager_lets_in(before: State, after: State, actor: Actor) -> Bool {
     new_row?.status == (old_row?.status else :waiting)
   })
 }
+
+pub fn only_manager_appoints(before: State, after: State, actor: Actor) -> Bool {
+  after.appointments.all_changes(before.appointments, (sailor_id, _, new_row) => {
+    actor.is_manager
+      and sailor_id != actor.id
+      and (new_row is none or new_row?.manager_id == actor.id)
+  })
+}

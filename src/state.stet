@@ -4,14 +4,18 @@ import server/members
 import server/saved_state
 import server/store
 import ./roles { Role }
-import ./rows { Person }
+import ./rows { Appointment, Person }
 import ./rules
 
 pub type State {
-  pub people: store.Table<Text, Person> = store.Table(),  // by account id
+  pub people: store.Table<Text, Person> = store.Table(),             // by account id
+  pub appointments: store.Table<Text, Appointment> = store.Table(),  // by sailor
 }
 
 pub State is store.Tables
+
+// Whether any row but their own names this person.
+pub fn State.mentions(self, person_id: Str) -> Bool { @appointments.has(person_id) }
 
 pub const database = saved_state.Database<State>.new()
 
@@ -33,7 +37,7 @@ pub State is saved_state.Stored {
   // has `stet prove` show that no mutation even tries to break that rule.
   fn rules(before: State, after: State, edit tx: saved_state.Tx) {
     // A new table won't compile until it's listed here, as a reminder to give it a rule.
-    State { people: _ } = after
+    State { people: _, appointments: _ } = after
     actor = rules.Actor { id: tx.user_id, is_manager: tx.role >= Role.manager.rank() }
 
     kept_own_profile = tx.keeps_rule(
@@ -47,5 +51,11 @@ pub State is saved_state.Stored {
       rules.only_manager_lets_in(before, after, actor),
     )
     proved require kept_letting_in
+
+    kept_appointing = tx.keeps_rule(
+      "only a manager changes an appointment, and never their own",
+      rules.only_manager_appoints(before, after, actor),
+    )
+    proved require kept_appointing
   }
 }

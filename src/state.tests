@@ -4,6 +4,7 @@
 fn sample() -> State {
   var firm = State {}
   for id in ["meg", "ann", "bo"] { firm.people.insert(id, Person("Someone", :active)) }
+  firm.appointments.insert("ann", appointed_by("meg"))
   firm
 }
 
@@ -29,4 +30,17 @@ test "only a manager lets someone in" {
   expect broken_by("meg", db => db.people.put("di", Person("Di", :active))) is none
   expect broken_by("di", db => db.people.put("di", Person("Di", :active)))
     == "only a manager lets someone in"
+}
+
+fn appointed_by(manager_id: Str) -> Appointment {
+  Appointment { level: :coastal_skipper, reason: "", manager_id, made_at: Moment.epoch() }
+}
+
+test "only a manager changes an appointment, and never their own" {
+  rule = "only a manager changes an appointment, and never their own"
+  expect broken_by("meg", db => db.appointments.put("bo", appointed_by("meg"))) is none
+  expect broken_by("meg", db => db.appointments.put("meg", appointed_by("meg"))) == rule
+  expect broken_by("meg", db => db.appointments.put("bo", appointed_by("ann"))) == rule
+  expect broken_by("ann", db => db.appointments.put("bo", appointed_by("ann"))) == rule
+  expect broken_by("bo", db => db.appointments.remove("ann")) == rule
 }

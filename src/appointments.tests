@@ -1,0 +1,48 @@
+import server/scenarios
+import ./firm { appoint, hand, level_of, the_manager }
+import ./main { play }
+import ./people
+
+test "a manager makes, changes and ends an appointment" with scenarios {
+  play(() => {
+    ann = hand("Ann")
+    expect level_of(ann) is none
+    appoint(ann, :ocean_skipper)
+    expect level_of(ann) == :ocean_skipper
+    appoint(ann, :deckhand)
+    expect level_of(ann) == :deckhand
+    appoint(ann, none)
+    expect level_of(ann) is none
+  })
+}
+
+test "a sailor can't appoint, and a manager can't appoint themselves" with scenarios {
+  play(() => {
+    (manager, ann, bo) = (the_manager(), hand("Ann", :ocean_skipper), hand("Bo"))
+    about_bo = Seen.of(manager.client.send(Server.appointments.decision(bo.id)))
+    expect ann.client.send(Server.appointments.set(about_bo, :deckhand)) fails e
+      and e.kind is :forbidden
+    expect appoint(manager, :deckhand) fails e and e.message.contains("can't appoint yourself")
+  })
+}
+
+test "an appointment isn't overwritten from a screen that's out of date" with scenarios {
+  play(() => {
+    (manager, ann) = (the_manager().client, hand("Ann"))
+    stale = Seen.of(manager.send(Server.appointments.decision(ann.id)))
+    appoint(ann, :coastal_skipper)
+    expect manager.send(Server.appointments.set(stale, :deckhand)) fails e
+      and e.code == "changed_elsewhere"
+    expect level_of(ann) == :coastal_skipper
+  })
+}
+
+test "someone who has left can lose an appointment, but can't be given one" with scenarios {
+  play(() => {
+    (manager, ann) = (the_manager().client, hand("Ann", :deckhand))
+    manager.send(Server.people.shut_out(ann.id, Seen.of(:active)))
+    expect appoint(ann, :ocean_skipper) fails e and e.message.contains("has left")
+    appoint(ann, none)
+    expect manager.send(Server.appointments.list()).is_empty()
+  })
+}

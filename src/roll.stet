@@ -1,0 +1,48 @@
+// The muster roll: everyone's name and level at one moment, from which a reply is put together.
+import ../share/level { Level }
+import ./access { Viewer }
+import ./levels
+import ./rating { Awards, Evidence }
+import ./rows { LevelChange, Person }
+import ./state { State }
+
+// Someone as the page mentions them.
+pub data Sailor { key id: Text, name: Text, level: Level? }
+
+// A change of level, as the page shows it.
+pub data Shift { key sailor_id: Text, name: Text, from: Level?, to: Level? }
+
+pub type Roll {
+  pub readonly people: Map<Text, Person>,
+  pub readonly evidence: Evidence,
+  pub readonly awards: Awards,
+}
+
+pub fn Roll.new(db: State, viewer: Viewer) -> Roll {
+  evidence = levels.evidence(db)
+  Roll { people: access.sailors(db, viewer), awards: rating.rate(evidence), evidence }
+}
+
+pub fn Roll.level(self, id: Str) -> Level? { rating.level_of(@awards, id) }
+
+pub fn Roll.name(self, id: Str) -> Text {
+  @people.get(id)?.profile.name else panic("a saved row only names people who are on the roll")
+}
+
+pub fn Roll.sailor(self, id: Str) -> Sailor { Sailor { id, name: @name(id), level: @level(id) } }
+
+pub fn Roll.shifts(self, changes: [LevelChange]) -> List<Shift> {
+  changes.map(change => Shift {
+    sailor_id: change.sailor_id,
+    name: @name(change.sailor_id),
+    from: change.from,
+    to: change.to,
+  })
+}
+
+// Whose levels would move if the evidence were edited in this way.
+pub fn Roll.what_if(self, make_edit: fn(edit Evidence)) -> List<Shift> {
+  var edited = copy @evidence
+  make_edit(edit edited)
+  @shifts(levels.changes(@awards, rating.rate(edited)))
+}
