@@ -48,3 +48,27 @@ fieldset[name=code] { display: contents }
 .two-lines small { color: var(--muted-foreground); font-weight: normal }
 .cell-buttons { --gap: .25rem; justify-content: end }
 form.invite { display: grid; grid-template-columns: repeat(auto-fit, minmax(11rem, 1fr)); align-items: end; max-width: none }
+.picker { width: 16rem }
+dialog > h2 { margin-bottom: 1rem }
+
+/* Levels */
+.stripes {
+  display: inline-flex; flex: none; gap: .14em; box-sizing: border-box;
+  width: 2.3em; height: 1.05em; padding-inline: .28em;
+  border-radius: .15em .55em .55em .15em;
+  background: #1a3f60;
+}
+.stripes i { width: .22em; background: var(--brass) }
+.stripes.unrated { border: 1px dashed var(--muted-foreground); background: none; opacity: .6 }
+.level-tag { display: inline-flex; align-items: center; gap: .5em; white-space: nowrap }
+.level-options { display: grid; gap: .375rem }
+.level-option {
+  display: flex; align-items: center; gap: .625rem; padding: .5rem .75rem;
+  border: 1px solid var(--border); border-radius: var(--radius); cursor: pointer;
+}
+.level-option:has(:checked) { border-color: var(--primary); background: var(--accent) }
+.level-option:has(:disabled) { opacity: .5; cursor: not-allowed }
+.consequences { display: grid; gap: .375rem; max-height: 14rem; overflow: auto; padding: .75rem; border-radius: var(--radius); background: var(--muted) }
+.shifts { display: grid; gap: .125rem; margin: 0; padding: 0; list-style: none }
+.shifts li::before { content: "▼" / ""; margin-inline-end: .5em; font-size: .75em; color: var(--destructive) }
+.shifts li.rises::before { content: "▲" / ""; color: var(--success) }

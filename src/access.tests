@@ -13,7 +13,7 @@ test "each route keeps users apart" with scenarios {
   access_test.run(play, set_up_users, [
     :shared("/_calls/account/join"),
     :shared("/_calls/reset/*"),
-    :shared("/_calls/crew/list"),
+    :shared("/_calls/crew/*"),
     :shared("/_calls/appointments/list"),
   ])
 }
@@ -45,6 +45,7 @@ fn set_up_users(name: Str) -> Customer {
   (manager, waiting) = (signed_in("manager"), joined("new-{name}"))
   expect signed_out.post("/_calls/sign_out", "").status() == 204
   (leaver, leaver_id) = invited("left-{name}", :manager)
+  manager.send(Server.people.invite("late-{name}", "late-{name}@example.com", :sailor))
   Customer {
     people: [user],
     staff: [copy manager],

@@ -1,3 +1,4 @@
+import test_tabs { css, role }
 import server/scenarios
 import ./firm { appoint, hand, level_of, the_manager }
 import ./main { play }
@@ -44,5 +45,31 @@ test "someone who has left can lose an appointment, but can't be given one" with
     expect appoint(ann, :ocean_skipper) fails e and e.message.contains("has left")
     appoint(ann, none)
     expect manager.send(Server.appointments.list()).is_empty()
+  })
+}
+
+// ## Through the page
+
+test "a manager sees what an appointment will do, makes it and ends it" with scenarios, test_tabs {
+  play(() => {
+    (ann, tab) = (hand("Ann"), the_manager().client.open_tab("/appointments"))
+    tab.type("Appoint someone", "an")
+    tab.click(role(:option, "Ann"))
+    tab.click("Coastal skipper")
+    tab.type("Reason (optional)", "Ten years with the firm")
+    expect tab.texts(css(".shifts li")) == ["Ann: Unrated → Coastal skipper"]
+    tab.click("Save appointment")
+    expect level_of(ann) == :coastal_skipper
+    expect tab.texts(css("tbody small")) == ["Ten years with the firm", "by Manager"]
+
+    as_ann = ann.client.open_tab("/appointments")
+    expect as_ann.texts(css("tbody .level-tag")) == ["Coastal skipper"]
+    expect not as_ann.is_visible("Change Ann's appointment")
+      and not as_ann.is_visible("Appoint someone")
+
+    tab.click("Change Ann's appointment")
+    tab.click("No appointment")
+    tab.click("End appointment")
+    expect level_of(ann) is none
   })
 }

@@ -1,0 +1,51 @@
+// Small views that several screens draw.
+import locale
+import ../../share/level { Level, rank_of }
+import ../../src/roll { Sailor, Shift }
+
+pub fn title_of(held: Level?) -> Str { held?.title else "Unrated" }
+
+// The date in Cape Town, so that everyone sees the same one.
+pub fn day_of(at: Moment) -> Text { locale.moment_date(at, zone: "Africa/Johannesburg") }
+
+// An epaulette, with a stripe for each level.
+pub view Stripes(level: Level?, ...span) {
+  <span class="stripes" class.unrated={level is none} aria-hidden="true" ...>
+    for _stripe in 0..rank_of(level) { <i></i> }
+  </span>
+}
+
+pub view LevelTag(level: Level?) {
+  <span class="level-tag"><Stripes level={level}/>{title_of(level)}</span>
+}
+
+pub view SailorLink(sailor: Sailor) { <a href="/crew/{sailor.id}">{sailor.name}</a> }
+
+pub view ShiftList(shifts: [Shift]) {
+  <ul class="shifts">
+    for shift in shifts {
+      rises = rank_of(shift.to) > rank_of(shift.from)
+      <li class.rises={rises}>
+        <strong>{shift.name}</strong>
+        ": {title_of(shift.from)} → {title_of(shift.to)}"
+      </li>
+    }
+  </ul>
+}
+
+// What would come of a decision that someone is about to make.
+pub view Consequences(shifts: [Shift]) {
+  <div class="consequences" role="status">
+    if shifts.is_empty() {
+      <p>"Nobody's level will change."</p>
+    } else {
+      <p>"{shifts.size.with_noun("level", "levels")} will change:"</p>
+      <ShiftList shifts={shifts}/>
+    }
+  </div>
+}
+
+// One of a group of radio buttons for choosing a level.
+pub view LevelOption(level: Level?, label: Str, ...input) {
+  <label class="level-option"><input type="radio" .../><Stripes level={level}/>{label}</label>
+}
