@@ -2,8 +2,9 @@
 // test the caller themselves.
 import calls
 import server/backend { Staff, User }
+import ./berths
 import ./roles
-import ./rows { Appointment, Person }
+import ./rows { Appointment, Passage, Person }
 import ./state { State }
 
 // A caller who belongs to the firm. Only this module can make one.
@@ -58,4 +59,51 @@ pub fn appointments(db: State, _viewer: Viewer) -> Map<Text, Appointment> {
 
 pub fn may_appoint(viewer: Viewer, sailor_id: Str) -> Bool {
   viewer.is_manager and viewer.id != sailor_id
+}
+
+// ## Passages
+
+pub fn passages(db: State, _viewer: Viewer) -> Map<Text, Passage> { db.passages.all().to_map() }
+
+pub fn passage(db: State, _viewer: Viewer, id: Str) -> Passage {
+  db.passages.get(id) else fail calls.not_found("That passage has been deleted.")
+}
+
+pub type PassageAction = correct | delete | confirm | leave | change_crew
+
+// Returns the passage if the viewer may do this to it. Otherwise they're told why not.
+pub fn passage_to(db: State, viewer: Viewer, id: Str, action: PassageAction) -> Passage {
+  saved = passage(db, viewer, id)
+  if passage_refusal(db, viewer, id, action) is some(reason) { fail calls.forbidden(reason) }
+  saved
+}
+
+// The page's buttons come from this too, so it offers only what the server would allow.
+pub fn passage_refusal(db: State, viewer: Viewer, id: Str, action: PassageAction) -> Str? {
+  if action is :correct and viewer.is_manager { return none }
+  is_shared = berths.confirmed_on(db, id).size > 1
+  passage_rules(action, part_in(db, viewer, id), is_shared)
+}
+
+type Part = logger | confirmed | named | outsider
+
+fn part_in(db: State, viewer: Viewer, passage_id: Str) -> Part {
+  berth = db.berths.get((passage_id, viewer.id)) else return :outsider
+  if db.passages.get(passage_id)?.logger_id == viewer.id { return :logger }
+  if berth.is_confirmed { :confirmed } else { :named }
+}
+
+// The first row that matches wins. `is_shared` says that a shipmate has confirmed the passage.
+table passage_rules(action: PassageAction, part: Part, is_shared: Bool) -> Str? {
+  :correct or :delete | :logger   | false => none
+  :correct            | :logger   | true  => "A shipmate has confirmed it, so only a manager can correct it."
+  :delete             | :logger   | true  => "A shipmate has confirmed it, so it can't be deleted."
+  :correct or :delete | _         | _     => "You didn't log this passage."
+  _                   | :outsider | _     => "You aren't named on this passage."
+  :confirm            | :named    | _     => none
+  :confirm            | _         | _     => "You've already confirmed this passage."
+  :leave              | :logger   | _     => "You logged this passage, so you can't come off its crew."
+  :leave              | _         | _     => none
+  :change_crew        | :named    | _     => "Confirm that you were aboard first."
+  :change_crew        | _         | _     => none
 }

@@ -15,6 +15,9 @@ test "each route keeps users apart" with scenarios {
     :shared("/_calls/reset/*"),
     :shared("/_calls/crew/*"),
     :shared("/_calls/appointments/list"),
+    :shared("/_calls/passage_views/*"),
+    :shared_input("/_calls/passages/log", "shipmates"),
+    :shared_input("/_calls/passages/add_shipmate", "sailor_id"),
   ])
 }
 

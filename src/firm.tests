@@ -1,11 +1,15 @@
 // What the scenes share: the people of a firm, and the calls that they make.
 import calls { Seen }
+import time
 import server/scenarios { TestClient }
 import ../share/level { Level }
 import ./account { signed_in }
 import ./appointments
 import ./crew
+import ./passage_views
+import ./passages
 import ./people { invited }
+import ./rows { Voyage }
 
 pub data Hand { client: TestClient, id: Text }
 
@@ -30,4 +34,26 @@ pub fn appoint(sailor: Hand, level: Level?, reason: Str = "") {
 
 pub fn level_of(sailor: Hand) -> Level? {
   sailor.client.send(Server.crew.list()).first_where(row => row.id == sailor.id)?.level
+}
+
+pub fn voyage(departed: Str, arrived: Str, miles: Int = 800) -> Voyage {
+  Voyage {
+    yacht: "Petrel",
+    origin: "Cape Town",
+    destination: "Durban",
+    departed: day(departed),
+    arrived: day(arrived),
+    miles,
+  }
+}
+
+pub fn day(text: Str) -> time.Date { time.Date.parse(text) else panic("{text} isn't a date") }
+
+pub fn log_passage(logger: Hand, shipmates: [Hand], details: Voyage) -> Text {
+  logger.client.send(Server.passages.log(details, shipmates.map(it => it.id)))
+}
+
+pub fn confirm(sailor: Hand, passage_id: Str) {
+  seen = Seen.of(sailor.client.send(Server.passage_views.one(passage_id)).voyage)
+  sailor.client.send(Server.passages.confirm(passage_id, seen))
 }

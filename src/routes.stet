@@ -5,6 +5,8 @@ import ./account
 import ./account_mail
 import ./appointments
 import ./crew
+import ./passage_views
+import ./passages
 import ./people
 import ./reset
 import ./state { database }
@@ -21,6 +23,8 @@ pub fn add(edit router: backend.Router) {
   account.add_routes(edit router)
   appointments.add_routes(edit router)
   crew.add_routes(edit router)
+  passage_views.add_routes(edit router)
+  passages.add_routes(edit router)
   people.add_routes(edit router)
   reset.add_routes(edit router)
   backend.add_sign_out(edit router, database)

@@ -1,4 +1,6 @@
 // The rows that the server saves. A form shows the message that follows each `where`.
+import fields
+import time
 import ../share/level { Level }
 
 // ## People
@@ -33,3 +35,39 @@ pub type Reason = Text where it.char_count() <= 200, "Keep the reason to 200 cha
 pub data Appointment { level: Level, reason: Reason, manager_id: Text, made_at: Moment }
 
 pub data LevelChange { sailor_id: Text, from: Level?, to: Level? }
+
+// ## Passages
+
+pub type Yacht = Text
+  where not it.is_blank() and it.char_count() <= 60,
+    "Enter the yacht's name, in up to 60 characters."
+
+pub type Port = Text
+  where not it.is_blank() and it.char_count() <= 60, "Enter a port, in up to 60 characters."
+
+pub type Miles = Int where 1 <= it <= 30_000, "Enter the distance, from 1 to 30,000 miles."
+
+// The limit of a year catches a mistyped date, which would clash with the sailor's other passages.
+pub data Voyage {
+  yacht: Yacht,
+  origin: Port,
+  destination: Port,
+  departed: time.Date,
+  arrived: time.Date,
+  miles: Miles,
+}
+  where departed <= arrived, "A passage can't arrive before it leaves.",
+    arrived.day_number() - departed.day_number() <= 366, "A passage can't last more than a year."
+
+pub Voyage is fields.Fields
+
+// One passage may begin on the day that another ends.
+pub fn Voyage.overlaps(self, other: Voyage) -> Bool {
+  (@departed < other.arrived and other.departed < @arrived)
+    or (@departed == other.departed and @arrived == other.arrived)
+}
+
+pub data Passage { voyage: Voyage, logger_id: Text }
+
+// A sailor's place on a passage. A shipmate names them, and they confirm it.
+pub data Berth { is_confirmed: Bool }

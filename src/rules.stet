@@ -1,8 +1,12 @@
 // The tests behind `State.rules`. Each compares the State before a change with the State after it.
+import ../share/cape_town
+import ./berths
 import ./state { State }
 
 // Whoever is making the change.
 pub data Actor { id: Text, is_manager: Bool }
+
+// ## People and appointments
 
 pub fn only_own_profile(before: State, after: State, actor: Actor) -> Bool {
   actor.is_manager or after.people.all_changes(before.people, (id, _, _) => id == actor.id)
@@ -20,4 +24,47 @@ pub fn only_manager_appoints(before: State, after: State, actor: Actor) -> Bool 
       and sailor_id != actor.id
       and (new_row is none or new_row?.manager_id == actor.id)
   })
+}
+
+// ## Passages
+
+pub fn only_arrived_passages(before: State, after: State, now: Moment) -> Bool {
+  after.passages.all_new_values(
+    before.passages,
+    it => it.voyage.arrived,
+    day => day <= cape_town.date(now),
+  )
+}
+
+pub fn only_own_confirmation(before: State, after: State, actor: Actor) -> Bool {
+  after.berths.all_changes(before.berths, (key, old_row, new_row) => {
+    key.1 == actor.id or (old_row?.is_confirmed != true and new_row?.is_confirmed != true)
+  })
+}
+
+pub fn confirmed_passage_is_settled(before: State, after: State, actor: Actor) -> Bool {
+  after.passages.all_changes(before.passages, (id, old_row, new_row) => {
+    old_row is none
+      or (actor.is_manager and new_row is not none)
+      or berths.confirmed_on(before, id) == [actor.id]
+  })
+}
+
+pub fn no_clashes(before: State, after: State) -> Bool {
+  after.berths.all_changes(before.berths, (key, _, new_row) => {
+    new_row?.is_confirmed != true or berths.clash(after, key.0, key.1) is none
+  })
+    and after.passages.all_changes(before.passages, (id, _, _) => {
+      berths.confirmed_on(after, id).all(sailor_id => berths.clash(after, id, sailor_id) is none)
+    })
+}
+
+pub fn berths_have_passages(before: State, after: State) -> Bool {
+  after.berths.all_changes(
+    before.berths,
+    (key, _, new_row) => new_row is none or after.passages.has(key.0),
+  )
+    and after.passages.all_changes(before.passages, (id, _, new_row) => {
+      new_row is not none or after.berths.count_under(id) == 0
+    })
 }

@@ -4,18 +4,30 @@ import server/members
 import server/saved_state
 import server/store
 import ./roles { Role }
-import ./rows { Appointment, Person }
+import ./rows { Appointment, Berth, Passage, Person }
 import ./rules
 
 pub type State {
   pub people: store.Table<Text, Person> = store.Table(),             // by account id
   pub appointments: store.Table<Text, Appointment> = store.Table(),  // by sailor
+  pub passages: store.Table<Text, Passage> = store.Table(),
+
+  // By passage and sailor.
+  pub berths: store.Table<(Text, Text), Berth, store.InMemory, BerthIndexes> = store.Table(),
 }
 
 pub State is store.Tables
 
+pub data BerthIndexes { sailor: store.Index<Text> }
+
+pub BerthIndexes is store.Indexes<(Text, Text), Berth> {
+  fn add_keys(edit self, key: (Text, Text), _berth: Berth) { @sailor.add(key.1) }
+}
+
 // Whether any row but their own names this person.
-pub fn State.mentions(self, person_id: Str) -> Bool { @appointments.has(person_id) }
+pub fn State.mentions(self, person_id: Str) -> Bool {
+  @appointments.has(person_id) or @berths.count_by(it => it.sailor, person_id) > 0
+}
 
 pub const database = saved_state.Database<State>.new()
 
@@ -37,7 +49,7 @@ pub State is saved_state.Stored {
   // has `stet prove` show that no mutation even tries to break that rule.
   fn rules(before: State, after: State, edit tx: saved_state.Tx) {
     // A new table won't compile until it's listed here, as a reminder to give it a rule.
-    State { people: _, appointments: _ } = after
+    State { people: _, appointments: _, passages: _, berths: _ } = after
     actor = rules.Actor { id: tx.user_id, is_manager: tx.role >= Role.manager.rank() }
 
     kept_own_profile = tx.keeps_rule(
@@ -57,5 +69,29 @@ pub State is saved_state.Stored {
       rules.only_manager_appoints(before, after, actor),
     )
     proved require kept_appointing
+
+    kept_arrival = tx.keeps_rule(
+      "a passage is logged only after it has arrived",
+      rules.only_arrived_passages(before, after, tx.now),
+    )
+    proved require kept_arrival
+
+    kept_own_berth = tx.keeps_rule(
+      "only you can confirm that you were aboard, or take that back",
+      rules.only_own_confirmation(before, after, actor),
+    )
+    proved require kept_own_berth
+
+    tx.guard_rule(
+      "a passage that a shipmate has confirmed is changed only by a manager",
+      rules.confirmed_passage_is_settled(before, after, actor),
+    )
+    tx.guard_rule("nobody is on two passages at once", rules.no_clashes(before, after))
+  }
+
+  // These are true of all the rows, so a new release also tests them on the rows that it starts
+  // with.
+  fn invariants(before: State, after: State, edit checks: saved_state.Checks) {
+    checks.guard_rule("a berth's passage exists", rules.berths_have_passages(before, after))
   }
 }

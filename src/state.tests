@@ -1,11 +1,24 @@
 // These tests break each rule on purpose. The mutations never do, so nothing else would notice if a
 // rule were weakened or removed.
+import ./firm { voyage }
 
+// Ann is a coastal skipper who has logged a passage. Bo has confirmed it, and Meg hasn't. It's now
+// the first day of 1970.
 fn sample() -> State {
-  var firm = State {}
-  for id in ["meg", "ann", "bo"] { firm.people.insert(id, Person("Someone", :active)) }
-  firm.appointments.insert("ann", appointed_by("meg"))
-  firm
+  var db = State {}
+  for id in ["meg", "ann", "bo"] { db.people.insert(id, Person("Someone", :active)) }
+  db.appointments.insert("ann", appointed_by("meg"))
+  db.passages.insert("north", passage_on("1969-06-01", "1969-06-09"))
+  for id in ["ann", "bo"] {
+    db.berths.insert(("north", id), Berth { is_confirmed: true })
+  }
+
+  db.berths.insert(("north", "meg"), Berth { is_confirmed: false })
+  db
+}
+
+fn passage_on(departed: Str, arrived: Str) -> Passage {
+  Passage { voyage: voyage(departed, arrived), logger_id: "ann" }
 }
 
 // Returns the name of the rule that this edit of the sample breaks. Meg is the manager.
@@ -43,4 +56,37 @@ test "only a manager changes an appointment, and never their own" {
   expect broken_by("meg", db => db.appointments.put("bo", appointed_by("ann"))) == rule
   expect broken_by("ann", db => db.appointments.put("bo", appointed_by("ann"))) == rule
   expect broken_by("bo", db => db.appointments.remove("ann")) == rule
+}
+
+test "a passage is logged only after it has arrived" {
+  expect broken_by("ann", db => db.passages.put("new", passage_on("1969-12-30", "1970-01-01")))
+    is none
+  expect broken_by("ann", db => db.passages.put("new", passage_on("1969-12-30", "1970-01-02")))
+    == "a passage is logged only after it has arrived"
+}
+
+test "only you can confirm that you were aboard, or take that back" {
+  rule = "only you can confirm that you were aboard, or take that back"
+  expect broken_by("meg", db => db.berths.put(("north", "meg"), Berth { is_confirmed: true }))
+    is none
+  expect broken_by("ann", db => db.berths.put(("north", "meg"), Berth { is_confirmed: true }))
+    == rule
+  expect broken_by("meg", db => db.berths.remove(("north", "bo"))) == rule
+}
+
+test "a passage that a shipmate has confirmed is changed only by a manager" {
+  corrected = passage_on("1969-06-02", "1969-06-09")
+  expect broken_by("meg", db => db.passages.put("north", corrected)) is none
+  expect broken_by("ann", db => db.passages.put("north", corrected))
+    == "a passage that a shipmate has confirmed is changed only by a manager"
+}
+
+test "nobody is on two passages at once, or on one that doesn't exist" {
+  expect broken_by("ann", db => {
+    db.passages.put("new", passage_on("1969-06-08", "1969-06-12"))
+    db.berths.put(("new", "ann"), Berth { is_confirmed: true })
+  }) == "nobody is on two passages at once"
+
+  expect broken_by("ann", db => db.berths.put(("new", "bo"), Berth { is_confirmed: false }))
+    == "a berth's passage exists"
 }

@@ -1,0 +1,32 @@
+// Who was on which passage. Both the rules and the mutations ask these.
+import ./rows { Voyage }
+import ./state { State }
+
+pub fn is_confirmed(db: State, passage_id: Str, sailor_id: Str) -> Bool {
+  claim result == (db.berths.row((passage_id, sailor_id))?.is_confirmed == true)
+
+  db.berths.get((passage_id, sailor_id))?.is_confirmed == true
+}
+
+// The ids of everyone who is named on a passage, whether or not they've confirmed it.
+pub fn named_on(db: State, passage_id: Str) -> List<Text> {
+  db.berths.all().under(passage_id).keys().map(key => key.1)
+}
+
+pub fn confirmed_on(db: State, passage_id: Str) -> List<Text> {
+  named_on(db, passage_id).filter(id => is_confirmed(db, passage_id, id))
+}
+
+// The ids of the passages that name a sailor, whether or not they've confirmed them.
+pub fn naming(db: State, sailor_id: Str) -> List<Text> {
+  db.berths.all_with_key(it => it.sailor, sailor_id).keys().map(key => key.0)
+}
+
+// Returns another passage that the sailor has confirmed, if they'd have been on both at once.
+pub fn clash(db: State, passage_id: Str, sailor_id: Str) -> Voyage? {
+  voyage = try db.passages.get(passage_id)?.voyage
+  naming(db, sailor_id)
+    .filter(id => id != passage_id and is_confirmed(db, id, sailor_id))
+    .filter_map(id => db.passages.get(id)?.voyage)
+    .first_where(other => other.overlaps(voyage))
+}

@@ -1,0 +1,116 @@
+// Logging a passage, and settling who was aboard.
+import calls { Edit, Seen }
+import server/backend { Tx, User }
+import ../share/cape_town
+import ./access { Viewer }
+import ./berths
+import ./rows { Berth, Passage, Voyage }
+import ./state { State }
+
+// Whoever logs a passage was on it. Each of their shipmates has to confirm it for themselves.
+export mutation log(
+  user: User,
+  edit db: State,
+  edit tx: Tx,
+  voyage: Voyage,
+  shipmates: List<Text>,
+) -> Text {
+  viewer = access.viewer(db, user)
+  check_has_arrived(voyage, tx.now)
+  id = tx.new_id()
+  db.passages.insert(id, Passage { voyage, logger_id: tx.user_id })
+  db.berths.put((id, tx.user_id), Berth { is_confirmed: true })
+  check_is_free(db, viewer, id, tx.user_id)
+  for shipmate in shipmates { name_on(edit db, viewer, id, shipmate) }
+  id
+}
+
+export mutation correct(
+  user: User,
+  edit db: State,
+  edit tx: Tx,
+  id: Text,
+  change: Edit<Voyage>,
+) -> Voyage {
+  viewer = access.viewer(db, user)
+  passage = access.passage_to(db, viewer, id, :correct)
+  voyage = change.over(passage.voyage)
+  check_has_arrived(voyage, tx.now)
+  db.passages.put(id, Passage { ..passage, voyage })
+  for sailor_id in berths.confirmed_on(db, id) { check_is_free(db, viewer, id, sailor_id) }
+  voyage
+}
+
+export mutation delete(user: User, edit db: State, edit tx: Tx, id: Text, seen: Seen<Voyage>) {
+  passage = access.passage_to(db, access.viewer(db, user), id, :delete)
+  seen.check_unchanged(passage.voyage)
+  for sailor_id in berths.named_on(db, id) {
+    if sailor_id != tx.user_id and berths.is_confirmed(db, id, sailor_id) {
+      panic("a passage that a shipmate has confirmed can't be deleted")
+    }
+
+    db.berths.remove((id, sailor_id))
+  }
+
+  db.passages.remove(id)
+}
+
+// The sailor confirms the dates and miles that they were shown, and not a later version.
+export mutation confirm(user: User, edit db: State, edit tx: Tx, id: Text, seen: Seen<Voyage>) {
+  viewer = access.viewer(db, user)
+  seen.check_unchanged(access.passage_to(db, viewer, id, :confirm).voyage)
+  db.berths.put((id, tx.user_id), Berth { is_confirmed: true })
+  check_is_free(db, viewer, id, tx.user_id)
+}
+
+// The user says that they weren't aboard, whether or not they had confirmed it.
+export mutation leave(user: User, edit db: State, edit tx: Tx, id: Text) {
+  _ = access.passage_to(db, access.viewer(db, user), id, :leave)
+  db.berths.remove((id, tx.user_id))
+}
+
+export mutation add_shipmate(user: User, edit db: State, id: Text, sailor_id: Text) {
+  viewer = access.viewer(db, user)
+  _ = access.passage_to(db, viewer, id, :change_crew)
+  name_on(edit db, viewer, id, sailor_id)
+}
+
+export mutation remove_shipmate(user: User, edit db: State, id: Text, sailor_id: Text) {
+  _ = access.passage_to(db, access.viewer(db, user), id, :change_crew)
+  if berths.is_confirmed(db, id, sailor_id) {
+    fail calls.forbidden(
+      "They've confirmed that they were aboard, so only they can take that back."
+    )
+  }
+
+  db.berths.remove((id, sailor_id))
+}
+
+fn name_on(edit db: State, viewer: Viewer, passage_id: Str, sailor_id: Str) {
+  if db.berths.has((passage_id, sailor_id)) { return }
+  person = access.sailor(db, viewer, sailor_id)
+  if person.status is :left {
+    fail calls.invalid("{person.profile.name} has left the firm, so can't confirm a passage.")
+  }
+
+  db.berths.put((passage_id, sailor_id), Berth { is_confirmed: false })
+}
+
+fn check_has_arrived(voyage: Voyage, now: Moment) {
+  if voyage.arrived > cape_town.date(now) {
+    fail calls.invalid("Log a passage once it has arrived.", field: "arrived")
+  }
+}
+
+fn check_is_free(db: State, viewer: Viewer, passage_id: Str, sailor_id: Str) {
+  other = berths.clash(db, passage_id, sailor_id) else return
+  who = if sailor_id == viewer.id {
+    "You were"
+  } else {
+    "{access.sailor(db, viewer, sailor_id).profile.name} was"
+  }
+
+  fail calls.invalid(
+    "{who} aboard {other.yacht} then, from {other.departed} to {other.arrived}. Nobody is on two passages at once."
+  )
+}

@@ -1,0 +1,108 @@
+import tasks
+import server/scenarios { wait }
+import ./firm { confirm, hand, log_passage, the_manager, voyage }
+import ./main { play }
+import ./passage_views
+import ./people
+
+test "a passage names its crew, and each confirms for themselves" with scenarios {
+  play(() => {
+    (ann, bo, cy) = (hand("Ann"), hand("Bo"), hand("Cy"))
+    id = log_passage(ann, [bo, bo, ann], voyage("2027-01-04", "2027-01-20"))
+    expect ann.client.send(Server.passage_views.list())[0].crew == "Ann"
+    confirm(bo, id)
+    expect ann.client.send(Server.passage_views.list())[0].crew == "Ann, Bo"
+    expect confirm(cy, id) fails e and e.message.contains("aren't named")
+    expect cy.client.send(Server.passages.add_shipmate(id, cy.id)) fails e and e.kind is :forbidden
+    expect ann.client.send(Server.passages.remove_shipmate(id, bo.id)) fails e
+      and e.kind is :forbidden
+    expect ann.client.send(Server.passages.leave(id)) fails e and e.kind is :forbidden
+
+    bo.client.send(Server.passages.add_shipmate(id, cy.id))
+    expect cy.client.send(Server.passages.remove_shipmate(id, cy.id)) fails e
+      and e.kind is :forbidden
+    ann.client.send(Server.passages.remove_shipmate(id, cy.id))
+    bo.client.send(Server.passages.leave(id))
+    expect ann.client.send(Server.passage_views.one(id)).crew.size == 1
+  })
+}
+
+test "a passage is logged only once it has arrived, by the date in Cape Town" with scenarios {
+  play(() => {
+    (ann, tomorrows) = (hand("Ann"), voyage("2027-02-20", "2027-03-02"))
+    wait(12h)
+    expect log_passage(ann, [], tomorrows) fails e and e.message.contains("once it has arrived")
+    wait(1h)
+    id = log_passage(ann, [], tomorrows)
+    later = Edit.of(tomorrows, voyage("2027-02-20", "2027-03-03"))
+    expect ann.client.send(Server.passages.correct(id, later)) fails e
+      and e.message.contains("arrived")
+  })
+}
+
+test "nobody is on two passages at once" with scenarios {
+  play(() => {
+    (ann, bo, january) = (hand("Ann"), hand("Bo"), voyage("2027-01-04", "2027-01-20"))
+    (anns, bos) = (log_passage(ann, [bo], january), log_passage(bo, [ann], january))
+    expect confirm(bo, anns) fails e and e.message.starts_with("You were aboard Petrel then")
+    expect log_passage(ann, [], voyage("2027-01-19", "2027-01-25")) fails _
+    bo.client.send(Server.passages.delete(bos, Seen.of(january)))
+    confirm(bo, anns)
+
+    _ = log_passage(bo, [], voyage("2027-01-20", "2027-01-25"))
+    longer = Edit.of(january, voyage("2027-01-04", "2027-01-21"))
+    expect the_manager().client.send(Server.passages.correct(anns, longer)) fails e
+      and e.message.starts_with("Bo was aboard")
+  })
+}
+
+test "once a shipmate has confirmed a passage, it stays, and only a manager corrects it"
+    with scenarios {
+  play(() => {
+    (ann, bo, first) = (hand("Ann"), hand("Bo"), voyage("2027-01-04", "2027-01-20"))
+    (id, second) = (log_passage(ann, [bo], first), Voyage { ..first, miles: 9_000 })
+    expect bo.client.send(Server.passages.correct(id, Edit.of(first, second))) fails e
+      and e.kind is :forbidden
+    expect bo.client.send(Server.passages.delete(id, Seen.of(first))) fails e
+      and e.kind is :forbidden
+    _ = ann.client.send(Server.passages.correct(id, Edit.of(first, second)))
+    expect bo.client.send(Server.passages.confirm(id, Seen.of(first))) fails e
+      and e.code == "changed_elsewhere"
+
+    confirm(bo, id)
+    undo = Server.passages.correct(id, Edit.of(second, first))
+    expect ann.client.send(undo) fails e and e.kind is :forbidden
+    expect ann.client.send(Server.passages.delete(id, Seen.of(second))) fails e
+      and e.kind is :forbidden
+    expect the_manager().client.send(undo) == first
+  })
+}
+
+test "a passage can't name a stranger, or someone who has left" with scenarios {
+  play(() => {
+    (ann, bo, january) = (hand("Ann"), hand("Bo"), voyage("2027-01-04", "2027-01-20"))
+    the_manager().client.send(Server.people.shut_out(bo.id, Seen.of(:active)))
+    expect log_passage(ann, [bo], january) fails e and e.message.contains("Bo has left")
+    expect ann.client.send(Server.passages.log(january, ["nobody"])) fails e
+      and e.kind is :not_found
+    expect ann.client.send(Server.passage_views.list()).is_empty()
+  })
+}
+
+test "of a deletion and a confirmation at the same moment, just one succeeds" with scenarios {
+  play(() => {
+    (ann, bo, january) = (hand("Ann"), hand("Bo"), voyage("2027-01-04", "2027-01-20"))
+    id = log_passage(ann, [bo], january)
+    simulate(only: [], () => {
+      statuses = tasks.map_index(2, i => if i == 0 {
+        ann.client.post_call(Server.passages.delete(id, Seen.of(january))).status()
+      } else {
+        bo.client.post_call(Server.passages.confirm(id, Seen.of(january))).status()
+      })
+
+      crews = ann.client.send(Server.passage_views.list()).map(row => row.crew)
+      expect (statuses == [200, 404] and crews.is_empty())
+        or (statuses == [403, 200] and crews == ["Ann, Bo"])
+    })
+  })
+}
