@@ -48,6 +48,12 @@ fieldset[name=code] { display: contents }
 .two-lines small { color: var(--muted-foreground); font-weight: normal }
 .cell-buttons { --gap: .25rem; justify-content: end }
 form.invite { display: grid; grid-template-columns: repeat(auto-fit, minmax(11rem, 1fr)); align-items: end; max-width: none }
+.pairs { display: grid; grid-template-columns: 1fr 1fr; gap: 1rem }
+.pairs > * { min-width: 0 }
+.voyage-form { max-width: 40rem }
+.tight { --gap: .375rem }
+.tick { display: flex; align-items: center; gap: .5rem }
+.prompt { display: flex; flex-wrap: wrap; align-items: center; justify-content: space-between; gap: 1rem; border-color: var(--brass); background: var(--warning-soft) }
 .picker { width: 16rem }
 dialog > h2 { margin-bottom: 1rem }
 

@@ -6,6 +6,8 @@ import ./layout { Doorway, Layout }
 import ./account_screen
 import ./appointments_screen
 import ./crew_screen
+import ./passage_screen
+import ./passages_screen
 import ./people_screen
 import ./reset_screens
 import ./sign_in { SignInForm }

@@ -1,14 +1,11 @@
 // The appointments that every level rests on. Everyone can read them, and managers change them.
-import text_search
 import extra/data_table { DataTable }
-import widgets/combobox
 import ../../src/account
 import ../../src/appointments
 import ../../src/roll { Sailor }
 import ./appointment_dialog { AppointmentDialog }
 import ./layout { Shell }
-import ./parts { day_of, LevelTag, SailorLink }
-import ../../src/crew
+import ./parts { day_of, LevelTag, SailorLink, SailorPicker }
 
 view AppointmentsScreen() at "/appointments" in Shell {
   live me = await Server.account.me()
@@ -30,7 +27,9 @@ view AppointmentsScreen() at "/appointments" in Shell {
       <h1>"Appointments"</h1>
       <p>"The manager gives these levels directly. Every other level traces back to them."</p>
     </hgroup>
-    if @me.is_manager { <SailorPicker on.pick={@appointing = value}/> }
+    if @me.is_manager {
+      <SailorPicker label="Appoint someone" on.pick={@appointing = value}/>
+    }
   </header>
   <DataTable
     table={@table}
@@ -62,27 +61,4 @@ view AppointmentsScreen() at "/appointments" in Shell {
   if @appointing is some(sailor) {
     <AppointmentDialog sailor={sailor} key={sailor.id} on.close={@appointing = none}/>
   }
-}
-
-view SailorPicker(on.pick: Sailor) {
-  live others = Server.crew.others()
-  var typed = ""
-  live matches = (@others else []).filter(sailor => text_search.contains(sailor.name, @typed))
-
-  <combobox.Combobox
-    class="picker"
-    aria-label="Appoint someone"
-    placeholder="Appoint someone…"
-    mode={:auto_highlight}
-    no_options="There's nobody of that name."
-    text={@typed}
-    options={@matches}
-    on.input={@typed = value}
-    on.pick={
-      @typed = ""
-      on.pick(value)
-    }
-  >
-    view row(sailor) { {sailor.name} }
-  </combobox.Combobox>
 }

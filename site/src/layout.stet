@@ -31,6 +31,9 @@ pub view Shell(children: view()) in Layout {
       <a class="brand" href="/"><Icon name={icons.sailboat}/>"Vouched For at Sea"</a>
       <nav>
         <a href="/" aria-current={current("")}><Icon name={icons.users}/>"Crew"</a>
+        <a href="/passages" aria-current={current("passages")}>
+          <Icon name={icons.route}/>"Passages"
+        </a>
         <a href="/appointments" aria-current={current("appointments")}>
           <Icon name={icons.anchor}/>"Appointments"
         </a>

@@ -1,6 +1,9 @@
 // Small views that several screens draw.
 import locale
+import text_search
+import widgets/combobox
 import ../../share/level { Level, rank_of }
+import ../../src/crew
 import ../../src/roll { Sailor, Shift }
 
 pub fn title_of(held: Level?) -> Str { held?.title else "Unrated" }
@@ -48,4 +51,30 @@ pub view Consequences(shifts: [Shift]) {
 // One of a group of radio buttons for choosing a level.
 pub view LevelOption(level: Level?, label: Str, ...input) {
   <label class="level-option"><input type="radio" .../><Stripes level={level}/>{label}</label>
+}
+
+// A search among the other active people in the firm.
+pub view SailorPicker(label: Str, leaving_out: List<Text> = [], on.pick: Sailor) {
+  live others = Server.crew.others()
+  var typed = ""
+  live matches = (@others else []).filter(
+    sailor => not leaving_out.has(sailor.id) and text_search.contains(sailor.name, @typed)
+  )
+
+  <combobox.Combobox
+    class="picker"
+    aria-label={label}
+    placeholder="{label}…"
+    mode={:auto_highlight}
+    no_options="There's nobody of that name."
+    text={@typed}
+    options={@matches}
+    on.input={@typed = value}
+    on.pick={
+      @typed = ""
+      on.pick(value)
+    }
+  >
+    view row(sailor) { {sailor.name} }
+  </combobox.Combobox>
 }

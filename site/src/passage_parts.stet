@@ -1,0 +1,45 @@
+// What the screens about passages share.
+import calls
+import editing { Draft }
+import locale
+import ../../src/passages
+import ../../src/rows { Voyage }
+import ./layout { Field }
+
+pub fn route(voyage: Voyage) -> Text { "{voyage.origin} to {voyage.destination}" }
+
+pub fn distance(miles: Int) -> Text { "{miles.with_commas()} nm" }
+
+// The yacht, the day that she arrived and the distance.
+pub fn particulars(voyage: Voyage) -> Text {
+  "{voyage.yacht} · {locale.date(voyage.arrived)} · {distance(voyage.miles)}"
+}
+
+pub view VoyageFields(edit voyage: Draft<Voyage>) {
+  <div class="pairs">
+    <Field label="Yacht" value={edit @voyage.yacht} required autocomplete="off"/>
+    <Field label="Nautical miles" inputmode="numeric" value={edit @voyage.miles} required/>
+    <Field label="From" value={edit @voyage.origin} required/>
+    <Field label="To" value={edit @voyage.destination} required/>
+    <Field label="Departed" type="date" value={edit @voyage.departed} required/>
+    <Field label="Arrived" type="date" value={edit @voyage.arrived} required/>
+  </div>
+}
+
+// The answers to "Were you aboard?"
+pub view ConfirmButtons(id: Text, voyage: Voyage) {
+  live decision = calls.deciding_on(voyage)
+
+  <div class="row">
+    <button
+      class="primary"
+      aria-label="I was aboard {voyage.yacht}"
+      on.click={await Server.passages.confirm(id, @decision.seen)}
+    >
+      "I was aboard"
+    </button>
+    <button aria-label="I wasn't aboard {voyage.yacht}" on.click={await Server.passages.leave(id)}>
+      "I wasn't"
+    </button>
+  </div>
+}

@@ -1,0 +1,141 @@
+// One passage, with its crew.
+import avatar { Avatar }
+import calls
+import editing { Draft }
+import locale
+import router
+import widgets/dialog
+import ../../src/passage_views { PassageDetail, Shipmate }
+import ../../src/passages
+import ./layout { Shell }
+import ./parts { LevelTag, SailorLink, SailorPicker }
+import ./passage_parts { ConfirmButtons, route, VoyageFields }
+
+view PassageScreen(id: Text) at "/passages/{id}" in Shell {
+  live passage = await Server.passage_views.one(id)
+  live voyage = @passage.voyage
+
+  <title>{route(@voyage)}</title>
+  <header>
+    <hgroup>
+      <h1>{route(@voyage)}</h1>
+      <p>"Aboard {@voyage.yacht}. Logged by " <SailorLink sailor={@passage.logger}/> "."</p>
+    </hgroup>
+    <PassageButtons passage={@passage}/>
+  </header>
+  if @passage.allowed.has(:confirm) {
+    <div class="card prompt">
+      <div>
+        <h2>"Were you aboard?"</h2>
+        <p class="muted">"Confirm it to count the miles, and to give and get references."</p>
+      </div>
+      <ConfirmButtons id={id} voyage={@voyage}/>
+    </div>
+  }
+  <dl class="stats">
+    <div><dt>"Departed"</dt><dd>{locale.date(@voyage.departed)}</dd></div>
+    <div><dt>"Arrived"</dt><dd>{locale.date(@voyage.arrived)}</dd></div>
+    <div><dt>"Nautical miles"</dt><dd>{@voyage.miles.with_commas()}</dd></div>
+  </dl>
+  <section>
+    <header>
+      <h2>"Crew"</h2>
+      if @passage.allowed.has(:change_crew) {
+        <SailorPicker
+          label="Add a shipmate"
+          leaving_out={@passage.crew.map(it => it.sailor.id)}
+          on.pick={await Server.passages.add_shipmate(id, value.id)}
+        />
+      }
+    </header>
+    <ul class="list crew">
+      for shipmate in @passage.crew key shipmate.sailor.id {
+        <ShipmateRow passage={@passage} shipmate={shipmate}/>
+      }
+    </ul>
+  </section>
+}
+
+view ShipmateRow(passage: PassageDetail, shipmate: Shipmate) {
+  live sailor = shipmate.sailor
+
+  <li>
+    <Avatar name={@sailor.name}/>
+    <div><SailorLink sailor={@sailor}/><small><LevelTag level={@sailor.level}/></small></div>
+    if not shipmate.is_confirmed {
+      <span class="status warning">"Not confirmed yet"</span>
+      if passage.allowed.has(:change_crew) {
+        <button
+          class="small ghost"
+          aria-label="Remove {@sailor.name}"
+          on.click={await Server.passages.remove_shipmate(passage.id, @sailor.id)}
+        >
+          "Remove"
+        </button>
+      }
+    } else if shipmate.is_me and passage.allowed.has(:leave) {
+      <button
+        class="small ghost"
+        on.click={
+          if await dialog.confirm("Come off this passage's crew?", accept: "Come off") {
+            await Server.passages.leave(passage.id)
+          }
+        }
+      >
+        "I wasn't aboard"
+      </button>
+    }
+  </li>
+}
+
+view PassageButtons(passage: PassageDetail) {
+  live decision = calls.deciding_on(passage.voyage)
+  var is_correcting = false
+
+  <div class="row">
+    if passage.allowed.has(:correct) {
+      <button on.click={@is_correcting = true}>"Correct"</button>
+    }
+    if passage.allowed.has(:delete) {
+      <button
+        on.click={
+          if await dialog.confirm(
+            "Delete this passage?",
+            accept: "Delete passage",
+            is_destructive: true,
+          ) {
+            await Server.passages.delete(passage.id, @decision.seen)
+            router.replace("/passages")
+          }
+        }
+      >
+        "Delete"
+      </button>
+    }
+  </div>
+  if @is_correcting {
+    <CorrectionDialog passage={passage} on.close={@is_correcting = false}/>
+  }
+}
+
+view CorrectionDialog(passage: PassageDetail, on.close) {
+  var draft = Draft.of(passage.voyage)
+
+  <dialog.Dialog aria-label="Correct this passage" on.close={on.close()}>
+    <h2>"Correct this passage"</h2>
+    <form
+      edits={edit @draft}
+      key={passage.id}
+      on.submit={
+        await Server.passages.correct(passage.id, form)
+        await on.close()
+      }
+    >
+      <VoyageFields voyage={edit @draft}/>
+      <footer>
+        <button type="button" on.click={on.close()}>"Cancel"</button>
+        <button class="primary">"Save"</button>
+      </footer>
+    </form>
+  </dialog.Dialog>
+}

@@ -1,0 +1,98 @@
+// The firm's passages, and the form for logging one.
+import editing { Draft }
+import icons { Icon }
+import locale
+import router
+import text_search
+import extra/data_table { DataTable }
+import widgets/combobox
+import ../../src/crew
+import ../../src/passage_views
+import ../../src/passages
+import ../../src/rows { Voyage }
+import ./layout { Shell }
+import ./passage_parts { route, VoyageFields }
+
+view PassagesScreen(edit only_mine: Bool = false) at "/passages" in Shell {
+  live all = await Server.passage_views.list()
+  live rows = @all.filter(row => row.is_mine or not @only_mine)
+  live columns = [
+    data_table.column("voyage.destination", "Passage", also_shows: [
+      "voyage.origin", "voyage.yacht",
+    ]),
+    data_table.column("crew", "Confirmed crew", sortable: false, cell_class: "wrap"),
+    data_table.column("voyage.arrived", "Arrived"),
+    data_table.column("voyage.miles", "Miles"),
+  ]
+  live table = data_table.table(@rows, row => row.id, @columns, default_sort: "-voyage.arrived")
+
+  <title>"Passages"</title>
+  <header>
+    <hgroup>
+      <h1>"Passages"</h1>
+      <p>"Shipmates can vouch for each other once they've both confirmed a passage."</p>
+    </hgroup>
+    <a class="button primary" href="/log-passage"><Icon name={icons.plus}/>"Log a passage"</a>
+  </header>
+  <DataTable table={@table} label="Passages" empty="There are no passages here yet.">
+    view filters() {
+      <label class="tick"><input type="checkbox" checked={edit @only_mine}/>"Only mine"</label>
+    }
+    view cell(row, field) {
+      match field {
+        "voyage.destination" => <div class="two-lines">
+          <a class="row-link" href="/passages/{row.id}">{route(row.voyage)}</a>
+          <small>{row.voyage.yacht}</small>
+        </div>
+        "crew" => "{row.crew}"
+        "voyage.arrived" => "{locale.date(row.voyage.arrived)}"
+        else => "{row.voyage.miles.with_commas()}"
+      }
+    }
+  </DataTable>
+}
+
+view LogPassageScreen() at "/log-passage" in Shell {
+  live others = await Server.crew.others()
+  var draft = Draft<Voyage>.blank()
+  var shipmates = List<combobox.Option>()
+  var typed = ""
+  live matches = @others
+    .filter(sailor => text_search.contains(sailor.name, @typed))
+    .map(sailor => combobox.Option { value: sailor.id, label: sailor.name })
+
+  <title>"Log a passage"</title>
+  <hgroup>
+    <h1>"Log a passage"</h1>
+    <p>
+      "Log one that you sailed, after it has arrived. Each shipmate will be asked to confirm it."
+    </p>
+  </hgroup>
+  <form
+    class="card voyage-form"
+    edits={edit @draft}
+    key={1}
+    on.submit={
+      id = await Server.passages.log(form)
+      router.push("/passages/{id}")
+    }
+  >
+    <VoyageFields voyage={edit @draft}/>
+    <div class="stack tight">
+      <label for="shipmates">"Shipmates"</label>
+      <combobox.MultiSelect
+        id="shipmates"
+        name="shipmates"
+        no_options="There's nobody of that name."
+        chosen={@shipmates}
+        options={@matches}
+        on.search={@typed = value}
+        on.change={@shipmates = value}
+      />
+    </div>
+    <footer>
+      <button type="button" on.click={router.push("/passages")}>"Cancel"</button>
+      <button class="primary">"Log passage"</button>
+    </footer>
+  </form>
+}

@@ -1,0 +1,94 @@
+import test_tabs { BrowserTab, css, role }
+import server/scenarios { becomes_true, wait }
+import ./firm { confirm, hand, log_passage, voyage }
+import ./main { play }
+
+fn fill_in(tab: BrowserTab, departed: Str, arrived: Str) {
+  tab.type("Yacht", "Petrel")
+  tab.type("Nautical miles", "1700")
+  tab.type("From", "Cape Town")
+  tab.type("To", "St Helena")
+  tab.type("Departed", departed)
+  tab.type("Arrived", arrived)
+}
+
+test "a sailor logs a passage, and a shipmate confirms it" with scenarios, test_tabs {
+  play(() => {
+    (ann, bo, _) = (hand("Ann"), hand("Bo", :watch_leader), hand("Cy"))
+    tab = ann.client.open_tab("/log-passage")
+    fill_in(tab, "2027-01-04", "2027-01-17")
+    tab.type("Shipmates", "b")
+    tab.click(role(:option, "Bo"))
+    tab.click("Log passage")
+    expect tab.texts(css("h1")) == ["Cape Town to St Helena"]
+    expect tab.texts(css(".stats dd")) == ["Jan 4, 2027", "Jan 17, 2027", "1,700"]
+    tab.type("Add a shipmate", "c")
+    tab.click(role(:option, "Cy"))
+    expect tab.texts(css(".crew a")) == ["Bo", "Ann", "Cy"]
+    expect tab.texts(css(".crew .level-tag")) == ["Watch leader", "Unrated", "Unrated"]
+    expect tab.count(css(".crew .status")) == 2
+    tab.click("Remove Cy")
+
+    bo.client.open_tab(tab.address()).click("I was aboard Petrel")
+    expect becomes_true(15s, () => tab.count(css(".crew .status")) == 0)
+    expect tab.texts(css(".crew a")) == ["Bo", "Ann"]
+    expect not tab.is_visible("Delete") and not tab.is_visible("Correct")
+  })
+}
+
+test "a mistaken date is explained, and what was typed stays" with scenarios, test_tabs {
+  play(() => {
+    tab = hand("Ann").client.open_tab("/log-passage")
+    for (departed, arrived, message) in [
+      ("2027-01-17", "2027-01-04", "A passage can't arrive before it leaves."),
+      ("2025-01-04", "2027-01-17", "A passage can't last more than a year."),
+      ("2027-02-20", "2027-03-09", "Log a passage once it has arrived."),
+    ] {
+      fill_in(tab, departed, arrived)
+      tab.click("Log passage")
+      expect tab.has_text(css("form"), message) and tab.value("Yacht") == "Petrel"
+    }
+  })
+}
+
+test "a passage is logged once, whatever the network does" with scenarios, test_tabs {
+  play(() => {
+    ann = hand("Ann")
+    tab = ann.client.open_tab("/log-passage")
+    fill_in(tab, "2027-01-04", "2027-01-17")
+    tab.set_network(each(:lost_request(1), :lost_reply(1)))
+    tab.click("Log passage")
+    wait(45s)
+    expect ann.client.send(Server.passage_views.list()).size == 1
+    expect tab.texts(css("h1")) == ["Cape Town to St Helena"]
+  })
+}
+
+test "its logger corrects a passage, and deletes it" with scenarios, test_tabs {
+  play(() => {
+    ann = hand("Ann")
+    tab = ann.client.open_tab(
+      "/passages/{log_passage(ann, [], voyage("2027-01-04", "2027-01-20"))}"
+    )
+    tab.click("Correct")
+    tab.type("To", "Maputo")
+    tab.click("Save")
+    expect tab.texts(css("h1")) == ["Cape Town to Maputo"]
+    tab.click("Delete")
+    tab.click("Delete passage")
+    expect tab.address() == "/passages" and tab.is_visible("There are no passages here yet.")
+  })
+}
+
+test "the list has the latest arrival first, with those who confirmed" with scenarios, test_tabs {
+  play(() => {
+    (ann, bo) = (hand("Ann"), hand("Bo"))
+    confirm(bo, log_passage(ann, [bo], voyage("2027-02-04", "2027-02-10", miles: 1_200)))
+    _ = log_passage(ann, [bo], voyage("2027-01-04", "2027-01-20"))
+    tab = bo.client.open_tab("/passages")
+    expect tab.texts(css("tbody td:not(:first-child)"))
+      == ["Ann, Bo", "Feb 10, 2027", "1,200", "Ann", "Jan 20, 2027", "800"]
+    tab.click("Only mine")
+    expect tab.texts(css("tbody td:nth-child(2)")) == ["Ann, Bo"]
+  })
+}
