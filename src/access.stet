@@ -4,7 +4,7 @@ import calls
 import server/backend { Staff, User }
 import ./berths
 import ./roles
-import ./rows { Appointment, Passage, Person }
+import ./rows { Appointment, Passage, Person, Reference }
 import ./state { State }
 
 // A caller who belongs to the firm. Only this module can make one.
@@ -81,6 +81,10 @@ pub fn passage_to(db: State, viewer: Viewer, id: Str, action: PassageAction) -> 
 // The page's buttons come from this too, so it offers only what the server would allow.
 pub fn passage_refusal(db: State, viewer: Viewer, id: Str, action: PassageAction) -> Str? {
   if action is :correct and viewer.is_manager { return none }
+  if action is :leave and berths.is_cited(db, id, viewer.id) {
+    return "A reference by you or for you comes from this passage, so you can't come off its crew."
+  }
+
   is_shared = berths.confirmed_on(db, id).size > 1
   passage_rules(action, part_in(db, viewer, id), is_shared)
 }
@@ -106,4 +110,35 @@ table passage_rules(action: PassageAction, part: Part, is_shared: Bool) -> Str? 
   :leave              | _         | _     => none
   :change_crew        | :named    | _     => "Confirm that you were aboard first."
   :change_crew        | _         | _     => none
+}
+
+// ## References
+
+pub fn reference(db: State, _viewer: Viewer, id: Str) -> Reference {
+  db.references.get(id) else fail calls.not_found("That reference has been withdrawn.")
+}
+
+// A mutation passes `tx.user_id` as the writer, since that's who the rules are about.
+pub fn own_reference(db: State, viewer: Viewer, writer_id: Str, id: Str) -> Reference {
+  saved = reference(db, viewer, id)
+  if saved.writer_id != writer_id {
+    fail calls.forbidden("Only its writer can withdraw or reword a reference.")
+  }
+
+  saved
+}
+
+// Returns why the writer can't vouch for this sailor from this passage, whatever the level.
+pub fn vouch_refusal(db: State, writer_id: Str, passage_id: Str, sailor_id: Str) -> Str? {
+  if writer_id == sailor_id { return "You can't vouch for yourself." }
+  if not berths.is_confirmed(db, passage_id, writer_id)
+      or not berths.is_confirmed(db, passage_id, sailor_id) {
+    return "You can vouch for a shipmate once you've both confirmed the passage."
+  }
+
+  if db.references.count_by(it => it.occasion, (passage_id, writer_id, sailor_id)) > 0 {
+    return "You've already vouched for them from this passage."
+  }
+
+  none
 }

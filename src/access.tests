@@ -1,10 +1,13 @@
-import calls { Seen }
+import calls { Edit, Seen }
 import server/access_test { Customer }
 import server/scenarios { anonymous }
 import server/two_worlds
 import ./account { joined, signed_in }
+import ./firm { Hand, hand, log_passage, sail, vouch, voyage, withdraw }
 import ./main { play }
+import ./passages
 import ./people { invited }
+import ./references { Words }
 
 // This finds each export by itself, and fails if a sailor can use what's only for managers, or see
 // or change anything of another's that isn't listed as shared.
@@ -16,6 +19,7 @@ test "each route keeps users apart" with scenarios {
     :shared("/_calls/crew/*"),
     :shared("/_calls/appointments/list"),
     :shared("/_calls/passage_views/*"),
+    :shared("/_calls/references/options"),
     :shared_input("/_calls/passages/log", "shipmates"),
     :shared_input("/_calls/passages/add_shipmate", "sailor_id"),
   ])
@@ -44,16 +48,37 @@ const only_for_crew = """
 
 // This is called for each of two users, on one server.
 fn set_up_users(name: Str) -> Customer {
-  ((user, _), (signed_out, _)) = (invited(name), invited("old-{name}"))
+  (skipper, mate, signed_out) =
+    (hand(name, :ocean_skipper), hand("mate-{name}"), hand("old-{name}"))
   (manager, waiting) = (signed_in("manager"), joined("new-{name}"))
-  expect signed_out.post("/_calls/sign_out", "").status() == 204
+  expect signed_out.client.post("/_calls/sign_out", "").status() == 204
   (leaver, leaver_id) = invited("left-{name}", :manager)
   manager.send(Server.people.invite("late-{name}", "late-{name}@example.com", :sailor))
+  go_sailing(skipper, mate, signed_out)
   Customer {
-    people: [user],
+    people: [copy skipper.client, copy mate.client],
     staff: [copy manager],
     staff_only: ["/_calls/people/*", "/_calls/appointments/decision", "/_calls/appointments/set"],
-    refused: [(signed_out, "/_calls/account/me"), (waiting, only_for_crew)],
+    refused: [(signed_out.client, "/_calls/account/me"), (waiting, only_for_crew)],
     leavers: [(leaver, manager.new_call(Server.people.shut_out(leaver_id, Seen.of(:active))))],
   }
+}
+
+// The test copies these calls, since it can't make them up.
+fn go_sailing(skipper: Hand, mate: Hand, absent: Hand) {
+  (first, second) = (voyage("2027-01-04", "2027-01-20"), voyage("2027-01-05", "2027-01-20"))
+  mistake = log_passage(skipper, [mate, absent], first)
+  _ = skipper.client.send(Server.passages.correct(mistake, Edit.of(first, second)))
+  mate.client.send(Server.passages.leave(mistake))
+  skipper.client.send(Server.passages.delete(mistake, Seen.of(second)))
+
+  passage = sail([skipper, mate])
+  withdraw(skipper, vouch(skipper, mate, passage, :deckhand))
+  id = vouch(skipper, mate, passage, :watch_leader, "Sound")
+  _ = skipper.client.send(
+    Server.references.reword(
+      id,
+      Edit.of(Words { remarks: "Sound" }, Words { remarks: "Very sound" }),
+    )
+  )
 }

@@ -8,6 +8,11 @@ pub fn is_confirmed(db: State, passage_id: Str, sailor_id: Str) -> Bool {
   db.berths.get((passage_id, sailor_id))?.is_confirmed == true
 }
 
+// Whether a reference by or for the sailor comes from this passage.
+pub fn is_cited(db: State, passage_id: Str, sailor_id: Str) -> Bool {
+  db.references.count_by(it => it.berth, (passage_id, sailor_id)) > 0
+}
+
 // The ids of everyone who is named on a passage, whether or not they've confirmed it.
 pub fn named_on(db: State, passage_id: Str) -> List<Text> {
   db.berths.all().under(passage_id).keys().map(key => key.1)

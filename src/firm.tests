@@ -9,6 +9,7 @@ import ./crew
 import ./passage_views
 import ./passages
 import ./people { invited }
+import ./references { Words }
 import ./rows { Voyage }
 
 pub data Hand { client: TestClient, id: Text }
@@ -56,4 +57,27 @@ pub fn log_passage(logger: Hand, shipmates: [Hand], details: Voyage) -> Text {
 pub fn confirm(sailor: Hand, passage_id: Str) {
   seen = Seen.of(sailor.client.send(Server.passage_views.one(passage_id)).voyage)
   sailor.client.send(Server.passages.confirm(passage_id, seen))
+}
+
+// Logs a passage of 800 miles in a month of 2026, which the whole crew confirms.
+pub fn sail(crew: [Hand], month: Int = 1) -> Text {
+  prefix = "2026-{month.zero_pad(2)}"
+  id = log_passage(crew[0], crew[1..], voyage("{prefix}-04", "{prefix}-20"))
+  for shipmate in crew[1..] { confirm(shipmate, id) }
+  id
+}
+
+pub fn vouch(
+  writer: Hand,
+  sailor: Hand,
+  passage_id: Str,
+  level: Level,
+  remarks: Str = "Sound",
+) -> Text {
+  writer.client.send(Server.references.write(passage_id, sailor.id, level, Words { remarks }))
+}
+
+pub fn withdraw(writer: Hand, id: Str) {
+  seen = Seen.of(writer.client.send(Server.references.withdrawal(id)))
+  writer.client.send(Server.references.withdraw(seen))
 }

@@ -71,3 +71,18 @@ pub data Passage { voyage: Voyage, logger_id: Text }
 
 // A sailor's place on a passage. A shipmate names them, and they confirm it.
 pub data Berth { is_confirmed: Bool }
+
+// ## References
+
+pub type Remarks = Text
+  where not it.is_blank() and it.char_count() <= 1_000,
+    "Say what you saw, in up to 1,000 characters."
+
+pub data Reference {
+  writer_id: Text,
+  sailor_id: Text,
+  passage_id: Text,
+  level: Level,
+  remarks: Remarks,
+  written_at: Moment,
+}

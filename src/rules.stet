@@ -1,6 +1,9 @@
 // The tests behind `State.rules`. Each compares the State before a change with the State after it.
 import ../share/cape_town
+import ../share/level { reaches }
 import ./berths
+import ./levels
+import ./rows { Reference }
 import ./state { State }
 
 // Whoever is making the change.
@@ -67,4 +70,48 @@ pub fn berths_have_passages(before: State, after: State) -> Bool {
     and after.passages.all_changes(before.passages, (id, _, new_row) => {
       new_row is not none or after.berths.count_under(id) == 0
     })
+}
+
+// ## References
+
+pub fn only_vouches_for_others(before: State, after: State, actor: Actor) -> Bool {
+  after.references.all_new_values(
+    before.references,
+    it => (it.writer_id, it.sailor_id),
+    ((writer_id, sailor_id)) => writer_id == actor.id and sailor_id != actor.id,
+  )
+}
+
+pub fn only_up_to_own_level(before: State, after: State) -> Bool {
+  after.references.all_new_values(
+    before.references,
+    it => (it.writer_id, it.level),
+    ((writer_id, level)) => reaches(levels.level_of(before, writer_id), level),
+  )
+}
+
+// Even its writer can only change its words.
+pub fn only_writer_changes(before: State, after: State, actor: Actor) -> Bool {
+  after.references.all_changes(before.references, (_, old_row, new_row) => {
+    was = old_row else return true
+    now = new_row else return was.writer_id == actor.id
+    was.writer_id == actor.id and now == Reference { ..was, remarks: now.remarks }
+  })
+}
+
+pub fn references_are_between_shipmates(before: State, after: State) -> Bool {
+  after.references.all_new_values(
+    before.references,
+    it => (it.passage_id, it.writer_id, it.sailor_id),
+    ((passage_id, writer_id, sailor_id)) => {
+      berths.is_confirmed(after, passage_id, writer_id)
+        and berths.is_confirmed(after, passage_id, sailor_id)
+    },
+  )
+}
+
+pub fn cited_berths_stay(before: State, after: State) -> Bool {
+  after.berths.all_changes(before.berths, (key, _, new_row) => {
+    new_row?.is_confirmed == true or not berths.is_cited(after, key.0, key.1)
+  })
 }

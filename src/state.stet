@@ -4,7 +4,7 @@ import server/members
 import server/saved_state
 import server/store
 import ./roles { Role }
-import ./rows { Appointment, Berth, Passage, Person }
+import ./rows { Appointment, Berth, Passage, Person, Reference }
 import ./rules
 
 pub type State {
@@ -14,6 +14,7 @@ pub type State {
 
   // By passage and sailor.
   pub berths: store.Table<(Text, Text), Berth, store.InMemory, BerthIndexes> = store.Table(),
+  pub references: store.Table<Text, Reference, store.InMemory, ReferenceIndexes> = store.Table(),
 }
 
 pub State is store.Tables
@@ -22,6 +23,19 @@ pub data BerthIndexes { sailor: store.Index<Text> }
 
 pub BerthIndexes is store.Indexes<(Text, Text), Berth> {
   fn add_keys(edit self, key: (Text, Text), _berth: Berth) { @sailor.add(key.1) }
+}
+
+pub data ReferenceIndexes {
+  berth: store.Index<(Text, Text)>,           // the passage with its writer, and with its sailor
+  occasion: store.Index<(Text, Text, Text)>,  // its passage, its writer and its sailor
+}
+
+pub ReferenceIndexes is store.Indexes<Text, Reference> {
+  fn add_keys(edit self, _id: Text, row: Reference) {
+    @berth.add((row.passage_id, row.writer_id))
+    @berth.add((row.passage_id, row.sailor_id))
+    @occasion.add_unique((row.passage_id, row.writer_id, row.sailor_id))
+  }
 }
 
 // Whether any row but their own names this person.
@@ -49,7 +63,7 @@ pub State is saved_state.Stored {
   // has `stet prove` show that no mutation even tries to break that rule.
   fn rules(before: State, after: State, edit tx: saved_state.Tx) {
     // A new table won't compile until it's listed here, as a reminder to give it a rule.
-    State { people: _, appointments: _, passages: _, berths: _ } = after
+    State { people: _, appointments: _, passages: _, berths: _, references: _ } = after
     actor = rules.Actor { id: tx.user_id, is_manager: tx.role >= Role.manager.rank() }
 
     kept_own_profile = tx.keeps_rule(
@@ -82,6 +96,24 @@ pub State is saved_state.Stored {
     )
     proved require kept_own_berth
 
+    kept_authorship = tx.keeps_rule(
+      "nobody vouches for themselves, or in someone else's name",
+      rules.only_vouches_for_others(before, after, actor),
+    )
+    proved require kept_authorship
+
+    kept_own_level = tx.keeps_rule(
+      "nobody vouches above their own level",
+      rules.only_up_to_own_level(before, after),
+    )
+    proved require kept_own_level
+
+    kept_withdrawal = tx.keeps_rule(
+      "only its writer withdraws or rewords a reference",
+      rules.only_writer_changes(before, after, actor),
+    )
+    proved require kept_withdrawal
+
     tx.guard_rule(
       "a passage that a shipmate has confirmed is changed only by a manager",
       rules.confirmed_passage_is_settled(before, after, actor),
@@ -93,5 +125,15 @@ pub State is saved_state.Stored {
   // with.
   fn invariants(before: State, after: State, edit checks: saved_state.Checks) {
     checks.guard_rule("a berth's passage exists", rules.berths_have_passages(before, after))
+
+    kept_shipmates = checks.keeps_rule(
+      "a reference comes from a passage that both sailors have confirmed",
+      rules.references_are_between_shipmates(before, after),
+    )
+    proved require kept_shipmates
+    checks.guard_rule(
+      "a berth that a reference rests on stays confirmed",
+      rules.cited_berths_stay(before, after),
+    )
   }
 }

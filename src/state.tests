@@ -1,20 +1,33 @@
 // These tests break each rule on purpose. The mutations never do, so nothing else would notice if a
 // rule were weakened or removed.
+import ../share/level { Level }
 import ./firm { voyage }
 
-// Ann is a coastal skipper who has logged a passage. Bo has confirmed it, and Meg hasn't. It's now
-// the first day of 1970.
+// Ann is a coastal skipper who has logged a passage. Bo and Cy have confirmed it, and Meg hasn't.
+// Ann has vouched for Bo. It's now the first day of 1970.
 fn sample() -> State {
   var db = State {}
-  for id in ["meg", "ann", "bo"] { db.people.insert(id, Person("Someone", :active)) }
+  for id in ["meg", "ann", "bo", "cy"] { db.people.insert(id, Person("Someone", :active)) }
   db.appointments.insert("ann", appointed_by("meg"))
   db.passages.insert("north", passage_on("1969-06-01", "1969-06-09"))
-  for id in ["ann", "bo"] {
+  for id in ["ann", "bo", "cy"] {
     db.berths.insert(("north", id), Berth { is_confirmed: true })
   }
 
   db.berths.insert(("north", "meg"), Berth { is_confirmed: false })
+  db.references.insert("praise", reference("ann", "bo", :deckhand))
   db
+}
+
+fn reference(writer_id: Str, sailor_id: Str, level: Level) -> Reference {
+  Reference {
+    writer_id,
+    sailor_id,
+    passage_id: "north",
+    level,
+    remarks: "Sound",
+    written_at: Moment.epoch(),
+  }
 }
 
 fn passage_on(departed: Str, arrived: Str) -> Passage {
@@ -89,4 +102,43 @@ test "nobody is on two passages at once, or on one that doesn't exist" {
 
   expect broken_by("ann", db => db.berths.put(("new", "bo"), Berth { is_confirmed: false }))
     == "a berth's passage exists"
+}
+
+test "nobody vouches for themselves, or in someone else's name" {
+  rule = "nobody vouches for themselves, or in someone else's name"
+  expect broken_by("ann", db => db.references.put("new", reference("ann", "cy", :deckhand))) is none
+  expect broken_by("ann", db => db.references.put("new", reference("ann", "ann", :deckhand)))
+    == rule
+  expect broken_by(
+    each("bo", "meg"),
+    db => db.references.put("new", reference("ann", "cy", :deckhand)),
+  ) == rule
+}
+
+test "nobody vouches above their own level" {
+  rule = "nobody vouches above their own level"
+  expect broken_by("ann", db => db.references.put("new", reference("ann", "cy", :coastal_skipper)))
+    is none
+  expect broken_by("ann", db => db.references.put("new", reference("ann", "cy", :ocean_skipper)))
+    == rule
+  expect broken_by("bo", db => db.references.put("new", reference("bo", "cy", :deckhand))) == rule
+}
+
+test "only its writer withdraws or rewords a reference" {
+  rule = "only its writer withdraws or rewords a reference"
+  reworded = Reference { ..reference("ann", "bo", :deckhand), remarks: "Very sound" }
+  expect broken_by("ann", db => db.references.remove("praise")) is none
+  expect broken_by("ann", db => db.references.put("praise", reworded)) is none
+  expect broken_by(each("bo", "meg"), db => db.references.remove("praise")) == rule
+  expect broken_by(each("bo", "meg"), db => db.references.put("praise", reworded)) == rule
+  expect broken_by("ann", db => db.references.put("praise", reference("ann", "cy", :deckhand)))
+    == rule
+}
+
+test "a reference comes from a passage that both sailors have confirmed" {
+  expect broken_by("ann", db => db.references.put("new", reference("ann", "meg", :deckhand)))
+    == "a reference comes from a passage that both sailors have confirmed"
+  expect broken_by("cy", db => db.berths.remove(("north", "cy"))) is none
+  expect broken_by("bo", db => db.berths.remove(("north", "bo")))
+    == "a berth that a reference rests on stays confirmed"
 }

@@ -1,0 +1,107 @@
+// Writing, rewording and withdrawing a reference.
+import calls { Edit, Seen }
+import server/backend { Tx, User }
+import ../share/level { Level, reaches }
+import ./access { Viewer }
+import ./levels
+import ./rating
+import ./roll { Roll, Shift }
+import ./rows { Reference, Remarks }
+import ./state { State }
+
+pub data Words { remarks: Remarks }
+
+// What a reference for `level` would do. `is_allowed` is false above the writer's own level.
+pub data Option { level: Level, is_allowed: Bool, shifts: List<Shift> }
+
+// `earlier` is the highest level in the writer's other references for this sailor.
+pub data Options { options: List<Option>, own_level: Level?, earlier: Level? }
+
+export query options(user: User, db: State, sailor_id: Text) -> Options {
+  viewer = access.viewer(db, user)
+  _ = access.sailor(db, viewer, sailor_id)
+  roll = Roll(db, viewer)
+  earlier =
+    roll.evidence.vouches.filter(it => it.writer_id == viewer.id and it.sailor_id == sailor_id)
+  Options {
+    options: Level.all.map(level => {
+      vouch = rating.Vouch { id: "", writer_id: viewer.id, sailor_id, level }
+      shifts = roll.what_if(evidence => evidence.vouches.push(vouch))
+      Option { level, is_allowed: reaches(roll.level(viewer.id), level), shifts }
+    }),
+    own_level: roll.level(viewer.id),
+    earlier: earlier.max_by(it => it.level.rank)?.level,
+  }
+}
+
+export mutation write(
+  user: User,
+  edit db: State,
+  edit tx: Tx,
+  passage_id: Text,
+  sailor_id: Text,
+  level: Level,
+  words: Words,
+) -> Text {
+  _ = access.passage(db, access.viewer(db, user), passage_id)
+  if access.vouch_refusal(db, tx.user_id, passage_id, sailor_id) is some(reason) {
+    fail calls.forbidden(reason)
+  }
+
+  own_level = levels.level_of(db, tx.user_id)
+  if not reaches(own_level, level) { fail calls.forbidden(too_high(own_level)) }
+
+  id = tx.new_id()
+  db.references.insert(id, Reference {
+    writer_id: tx.user_id,
+    sailor_id,
+    passage_id,
+    level,
+    remarks: words.remarks,
+    written_at: tx.now,
+  })
+
+  id
+}
+
+fn too_high(own_level: Level?) -> Text {
+  own = own_level else return "You can't vouch for anyone until you hold a level yourself."
+  "You can vouch only up to your own level, which is {own.noun}."
+}
+
+export mutation reword(
+  user: User,
+  edit db: State,
+  edit tx: Tx,
+  id: Text,
+  change: Edit<Words>,
+) -> Words {
+  saved = access.own_reference(db, access.viewer(db, user), tx.user_id, id)
+  words = change.over(Words { remarks: saved.remarks })
+  db.references.put(id, Reference { ..saved, remarks: words.remarks })
+  words
+}
+
+// Whose levels would fall without a reference. Its writer sees this before they withdraw it.
+pub data Withdrawal { id: Text, shifts: List<Shift> }
+
+export query withdrawal(user: User, db: State, id: Text) -> Withdrawal {
+  viewer = access.viewer(db, user)
+  _ = access.own_reference(db, viewer, viewer.id, id)
+  withdrawal_of(db, viewer, id)
+}
+
+export mutation withdraw(user: User, edit db: State, edit tx: Tx, seen: Seen<Withdrawal>) {
+  (viewer, id) = (access.viewer(db, user), seen.value.id)
+  _ = access.own_reference(db, viewer, tx.user_id, id)
+  seen.check_unchanged(
+    withdrawal_of(db, viewer, id),
+    message: "The levels that rest on this reference have changed. Look again before you withdraw it.",
+  )
+  db.references.remove(id)
+}
+
+fn withdrawal_of(db: State, viewer: Viewer, id: Str) -> Withdrawal {
+  shifts = Roll(db, viewer).what_if(evidence => evidence.vouches.retain(it => it.id != id))
+  Withdrawal { id, shifts }
+}
