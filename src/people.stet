@@ -24,6 +24,8 @@ pub fn add_first_manager() {
     database,
     Role.manager.rank(),
     (draft, manager) => {
+      // The proof of the rules doesn't know this by itself.
+      if draft.tx.role < Role.manager.rank() { panic("the first manager is added as a manager") }
       draft.state.people.insert(manager.id, Person("Manager", :active))
     },
   )
