@@ -55,7 +55,7 @@ form.invite { display: grid; grid-template-columns: repeat(auto-fit, minmax(11re
 .tick { display: flex; align-items: center; gap: .5rem }
 .prompt { display: flex; flex-wrap: wrap; align-items: center; justify-content: space-between; gap: 1rem; border-color: var(--brass); background: var(--warning-soft) }
 .picker { width: 16rem }
-dialog > h2 { margin-bottom: 1rem }
+dialog > :is(h2, hgroup) { margin-bottom: 1rem }
 
 /* Levels */
 .stripes {
@@ -78,3 +78,13 @@ dialog > h2 { margin-bottom: 1rem }
 .shifts { display: grid; gap: .125rem; margin: 0; padding: 0; list-style: none }
 .shifts li::before { content: "▼" / ""; margin-inline-end: .5em; font-size: .75em; color: var(--destructive) }
 .shifts li.rises::before { content: "▲" / ""; color: var(--success) }
+
+/* References */
+.references { display: grid; grid-template-columns: repeat(auto-fill, minmax(min(100%, 24rem), 1fr)); gap: 1rem }
+.reference { display: flex; flex-direction: column; gap: .75rem }
+.reference > header { display: flex; align-items: center; gap: .75rem }
+.reference h3 { font: 400 1rem/1.4 var(--font-sans) }
+.reference h3 a { font-weight: 600 }
+.reference small a { color: inherit }
+.reference blockquote { margin: 0; padding: 0; border: 0; color: inherit; font: 1.05rem/1.5 var(--font-heading); white-space: pre-line; overflow-wrap: anywhere }
+.reference > footer { display: flex; flex-wrap: wrap; align-items: center; justify-content: space-between; min-height: 2rem; margin-top: auto }

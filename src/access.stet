@@ -118,6 +118,19 @@ pub fn reference(db: State, _viewer: Viewer, id: Str) -> Reference {
   db.references.get(id) else fail calls.not_found("That reference has been withdrawn.")
 }
 
+// These three give references by id, oldest first.
+pub fn references_for(db: State, _viewer: Viewer, sailor_id: Str) -> Map<Text, Reference> {
+  db.references.all_with_key(it => it.sailor, sailor_id).to_map()
+}
+
+pub fn references_by(db: State, _viewer: Viewer, writer_id: Str) -> Map<Text, Reference> {
+  db.references.all_with_key(it => it.writer, writer_id).to_map()
+}
+
+pub fn references_from(db: State, _viewer: Viewer, passage_id: Str) -> Map<Text, Reference> {
+  db.references.all_with_key(it => it.passage, passage_id).to_map()
+}
+
 // A mutation passes `tx.user_id` as the writer, since that's who the rules are about.
 pub fn own_reference(db: State, viewer: Viewer, writer_id: Str, id: Str) -> Reference {
   saved = reference(db, viewer, id)

@@ -74,7 +74,7 @@ pub fn vouch(
   level: Level,
   remarks: Str = "Sound",
 ) -> Text {
-  writer.client.send(Server.references.write(passage_id, sailor.id, level, Words { remarks }))
+  writer.client.send(Server.references.write(passage_id, sailor.id, Words { remarks }, level))
 }
 
 pub fn withdraw(writer: Hand, id: Str) {

@@ -4,6 +4,7 @@ import server/backend { User }
 import ../share/level { rank_of }
 import ./access { PassageAction, Viewer }
 import ./berths
+import ./reference_cards { ReferenceCard }
 import ./roll { Roll, Sailor }
 import ./rows { Voyage }
 import ./state { State }
@@ -24,13 +25,14 @@ export query list(user: User, db: State) -> List<PassageRow> {
   })
 }
 
-pub data Shipmate { sailor: Sailor, is_confirmed: Bool, is_me: Bool }
+pub data Shipmate { sailor: Sailor, is_confirmed: Bool, is_me: Bool, may_vouch: Bool }
 
 pub data PassageDetail {
   id: Text,
   voyage: Voyage,
   logger: Sailor,
   crew: List<Shipmate>,
+  references: List<ReferenceCard>,
   allowed: List<PassageAction>,
 }
 
@@ -42,6 +44,7 @@ export query one(user: User, db: State, id: Text) -> PassageDetail {
     voyage: passage.voyage,
     logger: roll.sailor(passage.logger_id),
     crew: crew_of(db, viewer, roll, id),
+    references: reference_cards.cards(db, viewer, roll, access.references_from(db, viewer, id)),
     allowed: PassageAction.all.filter(
       action => access.passage_refusal(db, viewer, id, action) is none
     ),
@@ -54,6 +57,7 @@ fn crew_of(db: State, viewer: Viewer, roll: Roll, passage_id: Str) -> List<Shipm
     sailor: roll.sailor(id),
     is_confirmed: berths.is_confirmed(db, passage_id, id),
     is_me: id == viewer.id,
+    may_vouch: roll.may_vouch(db, viewer, passage_id, id),
   })
 
   crew.sorted_by(it => (-rank_of(it.sailor.level), it.sailor.name[..]))

@@ -40,8 +40,8 @@ export mutation write(
   edit tx: Tx,
   passage_id: Text,
   sailor_id: Text,
-  level: Level,
   words: Words,
+  level: Level,
 ) -> Text {
   _ = access.passage(db, access.viewer(db, user), passage_id)
   if access.vouch_refusal(db, tx.user_id, passage_id, sailor_id) is some(reason) {

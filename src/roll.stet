@@ -31,6 +31,12 @@ pub fn Roll.name(self, id: Str) -> Text {
 
 pub fn Roll.sailor(self, id: Str) -> Sailor { Sailor { id, name: @name(id), level: @level(id) } }
 
+// Whether the viewer could write a reference for this sailor from this passage, at some level.
+pub fn Roll.may_vouch(self, db: State, viewer: Viewer, passage_id: Str, sailor_id: Str) -> Bool {
+  @level(viewer.id) is not none
+    and access.vouch_refusal(db, viewer.id, passage_id, sailor_id) is none
+}
+
 pub fn Roll.shifts(self, changes: [LevelChange]) -> List<Shift> {
   changes.map(change => Shift {
     sailor_id: change.sailor_id,

@@ -26,12 +26,18 @@ pub BerthIndexes is store.Indexes<(Text, Text), Berth> {
 }
 
 pub data ReferenceIndexes {
+  sailor: store.Index<Text>,
+  writer: store.Index<Text>,
+  passage: store.Index<Text>,
   berth: store.Index<(Text, Text)>,           // the passage with its writer, and with its sailor
   occasion: store.Index<(Text, Text, Text)>,  // its passage, its writer and its sailor
 }
 
 pub ReferenceIndexes is store.Indexes<Text, Reference> {
   fn add_keys(edit self, _id: Text, row: Reference) {
+    @sailor.add(row.sailor_id)
+    @writer.add(row.writer_id)
+    @passage.add(row.passage_id)
     @berth.add((row.passage_id, row.writer_id))
     @berth.add((row.passage_id, row.sailor_id))
     @occasion.add_unique((row.passage_id, row.writer_id, row.sailor_id))

@@ -10,6 +10,8 @@ import ../../src/passages
 import ./layout { Shell }
 import ./parts { LevelTag, SailorLink, SailorPicker }
 import ./passage_parts { ConfirmButtons, route, VoyageFields }
+import ./reference_card { ReferenceList }
+import ./reference_dialogs { VouchButton }
 
 view PassageScreen(id: Text) at "/passages/{id}" in Shell {
   live passage = await Server.passage_views.one(id)
@@ -53,6 +55,13 @@ view PassageScreen(id: Text) at "/passages/{id}" in Shell {
         <ShipmateRow passage={@passage} shipmate={shipmate}/>
       }
     </ul>
+    if @passage.crew.any(it => it.is_me and it.sailor.level is none) {
+      <p class="muted">"You can vouch for your shipmates once you hold a level yourself."</p>
+    }
+  </section>
+  <section>
+    <h2>"References from this passage"</h2>
+    <ReferenceList cards={@passage.references} empty="Nobody has written one yet."/>
   </section>
 }
 
@@ -73,6 +82,8 @@ view ShipmateRow(passage: PassageDetail, shipmate: Shipmate) {
           "Remove"
         </button>
       }
+    } else if shipmate.may_vouch {
+      <VouchButton class="small" sailor={@sailor} passage_id={passage.id} voyage={passage.voyage}/>
     } else if shipmate.is_me and passage.allowed.has(:leave) {
       <button
         class="small ghost"

@@ -1,0 +1,46 @@
+// References as the page shows them.
+import ../share/level { Level, rank_of }
+import ./access { Viewer }
+import ./roll { Roll, Sailor }
+import ./rows { Reference, Voyage }
+import ./state { State }
+
+// `counts_as` is lower than `level` if the writer's own level has fallen since they wrote it.
+pub data ReferenceCard {
+  key id: Text,
+  writer: Sailor,
+  sailor: Sailor,
+  level: Level,
+  counts_as: Level?,
+  remarks: Text,
+  passage_id: Text,
+  voyage: Voyage,
+  written_at: Moment,
+  is_mine: Bool,
+}
+
+// The newest come first.
+pub fn cards(
+  db: State,
+  viewer: Viewer,
+  roll: Roll,
+  references: Map<Text, Reference>,
+) -> List<ReferenceCard> {
+  references.map((id, saved) => card(db, viewer, roll, id, saved)).reversed()
+}
+
+fn card(db: State, viewer: Viewer, roll: Roll, id: Str, saved: Reference) -> ReferenceCard {
+  writer = roll.sailor(saved.writer_id)
+  ReferenceCard {
+    id,
+    counts_as: if rank_of(writer.level) < saved.level.rank { writer.level } else { saved.level },
+    writer,
+    sailor: roll.sailor(saved.sailor_id),
+    level: saved.level,
+    remarks: saved.remarks,
+    passage_id: saved.passage_id,
+    voyage: access.passage(db, viewer, saved.passage_id).voyage,
+    written_at: saved.written_at,
+    is_mine: saved.writer_id == viewer.id,
+  }
+}

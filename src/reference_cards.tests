@@ -1,0 +1,105 @@
+import test_tabs { css }
+import server/scenarios { becomes_true, wait }
+import ./firm { appoint, hand, level_of, log_passage, sail, vouch, voyage }
+import ./main { play }
+import ./passage_views
+
+test "a skipper vouches up to their own level, and sees first what it will do"
+    with scenarios, test_tabs {
+  play(() => {
+    (ann, bo, cy) = (hand("Ann", :coastal_skipper), hand("Bo", :watch_leader), hand("Cy"))
+    passage = sail([ann, bo, cy])
+    _ = vouch(bo, cy, passage, :watch_leader, "Keeps a good log")
+    tab = ann.client.open_tab("/passages/{passage}")
+    expect not tab.is_visible("Vouch for Ann")
+    tab.click("Vouch for Cy")
+    expect tab.is_disabled("Ocean skipper")
+    tab.click("Coastal skipper")
+    expect tab.texts(css(".shifts li")) == ["Cy: Unrated → Watch leader"]
+    tab.type("What you saw", "Calm in a gale")
+    tab.set_network(each(:ok, :lost_reply(1)))
+    tab.click("Save reference")
+    wait(45s)
+
+    expect level_of(cy) == :watch_leader and not tab.is_visible("Vouch for Cy")
+    expect tab.texts(css(".reference h3")) == ["Ann vouches for Cy", "Bo vouches for Cy"]
+    expect tab.texts(css(".reference blockquote")) == ["Calm in a gale", "Keeps a good log"]
+    expect tab.texts(css(".reference .level-tag")) == ["Coastal skipper", "Watch leader"]
+    expect tab.count(css(".reference button", text: "Withdraw")) == 1
+  })
+}
+
+test "there's no button for an unrated sailor, or for a shipmate who hasn't confirmed"
+    with scenarios, test_tabs {
+  play(() => {
+    (ann, bo) = (hand("Ann", :deckhand), hand("Bo"))
+    as_bo = bo.client.open_tab("/passages/{sail([ann, bo])}")
+    expect not as_bo.is_visible("Vouch for Ann")
+      and as_bo.has_text(css("main"), "once you hold a level")
+    unconfirmed = log_passage(ann, [bo], voyage("2027-01-04", "2027-01-20"))
+    expect not ann.client.open_tab("/passages/{unconfirmed}").is_visible("Vouch for Bo")
+  })
+}
+
+test "a writer whose level falls as they type is told so, and keeps their words"
+    with scenarios, test_tabs {
+  play(() => {
+    (ann, bo) = (hand("Ann", :ocean_skipper), hand("Bo"))
+    tab = ann.client.open_tab("/passages/{sail([ann, bo])}")
+    tab.click("Vouch for Bo")
+    tab.click("Ocean skipper")
+    tab.type("What you saw", "Ready for anything")
+    appoint(ann, :deckhand)
+    wait(each(0s, 15s))
+    tab.click("Save reference")
+    expect tab.has_text(css("dialog"), "only up to your own level")
+    expect tab.value("What you saw") == "Ready for anything"
+    expect ann.client.send(
+      Server.passage_views.one(tab.address().cut_last('/').1 else "")
+    ).references.is_empty()
+  })
+}
+
+test "a writer is warned that their earlier, higher reference still counts"
+    with scenarios, test_tabs {
+  play(() => {
+    (ann, bo) = (hand("Ann", :ocean_skipper), hand("Bo"))
+    _ = vouch(ann, bo, sail([ann, bo]), :coastal_skipper)
+    tab = ann.client.open_tab("/passages/{sail([ann, bo], month: 2)}")
+    tab.click("Vouch for Bo")
+    tab.click("Coastal skipper")
+    expect tab.count(css("dialog .alert")) == 0 and tab.is_visible("Nobody's level will change.")
+    tab.click("Deckhand")
+    expect tab.has_text(css("dialog .alert"), "earlier reference for coastal skipper")
+  })
+}
+
+test "a writer rewords a reference, and sees who would fall before withdrawing it"
+    with scenarios, test_tabs {
+  play(() => {
+    (ann, bo, cy, di) =
+      (hand("Ann", :watch_leader), hand("Bo", :watch_leader), hand("Cy"), hand("Di", :deckhand))
+    passage = sail([ann, bo, cy, di])
+    for (writer, sailor) in [(ann, cy), (bo, cy), (bo, di), (cy, di)] {
+      _ = vouch(writer, sailor, passage, :watch_leader)
+    }
+
+    tab = ann.client.open_tab("/passages/{passage}")
+    tab.click("Reword your reference for Cy")
+    tab.type("What you saw", "Very sound")
+    tab.click("Save")
+    expect tab.is_visible("Very sound")
+
+    tab.click("Withdraw your reference for Cy")
+    expect tab.texts(css(".shifts li"))
+      == ["Cy: Watch leader → Unrated", "Di: Watch leader → Deckhand"]
+    tab.click("Withdraw it")
+    expect level_of(di) == :deckhand and tab.count(css("dialog")) == 0
+    expect tab.texts(css(".reference .alert")) == ["This doesn't count while Cy is unrated."]
+    appoint(cy, :deckhand)
+    expect becomes_true(
+      15s,
+      () => tab.is_visible("This counts only up to deckhand, which is Cy's own level now."),
+    )
+  })
+}
