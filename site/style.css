@@ -88,3 +88,6 @@ dialog > :is(h2, hgroup) { margin-bottom: 1rem }
 .reference small a { color: inherit }
 .reference blockquote { margin: 0; padding: 0; border: 0; color: inherit; font: 1.05rem/1.5 var(--font-heading); white-space: pre-line; overflow-wrap: anywhere }
 .reference > footer { display: flex; flex-wrap: wrap; align-items: center; justify-content: space-between; min-height: 2rem; margin-top: auto }
+.advice { display: grid; gap: .125rem; padding: .625rem .75rem; border-radius: var(--radius); background: var(--muted) }
+.advice small { display: flex; align-items: center; gap: .375rem; color: var(--muted-foreground) }
+.advice p { white-space: pre-line; overflow-wrap: anywhere }

@@ -2,6 +2,7 @@
 // test the caller themselves.
 import calls
 import server/backend { Staff, User }
+import server/private_rows
 import ./berths
 import ./roles
 import ./rows { Appointment, Passage, Person, Reference }
@@ -129,6 +130,18 @@ pub fn references_by(db: State, _viewer: Viewer, writer_id: Str) -> Map<Text, Re
 
 pub fn references_from(db: State, _viewer: Viewer, passage_id: Str) -> Map<Text, Reference> {
   db.references.all_with_key(it => it.passage, passage_id).to_map()
+}
+
+// A reference's private advice, or "" if it isn't by the viewer or for them.
+pub fn advice(db: State, viewer: Viewer, id: Str) -> Text {
+  claim if not result.is_empty() {
+    db.references.row(id) is some(it) and (viewer.id == it.writer_id or viewer.id == it.sailor_id)
+  }
+
+  saved = db.references.get(id) else return ""
+  if viewer.id != saved.writer_id and viewer.id != saved.sailor_id { return "" }
+  stored = db.advice.get(id) else return ""
+  stored.read(private_rows.read_as(saved.sailor_id)) else ""
 }
 
 // A mutation passes `tx.user_id` as the writer, since that's who the rules are about.

@@ -40,6 +40,28 @@ test "only managers can tell what someone's email address is" with scenarios {
   })
 }
 
+test "neither a manager nor another shipmate can tell what a reference's advice is" with scenarios {
+  set_time_limit(5m)
+  two_worlds.run(play, worlds => {
+    (ann, bo, cy) = (hand("Ann", :deckhand), hand("Bo"), hand("Cy", :deckhand))
+    passage = sail([ann, bo, cy])
+    writing = ["Reef early", ""].map(
+      advice => Server.references.write(
+        passage,
+        bo.id,
+        Words { remarks: "Sound", advice },
+        :deckhand,
+      )
+    )
+    _ = worlds.secretly_either(
+      owner: ann.client,
+      outsiders: [cy.client, signed_in("manager"), anonymous()],
+      () => ann.client.post_call(writing[0]),
+      () => ann.client.post_call(writing[1]),
+    )
+  })
+}
+
 // What a newcomer may use is listed after `except`, so that a route that's added later is tested
 // too.
 const only_for_crew = """

@@ -13,6 +13,7 @@ pub data ReferenceCard {
   level: Level,
   counts_as: Level?,
   remarks: Text,
+  advice: Text,
   passage_id: Text,
   voyage: Voyage,
   written_at: Moment,
@@ -38,6 +39,7 @@ fn card(db: State, viewer: Viewer, roll: Roll, id: Str, saved: Reference) -> Ref
     sailor: roll.sailor(saved.sailor_id),
     level: saved.level,
     remarks: saved.remarks,
+    advice: access.advice(db, viewer, id),
     passage_id: saved.passage_id,
     voyage: access.passage(db, viewer, saved.passage_id).voyage,
     written_at: saved.written_at,

@@ -103,3 +103,22 @@ test "a writer rewords a reference, and sees who would fall before withdrawing i
     )
   })
 }
+
+test "advice is shown to its writer and its sailor, and to nobody else" with scenarios, test_tabs {
+  play(() => {
+    (ann, bo, cy) = (hand("Ann", :deckhand), hand("Bo"), hand("Cy"))
+    tab = ann.client.open_tab("/passages/{sail([ann, bo, cy])}")
+    tab.click("Vouch for Bo")
+    tab.click("Deckhand")
+    tab.type("What you saw", "Keen")
+    tab.type("Private advice (optional)", "Reef early")
+    tab.click("Save reference")
+    tab.click("Reword your reference for Bo")
+    expect tab.value("Private advice (optional)") == "Reef early"
+    tab.type("Private advice (optional)", "Reef earlier")
+    tab.click("Save")
+    expect tab.is_visible("Reef earlier")
+      and bo.client.open_tab(tab.address()).is_visible("Reef earlier")
+    expect cy.client.open_tab(tab.address()).count(css(".advice")) == 0
+  })
+}

@@ -1,15 +1,16 @@
 // Writing, rewording and withdrawing a reference.
 import calls { Edit, Seen }
 import server/backend { Tx, User }
+import server/private_rows { Private }
 import ../share/level { Level, reaches }
 import ./access { Viewer }
 import ./levels
 import ./rating
 import ./roll { Roll, Shift }
-import ./rows { Reference, Remarks }
+import ./rows { Advice, Reference, Remarks }
 import ./state { State }
 
-pub data Words { remarks: Remarks }
+pub data Words { remarks: Remarks, advice: Advice = "" }
 
 // What a reference for `level` would do. `is_allowed` is false above the writer's own level.
 pub data Option { level: Level, is_allowed: Bool, shifts: List<Shift> }
@@ -61,6 +62,7 @@ export mutation write(
     written_at: tx.now,
   })
 
+  db.advice.insert(id, Private(sailor_id, words.advice))
   id
 }
 
@@ -76,8 +78,10 @@ export mutation reword(
   id: Text,
   change: Edit<Words>,
 ) -> Words {
-  saved = access.own_reference(db, access.viewer(db, user), tx.user_id, id)
-  words = change.over(Words { remarks: saved.remarks })
+  viewer = access.viewer(db, user)
+  saved = access.own_reference(db, viewer, tx.user_id, id)
+  words = change.over(Words { remarks: saved.remarks, advice: access.advice(db, viewer, id) })
+  db.advice.put(id, Private(saved.sailor_id, words.advice))
   db.references.put(id, Reference { ..saved, remarks: words.remarks })
   words
 }
@@ -99,6 +103,7 @@ export mutation withdraw(user: User, edit db: State, edit tx: Tx, seen: Seen<Wit
     message: "The levels that rest on this reference have changed. Look again before you withdraw it.",
   )
   db.references.remove(id)
+  db.advice.remove(id)
 }
 
 fn withdrawal_of(db: State, viewer: Viewer, id: Str) -> Withdrawal {

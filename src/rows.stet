@@ -78,6 +78,9 @@ pub type Remarks = Text
   where not it.is_blank() and it.char_count() <= 1_000,
     "Say what you saw, in up to 1,000 characters."
 
+// What the writer says to the sailor alone. It's kept in a table of its own.
+pub type Advice = Text where it.char_count() <= 1_000, "Keep the advice to 1,000 characters."
+
 pub data Reference {
   writer_id: Text,
   sailor_id: Text,

@@ -115,3 +115,16 @@ pub fn cited_berths_stay(before: State, after: State) -> Bool {
     new_row?.is_confirmed == true or not berths.is_cited(after, key.0, key.1)
   })
 }
+
+pub fn advice_follows_reference(before: State, after: State, actor: Actor) -> Bool {
+  after.advice.all_changes(before.advice, (id, _, new_row) => {
+    stored = new_row else return not after.references.has(id)
+    after.references.get(id) is some(it)
+      and it.writer_id == actor.id
+      and it.sailor_id == stored.owner
+  })
+    and after.references.all_changes(
+      before.references,
+      (id, _, new_row) => new_row is not none or not after.advice.has(id),
+    )
+}

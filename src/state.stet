@@ -1,10 +1,11 @@
 // What the server saves, and the rules that every change has to follow. Rows are held in memory,
 // and each change is synced to a log on disk before the reply is sent.
 import server/members
+import server/private_rows { Private }
 import server/saved_state
 import server/store
 import ./roles { Role }
-import ./rows { Appointment, Berth, Passage, Person, Reference }
+import ./rows { Advice, Appointment, Berth, Passage, Person, Reference }
 import ./rules
 
 pub type State {
@@ -15,6 +16,9 @@ pub type State {
   // By passage and sailor.
   pub berths: store.Table<(Text, Text), Berth, store.InMemory, BerthIndexes> = store.Table(),
   pub references: store.Table<Text, Reference, store.InMemory, ReferenceIndexes> = store.Table(),
+
+  // By reference. Each row's owner is the sailor that it's for.
+  pub advice: store.Table<Text, Private<Advice>> = store.Table(),
 }
 
 pub State is store.Tables
@@ -69,7 +73,7 @@ pub State is saved_state.Stored {
   // has `stet prove` show that no mutation even tries to break that rule.
   fn rules(before: State, after: State, edit tx: saved_state.Tx) {
     // A new table won't compile until it's listed here, as a reminder to give it a rule.
-    State { people: _, appointments: _, passages: _, berths: _, references: _ } = after
+    State { people: _, appointments: _, passages: _, berths: _, references: _, advice: _ } = after
     actor = rules.Actor { id: tx.user_id, is_manager: tx.role >= Role.manager.rank() }
 
     kept_own_profile = tx.keeps_rule(
@@ -120,6 +124,10 @@ pub State is saved_state.Stored {
     )
     proved require kept_withdrawal
 
+    tx.guard_rule(
+      "advice is changed only by its reference's writer, and goes when that does",
+      rules.advice_follows_reference(before, after, actor),
+    )
     tx.guard_rule(
       "a passage that a shipmate has confirmed is changed only by a manager",
       rules.confirmed_passage_is_settled(before, after, actor),

@@ -142,3 +142,14 @@ test "a reference comes from a passage that both sailors have confirmed" {
   expect broken_by("bo", db => db.berths.remove(("north", "bo")))
     == "a berth that a reference rests on stays confirmed"
 }
+
+test "advice is changed only by its reference's writer, and goes when that does" {
+  rule = "advice is changed only by its reference's writer, and goes when that does"
+  expect broken_by("ann", db => db.advice.put("praise", Private("bo", "Reef early"))) is none
+  expect broken_by("ann", db => db.advice.put("praise", Private("cy", "Reef early"))) == rule
+  expect broken_by("bo", db => db.advice.put("praise", Private("bo", "Reef early"))) == rule
+  expect broken_by("ann", db => {
+    db.advice.put("praise", Private("bo", "Reef early"))
+    db.references.remove("praise")
+  }) == rule
+}

@@ -1,5 +1,6 @@
 // A reference, with its writer's buttons.
 import avatar { Avatar }
+import icons { Icon }
 import ../../src/reference_cards { ReferenceCard }
 import ./parts { day_of, LevelTag, SailorLink }
 import ./passage_parts { route }
@@ -27,6 +28,12 @@ view Card(card: ReferenceCard) {
       </div>
     </header>
     <blockquote>{card.remarks}</blockquote>
+    if not card.advice.is_blank() {
+      <aside class="advice">
+        <small><Icon name={icons.lock}/>"Just between the two of you"</small>
+        <p>{card.advice}</p>
+      </aside>
+    }
     if card.counts_as != card.level {
       <p class="alert warning">
         if card.counts_as is some(level) {

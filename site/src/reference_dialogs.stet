@@ -100,10 +100,20 @@ view WordsFields(edit words: Draft<Words>) {
       ></textarea>
     </label>
   </div>
+  <div>
+    <label>
+      "Private advice (optional)"
+      <textarea
+        rows="2"
+        placeholder="Only the two of you can read this."
+        value={edit @words.advice}
+      ></textarea>
+    </label>
+  </div>
 }
 
 pub view RewordDialog(card: ReferenceCard, on.close) {
-  var draft = Draft.of(Words { remarks: card.remarks })
+  var draft = Draft.of(Words { remarks: card.remarks, advice: card.advice })
 
   <dialog.Dialog aria-label="Reword your reference" on.close={on.close()}>
     <hgroup>
