@@ -91,3 +91,23 @@ dialog > :is(h2, hgroup) { margin-bottom: 1rem }
 .advice { display: grid; gap: .125rem; padding: .625rem .75rem; border-radius: var(--radius); background: var(--muted) }
 .advice small { display: flex; align-items: center; gap: .375rem; color: var(--muted-foreground) }
 .advice p { white-space: pre-line; overflow-wrap: anywhere }
+
+/* Profiles */
+.who { flex-wrap: nowrap }
+.profile > .row:first-child { flex-wrap: nowrap; --gap: 1rem }
+.profile .avatar { width: 4rem; height: 4rem; font-size: 1.4rem }
+.facts { --gap: .25rem 1.25rem }
+.facts .level-tag { color: var(--foreground); font-weight: 600 }
+.about { max-width: 44rem; white-space: pre-line; overflow-wrap: anywhere }
+.ladder { display: grid; grid-template-columns: repeat(4, 1fr); gap: .5rem; margin: 0; padding: 0; list-style: none }
+.ladder li {
+  display: grid; align-content: start; gap: .25rem; margin: 0; padding: .875rem 1rem;
+  border-top: 4px solid var(--border); border-radius: 0 0 var(--radius) var(--radius); background: var(--muted);
+}
+.ladder li:not(.held) .stripes { opacity: .35 }
+.ladder small { color: var(--muted-foreground) }
+.ladder .held { border-color: var(--brass); background: var(--selected) }
+.ladder .begun { border-image: linear-gradient(to right, var(--brass) 50%, var(--border) 50%) 1 }
+@media (max-width: 40rem) {
+  .ladder { grid-template-columns: 1fr 1fr }
+}

@@ -3,6 +3,7 @@ import server/scenarios
 import ./firm { appoint, hand, level_of, the_manager }
 import ./main { play }
 import ./people
+import ./sample { sample_firm }
 
 test "a manager makes, changes and ends an appointment" with scenarios {
   play(() => {
@@ -71,5 +72,13 @@ test "a manager sees what an appointment will do, makes it and ends it" with sce
     tab.click("No appointment")
     tab.click("End appointment")
     expect level_of(ann) is none
+  })
+}
+
+test "each appointment shows how many other levels rest on it" with scenarios, test_tabs {
+  play(() => {
+    tab = sample_firm().tom.client.open_tab("/appointments")
+    expect tab.texts(css("tbody a")) == ["Pieter van Wyk", "Thandi Mokoena", "Yusuf Abrahams"]
+    expect tab.texts(css("tbody td:nth-child(4)")) == ["4", "4", "3"]
   })
 }

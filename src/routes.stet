@@ -8,6 +8,7 @@ import ./crew
 import ./passage_views
 import ./passages
 import ./people
+import ./profiles
 import ./references
 import ./reset
 import ./state { database }
@@ -27,6 +28,7 @@ pub fn add(edit router: backend.Router) {
   passage_views.add_routes(edit router)
   passages.add_routes(edit router)
   people.add_routes(edit router)
+  profiles.add_routes(edit router)
   references.add_routes(edit router)
   reset.add_routes(edit router)
   backend.add_sign_out(edit router, database)

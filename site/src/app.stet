@@ -9,6 +9,7 @@ import ./crew_screen
 import ./passage_screen
 import ./passages_screen
 import ./people_screen
+import ./profile_screen
 import ./reset_screens
 import ./sign_in { SignInForm }
 

@@ -1,0 +1,101 @@
+// A sailor's level, the references behind it, and their passages.
+import avatar { Avatar }
+import widgets/tabs
+import ../../src/profiles { Dossier }
+import ./appointment_dialog { AppointmentDialog }
+import ./ladder { Ladder }
+import ./layout { Shell }
+import ./parts { LevelTag }
+import ./passage_parts { distance, particulars, route }
+import ./reference_card { ReferenceList }
+import ./reference_dialogs { VouchButton }
+
+type Section = received | written | passages
+
+view ProfileScreen(id: Text, edit show: Section = :received) at "/crew/{id}" in Shell {
+  live dossier = await Server.profiles.one(id)
+
+  <title>{@dossier.sailor.name}</title>
+  <Heading dossier={@dossier}/>
+  if not @dossier.profile.about.is_blank() { <p class="about">{@dossier.profile.about}</p> }
+  <Ladder rungs={@dossier.ladder}/>
+  <tabs.Tabs
+    id="record"
+    aria-label="Record"
+    items={Section.all}
+    selected={@show}
+    on.select={@show = value}
+  >
+    view label(section) {
+      match section {
+        :received => "References ({@dossier.received.size})"
+        :written => "Written ({@dossier.written.size})"
+        :passages => "Passages ({@dossier.passages.size})"
+      }
+    }
+  </tabs.Tabs>
+  <tabs.Panel id="record">
+    match @show {
+      :received => <ReferenceList
+        cards={@dossier.received}
+        empty="Nobody has vouched for them yet."
+      />
+      :written => <ReferenceList
+        cards={@dossier.written}
+        empty="They haven't vouched for anyone yet."
+      />
+      :passages => <Passages dossier={@dossier}/>
+    }
+  </tabs.Panel>
+}
+
+view Heading(dossier: Dossier) {
+  var is_appointing = false
+
+  <header class="profile">
+    <div class="row">
+      <Avatar name={dossier.sailor.name}/>
+      <hgroup>
+        <h1>{dossier.sailor.name}</h1>
+        <p class="row facts">
+          <LevelTag level={dossier.sailor.level}/>
+          <span>"{distance(dossier.miles)} logged"</span>
+          if not dossier.profile.home_port.is_blank() { <span>{dossier.profile.home_port}</span> }
+          if dossier.has_left { <span class="badge warning">"Has left the firm"</span> }
+        </p>
+      </hgroup>
+    </div>
+    <div class="row">
+      if dossier.is_me { <a class="button" href="/account">"Edit profile"</a> }
+      if dossier.may_appoint {
+        <button on.click={@is_appointing = true}>"Appoint"</button>
+      }
+      if dossier.to_vouch_from is some(passage) {
+        <VouchButton
+          class="primary"
+          key={passage.id}
+          sailor={dossier.sailor}
+          passage_id={passage.id}
+          voyage={passage.voyage}
+        />
+      }
+    </div>
+  </header>
+  if @is_appointing {
+    <AppointmentDialog sailor={dossier.sailor} on.close={@is_appointing = false}/>
+  }
+}
+
+view Passages(dossier: Dossier) {
+  if dossier.passages.is_empty() { <p class="empty">"They haven't confirmed a passage yet."</p> }
+  <ul class="list sailed">
+    for passage in dossier.passages {
+      <li>
+        <div>
+          <a href="/passages/{passage.id}">{route(passage.voyage)}</a>
+          <small>{particulars(passage.voyage)}</small>
+        </div>
+      </li>
+    }
+  </ul>
+}

@@ -1,0 +1,42 @@
+// All that the firm knows about one sailor.
+import server/backend { User }
+import ./access
+import ./progress { Rung }
+import ./reference_cards { cards, ReferenceCard }
+import ./roll { Roll, Sailor }
+import ./rows { Profile }
+import ./sea_time { Sailed }
+import ./state { State }
+
+pub data Dossier {
+  sailor: Sailor,
+  profile: Profile,
+  has_left: Bool,
+  ladder: List<Rung>,
+  miles: Int,
+  passages: List<Sailed>,
+  received: List<ReferenceCard>,
+  written: List<ReferenceCard>,
+  is_me: Bool,
+  may_appoint: Bool,
+  to_vouch_from: Sailed?,  // the latest passage from which the user could write a reference
+}
+
+export query one(user: User, db: State, id: Text) -> Dossier {
+  viewer = access.viewer(db, user)
+  (person, roll) = (access.sailor(db, viewer, id), Roll(db, viewer))
+  passages = sea_time.sailed(db, viewer, id)
+  Dossier {
+    sailor: roll.sailor(id),
+    profile: person.profile,
+    has_left: person.status is :left,
+    ladder: progress.ladder(roll, id),
+    miles: sea_time.miles(passages),
+    to_vouch_from: passages.first_where(it => roll.may_vouch(db, viewer, it.id, id)),
+    passages,
+    received: cards(db, viewer, roll, access.references_for(db, viewer, id)),
+    written: cards(db, viewer, roll, access.references_by(db, viewer, id)),
+    is_me: id == viewer.id,
+    may_appoint: access.may_appoint(viewer, id),
+  }
+}
