@@ -111,3 +111,17 @@ dialog > :is(h2, hgroup) { margin-bottom: 1rem }
 @media (max-width: 40rem) {
   .ladder { grid-template-columns: 1fr 1fr }
 }
+
+/* The chain of trust */
+.links { margin: 0; padding: 0; list-style: none }
+.links li { position: relative; margin: 0 0 0 .375rem; padding: 0 0 1.125rem 1.25rem; border-left: 2px solid var(--border) }
+.links li:last-child { border-color: transparent }
+.links li::before {
+  content: ""; position: absolute; top: 0; left: -.5rem; box-sizing: border-box; width: .875rem; height: .875rem;
+  border: 3px solid var(--brass); border-radius: 50%; background: var(--background);
+}
+.links li.anchored::before { background: var(--brass) }
+.links .row { margin-top: -.25rem; margin-bottom: .25rem; justify-content: space-between }
+.links p { margin: 0; color: var(--muted-foreground); font-size: .925em; overflow-wrap: anywhere }
+.links p a { color: inherit }
+.links p svg { margin-inline-end: .375em; vertical-align: -.15em }

@@ -58,6 +58,10 @@ pub fn appointments(db: State, _viewer: Viewer) -> Map<Text, Appointment> {
   db.appointments.all().to_map()
 }
 
+pub fn appointment(db: State, _viewer: Viewer, sailor_id: Str) -> Appointment? {
+  db.appointments.get(sailor_id)
+}
+
 pub fn may_appoint(viewer: Viewer, sailor_id: Str) -> Bool {
   viewer.is_manager and viewer.id != sailor_id
 }

@@ -75,7 +75,7 @@ export mutation set(
 
 fn decision_about(db: State, viewer: access.Viewer, sailor_id: Str) -> Decision {
   _ = access.sailor(db, viewer, sailor_id)
-  (roll, current) = (Roll(db, viewer), access.appointments(db, viewer).get(sailor_id))
+  (roll, current) = (Roll(db, viewer), access.appointment(db, viewer, sailor_id))
   var options: List<Level?> = [none]
   for level in Level.all { options.push(level) }
   Decision {

@@ -1,6 +1,7 @@
 // All that the firm knows about one sailor.
 import server/backend { User }
 import ./access
+import ./chain { Link }
 import ./progress { Rung }
 import ./reference_cards { cards, ReferenceCard }
 import ./roll { Roll, Sailor }
@@ -13,6 +14,7 @@ pub data Dossier {
   profile: Profile,
   has_left: Bool,
   ladder: List<Rung>,
+  chain: List<Link>,
   miles: Int,
   passages: List<Sailed>,
   received: List<ReferenceCard>,
@@ -31,6 +33,7 @@ export query one(user: User, db: State, id: Text) -> Dossier {
     profile: person.profile,
     has_left: person.status is :left,
     ladder: progress.ladder(roll, id),
+    chain: chain.of(db, viewer, roll, id),
     miles: sea_time.miles(passages),
     to_vouch_from: passages.first_where(it => roll.may_vouch(db, viewer, it.id, id)),
     passages,

@@ -15,6 +15,7 @@ test "a profile has a sailor's level, progress, references and passages" with sc
       "Thandi Mokoena vouches. Needs one more",
       "Needs two references",
     ]
+    tab.click("References (2)")
     expect tab.texts(css(".reference h3 a:first-child")) == ["Thandi Mokoena", "Sipho Dlamini"]
     for button in ["Appoint", "Edit profile", "Vouch for Lerato Khumalo"] {
       expect not tab.is_visible(button)

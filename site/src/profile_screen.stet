@@ -3,6 +3,7 @@ import avatar { Avatar }
 import widgets/tabs
 import ../../src/profiles { Dossier }
 import ./appointment_dialog { AppointmentDialog }
+import ./chain_view { Chain }
 import ./ladder { Ladder }
 import ./layout { Shell }
 import ./parts { LevelTag }
@@ -10,9 +11,9 @@ import ./passage_parts { distance, particulars, route }
 import ./reference_card { ReferenceList }
 import ./reference_dialogs { VouchButton }
 
-type Section = received | written | passages
+type Section = chain | received | written | passages
 
-view ProfileScreen(id: Text, edit show: Section = :received) at "/crew/{id}" in Shell {
+view ProfileScreen(id: Text, edit show: Section = :chain) at "/crew/{id}" in Shell {
   live dossier = await Server.profiles.one(id)
 
   <title>{@dossier.sailor.name}</title>
@@ -28,6 +29,7 @@ view ProfileScreen(id: Text, edit show: Section = :received) at "/crew/{id}" in 
   >
     view label(section) {
       match section {
+        :chain => "Chain of trust"
         :received => "References ({@dossier.received.size})"
         :written => "Written ({@dossier.written.size})"
         :passages => "Passages ({@dossier.passages.size})"
@@ -36,6 +38,7 @@ view ProfileScreen(id: Text, edit show: Section = :received) at "/crew/{id}" in 
   </tabs.Tabs>
   <tabs.Panel id="record">
     match @show {
+      :chain => <Chain links={@dossier.chain}/>
       :received => <ReferenceList
         cards={@dossier.received}
         empty="Nobody has vouched for them yet."
