@@ -113,6 +113,25 @@ dialog > :is(h2, hgroup) { margin-bottom: 1rem }
 }
 
 /* The chain of trust */
+.chain-and-links { display: grid; grid-template-columns: minmax(0, 3fr) minmax(0, 2fr); align-items: start; gap: 2rem }
+@media (max-width: 64rem) {
+  .chain-and-links { grid-template-columns: minmax(0, 1fr) }
+}
+.chain-and-links figure { display: grid; gap: .5rem; margin: 0 }
+.chain .zoomable-frame { border-radius: var(--radius); background: linear-gradient(var(--muted), var(--selected)) }
+.chain svg:has(.knot) { display: block; width: 100%; margin-inline: auto }
+.chain marker path { fill: var(--muted-foreground) }
+.rope { fill: none; stroke: var(--muted-foreground); stroke-width: 1.75 }
+.rope.appoints { stroke-dasharray: 5 4 }
+.knot > rect:first-child { fill: var(--card); stroke: var(--input) }
+.knot.top > rect:first-child { stroke: var(--brass); stroke-width: 3 }
+.knot text { fill: var(--muted-foreground); font-size: 13px }
+.knot .name { fill: var(--foreground); font-size: 14px; font-weight: 600 }
+.knot .board { fill: #1a3f60 }
+.knot .stripe { fill: var(--brass) }
+.knot.office > rect:first-child { fill: var(--navy); stroke: var(--brass) }
+.knot.office text { fill: var(--brass); text-anchor: middle }
+.knot.office .name { fill: white }
 .links { margin: 0; padding: 0; list-style: none }
 .links li { position: relative; margin: 0 0 0 .375rem; padding: 0 0 1.125rem 1.25rem; border-left: 2px solid var(--border) }
 .links li:last-child { border-color: transparent }

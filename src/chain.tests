@@ -23,6 +23,10 @@ test "a profile's chain leads back to the appointments, with each person once"
     ]
     expect tab.count(css(".anchored p", text: "Appointed by Marike de Villiers on Mar 1, 2027"))
       == 3
+    expect tab.texts(css(".knot .name")) == tab.texts(css(".links strong")) + ["Marike de Villiers"]
+    expect tab.texts(css(".knot.top text")) == ["Lerato Khumalo", "Watch leader"]
+    expect tab.count(css(".knot.top .stripe")) == 2
+    expect (tab.count(css(".rope")), tab.count(css(".rope.appoints"))) == (9, 3)
 
     tab.visit("/crew/{firm.zanele.id}")
     expect tab.count(css(".links li")) == 0 and tab.has_text(css("main"), "There's no chain yet.")

@@ -1,6 +1,7 @@
 // The chain of references behind a sailor's level.
 import icons { Icon }
 import ../../src/chain { Link }
+import ./chain_drawing { ChainDrawing }
 import ./parts { day_of, LevelTag, SailorLink }
 import ./passage_parts { route }
 
@@ -8,9 +9,15 @@ pub view Chain(links: [Link]) {
   if links.is_empty() {
     <p class="empty">"There's no chain yet. A level takes an appointment, or references from two people who hold it."</p>
   } else {
-    <ol class="links" aria-label="The chain, link by link">
-      for link in links key link.sailor.id { <LinkInWords link={link}/> }
-    </ol>
+    <div class="chain-and-links">
+      <figure>
+        <ChainDrawing links={links}/>
+        <figcaption class="muted">"A solid arrow is a reference, and a dashed one is an appointment."</figcaption>
+      </figure>
+      <ol class="links" aria-label="The chain, link by link">
+        for link in links key link.sailor.id { <LinkInWords link={link}/> }
+      </ol>
+    </div>
   }
 }
 
