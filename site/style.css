@@ -144,3 +144,10 @@ dialog > :is(h2, hgroup) { margin-bottom: 1rem }
 .links p { margin: 0; color: var(--muted-foreground); font-size: .925em; overflow-wrap: anywhere }
 .links p a { color: inherit }
 .links p svg { margin-inline-end: .375em; vertical-align: -.15em }
+
+/* The logbook */
+.log { max-width: 52rem; margin: 0; padding: 0; list-style: none }
+.log > li { display: grid; grid-template-columns: auto 1fr auto; gap: .75rem; margin: 0; padding-block: .75rem; border-bottom: 1px solid var(--border) }
+.log > li > svg { margin-top: .2rem; color: var(--muted-foreground) }
+.log p { margin: 0 }
+.log .shifts { margin-top: .25rem; font-size: .925em }

@@ -3,9 +3,10 @@
 import calls
 import server/backend { Staff, User }
 import server/private_rows
+import server/store
 import ./berths
 import ./roles
-import ./rows { Appointment, Passage, Person, Reference }
+import ./rows { Appointment, Entry, Passage, Person, Reference }
 import ./state { State }
 
 // A caller who belongs to the firm. Only this module can make one.
@@ -171,4 +172,21 @@ pub fn vouch_refusal(db: State, writer_id: Str, passage_id: Str, sailor_id: Str)
   }
 
   none
+}
+
+// ## The logbook
+
+const entries_per_page = 30
+
+// The newest come first. The first cursor is "".
+pub fn entries(db: State, _viewer: Viewer, about: Text?, cursor: Str) -> store.Page<(Text, Entry)> {
+  if about is some(sailor_id) {
+    theirs = db.logbook.all_with_key(it => it.person, sailor_id)
+    return theirs.reversed()
+      .page(cursor, entries_per_page, (id, entry) => some((copy id, copy entry)))
+  }
+
+  db.logbook.all()
+    .reversed()
+    .page(cursor, entries_per_page, (id, entry) => some((copy id, copy entry)))
 }

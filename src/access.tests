@@ -19,6 +19,7 @@ test "each route keeps users apart" with scenarios {
     :shared("/_calls/crew/*"),
     :shared("/_calls/appointments/list"),
     :shared("/_calls/passage_views/*"),
+    :shared("/_calls/logbook/*"),
     :shared("/_calls/profiles/*"),
     :shared("/_calls/references/options"),
     :shared_input("/_calls/passages/log", "shipmates"),

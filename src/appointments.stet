@@ -4,6 +4,8 @@ import fields
 import server/backend { Staff, Tx, User }
 import ../share/level { Level }
 import ./access
+import ./levels
+import ./logbook
 import ./roll { Roll, Sailor, Shift }
 import ./rows { Appointment, Reason }
 import ./state { State }
@@ -65,11 +67,14 @@ export mutation set(
   }
 
   seen.check_unchanged(decision_about(db, viewer, sailor_id))
+  before = levels.awards(db)
   if level is some(given) {
     appointment = Appointment { level: given, reason, manager_id: tx.user_id, made_at: tx.now }
     db.appointments.put(sailor_id, appointment)
-  } else {
+    logbook.record(edit db, edit tx, sailor_id, :appointed(given), before)
+  } else if db.appointments.has(sailor_id) {
     db.appointments.remove(sailor_id)
+    logbook.record(edit db, edit tx, sailor_id, :ended_appointment, before)
   }
 }
 

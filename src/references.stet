@@ -5,6 +5,7 @@ import server/private_rows { Private }
 import ../share/level { Level, reaches }
 import ./access { Viewer }
 import ./levels
+import ./logbook
 import ./rating
 import ./roll { Roll, Shift }
 import ./rows { Advice, Reference, Remarks }
@@ -52,7 +53,7 @@ export mutation write(
   own_level = levels.level_of(db, tx.user_id)
   if not reaches(own_level, level) { fail calls.forbidden(too_high(own_level)) }
 
-  id = tx.new_id()
+  (id, before) = (tx.new_id(), levels.awards(db))
   db.references.insert(id, Reference {
     writer_id: tx.user_id,
     sailor_id,
@@ -63,6 +64,7 @@ export mutation write(
   })
 
   db.advice.insert(id, Private(sailor_id, words.advice))
+  logbook.record(edit db, edit tx, sailor_id, :vouched(level), before)
   id
 }
 
@@ -97,13 +99,15 @@ export query withdrawal(user: User, db: State, id: Text) -> Withdrawal {
 
 export mutation withdraw(user: User, edit db: State, edit tx: Tx, seen: Seen<Withdrawal>) {
   (viewer, id) = (access.viewer(db, user), seen.value.id)
-  _ = access.own_reference(db, viewer, tx.user_id, id)
+  saved = access.own_reference(db, viewer, tx.user_id, id)
   seen.check_unchanged(
     withdrawal_of(db, viewer, id),
     message: "The levels that rest on this reference have changed. Look again before you withdraw it.",
   )
+  before = levels.awards(db)
   db.references.remove(id)
   db.advice.remove(id)
+  logbook.record(edit db, edit tx, saved.sailor_id, :withdrew(saved.level), before)
 }
 
 fn withdrawal_of(db: State, viewer: Viewer, id: Str) -> Withdrawal {

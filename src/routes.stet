@@ -5,6 +5,7 @@ import ./account
 import ./account_mail
 import ./appointments
 import ./crew
+import ./logbook
 import ./passage_views
 import ./passages
 import ./people
@@ -25,6 +26,7 @@ pub fn add(edit router: backend.Router) {
   account.add_routes(edit router)
   appointments.add_routes(edit router)
   crew.add_routes(edit router)
+  logbook.add_routes(edit router)
   passage_views.add_routes(edit router)
   passages.add_routes(edit router)
   people.add_routes(edit router)

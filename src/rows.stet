@@ -89,3 +89,15 @@ pub data Reference {
   remarks: Remarks,
   written_at: Moment,
 }
+
+// ## The logbook
+
+pub type Deed = appointed(Level) | ended_appointment | vouched(Level) | withdrew(Level)
+
+pub data Entry {
+  at: Moment,
+  actor_id: Text,
+  sailor_id: Text,
+  deed: Deed,
+  changes: List<LevelChange>,
+}

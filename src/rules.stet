@@ -128,3 +128,15 @@ pub fn advice_follows_reference(before: State, after: State, actor: Actor) -> Bo
       (id, _, new_row) => new_row is not none or not after.advice.has(id),
     )
 }
+
+// ## The logbook
+
+pub fn deeds_are_logged(before: State, after: State) -> Bool {
+  has_no_deed = after.appointments.all_changes(before.appointments, (_, _, _) => false)
+    and after.references.all_changes(
+      before.references,
+      (_, old_row, new_row) => old_row is not none and new_row is not none,
+    )
+
+  has_no_deed or after.logbook.size() > before.logbook.size()
+}

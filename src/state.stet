@@ -5,7 +5,7 @@ import server/private_rows { Private }
 import server/saved_state
 import server/store
 import ./roles { Role }
-import ./rows { Advice, Appointment, Berth, Passage, Person, Reference }
+import ./rows { Advice, Appointment, Berth, Entry, Passage, Person, Reference }
 import ./rules
 
 pub type State {
@@ -19,6 +19,7 @@ pub type State {
 
   // By reference. Each row's owner is the sailor that it's for.
   pub advice: store.Table<Text, Private<Advice>> = store.Table(),
+  pub logbook: store.Table<Text, Entry, store.InMemory, EntryIndexes> = store.Table(),
 }
 
 pub State is store.Tables
@@ -48,9 +49,19 @@ pub ReferenceIndexes is store.Indexes<Text, Reference> {
   }
 }
 
+pub data EntryIndexes { person: store.Index<Text> }
+
+pub EntryIndexes is store.Indexes<Text, Entry> {
+  fn add_keys(edit self, _id: Text, entry: Entry) {
+    ids = entry.changes.map(change => change.sailor_id) + [entry.actor_id, entry.sailor_id]
+    for id in Set.of(ids) { @person.add(id) }
+  }
+}
+
 // Whether any row but their own names this person.
 pub fn State.mentions(self, person_id: Str) -> Bool {
-  @appointments.has(person_id) or @berths.count_by(it => it.sailor, person_id) > 0
+  @logbook.count_by(it => it.person, person_id) > 0
+    or @berths.count_by(it => it.sailor, person_id) > 0
 }
 
 pub const database = saved_state.Database<State>.new()
@@ -73,7 +84,16 @@ pub State is saved_state.Stored {
   // has `stet prove` show that no mutation even tries to break that rule.
   fn rules(before: State, after: State, edit tx: saved_state.Tx) {
     // A new table won't compile until it's listed here, as a reminder to give it a rule.
-    State { people: _, appointments: _, passages: _, berths: _, references: _, advice: _ } = after
+    State {
+      people: _,
+      appointments: _,
+      passages: _,
+      berths: _,
+      references: _,
+      advice: _,
+      logbook: _,
+    } = after
+
     actor = rules.Actor { id: tx.user_id, is_manager: tx.role >= Role.manager.rank() }
 
     kept_own_profile = tx.keeps_rule(
@@ -124,6 +144,16 @@ pub State is saved_state.Stored {
     )
     proved require kept_withdrawal
 
+    kept_logbook = tx.keeps_rule(
+      "nobody alters the logbook",
+      after.logbook.all_old_rows(before.logbook, _ => false),
+    )
+    proved require kept_logbook
+
+    tx.guard_rule(
+      "every appointment, reference and withdrawal goes in the logbook",
+      rules.deeds_are_logged(before, after),
+    )
     tx.guard_rule(
       "advice is changed only by its reference's writer, and goes when that does",
       rules.advice_follows_reference(before, after, actor),

@@ -16,6 +16,7 @@ fn sample() -> State {
 
   db.berths.insert(("north", "meg"), Berth { is_confirmed: false })
   db.references.insert("praise", reference("ann", "bo", :deckhand))
+  db.logbook.insert("first", entry())
   db
 }
 
@@ -34,12 +35,23 @@ fn passage_on(departed: Str, arrived: Str) -> Passage {
   Passage { voyage: voyage(departed, arrived), logger_id: "ann" }
 }
 
+fn entry() -> Entry {
+  Entry {
+    at: Moment.epoch(),
+    actor_id: "ann",
+    sailor_id: "bo",
+    deed: :vouched(:deckhand),
+    changes: [],
+  }
+}
+
 // Returns the name of the rule that this edit of the sample breaks. Meg is the manager.
-fn broken_by(user_id: Str, make_edit: fn(edit State)) -> Text? {
+fn broken_by(user_id: Str, is_logged: Bool = true, make_edit: fn(edit State)) -> Text? {
   before = sample()
   role = if user_id == "meg" { Role.manager } else { Role.sailor }
   var after = copy before, tx = saved_state.fake_tx(user_id, Moment.epoch(), role.rank())
   make_edit(edit after)
+  if is_logged { after.logbook.insert("latest", entry()) }
   saved_state.run_rules(before, after, edit tx)
   tx.broken_rule.map(rule => "{rule.text()}")
 }
@@ -152,4 +164,16 @@ test "advice is changed only by its reference's writer, and goes when that does"
     db.advice.put("praise", Private("bo", "Reef early"))
     db.references.remove("praise")
   }) == rule
+}
+
+test "every deed goes in the logbook, and nobody alters it" {
+  rule = "every appointment, reference and withdrawal goes in the logbook"
+  expect broken_by("meg", is_logged: false, db => db.appointments.remove("ann")) == rule
+  expect broken_by("ann", is_logged: false, db => db.references.remove("praise")) == rule
+  expect broken_by(
+    "ann",
+    is_logged: false,
+    db => db.references.put("new", reference("ann", "cy", :deckhand)),
+  ) == rule
+  expect broken_by("meg", db => db.logbook.remove("first")) == "nobody alters the logbook"
 }

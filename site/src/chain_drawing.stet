@@ -11,14 +11,31 @@ pub view ChainDrawing(links: [Link]) {
   live plan = rigging.plan(knots(links, @managers))
 
   <Zoomable label="The chain of trust" class="chain">
-    <svg viewBox="0 0 {@plan.width} {@plan.height}" style.max-width="{@plan.width}px" aria-hidden="true">
+    <svg
+      viewBox="0 0 {@plan.width} {@plan.height}"
+      style.max-width="{@plan.width}px"
+      aria-hidden="true"
+    >
       <defs>
-        <marker id="arrow" viewBox="0 0 10 10" refX="9" refY="5" markerWidth="5" markerHeight="5" orient="auto-start-reverse">
+        <marker
+          id="arrow"
+          viewBox="0 0 10 10"
+          refX="9"
+          refY="5"
+          markerWidth="5"
+          markerHeight="5"
+          orient="auto-start-reverse"
+        >
           <path d="M0 0 L10 5 L0 10 z"/>
         </marker>
       </defs>
       for i, rope in @plan.ropes key i {
-        <path class="rope" class.appoints={rope.lower.starts_with(office)} d={rope.path()} marker-start="url(#arrow)"/>
+        <path
+          class="rope"
+          class.appoints={rope.lower.starts_with(office)}
+          d={rope.path()}
+          marker-start="url(#arrow)"
+        />
       }
       for i, link in links key link.sailor.id {
         corner = @plan.cards.get(link.sailor.id) else continue
@@ -41,7 +58,9 @@ view SailorCard(sailor: Sailor, corner: Point, is_top: Bool) {
     <rect width={card_width} height={card_height} rx="8"/>
     <text class="name" x="12" y="22">{fitted(sailor.name)}</text>
     <rect class="board" x="12" y="31" width="29" height="13" rx="3"/>
-    for stripe in 0..rank_of(sailor.level) { <rect class="stripe" x={16 + stripe * 5} y="31" width="3" height="13"/> }
+    for stripe in 0..rank_of(sailor.level) {
+      <rect class="stripe" x={16 + stripe * 5} y="31" width="3" height="13"/>
+    }
     <text x="48" y="42">{title_of(sailor.level)}</text>
   </g>
 }
@@ -52,7 +71,9 @@ const office = "office:"
 fn managers_in(links: [Link]) -> List<Sailor> {
   var managers = List<Sailor>()
   for link in links {
-    if link.support is :appointed(anchor) and not managers.has(anchor.manager) { managers.push(anchor.manager) }
+    if link.support is :appointed(anchor) and not managers.has(anchor.manager) {
+      managers.push(anchor.manager)
+    }
   }
 
   managers
@@ -71,4 +92,6 @@ fn rests_on(link: Link) -> List<Text> {
 }
 
 // SVG text doesn't wrap. The list beside the picture has each name in full.
-fn fitted(name: Str) -> Text { if name.size <= 21 { name } else { "{name.first_bytes(19)}…" } }
+fn fitted(name: Str) -> Text {
+  if name.size <= 21 { name } else { "{name.first_bytes(19)}…" }
+}

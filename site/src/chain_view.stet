@@ -7,12 +7,16 @@ import ./passage_parts { route }
 
 pub view Chain(links: [Link]) {
   if links.is_empty() {
-    <p class="empty">"There's no chain yet. A level takes an appointment, or references from two people who hold it."</p>
+    <p class="empty">
+      "There's no chain yet. A level takes an appointment, or references from two people who hold it."
+    </p>
   } else {
     <div class="chain-and-links">
       <figure>
         <ChainDrawing links={links}/>
-        <figcaption class="muted">"A solid arrow is a reference, and a dashed one is an appointment."</figcaption>
+        <figcaption class="muted">
+          "A solid arrow is a reference, and a dashed one is an appointment."
+        </figcaption>
       </figure>
       <ol class="links" aria-label="The chain, link by link">
         for link in links key link.sailor.id { <LinkInWords link={link}/> }
@@ -23,7 +27,9 @@ pub view Chain(links: [Link]) {
 
 view LinkInWords(link: Link) {
   <li class.anchored={link.support is :appointed(_)}>
-    <div class="row"><strong><SailorLink sailor={link.sailor}/></strong><LevelTag level={link.sailor.level}/></div>
+    <div class="row">
+      <strong><SailorLink sailor={link.sailor}/></strong><LevelTag level={link.sailor.level}/>
+    </div>
     match link.support {
       :vouched(citations) => for citation in citations key citation.writer.id {
         <p>
@@ -32,7 +38,10 @@ view LinkInWords(link: Link) {
         </p>
       }
       :appointed(anchor) => {
-        <p><Icon name={icons.anchor}/>"Appointed by {anchor.manager.name} on {day_of(anchor.made_at)}"</p>
+        <p>
+          <Icon name={icons.anchor}/>
+          "Appointed by {anchor.manager.name} on {day_of(anchor.made_at)}"
+        </p>
         if not anchor.reason.is_blank() { <p><q>{anchor.reason}</q></p> }
       }
     }

@@ -34,6 +34,9 @@ pub view Shell(children: view()) in Layout {
         <a href="/passages" aria-current={current("passages")}>
           <Icon name={icons.route}/>"Passages"
         </a>
+        <a href="/logbook" aria-current={current("logbook")}>
+          <Icon name={icons.book_open}/>"Logbook"
+        </a>
         <a href="/appointments" aria-current={current("appointments")}>
           <Icon name={icons.anchor}/>"Appointments"
         </a>

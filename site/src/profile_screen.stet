@@ -1,17 +1,19 @@
 // A sailor's level, the references behind it, and their passages.
 import avatar { Avatar }
 import widgets/tabs
+import ../../src/logbook
 import ../../src/profiles { Dossier }
 import ./appointment_dialog { AppointmentDialog }
 import ./chain_view { Chain }
 import ./ladder { Ladder }
 import ./layout { Shell }
+import ./logbook_screen { LogLines, OlderLink }
 import ./parts { LevelTag }
 import ./passage_parts { distance, particulars, route }
 import ./reference_card { ReferenceList }
 import ./reference_dialogs { VouchButton }
 
-type Section = chain | received | written | passages
+type Section = chain | received | written | passages | history
 
 view ProfileScreen(id: Text, edit show: Section = :chain) at "/crew/{id}" in Shell {
   live dossier = await Server.profiles.one(id)
@@ -33,6 +35,7 @@ view ProfileScreen(id: Text, edit show: Section = :chain) at "/crew/{id}" in She
         :received => "References ({@dossier.received.size})"
         :written => "Written ({@dossier.written.size})"
         :passages => "Passages ({@dossier.passages.size})"
+        :history => "History"
       }
     }
   </tabs.Tabs>
@@ -48,6 +51,7 @@ view ProfileScreen(id: Text, edit show: Section = :chain) at "/crew/{id}" in She
         empty="They haven't vouched for anyone yet."
       />
       :passages => <Passages dossier={@dossier}/>
+      :history => <History sailor_id={id}/>
     }
   </tabs.Panel>
 }
@@ -101,4 +105,13 @@ view Passages(dossier: Dossier) {
       </li>
     }
   </ul>
+}
+
+view History(sailor_id: Text) {
+  live loaded = Server.logbook.page(sailor_id, none)
+
+  if @loaded is some(page) {
+    <LogLines lines={page.lines}/>
+    if page.next is some(next) { <OlderLink about={sailor_id} next={next}/> }
+  }
 }
