@@ -42,5 +42,6 @@ The brief leaves these open. Each says what the app does today.
 - An appointment is a floor: references can raise an appointed sailor above it.
 - Miles and passages count on a profile only once that sailor has confirmed them.
 - You can't take back that you were aboard while a reference by you or for you comes from that passage.
+- The first screen prompts you to vouch for shipmates below your own level, for 90 days after a passage. Any other reference can be written from the passage or the profile, at any time.
 - A withdrawn reference's words are erased. The logbook keeps who withdrew it, and whose levels fell.
 - Someone who has left can't sign in, be appointed or be named on a new passage. Their profile and their level stay.

@@ -47,6 +47,14 @@ pub fn sailor(db: State, _viewer: Viewer, id: Str) -> Person {
   fail calls.not_found("There's no such sailor in the firm.")
 }
 
+pub fn newcomer_count(db: State, viewer: Viewer) -> Int {
+  if viewer.is_manager {
+    db.people.all().values().count(person => person.status is :waiting)
+  } else {
+    0
+  }
+}
+
 // Managers can also see those who haven't been let in.
 pub fn anyone(db: State, _manager: Staff, id: Str) -> Person {
   db.people.get(id) else fail calls.not_found("That account has been deleted.")

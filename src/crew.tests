@@ -8,10 +8,10 @@ import ./sample { sample_firm }
 
 test "the crew list has everyone, and a sign-out clears every tab" with scenarios, test_tabs {
   play(() => {
-    (_, _, tab) = (invited("Bo"), invited("Ann"), open_tab("/"))
+    (_, _, tab) = (invited("Bo"), invited("Ann"), open_tab("/crew"))
     sign_in_by_form(tab, "ann", "a-password")
     expect tab.texts(css("tbody a")) == ["Ann", "Bo", "Manager"]
-    open_tab("/").click("Sign out")
+    open_tab("/crew").click("Sign out")
     expect tab.is_visible("Sign in") and not tab.is_visible("Bo")
   })
 }
@@ -20,7 +20,7 @@ test "the crew list has each sailor's level and confirmed miles, most senior fir
     with scenarios, test_tabs {
   play(() => {
     firm = sample_firm()
-    tab = firm.tom.client.open_tab("/")
+    tab = firm.tom.client.open_tab("/crew")
     expect tab.texts(css(".stats dd")) == ["3", "2", "1", "1"]
     expect tab.texts(css("tbody a")).map(name => Text(name.cut(' ').0))
       == ["Anika", "Pieter", "Thandi", "Sipho", "Yusuf", "Lerato", "Tom", "Marike", "Zanele"]

@@ -5,6 +5,7 @@ import ./account
 import ./account_mail
 import ./appointments
 import ./crew
+import ./home
 import ./logbook
 import ./passage_views
 import ./passages
@@ -26,6 +27,7 @@ pub fn add(edit router: backend.Router) {
   account.add_routes(edit router)
   appointments.add_routes(edit router)
   crew.add_routes(edit router)
+  home.add_routes(edit router)
   logbook.add_routes(edit router)
   passage_views.add_routes(edit router)
   passages.add_routes(edit router)

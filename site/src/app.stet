@@ -6,6 +6,7 @@ import ./layout { Doorway, Layout }
 import ./account_screen
 import ./appointments_screen
 import ./crew_screen
+import ./home_screen
 import ./logbook_screen
 import ./passage_screen
 import ./passages_screen

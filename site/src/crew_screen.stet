@@ -7,7 +7,7 @@ import ../../src/crew { CrewRow }
 import ./layout { Shell }
 import ./parts { LevelTag }
 
-view CrewScreen(edit with_leavers: Bool = false) at "/" in Shell {
+view CrewScreen(edit with_leavers: Bool = false) at "/crew" in Shell {
   live everyone = await Server.crew.list()
   live rows = @everyone.filter(row => @with_leavers or not row.has_left)
   live levels =

@@ -30,7 +30,8 @@ pub view Shell(children: view()) in Layout {
     <header>
       <a class="brand" href="/"><Icon name={icons.sailboat}/>"Vouched For at Sea"</a>
       <nav>
-        <a href="/" aria-current={current("")}><Icon name={icons.users}/>"Crew"</a>
+        <a href="/" aria-current={current("")}><Icon name={icons.compass}/>"Home"</a>
+        <a href="/crew" aria-current={current("crew")}><Icon name={icons.users}/>"Crew"</a>
         <a href="/passages" aria-current={current("passages")}>
           <Icon name={icons.route}/>"Passages"
         </a>
