@@ -9,6 +9,8 @@
   --font-heading: "Iowan Old Style", "Palatino Linotype", Palatino, Charter, Georgia, serif;
 }
 
+h2 { font-family: var(--font-heading); font-size: 1.25rem }
+
 /* The frame */
 .shell > header {
   color-scheme: dark;
@@ -16,11 +18,16 @@
   --muted-foreground: #b4c6d6;
   --accent: #1d4263;
   --muted: #1d4263;
+  --secondary: #1d4263;
+  --sidebar: var(--navy);
+  --background: var(--navy);
+  --primary-text: var(--brass);
   background: var(--navy);
   color: var(--foreground);
 }
 .brand { font-family: var(--font-heading) }
-.brand svg { color: var(--brass) }
+.brand svg, .shell > header [aria-current] svg { color: var(--brass) }
+.brand svg { background: var(--secondary) }
 .me { flex-wrap: nowrap; justify-content: space-between }
 .me > a { display: flex; align-items: center; gap: .5rem; min-width: 0; color: inherit; text-decoration: none }
 .me .wide-only { overflow: hidden; text-overflow: ellipsis; white-space: nowrap }
@@ -31,6 +38,7 @@
 .doorway > .stack > * { width: 100%; max-width: 24rem; margin-inline: auto }
 .pitch { display: grid; gap: 1.25rem; background: linear-gradient(var(--navy), #14507a); color: #f1f5f9 }
 .pitch > svg { width: 3.5rem; height: 3.5rem; color: var(--brass) }
+.pitch > * { margin: 0 }
 .pitch h1 { font-size: clamp(2rem, 4vw, 3.25rem); line-height: 1.1 }
 .pitch p { max-width: 32rem; font-size: 1.1rem; color: #cfdce8 }
 @media (max-width: 48rem) {
@@ -50,10 +58,14 @@ fieldset[name=code] { display: contents }
 form.invite { display: grid; grid-template-columns: repeat(auto-fit, minmax(11rem, 1fr)); align-items: end; max-width: none }
 .pairs { display: grid; grid-template-columns: 1fr 1fr; gap: 1rem }
 .pairs > * { min-width: 0 }
+.columns > form { align-self: start }
 .voyage-form { max-width: 40rem }
 .tight { --gap: .375rem }
 .tick { display: flex; align-items: center; gap: .5rem }
 .prompt { display: flex; flex-wrap: wrap; align-items: center; justify-content: space-between; gap: 1rem; border-color: var(--brass); background: var(--warning-soft) }
+form.invite > button { align-self: end }
+.prompt :is(h2, h3, p), .consequences p, .reference :is(h3, p, header), .advice p { margin: 0 }
+.prompt h3 { font-size: 1rem }
 .picker { width: 16rem }
 dialog > :is(h2, hgroup) { margin-bottom: 1rem }
 
@@ -99,7 +111,7 @@ dialog > :is(h2, hgroup) { margin-bottom: 1rem }
 .facts { --gap: .25rem 1.25rem }
 .facts .level-tag { color: var(--foreground); font-weight: 600 }
 .about { max-width: 44rem; white-space: pre-line; overflow-wrap: anywhere }
-.ladder { display: grid; grid-template-columns: repeat(4, 1fr); gap: .5rem; margin: 0; padding: 0; list-style: none }
+.ladder { display: grid; grid-template-columns: repeat(4, 1fr); gap: .5rem; margin: 0 0 1.5rem; padding: 0; list-style: none }
 .ladder li {
   display: grid; align-content: start; gap: .25rem; margin: 0; padding: .875rem 1rem;
   border-top: 4px solid var(--border); border-radius: 0 0 var(--radius) var(--radius); background: var(--muted);
@@ -117,7 +129,7 @@ dialog > :is(h2, hgroup) { margin-bottom: 1rem }
 @media (max-width: 64rem) {
   .chain-and-links { grid-template-columns: minmax(0, 1fr) }
 }
-.chain-and-links figure { display: grid; gap: .5rem; margin: 0 }
+.chain-and-links figure { display: grid; align-content: start; gap: .5rem; margin: 0 }
 .chain .zoomable-frame { border-radius: var(--radius); background: linear-gradient(var(--muted), var(--selected)) }
 .chain svg:has(.knot) { display: block; width: 100%; margin-inline: auto }
 .chain marker path { fill: var(--muted-foreground) }
@@ -141,8 +153,9 @@ dialog > :is(h2, hgroup) { margin-bottom: 1rem }
 }
 .links li.anchored::before { background: var(--brass) }
 .links .row { margin-top: -.25rem; margin-bottom: .25rem; justify-content: space-between }
-.links p { margin: 0; color: var(--muted-foreground); font-size: .925em; overflow-wrap: anywhere }
-.links p a { color: inherit }
+.links p { margin: .25rem 0 0; font-size: .925em; overflow-wrap: anywhere }
+.links p :is(a, q) { display: block; width: fit-content; color: var(--muted-foreground); text-decoration: none }
+.links p a:hover { text-decoration: underline }
 .links p svg { margin-inline-end: .375em; vertical-align: -.15em }
 
 /* The logbook */

@@ -14,12 +14,12 @@ test "a profile's chain leads back to the appointments, with each person once"
       "Thandi Mokoena",
     ]
     expect tab.texts(css(".links li:not(.anchored) p")) == [
-      "Sipho Dlamini vouches for watch leader, after Cape Town to Walvis Bay",
-      "Thandi Mokoena vouches for coastal skipper, after Cape Town to Walvis Bay",
-      "Yusuf Abrahams vouches for coastal skipper, after Durban to Cape Town",
-      "Anika Joubert vouches for ocean skipper, after Durban to Cape Town",
-      "Pieter van Wyk vouches for ocean skipper, after Cape Town to Tortola",
-      "Thandi Mokoena vouches for ocean skipper, after Cape Town to Tortola",
+      "Vouched for as watch leader by Sipho Dlamini Cape Town to Walvis Bay",
+      "Vouched for as coastal skipper by Thandi Mokoena Cape Town to Walvis Bay",
+      "Vouched for as coastal skipper by Yusuf Abrahams Durban to Cape Town",
+      "Vouched for as ocean skipper by Anika Joubert Durban to Cape Town",
+      "Vouched for as ocean skipper by Pieter van Wyk Cape Town to Tortola",
+      "Vouched for as ocean skipper by Thandi Mokoena Cape Town to Tortola",
     ]
     expect tab.count(css(".anchored p", text: "Appointed by Marike de Villiers on Mar 1, 2027"))
       == 3

@@ -12,7 +12,7 @@ test "a sailor confirms a passage from home, and their shipmate is prompted to v
     (zanele, anika) = (firm.zanele.client.open_tab("/"), firm.anika.client.open_tab("/"))
     expect anika.texts(css(".to-vouch a")) == ["Lerato Khumalo"]
     expect zanele.texts(css(".prompt h3")) == ["Were you on Cape Town to St Helena?"]
-    expect zanele.texts(css(".ladder small"))[0] == "Sipho Dlamini vouches. Needs one more"
+    expect zanele.texts(css(".ladder small"))[0] == "One of two, from Sipho Dlamini"
     zanele.click("I was aboard Albatross")
     expect zanele.count(css(".prompt")) == 0 and zanele.has_text(css("main"), "All's well.")
 

@@ -37,6 +37,9 @@ test "a manager invites another, demotes them, and marks them as having left"
     expect ann.send(Server.people.list()).size == 2
     office.click("Make ann@example.com a sailor")
     expect ann.send(Server.people.list()) fails e and e.kind is :forbidden
+    office.click("Make ann@example.com a manager")
+    office.click("Make them a manager")
+    expect ann.send(Server.account.me()).is_manager
     office.click("Mark ann@example.com as having left")
     office.click("They've left")
     expect ann.send(Server.people.list()) fails e and e.kind is :signed_out

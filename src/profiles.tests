@@ -9,12 +9,8 @@ test "a profile has a sailor's level, progress, references and passages" with sc
     firm = sample_firm()
     tab = firm.yusuf.client.open_tab("/crew/{firm.lerato.id}")
     expect tab.texts(css(".facts > span")) == ["Watch leader", "2,710 nm logged", "Gqeberha"]
-    expect tab.texts(css(".ladder small")) == [
-      "Qualified",
-      "Qualified",
-      "Thandi Mokoena vouches. Needs one more",
-      "Needs two references",
-    ]
+    expect tab.texts(css(".ladder small"))
+      == ["Qualified", "Qualified", "One of two, from Thandi Mokoena", "Needs two references"]
     tab.click("References (2)")
     expect tab.texts(css(".reference h3 a:first-child")) == ["Thandi Mokoena", "Sipho Dlamini"]
     for button in ["Appoint", "Edit profile", "Vouch for Lerato Khumalo"] {

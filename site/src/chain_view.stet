@@ -33,7 +33,7 @@ view LinkInWords(link: Link) {
     match link.support {
       :vouched(citations) => for citation in citations key citation.writer.id {
         <p>
-          "{citation.writer.name} vouches for {citation.level.noun}, after "
+          "Vouched for as {citation.level.noun} by {citation.writer.name} "
           <a href="/passages/{citation.passage_id}">{route(citation.voyage)}</a>
         </p>
       }

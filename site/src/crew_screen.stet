@@ -22,7 +22,7 @@ view CrewScreen(edit with_leavers: Bool = false) at "/crew" in Shell {
   live table = data_table.table(@rows, row => row.id, @columns, default_sort: "-level,name")
 
   <title>"Crew"</title>
-  <h1>"Crew"</h1>
+  <hgroup><h1>"Crew"</h1><p>"Open a profile to see the references behind a level."</p></hgroup>
   <dl class="stats">
     for level in Level.all.reversed() {
       <div>

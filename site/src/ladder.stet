@@ -17,5 +17,5 @@ pub view Ladder(rungs: [Rung]) {
 fn progress_on(rung: Rung) -> Text {
   if rung.is_held { return "Qualified" }
   backer = rung.backers.first() else return "Needs two references"
-  "{backer.name} vouches. Needs one more"
+  "One of two, from {backer.name}"
 }

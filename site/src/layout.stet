@@ -79,7 +79,7 @@ pub view Doorway(children: view()) {
       <Icon name={icons.sailboat}/>
       <h1>"Vouched For at Sea"</h1>
       <p>
-        "Crew references for yacht deliveries out of Cape Town. Every level is backed by two people who hold it, in a chain that leads back to the manager."
+        "Crew references for yacht deliveries out of Cape Town. Sail together, vouch for your shipmates, and follow any sailor's level back to the manager's appointments."
       </p>
     </section>
     <section class="stack">children()</section>

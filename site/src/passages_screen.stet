@@ -83,6 +83,7 @@ view LogPassageScreen() at "/log-passage" in Shell {
       <combobox.MultiSelect
         id="shipmates"
         name="shipmates"
+        placeholder="Type a name"
         no_options="There's nobody of that name."
         chosen={@shipmates}
         options={@matches}

@@ -54,6 +54,18 @@ view AccountButtons(person: Account) {
   live decision = calls.deciding_on(person.status)
   live other_role = if person.role is :manager { Role.sailor } else { Role.manager }
 
+  fn change_role(role: Role) {
+    detail = "A manager can appoint anyone else to any level, and can demote or remove you."
+    if role is :sailor
+        or await dialog.confirm(
+          "Make {person.name} a manager?",
+          detail: detail,
+          accept: "Make them a manager",
+        ) {
+      await Server.people.set_role(person.id, role)
+    }
+  }
+
   fn mark_as_left() {
     detail = "They can't sign in again until you let them back in. Their level stays, and their references go on counting."
     if await dialog.confirm("Has {person.name} left?", detail: detail, accept: "They've left") {
@@ -64,18 +76,18 @@ view AccountButtons(person: Account) {
   <div class="row cell-buttons">
     if person.status is :active {
       <button
-        class="small ghost"
+        class="small"
         aria-label="Make {person.email} a {@other_role.name}"
-        on.click={await Server.people.set_role(person.id, @other_role)}
+        on.click={await change_role(@other_role)}
       >
         "Make {@other_role.name}"
       </button>
       <button
-        class="small ghost"
+        class="small"
         aria-label="Mark {person.email} as having left"
         on.click={await mark_as_left()}
       >
-        "Has left"
+        "Mark as left"
       </button>
     } else {
       <button
