@@ -4,6 +4,7 @@ import server/backend { Password, Session, User }
 import ../share/joining { anyone_may_join }
 import ./access
 import ./account_mail
+import ./names
 import ./rows { Person, Profile, UserName }
 import ./state { database, State }
 
@@ -16,7 +17,12 @@ export query me(user: User, db: State) -> Me {
 
 export mutation edit_profile(user: User, edit db: State, change: Edit<Profile>) -> Profile {
   var person = access.own_row(db, user)
-  person.profile = change.over(person.profile)
+  profile = change.over(person.profile)
+  if person.status.is_listed and profile.name != person.profile.name {
+    names.check_is_free(db, user.id, profile.name)
+  }
+
+  person.profile = profile
   db.people.put(user.id, person)
   person.profile
 }

@@ -10,6 +10,7 @@ import server/members
 import server/password_reset
 import ./access
 import ./account_mail
+import ./names
 import ./roles
 import ./roles { Role }
 import ./rows { Person, Status, UserName }
@@ -72,6 +73,7 @@ Invitation is backend.Change {
   fn save(self, staff: Staff, edit db: State, edit tx: Tx) {
     member = password_reset.invite(edit tx, @email, members.as_staff(staff), database)
     members.set_role(edit tx, member.id, @role.rank(), members.as_staff(staff), database)
+    names.check_is_free(db, member.id, @name)
     db.people.put(member.id, Person(@name, :active))
   }
 }
@@ -100,6 +102,7 @@ export mutation set_role(staff: Staff, edit db: State, edit tx: Tx, id: Text, ro
 export mutation let_in(staff: Staff, edit db: State, edit tx: Tx, id: Text, seen: Seen<Status>) {
   person = access.anyone(db, staff, id)
   seen.check_unchanged(person.status)
+  if person.status is :waiting { names.check_is_free(db, id, person.profile.name) }
   members.enable(edit tx, id, members.as_staff(staff), database)
   db.people.put(id, Person { ..person, status: :active })
 }
