@@ -1,7 +1,7 @@
 // Who may see and do what. Queries and mutations get their rows from these functions, and don't
 // test the caller themselves.
 import calls
-import server/backend { Staff, User }
+import server/backend { Staff, Tx, User }
 import server/private_rows
 import server/store
 import ./berths
@@ -12,15 +12,20 @@ import ./state { State }
 // A caller who belongs to the firm. Only this module can make one.
 pub check Viewer { pub readonly id: Text, pub readonly is_manager: Bool }
 
-pub fn viewer(db: State, user: User) -> Viewer {
-  claim succeeds == (db.people.row(user.id)?.status == :active)
-  claim if succeeds { result.id == user.id }
+pub fn viewer(db: State, user: User) -> Viewer { admit(db, user.id, user.role) }
 
-  if db.people.get(user.id)?.status != :active {
+// A mutation asks this instead, since the rules are proved about `tx.user_id`.
+pub fn actor(db: State, tx: Tx) -> Viewer { admit(db, tx.user_id, tx.role) }
+
+fn admit(db: State, id: Str, rank: Int) -> Viewer {
+  claim succeeds == (db.people.row(id)?.status == :active)
+  claim if succeeds { result.id == id }
+
+  if db.people.get(id)?.status != :active {
     fail calls.forbidden("You've joined. The manager has yet to let you in.").with_code("waiting")
   }
 
-  Viewer { id: user.id, is_manager: is_manager(user) }
+  Viewer { id, is_manager: roles.with_rank(rank) is :manager }
 }
 
 // Only someone who has been let in is ever made a manager.
@@ -157,10 +162,9 @@ pub fn advice(db: State, viewer: Viewer, id: Str) -> Text {
   stored.read(private_rows.read_as(saved.sailor_id)) else ""
 }
 
-// A mutation passes `tx.user_id` as the writer, since that's who the rules are about.
-pub fn own_reference(db: State, viewer: Viewer, writer_id: Str, id: Str) -> Reference {
+pub fn own_reference(db: State, viewer: Viewer, id: Str) -> Reference {
   saved = reference(db, viewer, id)
-  if saved.writer_id != writer_id {
+  if saved.writer_id != viewer.id {
     fail calls.forbidden("Only its writer can withdraw or reword a reference.")
   }
 

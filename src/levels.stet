@@ -1,18 +1,34 @@
 // The levels that the saved rows give, and how a change moves them.
 import ../share/level { Level }
 import ./rating { Awards, Evidence, Vouch }
-import ./rows { LevelChange, Reference }
+import ./rows { LevelChange }
 import ./state { State }
 
 pub fn evidence(db: State) -> Evidence {
-  var found = Evidence {}
-  for row in db.appointments.all() { found.appointments[row.key()] = row.value().level }
-  for row in db.references.all() {
-    Reference { writer_id, sailor_id, level, .. } = row.value()
-    found.vouches.push(Vouch { id: row.key(), writer_id, sailor_id, level })
+  // The rating is given every appointment and reference as it's saved, and nothing else.
+  claim every id: Text {
+    result.appointments.get(id) == db.appointments.row(id)?.level
   }
 
-  found
+  claim result.vouches.size == db.references.entries().size
+  claim every at, vouch in result.vouches {
+    (id, saved) = db.references.entries()[at]
+    vouch.id == id
+      and vouch.writer_id == saved.writer_id
+      and vouch.sailor_id == saved.sailor_id
+      and vouch.level == saved.level
+  }
+
+  var appointments = Map<Text, Level>()
+  for id, appointment in db.appointments.all().to_map() { appointments[id] = appointment.level }
+  vouches = db.references.all().to_list().map(((id, saved)) => Vouch {
+    id,
+    writer_id: saved.writer_id,
+    sailor_id: saved.sailor_id,
+    level: saved.level,
+  })
+
+  Evidence { appointments, vouches }
 }
 
 pub fn awards(db: State) -> Awards { rating.rate(evidence(db)) }

@@ -1,6 +1,6 @@
 // Logging a passage, and settling who was aboard.
 import calls { Edit, Seen }
-import server/backend { Tx, User }
+import server/backend { Tx }
 import ../share/cape_town
 import ./access { Viewer }
 import ./berths
@@ -8,14 +8,8 @@ import ./rows { Berth, Passage, Voyage }
 import ./state { State }
 
 // Whoever logs a passage was on it. Each of their shipmates has to confirm it for themselves.
-export mutation log(
-  user: User,
-  edit db: State,
-  edit tx: Tx,
-  voyage: Voyage,
-  shipmates: List<Text>,
-) -> Text {
-  viewer = access.viewer(db, user)
+export mutation log(edit db: State, edit tx: Tx, voyage: Voyage, shipmates: List<Text>) -> Text {
+  viewer = access.actor(db, tx)
   check_has_arrived(voyage, tx.now)
   id = tx.new_id()
   db.passages.insert(id, Passage { voyage, logger_id: tx.user_id })
@@ -25,14 +19,8 @@ export mutation log(
   id
 }
 
-export mutation correct(
-  user: User,
-  edit db: State,
-  edit tx: Tx,
-  id: Text,
-  change: Edit<Voyage>,
-) -> Voyage {
-  viewer = access.viewer(db, user)
+export mutation correct(edit db: State, edit tx: Tx, id: Text, change: Edit<Voyage>) -> Voyage {
+  viewer = access.actor(db, tx)
   passage = access.passage_to(db, viewer, id, :correct)
   voyage = change.over(passage.voyage)
   check_has_arrived(voyage, tx.now)
@@ -41,10 +29,11 @@ export mutation correct(
   voyage
 }
 
-export mutation delete(user: User, edit db: State, edit tx: Tx, id: Text, seen: Seen<Voyage>) {
-  passage = access.passage_to(db, access.viewer(db, user), id, :delete)
+export mutation delete(edit db: State, edit tx: Tx, id: Text, seen: Seen<Voyage>) {
+  passage = access.passage_to(db, access.actor(db, tx), id, :delete)
   seen.check_unchanged(passage.voyage)
   for sailor_id in berths.named_on(db, id) {
+    // The proof of the rules can't tell this from the refusal above.
     if sailor_id != tx.user_id and berths.is_confirmed(db, id, sailor_id) {
       panic("a passage that a shipmate has confirmed can't be deleted")
     }
@@ -56,27 +45,27 @@ export mutation delete(user: User, edit db: State, edit tx: Tx, id: Text, seen: 
 }
 
 // The sailor confirms the dates and miles that they were shown, and not a later version.
-export mutation confirm(user: User, edit db: State, edit tx: Tx, id: Text, seen: Seen<Voyage>) {
-  viewer = access.viewer(db, user)
+export mutation confirm(edit db: State, edit tx: Tx, id: Text, seen: Seen<Voyage>) {
+  viewer = access.actor(db, tx)
   seen.check_unchanged(access.passage_to(db, viewer, id, :confirm).voyage)
   db.berths.put((id, tx.user_id), Berth { is_confirmed: true })
   check_is_free(db, viewer, id, tx.user_id)
 }
 
 // The user says that they weren't aboard, whether or not they had confirmed it.
-export mutation leave(user: User, edit db: State, edit tx: Tx, id: Text) {
-  _ = access.passage_to(db, access.viewer(db, user), id, :leave)
+export mutation leave(edit db: State, edit tx: Tx, id: Text) {
+  _ = access.passage_to(db, access.actor(db, tx), id, :leave)
   db.berths.remove((id, tx.user_id))
 }
 
-export mutation add_shipmate(user: User, edit db: State, id: Text, sailor_id: Text) {
-  viewer = access.viewer(db, user)
+export mutation add_shipmate(edit db: State, edit tx: Tx, id: Text, sailor_id: Text) {
+  viewer = access.actor(db, tx)
   _ = access.passage_to(db, viewer, id, :change_crew)
   name_on(edit db, viewer, id, sailor_id)
 }
 
-export mutation remove_shipmate(user: User, edit db: State, id: Text, sailor_id: Text) {
-  _ = access.passage_to(db, access.viewer(db, user), id, :change_crew)
+export mutation remove_shipmate(edit db: State, edit tx: Tx, id: Text, sailor_id: Text) {
+  _ = access.passage_to(db, access.actor(db, tx), id, :change_crew)
   if berths.is_confirmed(db, id, sailor_id) {
     fail calls.forbidden(
       "They've confirmed that they were aboard, so only they can take that back."

@@ -17,7 +17,7 @@ pub data Words { remarks: Remarks, advice: Advice = "" }
 pub data Option { level: Level, is_allowed: Bool, shifts: List<Shift> }
 
 // `earlier` is the highest level in the writer's other references for this sailor.
-pub data Options { options: List<Option>, own_level: Level?, earlier: Level? }
+pub data Options { options: List<Option>, earlier: Level? }
 
 export query options(user: User, db: State, sailor_id: Text) -> Options {
   viewer = access.viewer(db, user)
@@ -31,13 +31,11 @@ export query options(user: User, db: State, sailor_id: Text) -> Options {
       shifts = roll.what_if(evidence => evidence.vouches.push(vouch))
       Option { level, is_allowed: reaches(roll.level(viewer.id), level), shifts }
     }),
-    own_level: roll.level(viewer.id),
     earlier: earlier.max_by(it => it.level.rank)?.level,
   }
 }
 
 export mutation write(
-  user: User,
   edit db: State,
   edit tx: Tx,
   passage_id: Text,
@@ -45,7 +43,7 @@ export mutation write(
   words: Words,
   level: Level,
 ) -> Text {
-  _ = access.passage(db, access.viewer(db, user), passage_id)
+  _ = access.passage(db, access.actor(db, tx), passage_id)
   if access.vouch_refusal(db, tx.user_id, passage_id, sailor_id) is some(reason) {
     fail calls.forbidden(reason)
   }
@@ -73,15 +71,9 @@ fn too_high(own_level: Level?) -> Text {
   "You can vouch only up to your own level, which is {own.noun}."
 }
 
-export mutation reword(
-  user: User,
-  edit db: State,
-  edit tx: Tx,
-  id: Text,
-  change: Edit<Words>,
-) -> Words {
-  viewer = access.viewer(db, user)
-  saved = access.own_reference(db, viewer, tx.user_id, id)
+export mutation reword(edit db: State, edit tx: Tx, id: Text, change: Edit<Words>) -> Words {
+  viewer = access.actor(db, tx)
+  saved = access.own_reference(db, viewer, id)
   words = change.over(Words { remarks: saved.remarks, advice: access.advice(db, viewer, id) })
   db.advice.put(id, Private(saved.sailor_id, words.advice))
   db.references.put(id, Reference { ..saved, remarks: words.remarks })
@@ -93,13 +85,13 @@ pub data Withdrawal { id: Text, shifts: List<Shift> }
 
 export query withdrawal(user: User, db: State, id: Text) -> Withdrawal {
   viewer = access.viewer(db, user)
-  _ = access.own_reference(db, viewer, viewer.id, id)
+  _ = access.own_reference(db, viewer, id)
   withdrawal_of(db, viewer, id)
 }
 
-export mutation withdraw(user: User, edit db: State, edit tx: Tx, seen: Seen<Withdrawal>) {
-  (viewer, id) = (access.viewer(db, user), seen.value.id)
-  saved = access.own_reference(db, viewer, tx.user_id, id)
+export mutation withdraw(edit db: State, edit tx: Tx, seen: Seen<Withdrawal>) {
+  (viewer, id) = (access.actor(db, tx), seen.value.id)
+  saved = access.own_reference(db, viewer, id)
   seen.check_unchanged(
     withdrawal_of(db, viewer, id),
     message: "The levels that rest on this reference have changed. Look again before you withdraw it.",
