@@ -1,0 +1,140 @@
+#!/usr/bin/env python3
+"""Runs the built server with a large firm, in which every level hangs from one long chain.
+
+It checks the levels at that size, through an ended appointment and a restart, and prints how long the
+heaviest calls take.
+"""
+import datetime
+import http.client
+import json
+import os
+import re
+import subprocess
+import time
+
+SAILORS = 100
+CREW_SIZE = 6
+ROUNDS = 4  # of passages and references, by everyone
+PORT = int(os.environ["PORT"])
+PASSWORD = "a-long-password"
+SETTINGS = {"ADMIN_EMAIL": "manager@example.com", "ADMIN_PASSWORD": PASSWORD, "SMTP": "log"}
+
+
+def until(what, attempt):
+    deadline = time.monotonic() + 60
+    while time.monotonic() < deadline:
+        if result := attempt():
+            return result
+        time.sleep(0.05)
+    raise TimeoutError(what)
+
+
+def is_serving():
+    try:
+        connection = http.client.HTTPConnection("127.0.0.1", PORT)
+        connection.request("GET", "/healthz")
+        return connection.getresponse().status == 200
+    except OSError:
+        return False
+
+
+def serve(work):
+    with open("server.log", "a") as log:
+        server = subprocess.Popen([os.environ["PROGRAM"]], env=os.environ | SETTINGS, stdout=log, stderr=log)
+    try:
+        until("the server didn't start", is_serving)
+        return work()
+    finally:
+        server.kill()
+        server.wait()
+
+
+class Client:
+    cookie = ""
+
+    def call(self, export, **arguments):
+        connection = http.client.HTTPConnection("127.0.0.1", PORT)
+        headers = {"content-type": "application/json", "cookie": self.cookie, "origin": os.environ["URL"]}
+        connection.request("POST", f"/_calls/{export}", json.dumps(arguments), headers)
+        reply = connection.getresponse()
+        body = reply.read()
+        assert reply.status == 200, (export, reply.status, body)
+        self.cookie = reply.getheader("set-cookie", self.cookie).split(";")[0]
+        return json.loads(body)
+
+    def timed(self, export, **arguments):
+        start = time.monotonic()
+        result = self.call(export, **arguments)
+        print(f"{export}: {1000 * (time.monotonic() - start):.0f} ms")
+        return result
+
+
+def signed_in(name):
+    client = Client()
+    client.call("account/sign_in", email=f"{name}@example.com", password=PASSWORD)
+    client.id = client.call("account/me")["id"]
+    return client
+
+
+def mailed_codes():
+    with open("server.log") as log:
+        return re.findall(r"/reset#([\w-]+)", log.read())
+
+
+def invite_everyone(manager):
+    names = [f"sailor{number}" for number in range(SAILORS)]
+    for name in names:
+        manager.call("people/invite", name=name, email=f"{name}@example.com", role="sailor")
+    until("the invitations weren't mailed", lambda: len(mailed_codes()) == SAILORS)
+    for code in mailed_codes():
+        Client().call("reset/set_password", code=code, password=PASSWORD)
+    return [signed_in(name) for name in names]
+
+
+def sail(crew, day):
+    """The last of the crew gets a reference from each of the others."""
+    date = str(datetime.date(2020, 1, 1) + datetime.timedelta(day))
+    voyage = dict(yacht="Petrel", origin="Durban", destination="Maputo", departed=date, arrived=date, miles=300)
+    passage = crew[0].call("passages/log", voyage=voyage, shipmates=[it.id for it in crew])
+    for shipmate in crew[1:]:
+        shipmate.call("passages/confirm", id=passage, seen=voyage)
+    words = {"remarks": "r" * 1000, "advice": "a" * 1000}
+    for writer in reversed(crew[:-1]):
+        writer.call("references/write", passage_id=passage, sailor_id=crew[-1].id, words=words, level="ocean_skipper")
+
+
+def appoint(manager, sailor, level):
+    decision = manager.timed("appointments/decision", sailor_id=sailor.id)
+    manager.timed("appointments/set", seen=decision, level=level)
+
+
+def ocean_skippers(client):
+    return sum(row.get("level") == "ocean_skipper" for row in client.timed("crew/list"))
+
+
+def build_the_firm():
+    manager = signed_in("manager")
+    sailors = invite_everyone(manager)
+    for senior in sailors[:2]:
+        appoint(manager, senior, "ocean_skipper")
+    for turn in range(ROUNDS):
+        for junior in range(2, SAILORS):
+            sail(sailors[max(0, junior + 1 - CREW_SIZE) : junior + 1], turn * SAILORS + junior)
+
+    assert ocean_skippers(manager) == SAILORS
+    assert len(manager.timed("profiles/one", id=sailors[-1].id)["chain"]) == SAILORS
+    assert [row["dependents"] for row in manager.timed("appointments/list")] == [SAILORS - 2] * 2
+    assert len(manager.timed("passage_views/list")) == ROUNDS * (SAILORS - 2)
+    appoint(manager, sailors[0], None)
+    assert ocean_skippers(manager) == 1
+    return manager, sailors[0]
+
+
+def restore_the_firm(manager, senior):
+    assert ocean_skippers(manager) == 1
+    appoint(manager, senior, "ocean_skipper")
+    assert ocean_skippers(manager) == SAILORS
+
+
+people = serve(build_the_firm)
+serve(lambda: restore_the_firm(*people))
