@@ -1,5 +1,6 @@
 import calls { Edit, Seen }
 import server/access_test { Customer }
+import server/request_search
 import server/scenarios { anonymous }
 import server/two_worlds
 import ./account { joined, signed_in }
@@ -62,6 +63,13 @@ test "neither a manager nor another shipmate can tell what a reference's advice 
       () => ann.client.post_call(writing[1]),
     )
   })
+}
+
+// A broken rule or a panic would reach the person as "something went wrong", in place of a reason.
+// One seed takes a minute, so this doesn't try them all.
+test "no generated request gets past the refusals to break a rule" with scenarios {
+  set_time_limit(10m)
+  request_search.run(play, 1, set_up_users)
 }
 
 // What a newcomer may use is listed after `except`, so that a route that's added later is tested

@@ -89,6 +89,7 @@ test "only its writer withdraws or rewords a reference, and not even a manager" 
     seen = Seen.of(ann.client.send(Server.references.withdrawal(id)))
     change = Edit.of(Words { remarks: "Stedy" }, Words { remarks: "Steady" })
     for other in [bo, cy, the_manager()] {
+      expect other.client.send(Server.references.withdrawal(id)) fails e and e.kind is :forbidden
       expect other.client.send(Server.references.withdraw(seen)) fails e and e.kind is :forbidden
       expect other.client.send(Server.references.reword(id, change)) fails e
         and e.kind is :forbidden
