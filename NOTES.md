@@ -6,6 +6,7 @@ The brief leaves these open. Each says what the app does today.
 - **May a deckhand or a watch leader vouch, or only a skipper?** Anyone with a level may, up to that level.
 - **What if a writer's own level falls?** Their references stay, and count only up to the level that the writer holds now. If the writer gets the level back, so do the references.
 - **Can a manager strike out a reference, or a level that was earned by references?** No, since only its writer can withdraw one. That holds even when the writer has left the firm, and their references go on counting. A manager can only change the appointments that a chain rests on.
+- **What stops one person from having two accounts, and counting twice?** Only the manager, who invites or lets in each account.
 - **Can there be several managers?** Yes. None can appoint themselves, but one can appoint another.
 
 ## Rules that always hold
