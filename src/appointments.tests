@@ -77,8 +77,17 @@ test "a manager sees what an appointment will do, makes it and ends it" with sce
 
 test "each appointment shows how many other levels rest on it" with scenarios, test_tabs {
   play(() => {
-    tab = sample_firm().tom.client.open_tab("/appointments")
+    firm = sample_firm()
+    tab = firm.tom.client.open_tab("/appointments")
     expect tab.texts(css("tbody a")) == ["Pieter van Wyk", "Thandi Mokoena", "Yusuf Abrahams"]
     expect tab.texts(css("tbody td:nth-child(4)")) == ["4", "4", "3"]
+
+    // Anika is an ocean skipper by references, so nothing rests on this appointment. But with it,
+    // Tom would stay a deckhand without Pieter.
+    appoint(firm.anika, :deckhand)
+    tab.reload()
+    expect tab.texts(css("tbody .level-tag"))
+      == ["Ocean skipper", "Ocean skipper", "Coastal skipper", "Deckhand"]
+    expect tab.texts(css("tbody td:nth-child(4)")) == ["3", "4", "3", "0"]
   })
 }

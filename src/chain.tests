@@ -45,3 +45,16 @@ test "when a cited reference is withdrawn, a spare one takes its place" with sce
     expect becomes_true(15s, () => tab.texts(css(".links strong")) == ["Di", "Bo", "Cy"])
   })
 }
+
+test "in the drawing, each card is below those that rest on it" with scenarios, test_tabs {
+  play(() => {
+    firm = sample_firm()
+    tab = firm.tom.client.open_tab("/crew/{firm.sipho.id}")
+    cards = tab.bounding_boxes(css(".knot > rect:first-child"))
+    expect tab.texts(css(".knot .name")).map(name => Text(name.cut(' ').0))
+      == ["Sipho", "Anika", "Yusuf", "Pieter", "Thandi", "Marike"]
+    expect cards[0].y < cards[1].y < cards[2].y and cards[4].y < cards[5].y
+    expect cards[2].y == cards[3].y and cards[3].y == cards[4].y
+    expect cards.all(card => cards.count(other => other.overlaps(card)) == 1)
+  })
+}

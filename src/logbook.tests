@@ -1,5 +1,5 @@
 import test_tabs { css }
-import server/scenarios
+import server/scenarios { wait }
 import ./firm { appoint, hand, sail, vouch, withdraw }
 import ./main { play }
 
@@ -11,6 +11,7 @@ test "the logbook says who did what, and whose levels it moved" with scenarios, 
     by_ann = vouch(ann, cy, passage, :watch_leader)
     _ = vouch(bo, cy, passage, :deckhand)
     appoint(bo, none)
+    wait(14h)  // It's now past midnight in Cape Town, but not in UTC.
     withdraw(ann, by_ann)
     appoint(cy, none)  // Cy has no appointment, so this does nothing.
     tab.reload()
@@ -27,6 +28,7 @@ test "the logbook says who did what, and whose levels it moved" with scenarios, 
       "Manager appointed Ann as ocean skipper",
       "Ann: Unrated → Ocean skipper",
     ]
+    expect tab.texts(css(".log small"))[..2] == ["Mar 2, 2027", "Mar 1, 2027"]
     expect tab.texts(css(".log .rises strong")) == ["Cy", "Bo", "Ann"]
 
     // Cy's own history explains the fall, though Cy wasn't the one whose appointment ended.

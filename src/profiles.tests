@@ -1,8 +1,10 @@
+import calls { Seen }
 import test_tabs { css }
 import server/scenarios
-import ./firm { appoint, hand, level_of, sail, vouch }
+import ./firm { appoint, hand, level_of, sail, the_manager, vouch }
 import ./main { play }
 import ./sample { sample_firm }
+import ./people
 
 test "a profile has a sailor's level, progress, references and passages" with scenarios, test_tabs {
   play(() => {
@@ -63,5 +65,25 @@ test "there's no profile for an unknown id" with scenarios, test_tabs {
     expect hand("Ann").client
       .open_tab("/crew/nobody")
       .is_visible("There's no such sailor in the firm.")
+  })
+}
+
+test "one writer is one backer, and a new reference comes from the latest passage" with scenarios {
+  play(() => {
+    (ann, bo) = (hand("Ann", :deckhand), hand("Bo"))
+    passages = [1, 2, 3, 4].map(month => sail([ann, bo], month: month))
+    for at in [0, 3] { _ = vouch(ann, bo, passages[at], :deckhand) }
+    dossier = ann.client.send(Server.profiles.one(bo.id))
+    expect dossier.ladder[0].backers.map(it => it.name) == ["Ann"]
+    expect dossier.to_vouch_from?.id == passages[2]
+  })
+}
+
+test "someone who has left keeps their profile and level, and is marked" with scenarios, test_tabs {
+  play(() => {
+    (ann, manager) = (hand("Ann", :deckhand), the_manager().client)
+    manager.send(Server.people.shut_out(ann.id, Seen.of(:active)))
+    expect manager.open_tab("/crew/{ann.id}").texts(css(".facts > span"))
+      == ["Deckhand", "0 nm logged", "Has left the firm"]
   })
 }

@@ -65,6 +65,7 @@ test "a writer is warned that their earlier, higher reference still counts"
   play(() => {
     (ann, bo) = (hand("Ann", :ocean_skipper), hand("Bo"))
     _ = vouch(ann, bo, sail([ann, bo]), :coastal_skipper)
+    _ = vouch(ann, bo, sail([ann, bo], month: 3), :deckhand)
     tab = ann.client.open_tab("/passages/{sail([ann, bo], month: 2)}")
     tab.click("Vouch for Bo")
     tab.click("Coastal skipper")
