@@ -31,6 +31,9 @@ h2 { font-family: var(--font-heading); font-size: 1.25rem }
 .me { flex-wrap: nowrap; justify-content: space-between }
 .me > a { display: flex; align-items: center; gap: .5rem; min-width: 0; color: inherit; text-decoration: none }
 .me .wide-only { overflow: hidden; text-overflow: ellipsis; white-space: nowrap }
+.notice-page { display: grid; justify-items: center; gap: 1rem; padding: 18vh 1rem 0; text-align: center }
+.notice-page > * { margin: 0 }
+.notice-page > svg { width: 3rem; height: 3rem; color: var(--primary-text) }
 
 /* Signing in */
 .doorway { display: grid; grid-template-columns: 1.1fr 1fr; min-height: 100dvh }

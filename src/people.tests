@@ -62,9 +62,10 @@ test "a newcomer sees nothing until a manager lets them in" with scenarios, test
   play(() => {
     newcomer = open_tab("/")
     join_by_form(newcomer, "Ann")
-    expect newcomer.is_visible("You're on the dock")
+    expect newcomer.is_visible("You're on the dock") and not newcomer.is_visible("Crew")
     signed_in("manager").open_tab("/people").click("Let ann@example.com in")
-    expect becomes_true(15s, () => not newcomer.is_visible("You're on the dock"))
+    expect becomes_true(15s, () => newcomer.is_visible("Welcome aboard, Ann"))
+    expect newcomer.is_visible("Crew")
   })
 }
 

@@ -1,6 +1,7 @@
 // The page. Each screen is a view with an address. To add one, write it in a file of its own and
 // import that file here.
 import calls { CallError }
+import icons { Icon }
 import site
 import ./layout { Doorway, Layout }
 import ./account_screen
@@ -27,23 +28,20 @@ view ErrorPage(error: CallError) at else in Layout {
   } else if error.code == "waiting" {
     <Waiting/>
   } else {
-    <main class="flow narrow">
+    <div class="notice-page">
+      <Icon name={icons.life_buoy}/>
       <h1>{error.message}</h1>
-      <a href="/">"Go to the first page"</a>
-    </main>
+      <a class="button" href="/">"Go home"</a>
+    </div>
   }
 }
 
 // The screen that they asked for takes this one's place as soon as they're let in.
 view Waiting() {
-  task live { await Server.follow_changes() }
-
-  <Doorway>
-    <h2>"You're on the dock"</h2>
+  <div class="notice-page">
+    <Icon name={icons.anchor}/>
+    <h1>"You're on the dock"</h1>
     <p>"Your account is ready. You'll see the crew here once the manager has let you in."</p>
-    <div class="row">
-      <a class="button" href="/account">"Fill in your profile"</a>
-      <button class="ghost" on.click={Server.sign_out("/")}>"Sign out"</button>
-    </div>
-  </Doorway>
+    <a class="button" href="/account">"Fill in your profile"</a>
+  </div>
 }

@@ -30,21 +30,15 @@ pub view Shell(children: view()) in Layout {
     <header>
       <a class="brand" href="/"><Icon name={icons.sailboat}/>"Vouched For at Sea"</a>
       <nav>
-        <a href="/" aria-current={current("")}><Icon name={icons.compass}/>"Home"</a>
-        <a href="/crew" aria-current={current("crew")}><Icon name={icons.users}/>"Crew"</a>
-        <a href="/passages" aria-current={current("passages")}>
-          <Icon name={icons.route}/>"Passages"
-        </a>
-        <a href="/logbook" aria-current={current("logbook")}>
-          <Icon name={icons.book_open}/>"Logbook"
-        </a>
-        <a href="/appointments" aria-current={current("appointments")}>
-          <Icon name={icons.anchor}/>"Appointments"
-        </a>
+        <NavLink href="/" section=""><Icon name={icons.compass}/>"Home"</NavLink>
+        if not @me.is_waiting {
+          <NavLink href="/crew" section="crew"><Icon name={icons.users}/>"Crew"</NavLink>
+          <NavLink href="/passages" section="passages"><Icon name={icons.route}/>"Passages"</NavLink>
+          <NavLink href="/logbook" section="logbook"><Icon name={icons.book_open}/>"Logbook"</NavLink>
+          <NavLink href="/appointments" section="appointments"><Icon name={icons.anchor}/>"Appointments"</NavLink>
+        }
         if @me.is_manager {
-          <a href="/people" aria-current={current("people")}>
-            <Icon name={icons.key_round}/>"People"
-          </a>
+          <NavLink href="/people" section="people"><Icon name={icons.key_round}/>"People"</NavLink>
         }
       </nav>
       <div class="row me">
@@ -68,8 +62,9 @@ pub view Shell(children: view()) in Layout {
   <toasts.ToastList/>
 }
 
-fn current(section: Str) -> Literal? {
-  if (router.segments().first() else "") == section { "page" } else { none }
+// `section` is how the addresses begin on which this link is marked as the current one.
+view NavLink(section: Str, children: view(), ...a) {
+  <a aria-current={if (router.segments().first() else "") == section { "page" }} ...>children()</a>
 }
 
 // Goes around the forms that a visitor sees.
