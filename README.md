@@ -24,7 +24,8 @@ Of every change that the server can save:
 - Only its writer withdraws a reference, and only its words can be changed.
 - Only a manager lets someone in or changes an appointment, and never their own appointment.
 - A sailor changes only their own profile. Only you can confirm that you were aboard, or take that back.
-- No passage is saved with an arrival after today, and no entry in the logbook is changed or removed.
+- No passage is saved with an arrival after today. Working out today's date in Cape Town is only tested.
+- No entry in the logbook is changed or removed.
 
 Only one function can open a reference's private advice, and it's proved to do so only for the writer and the sailor. That each screen asks it on behalf of the person who is signed in is tested.
 

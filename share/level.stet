@@ -10,7 +10,13 @@ pub table Level   | rank: Int | title: Str        | noun: Str {
 pub fn rank_of(held: Level?) -> Int { held?.rank else 0 }
 
 // Whether someone who holds `held` is qualified for `wanted`.
-pub fn reaches(held: Level?, wanted: Level) -> Bool { rank_of(held) >= wanted.rank }
+pub fn reaches(held: Level?, wanted: Level) -> Bool {
+  // A rule and the code that it checks both call this, so only this claim would notice a slip in
+  // it.
+  claim result == (held is some(level) and Int(level) >= Int(wanted))
+
+  rank_of(held) >= wanted.rank
+}
 
 // The next level up, or none from the top.
 pub fn above(held: Level?) -> Level? { Level.all.first_where(level => not reaches(held, level)) }

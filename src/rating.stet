@@ -3,7 +3,7 @@
 // Levels are never saved. Each time they're built up from nothing, starting at the appointments,
 // and a reference only counts once its writer has been awarded the level. That's why a circle gains
 // nothing, and why it can't hold itself up after the references that it began from are withdrawn.
-import ../share/level { Level }
+import ../share/level { Level, reaches }
 import ./rating_proofs
 
 // What matters about a reference here.
@@ -20,7 +20,11 @@ pub data Award { level: Level, basis: Basis, links: Size }
 // Each rated sailor's award, by their id.
 pub type Awards = Map<Text, Award>
 
-pub fn level_of(awards: Awards, sailor_id: Str) -> Level? { awards.get(sailor_id)?.level }
+pub fn level_of(awards: Awards, sailor_id: Str) -> Level? {
+  claim every level: Level { reaches(result, level) == holds(awards, sailor_id, level) }
+
+  awards.get(sailor_id)?.level
+}
 
 pub fn rate(evidence: Evidence) -> Awards {
   claim is_rating_of(evidence, result)

@@ -1,5 +1,3 @@
-import ../share/level { reaches }
-
 // Reads "ann:4 bo:4" as appointments, and "ann>cy:3 bo>cy:2" as references, where 1 is a deckhand
 // and 4 is an ocean skipper.
 pub fn evidence_of(appointed: Str, vouched: Str) -> Evidence {

@@ -33,9 +33,15 @@ pub view Shell(children: view()) in Layout {
         <NavLink href="/" section=""><Icon name={icons.compass}/>"Home"</NavLink>
         if not @me.is_waiting {
           <NavLink href="/crew" section="crew"><Icon name={icons.users}/>"Crew"</NavLink>
-          <NavLink href="/passages" section="passages"><Icon name={icons.route}/>"Passages"</NavLink>
-          <NavLink href="/logbook" section="logbook"><Icon name={icons.book_open}/>"Logbook"</NavLink>
-          <NavLink href="/appointments" section="appointments"><Icon name={icons.anchor}/>"Appointments"</NavLink>
+          <NavLink href="/passages" section="passages">
+            <Icon name={icons.route}/>"Passages"
+          </NavLink>
+          <NavLink href="/logbook" section="logbook">
+            <Icon name={icons.book_open}/>"Logbook"
+          </NavLink>
+          <NavLink href="/appointments" section="appointments">
+            <Icon name={icons.anchor}/>"Appointments"
+          </NavLink>
         }
         if @me.is_manager {
           <NavLink href="/people" section="people"><Icon name={icons.key_round}/>"People"</NavLink>
@@ -64,7 +70,9 @@ pub view Shell(children: view()) in Layout {
 
 // `section` is how the addresses begin on which this link is marked as the current one.
 view NavLink(section: Str, children: view(), ...a) {
-  <a aria-current={if (router.segments().first() else "") == section { "page" }} ...>children()</a>
+  <a aria-current={if (router.segments().first() else "") == section { "page" }} ...>
+    children()
+  </a>
 }
 
 // Goes around the forms that a visitor sees.
