@@ -45,7 +45,8 @@ The brief leaves these open. Each says what the app does today.
 - You can't take back that you were aboard while a reference by you or for you comes from that passage.
 - The first screen prompts you to vouch for shipmates below your own level, for 90 days after a passage. Any other reference can be written from the passage or the profile, at any time.
 - Miles are as the crew logged them, and make no difference to a level.
-- You can't take the name of someone else in the firm, and a manager can't invite or let in a newcomer who has one.
+- You can't take the name of someone else in the firm, and a manager can't invite or let in anyone who has one. Case, extra spaces and invisible characters don't make a name different.
+- A manager whom the server's settings add is called Manager, or Manager 2 and so on if that's taken.
 - Whoever logs a passage was on it, and can't come off its crew. Anyone who has confirmed it can name more shipmates, or remove one who hasn't confirmed.
 - A passage lasts at most a year, and two with the same dates count as being at once.
 - A withdrawn reference's words are erased. The logbook keeps who withdrew it, and whose levels fell.

@@ -1,6 +1,7 @@
 import calls { Edit, Seen }
-import server/scenarios
-import ./account { joined }
+import server/scenarios { start }
+import ./account { joined, signed_in }
+import ./crew
 import ./firm { hand, the_manager }
 import ./main { play }
 import ./people
@@ -21,5 +22,37 @@ test "nobody comes into the firm, or is renamed, under another sailor's name" wi
     _ = cy.send(renaming[1])
     letting_in = Server.people.let_in(cy.send(Server.account.me()).id, Seen.of(:waiting))
     expect manager.send(letting_in) fails e and e.message.contains(taken)
+  })
+}
+
+test "someone who was turned away isn't let in later under another sailor's name" with scenarios {
+  play(() => {
+    (newcomer, manager) = (joined("Ann"), the_manager().client)
+    id = newcomer.send(Server.account.me()).id
+    manager.send(Server.people.shut_out(id, Seen.of(:waiting)))
+    manager.send(Server.people.invite("Ann", "other@example.com", :sailor))
+    expect manager.send(Server.people.let_in(id, Seen.of(:turned_away))) fails e
+      and e.message.contains("already has someone called Ann")
+  })
+}
+
+test "each manager that the settings add gets a name of their own" with scenarios {
+  play(() => {
+    for name in ["second", "third"] { start(["ADMIN_EMAIL={name}@example.com"]) }
+    expect signed_in("third").send(Server.crew.list()).map(row => row.name).sorted()
+      == ["Manager", "Manager 2", "Manager 3"]
+  })
+}
+
+test "a space or a character that the page wouldn't show doesn't make a new name" with scenarios {
+  play(() => {
+    manager = the_manager().client
+    manager.send(Server.people.invite("Ann Smit", "ann@example.com", :sailor))
+    for name in ["Ann  Smit", "Ann\tSmit", "Ann\u{a0}Smit", "Ann Smit\u{200b}", "An\u{ad}n Smit"] {
+      expect manager.send(Server.people.invite(name, "other@example.com", :sailor)) fails e
+        and e.message.contains("already has someone called Ann Smit")
+    }
+
+    manager.send(Server.people.invite("Anns Mit", "other@example.com", :sailor))
   })
 }

@@ -27,7 +27,8 @@ pub fn add_first_manager() {
     (draft, manager) => {
       // The proof of the rules doesn't know this by itself.
       if draft.tx.role < Role.manager.rank() { panic("the first manager is added as a manager") }
-      draft.state.people.insert(manager.id, Person("Manager", :active))
+      name = names.for_new_manager(draft.state, manager.id)
+      draft.state.people.insert(manager.id, Person(name, :active))
     },
   )
 }
@@ -102,7 +103,7 @@ export mutation set_role(staff: Staff, edit db: State, edit tx: Tx, id: Text, ro
 export mutation let_in(staff: Staff, edit db: State, edit tx: Tx, id: Text, seen: Seen<Status>) {
   person = access.anyone(db, staff, id)
   seen.check_unchanged(person.status)
-  if person.status is :waiting { names.check_is_free(db, id, person.profile.name) }
+  if not person.status.is_listed { names.check_is_free(db, id, person.profile.name) }
   members.enable(edit tx, id, members.as_staff(staff), database)
   db.people.put(id, Person { ..person, status: :active })
 }
