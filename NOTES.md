@@ -34,6 +34,7 @@ The brief leaves these open. Each says what the app does today.
 - Someone who has joined waits for a manager to let them in. Until then they see and change nothing but their own account.
 - A sailor sees every profile, passage, reference and appointment, and the logbook. They edit their own profile, log passages and write references.
 - A manager does all that a sailor does, and also appoints, invites, lets people in and marks them as having left. Only managers see email addresses.
+- You can't take the name of someone who is or was in the firm, and a manager can't invite or let in anyone who has one. Case, extra spaces and invisible characters don't make a name different.
 - The private advice in a reference is read only by its writer and the sailor that it's for, and not by a manager.
 - Every appointment, reference and withdrawal goes in the logbook, which nobody can alter.
 
@@ -45,7 +46,6 @@ The brief leaves these open. Each says what the app does today.
 - You can't take back that you were aboard while a reference by you or for you comes from that passage.
 - The first screen prompts you to vouch for shipmates below your own level, for 90 days after a passage. Any other reference can be written from the passage or the profile, at any time.
 - Miles are as the crew logged them, and make no difference to a level.
-- You can't take the name of someone else in the firm, and a manager can't invite or let in anyone who has one. Case, extra spaces and invisible characters don't make a name different.
 - A manager whom the server's settings add is called Manager, or Manager 2 and so on if that's taken.
 - Whoever logs a passage was on it, and can't come off its crew. Anyone who has confirmed it can name more shipmates, or remove one who hasn't confirmed.
 - A passage lasts at most a year, and two with the same dates count as being at once.

@@ -5,8 +5,8 @@ import unicode
 import ./rows { UserName }
 import ./state { State }
 
-// Two names are the same if they differ only in case, in the length of a gap, or in characters that
-// the page doesn't show.
+// Two names have the same key if they differ only in case, in the length of a gap, or in characters
+// that the page doesn't show.
 pub fn key(name: Str) -> Text {
   var shown = ""
   for char in name.chars {
@@ -18,6 +18,8 @@ pub fn key(name: Str) -> Text {
 
 // Only call this for someone who may see the crew list, since a refusal gives a name away.
 pub fn check_is_free(db: State, person_id: Str, name: Str) {
+  claim succeeds == is_free(db, person_id, name)
+
   taken = namesake(db, person_id, name) else return
   fail calls.invalid(
     "The firm already has someone called {taken}. An initial or a nickname would tell them apart.",
@@ -27,6 +29,8 @@ pub fn check_is_free(db: State, person_id: Str, name: Str) {
 
 // The name that a manager starts with if the server's settings add them, and nobody can be asked.
 pub fn for_new_manager(db: State, person_id: Str) -> UserName {
+  claim is_free(db, person_id, result)
+
   var name: UserName = "Manager", number = 1
   while namesake(db, person_id, name) is not none {
     number += 1
@@ -38,6 +42,8 @@ pub fn for_new_manager(db: State, person_id: Str) -> UserName {
 
 // If someone else in the firm has this name, returns it as they spell it.
 fn namesake(db: State, person_id: Str, name: Str) -> Text? {
+  claim (result is none) == is_free(db, person_id, name)
+
   wanted = key(name)
   for id, other in db.people.all().to_map() {
     if id != person_id and other.status.is_listed and key(other.profile.name) == wanted {
@@ -46,4 +52,10 @@ fn namesake(db: State, person_id: Str, name: Str) -> Text? {
   }
 
   none
+}
+
+pub spec fn is_free(db: State, person_id: Text, name: Text) -> Bool {
+  every id, other in db.people.contents() {
+    if id != person_id and other.status.is_listed { key(other.profile.name) != key(name) }
+  }
 }

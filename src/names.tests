@@ -56,3 +56,14 @@ test "a space or a character that the page wouldn't show doesn't make a new name
     manager.send(Server.people.invite("Anns Mit", "other@example.com", :sailor))
   })
 }
+
+// The rule and the refusals both go by `key`, so no proof would notice a slip in it.
+test key {
+  "Ann Smit"              => "ann smit"
+  " ANN \t SMIT\n"        => "ann smit"
+  "An\u{200b}n\u{a0}Smit" => "ann smit"
+  "Anns Mit"              => "anns mit"
+  "Ann Smit 2"            => "ann smit 2"
+}
+
+expect key("Andr\u{e9}") == key("ANDRE\u{301}") and key("Andr\u{e9}") != key("Andre")

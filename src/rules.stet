@@ -3,6 +3,7 @@ import ../share/cape_town
 import ../share/level { reaches }
 import ./berths
 import ./levels
+import ./names
 import ./rows { Reference }
 import ./state { State }
 
@@ -18,6 +19,25 @@ pub fn only_own_profile(before: State, after: State, actor: Actor) -> Bool {
 pub fn only_manager_lets_in(before: State, after: State, actor: Actor) -> Bool {
   actor.is_manager or after.people.all_changes(before.people, (_, old_row, new_row) => {
     new_row?.status == (old_row?.status else :waiting)
+  })
+}
+
+// Earlier releases could save two people under one name, so this tests only the names that a change
+// brings into the firm. As an invariant, it would stop the server from starting on those rows.
+pub fn only_free_names(before: State, after: State) -> Bool {
+  after.people.all_changes(before.people, (id, old_row, new_row) => {
+    person = new_row else return true
+    is_kept =
+      old_row is some(was) and was.status.is_listed and was.profile.name == person.profile.name
+    is_kept or not person.status.is_listed or not has_namesake(after, id, person.profile.name)
+  })
+}
+
+fn has_namesake(db: State, id: Str, name: Str) -> Bool {
+  claim result != names.is_free(db, id, name)
+
+  db.people.all().to_map().any((other_id, other) => {
+    other_id != id and other.status.is_listed and names.key(other.profile.name) == names.key(name)
   })
 }
 

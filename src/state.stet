@@ -108,6 +108,12 @@ pub State is saved_state.Stored {
     )
     proved require kept_letting_in
 
+    kept_names = tx.keeps_rule(
+      "nobody takes the name of someone else in the firm",
+      rules.only_free_names(before, after),
+    )
+    proved require kept_names
+
     kept_appointing = tx.keeps_rule(
       "only a manager changes an appointment, and never their own",
       rules.only_manager_appoints(before, after, actor),

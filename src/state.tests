@@ -2,12 +2,13 @@
 // rule were weakened or removed.
 import ../share/level { Level }
 import ./firm { voyage }
+import ./rows { Profile }
 
 // Ann is a coastal skipper who has logged a passage. Bo and Cy have confirmed it, and Meg hasn't.
 // Ann has vouched for Bo. It's now the first day of 1970.
 fn sample() -> State {
   var db = State {}
-  for id in ["meg", "ann", "bo", "cy"] { db.people.insert(id, Person("Someone", :active)) }
+  for id in ["meg", "ann", "bo", "cy"] { db.people.insert(id, Person(id, :active)) }
   db.appointments.insert("ann", appointed_by("meg"))
   db.passages.insert("north", passage_on("1969-06-01", "1969-06-09"))
   for id in ["ann", "bo", "cy"] {
@@ -68,6 +69,30 @@ test "only a manager lets someone in" {
   expect broken_by("meg", db => db.people.put("di", Person("Di", :active))) is none
   expect broken_by("di", db => db.people.put("di", Person("Di", :active)))
     == "only a manager lets someone in"
+}
+
+test "nobody takes the name of someone else in the firm" {
+  rule = "nobody takes the name of someone else in the firm"
+  expect broken_by("bo", db => db.people.put("bo", Person(" ANN", :active))) == rule
+  expect broken_by("meg", db => db.people.put("di", Person("Ann", each(:active, :left)))) == rule
+  expect broken_by("meg", db => db.people.put("di", Person("Ann", each(:waiting, :turned_away))))
+    is none
+  expect broken_by("meg", db => {
+    db.people.put("di", Person("Di", :active))
+    db.people.put("ed", Person("Di", :active))
+  }) == rule
+}
+
+test "two people whom an earlier release saved under one name can still edit their profiles" {
+  var before = sample()
+  before.people.put("bo", Person("ann", :active))
+  var after = copy before
+  after.people.put("bo", Person {
+    profile: Profile { name: "ann", home_port: "Durban" },
+    status: :active,
+  })
+
+  expect rules.only_free_names(before, after)
 }
 
 fn appointed_by(manager_id: Str) -> Appointment {
