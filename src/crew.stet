@@ -5,6 +5,7 @@ import unicode
 import server/backend { User }
 import ../share/level { Level }
 import ./access
+import ./levels
 import ./roll { Roll, Sailor }
 import ./sea_time
 import ./state { State }
@@ -25,6 +26,10 @@ pub data CrewRow {
 pub CrewRow is fields.Fields
 
 export query list(user: User, db: State) -> List<CrewRow> {
+  claim if succeeds {
+    every row in result { row.level == levels.level_of(db, row.id) }
+  }
+
   viewer = access.viewer(db, user)
   roll = Roll(db, viewer)
   roll.people.map((id, person) => {

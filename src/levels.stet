@@ -31,13 +31,26 @@ pub fn evidence(db: State) -> Evidence {
   Evidence { appointments, vouches }
 }
 
-pub fn awards(db: State) -> Awards { rating.rate(evidence(db)) }
+pub fn awards(db: State) -> Awards {
+  claim rating.is_rating_of(evidence(db), result)
 
-pub fn level_of(db: State, sailor_id: Str) -> Level? { rating.level_of(awards(db), sailor_id) }
+  rating.rate(evidence(db))
+}
+
+// Both the rule that nobody vouches above their own level and the refusal ask this, so only these
+// claims would notice a slip in it.
+pub fn level_of(db: State, sailor_id: Str) -> Level? {
+  claim result == awards(db).get(sailor_id)?.level
+
+  rating.level_of(awards(db), sailor_id)
+}
 
 // Everyone whose level differs between the two.
 pub fn changes(before: Awards, after: Awards) -> List<LevelChange> {
+  claim are_changes(before, after, result)
+
   ids = before.keys() + after.keys().filter(id => not before.has(id))
+  prove ids.all_distinct(id => id)
   ids
     .map(id => LevelChange {
       sailor_id: id,
@@ -45,4 +58,18 @@ pub fn changes(before: Awards, after: Awards) -> List<LevelChange> {
       to: rating.level_of(after, id),
     })
     .filter(change => change.from != change.to)
+}
+
+// Each change is true and is listed once, and none is left out.
+pub spec fn are_changes(before: Awards, after: Awards, listed: [LevelChange]) -> Bool {
+  (every change in listed {
+    change.from == before.get(change.sailor_id)?.level
+      and change.to == after.get(change.sailor_id)?.level
+      and change.from != change.to
+  })
+    and listed.all_distinct(change => change.sailor_id)
+    and every id: Text {
+      before.get(id)?.level == after.get(id)?.level
+        or any change in listed { change.sailor_id == id }
+    }
 }

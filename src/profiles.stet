@@ -2,6 +2,7 @@
 import server/backend { User }
 import ./access
 import ./chain { Link }
+import ./levels
 import ./progress { Rung }
 import ./reference_cards { cards, ReferenceCard }
 import ./roll { Roll, Sailor }
@@ -25,6 +26,10 @@ pub data Dossier {
 }
 
 export query one(user: User, db: State, id: Text) -> Dossier {
+  claim if succeeds {
+    result.sailor.id == id and result.sailor.level == levels.level_of(db, id)
+  }
+
   viewer = access.viewer(db, user)
   (person, roll) = (access.sailor(db, viewer, id), Roll(db, viewer))
   passages = sea_time.sailed(db, viewer, id)

@@ -78,6 +78,15 @@ pub proof fn more_support_never_lowers(
   if awards.has(id) { carries_over(less, awards, more, new_awards, id) }
 }
 
+// The rules leave no choice, so any awards that meet them give everyone the same level.
+pub proof fn levels_are_determined(evidence: Evidence, one: Awards, other: Awards, id: Text) {
+  require is_rating_of(evidence, one) and is_rating_of(evidence, other)
+  claim one.get(id)?.level == other.get(id)?.level
+
+  if one.has(id) { carries_over(evidence, one, evidence, other, id) }
+  if other.has(id) { carries_over(evidence, other, evidence, one, id) }
+}
+
 spec fn keeps_appointments(from: Evidence, to: Evidence) -> Bool {
   every id, appointed in from.appointments { to.appointments.get(id) == appointed }
 }

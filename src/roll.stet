@@ -17,19 +17,36 @@ pub type Roll {
   pub readonly evidence: Evidence,
   pub readonly awards: Awards,
 }
+  claim rating.is_rating_of(@evidence, @awards)
 
 pub fn Roll.new(db: State, viewer: Viewer) -> Roll {
+  claim result.is_of(db)
+
   evidence = levels.evidence(db)
   Roll { people: access.sailors(db, viewer), awards: rating.rate(evidence), evidence }
 }
 
-pub fn Roll.level(self, id: Str) -> Level? { rating.level_of(@awards, id) }
+// Whether the roll has the levels that these rows give.
+pub spec fn Roll.is_of(self, db: State) -> Bool {
+  identical(@evidence, levels.evidence(db)) and identical(@awards, levels.awards(db))
+}
+
+pub fn Roll.level(self, id: Str) -> Level? {
+  claim result == @awards.get(id)?.level
+
+  rating.level_of(@awards, id)
+}
 
 pub fn Roll.name(self, id: Str) -> Text {
   @people.get(id)?.profile.name else panic("a saved row only names people who are on the roll")
 }
 
-pub fn Roll.sailor(self, id: Str) -> Sailor { Sailor { id, name: @name(id), level: @level(id) } }
+pub fn Roll.sailor(self, id: Str) -> Sailor {
+  claim result.id == id and result.level == @awards.get(id)?.level
+  claim @people.get(id)?.profile.name == result.name
+
+  Sailor { id, name: @name(id), level: @level(id) }
+}
 
 // Whether the viewer could write a reference for this sailor from this passage, at some level.
 pub fn Roll.may_vouch(self, db: State, viewer: Viewer, passage_id: Str, sailor_id: Str) -> Bool {
@@ -38,6 +55,12 @@ pub fn Roll.may_vouch(self, db: State, viewer: Viewer, passage_id: Str, sailor_i
 }
 
 pub fn Roll.shifts(self, changes: [LevelChange]) -> List<Shift> {
+  claim result.size == changes.size
+  claim every at, shift in result {
+    (shift.sailor_id, shift.from, shift.to)
+      == (changes[at].sailor_id, changes[at].from, changes[at].to)
+  }
+
   changes.map(change => Shift {
     sailor_id: change.sailor_id,
     name: @name(change.sailor_id),
