@@ -1,7 +1,10 @@
 import test_tabs { css }
+import server/saved_state
 import server/scenarios { becomes_true }
-import ./firm { hand, sail, vouch, withdraw }
+import ./firm { hand, sail, vouch, voyage, withdraw }
 import ./main { play }
+import ./rating { drawn_evidence, Evidence, Seat }
+import ./rows { Appointment, Passage, Person, Reference }
 import ./sample { sample_firm }
 
 test "a profile's chain leads back to the appointments, with each person once"
@@ -57,4 +60,89 @@ test "in the drawing, each card is below those that rest on it" with scenarios, 
     expect cards[2].y == cards[3].y and cards[3].y == cards[4].y
     expect cards.all(card => cards.count(other => other.overlaps(card)) == 1)
   })
+}
+
+// ## On drawn firms
+
+// Each reference comes from a passage of its own, which has the same id.
+fn firm_with(evidence: Evidence) -> State {
+  var db = State {}
+  for id in ["0", "1", "2", "3", "4", "5", "meg"] {
+    db.people.insert(id, Person("No. {id}", :active))
+  }
+
+  for id, level in evidence.appointments {
+    db.appointments.insert(id, Appointment {
+      level,
+      reason: "Knows {id}",
+      manager_id: "meg",
+      made_at: Moment.epoch(),
+    })
+  }
+
+  for at, Vouch { id, writer_id, sailor_id, level } in evidence.vouches {
+    db.passages.insert(id, Passage {
+      voyage: voyage("2026-01-04", "2026-01-20", miles: at + 1),
+      logger_id: writer_id,
+    })
+
+    db.references.insert(id, Reference {
+      writer_id,
+      sailor_id,
+      passage_id: id,
+      level,
+      remarks: "Sound",
+      written_at: Moment.epoch(),
+    })
+  }
+
+  db
+}
+
+// Follows every branch down from this link, as a reader would, and returns whom it met.
+fn follow(db: State, links: [Link], at: Int) -> List<Text> {
+  link = links[at]
+  (id, level) = (link.sailor.id, link.sailor.level else panic("an unrated sailor is in a chain"))
+  var met: List<Text> = [id]
+  match link.support {
+    :appointed(anchor) => {
+      expect db.appointments.get(id)?.level == level and link.height == 0
+      expect anchor.manager.name == "No. meg" and anchor.reason == "Knows {id}"
+    }
+    :vouched(citations) => {
+      expect citations.size == 2 and citations[0].writer.id != citations[1].writer.id
+      var highest = 0
+      for cited in citations {
+        saved = db.references.get(cited.passage_id) else panic("no such reference")
+        expect (saved.writer_id, saved.sailor_id, saved.level) == (cited.writer.id, id, cited.level)
+        expect db.passages.get(cited.passage_id)?.voyage == cited.voyage
+        expect reaches(cited.level, level) and reaches(cited.writer.level, level)
+
+        lower = links.find_where(it => it.sailor == cited.writer) else panic("a branch ends early")
+        expect lower > at
+        highest = max(highest, links[lower].height)
+        met += follow(db, links, lower)
+      }
+
+      expect link.height == highest + 1
+    }
+  }
+
+  met
+}
+
+// The claim on `of` says nothing of a call that fails or panics, or of a link that nobody cites.
+test "every branch of a chain ends at an appointment, and it shows nobody else" (
+  appointed: [Level; 3],
+  vouched: [(Seat, Seat, Level); 24],
+) {
+  db = firm_with(drawn_evidence(appointed, vouched))
+  viewer = access.actor(db, saved_state.fake_tx("meg", Moment.epoch()))
+  roll = Roll(db, viewer)
+  for id in roll.people.keys() {
+    links = of(db, viewer, roll, id)
+    expect links.first()?.sailor == roll.level(id).map(_ => roll.sailor(id))
+    if links.is_empty() { continue }
+    expect Set.of(follow(db, links, 0)).size == links.size
+  }
 }

@@ -19,6 +19,8 @@ pub fn evidence(db: State) -> Evidence {
       and vouch.level == saved.level
   }
 
+  claim is_saved_in(db, result)
+
   var appointments = Map<Text, Level>()
   for id, appointment in db.appointments.all().to_map() { appointments[id] = appointment.level }
   vouches = db.references.all().to_list().map(((id, saved)) => Vouch {
@@ -29,6 +31,16 @@ pub fn evidence(db: State) -> Evidence {
   })
 
   Evidence { appointments, vouches }
+}
+
+// Whether each piece of this evidence is a saved row.
+pub spec fn is_saved_in(db: State, given: Evidence) -> Bool {
+  (every id, level in given.appointments { db.appointments.row(id)?.level == level })
+    and every vouch in given.vouches {
+      db.references.row(vouch.id) is some(saved)
+        and (saved.writer_id, saved.sailor_id, saved.level)
+          == (vouch.writer_id, vouch.sailor_id, vouch.level)
+    }
 }
 
 pub fn awards(db: State) -> Awards {

@@ -30,6 +30,8 @@ export query one(user: User, db: State, id: Text) -> Dossier {
     result.sailor.id == id and result.sailor.level == levels.level_of(db, id)
   }
 
+  claim if succeeds { chain.is_chain(db, levels.awards(db), id, result.chain) }
+
   viewer = access.viewer(db, user)
   (person, roll) = (access.sailor(db, viewer, id), Roll(db, viewer))
   passages = sea_time.sailed(db, viewer, id)

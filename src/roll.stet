@@ -20,15 +20,10 @@ pub type Roll {
   claim rating.is_rating_of(@evidence, @awards)
 
 pub fn Roll.new(db: State, viewer: Viewer) -> Roll {
-  claim result.is_of(db)
+  claim identical(result.awards, levels.awards(db)) and levels.is_saved_in(db, result.evidence)
 
   evidence = levels.evidence(db)
   Roll { people: access.sailors(db, viewer), awards: rating.rate(evidence), evidence }
-}
-
-// Whether the roll has the levels that these rows give.
-pub spec fn Roll.is_of(self, db: State) -> Bool {
-  identical(@evidence, levels.evidence(db)) and identical(@awards, levels.awards(db))
 }
 
 pub fn Roll.level(self, id: Str) -> Level? {
