@@ -14,8 +14,15 @@ export mutation log(edit db: State, edit tx: Tx, voyage: Voyage, shipmates: List
   id = tx.new_id()
   db.passages.insert(id, Passage { voyage, logger_id: tx.user_id })
   db.berths.put((id, tx.user_id), Berth { is_confirmed: true })
-  check_is_free(db, viewer, id, tx.user_id)
-  for shipmate in shipmates { name_on(edit db, viewer, id, shipmate) }
+  for shipmate in shipmates {
+    invariant every key, berth in db.berths.contents() {
+      key.0 == id or (old db).berths.row(key) == berth
+    }
+
+    name_on(edit db, viewer, id, shipmate)
+  }
+
+  check_crew_is_free(db, viewer, id)
   id
 }
 
@@ -25,7 +32,7 @@ export mutation correct(edit db: State, edit tx: Tx, id: Text, change: Edit<Voya
   voyage = change.over(passage.voyage)
   check_has_arrived(voyage, tx.now)
   db.passages.put(id, Passage { ..passage, voyage })
-  for sailor_id in berths.confirmed_on(db, id) { check_is_free(db, viewer, id, sailor_id) }
+  check_crew_is_free(db, viewer, id)
   voyage
 }
 
@@ -33,6 +40,8 @@ export mutation delete(edit db: State, edit tx: Tx, id: Text, seen: Seen<Voyage>
   passage = access.passage_to(db, access.actor(db, tx), id, :delete)
   seen.check_unchanged(passage.voyage)
   for sailor_id in berths.named_on(db, id) {
+    invariant every key, berth in db.berths.contents() { (old db).berths.row(key) == berth }
+
     // The proof of the rules can't tell this from the refusal above.
     if sailor_id != tx.user_id and berths.is_confirmed(db, id, sailor_id) {
       panic("a passage that a shipmate has confirmed can't be deleted")
@@ -91,7 +100,17 @@ fn check_has_arrived(voyage: Voyage, now: Moment) {
   }
 }
 
+fn check_crew_is_free(db: State, viewer: Viewer, passage_id: Str) {
+  claim if succeeds { berths.is_crew_clear(db, passage_id) }
+
+  for sailor_id in berths.confirmed_on(db, passage_id) {
+    check_is_free(db, viewer, passage_id, sailor_id)
+  }
+}
+
 fn check_is_free(db: State, viewer: Viewer, passage_id: Str, sailor_id: Str) {
+  claim succeeds == berths.is_clear(db, passage_id, sailor_id)
+
   other = berths.clash(db, passage_id, sailor_id) else return
   who = if sailor_id == viewer.id {
     "You were"

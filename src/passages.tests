@@ -56,6 +56,17 @@ test "nobody is on two passages at once" with scenarios {
   })
 }
 
+test "a day trip can share its date with the start or the end of a passage, and with nothing else" {
+  (passage, first, middle, last) = (
+    voyage("2027-01-04", "2027-01-06"),
+    voyage("2027-01-04", "2027-01-04"),
+    voyage("2027-01-05", "2027-01-05"),
+    voyage("2027-01-06", "2027-01-06"),
+  )
+  expect not passage.overlaps(each(first, last)) and not first.overlaps(middle)
+  expect passage.overlaps(middle) and middle.overlaps(passage) and middle.overlaps(middle)
+}
+
 test "once a shipmate has confirmed a passage, it stays, and only a manager corrects it"
     with scenarios {
   play(() => {

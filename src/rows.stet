@@ -63,9 +63,23 @@ pub Voyage is fields.Fields
 
 // One passage may begin on the day that another ends.
 pub fn Voyage.overlaps(self, other: Voyage) -> Bool {
+  claim result != (@is_over_before(other) or other.is_over_before(self))
+
+  // However the dates fall, two passages that are at sea on the same night overlap.
+  claim every night: time.Date {
+    if @is_at_sea(night) and other.is_at_sea(night) { result }
+  }
+
   (@departed < other.arrived and other.departed < @arrived)
     or (@departed == other.departed and @arrived == other.arrived)
 }
+
+// Two day trips on the same date would each end before the other, so neither counts as first.
+pub spec fn Voyage.is_over_before(self, next: Voyage) -> Bool {
+  @arrived <= next.departed and @departed < next.arrived
+}
+
+spec fn Voyage.is_at_sea(self, night: time.Date) -> Bool { @departed <= night < @arrived }
 
 pub data Passage { voyage: Voyage, logger_id: Text }
 

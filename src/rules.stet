@@ -75,12 +75,33 @@ pub fn confirmed_passage_is_settled(before: State, after: State, actor: Actor) -
 
 pub fn no_clashes(before: State, after: State) -> Bool {
   after.berths.all_changes(before.berths, (key, _, new_row) => {
-    new_row?.is_confirmed != true or berths.clash(after, key.0, key.1) is none
+    new_row?.is_confirmed != true or has_no_clash(after, key.0, key.1)
   })
-    and after.passages.all_changes(before.passages, (id, _, _) => {
-      berths.confirmed_on(after, id).all(sailor_id => berths.clash(after, id, sailor_id) is none)
-    })
+    and after.passages.all_changes(
+      before.passages,
+      (id, _, new_row) => new_row is none or has_clear_crew(after, id),
+    )
 }
+
+fn has_no_clash(db: State, passage_id: Str, sailor_id: Str) -> Bool {
+  claim result == berths.is_clear(db, passage_id, sailor_id)
+
+  berths.clash(db, passage_id, sailor_id) is none
+}
+
+fn has_clear_crew(db: State, passage_id: Str) -> Bool {
+  claim result == berths.is_crew_clear(db, passage_id)
+
+  berths.confirmed_on(db, passage_id).all(sailor_id => has_no_clash(db, passage_id, sailor_id))
+}
+
+pub spec fn nobody_is_in_two_places(db: State) -> Bool {
+  every key, berth in db.berths.contents() {
+    if berth.is_confirmed { berths.is_clear(db, key.0, key.1) }
+  }
+}
+
+pub proof fn a_new_firm_has_no_clashes() { claim nobody_is_in_two_places(State {}) }
 
 pub fn berths_have_passages(before: State, after: State) -> Bool {
   after.berths.all_changes(

@@ -168,13 +168,23 @@ pub State is saved_state.Stored {
       "a passage that a shipmate has confirmed is changed only by a manager",
       rules.confirmed_passage_is_settled(before, after, actor),
     )
-    tx.guard_rule("nobody is on two passages at once", rules.no_clashes(before, after))
+
+    // This never runs, so it can speak of all the rows. Only state.tests skips proofs.
+    if not tx.skips_proof {
+      proved require if rules.nobody_is_in_two_places(before) {
+        rules.nobody_is_in_two_places(after)
+      }
+    }
   }
 
   // These are true of all the rows, so a new release also tests them on the rows that it starts
   // with.
   fn invariants(before: State, after: State, edit checks: saved_state.Checks) {
     checks.guard_rule("a berth's passage exists", rules.berths_have_passages(before, after))
+
+    kept_apart =
+      checks.keeps_rule("nobody is on two passages at once", rules.no_clashes(before, after))
+    proved require kept_apart
 
     kept_shipmates = checks.keeps_rule(
       "a reference comes from a passage that both sailors have confirmed",

@@ -141,6 +141,16 @@ test "nobody is on two passages at once, or on one that doesn't exist" {
     == "a berth's passage exists"
 }
 
+test "new dates can't make a clash for a sailor whose berths haven't changed" {
+  var before = sample()
+  before.passages.put("next", passage_on("1969-06-09", "1969-06-12"))
+  before.berths.put(("next", "cy"), Berth { is_confirmed: true })
+  (departed, is_fair) = each(("1969-06-10", true), ("1969-06-08", false))
+  var after = copy before
+  after.passages.put("next", passage_on(departed, "1969-06-12"))
+  expect rules.no_clashes(before, after) == is_fair
+}
+
 test "nobody vouches for themselves, or in someone else's name" {
   rule = "nobody vouches for themselves, or in someone else's name"
   expect broken_by("ann", db => db.references.put("new", reference("ann", "cy", :deckhand))) is none
