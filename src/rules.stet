@@ -1,10 +1,10 @@
 // The tests behind `State.rules`. Each compares the State before a change with the State after it.
 import ../share/cape_town
-import ../share/level { reaches }
+import ../share/level { Level, reaches }
 import ./berths
 import ./levels
 import ./names
-import ./rows { Reference }
+import ./rows { Deed, Entry, Reference }
 import ./state { State }
 
 // Whoever is making the change.
@@ -173,11 +173,61 @@ pub fn advice_follows_reference(before: State, after: State, actor: Actor) -> Bo
 // ## The logbook
 
 pub fn deeds_are_logged(before: State, after: State) -> Bool {
-  has_no_deed = after.appointments.all_changes(before.appointments, (_, _, _) => false)
+  after.appointments.all_changes(before.appointments, (sailor_id, _, new_row) => {
+    deed = if new_row is some(now) { Deed.appointed(now.level) } else { Deed.ended_appointment }
+    is_logged(before, after, sailor_id, deed)
+  })
     and after.references.all_changes(
       before.references,
-      (_, old_row, new_row) => old_row is not none and new_row is not none,
+      (_, old_row, new_row) => match (old_row, new_row) {
+        (none, some(now)) => is_logged(before, after, now.sailor_id, :vouched(now.level))
+        (some(was), none) => is_logged(before, after, was.sailor_id, :withdrew(was.level))
+        else => true
+      },
     )
+}
 
-  has_no_deed or after.logbook.size() > before.logbook.size()
+fn is_logged(before: State, after: State, sailor_id: Str, deed: Deed) -> Bool {
+  not after.logbook.all_changes(before.logbook, (_, _, new_row) => {
+    not (new_row is some(entry) and entry.sailor_id == sailor_id and entry.deed == deed)
+  })
+}
+
+pub fn entries_are_true(before: State, after: State, actor: Actor, now: Moment) -> Bool {
+  after.logbook.size() <= before.logbook.size() + 1
+    and after.logbook.all_changes(before.logbook, (_, _, new_row) => {
+      entry = new_row else return true
+      entry.actor_id == actor.id and entry.at == now and was_done(before, after, entry)
+    })
+}
+
+fn was_done(before: State, after: State, entry: Entry) -> Bool {
+  appointment = after.appointments.get(entry.sailor_id)
+  match entry.deed {
+    :appointed(level) => appointment is some(it)
+      and (it.level, it.manager_id, it.made_at) == (level, entry.actor_id, entry.at)
+    :ended_appointment => appointment is none and before.appointments.has(entry.sailor_id)
+    :vouched(level) => not after.references.all_changes(
+      before.references,
+      (_, old_row, new_row) => { not (old_row is none and is_about(entry, level, new_row)) },
+    )
+    :withdrew(level) => not after.references.all_changes(
+      before.references,
+      (_, old_row, new_row) => { not (new_row is none and is_about(entry, level, old_row)) },
+    )
+  }
+}
+
+fn is_about(entry: Entry, level: Level, row: Reference?) -> Bool {
+  row is some(it)
+    and (it.writer_id, it.sailor_id, it.level) == (entry.actor_id, entry.sailor_id, level)
+}
+
+// Each new entry lists just the levels that the change moved.
+pub spec fn entries_have_the_changes(before: State, after: State) -> Bool {
+  every id, entry in after.logbook.contents() {
+    if before.logbook.row(id) is none {
+      levels.are_changes(levels.awards(before), levels.awards(after), entry.changes)
+    }
+  }
 }

@@ -156,10 +156,18 @@ pub State is saved_state.Stored {
     )
     proved require kept_logbook
 
-    tx.guard_rule(
+    kept_logging = tx.keeps_rule(
       "every appointment, reference and withdrawal goes in the logbook",
       rules.deeds_are_logged(before, after),
     )
+    proved require kept_logging
+
+    kept_entries = tx.keeps_rule(
+      "an entry in the logbook says who did what, to whom and when",
+      rules.entries_are_true(before, after, actor, tx.now),
+    )
+    proved require kept_entries
+
     tx.guard_rule(
       "advice is changed only by its reference's writer, and goes when that does",
       rules.advice_follows_reference(before, after, actor),
@@ -171,6 +179,7 @@ pub State is saved_state.Stored {
 
     // This never runs, so it can speak of all the rows. Only state.tests skips proofs.
     if not tx.skips_proof {
+      proved require rules.entries_have_the_changes(before, after)
       proved require if rules.nobody_is_in_two_places(before) {
         rules.nobody_is_in_two_places(after)
       }

@@ -2,7 +2,7 @@
 // rule were weakened or removed.
 import ../share/level { Level }
 import ./firm { voyage }
-import ./rows { Profile }
+import ./rows { Deed, Profile }
 
 // Ann is a coastal skipper who has logged a passage. Bo and Cy have confirmed it, and Meg hasn't.
 // Ann has vouched for Bo. It's now the first day of 1970.
@@ -17,7 +17,7 @@ fn sample() -> State {
 
   db.berths.insert(("north", "meg"), Berth { is_confirmed: false })
   db.references.insert("praise", reference("ann", "bo", :deckhand))
-  db.logbook.insert("first", entry())
+  db.logbook.insert("first", entry("ann", "bo", :vouched(:deckhand)))
   db
 }
 
@@ -36,23 +36,17 @@ fn passage_on(departed: Str, arrived: Str) -> Passage {
   Passage { voyage: voyage(departed, arrived), logger_id: "ann" }
 }
 
-fn entry() -> Entry {
-  Entry {
-    at: Moment.epoch(),
-    actor_id: "ann",
-    sailor_id: "bo",
-    deed: :vouched(:deckhand),
-    changes: [],
-  }
+fn entry(actor_id: Str, sailor_id: Str, deed: Deed) -> Entry {
+  Entry { at: Moment.epoch(), actor_id, sailor_id, deed, changes: [] }
 }
 
 // Returns the name of the rule that this edit of the sample breaks. Meg is the manager.
-fn broken_by(user_id: Str, is_logged: Bool = true, make_edit: fn(edit State)) -> Text? {
+fn broken_by(user_id: Str, logged: Entry? = none, make_edit: fn(edit State)) -> Text? {
   before = sample()
   role = if user_id == "meg" { Role.manager } else { Role.sailor }
   var after = copy before, tx = saved_state.fake_tx(user_id, Moment.epoch(), role.rank())
   make_edit(edit after)
-  if is_logged { after.logbook.insert("latest", entry()) }
+  if logged is some(latest) { after.logbook.insert("latest", latest) }
   saved_state.run_rules(before, after, edit tx)
   tx.broken_rule.map(rule => "{rule.text()}")
 }
@@ -101,7 +95,9 @@ fn appointed_by(manager_id: Str) -> Appointment {
 
 test "only a manager changes an appointment, and never their own" {
   rule = "only a manager changes an appointment, and never their own"
-  expect broken_by("meg", db => db.appointments.put("bo", appointed_by("meg"))) is none
+  logged = entry("meg", "bo", :appointed(:coastal_skipper))
+  expect broken_by("meg", logged: logged, db => db.appointments.put("bo", appointed_by("meg")))
+    is none
   expect broken_by("meg", db => db.appointments.put("meg", appointed_by("meg"))) == rule
   expect broken_by("meg", db => db.appointments.put("bo", appointed_by("ann"))) == rule
   expect broken_by("ann", db => db.appointments.put("bo", appointed_by("ann"))) == rule
@@ -153,7 +149,12 @@ test "new dates can't make a clash for a sailor whose berths haven't changed" {
 
 test "nobody vouches for themselves, or in someone else's name" {
   rule = "nobody vouches for themselves, or in someone else's name"
-  expect broken_by("ann", db => db.references.put("new", reference("ann", "cy", :deckhand))) is none
+  logged = entry("ann", "cy", :vouched(:deckhand))
+  expect broken_by(
+    "ann",
+    logged: logged,
+    db => db.references.put("new", reference("ann", "cy", :deckhand)),
+  ) is none
   expect broken_by("ann", db => db.references.put("new", reference("ann", "ann", :deckhand)))
     == rule
   expect broken_by(
@@ -164,8 +165,12 @@ test "nobody vouches for themselves, or in someone else's name" {
 
 test "nobody vouches above their own level" {
   rule = "nobody vouches above their own level"
-  expect broken_by("ann", db => db.references.put("new", reference("ann", "cy", :coastal_skipper)))
-    is none
+  logged = entry("ann", "cy", :vouched(:coastal_skipper))
+  expect broken_by(
+    "ann",
+    logged: logged,
+    db => db.references.put("new", reference("ann", "cy", :coastal_skipper)),
+  ) is none
   expect broken_by("ann", db => db.references.put("new", reference("ann", "cy", :ocean_skipper)))
     == rule
   expect broken_by("bo", db => db.references.put("new", reference("bo", "cy", :deckhand))) == rule
@@ -174,7 +179,8 @@ test "nobody vouches above their own level" {
 test "only its writer withdraws or rewords a reference" {
   rule = "only its writer withdraws or rewords a reference"
   reworded = Reference { ..reference("ann", "bo", :deckhand), remarks: "Very sound" }
-  expect broken_by("ann", db => db.references.remove("praise")) is none
+  logged = entry("ann", "bo", :withdrew(:deckhand))
+  expect broken_by("ann", logged: logged, db => db.references.remove("praise")) is none
   expect broken_by("ann", db => db.references.put("praise", reworded)) is none
   expect broken_by(each("bo", "meg"), db => db.references.remove("praise")) == rule
   expect broken_by(each("bo", "meg"), db => db.references.put("praise", reworded)) == rule
@@ -183,8 +189,12 @@ test "only its writer withdraws or rewords a reference" {
 }
 
 test "a reference comes from a passage that both sailors have confirmed" {
-  expect broken_by("ann", db => db.references.put("new", reference("ann", "meg", :deckhand)))
-    == "a reference comes from a passage that both sailors have confirmed"
+  logged = entry("ann", "meg", :vouched(:deckhand))
+  expect broken_by(
+    "ann",
+    logged: logged,
+    db => db.references.put("new", reference("ann", "meg", :deckhand)),
+  ) == "a reference comes from a passage that both sailors have confirmed"
   expect broken_by("cy", db => db.berths.remove(("north", "cy"))) is none
   expect broken_by("bo", db => db.berths.remove(("north", "bo")))
     == "a berth that a reference rests on stays confirmed"
@@ -195,7 +205,7 @@ test "advice is changed only by its reference's writer, and goes when that does"
   expect broken_by("ann", db => db.advice.put("praise", Private("bo", "Reef early"))) is none
   expect broken_by("ann", db => db.advice.put("praise", Private("cy", "Reef early"))) == rule
   expect broken_by("bo", db => db.advice.put("praise", Private("bo", "Reef early"))) == rule
-  expect broken_by("ann", db => {
+  expect broken_by("ann", logged: entry("ann", "bo", :withdrew(:deckhand)), db => {
     db.advice.put("praise", Private("bo", "Reef early"))
     db.references.remove("praise")
   }) == rule
@@ -203,12 +213,55 @@ test "advice is changed only by its reference's writer, and goes when that does"
 
 test "every deed goes in the logbook, and nobody alters it" {
   rule = "every appointment, reference and withdrawal goes in the logbook"
-  expect broken_by("meg", is_logged: false, db => db.appointments.remove("ann")) == rule
-  expect broken_by("ann", is_logged: false, db => db.references.remove("praise")) == rule
-  expect broken_by(
-    "ann",
-    is_logged: false,
-    db => db.references.put("new", reference("ann", "cy", :deckhand)),
-  ) == rule
+  expect broken_by("meg", db => db.appointments.remove("ann")) == rule
+  expect broken_by("ann", db => db.references.remove("praise")) == rule
+  expect broken_by("ann", db => db.references.put("new", reference("ann", "cy", :deckhand))) == rule
   expect broken_by("meg", db => db.logbook.remove("first")) == "nobody alters the logbook"
+}
+
+test "an entry with the wrong sailor, deed or level doesn't log a deed" {
+  rule = "every appointment, reference and withdrawal goes in the logbook"
+  for (sailor_id, deed) in [
+    ("cy", Deed.withdrew(:deckhand)), ("bo", :vouched(:deckhand)), ("bo", :withdrew(:watch_leader)),
+  ] {
+    expect broken_by(
+      "ann",
+      logged: entry("ann", sailor_id, deed),
+      db => db.references.remove("praise"),
+    ) == rule
+  }
+
+  for (sailor_id, deed) in [
+    ("cy", Deed.appointed(:coastal_skipper)), ("bo", :ended_appointment),
+    ("bo", :appointed(:deckhand)),
+  ] {
+    expect broken_by(
+      "meg",
+      logged: entry("meg", sailor_id, deed),
+      db => db.appointments.put("bo", appointed_by("meg")),
+    ) == rule
+  }
+}
+
+test "an entry in the logbook says who did what, to whom and when" {
+  rule = "an entry in the logbook says who did what, to whom and when"
+  fair = entry("meg", "ann", :ended_appointment)
+  expect broken_by("meg", logged: fair, db => db.appointments.remove("ann")) is none
+  unfair = each(Entry { ..fair, actor_id: "bo" }, Entry { ..fair, at: Moment.epoch() + 1s })
+  expect broken_by("meg", logged: unfair, db => db.appointments.remove("ann")) == rule
+  expect broken_by("meg", logged: fair, db => {
+    db.appointments.remove("ann")
+    db.logbook.insert("twice", fair)
+  }) == rule
+}
+
+test "nothing goes in the logbook that wasn't done" {
+  deed = each(
+    Deed.appointed(:deckhand),
+    Deed.ended_appointment,
+    Deed.vouched(:deckhand),
+    Deed.withdrew(:deckhand),
+  )
+  expect broken_by("ann", logged: entry("ann", "bo", deed), _ => {})
+    == "an entry in the logbook says who did what, to whom and when"
 }
