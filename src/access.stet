@@ -156,10 +156,22 @@ pub fn advice(db: State, viewer: Viewer, id: Str) -> Text {
     db.references.row(id) is some(it) and (viewer.id == it.writer_id or viewer.id == it.sailor_id)
   }
 
+  claim result == advice_for(db, viewer.id, id)
+
   saved = db.references.get(id) else return ""
   if viewer.id != saved.writer_id and viewer.id != saved.sailor_id { return "" }
   stored = db.advice.get(id) else return ""
   stored.read(private_rows.read_as(saved.sailor_id)) else ""
+}
+
+pub spec fn advice_for(db: State, viewer_id: Text, id: Text) -> Text {
+  if db.references.row(id) is some(it)
+      and (viewer_id == it.writer_id or viewer_id == it.sailor_id)
+      and db.advice.row(id) is some(stored) {
+    stored.read(private_rows.read_as(it.sailor_id)) else ""
+  } else {
+    ""
+  }
 }
 
 pub fn own_reference(db: State, viewer: Viewer, id: Str) -> Reference {

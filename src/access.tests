@@ -1,7 +1,7 @@
 import calls { Edit, Seen }
 import server/access_test { Customer }
 import server/request_search
-import server/scenarios { anonymous }
+import server/scenarios { anonymous, Reply }
 import server/two_worlds
 import ./account { joined, signed_in }
 import ./firm { Hand, hand, log_passage, sail, vouch, voyage, withdraw }
@@ -9,6 +9,7 @@ import ./main { play }
 import ./passages
 import ./people { invited }
 import ./references { Words }
+import ./rows { Advice }
 
 // This finds each export by itself, and fails if a sailor can use what's only for managers, or see
 // or change anything of another's that isn't listed as shared.
@@ -63,6 +64,41 @@ test "neither a manager nor another shipmate can tell what a reference's advice 
       () => ann.client.post_call(writing[1]),
     )
   })
+}
+
+test "nor can they tell whether advice was reworded, or what a withdrawn reference's was"
+    with scenarios {
+  set_time_limit(5m)
+  is_withdrawn = each(false, true)
+  two_worlds.run(play, worlds => {
+    (ann, bo, cy, manager) =
+      (hand("Ann", :deckhand), hand("Bo"), hand("Cy", :deckhand), signed_in("manager"))
+    (first, later) = (sail([ann, bo, cy]), sail([ann, bo], month: 2))
+    was = Words { remarks: "Sound", advice: "Reef early" }
+    ids = [first, later].map(
+      passage => ann.client.send(Server.references.write(passage, bo.id, was, :deckhand))
+    )
+    _ = worlds.secretly_either(
+      owner: ann.client,
+      outsiders: [copy cy.client, copy manager, anonymous()],
+      () => reword_both(ann, ids, was, "Reef early"),
+      () => reword_both(ann, ids, was, ""),
+    )
+
+    // Each outsider guesses at the advice, and is right in the first world.
+    for outsider in [cy.client, manager] {
+      _ = outsider.post_call(Server.references.reword(ids[0], Edit.of(was, was)))
+    }
+
+    // The second reference stays, since the test wants the writer to see a difference.
+    if is_withdrawn { withdraw(ann, ids[0]) }
+  })
+}
+
+fn reword_both(writer: Hand, ids: [Text], was: Words, advice: Advice) -> Reply {
+  change = Edit.of(was, Words { ..was, advice })
+  _ = writer.client.send(Server.references.reword(ids[0], change))
+  writer.client.post_call(Server.references.reword(ids[1], change))
 }
 
 // A broken rule or a panic would reach the person as "something went wrong", in place of a reason.

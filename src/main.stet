@@ -13,12 +13,19 @@ import server/http
 import server/private_rows
 import server/saved_state
 import ./access
+import ./passage_views
 import ./people
+import ./privacy
+import ./profiles
+import ./references
 import ./routes
 import ./state { database }
 
 // Nothing but access.advice can look inside the private advice.
 claim never uses private_rows.read_as except [access.advice]
+
+// Only three exports ask it, and src/privacy.stet has a proof for each.
+claim never uses access.advice except [passage_views.one, profiles.one, references.reword]
 
 fn main() {
   system.private_file_modes()  // so that this machine's other users can't read what it saves

@@ -38,6 +38,11 @@ pub data PassageDetail {
 
 export query one(user: User, db: State, id: Text) -> PassageDetail {
   viewer = access.viewer(db, user)
+  detail = detail_of(db, viewer, id)
+  PassageDetail { ..detail, references: reference_cards.with_advice(db, viewer, detail.references) }
+}
+
+fn detail_of(db: State, viewer: Viewer, id: Str) -> PassageDetail {
   (roll, passage) = (Roll(db, viewer), access.passage(db, viewer, id))
   PassageDetail {
     id,

@@ -4,7 +4,7 @@ import ./access
 import ./chain { Link }
 import ./levels
 import ./progress { Rung }
-import ./reference_cards { cards, ReferenceCard }
+import ./reference_cards { cards, ReferenceCard, with_advice }
 import ./roll { Roll, Sailor }
 import ./rows { Profile }
 import ./sea_time { Sailed }
@@ -33,6 +33,15 @@ export query one(user: User, db: State, id: Text) -> Dossier {
   claim if succeeds { chain.is_chain(db, levels.awards(db), id, result.chain) }
 
   viewer = access.viewer(db, user)
+  dossier = dossier_of(db, viewer, id)
+  Dossier {
+    ..dossier,
+    received: with_advice(db, viewer, dossier.received),
+    written: with_advice(db, viewer, dossier.written),
+  }
+}
+
+fn dossier_of(db: State, viewer: access.Viewer, id: Str) -> Dossier {
   (person, roll) = (access.sailor(db, viewer, id), Roll(db, viewer))
   passages = sea_time.sailed(db, viewer, id)
   Dossier {

@@ -20,7 +20,7 @@ pub data ReferenceCard {
   is_mine: Bool,
 }
 
-// The newest come first.
+// The newest come first. They have no advice yet.
 pub fn cards(
   db: State,
   viewer: Viewer,
@@ -28,6 +28,13 @@ pub fn cards(
   references: Map<Text, Reference>,
 ) -> List<ReferenceCard> {
   references.map((id, saved) => card(db, viewer, roll, id, saved)).reversed()
+}
+
+// A query adds the advice last, so that src/privacy.stet can prove that nothing else depends on it.
+pub fn with_advice(db: State, viewer: Viewer, shown: [ReferenceCard]) -> List<ReferenceCard> {
+  claim identical(result, advised(db, viewer.id, shown))
+
+  shown.map(it => ReferenceCard { ..it, advice: access.advice(db, viewer, it.id) })
 }
 
 fn card(db: State, viewer: Viewer, roll: Roll, id: Str, saved: Reference) -> ReferenceCard {
@@ -39,10 +46,15 @@ fn card(db: State, viewer: Viewer, roll: Roll, id: Str, saved: Reference) -> Ref
     sailor: roll.sailor(saved.sailor_id),
     level: saved.level,
     remarks: saved.remarks,
-    advice: access.advice(db, viewer, id),
+    advice: "",
     passage_id: saved.passage_id,
     voyage: access.passage(db, viewer, saved.passage_id).voyage,
     written_at: saved.written_at,
     is_mine: saved.writer_id == viewer.id,
   }
+}
+
+pub spec fn advised(db: State, viewer_id: Text, shown: [ReferenceCard]) -> [ReferenceCard] {
+  opaque
+  shown.map(it => ReferenceCard { ..it, advice: access.advice_for(db, viewer_id, it.id) })
 }

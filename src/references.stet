@@ -43,6 +43,18 @@ export mutation write(
   words: Words,
   level: Level,
 ) -> Text {
+  // The reference is saved as it was written, and its advice goes only in the private row.
+  claim if succeeds {
+    db.references.row(result) == Reference {
+      writer_id: tx.user_id,
+      sailor_id,
+      passage_id,
+      level,
+      remarks: words.remarks,
+      written_at: tx.now,
+    } and access.advice_for(db, sailor_id, result) == words.advice
+  }
+
   _ = access.passage(db, access.actor(db, tx), passage_id)
   if access.vouch_refusal(db, tx.user_id, passage_id, sailor_id) is some(reason) {
     fail calls.forbidden(reason)
@@ -72,6 +84,11 @@ fn too_high(own_level: Level?) -> Text {
 }
 
 export mutation reword(edit db: State, edit tx: Tx, id: Text, change: Edit<Words>) -> Words {
+  claim if succeeds {
+    db.references.row(id)?.remarks == result.remarks
+      and access.advice_for(db, tx.user_id, id) == result.advice
+  }
+
   viewer = access.actor(db, tx)
   saved = access.own_reference(db, viewer, id)
   words = change.over(Words { remarks: saved.remarks, advice: access.advice(db, viewer, id) })
@@ -90,6 +107,10 @@ export query withdrawal(user: User, db: State, id: Text) -> Withdrawal {
 }
 
 export mutation withdraw(edit db: State, edit tx: Tx, seen: Seen<Withdrawal>) {
+  claim if succeeds {
+    db.references.row(seen.value.id) is none and db.advice.row(seen.value.id) is none
+  }
+
   (viewer, id) = (access.actor(db, tx), seen.value.id)
   saved = access.own_reference(db, viewer, id)
   seen.check_unchanged(
