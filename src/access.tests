@@ -3,19 +3,21 @@ import server/access_test { Customer }
 import server/request_search
 import server/scenarios { anonymous, Reply }
 import server/two_worlds
+import ../share/level { Level }
 import ./account { joined, signed_in }
-import ./firm { Hand, hand, log_passage, sail, vouch, voyage, withdraw }
+import ./firm { appoint, Hand, hand, log_passage, sail, signed_in_hand, vouch, voyage, withdraw }
 import ./main { play }
 import ./passages
 import ./people { invited }
 import ./references { Words }
+import ./roles { Role }
 import ./rows { Advice }
 
 // This finds each export by itself, and fails if a sailor can use what's only for managers, or see
 // or change anything of another's that isn't listed as shared.
 test "each route keeps users apart" with scenarios {
   set_time_limit(5m)
-  access_test.run(play, set_up_users, [
+  access_test.run(play_with_seniors, set_up_users, [
     :shared("/_calls/account/join"),
     :shared("/_calls/reset/*"),
     :shared("/_calls/crew/*"),
@@ -102,10 +104,17 @@ fn reword_both(writer: Hand, ids: [Text], was: Words, advice: Advice) -> Reply {
 }
 
 // A broken rule or a panic would reach the person as "something went wrong", in place of a reason.
-// One seed takes a minute, so this doesn't try them all.
+// One seed takes most of a minute, so this doesn't try them all. It can't read the mail that a new
+// password needs, so src/reset.tests covers that.
 test "no generated request gets past the refusals to break a rule" with scenarios {
   set_time_limit(10m)
-  request_search.run(play, 1, set_up_users)
+  request_search.run(
+    play_with_seniors,
+    1,
+    set_up_users,
+    except: ["POST /_calls/reset/set_password"],
+    requests: 2_000,
+  )
 }
 
 // What a newcomer may use is listed after `except`, so that a route that's added later is tested
@@ -114,39 +123,80 @@ const only_for_crew = """
   /_calls/* except /_calls/account/* /_calls/reset/* /_calls/session /_calls/sign_out
   """
 
-// This is called for each of two users, on one server.
+// The set-up's skippers earn their level from these two managers. That lets it make its own
+// appointments last, when everyone else has had a chance to try them.
+const seniors: [Str] = ["Pieter", "Thandi"]
+
+fn play_with_seniors(scene: fn()) {
+  play(() => {
+    for name in seniors {
+      (client, id) = invited(name, :manager)
+      appoint(Hand { client, id }, :ocean_skipper)
+    }
+
+    scene()
+  })
+}
+
+fn earn_level(skipper: Hand, writers: [Hand], month: Int) {
+  passage = sail([copy skipper] + writers, month: month)
+  for writer in writers { _ = vouch(writer, skipper, passage, :ocean_skipper) }
+}
+
+// This is called for each of two users, on one server. The tests copy its calls, since they can't
+// make them up. So most changes are undone afterward, which lets a copy work again.
 fn set_up_users(name: Str) -> Customer {
-  (skipper, mate, signed_out) =
-    (hand(name, :ocean_skipper), hand("mate-{name}"), hand("old-{name}"))
+  (skipper, mate, signed_out, gone) =
+    (hand(name), hand("mate-{name}"), hand("old-{name}"), hand("gone-{name}"))
   (manager, waiting) = (signed_in("manager"), joined("new-{name}"))
   expect signed_out.client.post("/_calls/sign_out", "").status() == 204
+  manager.send(Server.people.shut_out(gone.id, Seen.of(:active)))
   (leaver, leaver_id) = invited("left-{name}", :manager)
-  manager.send(Server.people.invite("late-{name}", "late-{name}@example.com", :sailor))
+  newcomer_id = joined("let-in-{name}").send(Server.account.me()).id
+  late_id = manager.send(Server.people.invite("late-{name}", "late-{name}@example.com", :sailor))
+
+  writers = seniors.map(senior => signed_in_hand(senior))
+  earn_level(skipper, writers, month: if name == access_test.names[0] { 4 } else { 5 })
   go_sailing(skipper, mate, signed_out)
+
+  // These come last, so that everyone above can try them first.
+  for level in Level.all { appoint(signed_out, level) }
+  appoint(signed_out, none)
+  manager.send(Server.people.withdraw(late_id))
+  manager.send(Server.people.let_in(newcomer_id, Seen.of(:waiting)))
+  for role in [Role.manager, :sailor] { manager.send(Server.people.set_role(newcomer_id, role)) }
+  manager.send(Server.people.shut_out(newcomer_id, Seen.of(:active)))
+  manager.send(Server.people.let_in(newcomer_id, Seen.of(:left)))
   Customer {
     people: [copy skipper.client, copy mate.client],
-    staff: [copy manager],
+    staff: [copy manager] + writers.map(it => copy it.client),
     staff_only: ["/_calls/people/*", "/_calls/appointments/decision", "/_calls/appointments/set"],
-    refused: [(signed_out.client, "/_calls/account/me"), (waiting, only_for_crew)],
+    refused: [
+      (signed_out.client, "/_calls/account/me"),
+      (waiting, only_for_crew),
+      (gone.client, only_for_crew),
+    ],
     leavers: [(leaver, manager.new_call(Server.people.shut_out(leaver_id, Seen.of(:active))))],
   }
 }
 
-// The test copies these calls, since it can't make them up.
 fn go_sailing(skipper: Hand, mate: Hand, absent: Hand) {
-  (first, second) = (voyage("2027-01-04", "2027-01-20"), voyage("2027-01-05", "2027-01-20"))
-  mistake = log_passage(skipper, [mate, absent], first)
-  _ = skipper.client.send(Server.passages.correct(mistake, Edit.of(first, second)))
+  (wrong, right) = (voyage("2027-01-04", "2027-01-20"), voyage("2027-01-05", "2027-01-20"))
+  mistake = log_passage(skipper, [mate, absent], wrong)
+  _ = skipper.client.send(Server.passages.correct(mistake, Edit.of(wrong, right)))
   mate.client.send(Server.passages.leave(mistake))
-  skipper.client.send(Server.passages.delete(mistake, Seen.of(second)))
+  skipper.client.send(Server.passages.delete(mistake, Seen.of(right)))
+
+  unsure = sail([skipper, mate], month: 2)
+  mate.client.send(Server.passages.leave(unsure))
+  skipper.client.send(Server.passages.add_shipmate(unsure, mate.id))
 
   passage = sail([skipper, mate])
   withdraw(skipper, vouch(skipper, mate, passage, :deckhand))
-  id = vouch(skipper, mate, passage, :watch_leader, "Sound")
-  _ = skipper.client.send(
-    Server.references.reword(
-      id,
-      Edit.of(Words { remarks: "Sound" }, Words { remarks: "Very sound" }),
-    )
-  )
+  latest = sail([skipper, mate], month: 3)
+  id = vouch(skipper, mate, latest, :watch_leader, "Sound")
+  (plain, warmer) = (Words { remarks: "Sound" }, Words { remarks: "Very sound" })
+  for change in [Edit.of(plain, warmer), Edit.of(warmer, plain)] {
+    _ = skipper.client.send(Server.references.reword(id, change))
+  }
 }

@@ -14,8 +14,10 @@ import ./rows { Voyage }
 
 pub data Hand { client: TestClient, id: Text }
 
-pub fn the_manager() -> Hand {
-  client = signed_in("manager")
+pub fn the_manager() -> Hand { signed_in_hand("manager") }
+
+pub fn signed_in_hand(name: Str) -> Hand {
+  client = signed_in(name)
   Hand { id: client.send(Server.account.me()).id, client }
 }
 

@@ -30,7 +30,7 @@ test "someone who was turned away isn't let in later under another sailor's name
     (newcomer, manager) = (joined("Ann"), the_manager().client)
     id = newcomer.send(Server.account.me()).id
     manager.send(Server.people.shut_out(id, Seen.of(:waiting)))
-    manager.send(Server.people.invite("Ann", "other@example.com", :sailor))
+    _ = manager.send(Server.people.invite("Ann", "other@example.com", :sailor))
     expect manager.send(Server.people.let_in(id, Seen.of(:turned_away))) fails e
       and e.message.contains("already has someone called Ann")
   })
@@ -47,13 +47,13 @@ test "each manager that the settings add gets a name of their own" with scenario
 test "a space or a character that the page wouldn't show doesn't make a new name" with scenarios {
   play(() => {
     manager = the_manager().client
-    manager.send(Server.people.invite("Ann Smit", "ann@example.com", :sailor))
+    _ = manager.send(Server.people.invite("Ann Smit", "ann@example.com", :sailor))
     for name in ["Ann  Smit", "Ann\tSmit", "Ann\u{a0}Smit", "Ann Smit\u{200b}", "An\u{ad}n Smit"] {
       expect manager.send(Server.people.invite(name, "other@example.com", :sailor)) fails e
         and e.message.contains("already has someone called Ann Smit")
     }
 
-    manager.send(Server.people.invite("Anns Mit", "other@example.com", :sailor))
+    _ = manager.send(Server.people.invite("Anns Mit", "other@example.com", :sailor))
   })
 }
 

@@ -12,7 +12,7 @@ import ./appointments
 // Returns someone whom the manager has invited, and their account's id.
 pub fn invited(name: Str, role: Role = :sailor) -> (TestClient, Text) {
   (manager, since) = (signed_in("manager"), checkpoint())
-  manager.send(Server.people.invite(name, "{name.lower_ascii()}@example.com", role))
+  _ = manager.send(Server.people.invite(name, "{name.lower_ascii()}@example.com", role))
   anonymous().send(Server.reset.set_password(mailed_code(name, since), "a-password"))
   (signed_in(name), id_of(manager, name))
 }
@@ -96,7 +96,7 @@ test "an invitation can be deleted until the records mention that person" with s
   play(() => {
     manager = signed_in("manager")
     for name in ["ann", "bo"] {
-      manager.send(Server.people.invite(name, "{name}@example.com", :sailor))
+      _ = manager.send(Server.people.invite(name, "{name}@example.com", :sailor))
     }
 
     (ann_id, bo_id) = (id_of(manager, "ann"), id_of(manager, "bo"))
