@@ -22,6 +22,33 @@ pub fn only_manager_lets_in(before: State, after: State, actor: Actor) -> Bool {
   })
 }
 
+pub fn only_crew_acts(before: State, after: State, actor: Actor) -> Bool {
+  actor.is_manager
+    or before.people.get(actor.id)?.status == :active
+    or (after.appointments.all_changes(before.appointments, (_, _, _) => false)
+      and after.passages.all_changes(before.passages, (_, _, _) => false)
+      and after.berths.all_changes(before.berths, (_, _, _) => false)
+      and after.references.all_changes(before.references, (_, _, _) => false)
+      and after.advice.all_changes(before.advice, (_, _, _) => false)
+      and after.logbook.all_changes(before.logbook, (_, _, _) => false))
+}
+
+pub fn only_crew_is_named(before: State, after: State) -> Bool {
+  after.appointments.all_changes(before.appointments, (sailor_id, _, new_row) => {
+    new_row is none or after.people.get(sailor_id)?.status == :active
+  })
+    and after.berths.all_changes(before.berths, (key, old_row, new_row) => {
+      old_row is not none or new_row is none or after.people.get(key.1)?.status == :active
+    })
+}
+
+// Otherwise every screen that shows those records would fail.
+pub fn mentioned_people_stay(before: State, after: State) -> Bool {
+  after.people.all_changes(before.people, (id, old_row, new_row) => {
+    old_row?.status.is_listed != true or new_row?.status.is_listed == true or not after.mentions(id)
+  })
+}
+
 // Earlier releases could save two people under one name, so this tests only the names that a change
 // brings into the firm. As an invariant, it would stop the server from starting on those rows.
 pub fn only_free_names(before: State, after: State) -> Bool {
@@ -110,6 +137,18 @@ pub fn berths_have_passages(before: State, after: State) -> Bool {
   )
     and after.passages.all_changes(before.passages, (id, _, new_row) => {
       new_row is not none or after.berths.count_under(id) == 0
+    })
+}
+
+pub fn loggers_stay_aboard(before: State, after: State) -> Bool {
+  after.passages.all_changes(before.passages, (id, old_row, new_row) => {
+    now = new_row else return true
+    old_row?.logger_id == now.logger_id or berths.is_confirmed(after, id, now.logger_id)
+  })
+    and after.berths.all_changes(before.berths, (key, old_row, new_row) => {
+      old_row?.is_confirmed != true
+        or new_row?.is_confirmed == true
+        or after.passages.get(key.0)?.logger_id != key.1
     })
 }
 

@@ -168,16 +168,36 @@ pub State is saved_state.Stored {
     )
     proved require kept_entries
 
-    tx.guard_rule(
+    kept_advice = tx.keeps_rule(
       "advice is changed only by its reference's writer, and goes when that does",
       rules.advice_follows_reference(before, after, actor),
     )
+    proved require kept_advice
+
     tx.guard_rule(
       "a passage that a shipmate has confirmed is changed only by a manager",
       rules.confirmed_passage_is_settled(before, after, actor),
     )
 
-    // This never runs, so it can speak of all the rows. Only state.tests skips proofs.
+    kept_door = tx.keeps_rule(
+      "someone who isn't in the firm changes nothing but their own account",
+      rules.only_crew_acts(before, after, actor),
+    )
+    proved require kept_door
+
+    kept_leavers = tx.keeps_rule(
+      "only someone who is in the firm is appointed or named on a passage",
+      rules.only_crew_is_named(before, after),
+    )
+    proved require kept_leavers
+
+    kept_roll = tx.keeps_rule(
+      "someone whom the records mention stays on the roll",
+      rules.mentioned_people_stay(before, after),
+    )
+    proved require kept_roll
+
+    // These never run, so they can speak of all the rows. Only state.tests skips proofs.
     if not tx.skips_proof {
       proved require rules.entries_have_the_changes(before, after)
       proved require if rules.nobody_is_in_two_places(before) {
@@ -191,6 +211,11 @@ pub State is saved_state.Stored {
   fn invariants(before: State, after: State, edit checks: saved_state.Checks) {
     checks.guard_rule("a berth's passage exists", rules.berths_have_passages(before, after))
 
+    checks.guard_rule(
+      "whoever logs a passage stays on its crew",
+      rules.loggers_stay_aboard(before, after),
+    )
+
     kept_apart =
       checks.keeps_rule("nobody is on two passages at once", rules.no_clashes(before, after))
     proved require kept_apart
@@ -200,6 +225,7 @@ pub State is saved_state.Stored {
       rules.references_are_between_shipmates(before, after),
     )
     proved require kept_shipmates
+
     checks.guard_rule(
       "a berth that a reference rests on stays confirmed",
       rules.cited_berths_stay(before, after),

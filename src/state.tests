@@ -5,10 +5,13 @@ import ./firm { voyage }
 import ./rows { Deed, Profile }
 
 // Ann is a coastal skipper who has logged a passage. Bo and Cy have confirmed it, and Meg hasn't.
-// Ann has vouched for Bo. It's now the first day of 1970.
+// Ann has vouched for Bo. Wes is waiting to be let in, and Lee has left. It's now the first day of
+// 1970.
 fn sample() -> State {
   var db = State {}
   for id in ["meg", "ann", "bo", "cy"] { db.people.insert(id, Person(id, :active)) }
+  db.people.insert("wes", Person("wes", :waiting))
+  db.people.insert("lee", Person("lee", :left))
   db.appointments.insert("ann", appointed_by("meg"))
   db.passages.insert("north", passage_on("1969-06-01", "1969-06-09"))
   for id in ["ann", "bo", "cy"] {
@@ -89,6 +92,36 @@ test "two people whom an earlier release saved under one name can still edit the
   expect rules.only_free_names(before, after)
 }
 
+test "someone who isn't in the firm changes nothing but their own account" {
+  rule = "someone who isn't in the firm changes nothing but their own account"
+  expect broken_by("wes", db => db.people.put("wes", Person("Wesley", :waiting))) is none
+  expect broken_by("bo", db => db.berths.remove(("north", "meg"))) is none
+  expect broken_by(each("wes", "lee", "stranger"), db => db.berths.remove(("north", "meg"))) == rule
+  expect broken_by("wes", db => db.passages.put("new", passage_on("1969-12-01", "1969-12-02")))
+    == rule
+}
+
+test "only someone who is in the firm is appointed or named on a passage" {
+  (rule, id) = (
+    "only someone who is in the firm is appointed or named on a passage",
+    each("wes", "lee", "stranger"),
+  )
+  expect broken_by("ann", db => db.berths.put(("north", id), Berth { is_confirmed: false })) == rule
+  expect broken_by(
+    "meg",
+    logged: entry("meg", id, :appointed(:coastal_skipper)),
+    db => db.appointments.put(id, appointed_by("meg")),
+  ) == rule
+}
+
+test "someone whom the records mention stays on the roll" {
+  rule = "someone whom the records mention stays on the roll"
+  expect broken_by("meg", db => db.people.remove("lee")) is none
+  expect broken_by("meg", db => db.people.put("cy", Person("cy", :left))) is none
+  expect broken_by("meg", db => db.people.put("cy", Person("cy", :turned_away))) == rule
+  expect broken_by("meg", db => db.people.remove("cy")) == rule
+}
+
 fn appointed_by(manager_id: Str) -> Appointment {
   Appointment { level: :coastal_skipper, reason: "", manager_id, made_at: Moment.epoch() }
 }
@@ -104,11 +137,22 @@ test "only a manager changes an appointment, and never their own" {
   expect broken_by("bo", db => db.appointments.remove("ann")) == rule
 }
 
+fn log_as_ann(edit db: State, departed: Str, arrived: Str) {
+  db.passages.put("new", passage_on(departed, arrived))
+  db.berths.put(("new", "ann"), Berth { is_confirmed: true })
+}
+
 test "a passage is logged only after it has arrived" {
-  expect broken_by("ann", db => db.passages.put("new", passage_on("1969-12-30", "1970-01-01")))
-    is none
-  expect broken_by("ann", db => db.passages.put("new", passage_on("1969-12-30", "1970-01-02")))
+  expect broken_by("ann", db => log_as_ann(edit db, "1969-12-30", "1970-01-01")) is none
+  expect broken_by("ann", db => log_as_ann(edit db, "1969-12-30", "1970-01-02"))
     == "a passage is logged only after it has arrived"
+}
+
+test "whoever logs a passage stays on its crew" {
+  rule = "whoever logs a passage stays on its crew"
+  expect broken_by("ann", db => db.passages.put("new", passage_on("1969-12-01", "1969-12-02")))
+    == rule
+  expect broken_by("ann", db => db.berths.remove(("north", "ann"))) == rule
 }
 
 test "only you can confirm that you were aboard, or take that back" {
@@ -128,11 +172,8 @@ test "a passage that a shipmate has confirmed is changed only by a manager" {
 }
 
 test "nobody is on two passages at once, or on one that doesn't exist" {
-  expect broken_by("ann", db => {
-    db.passages.put("new", passage_on("1969-06-08", "1969-06-12"))
-    db.berths.put(("new", "ann"), Berth { is_confirmed: true })
-  }) == "nobody is on two passages at once"
-
+  expect broken_by("ann", db => log_as_ann(edit db, "1969-06-08", "1969-06-12"))
+    == "nobody is on two passages at once"
   expect broken_by("ann", db => db.berths.put(("new", "bo"), Berth { is_confirmed: false }))
     == "a berth's passage exists"
 }
