@@ -74,7 +74,7 @@ pub fn drawn_evidence(appointed: [Level], vouched: [(Seat, Seat, Level)]) -> Evi
 
 // This follows the brief's words, and looks for a chain backward from the sailor. Nobody can be
 // cited in support of themselves, however far down.
-fn deserves(evidence: Evidence, id: Text, level: Level, relying: List<Text>) -> Bool {
+pub fn deserves(evidence: Evidence, id: Text, level: Level, relying: List<Text>) -> Bool {
   if relying.has(id) { return false }
   if reaches(evidence.appointments.get(id), level) { return true }
   writers = Set.of(
