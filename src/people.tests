@@ -107,3 +107,15 @@ test "an invitation can be deleted until the records mention that person" with s
     expect manager.send(Server.crew.list()).map(row => row.name).sorted() == ["Manager", "ann"]
   })
 }
+
+test "inviting someone again doesn't undo marking them as having left" with scenarios {
+  play(() => {
+    (manager, inviting) =
+      (signed_in("manager"), Server.people.invite("Ann", "ann@example.com", :sailor))
+    id = manager.send(inviting)
+    expect manager.send(inviting) == id
+    manager.send(Server.people.shut_out(id, Seen.of(:active)))
+    expect manager.post_call(inviting).status() == 409
+    expect manager.send(Server.people.list()).first_where(it => it.id == id)?.status == :left
+  })
+}
