@@ -25,6 +25,7 @@ The brief leaves these open. Each says what the app does today.
 
 ### Passages
 - A passage is logged only after it has arrived, going by the date in Cape Town.
+- Whoever logs a passage was on it, and can't come off its crew.
 - Only you can confirm that you were aboard, or take that back.
 - Once a shipmate has confirmed a passage, it can't be deleted, and only a manager can correct it.
 - Nobody is on two passages at once, so no miles count twice. One may begin on the day that another ends.
@@ -36,7 +37,7 @@ The brief leaves these open. Each says what the app does today.
 - A manager does all that a sailor does, and also appoints, invites, lets people in and marks them as having left. Only managers see email addresses.
 - You can't take the name of someone who is or was in the firm, and a manager can't invite or let in anyone who has one. Case, extra spaces and invisible characters don't make a name different.
 - The private advice in a reference is read only by its writer and the sailor that it's for, and not by a manager.
-- Every appointment, reference and withdrawal goes in the logbook, which nobody can alter.
+- Every appointment, reference and withdrawal goes in the logbook, with who did it and whose levels it moved. Nobody can alter it.
 
 ## Other rules
 - A reference for a level supports the lower levels too.
@@ -47,7 +48,7 @@ The brief leaves these open. Each says what the app does today.
 - The first screen prompts you to vouch for shipmates below your own level, for 90 days after a passage. Any other reference can be written from the passage or the profile, at any time.
 - Miles are as the crew logged them, and make no difference to a level.
 - A manager whom the server's settings add is called Manager, or Manager 2 and so on if that's taken.
-- Whoever logs a passage was on it, and can't come off its crew. Anyone who has confirmed it can name more shipmates, or remove one who hasn't confirmed.
+- Anyone who has confirmed a passage can name more shipmates, or remove one who hasn't confirmed.
 - A passage lasts at most a year, and two with the same dates count as being at once.
 - A withdrawn reference's words are erased. The logbook keeps who withdrew it, and whose levels fell.
 - Someone who has left can't sign in, be appointed or be named on a new passage. Their profile and their level stay.

@@ -12,29 +12,43 @@ Open http://127.0.0.1:8081 and sign in with those, as the manager. Invite sailor
 Start reading at src/rating.stet, which works out the levels. src/state.stet has the tables and their rules, and src/access.stet says who may do what. The screens are in site/src/.
 
 ## What's proved
+Each proof is about calls that finish, and takes Stet's store on trust.
+
 Of the levels that are worked out from the saved appointments and references:
 - Every level is an appointment, or rests on references by two different people who hold it, in a chain that ends at appointments.
 - Nobody is denied a level that they were appointed to, or that two qualified people support.
 - In a group with no appointment to a level, nobody holds it unless two qualified outsiders support one of them, however they vouch for one another.
 - The references that you write never raise your own level, and a new reference never lowers anyone's.
+- Those are the levels that the server sends for the crew list and for the sailor on a profile, and that limit what each person may vouch for.
+- The chain that's sent for a profile starts at that sailor. Each link is a saved appointment, or cites standing references by two different qualified people, and every branch ends at an appointment.
 
 Of every change that the server can save:
 - Nobody vouches for themselves, in someone else's name, or above their own level.
 - A reference is written only from a passage that both sailors have confirmed.
-- Only its writer withdraws a reference, and only its words can be changed.
+- Only its writer withdraws a reference, and only its words can be changed. Its advice goes when it does.
 - Only a manager lets someone in or changes an appointment, and never their own appointment.
+- Someone who is waiting to be let in changes nothing but their own account. Nobody who is waiting or has left is appointed, or added to a crew.
 - A sailor changes only their own profile. Only you can confirm that you were aboard, or take that back.
+- Nobody is given the name of someone else in the firm. Which spellings count as the same name is only tested, and two people who already share one keep it.
+- Nobody ends up on two passages at once.
 - No passage is saved with an arrival after today. Working out today's date in Cape Town is only tested.
-- No entry in the logbook is changed or removed.
+- Each appointment, reference and withdrawal adds one entry to the logbook, with the right people, deed and time, and just the levels that it moved. No other entry is added, and none is changed or removed.
 
-Only one function can open a reference's private advice, and it's proved to do so only for the writer and the sailor. That each screen asks it on behalf of the person who is signed in is tested.
+Of a reference's private advice, only three exports can open any: a profile, a passage and rewording. None of their replies or refusals depends on the advice, unless the caller is its writer or its sailor. That doesn't cover how long a reply takes.
 
 ## What's only checked or tested
-The other rules in src/state.stet are checked on every change. Among them, nobody is on two passages at once, nobody comes off a passage that their reference rests on, and each deed adds to the logbook.
+These rules in src/state.stet are checked on every change, and aren't proved: a passage that a shipmate has confirmed is changed only by a manager, whoever logged a passage stays on its crew, nobody comes off a passage that their reference rests on, and no crew is left without its passage.
 
-The rest is tested: that fair requests succeed, that visitors and newcomers see nothing of the firm, that previews and logbook entries are right, and all that the page shows, including the chain and its drawing. Scenes cover stale screens, races, lost replies and crashes. test/large_firm.py runs 100 sailors and about 1,900 references through the built server. Every request works the levels out afresh, which takes about 10 ms at that size.
+The rest is tested:
+- That fair requests succeed, and that miles add up. src/model.tests compares the server with a plain model, on generated stories of passages, references and appointments.
+- That visitors, newcomers and those who have left see nothing of the firm, and that only managers see email addresses.
+- That no other route gives advice away, whether it's written, reworded or withdrawn. Advice is private from the app's users, and not from whoever can read the server's disk or its backups, where a withdrawn reference's words may linger.
+- That previews are right, that a chain shows nobody but those it rests on, that the other replies show the right levels, and all that the page does with a reply, including the chain's drawing.
+- That no request gets an error in place of a reason. A search sends 2,000 generated requests, and gets every write to save except setting a password, which has a scene.
 
-Nothing can show that two accounts aren't the same person, so a manager has to check that. Managers can demote or remove each other.
+Scenes cover stale screens, races, lost replies and crashes. test/large_firm.py runs 100 sailors and about 1,900 references through the built server. Every request works the levels out afresh, which takes about 10 ms at that size.
+
+Nothing can show that two accounts aren't the same person, so a manager has to check that, and watch for a name that copies another in look-alike letters. Managers can demote or remove each other.
 
 ## Stet's parts
 The page uses the look, data_table, zoomable, dialog, toasts, tabs, combobox, avatar and icons. It leaves out tree_view, since a chain isn't a tree: one skipper often backs several people in it, and a tree would repeat all that's under them. A passage's crew and the logbook are short lists that nobody sorts, so they aren't tables.
