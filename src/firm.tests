@@ -29,8 +29,12 @@ pub fn hand(name: Str, level: Level? = none) -> Hand {
   newcomer
 }
 
+// This signs the manager in afresh. They keep only 20 sessions, so a long story uses `appoint_as`.
 pub fn appoint(sailor: Hand, level: Level?, reason: Str = "") {
-  manager = signed_in("manager")
+  appoint_as(signed_in("manager"), sailor, level, reason)
+}
+
+pub fn appoint_as(manager: TestClient, sailor: Hand, level: Level?, reason: Str = "") {
   decision = manager.send(Server.appointments.decision(sailor.id))
   manager.send(Server.appointments.set(Seen.of(decision), level, reason))
 }

@@ -4,7 +4,7 @@ import calls { Edit, Seen }
 import server/scenarios
 import ../share/level { Level, reaches }
 import ./crew
-import ./firm { appoint, confirm, Hand, hand, log_passage, the_manager, vouch, voyage, withdraw }
+import ./firm { appoint_as, confirm, Hand, hand, log_passage, the_manager, vouch, voyage, withdraw }
 import ./main { play }
 import ./passage_views
 import ./passages
@@ -156,7 +156,7 @@ fn Model.log(edit self, seat: Int, dates: Dates) {
 }
 
 fn Model.appoint(edit self, seat: Int, level: Level?) {
-  appoint(@hands[seat], level)
+  appoint_as(@hands[0].client, @hands[seat], level)
   if level is some(given) {
     @appointments["{seat}"] = given
   } else {
