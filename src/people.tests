@@ -8,6 +8,7 @@ import ./reset
 import ./roles { Role }
 import ./crew
 import ./appointments
+import ./logbook
 
 // Returns someone whom the manager has invited, and their account's id.
 pub fn invited(name: Str, role: Role = :sailor) -> (TestClient, Text) {
@@ -117,5 +118,25 @@ test "inviting someone again doesn't undo marking them as having left" with scen
     manager.send(Server.people.shut_out(id, Seen.of(:active)))
     expect manager.post_call(inviting).status() == 409
     expect manager.send(Server.people.list()).first_where(it => it.id == id)?.status == :left
+  })
+}
+
+test "a second invitation to an address doesn't give the first person's level to someone else"
+    with scenarios {
+  play(() => {
+    (manager, since) = (signed_in("manager"), checkpoint())
+    id = manager.send(Server.people.invite("Ann Smit", "smits@example.com", :sailor))
+    code = mailed_code("smits", since)
+    decision = manager.send(Server.appointments.decision(id))
+    manager.send(Server.appointments.set(Seen.of(decision), :ocean_skipper))
+
+    expect manager.send(Server.people.invite("Bob Smit", "smits@example.com", :manager)) fails e
+      and e.message.contains("already has an invitation for Ann Smit")
+    expect manager.send(Server.logbook.page(none, none)).lines[0].sailor.name == "Ann Smit"
+
+    // The refusal leaves Ann's link and her role as they were.
+    anonymous().send(Server.reset.set_password(code, "a-password"))
+    me = signed_in("smits").send(Server.account.me())
+    expect me.profile.name == "Ann Smit" and not me.is_manager
   })
 }
