@@ -16,6 +16,13 @@ pub fn only_own_profile(before: State, after: State, actor: Actor) -> Bool {
   actor.is_manager or after.people.all_changes(before.people, (id, _, _) => id == actor.id)
 }
 
+// The records name people by id, so renaming someone would hand their level to another person.
+pub fn only_owner_edits_profile(before: State, after: State, actor: Actor) -> Bool {
+  after.people.all_changes(before.people, (id, old_row, new_row) => {
+    id == actor.id or old_row is none or new_row is none or old_row?.profile == new_row?.profile
+  })
+}
+
 pub fn only_manager_lets_in(before: State, after: State, actor: Actor) -> Bool {
   actor.is_manager or after.people.all_changes(before.people, (_, old_row, new_row) => {
     new_row?.status == (old_row?.status else :waiting)

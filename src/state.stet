@@ -102,6 +102,12 @@ pub State is saved_state.Stored {
     )
     proved require kept_own_profile
 
+    kept_identity = tx.keeps_rule(
+      "not even a manager edits someone else's profile",
+      rules.only_owner_edits_profile(before, after, actor),
+    )
+    proved require kept_identity
+
     kept_letting_in = tx.keeps_rule(
       "only a manager lets someone in",
       rules.only_manager_lets_in(before, after, actor),

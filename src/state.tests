@@ -56,9 +56,16 @@ fn broken_by(user_id: Str, logged: Entry? = none, make_edit: fn(edit State)) -> 
 
 test "a sailor changes only their own profile" {
   renamed = Person("Ann", :active)
-  expect broken_by(each("ann", "meg"), db => db.people.put("ann", renamed)) is none
+  expect broken_by("ann", db => db.people.put("ann", renamed)) is none
   expect broken_by("bo", db => db.people.put("ann", renamed))
     == "a sailor changes only their own profile"
+}
+
+test "not even a manager edits someone else's profile" {
+  expect broken_by("meg", db => db.people.put("ann", Person("ann", :left))) is none
+  profile = each(Profile { name: "Di" }, Profile { name: "ann", about: "Gets seasick" })
+  expect broken_by("meg", db => db.people.put("ann", Person { profile, status: :active }))
+    == "not even a manager edits someone else's profile"
 }
 
 test "only a manager lets someone in" {
