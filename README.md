@@ -28,7 +28,7 @@ Of every change that the server can save:
 - Only its writer withdraws a reference, and only its words can be changed. Its advice goes when it does.
 - Only a manager lets someone in or changes an appointment, and never their own appointment.
 - Someone who is waiting to be let in changes nothing but their own account. Nobody who is waiting or has left is appointed, or added to a crew.
-- A sailor changes only their own profile. Only you can confirm that you were aboard, or take that back.
+- Nobody edits someone else's profile, not even a manager. Only you can confirm that you were aboard, or take that back.
 - Nobody is given the name of someone else in the firm. Which spellings count as the same name is only tested, and two people who already share one keep it.
 - Nobody ends up on two passages at once.
 - No passage is saved with an arrival after today. Working out today's date in Cape Town is only tested.

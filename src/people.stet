@@ -61,7 +61,7 @@ export query list(staff: Staff) -> List<Account> {
 }
 
 // Adds someone, mails them a link, and returns their id. Until they've used the link, inviting them
-// again sends a new one.
+// again by the same name sends a new one.
 // Checking the mail settings needs a port, which a transaction can't use. So this returns `After`,
 // and Invitation's `save` is the transaction.
 export mutation invite(
@@ -80,8 +80,18 @@ Invitation is backend.Change {
   fn save(self, staff: Staff, edit db: State, edit tx: Tx) -> Text {
     member = password_reset.invite(edit tx, @email, members.as_staff(staff), database)
     members.set_role(edit tx, member.id, @role.rank(), members.as_staff(staff), database)
-    names.check_is_free(db, member.id, @name)
-    db.people.put(member.id, Person(@name, :active))
+    if db.people.get(member.id)?.profile.name is some(invited) {
+      if names.key(invited) != names.key(@name) {
+        fail calls.invalid(
+          "That address already has an invitation for {invited}. Use that name to send it again.",
+          field: "email",
+        )
+      }
+    } else {
+      names.check_is_free(db, member.id, @name)
+      db.people.insert(member.id, Person(@name, :active))
+    }
+
     member.id
   }
 }

@@ -140,3 +140,14 @@ test "a second invitation to an address doesn't give the first person's level to
     expect me.profile.name == "Ann Smit" and not me.is_manager
   })
 }
+
+test "an invitation can be sent again, however its name is capitalized" with scenarios {
+  play(() => {
+    (manager, first) = (signed_in("manager"), checkpoint())
+    id = manager.send(Server.people.invite("Ann Smit", "ann@example.com", :sailor))
+    (_, second) = (mailed_code("ann", first), checkpoint())
+    expect manager.send(Server.people.invite("ann smit", "ann@example.com", :sailor)) == id
+    anonymous().send(Server.reset.set_password(mailed_code("ann", second), "a-password"))
+    expect signed_in("ann").send(Server.account.me()).profile.name == "Ann Smit"
+  })
+}
