@@ -29,6 +29,26 @@ test "a sailor confirms a passage from home, and their shipmate is prompted to v
   })
 }
 
+test "a half-written reference stays open when others raise that sailor first"
+    with scenarios, test_tabs {
+  play(() => {
+    (ann, bo, cy, di) =
+      (hand("Ann", :deckhand), hand("Bo", :deckhand), hand("Cy", :deckhand), hand("Di"))
+    id = log_passage(ann, [bo, cy, di], voyage("2027-02-04", "2027-02-20"))
+    for shipmate in [bo, cy, di] { confirm(shipmate, id) }
+    tab = ann.client.open_tab("/")
+    tab.click("Vouch for Di")
+    tab.click("Deckhand")
+    tab.type("What you saw", "Reliable")
+    for writer in [bo, cy] { _ = vouch(writer, di, id, :deckhand) }
+    wait(20s)
+
+    expect tab.count(css(".to-vouch")) == 0 and tab.count(css("dialog")) == 1
+    tab.click("Save reference")
+    expect tab.texts(css(".log p"))[0] == "Ann vouched for Di as deckhand"
+  })
+}
+
 test "a sailor who wasn't aboard says so, and comes off the passage" with scenarios, test_tabs {
   play(() => {
     (ann, bo) = (hand("Ann"), hand("Bo"))
