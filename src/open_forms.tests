@@ -1,0 +1,89 @@
+// Screens follow other people's changes. None of those may close a form that someone is typing in.
+import calls { Edit, Seen }
+import test_tabs { BrowserTab, css }
+import server/scenarios { wait }
+import ./firm { appoint_as, confirm, Hand, hand, log_passage, the_manager, vouch, voyage }
+import ./main { play }
+import ./passages
+import ./people
+
+// Ann, Bo and Cy are deckhands, who have just sailed with Di and Ed. Ann has vouched for Ed.
+data Scene { manager: Hand, ann: Hand, bo: Hand, cy: Hand, di: Hand, ed: Hand, passage_id: Text }
+
+fn set_scene() -> Scene {
+  (ann, bo, cy) = (hand("Ann", :deckhand), hand("Bo", :deckhand), hand("Cy", :deckhand))
+  (di, ed) = (hand("Di"), hand("Ed"))
+  passage_id = log_passage(ann, [bo, cy, di, ed], voyage("2027-02-04", "2027-02-10"))
+  for shipmate in [bo, cy, di, ed] { confirm(shipmate, passage_id) }
+  _ = vouch(ann, ed, passage_id, :deckhand)
+  Scene { manager: the_manager(), ann, bo, cy, di, ed, passage_id }
+}
+
+// Each dialog that has something to type in, by each way of opening it.
+table Form             | button: Str                    | field: Str {
+  vouch_from_home      | "Vouch for Di"                 | "What you saw"
+  vouch_from_profile   | "Vouch for Di"                 | "What you saw"
+  vouch_from_passage   | "Vouch for Di"                 | "What you saw"
+  reword               | "Reword your reference for Ed" | "What you saw"
+  correct              | "Correct"                      | "Yacht"
+  appoint_from_profile | "Appoint"                      | "Reason (optional)"
+  appoint_from_list    | "Change Ann's appointment"     | "Reason (optional)"
+}
+
+const typed = "Half a thought"
+
+fn Scene.begin_typing(self, form: Form) -> BrowserTab {
+  tab = match form {
+    :vouch_from_home => @ann.client.open_tab("/")
+    :vouch_from_profile => @ann.client.open_tab("/crew/{@di.id}")
+    :vouch_from_passage | :reword => @ann.client.open_tab("/passages/{@passage_id}")
+    :correct => @manager.client.open_tab("/passages/{@passage_id}")
+    :appoint_from_profile => @manager.client.open_tab("/crew/{@ann.id}")
+    :appoint_from_list => @manager.client.open_tab("/appointments")
+  }
+
+  tab.click(form.button)
+  tab.type(form.field, typed)
+  tab
+}
+
+type News =
+  | others_vouch
+  | sailor_is_appointed
+  | writer_loses_level
+  | newer_passage
+  | passage_is_corrected
+  | sailor_comes_off
+  | sailor_leaves_firm
+
+fn Scene.bring_about(self, news: News) {
+  match news {
+    :others_vouch => for writer in [@bo, @cy] { _ = vouch(writer, @di, @passage_id, :deckhand) }
+    :sailor_is_appointed => appoint_as(@manager.client, @di, :ocean_skipper)
+    :writer_loses_level => appoint_as(@manager.client, @ann, none)
+    :newer_passage => confirm(@di, log_passage(@ann, [@di], voyage("2027-02-20", "2027-02-22")))
+    :passage_is_corrected => {
+      change = Edit.of(voyage("2027-02-04", "2027-02-10"), voyage("2026-02-04", "2026-02-10"))
+      _ = @manager.client.send(Server.passages.correct(@passage_id, change))
+    }
+    :sailor_comes_off => @di.client.send(Server.passages.leave(@passage_id))
+    :sailor_leaves_firm => @manager.client.send(Server.people.shut_out(@di.id, Seen.of(:active)))
+  }
+}
+
+test "whatever happens in the firm, each open form keeps what's been typed"
+    with scenarios, test_tabs {
+  set_time_limit(5m)
+  play(() => {
+    scene = set_scene()
+    tabs = Form.all.map(form => scene.begin_typing(form))
+    scene.bring_about(each(News.all))
+    wait(20s)
+    closed = Form.all.filter(form => not has_typing(tabs[Int(form)], form))
+    expect closed == []
+  })
+}
+
+fn has_typing(tab: BrowserTab, form: Form) -> Bool {
+  tab.count(css("dialog")) == 1 and tab.value(form.field) == typed
+}
