@@ -9,7 +9,7 @@ import ./layout { Shell }
 import ./logbook_screen { LogLines }
 import ./parts { SailorLink, title_of }
 import ./passage_parts { ConfirmButtons, particulars, route }
-import ./reference_dialogs { VouchButton }
+import ./reference_dialogs { Occasion, VouchButton, VouchDialog }
 
 const latest_entries = 6
 
@@ -47,6 +47,8 @@ view HomeScreen() at "/" in Shell {
 }
 
 view Tasks(agenda: Agenda) {
+  var vouching: Occasion? = none
+
   if agenda.newcomers > 0 {
     <div class="card prompt">
       <h3>"{agenda.newcomers.with_noun("newcomer is", "newcomers are")} waiting to be let in"</h3>
@@ -78,7 +80,7 @@ view Tasks(agenda: Agenda) {
   if not agenda.to_vouch_for.is_empty() {
     <ul class="list to-vouch">
       for prompt in agenda.to_vouch_for key (prompt.sailor.id, prompt.passage.id) {
-        <PromptRow prompt={prompt}/>
+        <PromptRow prompt={prompt} on.vouch={@vouching = value}/>
       }
     </ul>
   } else if agenda.to_confirm.is_empty()
@@ -88,9 +90,15 @@ view Tasks(agenda: Agenda) {
       "All's well. Passages to confirm and shipmates to vouch for will appear here."
     </p>
   }
+  if @vouching is some(occasion) {
+    <VouchDialog occasion={occasion} on.close={@vouching = none}/>
+  }
 }
 
-view PromptRow(prompt: Prompt) {
+view PromptRow(prompt: Prompt, on.vouch: Occasion) {
+  live occasion =
+    Occasion { sailor: prompt.sailor, passage_id: prompt.passage.id, voyage: prompt.passage.voyage }
+
   <li>
     <Avatar name={prompt.sailor.name}/>
     <div>
@@ -99,10 +107,6 @@ view PromptRow(prompt: Prompt) {
         "{title_of(prompt.sailor.level)}. Sailed {route(prompt.passage.voyage)} with you."
       </small>
     </div>
-    <VouchButton
-      sailor={prompt.sailor}
-      passage_id={prompt.passage.id}
-      voyage={prompt.passage.voyage}
-    />
+    <VouchButton occasion={@occasion} on.vouch={on.vouch(value)}/>
   </li>
 }

@@ -11,11 +11,12 @@ import ./layout { Shell }
 import ./parts { LevelTag, SailorLink, SailorPicker }
 import ./passage_parts { ConfirmButtons, route, VoyageFields }
 import ./reference_card { ReferenceList }
-import ./reference_dialogs { VouchButton }
+import ./reference_dialogs { Occasion, VouchButton, VouchDialog }
 
 view PassageScreen(id: Text) at "/passages/{id}" in Shell {
   live passage = await Server.passage_views.one(id)
   live voyage = @passage.voyage
+  var vouching: Occasion? = none
 
   <title>{route(@voyage)}</title>
   <header>
@@ -52,7 +53,7 @@ view PassageScreen(id: Text) at "/passages/{id}" in Shell {
     </header>
     <ul class="list crew">
       for shipmate in @passage.crew key shipmate.sailor.id {
-        <ShipmateRow passage={@passage} shipmate={shipmate}/>
+        <ShipmateRow passage={@passage} shipmate={shipmate} on.vouch={@vouching = value}/>
       }
     </ul>
     if @passage.crew.any(it => it.is_me and it.sailor.level is none) {
@@ -63,9 +64,12 @@ view PassageScreen(id: Text) at "/passages/{id}" in Shell {
     <h2>"References from this passage"</h2>
     <ReferenceList cards={@passage.references} empty="Nobody has written one yet."/>
   </section>
+  if @vouching is some(occasion) {
+    <VouchDialog occasion={occasion} on.close={@vouching = none}/>
+  }
 }
 
-view ShipmateRow(passage: PassageDetail, shipmate: Shipmate) {
+view ShipmateRow(passage: PassageDetail, shipmate: Shipmate, on.vouch: Occasion) {
   live sailor = shipmate.sailor
 
   <li>
@@ -83,7 +87,8 @@ view ShipmateRow(passage: PassageDetail, shipmate: Shipmate) {
         </button>
       }
     } else if shipmate.may_vouch {
-      <VouchButton class="small" sailor={@sailor} passage_id={passage.id} voyage={passage.voyage}/>
+      occasion = Occasion { sailor: @sailor, passage_id: passage.id, voyage: passage.voyage }
+      <VouchButton class="small" occasion={occasion} on.vouch={on.vouch(value)}/>
     } else if shipmate.is_me and passage.allowed.has(:leave) {
       <button
         class="small ghost"

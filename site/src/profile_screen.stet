@@ -11,7 +11,7 @@ import ./logbook_screen { LogLines, OlderLink }
 import ./parts { LevelTag }
 import ./passage_parts { distance, particulars, route }
 import ./reference_card { ReferenceList }
-import ./reference_dialogs { VouchButton }
+import ./reference_dialogs { Occasion, VouchButton, VouchDialog }
 
 type Section = chain | received | written | passages | history
 
@@ -58,6 +58,7 @@ view ProfileScreen(id: Text, edit show: Section = :chain) at "/crew/{id}" in She
 
 view Heading(dossier: Dossier) {
   var is_appointing = false
+  var vouching: Occasion? = none
 
   <header class="profile">
     <div class="row">
@@ -78,18 +79,16 @@ view Heading(dossier: Dossier) {
         <button on.click={@is_appointing = true}>"Appoint"</button>
       }
       if dossier.to_vouch_from is some(passage) {
-        <VouchButton
-          class="primary"
-          key={passage.id}
-          sailor={dossier.sailor}
-          passage_id={passage.id}
-          voyage={passage.voyage}
-        />
+        latest = Occasion { sailor: dossier.sailor, passage_id: passage.id, voyage: passage.voyage }
+        <VouchButton class="primary" occasion={latest} on.vouch={@vouching = value}/>
       }
     </div>
   </header>
   if @is_appointing {
     <AppointmentDialog sailor={dossier.sailor} on.close={@is_appointing = false}/>
+  }
+  if @vouching is some(occasion) {
+    <VouchDialog occasion={occasion} on.close={@vouching = none}/>
   }
 }
 

@@ -11,35 +11,31 @@ import ../../src/rows { Voyage }
 import ./parts { Consequences, LevelOption }
 import ./passage_parts { route }
 
-// A button that opens the form for a new reference.
-pub view VouchButton(sailor: Sailor, passage_id: Text, voyage: Voyage, ...button) {
-  var is_open = false
+// Whom a new reference is for, and the passage that it comes from.
+pub data Occasion { sailor: Sailor, passage_id: Text, voyage: Voyage }
 
-  <button aria-label="Vouch for {sailor.name}" on.click={@is_open = true} ...>"Vouch"</button>
-  if @is_open {
-    <VouchDialog
-      sailor={sailor}
-      passage_id={passage_id}
-      voyage={voyage}
-      on.close={@is_open = false}
-    />
-  }
+pub view VouchButton(occasion: Occasion, on.vouch: Occasion, ...button) {
+  <button aria-label="Vouch for {occasion.sailor.name}" on.click={on.vouch(occasion)} ...>
+    "Vouch"
+  </button>
 }
 
-view VouchDialog(sailor: Sailor, passage_id: Text, voyage: Voyage, on.close) {
-  live loaded = Server.references.options(sailor.id)
+// The screen draws this, and not the button, which someone else's change may take away while the
+// writer is typing.
+pub view VouchDialog(occasion: Occasion, on.close) {
+  live loaded = Server.references.options(occasion.sailor.id)
   var draft = Draft<Words>.blank()
 
   <dialog.Dialog aria-label="Your reference" on.close={on.close()}>
     <hgroup>
-      <h2>"Your reference for {sailor.name}"</h2>
-      <p>"{route(voyage)}, aboard {voyage.yacht}"</p>
+      <h2>"Your reference for {occasion.sailor.name}"</h2>
+      <p>"{route(occasion.voyage)}, aboard {occasion.voyage.yacht}"</p>
     </hgroup>
     <form
       edits={edit @draft}
-      key={passage_id}
+      key={occasion.passage_id}
       on.submit={
-        _ = await Server.references.write(passage_id, sailor.id, form)
+        _ = await Server.references.write(occasion.passage_id, occasion.sailor.id, form)
         toasts.show("Your reference has been saved.", kind: :success)
         await on.close()
       }
