@@ -60,6 +60,22 @@ test "a writer whose level falls as they type is told so, and keeps their words"
   })
 }
 
+test "a click beside the form doesn't throw a reference away" with scenarios, test_tabs {
+  play(() => {
+    (ann, bo) = (hand("Ann", :deckhand), hand("Bo"))
+    tab = ann.client.open_tab("/passages/{sail([ann, bo])}")
+    tab.click("Vouch for Bo")
+    tab.click("Deckhand")
+    tab.type("What you saw", "Calm in a gale")
+    tab.point_at(css("dialog"), -40.0, 40.0)
+    tab.pointer_down()
+    tab.pointer_up()
+    expect tab.count(css("dialog")) == 1
+    tab.click("Save reference")
+    expect tab.texts(css(".reference blockquote")) == ["Calm in a gale"]
+  })
+}
+
 test "a writer is warned that their earlier, higher reference still counts"
     with scenarios, test_tabs {
   play(() => {
