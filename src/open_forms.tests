@@ -1,4 +1,4 @@
-// Screens follow other people's changes. None of those may close a form that someone is typing in.
+// Only the person who is typing in a form may close it, and only on purpose.
 import calls { Edit, Seen }
 import test_tabs { BrowserTab, css }
 import server/scenarios { wait }
@@ -81,6 +81,26 @@ test "whatever happens in the firm, each open form keeps what's been typed"
     wait(20s)
     closed = Form.all.filter(form => not has_typing(tabs[Int(form)], form))
     expect closed == []
+  })
+}
+
+test "a stray click leaves each form open, and Escape or Cancel closes it"
+    with scenarios, test_tabs {
+  set_time_limit(5m)
+  play(() => {
+    scene = set_scene()
+    for form in Form.all {
+      tab = scene.begin_typing(form)
+      tab.point_at(css("dialog"), -40.0, 40.0)
+      tab.pointer_down()
+      tab.pointer_up()
+      expect has_typing(tab, form)
+      tab.press("escape")
+      expect tab.count(css("dialog")) == 0
+      tab.click(form.button)
+      tab.click("Cancel")
+      expect tab.count(css("dialog")) == 0
+    }
   })
 }
 
