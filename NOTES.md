@@ -47,6 +47,7 @@ The brief leaves these open. Each says what the app does today.
 - Miles and passages count on a profile only once that sailor has confirmed them.
 - You can't take back that you were aboard while a reference by you or for you comes from that passage.
 - The first screen prompts you to vouch for shipmates below your own level, for 90 days after a passage. Any other reference can be written from the passage or the profile, at any time.
+- A dialog that you're typing in stays open until you save it, cancel it or press Escape, unless its whole screen goes.
 - Miles are as the crew logged them, and make no difference to a level.
 - A manager whom the server's settings add is called Manager, or Manager 2 and so on if that's taken.
 - Anyone who has confirmed a passage can name more shipmates, or remove one who hasn't confirmed.

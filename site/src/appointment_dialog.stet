@@ -11,14 +11,14 @@ import ./parts { Consequences, LevelOption }
 pub view AppointmentDialog(sailor: Sailor, on.close) {
   live loaded = Server.appointments.decision(sailor.id)
 
-  <dialog.Dialog aria-label="Appoint {sailor.name}" on.close={on.close()}>
+  <dialog.AlertDialog aria-label="Appoint {sailor.name}" on.close={on.close()}>
     <h2>"Appoint {sailor.name}"</h2>
     if @loaded is some(decision) {
       <AppointmentForm decision={decision} on.close={on.close()}/>
     } else {
       <span class="spinner"></span>
     }
-  </dialog.Dialog>
+  </dialog.AlertDialog>
 }
 
 view AppointmentForm(decision: Decision, on.close) {

@@ -137,7 +137,7 @@ view PassageButtons(passage: PassageDetail) {
 view CorrectionDialog(passage: PassageDetail, on.close) {
   var draft = Draft.of(passage.voyage)
 
-  <dialog.Dialog aria-label="Correct this passage" on.close={on.close()}>
+  <dialog.AlertDialog aria-label="Correct this passage" on.close={on.close()}>
     <h2>"Correct this passage"</h2>
     <form
       edits={edit @draft}
@@ -153,5 +153,5 @@ view CorrectionDialog(passage: PassageDetail, on.close) {
         <button class="primary">"Save"</button>
       </footer>
     </form>
-  </dialog.Dialog>
+  </dialog.AlertDialog>
 }

@@ -26,7 +26,7 @@ pub view VouchDialog(occasion: Occasion, on.close) {
   live loaded = Server.references.options(occasion.sailor.id)
   var draft = Draft<Words>.blank()
 
-  <dialog.Dialog aria-label="Your reference" on.close={on.close()}>
+  <dialog.AlertDialog aria-label="Your reference" on.close={on.close()}>
     <hgroup>
       <h2>"Your reference for {occasion.sailor.name}"</h2>
       <p>"{route(occasion.voyage)}, aboard {occasion.voyage.yacht}"</p>
@@ -51,7 +51,7 @@ pub view VouchDialog(occasion: Occasion, on.close) {
         <button class="primary">"Save reference"</button>
       </footer>
     </form>
-  </dialog.Dialog>
+  </dialog.AlertDialog>
 }
 
 view LevelChoice(options: Options) {
@@ -111,7 +111,7 @@ view WordsFields(edit words: Draft<Words>) {
 pub view RewordDialog(card: ReferenceCard, on.close) {
   var draft = Draft.of(Words { remarks: card.remarks, advice: card.advice })
 
-  <dialog.Dialog aria-label="Reword your reference" on.close={on.close()}>
+  <dialog.AlertDialog aria-label="Reword your reference" on.close={on.close()}>
     <hgroup>
       <h2>"Reword your reference"</h2>
       <p>"To change its level, withdraw it and write another."</p>
@@ -130,7 +130,7 @@ pub view RewordDialog(card: ReferenceCard, on.close) {
         <button class="primary">"Save"</button>
       </footer>
     </form>
-  </dialog.Dialog>
+  </dialog.AlertDialog>
 }
 
 pub view WithdrawDialog(card: ReferenceCard, on.close) {
