@@ -57,6 +57,24 @@ test "a space or a character that the page wouldn't show doesn't make a new name
   })
 }
 
+// Chromium draws the first four just as it draws "Ann Smit", and the last as nothing at all.
+test "a sailor can't hide a character in a name, or spell one backward" with scenarios {
+  play(() => {
+    bo = hand("Bo")
+    _ = the_manager().client.send(Server.people.invite("Ann Smit", "smit@example.com", :sailor))
+    for name in [
+      "Ann Smit\u{2800}",
+      "Ann Smit\u{fffc}",
+      "An\u{fff9}n Smit",
+      "\u{202e}timS nnA",
+      "\u{2800}",
+    ] {
+      renaming = Server.account.edit_profile(Edit.of(Profile { name: "Bo" }, Profile { name }))
+      expect bo.client.send(renaming) fails e and e.kind is :invalid
+    }
+  })
+}
+
 // The rule and the refusals both go by `key`, so no proof would notice a slip in it.
 test key {
   "Ann Smit"              => "ann smit"
