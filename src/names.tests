@@ -5,7 +5,7 @@ import ./crew
 import ./firm { hand, the_manager }
 import ./main { play }
 import ./people
-import ./rows { Profile }
+import ./rows { Person, Profile }
 
 test "nobody comes into the firm, or is renamed, under another sailor's name" with scenarios {
   play(() => {
@@ -73,6 +73,66 @@ test "a sailor can't hide a character in a name, or spell one backward" with sce
       expect bo.client.send(renaming) fails e and e.kind is :invalid
     }
   })
+}
+
+fn is_allowed_beside_ann(name: Str) -> Bool {
+  var db = State {}
+  db.people.insert("ann", Person("Ann Smit", :active))
+  check_is_free(db, "bo", name) catch _ { return false }
+  true
+}
+
+// Unicode's ranges for unassigned and private characters are huge, so this takes each one's ends.
+fn chars_with(property: Str) -> List<Char> {
+  ranges = unicode.property_ranges(property) else panic("there's no property {property}")
+  ranges.chunks(2).list().flat_map(range => {
+    (first, last) = (range[0], range[1])
+    codes = if last - first < 300 {
+      List.filled_by(last - first + 1, i => first + i)
+    } else {
+      [first, last]
+    }
+
+    codes.map(code => Char(u32(code)))
+  })
+}
+
+// These leave no mark of their own, or one that depends on the font.
+fn unseen_chars() -> List<Char> {
+  ["Cc", "Cf", "Co", "Cn", "Z", "Default_Ignorable_Code_Point"].flat_map(it => chars_with(it))
+    + "\u{2800}\u{303f}\u{fffc}\u{13441}\u{13442}\u{16fe4}\u{1d159}".chars.list()
+}
+
+test "no unseen character makes a taken name free, or makes a name by itself" {
+  let_through = unseen_chars().filter(
+    char => ["{char}Ann Smit", "Ann {char}Smit", "Ann Smit{char}", "{char}"].any(
+      name => is_allowed_beside_ann(name)
+    )
+  )
+  expect let_through.size == 0
+}
+
+test "no character that reorders text, or fills a gap, makes a taken name free" {
+  for char in chars_with("Bidi_Control") { expect not is_allowed_beside_ann("{char}timS nnA") }
+  for char in "\u{115f}\u{1160}\u{2800}\u{3164}\u{ffa0}".chars {
+    expect not is_allowed_beside_ann("Ann{char}Smit")
+  }
+
+  // A hair space is about a pixel wide.
+  expect not is_allowed_beside_ann("A\u{200a}nn Smit")
+}
+
+test "real names are allowed, in any script" {
+  expect is_allowed_beside_ann(
+    each(
+      "Zo\u{eb} O\u{2019}Neil-van der Merwe (Jr.)",
+      "Andre\u{301}\u{a0}du Toit",
+      "\u{1c3}Xam \u{2260}Khomani",
+      "\u{639}\u{644}\u{6cc}\u{200c}\u{631}\u{636}\u{627}",
+      "\u{845b}\u{e0100}\u{57ce}\u{3000}\u{82b1}",
+      "Bo \u{26f5}\u{fe0f}",
+    )
+  )
 }
 
 // The rule and the refusals both go by `key`, so no proof would notice a slip in it.
