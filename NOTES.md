@@ -36,7 +36,7 @@ The brief leaves these open. Each says what the app does today.
 - A sailor sees every profile, passage, reference and appointment, and the logbook. They edit their own profile, log passages and write references.
 - A manager does all that a sailor does, and also appoints, invites, lets people in and marks them as having left. Only managers see email addresses.
 - Only you can edit your profile. A manager can't, even by inviting your address again under another name.
-- You can't take the name of someone who is or was in the firm, and a manager can't invite or let in anyone who has one. Case, extra spaces and invisible characters don't make a name different.
+- You can't take the name of someone who is or was in the firm, and a manager can't invite or let in anyone who has one. Case and extra spaces don't make a name different. A new name can't have a hidden character, apart from the joiners that some scripts need, which don't make it different either.
 - The private advice in a reference is read only by its writer and the sailor that it's for, and not by a manager.
 - Every appointment, reference and withdrawal goes in the logbook, with who did it and whose levels it moved. Nobody can alter it.
 

@@ -18,8 +18,9 @@ export query me(user: User, db: State) -> Me {
 export mutation edit_profile(user: User, edit db: State, change: Edit<Profile>) -> Profile {
   var person = access.own_row(db, user)
   profile = change.over(person.profile)
-  if person.status.is_listed and profile.name != person.profile.name {
-    names.check_is_free(db, user.id, profile.name)
+  if profile.name != person.profile.name {
+    names.check_is_plain(profile.name)
+    if person.status.is_listed { names.check_is_free(db, user.id, profile.name) }
   }
 
   person.profile = profile
@@ -41,6 +42,7 @@ export mutation join(
   safe to repeat
 
   if not anyone_may_join { fail calls.forbidden("You need an invitation to join.") }
+  names.check_is_plain(name)
   account_mail.check_can_send()
   backend.sign_up_with_code(edit session, email, password, code, database, (draft, user) => {
     draft.state.people.insert(user.id, Person(name, :waiting))

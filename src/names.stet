@@ -16,11 +16,42 @@ pub fn key(name: Str) -> Text {
   unicode.name_key(unicode.words(shown).join(" "))
 }
 
+// Whether the page shows the name as it's spelled, so that its key says how it looks.
+pub fn is_plain(name: Str) -> Bool {
+  not key(name).is_empty() and name.chars.all(char => is_plain_char(char))
+}
+
+fn is_plain_char(char: Char) -> Bool {
+  match char {
+    // Spaces that a keyboard gives.
+    '\t' | '\u{a0}' | '\u{3000}' => true
+
+    // Some scripts need these joiners and variation selectors, and `key` leaves them out.
+    '\u{200c}' | '\u{200d}' | '\u{fe00}'..='\u{fe0f}' | '\u{e0100}'..='\u{e01ef}' => true
+
+    // Unicode counts these as printable, but they're drawn as blanks.
+    '\u{2800}' | '\u{303f}' | '\u{fffc}' | '\u{13441}' | '\u{13442}' | '\u{16fe4}' | '\u{1d159}' =>
+      false
+    else => unicode.is_printable(char) and not unicode.is_default_ignorable(char)
+  }
+}
+
+pub fn check_is_plain(name: Str) {
+  claim succeeds == is_plain(name)
+
+  if not is_plain(name) {
+    fail calls.invalid(
+      "That name has a hidden character in it. It has to be typed afresh, and not pasted.",
+      field: "name",
+    )
+  }
+}
+
 // Only call this for someone who may see the crew list, since a refusal gives a name away.
 pub fn check_is_free(db: State, person_id: Str, name: Str) {
-  claim succeeds == is_free(db, person_id, name)
+  claim succeeds == (is_free(db, person_id, name) and is_plain(name))
 
-  taken = namesake(db, person_id, name) else return
+  taken = namesake(db, person_id, name) else return check_is_plain(name)
   fail calls.invalid(
     "The firm already has someone called {taken}. An initial or a nickname would tell them apart.",
     field: "name",
@@ -29,7 +60,7 @@ pub fn check_is_free(db: State, person_id: Str, name: Str) {
 
 // The name that a manager starts with if the server's settings add them, and nobody can be asked.
 pub fn for_new_manager(db: State, person_id: Str) -> UserName {
-  claim is_free(db, person_id, result)
+  claim is_free(db, person_id, result) and is_plain(result)
 
   var name: UserName = "Manager", number = 1
   while namesake(db, person_id, name) is not none {
@@ -37,6 +68,7 @@ pub fn for_new_manager(db: State, person_id: Str) -> UserName {
     name = "Manager {number}"
   }
 
+  if not is_plain(name) { panic("a word and a number make a plain name") }
   name
 }
 

@@ -1,5 +1,5 @@
 import calls { Edit, Seen }
-import server/scenarios { start }
+import server/scenarios { anonymous, start }
 import ./account { joined, signed_in }
 import ./crew
 import ./firm { hand, the_manager }
@@ -72,6 +72,16 @@ test "a sailor can't hide a character in a name, or spell one backward" with sce
       renaming = Server.account.edit_profile(Edit.of(Profile { name: "Bo" }, Profile { name }))
       expect bo.client.send(renaming) fails e and e.kind is :invalid
     }
+  })
+}
+
+test "a newcomer is told of a hidden character, since only they can mend it" with scenarios {
+  play(() => {
+    name = "Cy\u{2800}"
+    joining = Server.account.join(name, "cy@example.com", "a-password", none)
+    expect anonymous().send(joining) fails e and e.message.contains("hidden character")
+    renaming = Server.account.edit_profile(Edit.of(Profile { name: "Cy" }, Profile { name }))
+    expect joined("Cy").send(renaming) fails e and e.message.contains("hidden character")
   })
 }
 

@@ -63,7 +63,9 @@ pub fn only_free_names(before: State, after: State) -> Bool {
     person = new_row else return true
     is_kept =
       old_row is some(was) and was.status.is_listed and was.profile.name == person.profile.name
-    is_kept or not person.status.is_listed or not has_namesake(after, id, person.profile.name)
+    is_kept
+      or not person.status.is_listed
+      or (names.is_plain(person.profile.name) and not has_namesake(after, id, person.profile.name))
   })
 }
 

@@ -78,6 +78,7 @@ test "only a manager lets someone in" {
 test "nobody takes the name of someone else in the firm" {
   rule = "nobody takes the name of someone else in the firm"
   expect broken_by("bo", db => db.people.put("bo", Person(" ANN", :active))) == rule
+  expect broken_by("bo", db => db.people.put("bo", Person("\u{202e}nna", :active))) == rule
   expect broken_by("meg", db => db.people.put("di", Person("Ann", each(:active, :left)))) == rule
   expect broken_by("meg", db => db.people.put("di", Person("Ann", each(:waiting, :turned_away))))
     is none
