@@ -40,6 +40,17 @@ test "a passage is logged only once it has arrived, by the date in Cape Town" wi
   })
 }
 
+test "a year that's typed with two digits doesn't let a passage count twice" with scenarios {
+  play(() => {
+    (ann, right, short) =
+      (hand("Ann"), voyage("2027-01-04", "2027-01-20"), voyage("0027-01-04", "0027-01-20"))
+    id = log_passage(ann, [], right)
+    expect log_passage(ann, [], short) fails e and e.message.contains("year in full")
+    expect ann.client.send(Server.passages.correct(id, Edit.of(right, short))) fails e
+      and e.message.contains("year in full")
+  })
+}
+
 test "nobody is on two passages at once" with scenarios {
   play(() => {
     (ann, bo, january) = (hand("Ann"), hand("Bo"), voyage("2027-01-04", "2027-01-20"))
