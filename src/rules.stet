@@ -95,6 +95,11 @@ pub fn only_arrived_passages(before: State, after: State, now: Moment) -> Bool {
   )
 }
 
+// This isn't on the Voyage type, since an earlier release may have saved such a date.
+pub fn only_full_years(before: State, after: State) -> Bool {
+  after.passages.all_new_values(before.passages, it => it.voyage.departed, day => day.year >= 1900)
+}
+
 pub fn only_own_confirmation(before: State, after: State, actor: Actor) -> Bool {
   after.berths.all_changes(before.berths, (key, old_row, new_row) => {
     key.1 == actor.id or (old_row?.is_confirmed != true and new_row?.is_confirmed != true)

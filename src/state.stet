@@ -132,6 +132,10 @@ pub State is saved_state.Stored {
     )
     proved require kept_arrival
 
+    kept_years =
+      tx.keeps_rule("no passage is dated before 1900", rules.only_full_years(before, after))
+    proved require kept_years
+
     kept_own_berth = tx.keeps_rule(
       "only you can confirm that you were aboard, or take that back",
       rules.only_own_confirmation(before, after, actor),

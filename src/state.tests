@@ -156,6 +156,12 @@ test "a passage is logged only after it has arrived" {
     == "a passage is logged only after it has arrived"
 }
 
+test "no passage is dated before 1900" {
+  expect broken_by("ann", db => log_as_ann(edit db, "1900-01-01", "1900-01-02")) is none
+  expect broken_by("ann", db => log_as_ann(edit db, "1899-12-31", "1900-01-02"))
+    == "no passage is dated before 1900"
+}
+
 test "whoever logs a passage stays on its crew" {
   rule = "whoever logs a passage stays on its crew"
   expect broken_by("ann", db => db.passages.put("new", passage_on("1969-12-01", "1969-12-02")))
