@@ -24,7 +24,7 @@ The brief leaves these open. Each says what the app does today.
 - Only its writer can withdraw or reword a reference. Its level, its passage and whom it's for never change.
 
 ### Passages
-- A passage is logged only after it has arrived, going by the date in Cape Town.
+- A passage is logged only after it has arrived, going by the date in Cape Town. A year before 1900 is refused, as a slip for one in this century.
 - Whoever logs a passage was on it, and can't come off its crew.
 - Only you can confirm that you were aboard, or take that back.
 - Once a shipmate has confirmed a passage, it can't be deleted, and only a manager can correct it.

@@ -31,7 +31,7 @@ Of every change that the server can save:
 - Nobody edits someone else's profile, not even a manager. Only you can confirm that you were aboard, or take that back.
 - Nobody is given the name of someone else in the firm. Which spellings count as the same name is only tested, and two people who already share one keep it.
 - Nobody ends up on two passages at once.
-- No passage is saved with an arrival after today. Working out today's date in Cape Town is only tested.
+- No passage is saved with an arrival after today, or a year before 1900. Working out today's date in Cape Town is only tested.
 - Each appointment, reference and withdrawal adds one entry to the logbook, with the right people, deed and time, and just the levels that it moved. No other entry is added, and none is changed or removed.
 
 Of a reference's private advice, only three exports can open any: a profile, a passage and rewording. None of their replies or refusals depends on the advice, unless the caller is its writer or its sailor. That doesn't cover how long a reply takes.

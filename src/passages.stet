@@ -10,7 +10,7 @@ import ./state { State }
 // Whoever logs a passage was on it. Each of their shipmates has to confirm it for themselves.
 export mutation log(edit db: State, edit tx: Tx, voyage: Voyage, shipmates: List<Text>) -> Text {
   viewer = access.actor(db, tx)
-  check_has_arrived(voyage, tx.now)
+  check_dates(voyage, tx.now)
   id = tx.new_id()
   db.passages.insert(id, Passage { voyage, logger_id: tx.user_id })
   db.berths.put((id, tx.user_id), Berth { is_confirmed: true })
@@ -30,7 +30,7 @@ export mutation correct(edit db: State, edit tx: Tx, id: Text, change: Edit<Voya
   viewer = access.actor(db, tx)
   passage = access.passage_to(db, viewer, id, :correct)
   voyage = change.over(passage.voyage)
-  check_has_arrived(voyage, tx.now)
+  check_dates(voyage, tx.now)
   db.passages.put(id, Passage { ..passage, voyage })
   check_crew_is_free(db, viewer, id)
   voyage
@@ -94,7 +94,12 @@ fn name_on(edit db: State, viewer: Viewer, passage_id: Str, sailor_id: Str) {
   db.berths.put((passage_id, sailor_id), Berth { is_confirmed: false })
 }
 
-fn check_has_arrived(voyage: Voyage, now: Moment) {
+fn check_dates(voyage: Voyage, now: Moment) {
+  // A date field takes the year 27 as 0027.
+  if voyage.departed.year < 1900 {
+    fail calls.invalid("Write the year in full, as in 2027.", field: "departed")
+  }
+
   if voyage.arrived > cape_town.date(now) {
     fail calls.invalid("Log a passage once it has arrived.", field: "arrived")
   }

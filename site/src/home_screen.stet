@@ -96,8 +96,11 @@ view Tasks(agenda: Agenda) {
 }
 
 view PromptRow(prompt: Prompt, on.vouch: Occasion) {
-  live occasion =
-    Occasion { sailor: prompt.sailor, passage_id: prompt.passage.id, voyage: prompt.passage.voyage }
+  live occasion = Occasion {
+    sailor: prompt.sailor,
+    passage_id: prompt.passage.id,
+    voyage: prompt.passage.voyage,
+  }
 
   <li>
     <Avatar name={prompt.sailor.name}/>
