@@ -1,4 +1,5 @@
 import calls { Seen }
+import tasks
 import test_tabs { open_tab }
 import server/scenarios { TestClient, anonymous, becomes_true, checkpoint }
 import ./account { join_by_form, joined, mailed_code, signed_in }
@@ -56,6 +57,25 @@ test "a manager can shut out another, even the first, but not themselves" with s
     expect first.send(Server.people.list()) fails e and e.kind is :signed_out
     expect ann.send(Server.people.shut_out(ann_id, Seen.of(:active))) fails e
       and e.kind is :forbidden
+  })
+}
+
+test "of two managers who remove each other at the same moment, one is left" with scenarios {
+  play(() => {
+    managers = [invited("ann", :manager), invited("bo", :manager)]
+    is_demotion = each(false, true)
+    simulate(only: [], () => {
+      _ = tasks.map_index(2, i => {
+        (client, other_id) = (managers[i].0, managers[1 - i].1)
+        if is_demotion {
+          client.post_call(Server.people.set_role(other_id, :sailor))
+        } else {
+          client.post_call(Server.people.shut_out(other_id, Seen.of(:active)))
+        }
+      })
+
+      expect managers.count(it => it.0.post_call(Server.people.list()).status() == 200) == 1
+    })
   })
 }
 
