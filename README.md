@@ -12,7 +12,7 @@ Open http://127.0.0.1:8081 and sign in with those, as the manager. Invite sailor
 Start reading at src/rating.stet, which works out the levels. src/state.stet has the tables and their rules, and src/access.stet says who may do what. The screens are in site/src/.
 
 ## What's proved
-Each proof is about calls that finish, and takes Stet's store on trust.
+Each proof is about calls that finish, and takes Stet's store and accounts on trust. Who is made a manager is only tested, including that a newcomer can't be.
 
 Of the levels that are worked out from the saved appointments and references:
 - Every level is an appointment, or rests on references by two different people who hold it, in a chain that ends at appointments.
@@ -29,10 +29,10 @@ Of every change that the server can save:
 - Only a manager lets someone in or changes an appointment, and never their own appointment.
 - Someone who is waiting to be let in changes nothing but their own account. Nobody who is waiting or has left is appointed, or added to a crew.
 - Nobody edits someone else's profile, not even a manager. Only you can confirm that you were aboard, or take that back.
-- Nobody is given the name of someone else in the firm. Which spellings count as the same name is only tested, and two people who already share one keep it.
-- Nobody ends up on two passages at once.
+- Nobody is given the name of someone else in the firm. Which spellings count as the same name, and which characters are refused as hidden, is only tested. Names that are already saved stay as they are.
+- Nobody ends up on two passages at once, going by the dates that were logged.
 - No passage is saved with an arrival after today, or a year before 1900. Working out today's date in Cape Town is only tested.
-- Each appointment, reference and withdrawal adds one entry to the logbook, with the right people, deed and time, and just the levels that it moved. No other entry is added, and none is changed or removed.
+- Each appointment, reference and withdrawal adds one entry to the logbook, with the right people, deed and time, and just the levels that it moved. No other entry is added, and none is changed or removed. An entry holds accounts, so it shows people under the names that they have now.
 
 Of a reference's private advice, only three exports can open any: a profile, a passage and rewording. None of their replies or refusals depends on the advice, unless the caller is its writer or its sailor. That doesn't cover how long a reply takes.
 
@@ -44,6 +44,7 @@ The rest is tested:
 - That visitors, newcomers and those who have left see nothing of the firm, and that only managers see email addresses.
 - That no other route gives advice away, whether it's written, reworded or withdrawn. Advice is private from the app's users, and not from whoever can read the server's disk or its backups, where a withdrawn reference's words may linger.
 - That previews are right, that a chain shows nobody but those it rests on, that the other replies show the right levels, and all that the page does with a reply, including the chain's drawing.
+- That neither someone else's change nor a stray click closes a dialog that you're typing in.
 - That no request gets an error in place of a reason. A search sends 2,000 generated requests, and gets every write to save except setting a password, which has a scene.
 
 Scenes cover stale screens, races, lost replies and crashes. test/large_firm.py runs 100 sailors and about 1,900 references through the built server. Every request works the levels out afresh, which takes about 10 ms at that size.
