@@ -3,19 +3,9 @@
 ## Open questions
 The brief leaves these open. Each says what the app does today.
 
-- **May a deckhand or a watch leader vouch, or only a skipper?** Anyone with a level may, up to that level.
-- **What if a writer's own level falls?** Their references stay, and count only up to the level that the writer holds now. If the writer gets the level back, so do the references.
-- **Can a manager strike out a reference, or a level that was earned by references?** No, since only its writer can withdraw one. That holds even when the writer has left the firm, and their references go on counting. A manager can only change the appointments that a chain rests on.
-- **What stops one person from having two accounts, and counting twice?** Only the manager, who invites or lets in each account.
-- **Can there be several managers?** Yes. None can appoint themselves, but one can appoint another. So two can appoint each other, and the logbook doesn't say who was made a manager.
-- **Should a manager approve a new name?** Today nobody does. A sailor can copy another's name with a look-alike, such as a Cyrillic "о" or a curly apostrophe, or take a name that someone has just given up. Old references and logbook entries show today's names.
 - **Should a mistyped invitation free its name?** Once the invitee has been appointed or named on a passage, it can't be deleted. The manager can only end the appointment and mark them as having left, so the real person needs a different name. Until then, whoever has that address can accept it, level and all.
 - **Should a manager who left come back as a manager?** They do, on one press of Let in, and the page can't demote them first. They could come back as a sailor instead.
-- **Can someone who has left be vouched for?** Yes, from a passage that they had confirmed. The first screen prompts for it, and their level can rise.
-- **Should miles need a witness?** They don't. A passage with nobody else aboard counts, up to 30,000 miles in a day, and a manager can't delete it. A manager can also correct a passage that they sailed themselves, and that isn't logged.
 - **Should rewording a reference show?** It doesn't. The new words keep the first date, and the logbook has no entry.
-- **Must a withdrawn reference's words be destroyed?** The app stops showing them, and its dialog says "erased". They linger on the server's disk and in backups, and for a day the writer's own retry of a rewording gets them back.
-- **Should one account's use be limited?** There's only Stet's limit of 100,000 retryable saves a day. Anyone can join, and a script that saves a newcomer's profile that often would hold about 270 MB of the server's memory for a day. Joining could be by invitation only (share/joining.stet), or calls could be limited (src/routes.stet).
 
 ## Rules that always hold
 
@@ -49,7 +39,10 @@ The brief leaves these open. Each says what the app does today.
 - Every appointment, reference and withdrawal goes in the logbook, with who did it and whose levels it moved. Nobody can alter it.
 
 ## Other rules
+- Anyone with a level may vouch, up to that level, and not only a skipper.
 - A reference for a level supports the lower levels too.
+- If a writer's level falls, their references stay, and count only up to the level that they hold now. If they get the level back, so do the references.
+- A manager can't strike out a reference, or a level that was earned by references, even when the writer has left. They can only change the appointments that a chain rests on.
 - A sailor writes one reference for each shipmate on each passage. All of them stand until they're withdrawn, but one writer only ever counts as one person.
 - A withdrawal or an appointment is stopped if its preview is out of date. A new reference is saved anyway.
 - An appointment is a floor: references can raise an appointed sailor above it.
@@ -57,9 +50,15 @@ The brief leaves these open. Each says what the app does today.
 - You can't take back that you were aboard while a reference by you or for you comes from that passage.
 - The first screen prompts you to vouch for shipmates below your own level, for 90 days after a passage. Any other reference can be written from the passage or the profile, at any time.
 - A dialog that you're typing in stays open until you save it, cancel it or press Escape, unless its whole screen goes.
-- Miles are as the crew logged them, and make no difference to a level.
+- Miles are as the crew logged them, and make no difference to a level. They need no witness: a passage with nobody else aboard counts, up to 30,000 miles in a day, and a manager can't delete it.
+- A manager can correct a passage that they sailed themselves. No correction is logged.
+- There can be several managers, and two can appoint each other. The logbook doesn't say who was made a manager.
+- Only the manager, who invites or lets in each account, stops one person from having two.
+- Nobody approves a new name. One that copies another in look-alike letters, such as a Cyrillic "о", is accepted, and one that has been given up can be taken at once. Old references and logbook entries show today's names.
+- Anyone can join, and the only limit on an account's use is Stet's, of 100,000 retryable saves a day.
 - A manager whom the server's settings add is called Manager, or Manager 2 and so on if that's taken.
 - Anyone who has confirmed a passage can name more shipmates, or remove one who hasn't confirmed.
 - A passage lasts at most a year, and two with the same dates count as being at once.
-- Nobody is shown a withdrawn reference's words. The logbook keeps who withdrew it, and whose levels fell.
-- Someone who has left can't sign in, be appointed or be named on a new passage. Their profile stays, and leaving doesn't change their level.
+- The app stops showing a withdrawn reference's words, and doesn't destroy them. They linger on the server's disk and in backups, and for a day the writer's own retry of a rewording gets them back. The logbook keeps who withdrew it, and whose levels fell.
+- Someone who has left can't sign in, be appointed or be named on a new passage. Their profile stays, leaving doesn't change their level, and their references go on counting.
+- Someone who has left can still be vouched for, from a passage that they had confirmed. The first screen prompts for it, and their level can rise.

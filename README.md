@@ -49,7 +49,12 @@ The rest is tested:
 
 Scenes cover stale screens, races, lost replies and crashes. test/large_firm.py runs 100 sailors and about 1,900 references through the built server. Every request works the levels out afresh, which takes about 10 ms at that size.
 
-Nothing can show that two accounts aren't the same person, so a manager has to check that, and watch for a name that copies another in look-alike letters. Managers can demote or remove each other.
+## Limits
+- Nothing can show that two accounts aren't the same person, so a manager has to check that.
+- Look-alike letters, such as a Cyrillic "о", can copy a name, so a manager has to watch for that too.
+- Miles need no witness. A passage with nobody else aboard counts as it was logged.
+- Managers can demote or remove each other.
+- One account's saves can hold much of the server's memory for a day: about 270 MB, at Stet's limit of 100,000 saves. Anyone can join and do that, even before they're let in. To make joining by invitation only, set `anyone_may_join` to false in share/joining.stet, build the app again, and turn away anyone who is still waiting.
 
 ## Stet's parts
 The page uses the look, data_table, zoomable, dialog, toasts, tabs, combobox, avatar and icons. It leaves out tree_view, since a chain isn't a tree: one skipper often backs several people in it, and a tree would repeat all that's under them. A passage's crew and the logbook are short lists that nobody sorts, so they aren't tables.
