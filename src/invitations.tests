@@ -2,17 +2,20 @@
 import calls { Seen }
 import test_tabs { css }
 import server/scenarios { anonymous, checkpoint, kill, start, wait }
+import ../share/level { Level }
 import ./account { code_mailed_to, signed_in }
 import ./appointments
 import ./crew
-import ./firm { Hand, hand, level_of, signed_in_hand, the_manager, voyage }
+import ./firm { Hand, hand, level_of, sail, signed_in_hand, the_manager, voyage }
 import ./home
 import ./logbook
 import ./main { play }
 import ./passage_views
 import ./passages
 import ./people
+import ./profiles
 import ./reset
+import ./rows { Status }
 
 data Invitee { id: Text, code: Text }
 
@@ -26,9 +29,9 @@ fn Invitee.accept(self) {
   anonymous().send(Server.reset.set_password(@code, "a-password"))
 }
 
-fn Invitee.appoint(self, manager: Hand) {
+fn Invitee.appoint(self, manager: Hand, level: Level? = :ocean_skipper) {
   decision = manager.client.send(Server.appointments.decision(@id))
-  manager.client.send(Server.appointments.set(Seen.of(decision), :ocean_skipper))
+  manager.client.send(Server.appointments.set(Seen.of(decision), level))
 }
 
 fn Invitee.name_on_passage(self, logger: Hand) -> Text {
@@ -117,4 +120,90 @@ test "someone who accepts while the screen still offers Delete isn't deleted"
     expect office.screen().contains("That account may be in use")
     expect signed_in_hand("di").id == di.id
   })
+}
+
+// What can befall someone between their invitation and the press of Delete.
+type Event = appointed(Level) | appointment_ended | named | made_manager | left | let_in
+
+data Story {
+  manager: Hand,
+  invitee: Invitee,
+  status: Status = :active,
+  is_appointed: Bool = false,
+  passage_ids: List<Text> = [],
+}
+
+fn Story.bring_about(edit self, event: Event) {
+  (office, id) = (copy @manager.client, copy @invitee.id)
+  match event {
+    :appointed(_) | :named | :made_manager if @status is :left => {}
+    :appointed(level) => {
+      @invitee.appoint(@manager, level)
+      @is_appointed = true
+    }
+    :appointment_ended => {
+      @invitee.appoint(@manager, none)
+      @is_appointed = false
+    }
+    :named => {
+      passage_id = sail([@manager], month: @passage_ids.size + 1)
+      office.send(Server.passages.add_shipmate(passage_id, id))
+      @passage_ids.push(passage_id)
+    }
+    :made_manager => office.send(Server.people.set_role(id, :manager))
+    :left => {
+      office.send(Server.people.shut_out(id, Seen.of(@status)))
+      @status = :left
+    }
+    :let_in => {
+      office.send(Server.people.let_in(id, Seen.of(@status)))
+      @status = :active
+    }
+  }
+}
+
+fn Story.expect_invitee_is_gone(self) {
+  (office, id) = (@manager.client, @invitee.id)
+  expect office.send(Server.people.list()).map(it => it.name) == ["Manager"]
+  expect office.send(Server.crew.list()).map(it => it.name) == ["Manager"]
+  expect office.send(Server.crew.others()).is_empty()
+  for passage_id in @passage_ids {
+    expect office.send(Server.passage_views.one(passage_id)).crew.size == 1
+    expect office.post_call(Server.passages.add_shipmate(passage_id, id)).status() == 404
+  }
+
+  expect @invitee.accept() fails e and e.kind is :invalid
+  expect @invitee.appoint(@manager) fails e and e.kind is :not_found
+  expect office.post_call(Server.profiles.one(id)).status() == 404
+  expect office.post_call(Server.people.let_in(id, Seen.of(@status))).status() == 404
+}
+
+test "whatever befell an invitee, only an appointment stops their deletion" (events: [Event; 6])
+    with scenarios {
+  set_time_limit(5m)
+  play(() => {
+    manager = the_manager()
+    ann = invite(manager, "Ann", "ann@example.com")
+    var story = Story { manager, invitee: ann }
+    for event in events { story.bring_about(event) }
+    if story.is_appointed {
+      expect manager.client.send(Server.people.withdraw(ann.id)) fails e
+        and e.message.contains("End it first")
+      story.bring_about(:appointment_ended)
+    }
+
+    entries = logbook_of(manager, about: none)
+    expect manager.client.send(Server.people.withdraw(ann.id)) succeeds
+    story.expect_invitee_is_gone()
+
+    successor = invite(manager, "ANN", "ann@example.com")
+    expect logbook_of(manager, about: none) == entries
+    expect logbook_of(manager, about: successor.id).is_empty()
+  })
+}
+
+// Each entry's id, with the id and the name of the sailor that it's about.
+fn logbook_of(reader: Hand, about: Text?) -> List<(Text, Text, Text)> {
+  lines = reader.client.send(Server.logbook.page(about, none)).lines
+  lines.map(line => (line.id, line.sailor.id, line.sailor.name))
 }
