@@ -3,7 +3,6 @@
 ## Open questions
 The brief leaves these open. Each says what the app does today.
 
-- **Should a mistyped invitation free its name?** Once the invitee has been appointed or named on a passage, it can't be deleted. The manager can only end the appointment and mark them as having left, so the real person needs a different name. Until then, whoever has that address can accept it, level and all.
 - **Should a manager who left come back as a manager?** They do, on one press of Let in, and the page can't demote them first. They could come back as a sailor instead.
 - **Should rewording a reference show?** It doesn't. The new words keep the first date, and the logbook has no entry.
 
@@ -36,7 +35,8 @@ The brief leaves these open. Each says what the app does today.
 - Only you can edit your profile. A manager can't, even by inviting your address again under another name.
 - You can't take the name of someone who is or was in the firm, and a manager can't invite or let in anyone who has one. Case and extra spaces don't make a name different. A new name can't have a hidden character, apart from the joiners that some scripts need, which don't make it different either.
 - The private advice in a reference is read only by its writer and the sailor that it's for, and not by a manager.
-- Every appointment, reference and withdrawal goes in the logbook, with who did it and whose levels it moved. Nobody can alter it.
+- Every appointment, reference and withdrawal goes in the logbook, with who did it and whose levels it moved. Nobody can alter it, and no entry is lost or comes to name another person.
+- Someone who has accepted an invitation, or joined by themselves, is never deleted.
 
 ## Other rules
 - Anyone with a level may vouch, up to that level, and not only a skipper.
@@ -62,3 +62,5 @@ The brief leaves these open. Each says what the app does today.
 - The app stops showing a withdrawn reference's words, and doesn't destroy them. They linger on the server's disk and in backups, and for a day the writer's own retry of a rewording gets them back. The logbook keeps who withdrew it, and whose levels fell.
 - Someone who has left can't sign in, be appointed or be named on a new passage. Their profile stays, leaving doesn't change their level, and their references go on counting.
 - Someone who has left can still be vouched for, from a passage that they had confirmed. The first screen prompts for it, and their level can rise.
+- A manager can delete anyone who has never accepted their invitation, even if they're marked as having left, once any appointment of theirs has been ended. They go from every list and passage, their link stops working, and their name and address are free. Whoever takes either inherits nothing.
+- The logbook keeps a deleted invitee's entries under their name, marked "invitation deleted", with no link to a profile.

@@ -33,11 +33,12 @@ Of every change that the server can save:
 - Nobody ends up on two passages at once, going by the dates that were logged.
 - No passage is saved with an arrival after today, or a year before 1900. Working out today's date in Cape Town is only tested.
 - Each appointment, reference and withdrawal adds one entry to the logbook, with the right people, deed and time, and just the levels that it moved. No other entry is added, and none is changed or removed. An entry holds accounts, so it shows people under the names that they have now.
+- Whoever is deleted from the firm is left with no appointment and on no passage, and the name that they had is kept for good. The only way that an account is deleted is Stet's for withdrawing an invitation. That it refuses someone who has accepted is only tested.
 
 Of a reference's private advice, only three exports can open any: a profile, a passage and rewording. None of their replies or refusals depends on the advice, unless the caller is its writer or its sailor. That doesn't cover how long a reply takes.
 
 ## What's only checked or tested
-These rules in src/state.stet are checked on every change, and aren't proved: a passage that a shipmate has confirmed is changed only by a manager, whoever logged a passage stays on its crew, nobody comes off a passage that their reference rests on, and no crew is left without its passage.
+These rules in src/state.stet are checked on every change, and aren't proved: a passage that a shipmate has confirmed is changed only by a manager, whoever logged a passage stays on its crew, nobody comes off a passage that their reference rests on, no crew is left without its passage, and no account is given a deleted invitee's id.
 
 The rest is tested:
 - That fair requests succeed, and that miles add up. src/model.tests compares the server with a plain model, on generated stories of passages, references and appointments.

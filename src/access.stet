@@ -6,7 +6,7 @@ import server/private_rows
 import server/store
 import ./berths
 import ./roles
-import ./rows { Appointment, Entry, Passage, Person, Reference }
+import ./rows { Appointment, Entry, Passage, Person, Reference, UserName }
 import ./state { State }
 
 // A caller who belongs to the firm. Only this module can make one.
@@ -50,6 +50,11 @@ pub fn sailors(db: State, _viewer: Viewer) -> Map<Text, Person> {
 pub fn sailor(db: State, _viewer: Viewer, id: Str) -> Person {
   if db.people.get(id) is some(person) and person.status.is_listed { return person }
   fail calls.not_found("There's no such sailor in the firm.")
+}
+
+// Their names, by id.
+pub fn deleted_invitees(db: State, _viewer: Viewer) -> Map<Text, UserName> {
+  db.deleted_invitees.all().to_map()
 }
 
 pub fn newcomer_count(db: State, viewer: Viewer) -> Int {

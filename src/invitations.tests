@@ -1,5 +1,6 @@
 // Deleting an invitation that was never accepted.
 import calls { Seen }
+import tasks
 import test_tabs { css }
 import server/scenarios { anonymous, checkpoint, kill, start, wait }
 import ../share/level { Level }
@@ -119,6 +120,28 @@ test "someone who accepts while the screen still offers Delete isn't deleted"
     wait(20s)
     expect office.screen().contains("That account may be in use")
     expect signed_in_hand("di").id == di.id
+  })
+}
+
+test "of an acceptance and a deletion at the same moment, just one succeeds" with scenarios {
+  play(() => {
+    manager = the_manager()
+    di = invite(manager, "Di", "di@example.com")
+    passage = di.name_on_passage(manager)
+    simulate(only: [], () => {
+      worked = tasks.map_index(2, i => if i == 0 {
+        anonymous().post_call(Server.reset.set_password(di.code, "a-password")).status() == 200
+      } else {
+        manager.client.post_call(Server.people.withdraw(di.id)).status() == 200
+      })
+
+      has_accepted = worked[0]
+      expect worked[1] != has_accepted
+      signing_in = anonymous().post_call(Server.account.sign_in("di@example.com", "a-password"))
+      expect (signing_in.status() == 200) == has_accepted
+      aboard = manager.client.send(Server.passage_views.one(passage)).crew
+      expect aboard.any(it => it.sailor.id == di.id) == has_accepted
+    })
   })
 }
 

@@ -24,6 +24,7 @@ pub data Line {
   at: Moment,
   actor: Sailor,
   sailor: Sailor,
+  is_invitation_deleted: Bool,  // the sailor's, who then has no profile
   deed: Deed,
   shifts: List<Shift>,
 }
@@ -42,6 +43,7 @@ export query page(user: User, db: State, about: Text?, before: Text?) -> LogPage
     at: entry.at,
     actor: roll.sailor(entry.actor_id),
     sailor: roll.sailor(entry.sailor_id),
+    is_invitation_deleted: roll.deleted_invitees.has(entry.sailor_id),
     deed: entry.deed,
     shifts: roll.shifts(entry.changes),
   })

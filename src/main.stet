@@ -10,6 +10,7 @@ import server/compression
 import server/config
 import server/earlier_pages
 import server/http
+import server/members
 import server/private_rows
 import server/saved_state
 import ./access
@@ -26,6 +27,10 @@ claim never uses private_rows.read_as except [access.advice]
 
 // Only three exports ask it, and src/privacy.stet has a proof for each.
 claim never uses access.advice except [passage_views.one, profiles.one, references.reword]
+
+// An account is only removed by `members.withdraw_invitation`, which refuses one that was accepted.
+claim never uses members.remove_account except [members.withdraw_invitation]
+claim never uses members.delete_account
 
 fn main() {
   system.private_file_modes()  // so that this machine's other users can't read what it saves

@@ -10,6 +10,7 @@ import server/members
 import server/password_reset
 import ./access
 import ./account_mail
+import ./berths
 import ./names
 import ./roles
 import ./roles { Role }
@@ -96,16 +97,31 @@ Invitation is backend.Change {
   }
 }
 
-// Removes someone who hasn't accepted, which ends their link and frees their address.
+// Removes someone who has never accepted, which ends their link and frees their name and address.
 export mutation withdraw(staff: Staff, edit db: State, edit tx: Tx, id: Text) {
-  if db.mentions(id) {
-    fail calls.invalid(
-      "They're already in the firm's records, so mark them as having left instead."
-    )
+  name = access.anyone(db, staff, id).profile.name
+
+  // This refuses anyone who has accepted. It comes first so that no appointment is ended in vain.
+  members.withdraw_invitation(edit tx, id, members.as_staff(staff), database)
+  if db.appointments.has(id) {
+    fail calls.invalid("{name} holds an appointment. End it first, under Appointments.")
   }
 
-  members.withdraw_invitation(edit tx, id, members.as_staff(staff), database)
+  passage_ids = berths.naming(db, id)
+  for done, passage_id in passage_ids {
+    invariant every key, berth in db.berths.contents() { (old db).berths.row(key) == berth }
+    invariant every earlier in passage_ids[..done] { db.berths.row((earlier, id)) is none }
+
+    // The proof of the rules doesn't know this by itself.
+    if berths.is_confirmed(db, passage_id, id) {
+      panic("someone who has never signed in has confirmed no passage")
+    }
+
+    db.berths.remove((passage_id, id))
+  }
+
   db.people.remove(id)
+  db.deleted_invitees.put(id, name)
 }
 
 export mutation set_role(staff: Staff, edit db: State, edit tx: Tx, id: Text, role: Role) {

@@ -113,7 +113,7 @@ test "someone who is waiting or was turned away isn't on the crew list" with sce
   })
 }
 
-test "an invitation can be deleted until the records mention that person" with scenarios {
+test "an invitation can be deleted unless that person holds an appointment" with scenarios {
   play(() => {
     manager = signed_in("manager")
     for name in ["ann", "bo"] {
@@ -123,7 +123,8 @@ test "an invitation can be deleted until the records mention that person" with s
     (ann_id, bo_id) = (id_of(manager, "ann"), id_of(manager, "bo"))
     decision = manager.send(Server.appointments.decision(ann_id))
     manager.send(Server.appointments.set(Seen.of(decision), :deckhand))
-    expect manager.send(Server.people.withdraw(ann_id)) fails e and e.message.contains("records")
+    expect manager.send(Server.people.withdraw(ann_id)) fails e
+      and e.message.contains("End it first")
     manager.send(Server.people.withdraw(bo_id))
     expect manager.send(Server.crew.list()).map(row => row.name).sorted() == ["Manager", "ann"]
   })

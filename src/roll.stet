@@ -3,7 +3,7 @@ import ../share/level { Level }
 import ./access { Viewer }
 import ./levels
 import ./rating { Awards, Evidence }
-import ./rows { LevelChange, Person }
+import ./rows { LevelChange, Person, UserName }
 import ./state { State }
 
 // Someone as the page mentions them.
@@ -14,6 +14,7 @@ pub data Shift { key sailor_id: Text, name: Text, from: Level?, to: Level? }
 
 pub type Roll {
   pub readonly people: Map<Text, Person>,
+  pub readonly deleted_invitees: Map<Text, UserName>,
   pub readonly evidence: Evidence,
   pub readonly awards: Awards,
 }
@@ -23,7 +24,12 @@ pub fn Roll.new(db: State, viewer: Viewer) -> Roll {
   claim identical(result.awards, levels.awards(db)) and levels.is_saved_in(db, result.evidence)
 
   evidence = levels.evidence(db)
-  Roll { people: access.sailors(db, viewer), awards: rating.rate(evidence), evidence }
+  Roll {
+    people: access.sailors(db, viewer),
+    deleted_invitees: access.deleted_invitees(db, viewer),
+    awards: rating.rate(evidence),
+    evidence,
+  }
 }
 
 pub fn Roll.level(self, id: Str) -> Level? {
@@ -33,12 +39,17 @@ pub fn Roll.level(self, id: Str) -> Level? {
 }
 
 pub fn Roll.name(self, id: Str) -> Text {
-  @people.get(id)?.profile.name else panic("a saved row only names people who are on the roll")
+  if @people.get(id) is some(person) { return person.profile.name }
+  @deleted_invitees.get(id) else panic("whoever comes off the roll leaves their name")
 }
 
 pub fn Roll.sailor(self, id: Str) -> Sailor {
   claim result.id == id and result.level == @awards.get(id)?.level
-  claim @people.get(id)?.profile.name == result.name
+  claim if @people.get(id) is some(person) {
+    person.profile.name == result.name
+  } else {
+    @deleted_invitees.get(id) == result.name
+  }
 
   Sailor { id, name: @name(id), level: @level(id) }
 }

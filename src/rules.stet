@@ -49,10 +49,35 @@ pub fn only_crew_is_named(before: State, after: State) -> Bool {
     })
 }
 
-// Otherwise every screen that shows those records would fail.
-pub fn mentioned_people_stay(before: State, after: State) -> Bool {
+// Only the logbook can show someone who isn't on the roll. Any other screen would fail.
+pub fn only_a_name_is_left(before: State, after: State) -> Bool {
   after.people.all_changes(before.people, (id, old_row, new_row) => {
-    old_row?.status.is_listed != true or new_row?.status.is_listed == true or not after.mentions(id)
+    old_row?.status.is_listed != true
+      or new_row?.status.is_listed == true
+      or (after.deleted_invitees.has(id)
+        and not after.appointments.has(id)
+        and has_no_berth(after, id))
+  })
+}
+
+fn has_no_berth(db: State, sailor_id: Str) -> Bool {
+  claim result == every passage_id: Text { db.berths.row((passage_id, sailor_id)) is none }
+
+  berths.naming(db, sailor_id).first() is none
+}
+
+pub fn deleted_names_are_true(before: State, after: State) -> Bool {
+  after.deleted_invitees.all_changes(before.deleted_invitees, (id, _, new_name) => {
+    new_name is some(name)
+      and before.people.get(id)?.profile.name == name
+      and not after.people.has(id)
+  })
+}
+
+// Whoever was given their id would inherit their entries in the logbook.
+pub fn deleted_stay_deleted(before: State, after: State) -> Bool {
+  after.people.all_changes(before.people, (id, _, new_row) => {
+    new_row is none or not after.deleted_invitees.has(id)
   })
 }
 

@@ -5,7 +5,7 @@ import server/private_rows { Private }
 import server/saved_state
 import server/store
 import ./roles { Role }
-import ./rows { Advice, Appointment, Berth, Entry, Passage, Person, Reference }
+import ./rows { Advice, Appointment, Berth, Entry, Passage, Person, Reference, UserName }
 import ./rules
 
 pub type State {
@@ -20,6 +20,9 @@ pub type State {
   // By reference. Each row's owner is the sailor that it's for.
   pub advice: store.Table<Text, Private<Advice>> = store.Table(),
   pub logbook: store.Table<Text, Entry, store.InMemory, EntryIndexes> = store.Table(),
+
+  // The name that each deleted invitee had, by account id, for the logbook to show.
+  pub deleted_invitees: store.Table<Text, UserName> = store.Table(),
 }
 
 pub State is store.Tables
@@ -58,12 +61,6 @@ pub EntryIndexes is store.Indexes<Text, Entry> {
   }
 }
 
-// Whether any row but their own names this person.
-pub fn State.mentions(self, person_id: Str) -> Bool {
-  @logbook.count_by(it => it.person, person_id) > 0
-    or @berths.count_by(it => it.sailor, person_id) > 0
-}
-
 pub const database = saved_state.Database<State>.new()
 
 // People sign in with an email address that they've shown is theirs. Their session is in a cookie.
@@ -92,6 +89,7 @@ pub State is saved_state.Stored {
       references: _,
       advice: _,
       logbook: _,
+      deleted_invitees: _,
     } = after
 
     actor = rules.Actor { id: tx.user_id, is_manager: tx.role >= Role.manager.rank() }
@@ -202,10 +200,18 @@ pub State is saved_state.Stored {
     proved require kept_leavers
 
     kept_roll = tx.keeps_rule(
-      "someone whom the records mention stays on the roll",
-      rules.mentioned_people_stay(before, after),
+      "whoever comes off the roll leaves their name, and no appointment or berth",
+      rules.only_a_name_is_left(before, after),
     )
     proved require kept_roll
+
+    kept_deleted_names = tx.keeps_rule(
+      "a deleted invitee keeps the name that they had",
+      rules.deleted_names_are_true(before, after),
+    )
+    proved require kept_deleted_names
+
+    tx.guard_rule("a deleted invitee never comes back", rules.deleted_stay_deleted(before, after))
 
     // These never run, so they can speak of all the rows. Only state.tests skips proofs.
     if not tx.skips_proof {

@@ -5,13 +5,14 @@ import ./firm { voyage }
 import ./rows { Deed, Profile }
 
 // Ann is a coastal skipper who has logged a passage. Bo and Cy have confirmed it, and Meg hasn't.
-// Ann has vouched for Bo. Wes is waiting to be let in, and Lee has left. It's now the first day of
-// 1970.
+// Ann has vouched for Bo. Wes is waiting to be let in, Lee has left, and Dee's invitation has been
+// deleted. It's now the first day of 1970.
 fn sample() -> State {
   var db = State {}
   for id in ["meg", "ann", "bo", "cy"] { db.people.insert(id, Person(id, :active)) }
   db.people.insert("wes", Person("wes", :waiting))
   db.people.insert("lee", Person("lee", :left))
+  db.deleted_invitees.insert("dee", "dee")
   db.appointments.insert("ann", appointed_by("meg"))
   db.passages.insert("north", passage_on("1969-06-01", "1969-06-09"))
   for id in ["ann", "bo", "cy"] {
@@ -122,12 +123,39 @@ test "only someone who is in the firm is appointed or named on a passage" {
   ) == rule
 }
 
-test "someone whom the records mention stays on the roll" {
-  rule = "someone whom the records mention stays on the roll"
-  expect broken_by("meg", db => db.people.remove("lee")) is none
+fn delete(edit db: State, id: Str) {
+  db.people.remove(id)
+  db.deleted_invitees.put(id, id)
+}
+
+test "whoever comes off the roll leaves their name, and no appointment or berth" {
+  rule = "whoever comes off the roll leaves their name, and no appointment or berth"
+  expect broken_by("meg", db => delete(edit db, "lee")) is none
   expect broken_by("meg", db => db.people.put("cy", Person("cy", :left))) is none
   expect broken_by("meg", db => db.people.put("cy", Person("cy", :turned_away))) == rule
-  expect broken_by("meg", db => db.people.remove("cy")) == rule
+  expect broken_by("meg", db => db.people.remove(each("cy", "lee"))) == rule
+  expect broken_by("meg", db => delete(edit db, "cy")) == rule
+
+  var before = sample()
+  before.appointments.put("lee", appointed_by("meg"))
+  var after = copy before
+  delete(edit after, "lee")
+  expect not rules.only_a_name_is_left(before, after)
+}
+
+test "a deleted invitee keeps the name that they had, and never comes back" {
+  rule = "a deleted invitee keeps the name that they had"
+  expect broken_by("meg", db => db.deleted_invitees.put("dee", "Di")) == rule
+  expect broken_by("meg", db => db.deleted_invitees.remove("dee")) == rule
+  expect broken_by("meg", db => db.deleted_invitees.put("lee", "lee")) == rule
+  expect broken_by("meg", db => {
+    db.people.remove("lee")
+    db.deleted_invitees.put("lee", "Di")
+  }) == rule
+
+  expect broken_by("meg", db => db.people.put("di", Person("dee", :active))) is none
+  expect broken_by("meg", db => db.people.put("dee", Person("dee", :active)))
+    == "a deleted invitee never comes back"
 }
 
 fn appointed_by(manager_id: Str) -> Appointment {

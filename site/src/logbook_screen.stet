@@ -58,7 +58,13 @@ pub view LogLines(lines: [Line]) {
 view Sentence(line: Line) {
   live words = words_around(line.deed)
 
-  <SailorLink sailor={line.actor}/> " {@words.0} " <SailorLink sailor={line.sailor}/> "{@words.1}"
+  <SailorLink sailor={line.actor}/> " {@words.0} "
+  if line.is_invitation_deleted {
+    "{line.sailor.name} " <span class="muted">"(invitation deleted)"</span>
+  } else {
+    <SailorLink sailor={line.sailor}/>
+  }
+  "{@words.1}"
 }
 
 // What goes before the sailor's name, and what goes after it.
