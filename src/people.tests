@@ -3,6 +3,7 @@ import tasks
 import test_tabs { open_tab }
 import server/scenarios { TestClient, anonymous, becomes_true, checkpoint }
 import ./account { join_by_form, joined, mailed_code, signed_in }
+import ./firm { appoint, Hand, level_of, signed_in_hand }
 import ./main { play }
 import ./people
 import ./reset
@@ -170,5 +171,28 @@ test "an invitation can be sent again, however its name is capitalized" with sce
     expect manager.send(Server.people.invite("ann smit", "ann@example.com", :sailor)) == id
     anonymous().send(Server.reset.set_password(mailed_code("ann", second), "a-password"))
     expect signed_in("ann").send(Server.account.me()).profile.name == "Ann Smit"
+  })
+}
+
+test "a manager who left comes back as a sailor, with the same level" with scenarios, test_tabs {
+  play(() => {
+    ((client, id), (_, bo_id)) = (invited("meg", :manager), invited("bo"))
+    appoint(Hand { client, id }, :coastal_skipper)
+    about_bo = Seen.of(client.send(Server.appointments.decision(bo_id)))
+    office = signed_in("manager").open_tab("/people")
+    office.click("Mark meg@example.com as having left")
+    office.click("They've left")
+    office.click("Let meg@example.com in")
+
+    meg = signed_in_hand("meg")
+    expect not meg.client.send(Server.account.me()).is_manager
+    expect level_of(meg) == :coastal_skipper
+    expect meg.client.send(Server.people.list()) fails e and e.kind is :forbidden
+    expect meg.client.send(Server.appointments.set(about_bo, :deckhand)) fails e
+      and e.kind is :forbidden
+
+    office.click("Make meg@example.com a manager")
+    office.click("Make them a manager")
+    expect meg.client.send(Server.account.me()).is_manager
   })
 }
