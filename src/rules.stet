@@ -1,9 +1,11 @@
 // The tests behind `State.rules`. Each compares the State before a change with the State after it.
+import server/members { NewRole }
 import ../share/cape_town
 import ../share/level { Level, reaches }
 import ./berths
 import ./levels
 import ./names
+import ./roles { Role }
 import ./rows { Deed, Entry, Reference }
 import ./state { State }
 
@@ -26,6 +28,16 @@ pub fn only_owner_edits_profile(before: State, after: State, actor: Actor) -> Bo
 pub fn only_manager_lets_in(before: State, after: State, actor: Actor) -> Bool {
   actor.is_manager or after.people.all_changes(before.people, (_, old_row, new_row) => {
     new_row?.status == (old_row?.status else :waiting)
+  })
+}
+
+// Their account may still have the role that they left with, so the change has to set it.
+pub fn let_in_as_sailor(before: State, after: State, given: [NewRole]) -> Bool {
+  after.people.all_changes(before.people, (id, old_row, new_row) => {
+    was = old_row else return true
+    was.status is :active
+      or new_row?.status != :active
+      or given.last_where(it => it.id == id)?.role == Role.sailor.rank()
   })
 }
 

@@ -112,6 +112,12 @@ pub State is saved_state.Stored {
     )
     proved require kept_letting_in
 
+    kept_returning = tx.keeps_rule(
+      "whoever is let in is a sailor",
+      rules.let_in_as_sailor(before, after, tx.members.new_roles()),
+    )
+    proved require kept_returning
+
     kept_names = tx.keeps_rule(
       "nobody takes the name of someone else in the firm",
       rules.only_free_names(before, after),

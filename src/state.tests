@@ -76,6 +76,20 @@ test "only a manager lets someone in" {
     == "only a manager lets someone in"
 }
 
+test "whoever is let in is a sailor" {
+  id = each("lee", "wes")
+  expect broken_by("meg", db => db.people.put(id, Person(id, :active)))
+    == "whoever is let in is a sailor"
+
+  var after = sample()
+  after.people.put(id, Person(id, :active))
+  expect rules.let_in_as_sailor(sample(), after, [made(id, :sailor)])
+  expect not rules.let_in_as_sailor(sample(), after, [made("bo", :sailor)])
+  expect not rules.let_in_as_sailor(sample(), after, [made(id, :sailor), made(id, :manager)])
+}
+
+fn made(id: Str, role: Role) -> members.NewRole { members.NewRole { id, role: role.rank() } }
+
 test "nobody takes the name of someone else in the firm" {
   rule = "nobody takes the name of someone else in the firm"
   expect broken_by("bo", db => db.people.put("bo", Person(" ANN", :active))) == rule
