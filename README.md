@@ -27,6 +27,7 @@ Of every change that the server can save:
 - A reference is written only from a passage that both sailors have confirmed.
 - Only its writer withdraws a reference, and only its words can be changed. Its advice goes when it does.
 - Only a manager lets someone in or changes an appointment, and never their own appointment.
+- Whoever is let in, or let back in, is made a sailor in the same change.
 - Someone who is waiting to be let in changes nothing but their own account. Nobody who is waiting or has left is appointed, or added to a crew.
 - Nobody edits someone else's profile, not even a manager. Only you can confirm that you were aboard, or take that back.
 - Nobody is given the name of someone else in the firm. Which spellings count as the same name, and which characters are refused as hidden, is only tested. Names that are already saved stay as they are.

@@ -132,11 +132,15 @@ export mutation set_role(staff: Staff, edit db: State, edit tx: Tx, id: Text, ro
   members.set_role(edit tx, id, role.rank(), members.as_staff(staff), database)
 }
 
-// For a newcomer, or for someone who has come back.
+// For a newcomer, or for someone who has come back. Either way they begin as a sailor.
 export mutation let_in(staff: Staff, edit db: State, edit tx: Tx, id: Text, seen: Seen<Status>) {
   person = access.anyone(db, staff, id)
   seen.check_unchanged(person.status)
   if not person.status.is_listed { names.check_is_free(db, id, person.profile.name) }
+  if person.status is not :active {
+    members.set_role(edit tx, id, Role.sailor.rank(), members.as_staff(staff), database)
+  }
+
   members.enable(edit tx, id, members.as_staff(staff), database)
   db.people.put(id, Person { ..person, status: :active })
 }

@@ -196,3 +196,11 @@ test "a manager who left comes back as a sailor, with the same level" with scena
     expect meg.client.send(Server.account.me()).is_manager
   })
 }
+
+test "letting in a manager who is in already doesn't demote them" with scenarios {
+  play(() => {
+    (meg, id) = invited("meg", :manager)
+    signed_in("manager").send(Server.people.let_in(id, Seen.of(:active)))
+    expect meg.send(Server.account.me()).is_manager
+  })
+}
