@@ -31,6 +31,7 @@ The brief leaves these open. Each says what the app does today.
 - Someone who has joined waits for a manager to let them in. Until then they see and change nothing but their own account.
 - A sailor sees every profile, passage, reference and appointment, and the logbook. They edit their own profile, log passages and write references.
 - A manager does all that a sailor does, and also appoints, invites, lets people in and marks them as having left. Only managers see email addresses.
+- Only someone who is in the firm now is made a manager.
 - Coming back to the firm never makes anyone a manager. Whoever is let back in is a sailor, whenever they left, with their level untouched. Make manager then works as usual.
 - Only you can edit your profile. A manager can't, even by inviting your address again under another name.
 - You can't take the name of someone who is or was in the firm, and a manager can't invite or let in anyone who has one. Case and extra spaces don't make a name different. A new name can't have a hidden character, apart from the joiners that some scripts need, which don't make it different either.

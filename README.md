@@ -12,7 +12,7 @@ Open http://127.0.0.1:8081 and sign in with those, as the manager. Invite sailor
 Start reading at src/rating.stet, which works out the levels. src/state.stet has the tables and their rules, and src/access.stet says who may do what. The screens are in site/src/.
 
 ## What's proved
-Each proof is about calls that finish, and takes Stet's store and accounts on trust. Who is made a manager is only tested, including that a newcomer can't be.
+Each proof is about calls that finish, and takes Stet's store and accounts on trust.
 
 Of the levels that are worked out from the saved appointments and references:
 - Every level is an appointment, or rests on references by two different people who hold it, in a chain that ends at appointments.
@@ -36,10 +36,12 @@ Of every change that the server can save:
 - Each appointment, reference and withdrawal adds one entry to the logbook, with the right people, deed and time, and just the levels that it moved. No other entry is added, and none is changed or removed. An entry holds accounts, so it shows people under the names that they have now.
 - Whoever is deleted from the firm is left with no appointment and on no passage, and the name that they had is kept for good. The only way that an account is deleted is Stet's for withdrawing an invitation. That it refuses someone who has accepted is only tested.
 
+Of roles, Make manager refuses anyone who is waiting, was turned away or has left.
+
 Of a reference's private advice, only three exports can open any: a profile, a passage and rewording. None of their replies or refusals depends on the advice, unless the caller is its writer or its sailor. That doesn't cover how long a reply takes.
 
 ## What's only checked or tested
-These rules in src/state.stet are checked on every change, and aren't proved: a passage that a shipmate has confirmed is changed only by a manager, whoever logged a passage stays on its crew, nobody comes off a passage that their reference rests on, no crew is left without its passage, and no account is given a deleted invitee's id.
+These rules in src/state.stet are checked on every change, and aren't proved: nothing makes a manager of someone who isn't in the firm, a passage that a shipmate has confirmed is changed only by a manager, whoever logged a passage stays on its crew, nobody comes off a passage that their reference rests on, no crew is left without its passage, and no account is given a deleted invitee's id.
 
 The rest is tested:
 - That fair requests succeed, and that miles add up. src/model.tests compares the server with a plain model, on generated stories of passages, references and appointments.

@@ -125,6 +125,8 @@ export mutation withdraw(staff: Staff, edit db: State, edit tx: Tx, id: Text) {
 }
 
 export mutation set_role(staff: Staff, edit db: State, edit tx: Tx, id: Text, role: Role) {
+  claim if succeeds and role is :manager { db.people.row(id)?.status == :active }
+
   if role is :manager and access.anyone(db, staff, id).status is not :active {
     fail calls.invalid("Let them in before you make them a manager.")
   }

@@ -204,3 +204,16 @@ test "letting in a manager who is in already doesn't demote them" with scenarios
     expect meg.send(Server.account.me()).is_manager
   })
 }
+
+test "someone who has left or was turned away can't be made a manager" with scenarios {
+  play(() => {
+    ((_, ann_id), _, manager) = (invited("ann"), joined("bo"), signed_in("manager"))
+    bo_id = id_of(manager, "bo")
+    manager.send(Server.people.shut_out(ann_id, Seen.of(:active)))
+    manager.send(Server.people.shut_out(bo_id, Seen.of(:waiting)))
+    for id in [ann_id, bo_id] {
+      expect manager.send(Server.people.set_role(id, :manager)) fails e
+        and e.message == "Let them in before you make them a manager."
+    }
+  })
+}

@@ -41,6 +41,10 @@ pub fn let_in_as_sailor(before: State, after: State, given: [NewRole]) -> Bool {
   })
 }
 
+pub fn only_crew_is_made_manager(after: State, given: [NewRole]) -> Bool {
+  given.all(it => it.role < Role.manager.rank() or after.people.get(it.id)?.status == :active)
+}
+
 pub fn only_crew_acts(before: State, after: State, actor: Actor) -> Bool {
   actor.is_manager
     or before.people.get(actor.id)?.status == :active

@@ -118,6 +118,11 @@ pub State is saved_state.Stored {
     )
     proved require kept_returning
 
+    tx.guard_rule(
+      "only someone who is in the firm is made a manager",
+      rules.only_crew_is_made_manager(after, tx.members.new_roles()),
+    )
+
     kept_names = tx.keeps_rule(
       "nobody takes the name of someone else in the firm",
       rules.only_free_names(before, after),

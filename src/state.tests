@@ -88,6 +88,12 @@ test "whoever is let in is a sailor" {
   expect not rules.let_in_as_sailor(sample(), after, [made(id, :sailor), made(id, :manager)])
 }
 
+test "only someone who is in the firm is made a manager" {
+  outsider = each("wes", "lee", "dee")
+  expect rules.only_crew_is_made_manager(sample(), [made("bo", :manager), made(outsider, :sailor)])
+  expect not rules.only_crew_is_made_manager(sample(), [made(outsider, :manager)])
+}
+
 fn made(id: Str, role: Role) -> members.NewRole { members.NewRole { id, role: role.rank() } }
 
 test "nobody takes the name of someone else in the firm" {
