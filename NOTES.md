@@ -63,5 +63,6 @@ The brief leaves these open. Each says what the app does today.
 - The app stops showing a withdrawn reference's words, and doesn't destroy them. They linger on the server's disk and in backups, and for a day the writer's own retry of a rewording gets them back. The logbook keeps who withdrew it, and whose levels fell.
 - Someone who has left can't sign in, be appointed or be named on a new passage. Their profile stays, leaving doesn't change their level, and their references go on counting.
 - Someone who has left can still be vouched for, from a passage that they had confirmed. The first screen prompts for it, and their level can rise.
+- An invitation that's sent again has the role that was given last.
 - A manager can delete anyone who has never accepted their invitation, even if they're marked as having left, once any appointment of theirs has been ended. They go from every list and passage, their link stops working, and their name and address are free. Whoever takes either inherits nothing.
 - The logbook keeps a deleted invitee's entries under their name, marked "invitation deleted", with no link to a profile.

@@ -36,7 +36,7 @@ Of every change that the server can save:
 - Each appointment, reference and withdrawal adds one entry to the logbook, with the right people, deed and time, and just the levels that it moved. No other entry is added, and none is changed or removed. An entry holds accounts, so it shows people under the names that they have now.
 - Whoever is deleted from the firm is left with no appointment and on no passage, and the name that they had is kept for good. The only way that an account is deleted is Stet's for withdrawing an invitation. That it refuses someone who has accepted is only tested.
 
-Of roles, Make manager refuses anyone who is waiting, was turned away or has left.
+Of roles, Make manager refuses anyone who is waiting, was turned away or has left, and an invitation sets the role that it names, even when it's sent again.
 
 Of a reference's private advice, only three exports can open any: a profile, a passage and rewording. None of their replies or refusals depends on the advice, unless the caller is its writer or its sailor. That doesn't cover how long a reply takes.
 

@@ -79,6 +79,11 @@ data Invitation { name: UserName, email: Text, role: Role }
 
 Invitation is backend.Change {
   fn save(self, staff: Staff, edit db: State, edit tx: Tx) -> Text {
+    // An invitation has the role that was given last, even if it had a higher one before.
+    claim if succeeds {
+      tx.members.new_roles().last() == members.NewRole { id: result, role: @role.rank() }
+    }
+
     member = password_reset.invite(edit tx, @email, members.as_staff(staff), database)
     members.set_role(edit tx, member.id, @role.rank(), members.as_staff(staff), database)
     if db.people.get(member.id)?.profile.name is some(invited) {

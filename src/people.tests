@@ -217,3 +217,20 @@ test "someone who has left or was turned away can't be made a manager" with scen
     }
   })
 }
+
+test "an invitation that's sent again has the role that was given last" with scenarios {
+  play(() => {
+    (manager, first_role, last_role) = (signed_in("manager"), each(Role.all), each(Role.all))
+    var code = ""
+    for role in [first_role, last_role] {
+      since = checkpoint()
+      _ = manager.send(Server.people.invite("Ann", "ann@example.com", role))
+      code = mailed_code("ann", since)
+    }
+
+    anonymous().send(Server.reset.set_password(code, "a-password"))
+    (ann, is_manager) = (signed_in("ann"), last_role is :manager)
+    expect ann.send(Server.account.me()).is_manager == is_manager
+    expect ann.post_call(Server.people.list()).status() == if is_manager { 200 } else { 403 }
+  })
+}
