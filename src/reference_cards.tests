@@ -1,8 +1,12 @@
+import calls { Edit }
 import test_tabs { css }
 import server/scenarios { becomes_true, wait }
-import ./firm { appoint, hand, level_of, log_passage, sail, vouch, voyage }
+import ./firm { appoint, Hand, hand, level_of, log_passage, sail, the_manager, vouch, voyage }
+import ./logbook
 import ./main { play }
 import ./passage_views
+import ./profiles
+import ./references { Words }
 
 test "a skipper vouches up to their own level, and sees first what it will do"
     with scenarios, test_tabs {
@@ -138,4 +142,58 @@ test "advice is shown to its writer and its sailor, and to nobody else" with sce
       and bo.client.open_tab(tab.address()).is_visible("Reef earlier")
     expect cy.client.open_tab(tab.address()).count(css(".advice")) == 0
   })
+}
+
+test "a reference shows when its public words last changed, and nothing of its advice"
+    with scenarios, test_tabs {
+  set_time_limit(2m)
+  play(() => {
+    (pieter, tom, manager) = (hand("Pieter", :deckhand), hand("Tom"), the_manager())
+    passage = sail([pieter, tom])
+    wait(24h)
+    id = vouch(pieter, tom, passage, :deckhand, "Sound")
+    (asking_profile, asking_passage) =
+      (Server.profiles.one(tom.id), Server.passage_views.one(passage))
+    at_first = (manager.client.send(asking_profile), manager.client.send(asking_passage))
+    entries = manager.client.send(Server.logbook.page(none, none))
+
+    wait(24h)
+    advised = Words { remarks: "Sound", advice: "Reef early" }
+    reword(pieter, id, Words { remarks: "Sound" }, advised)
+    expect (manager.client.send(asking_profile), manager.client.send(asking_passage)) == at_first
+    screens: List<Text> = [
+      "/crew/{tom.id}?show=received",
+      "/crew/{pieter.id}?show=written",
+      "/passages/{passage}",
+    ]
+    expect_dates([pieter, tom, manager], screens, "written Mar 2, 2027")
+
+    wait(38h)  // It's 23:00 on 4 March in UTC, and 5 March in Cape Town.
+    seasick = Words { ..advised, remarks: "Sound, but seasick" }
+    reword(pieter, id, advised, seasick)
+    expect_dates([pieter, tom, manager], screens, "written Mar 2, 2027 · reworded Mar 5, 2027")
+
+    wait(106h)
+    reword(pieter, id, seasick, seasick)
+    expect_dates([manager], screens, "written Mar 2, 2027 · reworded Mar 5, 2027")
+
+    // Going back to the first words is a change too.
+    reword(pieter, id, seasick, advised)
+    expect_dates([manager], screens, "written Mar 2, 2027 · reworded Mar 9, 2027")
+    expect manager.client.send(Server.logbook.page(none, none)) == entries
+  })
+}
+
+fn reword(writer: Hand, id: Str, from: Words, to: Words) {
+  _ = writer.client.send(Server.references.reword(id, Edit.of(from, to)))
+}
+
+fn expect_dates(readers: [Hand], addresses: [Text], dates: Str) {
+  for reader in readers {
+    for address in addresses {
+      tab = reader.client.open_tab(address)
+      expect tab.texts(css(".reference header small")) == ["Cape Town to Durban · {dates}"]
+      tab.close()
+    }
+  }
 }
