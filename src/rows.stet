@@ -102,6 +102,7 @@ pub data Reference {
   level: Level,
   remarks: Remarks,
   written_at: Moment,
+  reworded_at: Moment? = none,  // when the remarks last changed
 }
 
 // ## The logbook

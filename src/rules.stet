@@ -225,12 +225,21 @@ pub fn only_up_to_own_level(before: State, after: State) -> Bool {
   )
 }
 
-// Even its writer can only change its words.
+// Even its writer can only change its words, and the date that goes with them.
 pub fn only_writer_changes(before: State, after: State, actor: Actor) -> Bool {
   after.references.all_changes(before.references, (_, old_row, new_row) => {
     was = old_row else return true
     now = new_row else return was.writer_id == actor.id
-    was.writer_id == actor.id and now == Reference { ..was, remarks: now.remarks }
+    was.writer_id == actor.id and now == Reference { ..was, remarks: now.remarks, reworded_at: now.reworded_at }
+  })
+}
+
+// Everyone sees the date, so if it moved at any other time, it could give away a change of advice.
+pub fn rewording_is_dated(before: State, after: State, now: Moment) -> Bool {
+  after.references.all_changes(before.references, (_, old_row, new_row) => {
+    saved = new_row else return true
+    was = old_row else return saved.reworded_at is none
+    saved.reworded_at == if saved.remarks == was.remarks { was.reworded_at } else { some(now) }
   })
 }
 

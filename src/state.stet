@@ -169,6 +169,12 @@ pub State is saved_state.Stored {
     )
     proved require kept_withdrawal
 
+    kept_rewording = tx.keeps_rule(
+      "a reference has the time that its public words last changed",
+      rules.rewording_is_dated(before, after, tx.now),
+    )
+    proved require kept_rewording
+
     kept_logbook = tx.keeps_rule(
       "nobody alters the logbook",
       after.logbook.all_old_rows(before.logbook, _ => false),

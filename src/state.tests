@@ -281,7 +281,12 @@ test "nobody vouches above their own level" {
 
 test "only its writer withdraws or rewords a reference" {
   rule = "only its writer withdraws or rewords a reference"
-  reworded = Reference { ..reference("ann", "bo", :deckhand), remarks: "Very sound" }
+  reworded = Reference {
+    ..reference("ann", "bo", :deckhand),
+    remarks: "Very sound",
+    reworded_at: Moment.epoch(),
+  }
+
   logged = entry("ann", "bo", :withdrew(:deckhand))
   expect broken_by("ann", logged: logged, db => db.references.remove("praise")) is none
   expect broken_by("ann", db => db.references.put("praise", reworded)) is none
@@ -289,6 +294,21 @@ test "only its writer withdraws or rewords a reference" {
   expect broken_by(each("bo", "meg"), db => db.references.put("praise", reworded)) == rule
   expect broken_by("ann", db => db.references.put("praise", reference("ann", "cy", :deckhand)))
     == rule
+}
+
+test "a reference has the time that its public words last changed" {
+  (rule, praise) = (
+    "a reference has the time that its public words last changed",
+    reference("ann", "bo", :deckhand),
+  )
+  misdated = each(
+    Reference { ..praise, remarks: "Drunk on watch" },
+    Reference { ..praise, remarks: "Drunk on watch", reworded_at: Moment.epoch() + 1s },
+    Reference { ..praise, reworded_at: Moment.epoch() },
+  )
+  expect broken_by("ann", db => db.references.put("praise", misdated)) == rule
+  marked = Reference { ..reference("ann", "cy", :deckhand), reworded_at: Moment.epoch() }
+  expect broken_by("ann", db => db.references.put("new", marked)) == rule
 }
 
 test "a reference comes from a passage that both sailors have confirmed" {
