@@ -1,9 +1,7 @@
 # Notes
 
 ## Open questions
-The brief leaves these open. Each says what the app does today.
-
-- **Should rewording a reference show?** It doesn't. The new words keep the first date, and the logbook has no entry.
+There are none.
 
 ## Rules that always hold
 
@@ -18,6 +16,7 @@ The brief leaves these open. Each says what the app does today.
 - Nobody vouches above the level that they hold as they write.
 - A reference comes from a passage that both sailors have confirmed they were on.
 - Only its writer can withdraw or reword a reference. Its level, its passage and whom it's for never change.
+- Once the words that everyone reads have changed, even by a space, the reference shows "reworded" beside its first date, with the Cape Town date of the latest such change. Changing only the advice, or saving the same words, shows nothing. Rewording adds no logbook entry, and any that was done before these dates were kept isn't marked.
 
 ### Passages
 - A passage is logged only after it has arrived, going by the date in Cape Town. A year before 1900 is refused, as a slip for one in this century.
@@ -35,7 +34,7 @@ The brief leaves these open. Each says what the app does today.
 - Coming back to the firm never makes anyone a manager. Whoever is let back in is a sailor, whenever they left, with their level untouched. Make manager then works as usual.
 - Only you can edit your profile. A manager can't, even by inviting your address again under another name.
 - You can't take the name of someone who is or was in the firm, and a manager can't invite or let in anyone who has one. Case and extra spaces don't make a name different. A new name can't have a hidden character, apart from the joiners that some scripts need, which don't make it different either.
-- The private advice in a reference is read only by its writer and the sailor that it's for, and not by a manager.
+- The private advice in a reference is read only by its writer and the sailor that it's for, and not by a manager. Nobody else can tell that it has changed.
 - Every appointment, reference and withdrawal goes in the logbook, with who did it and whose levels it moved. Nobody can alter it, and no entry is lost or comes to name another person.
 - Someone who has accepted an invitation, or joined by themselves, is never deleted.
 

@@ -26,6 +26,7 @@ Of every change that the server can save:
 - Nobody vouches for themselves, in someone else's name, or above their own level.
 - A reference is written only from a passage that both sailors have confirmed.
 - Only its writer withdraws a reference, and only its words can be changed. Its advice goes when it does.
+- A reference is given the time whenever its public words change, and at no other time. Showing that time is only tested.
 - Only a manager lets someone in or changes an appointment, and never their own appointment.
 - Whoever is let in, or let back in, is made a sailor in the same change.
 - Someone who is waiting to be let in changes nothing but their own account. Nobody who is waiting or has left is appointed, or added to a crew.
@@ -38,7 +39,7 @@ Of every change that the server can save:
 
 Of roles, Make manager refuses anyone who is waiting, was turned away or has left, and an invitation sets the role that it names, even when it's sent again.
 
-Of a reference's private advice, only three exports can open any: a profile, a passage and rewording. None of their replies or refusals depends on the advice, unless the caller is its writer or its sailor. That doesn't cover how long a reply takes.
+Of a reference's private advice, only three exports can open any: a profile, a passage and rewording. None of their replies or refusals depends on the advice, unless the caller is its writer or its sailor. Changing the advice alone changes none of the firm's other records. That doesn't cover how long a reply takes.
 
 ## What's only checked or tested
 These rules in src/state.stet are checked on every change, and aren't proved: nothing makes a manager of someone who isn't in the firm, a passage that a shipmate has confirmed is changed only by a manager, whoever logged a passage stays on its crew, nobody comes off a passage that their reference rests on, no crew is left without its passage, and no account is given a deleted invitee's id.

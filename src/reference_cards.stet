@@ -17,6 +17,7 @@ pub data ReferenceCard {
   passage_id: Text,
   voyage: Voyage,
   written_at: Moment,
+  reworded_at: Moment?,
   is_mine: Bool,
 }
 
@@ -50,6 +51,7 @@ fn card(db: State, viewer: Viewer, roll: Roll, id: Str, saved: Reference) -> Ref
     passage_id: saved.passage_id,
     voyage: access.passage(db, viewer, saved.passage_id).voyage,
     written_at: saved.written_at,
+    reworded_at: saved.reworded_at,
     is_mine: saved.writer_id == viewer.id,
   }
 }

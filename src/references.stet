@@ -89,11 +89,19 @@ export mutation reword(edit db: State, edit tx: Tx, id: Text, change: Edit<Words
       and access.advice_for(db, tx.user_id, id) == result.advice
   }
 
+  // A change of advice alone leaves no trace in any other table.
+  claim if succeeds and (old db).references.row(id)?.remarks == result.remarks {
+    identical(db, State { ..old db, advice: db.advice })
+  }
+
   viewer = access.actor(db, tx)
   saved = access.own_reference(db, viewer, id)
   words = change.over(Words { remarks: saved.remarks, advice: access.advice(db, viewer, id) })
   db.advice.put(id, Private(saved.sailor_id, words.advice))
-  db.references.put(id, Reference { ..saved, remarks: words.remarks })
+  if words.remarks != saved.remarks {
+    db.references.put(id, Reference { ..saved, remarks: words.remarks, reworded_at: tx.now })
+  }
+
   words
 }
 

@@ -24,6 +24,7 @@ view Card(card: ReferenceCard) {
         <small>
           <a href="/passages/{card.passage_id}">{route(card.voyage)}</a>
           " · written {day_of(card.written_at)}"
+          if card.reworded_at is some(at) { " · reworded {day_of(at)}" }
         </small>
       </div>
     </header>
