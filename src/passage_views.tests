@@ -36,6 +36,22 @@ test "a sailor logs a passage, and a shipmate confirms it" with scenarios, test_
   })
 }
 
+test "what was typed comes back after a reload, even if a shipmate was picked"
+    with scenarios, test_tabs {
+  play(() => {
+    (tom, _) = (hand("Tom"), hand("Sipho"))
+    tab = tom.client.open_tab("/log-passage")
+    typing = [
+      ("Yacht", "Petrel"), ("Nautical miles", "800"), ("From", "Cape Town"), ("To", "Durban"),
+    ]
+    for (label, text) in typing { tab.type(label, text) }
+    tab.type("Shipmates", "s")
+    tab.click(role(:option, "Sipho"))
+    tab.reload()
+    for (label, text) in typing { expect tab.value(label) == text }
+  })
+}
+
 test "a mistaken date is explained, and what was typed stays" with scenarios, test_tabs {
   play(() => {
     tab = hand("Ann").client.open_tab("/log-passage")
