@@ -52,6 +52,57 @@ test "what was typed comes back after a reload, even if a shipmate was picked"
   })
 }
 
+// All that can be done with the shipmates field.
+type Picking = untouched | searched | clicked | keyed | two_picked | removed
+
+fn use_picker(tab: BrowserTab, picking: Picking) {
+  match picking {
+    :untouched => {}
+    :searched => tab.type("Shipmates", "b")
+    :clicked => pick(tab, "Bo")
+    :keyed => {
+      tab.type("Shipmates", "b")
+      for key in ["down", "enter"] { tab.press_in("Shipmates", key) }
+    }
+    :two_picked => for name in ["Bo", "Cy"] { pick(tab, name) }
+    :removed => {
+      pick(tab, "Bo")
+      tab.click("Remove Bo")
+    }
+  }
+}
+
+fn pick(tab: BrowserTab, name: Str) {
+  tab.type("Shipmates", name)
+  tab.click(role(:option, name))
+}
+
+test "whatever was done with the shipmates, a passage can be finished after a reload or Back"
+    with scenarios, test_tabs {
+  set_time_limit(2m)
+  play(() => {
+    tab = ["Ann", "Bo", "Cy", "Di"].map(name => hand(name))[0].client.open_tab("/log-passage")
+    (picking, is_picked_first) = (each(Picking.all), each(false, true))
+    if is_picked_first { use_picker(tab, picking) }
+    fill_in(tab, "2027-01-04", "2027-01-17")
+    if not is_picked_first { use_picker(tab, picking) }
+    is_reloaded = each(true, false)
+    if is_reloaded {
+      tab.reload()
+    } else {
+      tab.click("Logbook")
+      tab.back()
+    }
+
+    expect tab.value("Yacht") == "Petrel"
+    pick(tab, "Di")
+    tab.click("Log passage")
+    expect tab.texts(css("h1")) == ["Cape Town to St Helena"]
+    expect tab.texts(css(".stats dd")) == ["Jan 4, 2027", "Jan 17, 2027", "1,700"]
+    expect tab.texts(css(".crew a")) == ["Ann", "Di"]
+  })
+}
+
 test "a mistaken date is explained, and what was typed stays" with scenarios, test_tabs {
   play(() => {
     tab = hand("Ann").client.open_tab("/log-passage")
