@@ -49,7 +49,7 @@ The rest is tested:
 - That visitors, newcomers and those who have left see nothing of the firm, and that only managers see email addresses.
 - That no other route gives advice away, whether it's written, reworded or withdrawn. Advice is private from the app's users, and not from whoever can read the server's disk or its backups, where a withdrawn reference's words may linger.
 - That previews are right, that a chain shows nobody but those it rests on, that the other replies show the right levels, and all that the page does with a reply, including the chain's drawing.
-- That neither someone else's change nor a stray click closes a dialog that you're typing in.
+- That neither someone else's change nor a stray click closes a dialog that you're typing in, and that Log a passage keeps its typing through a reload.
 - That no request gets an error in place of a reason. A search sends 2,000 generated requests, and gets every write to save except setting a password, which has a scene.
 
 Scenes cover stale screens, races, lost replies and crashes. test/large_firm.py runs 100 sailors and about 1,900 references through the built server. Every request works the levels out afresh, which takes about 10 ms at that size.
@@ -62,7 +62,7 @@ Scenes cover stale screens, races, lost replies and crashes. test/large_firm.py 
 - One account's saves can hold much of the server's memory for a day: about 270 MB, at Stet's limit of 100,000 saves. Anyone can join and do that, even before they're let in. To make joining by invitation only, set `anyone_may_join` to false in share/joining.stet, build the app again, and turn away anyone who is still waiting.
 
 ## Stet's parts
-The page uses the look, data_table, zoomable, dialog, toasts, tabs, combobox, avatar and icons. It leaves out tree_view, since a chain isn't a tree: one skipper often backs several people in it, and a tree would repeat all that's under them. A passage's crew and the logbook are short lists that nobody sorts, so they aren't tables.
+The page uses the look, data_table, zoomable, dialog, toasts, tabs, combobox, drafts, avatar and icons. It leaves out tree_view, since a chain isn't a tree: one skipper often backs several people in it, and a tree would repeat all that's under them. A passage's crew and the logbook are short lists that nobody sorts, so they aren't tables.
 
 ## Putting it online
 Stet's pages are experimental, and `stet doc KNOWN.pages` lists their known bugs.

@@ -1,7 +1,9 @@
 import test_tabs { BrowserTab, css, role }
 import server/scenarios { becomes_true, wait }
+import ./account { sign_in_by_form }
 import ./firm { confirm, hand, log_passage, voyage }
 import ./main { play }
+import ./profiles
 
 fn fill_in(tab: BrowserTab, departed: Str, arrived: Str) {
   tab.type("Yacht", "Petrel")
@@ -67,7 +69,7 @@ fn use_picker(tab: BrowserTab, picking: Picking) {
     :two_picked => for name in ["Bo", "Cy"] { pick(tab, name) }
     :removed => {
       pick(tab, "Bo")
-      tab.click("Remove Bo")
+      tab.click("Remove: Bo")
     }
   }
 }
@@ -100,6 +102,20 @@ test "whatever was done with the shipmates, a passage can be finished after a re
     expect tab.texts(css("h1")) == ["Cape Town to St Helena"]
     expect tab.texts(css(".stats dd")) == ["Jan 4, 2027", "Jan 17, 2027", "1,700"]
     expect tab.texts(css(".crew a")) == ["Ann", "Di"]
+  })
+}
+
+test "the form is blank after Cancel, after logging the passage, and for the next person"
+    with scenarios, test_tabs {
+  play(() => {
+    (tab, _) = (hand("Ann").client.open_tab("/log-passage"), hand("Bo"))
+    fill_in(tab, "2027-01-04", "2027-01-17")
+    pick(tab, "Bo")
+    button = each("Cancel", "Log passage", "Sign out")
+    tab.click(button)
+    if button == "Sign out" { sign_in_by_form(tab, "Bo", "a-password") }
+    tab.visit("/log-passage")
+    expect tab.value("Yacht") == "" and not tab.screen().contains("Petrel")
   })
 }
 

@@ -1,4 +1,5 @@
 // The firm's passages, and the form for logging one.
+import drafts
 import editing { Draft }
 import icons { Icon }
 import locale
@@ -91,8 +92,10 @@ view LogPassageScreen() at "/log-passage" in Shell {
         on.change={@shipmates = value}
       />
     </div>
+    // Without this, a reload only quotes the typing once the picker has been used.
+    <drafts.Autosave name="passage"/>
     <footer>
-      <button type="button" on.click={router.push("/passages")}>"Cancel"</button>
+      <button type="button" on.click={form.reset(); router.push("/passages")}>"Cancel"</button>
       <button class="primary">"Log passage"</button>
     </footer>
   </form>
