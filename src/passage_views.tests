@@ -175,3 +175,23 @@ test "the list has the latest arrival first, with those who confirmed" with scen
     expect tab.texts(css("tbody td:nth-child(2)")) == ["Ann, Bo"]
   })
 }
+
+test "a slow \"I wasn't\" doesn't undo a later confirmation" with scenarios, test_tabs {
+  play(() => {
+    (ann, bo) = (hand("Ann"), hand("Bo"))
+    id = log_passage(ann, [bo], voyage("2027-01-04", "2027-01-20"))
+    phone = bo.client.open_tab(each("/", "/passages/{id}"), browser: "phone")
+    phone.set_network(:late_request(20s))
+    phone.click("I wasn't aboard Petrel")
+    laptop = bo.client.open_tab("/passages/{id}")
+    laptop.click("I was aboard Petrel")
+    wait(2m)
+    expect bo.client.send(Server.profiles.one(bo.id)).miles == 800
+    expect phone.screen().contains("You've since confirmed this passage")
+
+    laptop.click("I wasn't aboard")
+    laptop.click("Come off")
+    expect laptop.texts(css(".crew a")) == ["Ann"]
+    expect bo.client.send(Server.profiles.one(bo.id)).miles == 0
+  })
+}
