@@ -230,7 +230,8 @@ pub fn only_writer_changes(before: State, after: State, actor: Actor) -> Bool {
   after.references.all_changes(before.references, (_, old_row, new_row) => {
     was = old_row else return true
     now = new_row else return was.writer_id == actor.id
-    was.writer_id == actor.id and now == Reference { ..was, remarks: now.remarks, reworded_at: now.reworded_at }
+    was.writer_id == actor.id
+      and now == Reference { ..was, remarks: now.remarks, reworded_at: now.reworded_at }
   })
 }
 

@@ -95,7 +95,15 @@ view LogPassageScreen() at "/log-passage" in Shell {
     // Without this, a reload only quotes the typing once the picker has been used.
     <drafts.Autosave name="passage"/>
     <footer>
-      <button type="button" on.click={form.reset(); router.push("/passages")}>"Cancel"</button>
+      <button
+        type="button"
+        on.click={
+          form.reset()
+          router.push("/passages")
+        }
+      >
+        "Cancel"
+      </button>
       <button class="primary">"Log passage"</button>
     </footer>
   </form>
