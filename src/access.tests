@@ -184,11 +184,11 @@ fn go_sailing(skipper: Hand, mate: Hand, absent: Hand) {
   (wrong, right) = (voyage("2027-01-04", "2027-01-20"), voyage("2027-01-05", "2027-01-20"))
   mistake = log_passage(skipper, [mate, absent], wrong)
   _ = skipper.client.send(Server.passages.correct(mistake, Edit.of(wrong, right)))
-  mate.client.send(Server.passages.leave(mistake))
+  mate.client.send(Server.passages.leave(mistake, had_confirmed: false))
   skipper.client.send(Server.passages.delete(mistake, Seen.of(right)))
 
   unsure = sail([skipper, mate], month: 2)
-  mate.client.send(Server.passages.leave(unsure))
+  mate.client.send(Server.passages.leave(unsure, had_confirmed: true))
   skipper.client.send(Server.passages.add_shipmate(unsure, mate.id))
 
   passage = sail([skipper, mate])

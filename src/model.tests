@@ -36,7 +36,7 @@ fn Dates.clashes_with(self, other: Dates) -> Bool {
 
 type Act =
   | confirm
-  | leave
+  | leave(had_confirmed: Bool)  // as their screen showed it, which may be out of date
   | name(Seat)
   | unname(Seat)
   | correct(Dates)
@@ -88,7 +88,8 @@ fn Model.allows(self, seat: Int, trip: Trip, act: Act) -> Bool {
     and trip.crew.all((other, has_confirmed) => other == seat or not has_confirmed)
   match act {
     :confirm => trip.crew.get(seat) == false and @is_free(seat, trip.dates)
-    :leave => trip.crew.has(seat)
+    :leave(had_confirmed) => trip.crew.has(seat)
+      and (had_confirmed or not trip.has_confirmed(seat))
       and trip.logger != seat
       and not trip.references.any(it => it.writer == seat or it.sailor == seat)
     :name(_) => trip.has_confirmed(seat)
@@ -114,8 +115,8 @@ fn Model.do(edit self, seat: Int, at: Int, act: Act) {
       confirm(me, id)
       @trips[at].crew[seat] = true
     }
-    :leave => {
-      me.client.send(Server.passages.leave(id))
+    :leave(had_confirmed) => {
+      me.client.send(Server.passages.leave(id, had_confirmed))
       _ = @trips[at].crew.swap_remove(seat)
     }
     :name(other) => {
@@ -211,6 +212,7 @@ const opening: [Step] = [
   :log(1, :early),
   :act(2, 0, :confirm),
   :act(3, 0, :confirm),
+  :act(3, 0, :leave(false)),
   :act(1, 0, :toggle_reference(3, :ocean_skipper)),
   :act(2, 0, :toggle_reference(3, :watch_leader)),
   :log(2, :late),

@@ -66,7 +66,7 @@ fn Scene.bring_about(self, news: News) {
       change = Edit.of(voyage("2027-02-04", "2027-02-10"), voyage("2026-02-04", "2026-02-10"))
       _ = @manager.client.send(Server.passages.correct(@passage_id, change))
     }
-    :sailor_comes_off => @di.client.send(Server.passages.leave(@passage_id))
+    :sailor_comes_off => @di.client.send(Server.passages.leave(@passage_id, had_confirmed: true))
     :sailor_leaves_firm => @manager.client.send(Server.people.shut_out(@di.id, Seen.of(:active)))
   }
 }

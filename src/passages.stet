@@ -61,8 +61,12 @@ export mutation confirm(edit db: State, edit tx: Tx, id: Text, seen: Seen<Voyage
   check_is_free(db, viewer, id, tx.user_id)
 }
 
-// The user says that they weren't aboard, whether or not they had confirmed it.
-export mutation leave(edit db: State, edit tx: Tx, id: Text) {
+// The user says that they weren't aboard. `had_confirmed` is how they stood when they pressed, and
+// the call may arrive much later.
+export mutation leave(edit db: State, edit tx: Tx, id: Text, had_confirmed: Bool) {
+  // A confirmation is only taken back by someone who knew of it.
+  claim if not had_confirmed and berths.is_confirmed(old db, id, tx.user_id) { fails }
+
   _ = access.passage_to(db, access.actor(db, tx), id, :leave)
   db.berths.remove((id, tx.user_id))
 }

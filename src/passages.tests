@@ -16,13 +16,14 @@ test "a passage names its crew, and each confirms for themselves" with scenarios
     expect cy.client.send(Server.passages.add_shipmate(id, cy.id)) fails e and e.kind is :forbidden
     expect ann.client.send(Server.passages.remove_shipmate(id, bo.id)) fails e
       and e.kind is :forbidden
-    expect ann.client.send(Server.passages.leave(id)) fails e and e.kind is :forbidden
+    expect ann.client.send(Server.passages.leave(id, had_confirmed: true)) fails e
+      and e.kind is :forbidden
 
     bo.client.send(Server.passages.add_shipmate(id, cy.id))
     expect cy.client.send(Server.passages.remove_shipmate(id, cy.id)) fails e
       and e.kind is :forbidden
     ann.client.send(Server.passages.remove_shipmate(id, cy.id))
-    bo.client.send(Server.passages.leave(id))
+    bo.client.send(Server.passages.leave(id, had_confirmed: true))
     expect ann.client.send(Server.passage_views.one(id)).crew.size == 1
   })
 }

@@ -38,7 +38,10 @@ pub view ConfirmButtons(id: Text, voyage: Voyage) {
     >
       "I was aboard"
     </button>
-    <button aria-label="I wasn't aboard {voyage.yacht}" on.click={await Server.passages.leave(id)}>
+    <button
+      aria-label="I wasn't aboard {voyage.yacht}"
+      on.click={await Server.passages.leave(id, had_confirmed: false)}
+    >
       "I wasn't"
     </button>
   </div>

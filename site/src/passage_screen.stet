@@ -94,7 +94,7 @@ view ShipmateRow(passage: PassageDetail, shipmate: Shipmate, on.vouch: Occasion)
         class="small ghost"
         on.click={
           if await dialog.confirm("Come off this passage's crew?", accept: "Come off") {
-            await Server.passages.leave(passage.id)
+            await Server.passages.leave(passage.id, had_confirmed: true)
           }
         }
       >
