@@ -22,6 +22,7 @@ There are none.
 - A passage is logged only after it has arrived, going by the date in Cape Town. A year before 1900 is refused, as a slip for one in this century.
 - Whoever logs a passage was on it, and can't come off its crew.
 - Only you can confirm that you were aboard, or take that back.
+- An "I wasn't" that was pressed while you were unconfirmed is refused if you're confirmed when it arrives.
 - Once a shipmate has confirmed a passage, it can't be deleted, and only a manager can correct it.
 - Nobody is on two passages at once, so no miles count twice. One may begin on the day that another ends.
 

@@ -39,6 +39,8 @@ Of every change that the server can save:
 
 Of roles, Make manager refuses anyone who is waiting, was turned away or has left, and an invitation sets the role that it names, even when it's sent again.
 
+A request to come off a crew is refused if it says that the sailor hadn't confirmed, and they now have. That the page's buttons say so truly is only tested.
+
 Of a reference's private advice, only three exports can open any: a profile, a passage and rewording. None of their replies or refusals depends on the advice, unless the caller is its writer or its sailor. Changing the advice alone changes none of the firm's other records. That doesn't cover how long a reply takes.
 
 ## What's only checked or tested

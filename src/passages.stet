@@ -68,6 +68,10 @@ export mutation leave(edit db: State, edit tx: Tx, id: Text, had_confirmed: Bool
   claim if not had_confirmed and berths.is_confirmed(old db, id, tx.user_id) { fails }
 
   _ = access.passage_to(db, access.actor(db, tx), id, :leave)
+  if not had_confirmed and berths.is_confirmed(db, id, tx.user_id) {
+    fail calls.invalid("You've since confirmed this passage, so you're still on its crew.")
+  }
+
   db.berths.remove((id, tx.user_id))
 }
 
