@@ -2,7 +2,7 @@ import calls { Edit, Seen }
 import server/scenarios { anonymous, start }
 import ./account { joined, signed_in }
 import ./crew
-import ./firm { hand, the_manager }
+import ./firm { Hand, hand, the_manager }
 import ./main { play }
 import ./people
 import ./rows { Person, Profile }
@@ -83,6 +83,27 @@ test "a newcomer is told of a hidden character, since only they can mend it" wit
     renaming = Server.account.edit_profile(Edit.of(Profile { name: "Cy" }, Profile { name }))
     expect joined("Cy").send(renaming) fails e and e.message.contains("hidden character")
   })
+}
+
+test "a phone's apostrophe doesn't make a new name" with scenarios {
+  play(() => {
+    (tom, bo, manager) = (hand("Tom"), hand("Bo"), the_manager().client)
+    taken = "already has someone called Tom O'Brien"
+    rename(tom, "Tom O'Brien")
+    expect manager.send(
+      Server.people.invite("Tom O\u{2019}Brien", "other@example.com", :sailor)
+    ) fails e and e.message.contains(taken)
+    expect rename(bo, "Tom O\u{2018}Brien") fails e and e.message.contains(taken)
+    rename(bo, "Tom OBrien")
+    rename(tom, "Tom O\u{2019}Brien")
+    expect manager.send(Server.crew.list()).map(row => row.name)
+      == ["Manager", "Tom O\u{2019}Brien", "Tom OBrien"]
+  })
+}
+
+fn rename(sailor: Hand, name: Str) {
+  was = sailor.client.send(Server.account.me()).profile
+  _ = sailor.client.send(Server.account.edit_profile(Edit.of(was, Profile { ..was, name })))
 }
 
 fn is_allowed_beside_ann(name: Str) -> Bool {
