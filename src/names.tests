@@ -176,3 +176,20 @@ test key {
 }
 
 expect key("Andr\u{e9}") == key("ANDRE\u{301}") and key("Andr\u{e9}") != key("Andre")
+
+table Apostrophe | text: Str {
+  straight       | "'"
+  opening        | "\u{2018}"
+  closing        | "\u{2019}"
+}
+
+test "wherever a name has apostrophes, their shapes make no difference, but leaving one out does" (
+  parts: List<(Text, Apostrophe, Apostrophe)>,
+  ending: Text,
+  extra: Apostrophe,
+) {
+  one = parts.map(part => "{part.0}{part.1.text}").join("")
+  other = parts.map(part => "{part.0}{part.2.text}").join("")
+  expect key("{one}{ending}") == key("{other}{ending}")
+  expect key("{one}{ending}") != key("{other}{extra.text}{ending}")
+}
