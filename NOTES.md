@@ -34,7 +34,7 @@ There are none.
 - Only someone who is in the firm now is made a manager.
 - Coming back to the firm never makes anyone a manager. Whoever is let back in is a sailor, whenever they left, with their level untouched. Make manager then works as usual.
 - Only you can edit your profile. A manager can't, even by inviting your address again under another name.
-- You can't take the name of someone who is or was in the firm, and a manager can't invite or let in anyone who has one. Case and extra spaces don't make a name different. A new name can't have a hidden character, apart from the joiners that some scripts need, which don't make it different either.
+- You can't take the name of someone who is or was in the firm, and a manager can't invite or let in anyone who has one. Case, extra spaces and the choice among the apostrophes ', ‘ and ’ don't make a name different. A new name can't have a hidden character, apart from the joiners that some scripts need, which don't make it different either. Names that are already saved stay.
 - The private advice in a reference is read only by its writer and the sailor that it's for, and not by a manager. Nobody else can tell that it has changed.
 - Every appointment, reference and withdrawal goes in the logbook, with who did it and whose levels it moved. Nobody can alter it, and no entry is lost or comes to name another person.
 - Someone who has accepted an invitation, or joined by themselves, is never deleted.

@@ -5,12 +5,16 @@ import unicode
 import ./rows { UserName }
 import ./state { State }
 
-// Two names have the same key if they differ only in case, in the length of a gap, or in characters
-// that the page doesn't show.
+// Two names have the same key if they differ only in case, in the length of a gap, in the shape of
+// an apostrophe, or in characters that the page doesn't show.
 pub fn key(name: Str) -> Text {
   var shown = ""
   for char in name.chars {
-    if not unicode.is_default_ignorable(char) { shown.push_char(char) }
+    if char is '\u{2018}' | '\u{2019}' {
+      shown.add("'")
+    } else if not unicode.is_default_ignorable(char) {
+      shown.push_char(char)
+    }
   }
 
   unicode.name_key(unicode.words(shown).join(" "))

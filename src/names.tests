@@ -1,4 +1,5 @@
 import calls { Edit, Seen }
+import server/backend
 import server/scenarios { anonymous, start }
 import ./account { joined, signed_in }
 import ./crew
@@ -6,6 +7,7 @@ import ./firm { Hand, hand, the_manager }
 import ./main { play }
 import ./people
 import ./rows { Person, Profile }
+import ./rules
 
 test "nobody comes into the firm, or is renamed, under another sailor's name" with scenarios {
   play(() => {
@@ -104,6 +106,17 @@ test "a phone's apostrophe doesn't make a new name" with scenarios {
 fn rename(sailor: Hand, name: Str) {
   was = sailor.client.send(Server.account.me()).profile
   _ = sailor.client.send(Server.account.edit_profile(Edit.of(was, Profile { ..was, name })))
+}
+
+test "two people who were saved with different apostrophes can each still edit their home port" {
+  var db = State {}
+  db.people.insert("straight", Person("Tom O'Brien", :active))
+  db.people.insert("curly", Person("Tom O\u{2019}Brien", :active))
+  (before, user) = (copy db, backend.fake_user(each("straight", "curly")))
+  was = account.me(user, db).profile
+  moved = Profile { ..was, home_port: "Durban" }
+  expect account.edit_profile(user, edit db, Edit.of(was, moved)) == moved
+  expect rules.only_free_names(before, db)
 }
 
 fn is_allowed_beside_ann(name: Str) -> Bool {
