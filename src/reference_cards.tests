@@ -125,6 +125,21 @@ test "a writer rewords a reference, and sees who would fall before withdrawing i
   })
 }
 
+test "the withdrawal dialog promises only that the words won't be shown" with scenarios, test_tabs {
+  play(() => {
+    (pieter, tom) = (hand("Pieter", :deckhand), hand("Tom"))
+    passage = sail([pieter, tom])
+    _ = vouch(pieter, tom, passage, :deckhand, "Sound")
+    tab = pieter.client.open_tab("/passages/{passage}")
+    tab.click("Withdraw your reference for Tom")
+    expect not tab.screen().contains("erased")
+    expect tab.texts(css("dialog hgroup p"))
+      == ["The app will no longer show its words. The logbook will say that you withdrew it."]
+    tab.click("Withdraw it")
+    expect not tab.screen().contains("Sound")
+  })
+}
+
 test "advice is shown to its writer and its sailor, and to nobody else" with scenarios, test_tabs {
   play(() => {
     (ann, bo, cy) = (hand("Ann", :deckhand), hand("Bo"), hand("Cy"))
