@@ -139,7 +139,7 @@ pub view WithdrawDialog(card: ReferenceCard, on.close) {
   <dialog.Dialog aria-label="Withdraw your reference" on.close={on.close()}>
     <hgroup>
       <h2>"Withdraw your reference for {card.sailor.name}?"</h2>
-      <p>"Its words will be erased, and the logbook will show that you withdrew it."</p>
+      <p>"The app will no longer show its words. The logbook will say that you withdrew it."</p>
     </hgroup>
     if @loaded is some(withdrawal) {
       <WithdrawForm withdrawal={withdrawal} on.close={on.close()}/>
