@@ -3,6 +3,7 @@ import server/access_test { Customer }
 import server/request_search
 import server/scenarios { anonymous, Reply }
 import server/two_worlds
+import ../share/joining { anyone_may_join }
 import ../share/level { Level }
 import ./account { joined, signed_in }
 import ./firm { appoint, Hand, hand, log_passage, sail, signed_in_hand, vouch, voyage, withdraw }
@@ -148,7 +149,8 @@ fn earn_level(skipper: Hand, writers: [Hand], month: Int) {
 fn set_up_users(name: Str) -> Customer {
   (skipper, mate, signed_out, gone) =
     (hand(name), hand("mate-{name}"), hand("old-{name}"), hand("gone-{name}"))
-  (manager, waiting) = (signed_in("manager"), joined("new-{name}"))
+  manager = signed_in("manager")
+  waiting = if anyone_may_join { joined("new-{name}") } else { copy gone.client }
   expect signed_out.client.post("/_calls/sign_out", "").status() == 204
   manager.send(Server.people.shut_out(gone.id, Seen.of(:active)))
   (leaver, leaver_id) = invited("left-{name}", :manager)
@@ -163,7 +165,10 @@ fn set_up_users(name: Str) -> Customer {
   for level in Level.all { appoint(signed_out, level) }
   appoint(signed_out, none)
   manager.send(Server.people.withdraw(late_id))
-  manager.send(Server.people.let_in(newcomer_id, Seen.of(:waiting)))
+  if anyone_may_join {
+    manager.send(Server.people.let_in(newcomer_id, Seen.of(:waiting)))
+  }
+
   for role in [Role.manager, :sailor] { manager.send(Server.people.set_role(newcomer_id, role)) }
   manager.send(Server.people.shut_out(newcomer_id, Seen.of(:active)))
   manager.send(Server.people.let_in(newcomer_id, Seen.of(:left)))

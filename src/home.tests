@@ -2,7 +2,7 @@ import test_tabs { css }
 import server/scenarios { wait }
 import ./account { joined }
 import ./firm { appoint, confirm, hand, log_passage, the_manager, vouch, voyage }
-import ./main { play }
+import ./main { play, play_with_newcomers }
 import ./sample { sample_firm }
 
 test "a sailor confirms a passage from home, and their shipmate is prompted to vouch"
@@ -81,7 +81,7 @@ test "a junior shipmate is prompted for once, for 90 days after the latest passa
 
 test "only a manager is told of newcomers, and to make the first appointments"
     with scenarios, test_tabs {
-  play(() => {
+  play_with_newcomers(() => {
     (ann, bo, _) = (hand("Ann", :deckhand), hand("Bo"), joined("Cy"))
     tab = the_manager().client.open_tab("/")
     expect tab.texts(css(".prompt h3"))

@@ -4,13 +4,13 @@ import server/scenarios { anonymous, start }
 import ./account { joined, signed_in }
 import ./crew
 import ./firm { Hand, hand, the_manager }
-import ./main { play }
+import ./main { play, play_with_newcomers }
 import ./people
 import ./rows { Person, Profile }
 import ./rules
 
 test "nobody comes into the firm, or is renamed, under another sailor's name" with scenarios {
-  play(() => {
+  play_with_newcomers(() => {
     (_, bo, cy, manager) = (hand("Ann"), hand("Bo"), joined("Cy"), the_manager().client)
     taken = "already has someone called Ann"
     renaming = ["Bo", "Cy"].map(
@@ -28,7 +28,7 @@ test "nobody comes into the firm, or is renamed, under another sailor's name" wi
 }
 
 test "someone who was turned away isn't let in later under another sailor's name" with scenarios {
-  play(() => {
+  play_with_newcomers(() => {
     (newcomer, manager) = (joined("Ann"), the_manager().client)
     id = newcomer.send(Server.account.me()).id
     manager.send(Server.people.shut_out(id, Seen.of(:waiting)))
@@ -78,7 +78,7 @@ test "a sailor can't hide a character in a name, or spell one backward" with sce
 }
 
 test "a newcomer is told of a hidden character, since only they can mend it" with scenarios {
-  play(() => {
+  play_with_newcomers(() => {
     name = "Cy\u{2800}"
     joining = Server.account.join(name, "cy@example.com", "a-password", none)
     expect anonymous().send(joining) fails e and e.message.contains("hidden character")

@@ -4,7 +4,7 @@ import test_tabs { open_tab }
 import server/scenarios { TestClient, anonymous, becomes_true, checkpoint }
 import ./account { join_by_form, joined, mailed_code, signed_in }
 import ./firm { appoint, Hand, level_of, signed_in_hand }
-import ./main { play }
+import ./main { play, play_with_newcomers }
 import ./people
 import ./reset
 import ./roles { Role }
@@ -81,7 +81,7 @@ test "of two managers who remove each other at the same moment, one is left" wit
 }
 
 test "a newcomer sees nothing until a manager lets them in" with scenarios, test_tabs {
-  play(() => {
+  play_with_newcomers(() => {
     newcomer = open_tab("/")
     join_by_form(newcomer, "Ann")
     expect newcomer.is_visible("You're on the dock") and not newcomer.is_visible("Crew")
@@ -93,7 +93,7 @@ test "a newcomer sees nothing until a manager lets them in" with scenarios, test
 
 test "a newcomer can't let themselves in, be made a manager, or be turned away unseen"
     with scenarios {
-  play(() => {
+  play_with_newcomers(() => {
     (ann, manager) = (joined("ann"), signed_in("manager"))
     id = id_of(manager, "ann")
     expect ann.send(Server.people.let_in(id, Seen.of(:waiting))) fails e and e.kind is :forbidden
@@ -106,7 +106,7 @@ test "a newcomer can't let themselves in, be made a manager, or be turned away u
 }
 
 test "someone who is waiting or was turned away isn't on the crew list" with scenarios {
-  play(() => {
+  play_with_newcomers(() => {
     (_, bo, manager) = (joined("ann"), joined("bo"), signed_in("manager"))
     manager.send(Server.people.shut_out(id_of(manager, "bo"), Seen.of(:waiting)))
     expect bo.send(Server.account.me()) fails e and e.kind is :signed_out
@@ -206,7 +206,7 @@ test "letting in a manager who is in already doesn't demote them" with scenarios
 }
 
 test "someone who has left or was turned away can't be made a manager" with scenarios {
-  play(() => {
+  play_with_newcomers(() => {
     ((_, ann_id), _, manager) = (invited("ann"), joined("bo"), signed_in("manager"))
     bo_id = id_of(manager, "bo")
     manager.send(Server.people.shut_out(ann_id, Seen.of(:active)))
