@@ -15,6 +15,16 @@ pub fn joined(name: Str) -> TestClient {
   as_user(name).with_login(post_join(name, mailed_code(name, since)))
 }
 
+// For a scene about someone who waits to be let in. If joining is by invitation only, this checks
+// instead that nobody can.
+pub fn play_with_newcomers(scene: fn()) {
+  if anyone_may_join { return play(scene) }
+  play(() => {
+    joining = Server.account.join("Ann", "ann@example.com", "a-password", none)
+    expect anonymous().send(joining) fails e and e.kind is :forbidden
+  })
+}
+
 fn post_join(name: Str, code: Text?) -> Reply {
   anonymous()
     .post_call(Server.account.join(name, "{name.lower_ascii()}@example.com", "a-password", code))

@@ -1,8 +1,8 @@
 import test_tabs { css }
 import server/scenarios { wait }
-import ./account { joined }
+import ./account { joined, play_with_newcomers }
 import ./firm { appoint, confirm, hand, log_passage, the_manager, vouch, voyage }
-import ./main { play, play_with_newcomers }
+import ./main { play }
 import ./sample { sample_firm }
 
 test "a sailor confirms a passage from home, and their shipmate is prompted to vouch"

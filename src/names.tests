@@ -1,10 +1,10 @@
 import calls { Edit, Seen }
 import server/backend
 import server/scenarios { anonymous, start }
-import ./account { joined, signed_in }
+import ./account { joined, play_with_newcomers, signed_in }
 import ./crew
 import ./firm { Hand, hand, the_manager }
-import ./main { play, play_with_newcomers }
+import ./main { play }
 import ./people
 import ./rows { Person, Profile }
 import ./rules

@@ -2,9 +2,9 @@ import calls { Seen }
 import tasks
 import test_tabs { open_tab }
 import server/scenarios { TestClient, anonymous, becomes_true, checkpoint }
-import ./account { join_by_form, joined, mailed_code, signed_in }
+import ./account { join_by_form, joined, mailed_code, play_with_newcomers, signed_in }
 import ./firm { appoint, Hand, level_of, signed_in_hand }
-import ./main { play, play_with_newcomers }
+import ./main { play }
 import ./people
 import ./reset
 import ./roles { Role }
