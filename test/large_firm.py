@@ -1,8 +1,8 @@
 #!/usr/bin/env python3
 """Runs the built server with a large firm, in which every level hangs from one long chain.
 
-It checks the levels at that size, through an ended appointment and a restart, and prints how long the
-heaviest calls take.
+It checks the levels at that size, through a deleted invitation, an ended appointment and a restart, and
+prints how long the heaviest calls take.
 """
 import datetime
 import http.client
@@ -101,6 +101,7 @@ def sail(crew, day):
     words = {"remarks": "r" * 1000, "advice": "a" * 1000}
     for writer in reversed(crew[:-1]):
         writer.call("references/write", passage_id=passage, sailor_id=crew[-1].id, words=words, level="ocean_skipper")
+    return crew[0], passage
 
 
 def appoint(manager, sailor, level):
@@ -112,14 +113,29 @@ def ocean_skippers(client):
     return sum(row.get("level") == "ocean_skipper" for row in client.timed("crew/list"))
 
 
+def delete_a_busy_invitee(manager, passages):
+    invitee = Client()
+    invitee.id = manager.call("people/invite", name="Ann Smit", email="ann@exampel.com", role="sailor")
+    for logger, passage in passages:
+        logger.call("passages/add_shipmate", id=passage, sailor_id=invitee.id)
+    for level in ["ocean_skipper", None]:
+        appoint(manager, invitee, level)
+    manager.timed("people/withdraw", id=invitee.id)
+    for _, passage in passages:
+        assert all(it["is_confirmed"] for it in manager.call("passage_views/one", id=passage)["crew"])
+
+
 def build_the_firm():
     manager = signed_in("manager")
     sailors = invite_everyone(manager)
     for senior in sailors[:2]:
         appoint(manager, senior, "ocean_skipper")
-    for turn in range(ROUNDS):
-        for junior in range(2, SAILORS):
-            sail(sailors[max(0, junior + 1 - CREW_SIZE) : junior + 1], turn * SAILORS + junior)
+    passages = [
+        sail(sailors[max(0, junior + 1 - CREW_SIZE) : junior + 1], turn * SAILORS + junior)
+        for turn in range(ROUNDS)
+        for junior in range(2, SAILORS)
+    ]
+    delete_a_busy_invitee(manager, passages)
 
     assert ocean_skippers(manager) == SAILORS
     assert len(manager.timed("profiles/one", id=sailors[-1].id)["chain"]) == SAILORS
@@ -132,6 +148,8 @@ def build_the_firm():
 
 def restore_the_firm(manager, senior):
     assert ocean_skippers(manager) == 1
+    lines = manager.timed("logbook/page")["lines"]
+    assert [it["sailor"]["name"] for it in lines if it["is_invitation_deleted"]] == ["Ann Smit"] * 2
     appoint(manager, senior, "ocean_skipper")
     assert ocean_skippers(manager) == SAILORS
 
