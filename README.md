@@ -25,21 +25,22 @@ Of the levels that are worked out from the saved appointments and references:
 Of every change that the server can save:
 - Nobody vouches for themselves, in someone else's name, or above their own level.
 - A reference is written only from a passage that both sailors have confirmed.
-- Only its writer withdraws a reference, and only its words can be changed. Its advice goes when it does.
+- Only its writer withdraws a reference, and only its words and their date can be changed. Its advice goes when it does.
 - A reference is given the time whenever its public words change, and at no other time. Showing that time is only tested.
 - Only a manager lets someone in or changes an appointment, and never their own appointment.
 - Whoever is let in, or let back in, is made a sailor in the same change.
 - Someone who is waiting to be let in changes nothing but their own account. Nobody who is waiting or has left is appointed, or added to a crew.
-- Nobody edits someone else's profile, not even a manager. Only you can confirm that you were aboard, or take that back.
+- Nobody edits someone else's profile, not even a manager. Only you can confirm that you were aboard, or take that back. When a passage or an invitee is deleted, that's checked on every call.
 - Nobody is given the name of someone else in the firm. Which spellings count as the same name, and which characters are refused as hidden, is only tested. Names that are already saved stay as they are.
 - Nobody ends up on two passages at once, going by the dates that were logged.
 - No passage is saved with an arrival after today, or a year before 1900. Working out today's date in Cape Town is only tested.
 - Each appointment, reference and withdrawal adds one entry to the logbook, with the right people, deed and time, and just the levels that it moved. No other entry is added, and none is changed or removed. An entry holds accounts, so it shows people under the names that they have now.
-- Whoever is deleted from the firm is left with no appointment and on no passage, and the name that they had is kept for good. The only way that an account is deleted is Stet's for withdrawing an invitation. That it refuses someone who has accepted is only tested.
+- Whoever is deleted from the firm is left with no appointment and on no passage, and the name that they had is kept for good. The only way that an account is deleted is Stet's for withdrawing an invitation. That it refuses someone who has accepted is only tested, and so is how the logbook shows a deleted invitee.
 
-Of roles, Make manager refuses anyone who is waiting, was turned away or has left, and an invitation sets the role that it names, even when it's sent again.
-
-A request to come off a crew is refused if it says that the sailor hadn't confirmed, and they now have. That the page's buttons say so truly is only tested.
+Of single requests:
+- Make manager refuses anyone who is waiting, was turned away or has left.
+- An invitation sets the role that it names, even when it's sent again.
+- A request to come off a crew is refused if it says that the sailor hadn't confirmed, and they now have. That the page's buttons say so truly is only tested.
 
 Of a reference's private advice, only three exports can open any: a profile, a passage and rewording. None of their replies or refusals depends on the advice, unless the caller is its writer or its sailor. Changing the advice alone changes none of the firm's other records. That doesn't cover how long a reply takes.
 
