@@ -1,7 +1,9 @@
 # Notes
 
 ## Open questions
-There are none.
+- Does a new destination turn acceptances back into offers? "A new departure date or port" is read as the date or the port of departure, so a new destination keeps them, as a new arrival date does.
+- When a new departure turns acceptances back into offers, what of someone who accepted and has since left? Their place is emptied, since leaving ends a person's offers.
+- Should a logged delivery show the skipper's corrections? It keeps the details that the manager planned, and its passage has the corrected ones.
 
 ## Rules that always hold
 
@@ -26,10 +28,25 @@ There are none.
 - Once a shipmate has confirmed a passage, it can't be deleted, and only a manager can correct it.
 - Nobody is on two passages at once, so no miles count twice. One may begin on the day that another ends.
 
+### Deliveries
+- Only a manager plans, changes or cancels a delivery, or offers its places.
+- A delivery's details are within a passage's limits. When it's first planned, it departs today or later, by the date in Cape Town.
+- It has one to eight places. The first is the skipper's, which needs coastal or ocean skipper and is never removed. Only an empty place has its level changed or is removed.
+- A place is offered only to someone eligible: they're in the firm, are qualified for it, have no other place or offer on that delivery, and haven't accepted another open delivery at the same time. Dates clash as passages' do. An offer books nobody.
+- Only you can accept a place for yourself, and only while you're eligible, and so qualified for it. It's refused if the details or your place have changed since you were shown them.
+- Nobody ever holds accepted places on two open deliveries at once, or two places on one.
+- A new date or port of departure turns acceptances back into offers. Any other change keeps them, and is refused if it would double-book someone.
+- Someone who has left, or whose invitation was deleted, has no offers.
+- An open delivery is "At risk" if anyone who has accepted has left or is no longer qualified for their place, which they keep. It's "Ready" exactly when every place is accepted by someone who is in the firm and qualified for it now. Otherwise it "Needs crew".
+- Risk never forbids a withdrawal or an appointment.
+- Only whoever has accepted the skipper's place logs a delivery. That makes one passage, under all the rules for passages, which names the others who accepted and are still in the firm.
+- A logged or canceled delivery keeps showing who had accepted. It books nobody, has no offers and never changes, except that it shows as "Canceled" once its passage is deleted.
+- Deliveries move no level, count no miles, send no mail and add nothing to the logbook.
+
 ### Who sees and does what
 - A visitor can only join or sign in.
 - Someone who has joined waits for a manager to let them in. Until then they see and change nothing but their own account.
-- A sailor sees every profile, passage, reference and appointment, and the logbook. They edit their own profile, log passages and write references.
+- A sailor sees every profile, passage, delivery, reference and appointment, and the logbook. They edit their own profile, log passages and write references.
 - A manager does all that a sailor does, and also appoints, invites, lets people in and marks them as having left. Only managers see email addresses.
 - Only someone who is in the firm now is made a manager.
 - Coming back to the firm never makes anyone a manager. Whoever is let back in is a sailor, whenever they left, with their level untouched. Make manager then works as usual.
@@ -45,7 +62,7 @@ There are none.
 - If a writer's level falls, their references stay, and count only up to the level that they hold now. If they get the level back, so do the references.
 - A manager can't strike out a reference, or a level that was earned by references, even when the writer has left. They can only change the appointments that a chain rests on.
 - A sailor writes one reference for each shipmate on each passage. All of them stand until they're withdrawn, but one writer only ever counts as one person.
-- A withdrawal or an appointment is stopped if its preview is out of date. A new reference is saved anyway.
+- A withdrawal or an appointment is stopped if its preview is out of date. That includes its list of the accepted places, on open deliveries, whose sailors would stop being qualified, which leaves out anyone who is unqualified already. A new reference is saved anyway.
 - An appointment is a floor: references can raise an appointed sailor above it.
 - Miles and passages count on a profile only once that sailor has confirmed them.
 - You can't take back that you were aboard while a reference by you or for you comes from that passage.
@@ -65,5 +82,11 @@ There are none.
 - Someone who has left can't sign in, be appointed or be named on a new passage. Their profile stays, leaving doesn't change their level, and their references go on counting.
 - Someone who has left can still be vouched for, from a passage that they had confirmed. The first screen prompts for it, and their level can rise.
 - An invitation that's sent again has the role that was given last.
-- A manager can delete anyone who has never accepted their invitation, even if they're marked as having left, once any appointment of theirs has been ended. They go from every list and passage, their link stops working, and their name and address are free. Whoever takes either inherits nothing.
+- A manager can delete anyone who has never accepted their invitation, even if they're marked as having left, once any appointment of theirs has been ended. Delete asks first. They go from every list and passage, their link stops working, and their name and address are free. Whoever takes either inherits nothing.
 - The logbook keeps a deleted invitee's entries under their name, marked "invitation deleted", with no link to a profile.
+- Logged and canceled deliveries are listed after the open ones, with the latest departure first. An open one stays open after its dates have passed, until it's logged or canceled, and a manager may move it into the past.
+- Everyone in the firm sees who has been offered a place. Only managers see who is eligible. A manager can offer a place to themselves, or to an invitee who has yet to sign in.
+- Any change to the spelling of the port of departure makes it a new port.
+- An offer stays when its sailor stops being eligible, and puts nothing at risk. They can accept it once they're eligible again.
+- Whatever is pressed about a place is refused if that place has changed since it was shown, even if it has changed back. Changes to other places stop nothing, and changes to the details stop only Accept, Cancel and a form that has them.
+- Passages book nobody. One that clashes with a delivery only stops the skipper from logging it, or a shipmate from confirming it.
