@@ -114,6 +114,7 @@ dialog > :is(h2, hgroup) { margin-bottom: 1rem }
 .facts { --gap: .25rem 1.25rem }
 .facts .level-tag { color: var(--foreground); font-weight: 600 }
 .about { max-width: 44rem; white-space: pre-line; overflow-wrap: anywhere }
+#record[role=tablist] { flex-wrap: wrap }
 .ladder { display: grid; grid-template-columns: repeat(4, 1fr); gap: .5rem; margin: 0 0 1.5rem; padding: 0; list-style: none }
 .ladder li {
   display: grid; align-content: start; gap: .25rem; margin: 0; padding: .875rem 1rem;

@@ -87,3 +87,13 @@ test "someone who has left keeps their profile and level, and is marked" with sc
       == ["Deckhand", "0 nm logged", "Has left the firm"]
   })
 }
+
+test "on a phone, each of a profile's tabs is on the screen" with scenarios, test_tabs {
+  play(() => {
+    ann = hand("Ann")
+    tab = ann.client.open_tab("/crew/{ann.id}")
+    tab.resize(320, 700)
+    boxes = tab.bounding_boxes(css("[role=tab]"))
+    expect boxes.size == 5 and boxes.all(box => box.x >= 0.0 and box.x + box.width <= 320.0)
+  })
+}
