@@ -17,12 +17,12 @@ test "a profile's chain leads back to the appointments, with each person once"
       "Thandi Mokoena",
     ]
     expect tab.texts(css(".links li:not(.anchored) p")) == [
-      "Vouched for as watch leader by Sipho Dlamini Cape Town to Walvis Bay",
-      "Vouched for as coastal skipper by Thandi Mokoena Cape Town to Walvis Bay",
-      "Vouched for as coastal skipper by Yusuf Abrahams Durban to Cape Town",
-      "Vouched for as ocean skipper by Anika Joubert Durban to Cape Town",
-      "Vouched for as ocean skipper by Pieter van Wyk Cape Town to Tortola",
-      "Vouched for as ocean skipper by Thandi Mokoena Cape Town to Tortola",
+      "Vouched for as watch leader by Sipho Dlamini Cape Town to Walvis Bay, arrived Sep 13, 2026",
+      "Vouched for as coastal skipper by Thandi Mokoena Cape Town to Walvis Bay, arrived Sep 13, 2026",
+      "Vouched for as coastal skipper by Yusuf Abrahams Durban to Cape Town, arrived May 11, 2026",
+      "Vouched for as ocean skipper by Anika Joubert Durban to Cape Town, arrived May 11, 2026",
+      "Vouched for as ocean skipper by Pieter van Wyk Cape Town to Tortola, arrived Mar 16, 2026",
+      "Vouched for as ocean skipper by Thandi Mokoena Cape Town to Tortola, arrived Mar 16, 2026",
     ]
     expect tab.count(css(".anchored p", text: "Appointed by Marike de Villiers on Mar 1, 2027"))
       == 3

@@ -1,5 +1,6 @@
 // The chain of references behind a sailor's level.
 import icons { Icon }
+import locale
 import ../../src/chain { Link }
 import ./chain_drawing { ChainDrawing }
 import ./parts { day_of, LevelTag, SailorLink }
@@ -34,7 +35,7 @@ view LinkInWords(link: Link) {
       :vouched(citations) => for citation in citations key citation.writer.id {
         <p>
           "Vouched for as {citation.level.noun} by {citation.writer.name} "
-          <a href="/passages/{citation.passage_id}">{route(citation.voyage)}</a>
+          <a href="/passages/{citation.passage_id}">"{route(citation.voyage)}, arrived {locale.date(citation.voyage.arrived)}"</a>
         </p>
       }
       :appointed(anchor) => {
