@@ -1,7 +1,7 @@
 // Deleting an invitation that was never accepted.
 import calls { Seen }
 import tasks
-import test_tabs { css }
+import test_tabs { BrowserTab, css }
 import server/scenarios { anonymous, checkpoint, kill, start, wait }
 import ../share/level { Level }
 import ./account { code_mailed_to, signed_in }
@@ -39,6 +39,24 @@ fn Invitee.name_on_passage(self, logger: Hand) -> Text {
   logger.client.send(Server.passages.log(voyage("2027-01-04", "2027-01-20"), [@id]))
 }
 
+fn press_delete(office: BrowserTab, email: Str) {
+  office.click("Delete {email}")
+  office.click("Delete invitation")
+}
+
+test "Delete asks first, and Cancel keeps the invitation" with scenarios, test_tabs {
+  play(() => {
+    manager = the_manager()
+    ann = invite(manager, "Ann", "ann@example.com")
+    office = manager.client.open_tab("/people")
+    office.click("Delete ann@example.com")
+    expect office.is_visible("Delete Ann's invitation?")
+    office.click("Cancel")
+    expect office.screen().contains("ann@example.com")
+    expect ann.accept() succeeds
+  })
+}
+
 test "a mistyped invitation is deleted, and the real sailor inherits nothing from it"
     with scenarios, test_tabs {
   play(() => {
@@ -48,14 +66,14 @@ test "a mistyped invitation is deleted, and the real sailor inherits nothing fro
     passage = mistake.name_on_passage(bo)
 
     office = manager.client.open_tab("/people")
-    office.click("Delete ann@exampel.com")
+    press_delete(office, "ann@exampel.com")
     expect office.screen().contains("Ann Smit holds an appointment. End it first")
     office.visit("/appointments")
     office.click("Change Ann Smit's appointment")
     office.click("No appointment")
     office.click("End appointment")
     office.visit("/people")
-    office.click("Delete ann@exampel.com")
+    press_delete(office, "ann@exampel.com")
     expect not office.screen().contains("ann@exampel.com")
 
     is_restarted = each(false, true)
@@ -95,7 +113,7 @@ test "someone who was marked as having left, and never accepted, is deleted and 
     _ = first.name_on_passage(hand("Bo"))
     manager.client.send(Server.people.shut_out(first.id, Seen.of(:active)))
     office = manager.client.open_tab("/people")
-    office.click("Delete cy@example.com")
+    press_delete(office, "cy@example.com")
     expect not office.screen().contains("cy@example.com")
 
     second = invite(manager, "Cy", "cy@example.com")
@@ -115,7 +133,7 @@ test "someone who accepts while the screen still offers Delete isn't deleted"
     if each(false, true) { di.appoint(manager) }
     office = manager.client.open_tab("/people")
     office.set_network(:late_request(5s))
-    office.click("Delete di@example.com")
+    press_delete(office, "di@example.com")
     di.accept()
     wait(20s)
     expect office.screen().contains("That account may be in use")

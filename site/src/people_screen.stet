@@ -73,6 +73,17 @@ view AccountButtons(person: Account) {
     }
   }
 
+  fn delete() {
+    if await dialog.confirm(
+      "Delete {person.name}'s invitation?",
+      detail: "Their link will stop working, and they'll come off every list and passage.",
+      accept: "Delete invitation",
+      is_destructive: true,
+    ) {
+      await Server.people.withdraw(person.id)
+    }
+  }
+
   <div class="row cell-buttons">
     if person.status is :active {
       <button
@@ -111,7 +122,7 @@ view AccountButtons(person: Account) {
       <button
         class="small ghost"
         aria-label="Delete {person.email}"
-        on.click={await Server.people.withdraw(person.id)}
+        on.click={await delete()}
       >
         "Delete"
       </button>
