@@ -6,7 +6,7 @@ import server/private_rows
 import server/store
 import ./berths
 import ./roles
-import ./rows { Appointment, Entry, Passage, Person, Reference, UserName }
+import ./rows { Appointment, Delivery, Entry, Passage, Person, Reference, UserName }
 import ./state { State }
 
 // A caller who belongs to the firm. Only this module can make one.
@@ -134,6 +134,16 @@ table passage_rules(action: PassageAction, part: Part, is_shared: Bool) -> Str? 
   :leave              | _         | _     => none
   :change_crew        | :named    | _     => "Confirm that you were aboard first."
   :change_crew        | _         | _     => none
+}
+
+// ## Deliveries
+
+pub fn deliveries(db: State, _viewer: Viewer) -> Map<Text, Delivery> {
+  db.deliveries.all().to_map()
+}
+
+pub fn delivery(db: State, _viewer: Viewer, id: Str) -> Delivery {
+  db.deliveries.get(id) else fail calls.not_found("There's no such delivery.")
 }
 
 // ## References

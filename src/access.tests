@@ -7,6 +7,7 @@ import ../share/joining { anyone_may_join }
 import ../share/level { Level }
 import ./account { joined, signed_in }
 import ./firm { appoint, Hand, hand, log_passage, sail, signed_in_hand, vouch, voyage, withdraw }
+import ./fleet { plan_job, run_of }
 import ./main { play }
 import ./passages
 import ./people { invited }
@@ -23,6 +24,7 @@ test "each route keeps users apart" with scenarios {
     :shared("/_calls/reset/*"),
     :shared("/_calls/crew/*"),
     :shared("/_calls/appointments/list"),
+    :shared("/_calls/delivery_views/*"),
     :shared("/_calls/passage_views/*"),
     :shared("/_calls/logbook/*"),
     :shared("/_calls/profiles/*"),
@@ -160,6 +162,7 @@ fn set_up_users(name: Str) -> Customer {
   writers = seniors.map(senior => signed_in_hand(senior))
   earn_level(skipper, writers, month: if name == access_test.names[0] { 4 } else { 5 })
   go_sailing(skipper, mate, signed_out)
+  _ = plan_job(writers[0], run_of(name, "06-01", "06-09"))
 
   // These come last, so that everyone above can try them first.
   for level in Level.all { appoint(signed_out, level) }
@@ -175,7 +178,7 @@ fn set_up_users(name: Str) -> Customer {
   Customer {
     people: [copy skipper.client, copy mate.client],
     staff: [copy manager] + writers.map(it => copy it.client),
-    staff_only: ["/_calls/people/*", "/_calls/appointments/decision", "/_calls/appointments/set"],
+    staff_only: ["/_calls/people/*", "/_calls/appointments/decision", "/_calls/appointments/set", "/_calls/deliveries/*"],
     refused: [
       (signed_out.client, "/_calls/account/me"),
       (waiting, only_for_crew),

@@ -5,6 +5,8 @@ import ./account
 import ./account_mail
 import ./appointments
 import ./crew
+import ./deliveries
+import ./delivery_views
 import ./home
 import ./logbook
 import ./passage_views
@@ -27,6 +29,8 @@ pub fn add(edit router: backend.Router) {
   account.add_routes(edit router)
   appointments.add_routes(edit router)
   crew.add_routes(edit router)
+  deliveries.add_routes(edit router)
+  delivery_views.add_routes(edit router)
   home.add_routes(edit router)
   logbook.add_routes(edit router)
   passage_views.add_routes(edit router)

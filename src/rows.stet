@@ -2,6 +2,7 @@
 import fields
 import time
 import ../share/level { Level }
+import ../share/places { max_places, suits_skipper }
 
 // ## People
 
@@ -85,6 +86,20 @@ pub data Passage { voyage: Voyage, logger_id: Text }
 
 // A sailor's place on a passage. A shipmate names them, and they confirm it.
 pub data Berth { is_confirmed: Bool }
+
+// ## Deliveries
+
+// Each case but the first has a sailor's id.
+pub type Holder = nobody | offered(Text) | accepted(Text)
+
+// `revision` counts its changes, so that a late request is stopped even if it has changed back.
+pub data Place { key id: Text, needs: Level?, holder: Holder = :nobody, revision: Int = 0 }
+
+pub type Stage = open | logged(passage_id: Text) | canceled
+
+// The first place is the skipper's. `revision` counts the changes to `voyage`.
+pub data Delivery { voyage: Voyage, places: List<Place>, stage: Stage = :open, revision: Int = 0 }
+  where 1 <= places.size <= max_places and suits_skipper(places[0].needs)
 
 // ## References
 

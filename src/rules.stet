@@ -53,7 +53,8 @@ pub fn only_crew_acts(before: State, after: State, actor: Actor) -> Bool {
       and after.berths.all_changes(before.berths, (_, _, _) => false)
       and after.references.all_changes(before.references, (_, _, _) => false)
       and after.advice.all_changes(before.advice, (_, _, _) => false)
-      and after.logbook.all_changes(before.logbook, (_, _, _) => false))
+      and after.logbook.all_changes(before.logbook, (_, _, _) => false)
+      and after.deliveries.all_changes(before.deliveries, (_, _, _) => false))
 }
 
 pub fn only_crew_is_named(before: State, after: State) -> Bool {

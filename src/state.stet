@@ -4,8 +4,9 @@ import server/members
 import server/private_rows { Private }
 import server/saved_state
 import server/store
+import ./delivery_rules
 import ./roles { Role }
-import ./rows { Advice, Appointment, Berth, Entry, Passage, Person, Reference, UserName }
+import ./rows { Advice, Appointment, Berth, Delivery, Entry, Passage, Person, Reference, UserName }
 import ./rules
 
 pub type State {
@@ -23,6 +24,7 @@ pub type State {
 
   // The name that each deleted invitee had, by account id, for the logbook to show.
   pub deleted_invitees: store.Table<Text, UserName> = store.Table(),
+  pub deliveries: store.Table<Text, Delivery> = store.Table(),
 }
 
 pub State is store.Tables
@@ -90,6 +92,7 @@ pub State is saved_state.Stored {
       advice: _,
       logbook: _,
       deleted_invitees: _,
+      deliveries: _,
     } = after
 
     actor = rules.Actor { id: tx.user_id, is_manager: tx.role >= Role.manager.rank() }
@@ -229,6 +232,16 @@ pub State is saved_state.Stored {
     proved require kept_deleted_names
 
     tx.guard_rule("a deleted invitee never comes back", rules.deleted_stay_deleted(before, after))
+
+    tx.guard_rule(
+      "only a manager plans, changes or cancels a delivery",
+      delivery_rules.only_manager_plans(before, after, actor),
+    )
+
+    tx.guard_rule(
+      "a new delivery departs today or later",
+      delivery_rules.only_planned_ahead(before, after, tx.now),
+    )
 
     // These never run, so they can speak of all the rows. Only state.tests skips proofs.
     if not tx.skips_proof {

@@ -2,7 +2,7 @@
 // rule were weakened or removed.
 import ../share/level { Level }
 import ./firm { voyage }
-import ./rows { Deed, Profile }
+import ./rows { Deed, Holder, Place, Profile }
 
 // Ann is a coastal skipper who has logged a passage. Bo and Cy have confirmed it, and Meg hasn't.
 // Ann has vouched for Bo. Wes is waiting to be let in, Lee has left, and Dee's invitation has been
@@ -387,4 +387,26 @@ test "nothing goes in the logbook that wasn't done" {
   )
   expect broken_by("ann", logged: entry("ann", "bo", deed), _ => {})
     == "an entry in the logbook says who did what, to whom and when"
+}
+
+// ## Deliveries
+
+// It has a coastal skipper's place, and then one of no level for each other holder.
+fn delivery_on(departs: Str, arrives: Str, holders: [Holder] = [:nobody]) -> Delivery {
+  var places = List<Place>()
+  for at, holder in holders {
+    places.push(Place { id: "{at}", needs: if at == 0 { :coastal_skipper } else { none }, holder })
+  }
+
+  Delivery { voyage: voyage(departs, arrives), places }
+}
+
+test "only a manager plans a delivery, which departs today or later" {
+  (today, yesterday) =
+    (delivery_on("1970-01-01", "1970-01-09"), delivery_on("1969-12-31", "1970-01-09"))
+  expect broken_by("meg", db => db.deliveries.put("new", today)) is none
+  expect broken_by("ann", db => db.deliveries.put("new", today))
+    == "only a manager plans, changes or cancels a delivery"
+  expect broken_by("meg", db => db.deliveries.put("new", yesterday))
+    == "a new delivery departs today or later"
 }
