@@ -3,7 +3,12 @@ import ./level { Level, reaches }
 
 pub const max_places = 8
 
-pub fn suits_skipper(needed: Level?) -> Bool { reaches(needed, :coastal_skipper) }
+pub fn qualifies(held: Level?, needs: Level?) -> Bool {
+  reaches(held, needs else return true)
+}
 
+pub fn suits_skipper(needs: Level?) -> Bool { reaches(needs, :coastal_skipper) }
+
+expect qualifies(none, none) and qualifies(:deckhand, :deckhand) and not qualifies(none, :deckhand)
 expect suits_skipper(each(Level.coastal_skipper, Level.ocean_skipper))
 expect not suits_skipper(:watch_leader) and not suits_skipper(none)

@@ -6,7 +6,7 @@ import server/private_rows
 import server/store
 import ./berths
 import ./roles
-import ./rows { Appointment, Delivery, Entry, Passage, Person, Reference, UserName }
+import ./rows { Appointment, Delivery, Entry, Passage, Person, Place, Reference, UserName }
 import ./state { State }
 
 // A caller who belongs to the firm. Only this module can make one.
@@ -144,6 +144,20 @@ pub fn deliveries(db: State, _viewer: Viewer) -> Map<Text, Delivery> {
 
 pub fn delivery(db: State, _viewer: Viewer, id: Str) -> Delivery {
   db.deliveries.get(id) else fail calls.not_found("There's no such delivery.")
+}
+
+// Only an open delivery can be changed.
+pub fn open_delivery(db: State, viewer: Viewer, id: Str) -> Delivery {
+  saved = delivery(db, viewer, id)
+  match saved.stage {
+    :open => saved
+    :logged(_) => fail calls.invalid("This delivery has already been logged.")
+    :canceled => fail calls.invalid("This delivery has been canceled.")
+  }
+}
+
+pub fn check_is_own(viewer: Viewer, place: Place) {
+  if place.holder.sailor_id() != viewer.id { fail calls.forbidden("That isn't your place.") }
 }
 
 // ## References

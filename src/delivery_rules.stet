@@ -1,15 +1,67 @@
 // The tests behind those of `State.rules` that are about deliveries.
 import ../share/cape_town
+import ../share/places { qualifies }
+import ./bookings
+import ./levels
+import ./rows { Delivery, Place }
 import ./rules { Actor }
 import ./state { State }
 
 pub fn only_manager_plans(before: State, after: State, actor: Actor) -> Bool {
-  actor.is_manager or after.deliveries.all_changes(before.deliveries, (_, _, _) => false)
+  actor.is_manager or after.deliveries.all_changes(before.deliveries, (_, old_row, new_row) => {
+    old_row is some(was) and new_row is some(now) and is_answer(was, now, actor.id)
+  })
+}
+
+// Whether the sailor has only accepted their own place, or let it go.
+fn is_answer(was: Delivery, now: Delivery, sailor_id: Str) -> Bool {
+  now.voyage == was.voyage
+    and now.stage == was.stage
+    and now.places.size == was.places.size
+    and every at in 0..was.places.size { is_answered(was.places[at], now.places[at], sailor_id) }
+}
+
+fn is_answered(was: Place, now: Place, sailor_id: Str) -> Bool {
+  now == was
+    or (was.holder.sailor_id() == sailor_id
+      and (now == was.held_by(:nobody) or now == was.held_by(:accepted(sailor_id))))
 }
 
 pub fn only_planned_ahead(before: State, after: State, now: Moment) -> Bool {
   after.deliveries.all_changes(before.deliveries, (_, old_row, new_row) => {
     planned = new_row else return true
     old_row is not none or planned.voyage.departed >= cape_town.date(now)
+  })
+}
+
+// Any change to an accepted place counts as accepting it afresh, so nobody can raise what it needs.
+pub fn only_own_acceptance(before: State, after: State, actor: Actor) -> Bool {
+  after.deliveries.all_changes(before.deliveries, (_, old_row, new_row) => {
+    now = new_row else return true
+    now.places.all(place => {
+      :accepted(sailor_id) = place.holder else return true
+      (old_row is some(was) and was.places.has(place))
+        or (sailor_id == actor.id
+          and before.people.get(sailor_id)?.status == :active
+          and qualifies(levels.level_of(before, sailor_id), place.needs))
+    })
+  })
+}
+
+pub fn one_place_each(before: State, after: State) -> Bool {
+  after.deliveries.all_changes(before.deliveries, (_, _, new_row) => {
+    now = new_row else return true
+    ids = now.places.filter_map(place => place.holder.sailor_id())
+    Set.of(ids).size == ids.size
+  })
+}
+
+pub fn no_double_booking(before: State, after: State) -> Bool {
+  after.deliveries.all_changes(before.deliveries, (id, _, new_row) => {
+    now = new_row else return true
+    now.stage is not :open or now.places.all(place => {
+      :accepted(sailor_id) = place.holder else return true
+      bookings.clash(after, id, now.voyage, sailor_id) is none
+    })
   })
 }

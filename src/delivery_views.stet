@@ -5,7 +5,7 @@ import ./access
 import ./rows { Delivery, Place, Voyage }
 import ./state { State }
 
-pub data DeliveryCard { key id: Text, voyage: Voyage, places: List<Place> }
+pub data DeliveryCard { key id: Text, voyage: Voyage, revision: Int, places: List<Place> }
 
 pub DeliveryCard is fields.Fields
 
@@ -28,5 +28,5 @@ export query one(user: User, db: State, id: Text) -> DeliveryCard {
 }
 
 fn card(id: Str, delivery: Delivery) -> DeliveryCard {
-  DeliveryCard { id, voyage: delivery.voyage, places: delivery.places }
+  DeliveryCard { id, voyage: delivery.voyage, revision: delivery.revision, places: delivery.places }
 }

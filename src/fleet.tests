@@ -1,9 +1,11 @@
 // What the scenes about deliveries share.
+import calls { Seen }
 import ../share/level { Level }
+import ./crewing { Terms }
 import ./deliveries { Plan }
 import ./delivery_views { DeliveryCard }
 import ./firm { Hand, voyage }
-import ./rows { Voyage }
+import ./rows { Holder, Place, Voyage }
 
 // Cape Town to St Helena, between two days of 2027 that are written as in "03-10".
 pub fn run_of(yacht: Str, departs: Str, arrives: Str) -> Voyage {
@@ -21,6 +23,40 @@ pub fn plan_job(manager: Hand, details: Voyage, places: List<Level?> = [:coastal
 }
 
 pub fn Job.card(self) -> DeliveryCard { @manager.client.send(Server.delivery_views.one(@id)) }
+
+pub fn Job.place(self, at: Int) -> Seen<Place> { Seen.of(@card().places[at]) }
+
+pub fn Job.holders(self) -> List<Holder> { @card().places.map(it => it.holder) }
+
+pub fn Job.terms(self, at: Int) -> Seen<Terms> {
+  card = @card()
+  Seen.of(Terms { voyage: card.voyage, revision: card.revision, place: card.places[at] })
+}
+
+// Their first names.
+pub fn Job.eligible(self, at: Int) -> List<Text> {
+  found = @manager.client.send(Server.crewing.eligible(@id, @place(at).value.id))
+  found.map(it => Text(it.name.cut(' ').0))
+}
+
+pub fn Job.offer(self, at: Int, sailor_id: Str) {
+  @manager.client.send(Server.crewing.offer(@id, @place(at), sailor_id))
+}
+
+pub fn Job.accept(self, at: Int, sailor: Hand) {
+  sailor.client.send(Server.crewing.accept(@id, @terms(at)))
+}
+
+pub fn Job.book(self, at: Int, sailor: Hand) {
+  @offer(at, sailor.id)
+  @accept(at, sailor)
+}
+
+pub fn Job.give_up(self, at: Int, sailor: Hand) {
+  sailor.client.send(Server.crewing.give_up(@id, @place(at)))
+}
+
+pub fn Job.empty(self, at: Int) { @manager.client.send(Server.crewing.empty(@id, @place(at))) }
 
 pub fn listed_yachts(reader: Hand) -> List<Text> {
   reader.client.send(Server.delivery_views.list()).map(it => it.voyage.yacht)

@@ -5,6 +5,7 @@ import ./account
 import ./account_mail
 import ./appointments
 import ./crew
+import ./crewing
 import ./deliveries
 import ./delivery_views
 import ./home
@@ -29,6 +30,7 @@ pub fn add(edit router: backend.Router) {
   account.add_routes(edit router)
   appointments.add_routes(edit router)
   crew.add_routes(edit router)
+  crewing.add_routes(edit router)
   deliveries.add_routes(edit router)
   delivery_views.add_routes(edit router)
   home.add_routes(edit router)

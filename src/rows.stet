@@ -92,14 +92,29 @@ pub data Berth { is_confirmed: Bool }
 // Each case but the first has a sailor's id.
 pub type Holder = nobody | offered(Text) | accepted(Text)
 
+pub fn Holder.sailor_id(self) -> Text? {
+  match self {
+    :nobody => none
+    :offered(id) | :accepted(id) => id
+  }
+}
+
 // `revision` counts its changes, so that a late request is stopped even if it has changed back.
 pub data Place { key id: Text, needs: Level?, holder: Holder = :nobody, revision: Int = 0 }
+
+pub fn Place.held_by(self, holder: Holder) -> Place {
+  Place { ..self, holder, revision: @revision + 1 }
+}
 
 pub type Stage = open | logged(passage_id: Text) | canceled
 
 // The first place is the skipper's. `revision` counts the changes to `voyage`.
 pub data Delivery { voyage: Voyage, places: List<Place>, stage: Stage = :open, revision: Int = 0 }
   where 1 <= places.size <= max_places and suits_skipper(places[0].needs)
+
+pub fn Delivery.is_accepted_by(self, sailor_id: Str) -> Bool {
+  @places.any(place => place.holder is :accepted(id) and id == sailor_id)
+}
 
 // ## References
 

@@ -24,7 +24,7 @@ pub type State {
 
   // The name that each deleted invitee had, by account id, for the logbook to show.
   pub deleted_invitees: store.Table<Text, UserName> = store.Table(),
-  pub deliveries: store.Table<Text, Delivery> = store.Table(),
+  pub deliveries: store.Table<Text, Delivery, store.InMemory, DeliveryIndexes> = store.Table(),
 }
 
 pub State is store.Tables
@@ -60,6 +60,18 @@ pub EntryIndexes is store.Indexes<Text, Entry> {
   fn add_keys(edit self, _id: Text, entry: Entry) {
     ids = entry.changes.map(change => change.sailor_id) + [entry.actor_id, entry.sailor_id]
     for id in Set.of(ids) { @person.add(id) }
+  }
+}
+
+// An open delivery is listed under everyone who has a place or an offer on it.
+pub data DeliveryIndexes { holder: store.Index<Text> }
+
+pub DeliveryIndexes is store.Indexes<Text, Delivery> {
+  fn add_keys(edit self, _id: Text, delivery: Delivery) {
+    if delivery.stage is not :open { return }
+    for place in delivery.places {
+      if place.holder.sailor_id() is some(sailor_id) { @holder.add(sailor_id) }
+    }
   }
 }
 
@@ -243,6 +255,11 @@ pub State is saved_state.Stored {
       delivery_rules.only_planned_ahead(before, after, tx.now),
     )
 
+    tx.guard_rule(
+      "only you accept a place, and only while you're qualified for it",
+      delivery_rules.only_own_acceptance(before, after, actor),
+    )
+
     // These never run, so they can speak of all the rows. Only state.tests skips proofs.
     if not tx.skips_proof {
       proved require rules.entries_have_the_changes(before, after)
@@ -275,6 +292,16 @@ pub State is saved_state.Stored {
     checks.guard_rule(
       "a berth that a reference rests on stays confirmed",
       rules.cited_berths_stay(before, after),
+    )
+
+    checks.guard_rule(
+      "nobody has two places on one delivery",
+      delivery_rules.one_place_each(before, after),
+    )
+
+    checks.guard_rule(
+      "nobody has accepted two open deliveries at once",
+      delivery_rules.no_double_booking(before, after),
     )
   }
 }

@@ -6,7 +6,8 @@ import ./rows { Deed, Holder, Place, Profile }
 
 // Ann is a coastal skipper who has logged a passage. Bo and Cy have confirmed it, and Meg hasn't.
 // Ann has vouched for Bo. Wes is waiting to be let in, Lee has left, and Dee's invitation has been
-// deleted. It's now the first day of 1970.
+// deleted. It's now the first day of 1970. On the next delivery, Ann has accepted the skipper's
+// place, Bo has an offer, and a third place is empty.
 fn sample() -> State {
   var db = State {}
   for id in ["meg", "ann", "bo", "cy"] { db.people.insert(id, Person(id, :active)) }
@@ -22,6 +23,7 @@ fn sample() -> State {
   db.berths.insert(("north", "meg"), Berth { is_confirmed: false })
   db.references.insert("praise", reference("ann", "bo", :deckhand))
   db.logbook.insert("first", entry("ann", "bo", :vouched(:deckhand)))
+  db.deliveries.insert("south", south([:accepted("ann"), :offered("bo"), :nobody]))
   db
 }
 
@@ -409,4 +411,48 @@ test "only a manager plans a delivery, which departs today or later" {
     == "only a manager plans, changes or cancels a delivery"
   expect broken_by("meg", db => db.deliveries.put("new", yesterday))
     == "a new delivery departs today or later"
+}
+
+fn south(holders: [Holder]) -> Delivery { delivery_on("1970-01-01", "1970-01-09", holders) }
+
+fn alter(edit db: State, make_edit: fn(edit Delivery)) {
+  expect db.deliveries.update("south", make_edit)
+}
+
+fn hand_over(edit db: State, at: Int, holder: Holder) {
+  alter(edit db, it => { it.places[at] = it.places[at].held_by(holder) })
+}
+
+test "a sailor only accepts their own place, or lets it go" {
+  rule = "only a manager plans, changes or cancels a delivery"
+  expect broken_by("bo", db => hand_over(edit db, 1, each(:accepted("bo"), :nobody))) is none
+  expect broken_by("bo", db => hand_over(edit db, 1, :offered("cy"))) == rule
+  expect broken_by("bo", db => hand_over(edit db, 0, :nobody)) == rule
+  expect broken_by("cy", db => hand_over(edit db, 2, :accepted("cy"))) == rule
+  expect broken_by("ann", db => alter(edit db, it => { it.voyage.miles = 9 })) == rule
+  expect broken_by("ann", db => alter(edit db, it => { it.stage = :canceled })) == rule
+}
+
+test "only you accept a place, and only while you're qualified for it" {
+  rule = "only you accept a place, and only while you're qualified for it"
+  expect broken_by("meg", db => hand_over(edit db, 2, :accepted("meg"))) is none
+  expect broken_by("meg", db => hand_over(edit db, 1, :accepted("bo"))) == rule
+  expect broken_by("meg", db => hand_over(edit db, 0, :accepted("meg"))) == rule
+  expect broken_by("meg", db => {
+    alter(edit db, it => { it.places[0].needs = :ocean_skipper })
+  }) == rule
+}
+
+test "nobody has two places on one delivery, or has accepted two at once" {
+  expect broken_by("meg", db => hand_over(edit db, 2, :offered(each("ann", "bo"))))
+    == "nobody has two places on one delivery"
+
+  (departs, is_fair) = each(("1970-01-09", true), ("1970-01-08", false))
+  var after = sample()
+  after.deliveries.put("next", delivery_on(departs, "1970-01-12", [:accepted("ann")]))
+  expect delivery_rules.no_double_booking(sample(), after) == is_fair
+  after.deliveries.put("next", delivery_on(departs, "1970-01-12", [
+    :offered("ann"), :accepted("bo"),
+  ]))
+  expect delivery_rules.no_double_booking(sample(), after)
 }

@@ -1,0 +1,108 @@
+import tasks
+import server/scenarios
+import ./firm { appoint, hand, signed_in_hand, the_manager }
+import ./fleet { petrel, plan_job, run_of }
+import ./main { play }
+import ./people
+import ./sample { sample_firm }
+
+test "a place is offered only to someone eligible, and they're listed by level and then by name"
+    with scenarios {
+  play(() => {
+    firm = sample_firm()
+    job = plan_job(firm.manager, petrel(), [:ocean_skipper, :watch_leader, none])
+    expect job.eligible(0) == ["Anika", "Pieter", "Thandi"]
+    expect job.eligible(1) == ["Lerato", "Sipho", "Yusuf", "Anika", "Pieter", "Thandi"]
+    expect job.offer(1, firm.tom.id) fails e
+      and e.message == "Tom Fairweather is not qualified for this place."
+
+    job.offer(0, firm.anika.id)
+    firm.manager.client.send(Server.people.shut_out(firm.sipho.id, Seen.of(:active)))
+    expect job.eligible(2) == ["Marike", "Zanele", "Tom", "Lerato", "Yusuf", "Pieter", "Thandi"]
+    expect job.offer(2, firm.anika.id) fails e and e.message.contains("another place")
+    expect job.offer(2, firm.sipho.id) fails e and e.message.contains("no longer in the firm")
+    expect job.offer(2, "nobody") fails e and e.kind is :not_found
+    expect job.offer(0, firm.pieter.id) fails e and e.message == "Empty that place first."
+    expect job.eligible(0).is_empty()
+  })
+}
+
+test "only you answer your offer, and only a manager offers or empties a place" with scenarios {
+  play(() => {
+    (manager, ann, bo) = (the_manager(), hand("Ann", :ocean_skipper), hand("Bo", :ocean_skipper))
+    job = plan_job(manager, petrel())
+    expect bo.client.send(Server.crewing.offer(job.id, job.place(0), bo.id)) fails e
+      and e.kind is :forbidden
+    expect job.accept(0, bo) fails e and e.kind is :forbidden
+    job.offer(0, ann.id)
+    for other in [manager, copy bo] {
+      expect job.accept(0, other) fails e and e.kind is :forbidden
+      expect job.give_up(0, other) fails e and e.kind is :forbidden
+    }
+
+    // Bo says that he was shown the offer as his own.
+    terms = job.terms(0).value
+    forged = Terms { ..terms, place: Place { ..terms.place, holder: :offered(bo.id) } }
+    expect bo.client.send(Server.crewing.accept(job.id, Seen.of(forged))) fails _
+    expect bo.client.send(Server.crewing.give_up(job.id, Seen.of(forged.place))) fails _
+    expect bo.client.send(Server.crewing.empty(job.id, job.place(0))) fails e
+      and e.kind is :forbidden
+
+    job.accept(0, ann)
+    expect job.holders() == [:accepted(ann.id)]
+    if each(false, true) { job.give_up(0, ann) } else { job.empty(0) }
+    expect job.holders() == [:nobody]
+  })
+}
+
+test "an offer books nobody, and is accepted only while its sailor is eligible" with scenarios {
+  play(() => {
+    (manager, ann) = (the_manager(), hand("Ann", :coastal_skipper))
+    (first, second) =
+      (plan_job(manager, petrel()), plan_job(manager, run_of("Dassie", "03-23", "03-27")))
+    for job in [copy first, copy second] { job.offer(0, ann.id) }
+    appoint(ann, :watch_leader)
+    expect first.accept(0, ann) fails e and e.message == "You are not qualified for this place."
+    appoint(ann, :coastal_skipper)
+    first.accept(0, ann)
+    expect second.accept(0, ann) fails e
+      and e.message == "You are booked on Petrel then, from 2027-03-10 to 2027-03-24."
+    first.give_up(0, ann)
+    expect second.accept(0, ann) succeeds
+  })
+}
+
+test "a late answer doesn't undo a later one, even if the place has changed back" with scenarios {
+  play(() => {
+    (manager, ann) = (the_manager(), hand("Ann", :ocean_skipper))
+    job = plan_job(manager, petrel())
+    job.offer(0, ann.id)
+    (accepting, declining) =
+      (Server.crewing.accept(job.id, job.terms(0)), Server.crewing.give_up(job.id, job.place(0)))
+    job.accept(0, ann)
+    expect ann.client.send(declining) fails e and e.code == "changed_elsewhere"
+    job.give_up(0, ann)
+    job.offer(0, ann.id)
+    for late in [accepting, declining] {
+      expect ann.client.send(late) fails e and e.code == "changed_elsewhere"
+    }
+
+    expect job.holders() == [:offered(ann.id)]
+  })
+}
+
+test "of two clashing acceptances at the same moment, just one succeeds" with scenarios {
+  play(() => {
+    (manager, yusuf) = (the_manager(), hand("Yusuf", :coastal_skipper))
+    devices = [copy yusuf, signed_in_hand("Yusuf")]
+    jobs = ["Kelp Gull", "Benguela"].map(it => plan_job(manager, run_of(it, "04-01", "04-08")))
+    for job in jobs { job.offer(0, yusuf.id) }
+    answers = jobs.map(job => Server.crewing.accept(job.id, job.terms(0)))
+    simulate(only: [], () => {
+      statuses = tasks.map_index(2, i => devices[i].client.post_call(answers[i]).status())
+      expect statuses.sorted() == [200, 400]
+      expect jobs.map(job => job.holders() == [:accepted(yusuf.id)])
+        == statuses.map(it => it == 200)
+    })
+  })
+}
