@@ -77,6 +77,19 @@ fn vacate(edit db: State, viewer: access.Viewer, id: Str, seen: Seen<Place>) {
   db.deliveries.put(id, delivery)
 }
 
+// For someone who is leaving the firm. They keep the places that they've accepted.
+pub fn end_offers(edit db: State, sailor_id: Str) {
+  for id, delivery in bookings.holding(db, sailor_id) {
+    places = delivery.places.map(place => if place.holder == :offered(sailor_id) {
+      place.held_by(:nobody)
+    } else {
+      place
+    })
+
+    db.deliveries.put(id, Delivery { ..delivery, places })
+  }
+}
+
 // ## Finding a place
 
 fn find(delivery: Delivery, place_id: Str) -> Int {

@@ -1,7 +1,7 @@
 import tasks
 import server/scenarios
 import ./firm { appoint, hand, signed_in_hand, the_manager }
-import ./fleet { petrel, plan_job, run_of }
+import ./fleet { let_back_in, mark_as_left, petrel, plan_job, run_of }
 import ./main { play }
 import ./people
 import ./sample { sample_firm }
@@ -17,7 +17,7 @@ test "a place is offered only to someone eligible, and they're listed by level a
       and e.message == "Tom Fairweather is not qualified for this place."
 
     job.offer(0, firm.anika.id)
-    firm.manager.client.send(Server.people.shut_out(firm.sipho.id, Seen.of(:active)))
+    mark_as_left(firm.manager, firm.sipho.id)
     expect job.eligible(2) == ["Marike", "Zanele", "Tom", "Lerato", "Yusuf", "Pieter", "Thandi"]
     expect job.offer(2, firm.anika.id) fails e and e.message.contains("another place")
     expect job.offer(2, firm.sipho.id) fails e and e.message.contains("no longer in the firm")
@@ -104,5 +104,26 @@ test "of two clashing acceptances at the same moment, just one succeeds" with sc
       expect jobs.map(job => job.holders() == [:accepted(yusuf.id)])
         == statuses.map(it => it == 200)
     })
+  })
+}
+
+test "leaving, or a deleted invitation, ends all of that person's offers and nobody else's"
+    with scenarios {
+  play(() => {
+    (manager, ann, bo) = (the_manager(), hand("Ann"), hand("Bo"))
+    cy_id = manager.client.send(Server.people.invite("Cy", "cy@example.com", :sailor))
+    jobs = [1, 2, 3].map(_ => plan_job(manager, petrel(), [:ocean_skipper, none, none, none]))
+    for job in jobs {
+      for at, id in [copy ann.id, copy bo.id, copy cy_id] { job.offer(at + 1, id) }
+    }
+
+    jobs[0].accept(1, ann)
+    mark_as_left(manager, ann.id)
+    let_back_in(manager, ann.id)
+    manager.client.send(Server.people.withdraw(cy_id))
+    expect jobs[0].holders() == [:nobody, :accepted(ann.id), :offered(bo.id), :nobody]
+    for job in jobs[1..] {
+      expect job.holders() == [:nobody, :nobody, :offered(bo.id), :nobody]
+    }
   })
 }

@@ -14,7 +14,7 @@ test "a manager plans deliveries, and a sailor reads them in order of departure"
     expect listed_yachts(tom) == ["Benguela", "Petrel", "Dassie"]
     card = tom.client.send(Server.delivery_views.one(job.id))
     expect card.voyage == petrel()
-    expect card.places.map(it => it.needs) == [:ocean_skipper, :watch_leader, none]
+    expect card.places.map(it => it.place.needs) == [:ocean_skipper, :watch_leader, none]
     expect plan_job(tom, petrel()) fails e and e.kind is :forbidden
   })
 }

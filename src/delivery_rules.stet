@@ -65,3 +65,17 @@ pub fn no_double_booking(before: State, after: State) -> Bool {
     })
   })
 }
+
+pub fn offers_can_be_answered(before: State, after: State) -> Bool {
+  after.deliveries.all_changes(before.deliveries, (_, _, new_row) => {
+    now = new_row else return true
+    now.places.all(place => {
+      :offered(sailor_id) = place.holder else return true
+      now.stage is :open and after.people.get(sailor_id)?.status == :active
+    })
+  })
+    and after.people.all_changes(before.people, (id, _, new_row) => {
+      new_row?.status == :active
+        or bookings.holding(after, id).all((_, delivery) => delivery.is_accepted_by(id))
+    })
+}

@@ -5,7 +5,10 @@ import ./crewing { Terms }
 import ./deliveries { Plan }
 import ./delivery_views { DeliveryCard }
 import ./firm { Hand, voyage }
+import ./people
+import ./readiness { Standing }
 import ./rows { Holder, Place, Voyage }
+import ./sample { Firm }
 
 // Cape Town to St Helena, between two days of 2027 that are written as in "03-10".
 pub fn run_of(yacht: Str, departs: Str, arrives: Str) -> Voyage {
@@ -24,13 +27,15 @@ pub fn plan_job(manager: Hand, details: Voyage, places: List<Level?> = [:coastal
 
 pub fn Job.card(self) -> DeliveryCard { @manager.client.send(Server.delivery_views.one(@id)) }
 
-pub fn Job.place(self, at: Int) -> Seen<Place> { Seen.of(@card().places[at]) }
+pub fn Job.standing(self) -> Standing { @card().standing }
 
-pub fn Job.holders(self) -> List<Holder> { @card().places.map(it => it.holder) }
+pub fn Job.place(self, at: Int) -> Seen<Place> { Seen.of(@card().places[at].place) }
+
+pub fn Job.holders(self) -> List<Holder> { @card().places.map(it => it.place.holder) }
 
 pub fn Job.terms(self, at: Int) -> Seen<Terms> {
   card = @card()
-  Seen.of(Terms { voyage: card.voyage, revision: card.revision, place: card.places[at] })
+  Seen.of(Terms { voyage: card.voyage, revision: card.revision, place: card.places[at].place })
 }
 
 // Their first names.
@@ -57,6 +62,23 @@ pub fn Job.give_up(self, at: Int, sailor: Hand) {
 }
 
 pub fn Job.empty(self, at: Int) { @manager.client.send(Server.crewing.empty(@id, @place(at))) }
+
+// Anika, Lerato and Zanele have accepted places for an ocean skipper, a watch leader and anyone.
+pub fn crewed_petrel(firm: Firm) -> Job {
+  job = plan_job(firm.manager, petrel(), [:ocean_skipper, :watch_leader, none])
+  job.book(0, firm.anika)
+  job.book(1, firm.lerato)
+  job.book(2, firm.zanele)
+  job
+}
+
+pub fn mark_as_left(manager: Hand, sailor_id: Str) {
+  manager.client.send(Server.people.shut_out(sailor_id, Seen.of(:active)))
+}
+
+pub fn let_back_in(manager: Hand, sailor_id: Str) {
+  manager.client.send(Server.people.let_in(sailor_id, Seen.of(:left)))
+}
 
 pub fn listed_yachts(reader: Hand) -> List<Text> {
   reader.client.send(Server.delivery_views.list()).map(it => it.voyage.yacht)

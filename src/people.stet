@@ -11,6 +11,7 @@ import server/password_reset
 import ./access
 import ./account_mail
 import ./berths
+import ./crewing
 import ./names
 import ./roles
 import ./roles { Role }
@@ -125,6 +126,7 @@ export mutation withdraw(staff: Staff, edit db: State, edit tx: Tx, id: Text) {
     db.berths.remove((passage_id, id))
   }
 
+  crewing.end_offers(edit db, id)
   db.people.remove(id)
   db.deleted_invitees.put(id, name)
 }
@@ -159,4 +161,5 @@ export mutation shut_out(staff: Staff, edit db: State, edit tx: Tx, id: Text, se
   members.disable(edit tx, id, members.as_staff(staff), database)
   status = if person.status.is_listed { Status.left } else { Status.turned_away }
   db.people.put(id, Person { ..person, status })
+  crewing.end_offers(edit db, id)
 }

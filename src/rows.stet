@@ -112,6 +112,10 @@ pub type Stage = open | logged(passage_id: Text) | canceled
 pub data Delivery { voyage: Voyage, places: List<Place>, stage: Stage = :open, revision: Int = 0 }
   where 1 <= places.size <= max_places and suits_skipper(places[0].needs)
 
+pub fn Delivery.accepted_ids(self) -> List<Text> {
+  @places.filter_map(place => if place.holder is :accepted(id) { some(copy id) } else { none })
+}
+
 pub fn Delivery.is_accepted_by(self, sailor_id: Str) -> Bool {
   @places.any(place => place.holder is :accepted(id) and id == sailor_id)
 }

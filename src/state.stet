@@ -303,5 +303,10 @@ pub State is saved_state.Stored {
       "nobody has accepted two open deliveries at once",
       delivery_rules.no_double_booking(before, after),
     )
+
+    checks.guard_rule(
+      "only an open delivery has offers, and only for people in the firm",
+      delivery_rules.offers_can_be_answered(before, after),
+    )
   }
 }

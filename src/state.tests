@@ -456,3 +456,11 @@ test "nobody has two places on one delivery, or has accepted two at once" {
   ]))
   expect delivery_rules.no_double_booking(sample(), after)
 }
+
+test "only an open delivery has offers, and only for people in the firm" {
+  rule = "only an open delivery has offers, and only for people in the firm"
+  expect broken_by("meg", db => hand_over(edit db, 2, :offered("cy"))) is none
+  expect broken_by("meg", db => hand_over(edit db, 2, :offered(each("wes", "lee", "dee")))) == rule
+  expect broken_by("meg", db => db.people.put("bo", Person("bo", :left))) == rule
+  expect broken_by("meg", db => alter(edit db, it => { it.stage = :canceled })) == rule
+}
