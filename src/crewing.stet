@@ -114,7 +114,7 @@ pub fn find_empty(delivery: Delivery, seen: Seen<Place>) -> Int {
 
 // ## Who is eligible
 
-type Obstacle = has_left | unqualified | has_another_place | booked(Voyage)
+pub type Obstacle = has_left | unqualified | has_another_place | booked(Voyage)
 
 // Returns why a sailor who holds `level` isn't eligible for the delivery's place at `at`.
 fn obstacle(
@@ -135,7 +135,7 @@ fn obstacle(
 }
 
 // This follows "You are" or "Ann is".
-fn Obstacle.in_words(self) -> Text {
+pub fn Obstacle.in_words(self) -> Text {
   match self {
     :has_left => "no longer in the firm"
     :unqualified => "not qualified for this place"

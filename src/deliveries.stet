@@ -1,9 +1,13 @@
-// Planning a delivery.
-import calls
+// Planning, changing and canceling a delivery.
+import calls { Edit, Seen }
 import server/backend { Staff, Tx }
 import ../share/cape_town
 import ../share/level { Level }
 import ../share/places { max_places, suits_skipper }
+import ./access { Viewer }
+import ./bookings
+import ./crewing
+import ./passages
 import ./rows { Delivery, Place, Voyage }
 import ./state { State }
 
@@ -22,6 +26,78 @@ export mutation plan(_: Staff, edit db: State, edit tx: Tx, plan: Plan) -> Text 
   id = tx.new_id()
   db.deliveries.insert(id, Delivery { voyage: plan.voyage, places })
   id
+}
+
+export mutation change(staff: Staff, edit db: State, id: Text, change: Edit<Voyage>) -> Voyage {
+  viewer = access.manager(staff)
+  was = access.open_delivery(db, viewer, id)
+  voyage = change.over(was.voyage)
+  if voyage == was.voyage { return voyage }
+  passages.check_year(voyage)
+  places = if voyage.departs_as(was.voyage) {
+    check_crew_is_free(db, viewer, id, was, voyage)
+    was.places
+  } else {
+    was.places.map(place => offered_again(db, place))
+  }
+
+  db.deliveries.put(id, Delivery { ..was, voyage, places, revision: was.revision + 1 })
+  voyage
+}
+
+fn check_crew_is_free(db: State, viewer: Viewer, id: Str, delivery: Delivery, voyage: Voyage) {
+  for sailor_id in delivery.accepted_ids() {
+    other = bookings.clash(db, id, voyage, sailor_id) else continue
+    name = access.sailor(db, viewer, sailor_id).profile.name
+    fail calls.invalid("{name} is {crewing.Obstacle.booked(other).in_words()}.")
+  }
+}
+
+// Someone who has left can't have an offer, so their place is emptied.
+fn offered_again(db: State, place: Place) -> Place {
+  :accepted(sailor_id) = place.holder else return place
+  is_in_firm = db.people.get(sailor_id)?.status == :active
+  place.held_by(if is_in_firm { :offered(sailor_id) } else { :nobody })
+}
+
+export mutation cancel(staff: Staff, edit db: State, id: Text, seen: Seen<Voyage>) {
+  delivery = access.open_delivery(db, access.manager(staff), id)
+  seen.check_unchanged(delivery.voyage)
+  db.deliveries.put(id, delivery.closed(:canceled))
+}
+
+// ## Places
+
+export mutation add_place(staff: Staff, edit db: State, edit tx: Tx, id: Text, needs: Level?) {
+  delivery = access.open_delivery(db, access.manager(staff), id)
+  check_place_count(delivery.places.size + 1)
+  places = delivery.places + [Place { id: tx.new_id(), needs }]
+  db.deliveries.put(id, Delivery { ..delivery, places })
+}
+
+export mutation set_level(
+  staff: Staff,
+  edit db: State,
+  id: Text,
+  seen: Seen<Place>,
+  needs: Level?,
+) {
+  var delivery = access.open_delivery(db, access.manager(staff), id)
+  at = crewing.find_empty(delivery, seen)
+  if at == 0 { check_skipper_level(needs) }
+  delivery.places[at] = Place { ..delivery.places[at].held_by(:nobody), needs }
+  db.deliveries.put(id, delivery)
+}
+
+export mutation remove_place(staff: Staff, edit db: State, id: Text, seen: Seen<Place>) {
+  delivery = access.open_delivery(db, access.manager(staff), id)
+  if seen.value.id == delivery.places[0].id {
+    fail calls.invalid("The skipper's place can't be removed.")
+  }
+
+  at = crewing.find_empty(delivery, seen)
+  places = delivery.places[..at] + delivery.places[at + 1..]
+  db.deliveries.put(id, Delivery { ..delivery, places })
 }
 
 fn check_place_count(count: Int) {

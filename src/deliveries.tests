@@ -1,9 +1,12 @@
+import tasks
 import server/scenarios { wait }
 import ./account { joined, play_with_newcomers }
+import ./crewing
 import ./delivery_views
-import ./firm { hand, the_manager }
-import ./fleet { listed_yachts, petrel, plan_job, run_of }
+import ./firm { hand, the_manager, voyage }
+import ./fleet { crewed_petrel, Job, listed_yachts, mark_as_left, petrel, plan_job, run_of }
 import ./main { play }
+import ./sample { sample_firm }
 
 test "a manager plans deliveries, and a sailor reads them in order of departure" with scenarios {
   play(() => {
@@ -54,5 +57,143 @@ test "a plan has one to eight places, and the first is for a skipper" with scena
 
     expect listed_yachts(manager).is_empty()
     expect plan_job(manager, petrel(), List.filled(8, skipper)).card().places.size == 8
+  })
+}
+
+// ## Changes
+
+test "a new arrival keeps the crew unless it double-books them, and a new departure asks again"
+    with scenarios {
+  play(() => {
+    firm = sample_firm()
+    (job, dassie) =
+      (crewed_petrel(firm), plan_job(firm.manager, run_of("Dassie", "03-20", "03-27")))
+    expect dassie.eligible(0) == ["Sipho", "Yusuf", "Pieter", "Thandi"]
+    dassie.change(run_of("Dassie", "03-24", "03-27"))
+    expect dassie.eligible(0) == ["Sipho", "Yusuf", "Anika", "Pieter", "Thandi"]
+    dassie.book(0, firm.anika)
+
+    expect job.change(run_of("Petrel", "03-10", "03-25")) fails e
+      and e.message == "Anika Joubert is booked on Dassie then, from 2027-03-24 to 2027-03-27."
+    job.change(run_of("Petrel", "03-10", "03-23"))
+    expect job.standing() == :ready
+
+    job.change(run_of("Petrel", "03-12", "03-26"))
+    expect job.standing() == :needs_crew
+    expect job.holders()
+      == [:offered(firm.anika.id), :offered(firm.lerato.id), :offered(firm.zanele.id)]
+    job.accept(1, firm.lerato)
+    job.accept(2, firm.zanele)
+    expect job.accept(0, firm.anika) fails e and e.message.contains("booked on Dassie")
+    dassie.cancel()
+    job.accept(0, firm.anika)
+    expect job.standing() == :ready
+  })
+}
+
+test "only a new date or port of departure undoes acceptances, and it empties a leaver's place"
+    with scenarios {
+  play(() => {
+    (manager, ann, bo) = (the_manager(), hand("Ann", :ocean_skipper), hand("Bo"))
+    job = plan_job(manager, petrel(), [:ocean_skipper, none])
+    job.book(0, ann)
+    job.book(1, bo)
+    mark_as_left(manager, bo.id)
+    job.change(Voyage { ..petrel(), yacht: "Skua", destination: "Rio", miles: 3_300 })
+    expect job.holders() == [:accepted(ann.id), :accepted(bo.id)]
+    job.change(each(Voyage { ..petrel(), origin: "Hout Bay" }, run_of("Petrel", "02-20", "03-24")))
+    expect job.holders() == [:offered(ann.id), :nobody]
+    expect job.change(voyage("0027-03-10", "0027-03-24")) fails e and e.field == "departed"
+  })
+}
+
+test "Accept is stopped by new details, even if they've changed back, and not by other places"
+    with scenarios {
+  play(() => {
+    (manager, ann, bo) = (the_manager(), hand("Ann"), hand("Bo"))
+    job = plan_job(manager, petrel(), [:ocean_skipper, none, none])
+    job.offer(2, ann.id)
+    stale = job.terms(2)
+    for details in [Voyage { ..petrel(), miles: 1_701 }, petrel()] {
+      job.change(details)
+      expect ann.client.send(Server.crewing.accept(job.id, stale)) fails e
+        and e.code == "changed_elsewhere"
+    }
+
+    fresh = job.terms(2)
+    job.change(petrel())
+    job.remove_place(1)
+    job.add_place(none)
+    job.book(2, bo)
+    ann.client.send(Server.crewing.accept(job.id, fresh))
+    expect job.holders() == [:nobody, :accepted(ann.id), :accepted(bo.id)]
+  })
+}
+
+test "of a later arrival and a clashing acceptance at the same moment, just one succeeds"
+    with scenarios {
+  play(() => {
+    (manager, ann) = (the_manager(), hand("Ann", :ocean_skipper))
+    (first, next) =
+      (plan_job(manager, petrel()), plan_job(manager, run_of("Dassie", "03-24", "03-27")))
+    first.book(0, ann)
+    next.offer(0, ann.id)
+    (later, terms) = (Edit.of(petrel(), run_of("Petrel", "03-10", "03-25")), next.terms(0))
+    simulate(only: [], () => {
+      statuses = tasks.map_index(2, i => if i == 0 {
+        manager.client.post_call(Server.deliveries.change(first.id, later)).status()
+      } else {
+        ann.client.post_call(Server.crewing.accept(next.id, terms)).status()
+      })
+
+      expect statuses.sorted() == [200, 400]
+    })
+  })
+}
+
+test "only an empty place has its level changed or is removed, and never the skipper's"
+    with scenarios {
+  play(() => {
+    (manager, ann) = (the_manager(), hand("Ann"))
+    job = plan_job(manager, petrel(), [:ocean_skipper, none])
+    expect job.remove_place(0) fails e and e.message.contains("skipper's place can't")
+    expect job.set_level(0, :watch_leader) fails e and e.message.contains("coastal or ocean")
+    job.set_level(0, :coastal_skipper)
+    job.offer(1, ann.id)
+    if each(false, true) { job.accept(1, ann) }
+    expect job.set_level(1, :deckhand) fails e and e.message == "Empty that place first."
+    expect job.remove_place(1) fails e and e.message == "Empty that place first."
+
+    job.empty(1)
+    job.set_level(1, :deckhand)
+    for _ in 0..6 { job.add_place(:watch_leader) }
+    expect job.add_place(none) fails e and e.message.contains("1 to 8 places")
+    for _ in 0..5 { job.remove_place(2) }
+    expect job.card().places.map(it => it.place.needs)
+      == [:coastal_skipper, :deckhand, :watch_leader]
+  })
+}
+
+test "a canceled delivery keeps who had accepted, has no offers and can't be changed"
+    with scenarios {
+  play(() => {
+    (manager, ann, bo) = (the_manager(), hand("Ann", :ocean_skipper), hand("Bo"))
+    job = plan_job(manager, petrel(), [:ocean_skipper, none, none])
+    job.book(0, ann)
+    job.offer(1, bo.id)
+    terms = job.terms(1)
+    expect Job { ..job, manager: ann }.cancel() fails e and e.kind is :forbidden
+    job.cancel()
+    expect job.standing() == :canceled and job.holders() == [:accepted(ann.id), :nobody, :nobody]
+    expect bo.client.send(Server.crewing.accept(job.id, terms)) fails e
+      and e.message == "This delivery has been canceled."
+    expect job.change(run_of("Petrel", "03-10", "03-25")) fails _
+    expect job.give_up(0, ann) fails _
+    expect job.offer(2, bo.id) fails _
+    expect job.add_place(none) fails _
+
+    plan_job(manager, run_of("Dassie", "03-12", "03-14")).cancel()
+    plan_job(manager, run_of("Skua", "03-20", "03-27")).book(0, ann)
+    expect listed_yachts(bo) == ["Skua", "Dassie", "Petrel"]
   })
 }

@@ -48,6 +48,21 @@ pub fn only_own_acceptance(before: State, after: State, actor: Actor) -> Bool {
   })
 }
 
+pub fn new_departure_is_offered_again(before: State, after: State) -> Bool {
+  after.deliveries.all_changes(before.deliveries, (_, old_row, new_row) => {
+    (some(was), some(now)) = (old_row, new_row) else return true
+    (now.voyage.departed == was.voyage.departed and now.voyage.origin == was.voyage.origin)
+      or now.places.all(place => place.holder is not :accepted(_))
+  })
+}
+
+pub fn only_open_ones_change(before: State, after: State) -> Bool {
+  after.deliveries.all_changes(before.deliveries, (_, old_row, new_row) => {
+    was = old_row else return true
+    was.stage is :open and new_row is not none
+  })
+}
+
 pub fn one_place_each(before: State, after: State) -> Bool {
   after.deliveries.all_changes(before.deliveries, (_, _, new_row) => {
     now = new_row else return true

@@ -1,5 +1,5 @@
 // What the scenes about deliveries share.
-import calls { Seen }
+import calls { Edit, Seen }
 import ../share/level { Level }
 import ./crewing { Terms }
 import ./deliveries { Plan }
@@ -62,6 +62,26 @@ pub fn Job.give_up(self, at: Int, sailor: Hand) {
 }
 
 pub fn Job.empty(self, at: Int) { @manager.client.send(Server.crewing.empty(@id, @place(at))) }
+
+pub fn Job.change(self, details: Voyage) {
+  _ = @manager.client.send(Server.deliveries.change(@id, Edit.of(@card().voyage, details)))
+}
+
+pub fn Job.cancel(self) {
+  @manager.client.send(Server.deliveries.cancel(@id, Seen.of(@card().voyage)))
+}
+
+pub fn Job.add_place(self, needs: Level?) {
+  @manager.client.send(Server.deliveries.add_place(@id, needs))
+}
+
+pub fn Job.set_level(self, at: Int, needs: Level?) {
+  @manager.client.send(Server.deliveries.set_level(@id, @place(at), needs))
+}
+
+pub fn Job.remove_place(self, at: Int) {
+  @manager.client.send(Server.deliveries.remove_place(@id, @place(at)))
+}
 
 // Anika, Lerato and Zanele have accepted places for an ocean skipper, a watch leader and anyone.
 pub fn crewed_petrel(firm: Firm) -> Job {

@@ -102,12 +102,15 @@ fn name_on(edit db: State, viewer: Viewer, passage_id: Str, sailor_id: Str) {
   db.berths.put((passage_id, sailor_id), Berth { is_confirmed: false })
 }
 
-fn check_dates(voyage: Voyage, now: Moment) {
-  // A date field takes the year 27 as 0027.
+// A date field takes the year 27 as 0027.
+pub fn check_year(voyage: Voyage) {
   if voyage.departed.year < 1900 {
     fail calls.invalid("Write the year in full, as in 2027.", field: "departed")
   }
+}
 
+fn check_dates(voyage: Voyage, now: Moment) {
+  check_year(voyage)
   if voyage.arrived > cape_town.date(now) {
     fail calls.invalid("Log a passage once it has arrived.", field: "arrived")
   }

@@ -75,6 +75,11 @@ pub fn Voyage.overlaps(self, other: Voyage) -> Bool {
     or (@departed == other.departed and @arrived == other.arrived)
 }
 
+// Whether they leave from the same port on the same day.
+pub fn Voyage.departs_as(self, other: Voyage) -> Bool {
+  @departed == other.departed and @origin == other.origin
+}
+
 // Two day trips on the same date would each end before the other, so neither counts as first.
 pub spec fn Voyage.is_over_before(self, next: Voyage) -> Bool {
   @arrived <= next.departed and @departed < next.arrived
@@ -111,6 +116,12 @@ pub type Stage = open | logged(passage_id: Text) | canceled
 // The first place is the skipper's. `revision` counts the changes to `voyage`.
 pub data Delivery { voyage: Voyage, places: List<Place>, stage: Stage = :open, revision: Int = 0 }
   where 1 <= places.size <= max_places and suits_skipper(places[0].needs)
+
+// It keeps those who had accepted, and its offers end.
+pub fn Delivery.closed(self, stage: Stage) -> Delivery {
+  places = @places.map(it => if it.holder is :offered(_) { it.held_by(:nobody) } else { it })
+  Delivery { ..self, places, stage }
+}
 
 pub fn Delivery.accepted_ids(self) -> List<Text> {
   @places.filter_map(place => if place.holder is :accepted(id) { some(copy id) } else { none })

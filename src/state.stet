@@ -260,6 +260,16 @@ pub State is saved_state.Stored {
       delivery_rules.only_own_acceptance(before, after, actor),
     )
 
+    tx.guard_rule(
+      "nobody stays accepted for a new date or port of departure",
+      delivery_rules.new_departure_is_offered_again(before, after),
+    )
+
+    tx.guard_rule(
+      "no delivery is removed, and only an open one changes",
+      delivery_rules.only_open_ones_change(before, after),
+    )
+
     // These never run, so they can speak of all the rows. Only state.tests skips proofs.
     if not tx.skips_proof {
       proved require rules.entries_have_the_changes(before, after)

@@ -2,7 +2,7 @@
 // rule were weakened or removed.
 import ../share/level { Level }
 import ./firm { voyage }
-import ./rows { Deed, Holder, Place, Profile }
+import ./rows { Deed, Holder, Place, Profile, Voyage }
 
 // Ann is a coastal skipper who has logged a passage. Bo and Cy have confirmed it, and Meg hasn't.
 // Ann has vouched for Bo. Wes is waiting to be let in, Lee has left, and Dee's invitation has been
@@ -463,4 +463,24 @@ test "only an open delivery has offers, and only for people in the firm" {
   expect broken_by("meg", db => hand_over(edit db, 2, :offered(each("wes", "lee", "dee")))) == rule
   expect broken_by("meg", db => db.people.put("bo", Person("bo", :left))) == rule
   expect broken_by("meg", db => alter(edit db, it => { it.stage = :canceled })) == rule
+}
+
+test "nobody stays accepted for a new date or port of departure" {
+  planned = south([:nobody]).voyage
+  moved = each(voyage("1970-01-02", "1970-01-09"), Voyage { ..planned, origin: "Knysna" })
+  expect broken_by("meg", db => alter(edit db, it => { it.voyage = moved }))
+    == "nobody stays accepted for a new date or port of departure"
+  expect broken_by("meg", db => {
+    alter(edit db, it => { it.voyage = moved })
+    hand_over(edit db, 0, :offered("ann"))
+  }) is none
+}
+
+test "no delivery is removed, and only an open one changes" {
+  expect broken_by("meg", db => db.deliveries.remove("south"))
+    == "no delivery is removed, and only an open one changes"
+  var before = sample()
+  alter(edit before, it => { it = it.closed(each(:canceled, :logged("north"))) })
+  expect delivery_rules.only_open_ones_change(sample(), before)
+  expect not delivery_rules.only_open_ones_change(before, sample())
 }
