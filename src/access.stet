@@ -151,9 +151,14 @@ pub fn open_delivery(db: State, viewer: Viewer, id: Str) -> Delivery {
   saved = delivery(db, viewer, id)
   match saved.stage {
     :open => saved
-    :logged(_) => fail calls.invalid("This delivery has already been logged.")
-    :canceled => fail calls.invalid("This delivery has been canceled.")
+    :logged(passage_id) if db.passages.has(passage_id) =>
+      fail calls.invalid("This delivery has already been logged.")
+    :logged(_) | :canceled => fail calls.invalid("This delivery has been canceled.")
   }
+}
+
+pub fn may_log(viewer: Viewer, saved: Delivery) -> Bool {
+  saved.stage is :open and saved.places[0].holder == :accepted(viewer.id)
 }
 
 pub fn check_is_own(viewer: Viewer, place: Place) {

@@ -9,7 +9,8 @@ import ./state { State }
 
 pub fn only_manager_plans(before: State, after: State, actor: Actor) -> Bool {
   actor.is_manager or after.deliveries.all_changes(before.deliveries, (_, old_row, new_row) => {
-    old_row is some(was) and new_row is some(now) and is_answer(was, now, actor.id)
+    (some(was), some(now)) = (old_row, new_row) else return false
+    is_answer(was, now, actor.id) or (now.stage is :logged(_) and is_only_closed(was, now))
   })
 }
 
@@ -25,6 +26,16 @@ fn is_answered(was: Place, now: Place, sailor_id: Str) -> Bool {
   now == was
     or (was.holder.sailor_id() == sailor_id
       and (now == was.held_by(:nobody) or now == was.held_by(:accepted(sailor_id))))
+}
+
+// Whether the details, the places and those who had accepted are all as they were.
+fn is_only_closed(was: Delivery, now: Delivery) -> Bool {
+  now.voyage == was.voyage
+    and now.places.size == was.places.size
+    and every at, place in was.places {
+      now.places[at] == place
+        or (place.holder is :offered(_) and now.places[at] == place.held_by(:nobody))
+    }
 }
 
 pub fn only_planned_ahead(before: State, after: State, now: Moment) -> Bool {
@@ -59,7 +70,17 @@ pub fn new_departure_is_offered_again(before: State, after: State) -> Bool {
 pub fn only_open_ones_change(before: State, after: State) -> Bool {
   after.deliveries.all_changes(before.deliveries, (_, old_row, new_row) => {
     was = old_row else return true
-    was.stage is :open and new_row is not none
+    was.stage is :open and new_row is some(now) and (now.stage is :open or is_only_closed(was, now))
+  })
+}
+
+pub fn only_skipper_logs(before: State, after: State, actor: Actor) -> Bool {
+  after.deliveries.all_changes(before.deliveries, (_, old_row, new_row) => {
+    some(:logged(passage_id)) = new_row?.stage else return true
+    old_row is some(was)
+      and was.places[0].holder == :accepted(actor.id)
+      and not before.passages.has(passage_id)
+      and after.passages.get(passage_id)?.logger_id == actor.id
   })
 }
 

@@ -40,6 +40,9 @@ pub data DeliveryCard {
   revision: Int,
   standing: Standing,
   places: List<PlaceCard>,
+  passage_id: Text?,  // if it's logged, and that passage hasn't been deleted
+  may_change: Bool,
+  may_log: Bool,
 }
 
 export query one(user: User, db: State, id: Text) -> DeliveryCard {
@@ -48,16 +51,20 @@ export query one(user: User, db: State, id: Text) -> DeliveryCard {
 }
 
 fn card(db: State, viewer: Viewer, roll: Roll, id: Str, delivery: Delivery) -> DeliveryCard {
+  standing = readiness.standing(db, roll, delivery)
   DeliveryCard {
     id,
     voyage: delivery.voyage,
     revision: delivery.revision,
-    standing: readiness.standing(db, roll, delivery),
+    standing,
     places: delivery.places.map(place => PlaceCard {
       place,
       sailor: place.holder.sailor_id().map(sailor_id => roll.sailor(sailor_id)),
       is_mine: place.holder.sailor_id() == viewer.id,
       risk: if delivery.stage is :open { readiness.risk(roll, place) } else { none },
     }),
+    passage_id: if delivery.stage is :logged(passage_id) and standing is :logged { passage_id } else { none },
+    may_change: viewer.is_manager and delivery.stage is :open,
+    may_log: access.may_log(viewer, delivery),
   }
 }

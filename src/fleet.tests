@@ -1,6 +1,8 @@
 // What the scenes about deliveries share.
 import calls { Edit, Seen }
+import server/scenarios { wait }
 import ../share/level { Level }
+import ./arrivals
 import ./crewing { Terms }
 import ./deliveries { Plan }
 import ./delivery_views { DeliveryCard }
@@ -82,6 +84,13 @@ pub fn Job.set_level(self, at: Int, needs: Level?) {
 pub fn Job.remove_place(self, at: Int) {
   @manager.client.send(Server.deliveries.remove_place(@id, @place(at)))
 }
+
+pub fn Job.log(self, skipper: Hand, details: Voyage) {
+  _ = skipper.client.send(Server.arrivals.log(@id, Edit.of(@card().voyage, details)))
+}
+
+// A scene starts on 1 March, and this waits so many days.
+pub fn wait_days(count: Int) { wait(24h * count) }
 
 // Anika, Lerato and Zanele have accepted places for an ocean skipper, a watch leader and anyone.
 pub fn crewed_petrel(firm: Firm) -> Job {

@@ -4,6 +4,7 @@ import server/http
 import ./account
 import ./account_mail
 import ./appointments
+import ./arrivals
 import ./crew
 import ./crewing
 import ./deliveries
@@ -29,6 +30,7 @@ pub fn config() -> http.Config {
 pub fn add(edit router: backend.Router) {
   account.add_routes(edit router)
   appointments.add_routes(edit router)
+  arrivals.add_routes(edit router)
   crew.add_routes(edit router)
   crewing.add_routes(edit router)
   deliveries.add_routes(edit router)

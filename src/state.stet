@@ -270,6 +270,11 @@ pub State is saved_state.Stored {
       delivery_rules.only_open_ones_change(before, after),
     )
 
+    tx.guard_rule(
+      "only its skipper logs a delivery, as a new passage",
+      delivery_rules.only_skipper_logs(before, after, actor),
+    )
+
     // These never run, so they can speak of all the rows. Only state.tests skips proofs.
     if not tx.skips_proof {
       proved require rules.entries_have_the_changes(before, after)

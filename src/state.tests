@@ -483,4 +483,24 @@ test "no delivery is removed, and only an open one changes" {
   alter(edit before, it => { it = it.closed(each(:canceled, :logged("north"))) })
   expect delivery_rules.only_open_ones_change(sample(), before)
   expect not delivery_rules.only_open_ones_change(before, sample())
+  hand_over(edit before, 0, :nobody)
+  expect not delivery_rules.only_open_ones_change(sample(), before)
+}
+
+test "only its skipper logs a delivery, as a new passage" {
+  rule = "only its skipper logs a delivery, as a new passage"
+  expect broken_by("ann", db => {
+    log_as_ann(edit db, "1969-12-30", "1970-01-01")
+    alter(edit db, it => { it = it.closed(:logged("new")) })
+  }) is none
+
+  expect broken_by("meg", db => {
+    db.passages.put("new", Passage { ..passage_on("1969-12-30", "1970-01-01"), logger_id: "meg" })
+    db.berths.put(("new", "meg"), Berth { is_confirmed: true })
+    alter(edit db, it => { it = it.closed(:logged("new")) })
+  }) == rule
+
+  expect broken_by("ann", db => alter(edit db, it => {
+    it = it.closed(:logged(each("north", "new")))
+  })) == rule
 }

@@ -1,0 +1,89 @@
+import calls { Seen }
+import tasks
+import server/scenarios
+import ./crew
+import ./firm { confirm, Hand, hand, log_passage, signed_in_hand, the_manager }
+import ./fleet { crewed_petrel, mark_as_left, petrel, plan_job, run_of, wait_days }
+import ./home
+import ./main { play }
+import ./passage_views
+import ./sample { sample_firm }
+
+fn miles_of(sailor: Hand) -> Int? {
+  sailor.client.send(Server.crew.list()).first_where(row => row.id == sailor.id)?.miles
+}
+
+test "the skipper logs a delivery once it has arrived, even at risk, and makes one passage"
+    with scenarios {
+  set_time_limit(5m)
+  play(() => {
+    firm = sample_firm()
+    job = crewed_petrel(firm)
+    wait_days(22)
+    expect job.log(firm.anika, petrel()) fails e and e.message.contains("once it has arrived")
+    mark_as_left(firm.manager, firm.zanele.id)
+    wait_days(3)
+    for other in [copy firm.lerato, copy firm.manager] {
+      expect job.log(other, petrel()) fails e and e.kind is :forbidden
+    }
+
+    sailed = Voyage { ..run_of("Petrel", "03-10", "03-25"), miles: 1_760 }
+    devices = [copy firm.anika, signed_in_hand("Anika")]
+    logging = Server.arrivals.log(job.id, Edit.of(petrel(), sailed))
+    simulate(only: [], () => {
+      statuses = tasks.map_index(2, i => devices[i].client.post_call(logging).status())
+      expect statuses.sorted() == [200, 400]
+      expect firm.tom.client.send(Server.passage_views.list()).size == 5 + 1
+    })
+
+    card = job.card()
+    passage = firm.tom.client.send(Server.passage_views.one(card.passage_id else "no link"))
+    expect passage.voyage == sailed and card.voyage == petrel()
+    expect passage.crew.map(it => (it.sailor.id, it.is_confirmed))
+      == [(firm.anika.id, true), (firm.lerato.id, false)]
+    expect firm.lerato.client.send(Server.home.agenda()).to_confirm.map(it => it.id) == [passage.id]
+    expect miles_of(firm.lerato) == 2_710
+    confirm(firm.lerato, passage.id)
+    expect miles_of(firm.lerato) == 2_710 + 1_760
+
+    expect card.standing == :logged and card.places.all(it => it.risk is none)
+    expect card.places[2].place.holder == :accepted(firm.zanele.id)
+    expect job.change(sailed) fails e and e.message.contains("already been logged")
+    expect job.cancel() fails e and e.message.contains("already been logged")
+  })
+}
+
+test "a delivery's passage can't clash, and the delivery shows as canceled once that's deleted"
+    with scenarios {
+  play(() => {
+    firm = sample_firm()
+    (job, anika, separate) = (crewed_petrel(firm), firm.anika, run_of("Skua", "03-12", "03-14"))
+    wait_days(23)
+    separate_id = log_passage(anika, [], separate)
+    expect job.log(anika, petrel()) fails e and e.message.contains("two passages at once")
+    expect job.standing() == :ready
+    anika.client.send(Server.passages.delete(separate_id, Seen.of(separate)))
+    job.log(anika, petrel())
+
+    passage_id = job.card().passage_id else panic("it has no link")
+    anika.client.send(Server.passages.delete(passage_id, Seen.of(petrel())))
+    expect job.standing() == :canceled and job.card().passage_id is none
+    expect job.log(anika, petrel()) fails e and e.message == "This delivery has been canceled."
+  })
+}
+
+test "an offer doesn't make a skipper or a shipmate, and logging ends it" with scenarios {
+  play(() => {
+    (manager, ann, bo) = (the_manager(), hand("Ann", :ocean_skipper), hand("Bo"))
+    today = run_of("Dassie", "03-01", "03-01")
+    job = plan_job(manager, today, [:ocean_skipper, none])
+    job.offer(0, ann.id)
+    job.offer(1, bo.id)
+    expect job.log(ann, today) fails e and e.kind is :forbidden
+    job.accept(0, ann)
+    job.log(ann, today)
+    expect job.holders() == [:accepted(ann.id), :nobody]
+    expect bo.client.send(Server.home.agenda()).to_confirm.is_empty()
+    expect plan_job(manager, today).eligible(0) == ["Ann"]
+  })
+}
