@@ -162,6 +162,11 @@ dialog > :is(h2, hgroup) { margin-bottom: 1rem }
 .links p a:hover { text-decoration: underline }
 .links p svg { margin-inline-end: .375em; vertical-align: -.15em }
 
+/* Deliveries */
+.delivery h1, .delivery .facts, .places, .risks { overflow-wrap: anywhere }
+.risks { display: grid; gap: .25rem; margin: 0; padding: 0; list-style: none }
+.risks li { margin: 0 }
+
 /* The logbook */
 .log { max-width: 52rem; margin: 0; padding: 0; list-style: none }
 .log > li { display: grid; grid-template-columns: auto 1fr auto; gap: .75rem; margin: 0; padding-block: .75rem; border-bottom: 1px solid var(--border) }

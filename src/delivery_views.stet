@@ -63,7 +63,11 @@ fn card(db: State, viewer: Viewer, roll: Roll, id: Str, delivery: Delivery) -> D
       is_mine: place.holder.sailor_id() == viewer.id,
       risk: if delivery.stage is :open { readiness.risk(roll, place) } else { none },
     }),
-    passage_id: if delivery.stage is :logged(passage_id) and standing is :logged { passage_id } else { none },
+    passage_id: if delivery.stage is :logged(passage_id) and standing is :logged {
+      passage_id
+    } else {
+      none
+    },
     may_change: viewer.is_manager and delivery.stage is :open,
     may_log: access.may_log(viewer, delivery),
   }

@@ -7,6 +7,8 @@ import ./layout { Doorway, Layout }
 import ./account_screen
 import ./appointments_screen
 import ./crew_screen
+import ./deliveries_screen
+import ./delivery_screen
 import ./home_screen
 import ./logbook_screen
 import ./passage_screen

@@ -33,6 +33,9 @@ pub view Shell(children: view()) in Layout {
         <NavLink href="/" section=""><Icon name={icons.compass}/>"Home"</NavLink>
         if not @me.is_waiting {
           <NavLink href="/crew" section="crew"><Icon name={icons.users}/>"Crew"</NavLink>
+          <NavLink href="/deliveries" section="deliveries">
+            <Icon name={icons.ship}/>"Deliveries"
+          </NavLink>
           <NavLink href="/passages" section="passages">
             <Icon name={icons.route}/>"Passages"
           </NavLink>

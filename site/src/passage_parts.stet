@@ -15,14 +15,14 @@ pub fn particulars(voyage: Voyage) -> Text {
   "{voyage.yacht} · {locale.date(voyage.arrived)} · {distance(voyage.miles)}"
 }
 
-pub view VoyageFields(edit voyage: Draft<Voyage>) {
+pub view VoyageFields(edit voyage: Draft<Voyage>, is_planned: Bool = false) {
   <div class="pairs">
     <Field label="Yacht" value={edit @voyage.yacht} required autocomplete="off"/>
     <Field label="Nautical miles" inputmode="numeric" value={edit @voyage.miles} required/>
     <Field label="From" value={edit @voyage.origin} required/>
     <Field label="To" value={edit @voyage.destination} required/>
-    <Field label="Departed" type="date" value={edit @voyage.departed} required/>
-    <Field label="Arrived" type="date" value={edit @voyage.arrived} required/>
+    <Field label={if is_planned { "Departs" } else { "Departed" }} type="date" value={edit @voyage.departed} required/>
+    <Field label={if is_planned { "Arrives" } else { "Arrived" }} type="date" value={edit @voyage.arrived} required/>
   </div>
 }
 

@@ -1,0 +1,130 @@
+// The firm's deliveries, and the form for planning one.
+import drafts
+import editing { Draft }
+import icons { Icon }
+import router
+import extra/data_table { DataTable }
+import ../../share/places { max_places }
+import ../../src/account
+import ../../src/deliveries { Plan }
+import ../../src/delivery_views
+import ./delivery_parts { dates, need_of, needs_for, place_name, StandingWord }
+import ./layout { Shell }
+import ./passage_parts { route, VoyageFields }
+
+view DeliveriesScreen() at "/deliveries" in Shell {
+  live me = await Server.account.me()
+  live rows = await Server.delivery_views.list()
+  live columns = [
+    data_table.column("voyage.yacht", "Delivery", also_shows: [
+      "voyage.origin", "voyage.destination",
+    ]),
+    data_table.column("voyage.departed", "Dates"),
+    data_table.column("crew", "Accepted crew", sortable: false, cell_class: "wrap"),
+    data_table.column("standing", "Status"),
+  ]
+  live table = data_table.table(@rows, row => row.id, @columns)
+
+  <title>"Deliveries"</title>
+  <header>
+    <hgroup>
+      <h1>"Deliveries"</h1>
+      <p>"A delivery is ready once every place is accepted by someone qualified for it."</p>
+    </hgroup>
+    if @me.is_manager {
+      <a class="button primary" href="/plan-delivery"><Icon name={icons.plus}/>"Plan a delivery"</a>
+    }
+  </header>
+  <DataTable table={@table} label="Deliveries" empty="No delivery has been planned yet.">
+    view cell(row, field) {
+      match field {
+        "voyage.yacht" => <div class="two-lines">
+          <a class="row-link" href="/deliveries/{row.id}">{row.voyage.yacht}</a>
+          <small>{route(row.voyage)}</small>
+        </div>
+        "voyage.departed" => "{dates(row.voyage)}"
+        "crew" => "{row.crew}"
+        else => <StandingWord standing={row.standing}/>
+      }
+    }
+  </DataTable>
+}
+
+view PlanScreen() at "/plan-delivery" in Shell {
+  live me = await Server.account.me()
+
+  <title>"Plan a delivery"</title>
+  <hgroup>
+    <h1>"Plan a delivery"</h1>
+    <p>
+      if @me.is_manager {
+        "Once it's planned, you can offer each place to someone who is eligible."
+      } else {
+        "Only a manager plans deliveries."
+      }
+    </p>
+  </hgroup>
+  if @me.is_manager { <PlanForm/> }
+}
+
+view PlanForm() {
+  var draft = Draft<Plan>.blank().preset((edit new) => new.places.set([:coastal_skipper]))
+
+  <form
+    class="card voyage-form"
+    edits={edit @draft}
+    key={1}
+    on.submit={
+      id = await Server.deliveries.plan(form)
+      router.push("/deliveries/{id}")
+    }
+  >
+    <VoyageFields voyage={edit @draft.voyage} is_planned={true}/>
+    <fieldset class="stack">
+      <legend>"Places, and the level that each needs"</legend>
+      <div class="pairs">
+        for at, _ in @draft.places key at {
+          <label>
+            {place_name(at)}
+            <select value={edit @draft.places[at]}>
+              for i, needs in needs_for(at) key i {
+                <option value={needs?.name else ""}>{need_of(needs)}</option>
+              }
+            </select>
+          </label>
+        }
+      </div>
+      <div class="row">
+        <button
+          type="button"
+          disabled={@draft.places.size >= max_places}
+          on.click={_ = @draft.places.add()}
+        >
+          "Add a place"
+        </button>
+        <button
+          type="button"
+          class="ghost"
+          disabled={@draft.places.size <= 1}
+          on.click={_ = @draft.places.pop()}
+        >
+          "Remove the last"
+        </button>
+      </div>
+    </fieldset>
+    // Without this, a reload would lose the places that were added.
+    <drafts.Autosave name="delivery"/>
+    <footer>
+      <button
+        type="button"
+        on.click={
+          form.reset()
+          router.push("/deliveries")
+        }
+      >
+        "Cancel"
+      </button>
+      <button class="primary">"Plan delivery"</button>
+    </footer>
+  </form>
+}

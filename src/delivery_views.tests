@@ -1,0 +1,76 @@
+import test_tabs { BrowserTab, css }
+import server/scenarios
+import ./firm { appoint, hand, the_manager }
+import ./fleet { crewed_petrel, mark_as_left, plan_job, run_of }
+import ./main { play }
+import ./sample { sample_firm }
+
+fn fill_in_petrel(tab: BrowserTab, departs: Str) {
+  for (label, text) in [
+    ("Yacht", "Petrel"), ("Nautical miles", "1700"), ("From", "Cape Town"), ("To", "St Helena"),
+    ("Arrives", "2027-03-24"),
+  ] {
+    tab.type(label, text)
+  }
+
+  tab.type("Departs", departs)
+}
+
+test "a manager plans a delivery, and keeps the form through a refusal and a reload"
+    with scenarios, test_tabs {
+  play(() => {
+    tab = the_manager().client.open_tab("/deliveries")
+    expect tab.is_visible("No delivery has been planned yet.")
+    tab.click("Plan a delivery")
+    fill_in_petrel(tab, "2027-02-28")
+    expect tab.texts(css("option")) == ["Coastal skipper", "Ocean skipper"]
+    expect tab.is_disabled("Remove the last")
+    for _ in 0..7 { tab.click("Add a place") }
+    expect tab.is_disabled("Add a place")
+    for _ in 0..5 { tab.click("Remove the last") }
+    tab.type("Skipper", "Ocean skipper")
+    tab.type("Place 2", "Watch leader")
+    tab.click("Plan delivery")
+    expect tab.texts(css(".pairs .field-error")) == ["A new delivery departs today or later."]
+
+    tab.type("Departs", "2027-03-10")
+    tab.reload()
+    tab.click("Plan delivery")
+    expect tab.texts(css("h1, .facts > span")) == ["Petrel", "Needs crew", "Cape Town to St Helena"]
+    expect tab.texts(css(".stats dd")) == ["Mar 10, 2027", "Mar 24, 2027", "1,700"]
+    expect tab.texts(css(".places small"))
+      == ["Skipper · Ocean skipper", "Place 2 · Watch leader", "Place 3 · No level needed"]
+    tab.visit("/plan-delivery")
+    expect tab.value("Yacht") == "" and tab.count(css("select")) == 1
+  })
+}
+
+test "a sailor reads the deliveries, open ones first, and sees who puts one at risk"
+    with scenarios, test_tabs {
+  play(() => {
+    firm = sample_firm()
+    plan_job(firm.manager, run_of("Benguela", "03-02", "03-04")).cancel()
+    plan_job(firm.manager, run_of("Skua", "04-01", "04-08")).book(0, firm.pieter)
+    _ = crewed_petrel(firm)
+    plan_job(firm.manager, run_of("Dassie", "03-05", "05-01")).offer(0, firm.thandi.id)
+    appoint(firm.yusuf, none)
+    mark_as_left(firm.manager, firm.zanele.id)
+
+    tab = firm.tom.client.open_tab("/deliveries")
+    expect tab.texts(css("tbody a")) == ["Dassie", "Petrel", "Skua", "Benguela"]
+    expect tab.texts(css("tbody .status")) == ["Needs crew", "At risk", "Ready", "Canceled"]
+    expect tab.texts(css("tbody td:nth-child(2)"))[0] == "Mar 5, 2027 to May 1, 2027"
+    expect tab.texts(css("tbody td:nth-child(3)"))
+      == ["", "Anika Joubert, Lerato Khumalo, Zanele Nkosi", "Pieter van Wyk", ""]
+    expect not tab.is_visible("Plan a delivery")
+    tab.click("Petrel")
+    expect tab.texts(css(".risks li")) == [
+      "Lerato Khumalo is no longer qualified as watch leader.",
+      "Zanele Nkosi has left the firm.",
+    ]
+    expect tab.texts(css(".places a")) == ["Anika Joubert", "Lerato Khumalo", "Zanele Nkosi"]
+    expect tab.count(css("main button")) == 0
+    tab.visit("/plan-delivery")
+    expect tab.count(css("main form")) == 0
+  })
+}
