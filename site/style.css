@@ -164,6 +164,10 @@ dialog > :is(h2, hgroup) { margin-bottom: 1rem }
 
 /* Deliveries */
 .delivery h1, .delivery .facts, .places, .risks { overflow-wrap: anywhere }
+.places > li { flex-wrap: wrap }
+.places > li > div { flex: 1 1 8rem }
+.places .cell-buttons { margin-inline-start: auto }
+.eligible { max-height: 50dvh; overflow-y: auto }
 .risks { display: grid; gap: .25rem; margin: 0; padding: 0; list-style: none }
 .risks li { margin: 0 }
 

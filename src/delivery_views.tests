@@ -1,8 +1,9 @@
 import test_tabs { BrowserTab, css }
 import server/scenarios
 import ./firm { appoint, hand, the_manager }
-import ./fleet { crewed_petrel, mark_as_left, plan_job, run_of }
+import ./fleet { crewed_petrel, mark_as_left, petrel, plan_job, run_of }
 import ./main { play }
+import ./people
 import ./sample { sample_firm }
 
 fn fill_in_petrel(tab: BrowserTab, departs: Str) {
@@ -72,5 +73,73 @@ test "a sailor reads the deliveries, open ones first, and sees who puts one at r
     expect tab.count(css("main button")) == 0
     tab.visit("/plan-delivery")
     expect tab.count(css("main form")) == 0
+  })
+}
+
+test "a manager offers, empties and alters places, changes the details and cancels"
+    with scenarios, test_tabs {
+  play(() => {
+    firm = sample_firm()
+    job = plan_job(firm.manager, petrel(), [:ocean_skipper, :watch_leader])
+    tab = firm.manager.client.open_tab("/deliveries/{job.id}")
+    tab.click("Offer place 2")
+    expect tab.texts(css(".eligible div > span")) == [
+      "Lerato Khumalo", "Sipho Dlamini", "Yusuf Abrahams", "Anika Joubert", "Pieter van Wyk",
+      "Thandi Mokoena",
+    ]
+    tab.click("Offer it to Sipho Dlamini")
+    expect tab.count(css("dialog")) == 0 and tab.texts(css(".places .status")) == ["Offered"]
+    expect not tab.is_visible("Remove place 2") and not tab.is_visible("Remove the skipper's place")
+    tab.click("Empty place 2")
+    tab.click("Empty the place")
+    tab.click("Change level of place 2")
+    expect tab.is_checked("Watch leader")
+    tab.click("No level needed")
+    tab.click("Save")
+    tab.click("Change level of the skipper's place")
+    expect tab.texts(css(".level-option")) == ["Coastal skipper", "Ocean skipper"]
+    tab.click("Coastal skipper")
+    tab.click("Save")
+    tab.click("Add a place")
+    tab.click("Deckhand")
+    tab.click("Add place")
+    expect tab.texts(css(".places small"))
+      == ["Skipper · Coastal skipper", "Place 2 · No level needed", "Place 3 · Deckhand"]
+
+    job.book(0, firm.yusuf)
+    plan_job(firm.manager, run_of("Dassie", "03-24", "03-27")).book(0, firm.yusuf)
+    tab.click("Change details")
+    tab.type("Arrives", "2027-03-25")
+    tab.click("Save")
+    expect tab.has_text(css("dialog"), "Yusuf Abrahams is booked on Dassie")
+    tab.type("Arrives", "2027-03-23")
+    tab.click("Save")
+    expect tab.texts(css(".stats dd")) == ["Mar 10, 2027", "Mar 23, 2027", "1,700"]
+
+    tab.click("Cancel delivery")
+    tab.click("Cancel it")
+    expect tab.texts(css("main .status")) == ["Canceled", "Accepted"]
+    expect tab.count(css("main button")) == 0
+  })
+}
+
+test "a fourth place is offered to an invitee, who is deleted, and then it's removed"
+    with scenarios, test_tabs {
+  play(() => {
+    firm = sample_firm()
+    (job, office) = (crewed_petrel(firm), firm.manager.client)
+    job.add_place(none)
+    expect job.standing() == :needs_crew
+    job.offer(3, office.send(Server.people.invite("Ann", "ann@example.com", :sailor)))
+    tab = office.open_tab("/people")
+    tab.click("Delete ann@example.com")
+    tab.click("Delete invitation")
+    _ = hand("Ann")
+    expect job.holders()[3] == :nobody
+
+    tab.visit("/deliveries/{job.id}")
+    tab.click("Remove place 4")
+    expect tab.texts(css(".facts .status")) == ["Ready"]
+    expect job.remove_place(1) fails e and e.message == "Empty that place first."
   })
 }

@@ -3,12 +3,23 @@ import calls { Edit, Seen }
 import test_tabs { BrowserTab, css }
 import server/scenarios { wait }
 import ./firm { appoint_as, confirm, Hand, hand, log_passage, the_manager, vouch, voyage }
+import ./fleet { Job, plan_job, run_of }
 import ./main { play }
 import ./passages
 import ./people
 
 // Ann, Bo and Cy are deckhands, who have just sailed with Di and Ed. Ann has vouched for Ed.
-data Scene { manager: Hand, ann: Hand, bo: Hand, cy: Hand, di: Hand, ed: Hand, passage_id: Text }
+// A delivery is planned.
+data Scene {
+  manager: Hand,
+  ann: Hand,
+  bo: Hand,
+  cy: Hand,
+  di: Hand,
+  ed: Hand,
+  passage_id: Text,
+  job: Job,
+}
 
 fn set_scene() -> Scene {
   (ann, bo, cy) = (hand("Ann", :deckhand), hand("Bo", :deckhand), hand("Cy", :deckhand))
@@ -16,7 +27,8 @@ fn set_scene() -> Scene {
   passage_id = log_passage(ann, [bo, cy, di, ed], voyage("2027-02-04", "2027-02-10"))
   for shipmate in [bo, cy, di, ed] { confirm(shipmate, passage_id) }
   _ = vouch(ann, ed, passage_id, :deckhand)
-  Scene { manager: the_manager(), ann, bo, cy, di, ed, passage_id }
+  job = plan_job(the_manager(), run_of("Dassie", "03-01", "03-01"))
+  Scene { manager: job.manager, ann, bo, cy, di, ed, passage_id, job }
 }
 
 // Each dialog that has something to type in, by each way of opening it.
@@ -28,6 +40,7 @@ table Form             | button: Str                    | field: Str {
   correct              | "Correct"                      | "Yacht"
   appoint_from_profile | "Appoint"                      | "Reason (optional)"
   appoint_from_list    | "Change Ann's appointment"     | "Reason (optional)"
+  change_delivery      | "Change details"               | "Yacht"
 }
 
 const typed = "Half a thought"
@@ -40,6 +53,7 @@ fn Scene.begin_typing(self, form: Form) -> BrowserTab {
     :correct => @manager.client.open_tab("/passages/{@passage_id}")
     :appoint_from_profile => @manager.client.open_tab("/crew/{@ann.id}")
     :appoint_from_list => @manager.client.open_tab("/appointments")
+    :change_delivery => @manager.client.open_tab("/deliveries/{@job.id}")
   }
 
   tab.click(form.button)
@@ -55,6 +69,8 @@ type News =
   | passage_is_corrected
   | sailor_comes_off
   | sailor_leaves_firm
+  | delivery_is_moved
+  | delivery_is_canceled
 
 fn Scene.bring_about(self, news: News) {
   match news {
@@ -68,6 +84,8 @@ fn Scene.bring_about(self, news: News) {
     }
     :sailor_comes_off => @di.client.send(Server.passages.leave(@passage_id, had_confirmed: true))
     :sailor_leaves_firm => @manager.client.send(Server.people.shut_out(@di.id, Seen.of(:active)))
+    :delivery_is_moved => @job.change(run_of("Skua", "03-02", "03-03"))
+    :delivery_is_canceled => @job.cancel()
   }
 }
 

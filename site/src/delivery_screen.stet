@@ -1,14 +1,24 @@
 // One delivery, with its places.
+import calls
 import locale
+import widgets/dialog
+import ../../share/places { max_places }
+import ../../src/crewing
+import ../../src/deliveries
 import ../../src/delivery_views { DeliveryCard, PlaceCard }
+import ./delivery_dialogs { AddPlaceDialog, ChangeDialog, LevelDialog, OfferDialog }
 import ./delivery_parts { need_of, place_name, Risks, StandingWord }
 import ./layout { Shell }
 import ./parts { SailorLink, Stripes }
 import ./passage_parts { route }
 
+// Which dialog is open. Those about a place have its id.
+type Errand = change | add_place | offer(Text) | set_level(Text)
+
 view DeliveryScreen(id: Text) at "/deliveries/{id}" in Shell {
   live delivery = await Server.delivery_views.one(id)
   live voyage = @delivery.voyage
+  var errand: Errand? = none
 
   <title>"{@voyage.yacht}, {route(@voyage)}"</title>
   <header class="delivery">
@@ -19,9 +29,7 @@ view DeliveryScreen(id: Text) at "/deliveries/{id}" in Shell {
         <span>{route(@voyage)}</span>
       </p>
     </hgroup>
-    if @delivery.passage_id is some(passage_id) {
-      <a class="button" href="/passages/{passage_id}">"See the passage"</a>
-    }
+    <DeliveryButtons delivery={@delivery} on.begin={@errand = value}/>
   </header>
   if @delivery.standing is :at_risk {
     <div class="alert danger"><Risks delivery={@delivery}/></div>
@@ -32,20 +40,79 @@ view DeliveryScreen(id: Text) at "/deliveries/{id}" in Shell {
     <div><dt>"Nautical miles"</dt><dd>{@voyage.miles.with_commas()}</dd></div>
   </dl>
   <section>
-    <header><h2>"Places"</h2></header>
+    <header>
+      <h2>"Places"</h2>
+      if @delivery.may_change and @delivery.places.size < max_places {
+        <button on.click={@errand = :add_place}>"Add a place"</button>
+      }
+    </header>
     <ul class="list places">
       for at, card in @delivery.places key card.place.id {
-        <PlaceRow at={at} card={card}/>
+        <PlaceRow delivery={@delivery} at={at} card={card} on.begin={@errand = value}/>
       }
     </ul>
   </section>
+  if @errand is some(errand) {
+    <ErrandDialog delivery={@delivery} errand={errand} on.close={@errand = none}/>
+  }
 }
 
-view PlaceRow(at: Int, card: PlaceCard) {
+view ErrandDialog(delivery: DeliveryCard, errand: Errand, on.close) {
+  match errand {
+    :change => <ChangeDialog delivery={delivery} on.close={on.close()}/>
+    :add_place => <AddPlaceDialog delivery={delivery} on.close={on.close()}/>
+    :offer(place_id) | :set_level(place_id) => {
+      at = delivery.places.find_where(it => it.place.id == place_id) else return
+      place = delivery.places[at].place
+      if errand is :offer(_) {
+        <OfferDialog id={delivery.id} at={at} place={place} key={place_id} on.close={on.close()}/>
+      } else {
+        <LevelDialog id={delivery.id} at={at} place={place} key={place_id} on.close={on.close()}/>
+      }
+    }
+  }
+}
+
+view DeliveryButtons(delivery: DeliveryCard, on.begin: Errand) {
+  live decision = calls.deciding_on(delivery.voyage)
+
+  fn cancel() {
+    if await dialog.confirm(
+      "Cancel this delivery?",
+      detail: "Its crew will be free for others, and it can't be opened again.",
+      accept: "Cancel it",
+      decline: "Keep it",
+      is_destructive: true,
+    ) {
+      await Server.deliveries.cancel(delivery.id, @decision.seen)
+    }
+  }
+
+  <div class="row">
+    if delivery.passage_id is some(passage_id) {
+      <a class="button" href="/passages/{passage_id}">"See the passage"</a>
+    }
+    if delivery.may_change {
+      <button on.click={on.begin(:change)}>"Change details"</button>
+      <button on.click={await cancel()}>"Cancel delivery"</button>
+    }
+  </div>
+}
+
+view PlaceRow(delivery: DeliveryCard, at: Int, card: PlaceCard, on.begin: Errand) {
+  live decision = calls.deciding_on(card.place)
+  live name = if at == 0 { "the skipper's place" } else { "place {at + 1}" }
+
+  fn empty(sailor_name: Str) {
+    if await dialog.confirm("Take {sailor_name} off {@name}?", accept: "Empty the place") {
+      await Server.crewing.empty(delivery.id, @decision.seen)
+    }
+  }
+
   <li>
     <Stripes level={card.place.needs}/>
     <div>
-      if card.sailor is some(sailor) { <SailorLink sailor={sailor}/> } else { <span>"Empty"</span> }
+      if card.sailor is some(sailor) { <SailorLink sailor={sailor}/> } else { <span>"Nobody"</span> }
       <small>"{place_name(at)} · {need_of(card.place.needs)}"</small>
     </div>
     match card.place.holder {
@@ -53,6 +120,35 @@ view PlaceRow(at: Int, card: PlaceCard) {
       :offered(_) => <span class="status warning">"Offered"</span>
       :accepted(_) => <span class="status {if card.risk is none { "success" } else { "danger" }}">
         "Accepted"
+      </span>
+    }
+    if delivery.may_change {
+      <span class="row cell-buttons">
+        if card.sailor is some(sailor) {
+          <button class="small ghost" aria-label="Empty {@name}" on.click={await empty(sailor.name)}>
+            "Empty"
+          </button>
+        } else {
+          <button class="small" aria-label="Offer {@name}" on.click={on.begin(:offer(card.place.id))}>
+            "Offer"
+          </button>
+          <button
+            class="small ghost"
+            aria-label="Change level of {@name}"
+            on.click={on.begin(:set_level(card.place.id))}
+          >
+            "Change level"
+          </button>
+          if at > 0 {
+            <button
+              class="small ghost"
+              aria-label="Remove {@name}"
+              on.click={await Server.deliveries.remove_place(delivery.id, @decision.seen)}
+            >
+              "Remove"
+            </button>
+          }
+        }
       </span>
     }
   </li>
