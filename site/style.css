@@ -163,12 +163,14 @@ dialog > :is(h2, hgroup) { margin-bottom: 1rem }
 .links p svg { margin-inline-end: .375em; vertical-align: -.15em }
 
 /* Deliveries */
-.delivery h1, .delivery .facts, .places, .risks { overflow-wrap: anywhere }
+.delivery h1, .delivery .facts, .places, .bookings, .offer, .at-risk, .risks { overflow-wrap: anywhere }
 .places > li { flex-wrap: wrap }
 .places > li > div { flex: 1 1 8rem }
 .places .cell-buttons { margin-inline-start: auto }
 .eligible { max-height: 50dvh; overflow-y: auto }
 .risks { display: grid; gap: .25rem; margin: 0; padding: 0; list-style: none }
+.at-risk { border-color: var(--destructive); background: var(--card) }
+.at-risk .risks { margin-top: .5rem }
 .risks li { margin: 0 }
 
 /* The logbook */

@@ -5,6 +5,7 @@ import server/backend { Staff, Tx, User }
 import server/private_rows
 import server/store
 import ./berths
+import ./bookings
 import ./roles
 import ./rows { Appointment, Delivery, Entry, Passage, Person, Place, Reference, UserName }
 import ./state { State }
@@ -140,6 +141,14 @@ table passage_rules(action: PassageAction, part: Part, is_shared: Bool) -> Str? 
 
 pub fn deliveries(db: State, _viewer: Viewer) -> Map<Text, Delivery> {
   db.deliveries.all().to_map()
+}
+
+pub fn own_deliveries(db: State, viewer: Viewer) -> Map<Text, Delivery> {
+  bookings.holding(db, viewer.id)
+}
+
+pub fn managed_deliveries(db: State, viewer: Viewer) -> Map<Text, Delivery> {
+  if viewer.is_manager { deliveries(db, viewer) } else { Map() }
 }
 
 pub fn delivery(db: State, _viewer: Viewer, id: Str) -> Delivery {

@@ -32,7 +32,7 @@ fn list_order(row: DeliveryRow) -> (Int, Int) {
 }
 
 // `sailor` is whoever has the place, or an offer of it.
-pub data PlaceCard { place: Place, sailor: Sailor?, is_mine: Bool, risk: Risk? }
+pub data PlaceCard { place: Place, sailor: Sailor?, is_mine: Bool, may_give_up: Bool, risk: Risk? }
 
 pub data DeliveryCard {
   key id: Text,
@@ -50,6 +50,24 @@ export query one(user: User, db: State, id: Text) -> DeliveryCard {
   card(db, viewer, Roll(db, viewer), id, access.delivery(db, viewer, id))
 }
 
+// The open deliveries on which the viewer has a place or an offer, soonest first.
+pub fn own(db: State, viewer: Viewer, roll: Roll) -> List<DeliveryCard> {
+  cards(db, viewer, roll, access.own_deliveries(db, viewer))
+}
+
+// The soonest come first. Only a manager is warned of them.
+pub fn at_risk(db: State, viewer: Viewer, roll: Roll) -> List<DeliveryCard> {
+  var found = access.managed_deliveries(db, viewer)
+  found.retain((_, delivery) => readiness.standing(db, roll, delivery) is :at_risk)
+  cards(db, viewer, roll, found)
+}
+
+fn cards(db: State, viewer: Viewer, roll: Roll, found: Map<Text, Delivery>) -> List<DeliveryCard> {
+  found
+    .map((id, delivery) => card(db, viewer, roll, id, delivery))
+    .sorted_by(it => it.voyage.departed)
+}
+
 fn card(db: State, viewer: Viewer, roll: Roll, id: Str, delivery: Delivery) -> DeliveryCard {
   standing = readiness.standing(db, roll, delivery)
   DeliveryCard {
@@ -61,6 +79,7 @@ fn card(db: State, viewer: Viewer, roll: Roll, id: Str, delivery: Delivery) -> D
       place,
       sailor: place.holder.sailor_id().map(sailor_id => roll.sailor(sailor_id)),
       is_mine: place.holder.sailor_id() == viewer.id,
+      may_give_up: delivery.stage is :open and place.holder == :accepted(viewer.id),
       risk: if delivery.stage is :open { readiness.risk(roll, place) } else { none },
     }),
     passage_id: if delivery.stage is :logged(passage_id) and standing is :logged {

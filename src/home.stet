@@ -4,6 +4,7 @@ import ../share/cape_town
 import ../share/level { rank_of }
 import ./access { Viewer }
 import ./berths
+import ./delivery_views { DeliveryCard }
 import ./progress { Rung }
 import ./roll { Roll, Sailor }
 import ./sea_time { Sailed }
@@ -14,12 +15,15 @@ const days_to_prompt = 90
 
 pub data Prompt { sailor: Sailor, passage: Sailed }
 
-// `newcomers` is how many are waiting to be let in, and is 0 for all but a manager.
+// `newcomers` is how many are waiting to be let in, and is 0 for all but a manager. `deliveries`
+// has the open ones on which the user has a place or an offer.
 pub data Agenda {
   me: Sailor,
   ladder: List<Rung>,
   to_confirm: List<Sailed>,
   to_vouch_for: List<Prompt>,
+  deliveries: List<DeliveryCard>,
+  at_risk: List<DeliveryCard>,
   newcomers: Int,
   needs_appointments: Bool,
 }
@@ -32,6 +36,8 @@ export query agenda(user: User, db: State, now: Now) -> Agenda {
     ladder: progress.ladder(roll, viewer.id),
     to_confirm: sea_time.unconfirmed(db, viewer, viewer.id),
     to_vouch_for: prompts(db, viewer, roll, now),
+    deliveries: delivery_views.own(db, viewer, roll),
+    at_risk: delivery_views.at_risk(db, viewer, roll),
     newcomers: access.newcomer_count(db, viewer),
     needs_appointments: viewer.is_manager and roll.evidence.appointments.size < 2,
   }

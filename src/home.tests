@@ -2,7 +2,9 @@ import test_tabs { css }
 import server/scenarios { wait }
 import ./account { joined, play_with_newcomers }
 import ./firm { appoint, confirm, hand, log_passage, the_manager, vouch, voyage }
+import ./fleet { crewed_petrel, let_back_in, mark_as_left, plan_job, run_of }
 import ./main { play }
+import ./people { invited }
 import ./sample { sample_firm }
 
 test "a sailor confirms a passage from home, and their shipmate is prompted to vouch"
@@ -90,5 +92,77 @@ test "only a manager is told of newcomers, and to make the first appointments"
     appoint(bo, :deckhand)
     tab.reload()
     expect tab.texts(css(".prompt h3")) == ["1 newcomer is waiting to be let in"]
+  })
+}
+
+// ## Deliveries
+
+test "a sailor accepts offers on home, sees their open deliveries, and gives one up"
+    with scenarios, test_tabs {
+  play(() => {
+    (manager, ann) = (the_manager(), hand("Ann", :ocean_skipper))
+    jobs = [
+      run_of("Skua", "04-01", "04-08"), run_of("Dassie", "03-10", "03-12"),
+      run_of("Benguela", "04-07", "04-09"), run_of("Petrel", "05-01", "05-09"),
+    ].map(it => plan_job(manager, it))
+    for job in jobs { job.offer(0, ann.id) }
+    tab = ann.client.open_tab("/")
+    expect tab.texts(css(".offer a")) == ["Dassie", "Skua", "Benguela", "Petrel"]
+    expect tab.texts(css(".offer p"))[..2] == [
+      "Cape Town to St Helena · Mar 10, 2027 to Mar 12, 2027 · 1,700 nm",
+      "Skipper · Coastal skipper",
+    ]
+    expect tab.count(css(".bookings")) == 0 and not tab.has_text(css("main"), "All's well.")
+    for yacht in ["Skua", "Dassie", "Petrel", "Benguela"] {
+      tab.click("Accept the place on {yacht}")
+    }
+
+    expect tab.screen().contains("You are booked on Skua then")
+    jobs[3].cancel()
+    tab.click("Decline the place on Benguela")
+    expect tab.texts(css(".bookings :is(a, .status)")) == ["Dassie", "Ready", "Skua", "Ready"]
+    expect tab.count(css(".offer")) == 0
+
+    tab.click("Skua")
+    tab.click("Give up place")
+    tab.click("Give it up")
+    expect tab.texts(css("main .status")) == ["Needs crew"]
+  })
+}
+
+test "an Accept of dates that have changed is refused, whether or not the screen has caught up"
+    with scenarios, test_tabs {
+  play(() => {
+    (manager, tom) = (the_manager(), hand("Tom", :deckhand))
+    job = plan_job(manager, run_of("Kelp Gull", "04-01", "04-08"), [:coastal_skipper, :deckhand])
+    job.offer(1, tom.id)
+    tab = tom.client.open_tab("/")
+    job.change(run_of("Kelp Gull", "04-01", "04-09"))
+    has_caught_up = each(false, true)
+    if has_caught_up { wait(20s) }
+    expect tab.has_text(css(".offer"), "Apr 9") == has_caught_up
+    tab.click("Accept the place on Kelp Gull")
+    expect job.holders() == [:nobody, :offered(tom.id)] and tab.screen().contains("changed")
+    expect tab.has_text(css(".offer"), "Apr 1, 2027 to Apr 9, 2027")
+    tab.click("Decline the place on Kelp Gull")
+    expect job.holders() == [:nobody, :nobody]
+  })
+}
+
+test "every manager's home lists the deliveries at risk, and no sailor's does"
+    with scenarios, test_tabs {
+  play(() => {
+    firm = sample_firm()
+    (job, (meg, _)) = (crewed_petrel(firm), invited("Meg", :manager))
+    _ = plan_job(firm.manager, run_of("Skua", "04-01", "04-08"))
+    mark_as_left(firm.manager, firm.zanele.id)
+    expect firm.anika.client.open_tab("/").count(css(".at-risk")) == 0
+    tab = each(copy meg, copy firm.manager.client).open_tab("/")
+    expect tab.texts(css(".at-risk :is(h3, li)"))
+      == ["Petrel is at risk", "Zanele Nkosi has left the firm."]
+    expect not tab.has_text(css("main"), "All's well.")
+    if each(false, true) { job.cancel() } else { let_back_in(firm.manager, firm.zanele.id) }
+    tab.reload()
+    expect tab.count(css(".at-risk")) == 0
   })
 }

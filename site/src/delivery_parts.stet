@@ -1,11 +1,14 @@
 // What the screens about deliveries share.
+import calls
 import locale
 import ../../share/level { Level }
 import ../../share/places { suits_skipper }
+import ../../src/crewing { Terms }
 import ../../src/delivery_views { DeliveryCard }
 import ../../src/readiness { Standing }
 import ../../src/rows { Voyage }
 import ./parts { SailorLink }
+import ./passage_parts { distance, route }
 
 pub fn dates(voyage: Voyage) -> Text {
   "{locale.date(voyage.departed)} to {locale.date(voyage.arrived)}"
@@ -51,4 +54,41 @@ pub view Risks(delivery: DeliveryCard) {
       </li>
     }
   </ul>
+}
+
+// The position of the place that the user has been offered, if there is one.
+pub fn offered_at(delivery: DeliveryCard) -> Int? {
+  delivery.places.find_where(it => it.is_mine and it.place.holder is :offered(_))
+}
+
+// This shows all of the terms, since they're what the sailor agrees to.
+pub view OfferPrompt(delivery: DeliveryCard, at: Int) {
+  live voyage = delivery.voyage
+  live place = delivery.places[at].place
+  live accepting =
+    calls.deciding_on(Terms { voyage: @voyage, revision: delivery.revision, place: @place })
+  live declining = calls.deciding_on(@place)
+
+  <div class="card prompt offer">
+    <div>
+      <h3>"Will you sail " <a href="/deliveries/{delivery.id}">{@voyage.yacht}</a> "?"</h3>
+      <p class="muted">"{route(@voyage)} · {dates(@voyage)} · {distance(@voyage.miles)}"</p>
+      <p class="muted">"{place_name(at)} · {need_of(@place.needs)}"</p>
+    </div>
+    <div class="row">
+      <button
+        class="primary"
+        aria-label="Accept the place on {@voyage.yacht}"
+        on.click={await Server.crewing.accept(delivery.id, @accepting.seen)}
+      >
+        "Accept"
+      </button>
+      <button
+        aria-label="Decline the place on {@voyage.yacht}"
+        on.click={await Server.crewing.give_up(delivery.id, @declining.seen)}
+      >
+        "Decline"
+      </button>
+    </div>
+  </div>
 }

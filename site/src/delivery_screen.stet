@@ -7,7 +7,7 @@ import ../../src/crewing
 import ../../src/deliveries
 import ../../src/delivery_views { DeliveryCard, PlaceCard }
 import ./delivery_dialogs { AddPlaceDialog, ChangeDialog, LevelDialog, OfferDialog }
-import ./delivery_parts { need_of, place_name, Risks, StandingWord }
+import ./delivery_parts { need_of, offered_at, OfferPrompt, place_name, Risks, StandingWord }
 import ./layout { Shell }
 import ./parts { SailorLink, Stripes }
 import ./passage_parts { route }
@@ -34,6 +34,7 @@ view DeliveryScreen(id: Text) at "/deliveries/{id}" in Shell {
   if @delivery.standing is :at_risk {
     <div class="alert danger"><Risks delivery={@delivery}/></div>
   }
+  if offered_at(@delivery) is some(at) { <OfferPrompt delivery={@delivery} at={at}/> }
   <dl class="stats">
     <div><dt>"Planned departure"</dt><dd>{locale.date(@voyage.departed)}</dd></div>
     <div><dt>"Planned arrival"</dt><dd>{locale.date(@voyage.arrived)}</dd></div>
@@ -109,6 +110,12 @@ view PlaceRow(delivery: DeliveryCard, at: Int, card: PlaceCard, on.begin: Errand
     }
   }
 
+  fn give_up() {
+    if await dialog.confirm("Give up your place on {delivery.voyage.yacht}?", accept: "Give it up") {
+      await Server.crewing.give_up(delivery.id, @decision.seen)
+    }
+  }
+
   <li>
     <Stripes level={card.place.needs}/>
     <div>
@@ -122,7 +129,9 @@ view PlaceRow(delivery: DeliveryCard, at: Int, card: PlaceCard, on.begin: Errand
         "Accepted"
       </span>
     }
-    if delivery.may_change {
+    if card.may_give_up {
+      <button class="small ghost" on.click={await give_up()}>"Give up place"</button>
+    } else if delivery.may_change {
       <span class="row cell-buttons">
         if card.sailor is some(sailor) {
           <button class="small ghost" aria-label="Empty {@name}" on.click={await empty(sailor.name)}>

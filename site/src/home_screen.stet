@@ -2,8 +2,10 @@
 import avatar { Avatar }
 import icons { Icon }
 import ../../src/account
+import ../../src/delivery_views { DeliveryCard }
 import ../../src/home { Agenda, Prompt }
 import ../../src/logbook
+import ./delivery_parts { dates, offered_at, OfferPrompt, Risks, StandingWord }
 import ./ladder { Ladder }
 import ./layout { Shell }
 import ./logbook_screen { LogLines }
@@ -38,6 +40,7 @@ view HomeScreen() at "/" in Shell {
     <section class="stack">
       <h2>"Waiting for you"</h2>
       <Tasks agenda={@agenda}/>
+      <Bookings deliveries={@agenda.deliveries.filter(it => offered_at(it) is none)}/>
     </section>
     <section>
       <header><h2>"Latest in the logbook"</h2><a href="/logbook">"Read it all"</a></header>
@@ -49,6 +52,18 @@ view HomeScreen() at "/" in Shell {
 view Tasks(agenda: Agenda) {
   var vouching: Occasion? = none
 
+  for delivery in agenda.at_risk {
+    <div class="card prompt at-risk">
+      <div>
+        <h3><a href="/deliveries/{delivery.id}">{delivery.voyage.yacht}</a> " is at risk"</h3>
+        <p class="muted">"{route(delivery.voyage)} · {dates(delivery.voyage)}"</p>
+        <Risks delivery={delivery}/>
+      </div>
+    </div>
+  }
+  for delivery in agenda.deliveries {
+    if offered_at(delivery) is some(at) { <OfferPrompt delivery={delivery} at={at}/> }
+  }
   if agenda.newcomers > 0 {
     <div class="card prompt">
       <h3>"{agenda.newcomers.with_noun("newcomer is", "newcomers are")} waiting to be let in"</h3>
@@ -84,15 +99,33 @@ view Tasks(agenda: Agenda) {
       }
     </ul>
   } else if agenda.to_confirm.is_empty()
+      and agenda.at_risk.is_empty()
+      and agenda.deliveries.all(it => offered_at(it) is none)
       and agenda.newcomers == 0
       and not agenda.needs_appointments {
     <p class="empty">
-      "All's well. Passages to confirm and shipmates to vouch for will appear here."
+      "All's well. Offers, passages to confirm and shipmates to vouch for will appear here."
     </p>
   }
   if @vouching is some(occasion) {
     <VouchDialog occasion={occasion} on.close={@vouching = none}/>
   }
+}
+
+view Bookings(deliveries: List<DeliveryCard>) {
+  if deliveries.is_empty() { return }
+  <h2>"Your deliveries"</h2>
+  <ul class="list bookings">
+    for delivery in deliveries {
+      <li>
+        <div>
+          <a href="/deliveries/{delivery.id}">{delivery.voyage.yacht}</a>
+          <small>"{route(delivery.voyage)} · {dates(delivery.voyage)}"</small>
+        </div>
+        <StandingWord standing={delivery.standing}/>
+      </li>
+    }
+  </ul>
 }
 
 view PromptRow(prompt: Prompt, on.vouch: Occasion) {
