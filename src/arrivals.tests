@@ -1,6 +1,7 @@
 import calls { Seen }
 import tasks
-import server/scenarios
+import test_tabs { css }
+import server/scenarios { wait }
 import ./crew
 import ./firm { confirm, Hand, hand, log_passage, signed_in_hand, the_manager }
 import ./fleet { crewed_petrel, mark_as_left, petrel, plan_job, run_of, wait_days }
@@ -85,5 +86,46 @@ test "an offer doesn't make a skipper or a shipmate, and logging ends it" with s
     expect job.holders() == [:accepted(ann.id), :nobody]
     expect bo.client.send(Server.home.agenda()).to_confirm.is_empty()
     expect plan_job(manager, today).eligible(0) == ["Ann"]
+  })
+}
+
+test "the skipper logs it from a filled-in form, just once even if the reply is lost"
+    with scenarios, test_tabs {
+  play(() => {
+    (manager, ann, bo) = (the_manager(), hand("Ann", :ocean_skipper), hand("Bo"))
+    job = plan_job(manager, run_of("Dassie", "03-01", "03-03"), [:ocean_skipper, none])
+    job.book(0, ann)
+    job.book(1, bo)
+    for other in [manager, bo] {
+      expect not other.client.open_tab("/deliveries/{job.id}").is_visible("Log delivery")
+    }
+
+    is_corrected = each(false, true)
+    if not is_corrected { wait_days(2) }
+    tab = ann.client.open_tab("/deliveries/{job.id}")
+    tab.click("Log delivery")
+    if is_corrected {
+      tab.click("Log passage")
+      expect tab.texts(css(".pairs .field-error")) == ["Log a passage once it has arrived."]
+      tab.type("Arrived", "2027-03-01")
+      tab.type("Nautical miles", "90")
+    }
+
+    tab.set_network(:lost_reply(1))
+    tab.click("Log passage")
+    wait(20s)
+    expect tab.texts(css("main .status")) == ["Logged", "Accepted", "Accepted"]
+    expect tab.count(css("dialog, main button")) == 0
+    expect ann.client.send(Server.passage_views.list()).size == 1
+    tab.click("See the passage")
+    expect tab.texts(css(".crew a")) == ["Ann", "Bo"]
+    expect tab.texts(css(".stats dd"))[1..]
+      == if is_corrected { ["Mar 1, 2027", "90"] } else { ["Mar 3, 2027", "1,700"] }
+
+    tab.click("Delete")
+    tab.click("Delete passage")
+    tab.visit("/deliveries/{job.id}")
+    expect tab.texts(css(".facts .status")) == ["Canceled"]
+      and not tab.is_visible("See the passage")
   })
 }

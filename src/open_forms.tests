@@ -9,7 +9,7 @@ import ./passages
 import ./people
 
 // Ann, Bo and Cy are deckhands, who have just sailed with Di and Ed. Ann has vouched for Ed.
-// A delivery is planned.
+// Sam has accepted the skipper's place on a delivery.
 data Scene {
   manager: Hand,
   ann: Hand,
@@ -17,6 +17,7 @@ data Scene {
   cy: Hand,
   di: Hand,
   ed: Hand,
+  sam: Hand,
   passage_id: Text,
   job: Job,
 }
@@ -28,7 +29,9 @@ fn set_scene() -> Scene {
   for shipmate in [bo, cy, di, ed] { confirm(shipmate, passage_id) }
   _ = vouch(ann, ed, passage_id, :deckhand)
   job = plan_job(the_manager(), run_of("Dassie", "03-01", "03-01"))
-  Scene { manager: job.manager, ann, bo, cy, di, ed, passage_id, job }
+  sam = hand("Sam", :coastal_skipper)
+  job.book(0, sam)
+  Scene { manager: job.manager, ann, bo, cy, di, ed, sam, passage_id, job }
 }
 
 // Each dialog that has something to type in, by each way of opening it.
@@ -41,6 +44,7 @@ table Form             | button: Str                    | field: Str {
   appoint_from_profile | "Appoint"                      | "Reason (optional)"
   appoint_from_list    | "Change Ann's appointment"     | "Reason (optional)"
   change_delivery      | "Change details"               | "Yacht"
+  log_delivery         | "Log delivery"                 | "Yacht"
 }
 
 const typed = "Half a thought"
@@ -53,6 +57,7 @@ fn Scene.begin_typing(self, form: Form) -> BrowserTab {
     :correct => @manager.client.open_tab("/passages/{@passage_id}")
     :appoint_from_profile => @manager.client.open_tab("/crew/{@ann.id}")
     :appoint_from_list => @manager.client.open_tab("/appointments")
+    :log_delivery => @sam.client.open_tab("/deliveries/{@job.id}")
     :change_delivery => @manager.client.open_tab("/deliveries/{@job.id}")
   }
 

@@ -1,8 +1,9 @@
-// Where a manager changes a delivery and offers its places.
+// Where a manager changes a delivery and offers its places, and where its skipper logs it.
 import calls
 import editing { Draft }
 import widgets/dialog
 import ../../share/level { Level }
+import ../../src/arrivals
 import ../../src/crewing
 import ../../src/deliveries
 import ../../src/delivery_views { DeliveryCard }
@@ -31,6 +32,31 @@ pub view ChangeDialog(delivery: DeliveryCard, on.close) {
       <footer>
         <button type="button" on.click={on.close()}>"Cancel"</button>
         <button class="primary">"Save"</button>
+      </footer>
+    </form>
+  </dialog.AlertDialog>
+}
+
+pub view LogDialog(delivery: DeliveryCard, on.close) {
+  var draft = Draft.of(delivery.voyage)
+
+  <dialog.AlertDialog aria-label="Log this delivery" on.close={on.close()}>
+    <hgroup>
+      <h2>"Log this delivery"</h2>
+      <p>"Correct whatever didn't go as planned. The crew will be asked to confirm the passage."</p>
+    </hgroup>
+    <form
+      edits={edit @draft}
+      key={delivery.id}
+      on.submit={
+        await Server.arrivals.log(delivery.id, form)
+        await on.close()
+      }
+    >
+      <VoyageFields voyage={edit @draft}/>
+      <footer>
+        <button type="button" on.click={on.close()}>"Cancel"</button>
+        <button class="primary">"Log passage"</button>
       </footer>
     </form>
   </dialog.AlertDialog>

@@ -6,14 +6,14 @@ import ../../share/places { max_places }
 import ../../src/crewing
 import ../../src/deliveries
 import ../../src/delivery_views { DeliveryCard, PlaceCard }
-import ./delivery_dialogs { AddPlaceDialog, ChangeDialog, LevelDialog, OfferDialog }
+import ./delivery_dialogs { AddPlaceDialog, ChangeDialog, LevelDialog, LogDialog, OfferDialog }
 import ./delivery_parts { need_of, offered_at, OfferPrompt, place_name, Risks, StandingWord }
 import ./layout { Shell }
 import ./parts { SailorLink, Stripes }
 import ./passage_parts { route }
 
 // Which dialog is open. Those about a place have its id.
-type Errand = change | add_place | offer(Text) | set_level(Text)
+type Errand = change | log | add_place | offer(Text) | set_level(Text)
 
 view DeliveryScreen(id: Text) at "/deliveries/{id}" in Shell {
   live delivery = await Server.delivery_views.one(id)
@@ -61,6 +61,7 @@ view DeliveryScreen(id: Text) at "/deliveries/{id}" in Shell {
 view ErrandDialog(delivery: DeliveryCard, errand: Errand, on.close) {
   match errand {
     :change => <ChangeDialog delivery={delivery} on.close={on.close()}/>
+    :log => <LogDialog delivery={delivery} on.close={on.close()}/>
     :add_place => <AddPlaceDialog delivery={delivery} on.close={on.close()}/>
     :offer(place_id) | :set_level(place_id) => {
       at = delivery.places.find_where(it => it.place.id == place_id) else return
@@ -92,6 +93,9 @@ view DeliveryButtons(delivery: DeliveryCard, on.begin: Errand) {
   <div class="row">
     if delivery.passage_id is some(passage_id) {
       <a class="button" href="/passages/{passage_id}">"See the passage"</a>
+    }
+    if delivery.may_log {
+      <button class="primary" on.click={on.begin(:log)}>"Log delivery"</button>
     }
     if delivery.may_change {
       <button on.click={on.begin(:change)}>"Change details"</button>
