@@ -171,6 +171,7 @@ dialog > :is(h2, hgroup) { margin-bottom: 1rem }
 .risks { display: grid; gap: .25rem; margin: 0; padding: 0; list-style: none }
 .at-risk { border-color: var(--destructive); background: var(--card) }
 .at-risk .risks { margin-top: .5rem }
+.endangered { background: var(--warning-soft) }
 .risks li { margin: 0 }
 
 /* The logbook */

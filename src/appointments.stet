@@ -6,6 +6,7 @@ import ../share/level { Level }
 import ./access
 import ./levels
 import ./logbook
+import ./readiness { Endangered }
 import ./roll { Roll, Sailor, Shift }
 import ./rows { Appointment, Reason }
 import ./state { State }
@@ -38,7 +39,7 @@ export query list(user: User, db: State) -> List<AppointmentRow> {
 }
 
 // One thing that a manager could do, and what would come of it. A level of none is no appointment.
-pub data Choice { level: Level?, shifts: List<Shift> }
+pub data Choice { level: Level?, shifts: List<Shift>, endangered: List<Endangered> = [] }
 
 // All that a manager's decision about one sailor depends on.
 pub data Decision { sailor_id: Text, current: Level?, reason: Text, choices: List<Choice> }
@@ -87,7 +88,10 @@ fn decision_about(db: State, viewer: access.Viewer, sailor_id: Str) -> Decision 
     sailor_id,
     current: current?.level,
     reason: current?.reason else "",
-    choices: options.map(level => Choice { level, shifts: shifts_if(roll, sailor_id, level) }),
+    choices: options.map(level => {
+      shifts = shifts_if(roll, sailor_id, level)
+      Choice { level, endangered: readiness.endangered_by(db, shifts), shifts }
+    }),
   }
 }
 

@@ -1,6 +1,9 @@
 // Whether a delivery can sail. Like the levels that it rests on, this is never saved.
+import time
+import ../share/level { Level }
 import ../share/places { qualifies }
-import ./roll { Roll }
+import ./bookings
+import ./roll { Roll, Shift }
 import ./rows { Delivery, Place }
 import ./state { State }
 
@@ -36,4 +39,35 @@ table risk_of(is_in_firm: Bool, is_qualified: Bool) -> Risk? {
   true  | false => :unqualified
   false | true  => :has_left
   false | false => :both
+}
+
+// An accepted place, on an open delivery, whose sailor would stop being qualified for it.
+pub data Endangered {
+  key place_id: Text,
+  name: Text,
+  needs: Level,
+  yacht: Text,
+  departs: time.Date,
+}
+
+// The soonest come first.
+pub fn endangered_by(db: State, shifts: [Shift]) -> List<Endangered> {
+  var found = List<Endangered>()
+  for Shift { sailor_id, name, from, to } in shifts {
+    for _, Delivery { voyage, places, .. } in bookings.holding(db, sailor_id) {
+      place = places.first_where(it => it.holder == :accepted(sailor_id)) else continue
+      needs = place.needs else continue
+      if qualifies(from, needs) and not qualifies(to, needs) {
+        found.push(Endangered {
+          place_id: place.id,
+          name,
+          needs,
+          yacht: voyage.yacht,
+          departs: voyage.departed,
+        })
+      }
+    }
+  }
+
+  found.sorted_by(it => (it.departs, it.place_id[..]))
 }

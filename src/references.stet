@@ -7,6 +7,7 @@ import ./access { Viewer }
 import ./levels
 import ./logbook
 import ./rating
+import ./readiness { Endangered }
 import ./roll { Roll, Shift }
 import ./rows { Advice, Reference, Remarks }
 import ./state { State }
@@ -105,8 +106,8 @@ export mutation reword(edit db: State, edit tx: Tx, id: Text, change: Edit<Words
   words
 }
 
-// Whose levels would fall without a reference. Its writer sees this before they withdraw it.
-pub data Withdrawal { id: Text, shifts: List<Shift> }
+// What would fall without a reference. Its writer sees this before they withdraw it.
+pub data Withdrawal { id: Text, shifts: List<Shift>, endangered: List<Endangered> = [] }
 
 export query withdrawal(user: User, db: State, id: Text) -> Withdrawal {
   viewer = access.viewer(db, user)
@@ -121,9 +122,11 @@ export mutation withdraw(edit db: State, edit tx: Tx, seen: Seen<Withdrawal>) {
 
   (viewer, id) = (access.actor(db, tx), seen.value.id)
   saved = access.own_reference(db, viewer, id)
+  current = withdrawal_of(db, viewer, id)
+  what = if current.shifts == seen.value.shifts { "places" } else { "levels" }
   seen.check_unchanged(
-    withdrawal_of(db, viewer, id),
-    message: "The levels that rest on this reference have changed. Look again before you withdraw it.",
+    current,
+    message: "The {what} that rest on this reference have changed. Look again before you withdraw it.",
   )
   before = levels.awards(db)
   db.references.remove(id)
@@ -133,5 +136,5 @@ export mutation withdraw(edit db: State, edit tx: Tx, seen: Seen<Withdrawal>) {
 
 fn withdrawal_of(db: State, viewer: Viewer, id: Str) -> Withdrawal {
   shifts = Roll(db, viewer).what_if(evidence => evidence.vouches.retain(it => it.id != id))
-  Withdrawal { id, shifts }
+  Withdrawal { id, endangered: readiness.endangered_by(db, shifts), shifts }
 }

@@ -6,7 +6,7 @@ import widgets/toasts
 import ../../src/appointments { Decision }
 import ../../src/roll { Sailor }
 import ./layout { Field }
-import ./parts { Consequences, LevelOption }
+import ./parts { Consequences, EndangeredPlaces, LevelOption }
 
 pub view AppointmentDialog(sailor: Sailor, on.close) {
   live loaded = Server.appointments.decision(sailor.id)
@@ -57,6 +57,7 @@ view AppointmentForm(decision: Decision, on.close) {
     </div>
     if decision.choices.first_where(choice => choice.level == @chosen) is some(choice) {
       <Consequences shifts={choice.shifts}/>
+      <EndangeredPlaces places={choice.endangered}/>
     }
     <footer>
       <button type="button" on.click={on.close()}>"Cancel"</button>

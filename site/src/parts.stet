@@ -4,6 +4,7 @@ import text_search
 import widgets/combobox
 import ../../share/level { Level, rank_of }
 import ../../src/crew
+import ../../src/readiness { Endangered }
 import ../../src/roll { Sailor, Shift }
 
 pub fn title_of(held: Level?) -> Str { held?.title else "Unrated" }
@@ -45,6 +46,22 @@ pub view Consequences(shifts: [Shift]) {
       <p>"{shifts.size.with_noun("level", "levels")} will change:"</p>
       <ShiftList shifts={shifts}/>
     }
+  </div>
+}
+
+// This is apart from the levels, so that a long list of those doesn't hide it.
+pub view EndangeredPlaces(places: [Endangered]) {
+  if places.is_empty() { return }
+  <div class="consequences endangered" role="status">
+    <p>"{places.size.with_noun("place", "places")} will be put at risk:"</p>
+    <ul class="risks">
+      for it in places {
+        <li>
+          <strong>{it.name}</strong>
+          ": {it.needs.noun} on {it.yacht}, departing {locale.date(it.departs)}"
+        </li>
+      }
+    </ul>
   </div>
 }
 

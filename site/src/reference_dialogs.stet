@@ -8,7 +8,7 @@ import ../../src/reference_cards { ReferenceCard }
 import ../../src/references { Options, Withdrawal, Words }
 import ../../src/roll { Sailor }
 import ../../src/rows { Voyage }
-import ./parts { Consequences, LevelOption }
+import ./parts { Consequences, EndangeredPlaces, LevelOption }
 import ./passage_parts { route }
 
 // Whom a new reference is for, and the passage that it comes from.
@@ -159,6 +159,7 @@ view WithdrawForm(withdrawal: Withdrawal, on.close) {
     }
   >
     <Consequences shifts={withdrawal.shifts}/>
+    <EndangeredPlaces places={withdrawal.endangered}/>
     <footer>
       <button type="button" on.click={on.close()}>"Keep it"</button>
       <button class="danger">"Withdraw it"</button>
