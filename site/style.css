@@ -28,6 +28,10 @@ h2 { font-family: var(--font-heading); font-size: 1.25rem }
 .brand { font-family: var(--font-heading) }
 .brand svg, .shell > header [aria-current] svg { color: var(--brass) }
 .brand svg { background: var(--secondary) }
+/* A manager has seven links, which have to fit across a small phone. */
+@media (max-width: 25rem) {
+  .shell > header > nav a { font-size: .625rem; letter-spacing: -.01em }
+}
 .me { flex-wrap: nowrap; justify-content: space-between }
 .me > a { display: flex; align-items: center; gap: .5rem; min-width: 0; color: inherit; text-decoration: none }
 .me .wide-only { overflow: hidden; text-overflow: ellipsis; white-space: nowrap }
@@ -61,6 +65,9 @@ fieldset[name=code] { display: contents }
 form.invite { display: grid; grid-template-columns: repeat(auto-fit, minmax(11rem, 1fr)); align-items: end; max-width: none }
 .pairs { display: grid; grid-template-columns: 1fr 1fr; gap: 1rem }
 .pairs > * { min-width: 0 }
+@media (max-width: 22rem) {
+  .pairs { grid-template-columns: 1fr }
+}
 .columns > form { align-self: start }
 .voyage-form { max-width: 40rem }
 .tight { --gap: .375rem }
@@ -70,6 +77,7 @@ form.invite > button { align-self: end }
 .prompt :is(h2, h3, p), .consequences p, .reference :is(h3, p, header), .advice p { margin: 0 }
 .prompt h3 { font-size: 1rem }
 .picker { width: 16rem }
+dialog.confirm { overflow-wrap: anywhere }
 dialog > :is(h2, hgroup) { margin-bottom: 1rem }
 
 /* Levels */
@@ -114,7 +122,7 @@ dialog > :is(h2, hgroup) { margin-bottom: 1rem }
 .facts { --gap: .25rem 1.25rem }
 .facts .level-tag { color: var(--foreground); font-weight: 600 }
 .about { max-width: 44rem; white-space: pre-line; overflow-wrap: anywhere }
-#record[role=tablist] { flex-wrap: wrap }
+#record[role=tablist] { flex-wrap: wrap; row-gap: 0 }
 .ladder { display: grid; grid-template-columns: repeat(4, 1fr); gap: .5rem; margin: 0 0 1.5rem; padding: 0; list-style: none }
 .ladder li {
   display: grid; align-content: start; gap: .25rem; margin: 0; padding: .875rem 1rem;
@@ -164,8 +172,9 @@ dialog > :is(h2, hgroup) { margin-bottom: 1rem }
 
 /* Deliveries */
 .delivery h1, .delivery .facts, .places, .bookings, .offer, .at-risk, .risks { overflow-wrap: anywhere }
-.places > li { flex-wrap: wrap }
-.places > li > div { flex: 1 1 8rem }
+.places > li { flex-wrap: wrap; row-gap: .25rem }
+.places > li > div { flex: 1 1 11rem }
+:is(.places, .bookings) > li > div > * { white-space: normal }
 .places .cell-buttons { margin-inline-start: auto }
 .eligible { max-height: 50dvh; overflow-y: auto }
 .risks { display: grid; gap: .25rem; margin: 0; padding: 0; list-style: none }

@@ -39,8 +39,11 @@ test "a manager plans a delivery, and keeps the form through a refusal and a rel
     tab.click("Plan delivery")
     expect tab.texts(css("h1, .facts > span")) == ["Petrel", "Needs crew", "Cape Town to St Helena"]
     expect tab.texts(css(".stats dd")) == ["Mar 10, 2027", "Mar 24, 2027", "1,700"]
-    expect tab.texts(css(".places small"))
-      == ["Skipper · Ocean skipper", "Place 2 · Watch leader", "Place 3 · No level needed"]
+    expect tab.texts(css(".places small")) == [
+      "Skipper · needs ocean skipper",
+      "Place 2 · needs watch leader",
+      "Place 3 · needs no level",
+    ]
     tab.visit("/plan-delivery")
     expect tab.value("Yacht") == "" and tab.count(css("select")) == 1
   })
@@ -94,7 +97,7 @@ test "a manager offers, empties and alters places, changes the details and cance
     tab.click("Empty the place")
     tab.click("Change level of place 2")
     expect tab.is_checked("Watch leader")
-    tab.click("No level needed")
+    tab.click("No level")
     tab.click("Save")
     tab.click("Change level of the skipper's place")
     expect tab.texts(css(".level-option")) == ["Coastal skipper", "Ocean skipper"]
@@ -104,7 +107,7 @@ test "a manager offers, empties and alters places, changes the details and cance
     tab.click("Deckhand")
     tab.click("Add place")
     expect tab.texts(css(".places small"))
-      == ["Skipper · Coastal skipper", "Place 2 · No level needed", "Place 3 · Deckhand"]
+      == ["Skipper · needs coastal skipper", "Place 2 · needs no level", "Place 3 · needs deckhand"]
 
     job.book(0, firm.yusuf)
     plan_job(firm.manager, run_of("Dassie", "03-24", "03-27")).book(0, firm.yusuf)
@@ -141,5 +144,42 @@ test "a fourth place is offered to an invitee, who is deleted, and then it's rem
     tab.click("Remove place 4")
     expect tab.texts(css(".facts .status")) == ["Ready"]
     expect job.remove_place(1) fails e and e.message == "Empty that place first."
+  })
+}
+
+test "the screens about deliveries fit a small phone, even with the longest names"
+    with scenarios, test_tabs {
+  play(() => {
+    (manager, ann, long) = (the_manager(), hand("Ann", :ocean_skipper), "W".repeat(60))
+    details = Voyage { ..petrel(), yacht: long, origin: long, destination: long }
+    (risky, offered) = (
+      plan_job(manager, details, [:ocean_skipper, none, none]),
+      plan_job(manager, details, [:ocean_skipper, none]),
+    )
+    risky.book(0, ann)
+    risky.book(1, manager)
+    offered.change(Voyage { ..details, departed: details.arrived })
+    offered.offer(1, manager.id)
+    appoint(ann, none)
+
+    tab = manager.client.open_tab("/")
+    tab.resize(320, 700)
+    for address in [
+      "/",
+      "/deliveries",
+      "/plan-delivery",
+      "/deliveries/{offered.id}",
+      "/deliveries/{risky.id}",
+    ] {
+      tab.visit(address)
+      expect not tab.overflows_horizontally(css("html"))
+      expect not tab.overflows_horizontally(css("header > nav"))
+    }
+
+    for button in ["Offer place 3", "Add a place", "Change details", "Give up place"] {
+      tab.click(button)
+      expect not tab.overflows_horizontally(css("dialog"))
+      tab.press("escape")
+    }
   })
 }

@@ -110,7 +110,7 @@ test "a sailor accepts offers on home, sees their open deliveries, and gives one
     expect tab.texts(css(".offer a")) == ["Dassie", "Skua", "Benguela", "Petrel"]
     expect tab.texts(css(".offer p"))[..2] == [
       "Cape Town to St Helena · Mar 10, 2027 to Mar 12, 2027 · 1,700 nm",
-      "Skipper · Coastal skipper",
+      "Skipper · needs coastal skipper",
     ]
     expect tab.count(css(".bookings")) == 0 and not tab.has_text(css("main"), "All's well.")
     for yacht in ["Skua", "Dassie", "Petrel", "Benguela"] {

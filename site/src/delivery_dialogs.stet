@@ -8,7 +8,7 @@ import ../../src/crewing
 import ../../src/deliveries
 import ../../src/delivery_views { DeliveryCard }
 import ../../src/rows { Place }
-import ./delivery_parts { need_of, needs_for, place_name }
+import ./delivery_parts { need_of, needs_for, place_in_words, place_name }
 import ./parts { LevelOption, LevelTag }
 import ./passage_parts { VoyageFields }
 
@@ -69,7 +69,7 @@ pub view OfferDialog(id: Text, at: Int, place: Place, on.close) {
   <dialog.Dialog aria-label="Offer this place" on.close={on.close()}>
     <hgroup>
       <h2>"Offer this place"</h2>
-      <p>"{place_name(at)} · {need_of(place.needs)}"</p>
+      <p>{place_in_words(at, place.needs)}</p>
     </hgroup>
     <div class="stack">
       if @loaded is some(eligible) {

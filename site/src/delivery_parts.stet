@@ -17,7 +17,11 @@ pub fn dates(voyage: Voyage) -> Text {
 // `at` counts from 0.
 pub fn place_name(at: Int) -> Text { if at == 0 { "Skipper" } else { "Place {at + 1}" } }
 
-pub fn need_of(needs: Level?) -> Str { needs?.title else "No level needed" }
+pub fn need_of(needs: Level?) -> Str { needs?.title else "No level" }
+
+pub fn place_in_words(at: Int, needs: Level?) -> Text {
+  "{place_name(at)} · needs {needs?.noun else "no level"}"
+}
 
 // What the place at `at` may be made to need.
 pub fn needs_for(at: Int) -> List<Level?> {
@@ -73,7 +77,7 @@ pub view OfferPrompt(delivery: DeliveryCard, at: Int) {
     <div>
       <h3>"Will you sail " <a href="/deliveries/{delivery.id}">{@voyage.yacht}</a> "?"</h3>
       <p class="muted">"{route(@voyage)} · {dates(@voyage)} · {distance(@voyage.miles)}"</p>
-      <p class="muted">"{place_name(at)} · {need_of(@place.needs)}"</p>
+      <p class="muted">{place_in_words(at, @place.needs)}</p>
     </div>
     <div class="row">
       <button

@@ -7,9 +7,9 @@ import ../../src/crewing
 import ../../src/deliveries
 import ../../src/delivery_views { DeliveryCard, PlaceCard }
 import ./delivery_dialogs { AddPlaceDialog, ChangeDialog, LevelDialog, LogDialog, OfferDialog }
-import ./delivery_parts { need_of, offered_at, OfferPrompt, place_name, Risks, StandingWord }
+import ./delivery_parts { offered_at, OfferPrompt, place_in_words, Risks, StandingWord }
 import ./layout { Shell }
-import ./parts { SailorLink, Stripes }
+import ./parts { SailorLink }
 import ./passage_parts { route }
 
 // Which dialog is open. Those about a place have its id.
@@ -121,10 +121,9 @@ view PlaceRow(delivery: DeliveryCard, at: Int, card: PlaceCard, on.begin: Errand
   }
 
   <li>
-    <Stripes level={card.place.needs}/>
     <div>
       if card.sailor is some(sailor) { <SailorLink sailor={sailor}/> } else { <span>"Nobody"</span> }
-      <small>"{place_name(at)} · {need_of(card.place.needs)}"</small>
+      <small>{place_in_words(at, card.place.needs)}</small>
     </div>
     match card.place.holder {
       :nobody => {}
@@ -134,12 +133,12 @@ view PlaceRow(delivery: DeliveryCard, at: Int, card: PlaceCard, on.begin: Errand
       </span>
     }
     if card.may_give_up {
-      <button class="small ghost" on.click={await give_up()}>"Give up place"</button>
+      <button class="small end" on.click={await give_up()}>"Give up place"</button>
     } else if delivery.may_change {
       <span class="row cell-buttons">
         if card.sailor is some(sailor) {
-          <button class="small ghost" aria-label="Empty {@name}" on.click={await empty(sailor.name)}>
-            "Empty"
+          <button class="small" aria-label="Empty {@name}" on.click={await empty(sailor.name)}>
+            "Empty place"
           </button>
         } else {
           <button class="small" aria-label="Offer {@name}" on.click={on.begin(:offer(card.place.id))}>
