@@ -1,13 +1,14 @@
 import calls { Edit, Seen }
 import server/access_test { Customer }
 import server/request_search
-import server/scenarios { anonymous, Reply }
+import server/scenarios { anonymous, Reply, TestClient }
 import server/two_worlds
 import ../share/joining { anyone_may_join }
 import ../share/level { Level }
 import ./account { joined, signed_in }
+import ./deliveries { Plan }
 import ./firm { appoint, Hand, hand, log_passage, sail, signed_in_hand, vouch, voyage, withdraw }
-import ./fleet { plan_job, run_of }
+import ./fleet { petrel, plan_job, run_of }
 import ./main { play }
 import ./passages
 import ./people { invited }
@@ -68,6 +69,8 @@ test "neither a manager nor another shipmate can tell what a reference's advice 
       () => ann.client.post_call(writing[0]),
       () => ann.client.post_call(writing[1]),
     )
+
+    for outsider in [cy.client, signed_in("manager")] { send_awkward_calls(outsider) }
   })
 }
 
@@ -93,11 +96,22 @@ test "nor can they tell whether advice was reworded, or what a withdrawn referen
     // Each outsider guesses at the advice, and is right in the first world.
     for outsider in [cy.client, manager] {
       _ = outsider.post_call(Server.references.reword(ids[0], Edit.of(was, was)))
+      send_awkward_calls(outsider)
     }
 
     // The second reference stays, since the test wants the writer to see a difference.
     if is_withdrawn { withdraw(ann, ids[0]) }
   })
+}
+
+// two_worlds can't make up the arguments for these.
+fn send_awkward_calls(outsider: TestClient) {
+  profile = outsider.send(Server.account.me()).profile
+  _ = outsider.post_call(Server.account.edit_profile(Edit.of(profile, profile)))
+  _ = outsider.post_call(Server.deliveries.plan(Plan {
+    voyage: petrel(),
+    places: [:ocean_skipper],
+  }))
 }
 
 fn reword_both(writer: Hand, ids: [Text], was: Words, advice: Advice) -> Reply {
@@ -162,11 +176,12 @@ fn set_up_users(name: Str) -> Customer {
   writers = seniors.map(senior => signed_in_hand(senior))
   earn_level(skipper, writers, month: if name == access_test.names[0] { 4 } else { 5 })
   go_sailing(skipper, mate, signed_out)
-  _ = plan_job(writers[0], run_of(name, "06-01", "06-09"))
+  go_delivering(writers[0], skipper, mate, name)
 
   // These come last, so that everyone above can try them first.
   for level in Level.all { appoint(signed_out, level) }
   appoint(signed_out, none)
+  rearrange_a_delivery(writers[0], writers[1], name)
   manager.send(Server.people.withdraw(late_id))
   if anyone_may_join {
     manager.send(Server.people.let_in(newcomer_id, Seen.of(:waiting)))
@@ -178,7 +193,11 @@ fn set_up_users(name: Str) -> Customer {
   Customer {
     people: [copy skipper.client, copy mate.client],
     staff: [copy manager] + writers.map(it => copy it.client),
-    staff_only: ["/_calls/people/*", "/_calls/appointments/decision", "/_calls/appointments/set", "/_calls/deliveries/*"],
+    staff_only: [
+      "/_calls/people/*", "/_calls/appointments/decision", "/_calls/appointments/set",
+      "/_calls/deliveries/*", "/_calls/crewing/eligible", "/_calls/crewing/offer",
+      "/_calls/crewing/empty",
+    ],
     refused: [
       (signed_out.client, "/_calls/account/me"),
       (waiting, only_for_crew),
@@ -198,6 +217,8 @@ fn go_sailing(skipper: Hand, mate: Hand, absent: Hand) {
   unsure = sail([skipper, mate], month: 2)
   mate.client.send(Server.passages.leave(unsure, had_confirmed: true))
   skipper.client.send(Server.passages.add_shipmate(unsure, mate.id))
+  skipper.client.send(Server.passages.remove_shipmate(unsure, mate.id))
+  skipper.client.send(Server.passages.add_shipmate(unsure, mate.id))
 
   passage = sail([skipper, mate])
   withdraw(skipper, vouch(skipper, mate, passage, :deckhand))
@@ -207,4 +228,31 @@ fn go_sailing(skipper: Hand, mate: Hand, absent: Hand) {
   for change in [Edit.of(plain, warmer), Edit.of(warmer, plain)] {
     _ = skipper.client.send(Server.references.reword(id, change))
   }
+}
+
+fn go_delivering(manager: Hand, skipper: Hand, mate: Hand, yacht: Str) {
+  today = run_of(yacht, "03-01", "03-01")
+  done = plan_job(manager, today)
+  done.book(0, skipper)
+  done.log(skipper, today)
+  passage_id = done.card().passage_id else panic("it was logged")
+  skipper.client.send(Server.passages.delete(passage_id, Seen.of(today)))
+
+  // This is left with a place that's accepted, one that's offered and one that's empty.
+  job = plan_job(manager, today, [:ocean_skipper, none, none, :watch_leader])
+  job.book(0, skipper)
+  job.offer(2, mate.id)
+  job.give_up(2, mate)
+  job.offer(1, mate.id)
+}
+
+fn rearrange_a_delivery(manager: Hand, sailor: Hand, yacht: Str) {
+  job = plan_job(manager, run_of(yacht, "05-01", "05-09"))
+  job.change(run_of(yacht, "06-01", "06-09"))
+  job.add_place(:deckhand)
+  job.set_level(1, none)
+  job.offer(1, sailor.id)
+  job.empty(1)
+  job.remove_place(1)
+  job.cancel()
 }
