@@ -29,7 +29,6 @@ pub fn config() -> http.Config {
 // A file's add_routes serves its queries and mutations.
 pub fn add(edit router: backend.Router) {
   account.add_routes(edit router)
-  appointments.add_routes(edit router)
   arrivals.add_routes(edit router)
   crew.add_routes(edit router)
   crewing.add_routes(edit router)
@@ -43,6 +42,10 @@ pub fn add(edit router: backend.Router) {
   profiles.add_routes(edit router)
   references.add_routes(edit router)
   reset.add_routes(edit router)
+
+  // An appointment sends its preview back, and four of its choices may each list every place.
+  router.with(http.Options { max_body: 8_000_000 }, group => appointments.add_routes(edit group))
+
   backend.add_sign_out(edit router, database)
   router.background(() => account_mail.send_codes(database))
   router.background(() => account_mail.send_links(database))

@@ -1,8 +1,8 @@
 #!/usr/bin/env python3
 """Runs the built server with a large firm, in which every level hangs from one long chain.
 
-It checks the levels at that size, through a deleted invitation, an ended appointment and a restart, and
-prints how long the heaviest calls take.
+It checks the levels and the deliveries at that size, through a deleted invitation, an ended appointment and a
+restart, and prints how long the heaviest calls take.
 """
 import datetime
 import http.client
@@ -15,6 +15,8 @@ import time
 SAILORS = 100
 CREW_SIZE = 6
 ROUNDS = 4  # of passages and references, by everyone
+DELIVERIES = 320  # enough that an appointment's preview is over the usual limit on a request
+PLACES = 8
 PORT = int(os.environ["PORT"])
 PASSWORD = "a-long-password"
 SETTINGS = {"ADMIN_EMAIL": "manager@example.com", "ADMIN_PASSWORD": PASSWORD, "SMTP": "log"}
@@ -125,6 +127,38 @@ def delete_a_busy_invitee(manager, passages):
         assert all(it["is_confirmed"] for it in manager.call("passage_views/one", id=passage)["crew"])
 
 
+def crew_a_delivery(manager, crew, number):
+    """Deliveries are a day apart, and every place needs an ocean skipper."""
+    send = Client.timed if number == DELIVERIES - 1 else Client.call
+    date = str(datetime.date.today() + datetime.timedelta(2 + number))
+    voyage = dict(yacht="y" * 60, origin="o" * 60, destination="d" * 60, departed=date, arrived=date, miles=30_000)
+    delivery = send(manager, "deliveries/plan", plan=dict(voyage=voyage, places=["ocean_skipper"] * PLACES))
+    places = places_on(manager, delivery)
+    assert len(send(manager, "crewing/eligible", id=delivery, place_id=places[0]["id"])) == SAILORS
+    for sailor, place in zip(crew, places):
+        send(manager, "crewing/offer", id=delivery, seen=place, sailor_id=sailor.id)
+    for sailor, place in zip(crew, places_on(manager, delivery)):
+        send(sailor, "crewing/accept", id=delivery, seen=dict(voyage=voyage, revision=0, place=place))
+    return delivery, voyage
+
+
+def places_on(client, delivery):
+    return [it["place"] for it in client.call("delivery_views/one", id=delivery)["places"]]
+
+
+def standings(client):
+    return [row["standing"] for row in client.timed("delivery_views/list")]
+
+
+def change_and_log(manager, skipper, delivery, planned):
+    longer = planned | {"arrived": str(datetime.date.fromisoformat(planned["arrived"]) + datetime.timedelta(366))}
+    manager.timed("deliveries/change", id=delivery, change=dict(was=planned, now=longer))
+    sailed = planned | {"departed": "2019-01-01", "arrived": "2019-01-01"}
+    skipper.timed("arrivals/log", id=delivery, change=dict(was=longer, now=sailed))
+    passage = manager.timed("delivery_views/one", id=delivery)["passage_id"]
+    assert len(manager.call("passage_views/one", id=passage)["crew"]) == PLACES
+
+
 def build_the_firm():
     manager = signed_in("manager")
     sailors = invite_everyone(manager)
@@ -141,6 +175,13 @@ def build_the_firm():
     assert len(manager.timed("profiles/one", id=sailors[-1].id)["chain"]) == SAILORS
     assert [row["dependents"] for row in manager.timed("appointments/list")] == [SAILORS - 2] * 2
     assert len(manager.timed("passage_views/list")) == ROUNDS * (SAILORS - 2)
+
+    crew = sailors[-PLACES:]
+    deliveries = [crew_a_delivery(manager, crew, number) for number in range(DELIVERIES)]
+    change_and_log(manager, crew[0], *deliveries[-1])
+    assert len(crew[0].timed("home/agenda")["deliveries"]) == DELIVERIES - 1
+    ending = manager.call("appointments/decision", sailor_id=sailors[0].id)["choices"][0]
+    assert len(ending["endangered"]) == PLACES * (DELIVERIES - 1)
     appoint(manager, sailors[0], None)
     assert ocean_skippers(manager) == 1
     return manager, sailors[0]
@@ -150,8 +191,10 @@ def restore_the_firm(manager, senior):
     assert ocean_skippers(manager) == 1
     lines = manager.timed("logbook/page")["lines"]
     assert [it["sailor"]["name"] for it in lines if it["is_invitation_deleted"]] == ["Ann Smit"] * 2
+    assert len(manager.timed("home/agenda")["at_risk"]) == DELIVERIES - 1
     appoint(manager, senior, "ocean_skipper")
     assert ocean_skippers(manager) == SAILORS
+    assert standings(manager) == ["ready"] * (DELIVERIES - 1) + ["logged"]
 
 
 people = serve(build_the_firm)
