@@ -35,7 +35,9 @@ view LinkInWords(link: Link) {
       :vouched(citations) => for citation in citations key citation.writer.id {
         <p>
           "Vouched for as {citation.level.noun} by {citation.writer.name} "
-          <a href="/passages/{citation.passage_id}">"{route(citation.voyage)}, arrived {locale.date(citation.voyage.arrived)}"</a>
+          <a href="/passages/{citation.passage_id}">
+            "{route(citation.voyage)}, arrived {locale.date(citation.voyage.arrived)}"
+          </a>
         </p>
       }
       :appointed(anchor) => {

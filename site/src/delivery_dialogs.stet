@@ -108,6 +108,7 @@ pub view AddPlaceDialog(delivery: DeliveryCard, on.close) {
     <h2>"Add a place"</h2>
     <form
       on.submit={
+        // allow(unchecked-edit): it only adds a place, and replaces nothing
         await Server.deliveries.add_place(delivery.id, form)
         await on.close()
       }

@@ -15,7 +15,9 @@ pub fn dates(voyage: Voyage) -> Text {
 }
 
 // `at` counts from 0.
-pub fn place_name(at: Int) -> Text { if at == 0 { "Skipper" } else { "Place {at + 1}" } }
+pub fn place_name(at: Int) -> Text {
+  if at == 0 { "Skipper" } else { "Place {at + 1}" }
+}
 
 pub fn need_of(needs: Level?) -> Str { needs?.title else "No level" }
 

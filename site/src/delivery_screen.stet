@@ -115,14 +115,21 @@ view PlaceRow(delivery: DeliveryCard, at: Int, card: PlaceCard, on.begin: Errand
   }
 
   fn give_up() {
-    if await dialog.confirm("Give up your place on {delivery.voyage.yacht}?", accept: "Give it up") {
+    if await dialog.confirm(
+      "Give up your place on {delivery.voyage.yacht}?",
+      accept: "Give it up",
+    ) {
       await Server.crewing.give_up(delivery.id, @decision.seen)
     }
   }
 
   <li>
     <div>
-      if card.sailor is some(sailor) { <SailorLink sailor={sailor}/> } else { <span>"Nobody"</span> }
+      if card.sailor is some(sailor) {
+        <SailorLink sailor={sailor}/>
+      } else {
+        <span>"Nobody"</span>
+      }
       <small>{place_in_words(at, card.place.needs)}</small>
     </div>
     match card.place.holder {
@@ -141,7 +148,11 @@ view PlaceRow(delivery: DeliveryCard, at: Int, card: PlaceCard, on.begin: Errand
             "Empty place"
           </button>
         } else {
-          <button class="small" aria-label="Offer {@name}" on.click={on.begin(:offer(card.place.id))}>
+          <button
+            class="small"
+            aria-label="Offer {@name}"
+            on.click={on.begin(:offer(card.place.id))}
+          >
             "Offer"
           </button>
           <button

@@ -21,8 +21,18 @@ pub view VoyageFields(edit voyage: Draft<Voyage>, is_planned: Bool = false) {
     <Field label="Nautical miles" inputmode="numeric" value={edit @voyage.miles} required/>
     <Field label="From" value={edit @voyage.origin} required/>
     <Field label="To" value={edit @voyage.destination} required/>
-    <Field label={if is_planned { "Departs" } else { "Departed" }} type="date" value={edit @voyage.departed} required/>
-    <Field label={if is_planned { "Arrives" } else { "Arrived" }} type="date" value={edit @voyage.arrived} required/>
+    <Field
+      label={if is_planned { "Departs" } else { "Departed" }}
+      type="date"
+      value={edit @voyage.departed}
+      required
+    />
+    <Field
+      label={if is_planned { "Arrives" } else { "Arrived" }}
+      type="date"
+      value={edit @voyage.arrived}
+      required
+    />
   </div>
 }
 

@@ -119,11 +119,7 @@ view AccountButtons(person: Account) {
       </button>
     }
     if person.is_invited {
-      <button
-        class="small ghost"
-        aria-label="Delete {person.email}"
-        on.click={await delete()}
-      >
+      <button class="small ghost" aria-label="Delete {person.email}" on.click={await delete()}>
         "Delete"
       </button>
     }
