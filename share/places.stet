@@ -4,6 +4,8 @@ import ./level { Level, reaches }
 pub const max_places = 8
 
 pub fn qualifies(held: Level?, needs: Level?) -> Bool {
+  claim result == if needs is some(wanted) { held is some(level) and Int(level) >= Int(wanted) }
+
   reaches(held, needs else return true)
 }
 

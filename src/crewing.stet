@@ -40,6 +40,13 @@ export mutation offer(staff: Staff, edit db: State, id: Text, seen: Seen<Place>,
 pub data Terms { voyage: Voyage, revision: Int, place: Place }
 
 export mutation accept(edit db: State, edit tx: Tx, id: Text, seen: Seen<Terms>) {
+  // Nobody is booked for details, or for a place, that they weren't shown.
+  claim if succeeds {
+    db.deliveries.row(id) is some(it)
+      and it.voyage == seen.value.voyage
+      and it.places.has(seen.value.place.held_by(:accepted(tx.user_id)))
+  }
+
   viewer = access.actor(db, tx)
   var delivery = access.open_delivery(db, viewer, id)
   access.check_is_own(viewer, seen.value.place)
@@ -56,7 +63,14 @@ export mutation accept(edit db: State, edit tx: Tx, id: Text, seen: Seen<Terms>)
   }
 
   delivery.places[at] = place.held_by(:accepted(tx.user_id))
+  prove every other_id: Text {
+    if delivery.is_accepted_by(other_id) and other_id != tx.user_id {
+      (old db).deliveries.row(id) is some(was) and was.is_accepted_by(other_id)
+    }
+  }
+
   db.deliveries.put(id, delivery)
+  prove bookings.is_free(db, id, seen.value.voyage, tx.user_id)
 }
 
 // Declines an offer, or gives up a place that was accepted, whichever the sailor was shown.
@@ -79,15 +93,37 @@ fn vacate(edit db: State, viewer: access.Viewer, id: Str, seen: Seen<Place>) {
 
 // For someone who is leaving the firm. They keep the places that they've accepted.
 pub fn end_offers(edit db: State, sailor_id: Str) {
-  for id, delivery in bookings.holding(db, sailor_id) {
-    places = delivery.places.map(place => if place.holder == :offered(sailor_id) {
-      place.held_by(:nobody)
-    } else {
-      place
-    })
+  claim adds_nobody(old db, db)
 
-    db.deliveries.put(id, Delivery { ..delivery, places })
+  for id, delivery in bookings.holding(db, sailor_id) {
+    db.deliveries.put(id, without_offer(delivery, sailor_id))
   }
+}
+
+spec fn adds_nobody(before: State, after: State) -> Bool {
+  every id, now in after.deliveries.contents() {
+    before.deliveries.row(id) is some(was) and is_within(was, now)
+  }
+}
+
+spec fn is_within(was: Delivery, now: Delivery) -> Bool {
+  (now.voyage, now.stage) == (was.voyage, was.stage)
+    and (every place in now.places { place.holder is :nobody or was.places.has(place) })
+    and every id: Text {
+      if now.is_accepted_by(id) { was.is_accepted_by(id) }
+    }
+}
+
+fn without_offer(delivery: Delivery, sailor_id: Str) -> Delivery {
+  claim is_within(delivery, result)
+
+  places = delivery.places.map(place => if place.holder == :offered(sailor_id) {
+    place.held_by(:nobody)
+  } else {
+    place
+  })
+
+  Delivery { ..delivery, places }
 }
 
 // ## Finding a place

@@ -29,6 +29,15 @@ export mutation plan(_: Staff, edit db: State, edit tx: Tx, plan: Plan) -> Text 
 }
 
 export mutation change(staff: Staff, edit db: State, id: Text, change: Edit<Voyage>) -> Voyage {
+  // Whoever is still booked after a change of details is free at the new dates.
+  claim if succeeds and (old db).deliveries.row(id)?.voyage != result {
+    every sailor_id: Text {
+      if db.deliveries.row(id) is some(now) and now.is_accepted_by(sailor_id) {
+        bookings.is_free(db, id, result, sailor_id)
+      }
+    }
+  }
+
   viewer = access.manager(staff)
   was = access.open_delivery(db, viewer, id)
   voyage = change.over(was.voyage)
@@ -46,6 +55,12 @@ export mutation change(staff: Staff, edit db: State, id: Text, change: Edit<Voya
 }
 
 fn check_crew_is_free(db: State, viewer: Viewer, id: Str, delivery: Delivery, voyage: Voyage) {
+  claim if succeeds {
+    every sailor_id: Text {
+      if delivery.is_accepted_by(sailor_id) { bookings.is_free(db, id, voyage, sailor_id) }
+    }
+  }
+
   for sailor_id in delivery.accepted_ids() {
     other = bookings.clash(db, id, voyage, sailor_id) else continue
     name = access.sailor(db, viewer, sailor_id).profile.name

@@ -84,22 +84,67 @@ pub fn only_skipper_logs(before: State, after: State, actor: Actor) -> Bool {
   })
 }
 
+// A proof starts from any rows at all, so these two skip what was there before. At a start nothing
+// was, and they test every row.
 pub fn one_place_each(before: State, after: State) -> Bool {
-  after.deliveries.all_changes(before.deliveries, (_, _, new_row) => {
+  after.deliveries.all_changes(before.deliveries, (_, old_row, new_row) => {
     now = new_row else return true
-    ids = now.places.filter_map(place => place.holder.sailor_id())
-    Set.of(ids).size == ids.size
+    has_no_repeats(now) or (old_row is some(was) and not has_no_repeats(was))
   })
 }
 
+fn has_no_repeats(delivery: Delivery) -> Bool {
+  every at, place in delivery.places {
+    every other_at, other in delivery.places {
+      at == other_at
+        or place.holder is :nobody
+        or place.holder.sailor_id() != other.holder.sailor_id()
+    }
+  }
+}
+
 pub fn no_double_booking(before: State, after: State) -> Bool {
-  after.deliveries.all_changes(before.deliveries, (id, _, new_row) => {
+  after.deliveries.all_changes(before.deliveries, (id, old_row, new_row) => {
     now = new_row else return true
-    now.stage is not :open or now.places.all(place => {
-      :accepted(sailor_id) = place.holder else return true
-      bookings.clash(after, id, now.voyage, sailor_id) is none
-    })
+    has_free_crew(after, id, old_row, now)
   })
+}
+
+fn has_free_crew(db: State, id: Str, old_row: Delivery?, now: Delivery) -> Bool {
+  claim result == is_crew_kept_or_free(db, id, old_row, now)
+
+  now.stage is not :open or now.accepted_ids().all(sailor_id => {
+    was_booked(old_row, now, sailor_id) or bookings.clash(db, id, now.voyage, sailor_id) is none
+  })
+}
+
+fn was_booked(old_row: Delivery?, now: Delivery, sailor_id: Str) -> Bool {
+  old_row is some(was)
+    and was.stage is :open
+    and was.voyage == now.voyage
+    and was.is_accepted_by(sailor_id)
+}
+
+spec fn is_crew_kept_or_free(db: State, id: Text, old_row: Delivery?, now: Delivery) -> Bool {
+  every sailor_id: Text {
+    if bookings.books(now, sailor_id) {
+      was_booked(old_row, now, sailor_id) or bookings.is_free(db, id, now.voyage, sailor_id)
+    }
+  }
+}
+
+pub spec fn new_bookings_are_free(before: State, after: State) -> Bool {
+  every id, now in after.deliveries.contents() {
+    is_crew_kept_or_free(after, id, before.deliveries.row(id), now)
+  }
+}
+
+// Of any two bookings, either both were there before, or one has just been tested against the
+// other.
+pub proof fn no_pair_clashes(before: State, after: State) {
+  claim if bookings.nobody_is_double_booked(before) and new_bookings_are_free(before, after) {
+    bookings.nobody_is_double_booked(after)
+  }
 }
 
 pub fn offers_can_be_answered(before: State, after: State) -> Bool {

@@ -2,6 +2,8 @@
 import fields
 import server/backend { User }
 import ./access { Viewer }
+import ./levels
+import ./rating { Awards }
 import ./readiness { Risk, Standing }
 import ./roll { Roll, Sailor }
 import ./rows { Delivery, Place, Voyage }
@@ -14,6 +16,10 @@ pub DeliveryRow is fields.Fields
 
 // The open ones come first, soonest first, and then the rest, latest first.
 export query list(user: User, db: State) -> List<DeliveryRow> {
+  claim if succeeds {
+    every row in result { is_true(db, levels.awards(db), row.id, row.standing) }
+  }
+
   viewer = access.viewer(db, user)
   roll = Roll(db, viewer)
   rows = access.deliveries(db, viewer).map((id, delivery) => DeliveryRow {
@@ -46,29 +52,52 @@ pub data DeliveryCard {
 }
 
 export query one(user: User, db: State, id: Text) -> DeliveryCard {
+  claim if succeeds { is_true(db, levels.awards(db), id, result.standing) }
+
   viewer = access.viewer(db, user)
   card(db, viewer, Roll(db, viewer), id, access.delivery(db, viewer, id))
 }
 
 // The open deliveries on which the viewer has a place or an offer, soonest first.
 pub fn own(db: State, viewer: Viewer, roll: Roll) -> List<DeliveryCard> {
+  claim every it in result { is_true(db, roll.awards, it.id, it.standing) }
+
   cards(db, viewer, roll, access.own_deliveries(db, viewer))
 }
 
 // The soonest come first. Only a manager is warned of them.
 pub fn at_risk(db: State, viewer: Viewer, roll: Roll) -> List<DeliveryCard> {
+  claim if viewer.is_manager { are_those_at_risk(db, roll.awards, result) }
+
   var found = access.managed_deliveries(db, viewer)
   found.retain((_, delivery) => readiness.standing(db, roll, delivery) is :at_risk)
+  prove every id, saved in found {
+    db.deliveries.row(id) is some(it)
+      and identical(it, saved)
+      and readiness.is_standing_of(db, roll.awards, saved, :at_risk)
+  }
+
   cards(db, viewer, roll, found)
 }
 
 fn cards(db: State, viewer: Viewer, roll: Roll, found: Map<Text, Delivery>) -> List<DeliveryCard> {
+  claim every it in result {
+    found.get(it.id) is some(saved)
+      and readiness.is_standing_of(db, roll.awards, saved, it.standing)
+  }
+
+  claim every id, _ in found {
+    any it in result { it.id == id }
+  }
+
   found
     .map((id, delivery) => card(db, viewer, roll, id, delivery))
     .sorted_by(it => it.voyage.departed)
 }
 
 fn card(db: State, viewer: Viewer, roll: Roll, id: Str, delivery: Delivery) -> DeliveryCard {
+  claim result.id == id and readiness.is_standing_of(db, roll.awards, delivery, result.standing)
+
   standing = readiness.standing(db, roll, delivery)
   DeliveryCard {
     id,
@@ -80,7 +109,7 @@ fn card(db: State, viewer: Viewer, roll: Roll, id: Str, delivery: Delivery) -> D
       sailor: place.holder.sailor_id().map(sailor_id => roll.sailor(sailor_id)),
       is_mine: place.holder.sailor_id() == viewer.id,
       may_give_up: delivery.stage is :open and place.holder == :accepted(viewer.id),
-      risk: if delivery.stage is :open { readiness.risk(roll, place) } else { none },
+      risk: if delivery.stage is :open { readiness.risk(db, roll, place) } else { none },
     }),
     passage_id: if delivery.stage is :logged(passage_id) and standing is :logged {
       passage_id
@@ -90,4 +119,19 @@ fn card(db: State, viewer: Viewer, roll: Roll, id: Str, delivery: Delivery) -> D
     may_change: viewer.is_manager and delivery.stage is :open,
     may_log: access.may_log(viewer, delivery),
   }
+}
+
+pub spec fn is_true(db: State, awards: Awards, id: Text, shown: Standing) -> Bool {
+  db.deliveries.row(id) is some(saved) and readiness.is_standing_of(db, awards, saved, shown)
+}
+
+pub spec fn are_those_at_risk(db: State, awards: Awards, shown: [DeliveryCard]) -> Bool {
+  (every it in shown {
+    it.standing is :at_risk and is_true(db, awards, it.id, :at_risk)
+  })
+    and every id: Text {
+      if is_true(db, awards, id, :at_risk) {
+        any it in shown { it.id == id }
+      }
+    }
 }

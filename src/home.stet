@@ -5,6 +5,7 @@ import ../share/level { rank_of }
 import ./access { Viewer }
 import ./berths
 import ./delivery_views { DeliveryCard }
+import ./levels
 import ./progress { Rung }
 import ./roll { Roll, Sailor }
 import ./sea_time { Sailed }
@@ -29,6 +30,17 @@ pub data Agenda {
 }
 
 export query agenda(user: User, db: State, now: Now) -> Agenda {
+  claim if succeeds {
+    every card in result.deliveries {
+      delivery_views.is_true(db, levels.awards(db), card.id, card.standing)
+    }
+  }
+
+  // No delivery is at risk without a manager being told.
+  claim if succeeds and access.is_manager(user) {
+    delivery_views.are_those_at_risk(db, levels.awards(db), result.at_risk)
+  }
+
   viewer = access.viewer(db, user)
   roll = Roll(db, viewer)
   Agenda {

@@ -3,6 +3,7 @@ import time
 import ../share/level { Level }
 import ../share/places { qualifies }
 import ./bookings
+import ./rating { Awards }
 import ./roll { Roll, Shift }
 import ./rows { Delivery, Place }
 import ./state { State }
@@ -16,21 +17,41 @@ pub table Standing | label: Str {
 }
 
 pub fn standing(db: State, roll: Roll, delivery: Delivery) -> Standing {
+  claim is_standing_of(db, roll.awards, delivery, result)
+
   match delivery.stage {
     :canceled => :canceled
     :logged(passage_id) => if db.passages.has(passage_id) { :logged } else { :canceled }
-    :open if delivery.places.any(place => risk(roll, place) is not none) => :at_risk
+    :open if delivery.places.any(place => risk(db, roll, place) is not none) => :at_risk
     :open if delivery.places.all(place => place.holder is :accepted(_)) => :ready
     :open => :needs_crew
   }
 }
 
+pub spec fn is_standing_of(db: State, awards: Awards, delivery: Delivery, shown: Standing) -> Bool {
+  is_ready = every place in delivery.places {
+    place.holder is :accepted(id) and can_fill(db, awards, id, place)
+  }
+
+  is_at_risk = any place in delivery.places {
+    place.holder is :accepted(id) and not can_fill(db, awards, id, place)
+  }
+
+  (shown is :ready) == (delivery.stage is :open and is_ready)
+    and (shown is :at_risk) == (delivery.stage is :open and is_at_risk)
+}
+
+spec fn can_fill(db: State, awards: Awards, sailor_id: Text, place: Place) -> Bool {
+  db.people.row(sailor_id)?.status == :active
+    and if place.needs is some(level) { rating.holds(awards, sailor_id, level) }
+}
+
 pub type Risk = has_left | unqualified | both
 
 // Returns why whoever has accepted this place of an open delivery can't fill it.
-pub fn risk(roll: Roll, place: Place) -> Risk? {
+pub fn risk(db: State, roll: Roll, place: Place) -> Risk? {
   :accepted(sailor_id) = place.holder else return none
-  is_in_firm = roll.people.get(sailor_id)?.status == :active
+  is_in_firm = db.people.get(sailor_id)?.status == :active
   risk_of(is_in_firm, qualifies(roll.level(sailor_id), place.needs))
 }
 

@@ -124,10 +124,18 @@ pub fn Delivery.closed(self, stage: Stage) -> Delivery {
 }
 
 pub fn Delivery.accepted_ids(self) -> List<Text> {
+  claim every id: Text { result.has(id) == @is_accepted_by(id) }
+
   @places.filter_map(place => if place.holder is :accepted(id) { some(copy id) } else { none })
 }
 
+pub spec fn Delivery.is_held_by(self, sailor_id: Text) -> Bool {
+  any place in @places { place.holder.sailor_id() == sailor_id }
+}
+
 pub fn Delivery.is_accepted_by(self, sailor_id: Str) -> Bool {
+  claim result == any place in @places { place.holder == :accepted(sailor_id) }
+
   @places.any(place => place.holder is :accepted(id) and id == sailor_id)
 }
 

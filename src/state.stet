@@ -4,6 +4,7 @@ import server/members
 import server/private_rows { Private }
 import server/saved_state
 import server/store
+import ./bookings
 import ./delivery_rules
 import ./roles { Role }
 import ./rows { Advice, Appointment, Berth, Delivery, Entry, Passage, Person, Reference, UserName }
@@ -68,6 +69,11 @@ pub data DeliveryIndexes { holder: store.Index<Text> }
 
 pub DeliveryIndexes is store.Indexes<Text, Delivery> {
   fn add_keys(edit self, _id: Text, delivery: Delivery) {
+    claim every id: Text {
+      @holder.has(id)
+        == ((old @holder).has(id) or (delivery.stage is :open and delivery.is_held_by(id)))
+    }
+
     if delivery.stage is not :open { return }
     for place in delivery.places {
       if place.holder.sailor_id() is some(sailor_id) { @holder.add(sailor_id) }
@@ -245,41 +251,53 @@ pub State is saved_state.Stored {
 
     tx.guard_rule("a deleted invitee never comes back", rules.deleted_stay_deleted(before, after))
 
-    tx.guard_rule(
+    kept_planning = tx.keeps_rule(
       "only a manager plans, changes or cancels a delivery",
       delivery_rules.only_manager_plans(before, after, actor),
     )
+    proved require kept_planning
 
-    tx.guard_rule(
+    kept_departure = tx.keeps_rule(
       "a new delivery departs today or later",
       delivery_rules.only_planned_ahead(before, after, tx.now),
     )
+    proved require kept_departure
 
-    tx.guard_rule(
+    kept_acceptance = tx.keeps_rule(
       "only you accept a place, and only while you're qualified for it",
       delivery_rules.only_own_acceptance(before, after, actor),
     )
+    proved require kept_acceptance
 
-    tx.guard_rule(
+    kept_asking_again = tx.keeps_rule(
       "nobody stays accepted for a new date or port of departure",
       delivery_rules.new_departure_is_offered_again(before, after),
     )
+    proved require kept_asking_again
 
-    tx.guard_rule(
+    kept_closed = tx.keeps_rule(
       "no delivery is removed, and only an open one changes",
       delivery_rules.only_open_ones_change(before, after),
     )
+    proved require kept_closed
 
-    tx.guard_rule(
+    kept_skipper = tx.keeps_rule(
       "only its skipper logs a delivery, as a new passage",
       delivery_rules.only_skipper_logs(before, after, actor),
     )
+    proved require kept_skipper
 
     // These never run, so they can speak of all the rows. Only state.tests skips proofs.
     if not tx.skips_proof {
       proved require rules.entries_have_the_changes(before, after)
       proved require if rules.nobody_is_in_two_places(before) {
         rules.nobody_is_in_two_places(after)
+      }
+
+      proved require delivery_rules.new_bookings_are_free(before, after)
+      proof delivery_rules.no_pair_clashes(before, after)
+      proved require if bookings.nobody_is_double_booked(before) {
+        bookings.nobody_is_double_booked(after)
       }
     }
   }
@@ -309,15 +327,17 @@ pub State is saved_state.Stored {
       rules.cited_berths_stay(before, after),
     )
 
-    checks.guard_rule(
+    kept_one_place = checks.keeps_rule(
       "nobody has two places on one delivery",
       delivery_rules.one_place_each(before, after),
     )
+    proved require kept_one_place
 
-    checks.guard_rule(
+    kept_bookings = checks.keeps_rule(
       "nobody has accepted two open deliveries at once",
       delivery_rules.no_double_booking(before, after),
     )
+    proved require kept_bookings
 
     checks.guard_rule(
       "only an open delivery has offers, and only for people in the firm",
