@@ -68,7 +68,7 @@
 - You can't take back that you were aboard while a reference by you or for you comes from that passage.
 - The first screen prompts you to vouch for shipmates below your own level, for 90 days after a passage. Any other reference can be written from the passage or the profile, at any time.
 - A dialog that you're typing in stays open until you save it, cancel it or press Escape, unless its whole screen goes.
-- What's typed in Log a passage stays on the device, for that account, until it's logged, canceled or discarded, or is left for six months. It comes back after a reload or a sign-out, but shipmates have to be picked again.
+- What's typed in Log a passage stays on the device, for that account, until it's logged, canceled or discarded, or is left for six months. It comes back after a reload or a sign-out, but shipmates have to be picked again. Plan a delivery keeps its typing in the same way.
 - Miles are as the crew logged them, and make no difference to a level. They need no witness: a passage with nobody else aboard counts, up to 30,000 miles in a day, and a manager can't delete it.
 - A manager can correct a passage that they sailed themselves. No correction is logged.
 - There can be several managers, and two can appoint each other. The logbook doesn't say who was made a manager.

@@ -1,6 +1,6 @@
 # Vouched For at Sea
 
-Crew references for a Cape Town yacht delivery firm. A manager appoints a few senior sailors. After a passage, shipmates say what level each other are ready for, and the app awards the highest level that two qualified people support. Each profile draws the chain of references back to the appointments. Before anyone vouches, withdraws or appoints, they're shown whose levels will move, and a logbook records it afterward. NOTES.md has the rules.
+Crew references for a Cape Town yacht delivery firm. A manager appoints a few senior sailors. After a passage, shipmates say what level each other are ready for, and the app awards the highest level that two qualified people support. Each profile draws the chain of references back to the appointments. Before anyone vouches, withdraws or appoints, they're shown whose levels will move, and a logbook records it afterward. The manager plans deliveries and offers their places to qualified sailors, and is warned when a fallen level or someone's leaving puts one at risk. NOTES.md has the rules.
 
     ADMIN_EMAIL=you@example.com ADMIN_PASSWORD=a-long-password stet run --watch
 
@@ -9,7 +9,7 @@ Open http://127.0.0.1:8081 and sign in with those, as the manager. Invite sailor
     stet prove              # proves the claims
     stet test --scripts     # runs the tests, and the built server too
 
-Start reading at src/rating.stet, which works out the levels. src/state.stet has the tables and their rules, and src/access.stet says who may do what. The screens are in site/src/.
+Start reading at src/rating.stet, which works out the levels. src/state.stet has the tables and their rules, and src/access.stet says who may do what. src/crewing.stet says who is eligible for a delivery, and src/readiness.stet whether it's ready. The screens are in site/src/.
 
 ## What's proved
 Each proof is about calls that finish, and takes Stet's store and accounts on trust.
@@ -37,35 +37,50 @@ Of every change that the server can save:
 - Each appointment, reference and withdrawal adds one entry to the logbook, with the right people, deed and time, and just the levels that it moved. No other entry is added, and none is changed or removed. An entry holds accounts, so it shows people under the names that they have now.
 - Whoever is deleted from the firm is left with no appointment and on no passage, and the name that they had is kept for good. The only way that an account is deleted is Stet's for withdrawing an invitation. That it refuses someone who has accepted is only tested, and so is how the logbook shows a deleted invitee.
 
+Of deliveries, through every change that the server can save:
+- Nobody ends up with accepted places on two open deliveries at once, or with two places or offers on one.
+- Only you accept a place for yourself, and only while you're in the firm and qualified for it. Nobody changes the level of a place while it stays accepted.
+- Nobody but a manager plans, changes or cancels one. A sailor can only accept or let go of their own place, or log a delivery.
+- A new one departs today or later, and nobody stays accepted through a new date or port of departure.
+- Only whoever has accepted the skipper's place logs one, and it then links to a new passage of theirs. That passage's details, and who else is named on it, are only tested.
+- Logging or canceling one keeps its details and who had accepted. It never changes after that, and none is removed.
+
+Of what the server sends about deliveries:
+- In the list, on its own screen and on Home, a delivery is Ready exactly when it's open and every place is accepted by someone who is in the firm and qualified for it now. It's At risk exactly when it's open and someone who accepted isn't. Who is named as the cause, and the other three statuses, are only tested.
+- A manager's Home has every delivery that's at risk.
+
 Of single requests:
 - Make manager refuses anyone who is waiting, was turned away or has left.
+- An Accept succeeds only if the details and the place are those that it says were shown. That the page says so truly is only tested.
 - An invitation sets the role that it names, even when it's sent again.
 - A request to come off a crew is refused if it says that the sailor hadn't confirmed, and they now have. That the page's buttons say so truly is only tested.
 
 Of a reference's private advice, only three exports can open any: a profile, a passage and rewording. None of their replies or refusals depends on the advice, unless the caller is its writer or its sailor. Changing the advice alone changes none of the firm's other records. That doesn't cover how long a reply takes.
 
 ## What's only checked or tested
-These rules in src/state.stet are checked on every change, and aren't proved: nothing makes a manager of someone who isn't in the firm, a passage that a shipmate has confirmed is changed only by a manager, whoever logged a passage stays on its crew, nobody comes off a passage that their reference rests on, no crew is left without its passage, and no account is given a deleted invitee's id.
+These rules in src/state.stet are checked on every change, and aren't proved: nothing makes a manager of someone who isn't in the firm, a passage that a shipmate has confirmed is changed only by a manager, whoever logged a passage stays on its crew, nobody comes off a passage that their reference rests on, no crew is left without its passage, no account is given a deleted invitee's id, a delivery has one to eight places and begins with a skipper's (which is in src/rows.stet), and only an open delivery has offers, and only for people in the firm.
 
 The rest is tested:
 - That fair requests succeed, and that miles add up. src/model.tests compares the server with a plain model, on generated stories of passages, references and appointments.
+- Who is eligible for a place, that only an empty one is altered or removed, which places a preview names, and that deliveries leave levels, miles, mail and the logbook alone. src/delivery_model.tests compares the server with a plain model of crewing, changes, risk and logging.
 - That visitors, newcomers and those who have left see nothing of the firm, and that only managers see email addresses.
 - That no other route gives advice away, whether it's written, reworded or withdrawn. Advice is private from the app's users, and not from whoever can read the server's disk or its backups, where a withdrawn reference's words may linger.
 - That previews are right, that a chain shows nobody but those it rests on, that the other replies show the right levels, and all that the page does with a reply, including the chain's drawing.
-- That neither someone else's change nor a stray click closes a dialog that you're typing in, and that Log a passage keeps its typing through a reload.
-- That no request gets an error in place of a reason. A search sends 2,000 generated requests, and gets every write to save except setting a password, which has a scene.
+- That neither someone else's change nor a stray click closes a dialog that you're typing in, that Log a passage and Plan a delivery keep their typing through a reload, and that the screens about deliveries fit a phone that's 320 pixels wide.
+- That no request gets an error in place of a reason. A search sends 2,000 generated requests, and gets every write to save except setting a password, accepting a place and logging a delivery, which have scenes.
 
-Scenes cover stale screens, races, lost replies and crashes. test/large_firm.py runs 100 sailors and about 1,900 references through the built server. Every request works the levels out afresh, which takes about 10 ms at that size.
+Scenes cover stale screens, races, lost replies and crashes. test/large_firm.py runs 100 sailors, about 1,900 references and 320 fully crewed deliveries through the built server. Every request works the levels out afresh, and the slowest takes about 30 ms at that size.
 
 ## Limits
 - Nothing can show that two accounts aren't the same person, so a manager has to check that.
 - Look-alike letters, such as a Cyrillic "о", can copy a name, so a manager has to watch for that too.
 - Miles need no witness. A passage with nobody else aboard counts as it was logged.
+- A withdrawal or an appointment sends its preview back, so one that would put more than about 9,000 places at risk is refused as too large.
 - Managers can demote or remove each other.
 - One account's saves can hold much of the server's memory for a day: about 270 MB, at Stet's limit of 100,000 saves. Anyone can join and do that, even before they're let in. To make joining by invitation only, set `anyone_may_join` to false in share/joining.stet, build the app again, and turn away anyone who is still waiting.
 
 ## Stet's parts
-The page uses the look, data_table, zoomable, dialog, toasts, tabs, combobox, drafts, avatar and icons. It leaves out tree_view, since a chain isn't a tree: one skipper often backs several people in it, and a tree would repeat all that's under them. A passage's crew and the logbook are short lists that nobody sorts, so they aren't tables.
+The page uses the look, data_table, zoomable, dialog, toasts, tabs, combobox, drafts, avatar and icons. It leaves out tree_view, since a chain isn't a tree: one skipper often backs several people in it, and a tree would repeat all that's under them. A passage's crew, a delivery's places and the logbook are short lists that nobody sorts, so they aren't tables. Those eligible for a place are a list and not a combobox, since the manager has to see them all, in order of level.
 
 ## Putting it online
 Stet's pages are experimental, and `stet doc KNOWN.pages` lists their known bugs.
