@@ -6,6 +6,7 @@ import ../share/level { Level, rank_of }
 import ../share/places { qualifies }
 import ./access
 import ./bookings
+import ./delivery_rules
 import ./levels
 import ./roll { Roll, Sailor }
 import ./rows { Delivery, Place, Voyage }
@@ -32,7 +33,9 @@ export mutation offer(staff: Staff, edit db: State, id: Text, seen: Seen<Place>,
     fail calls.invalid("{name} is {found.in_words()}.")
   }
 
+  spec was = delivery
   delivery.places[at] = delivery.places[at].held_by(:offered(sailor_id))
+  proof delivery_rules.a_newcomer_is_no_repeat(was, delivery, at)
   db.deliveries.put(id, delivery)
 }
 
@@ -161,6 +164,14 @@ fn obstacle(
   sailor_id: Str,
   level: Level?,
 ) -> Obstacle? {
+  claim (result is none)
+    == (db.people.row(sailor_id)?.status == :active
+      and qualifies(level, delivery.places[at].needs)
+      and (every other_at, other in delivery.places {
+        other_at == at or other.holder.sailor_id() != sailor_id
+      })
+      and bookings.is_free(db, id, delivery.voyage, sailor_id))
+
   if db.people.get(sailor_id)?.status != :active { return :has_left }
   if not qualifies(level, delivery.places[at].needs) { return :unqualified }
   for other_at, other in delivery.places {

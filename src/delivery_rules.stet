@@ -93,11 +93,11 @@ pub fn one_place_each(before: State, after: State) -> Bool {
   })
 }
 
-fn has_no_repeats(delivery: Delivery) -> Bool {
+pub fn has_no_repeats(delivery: Delivery) -> Bool {
   every at, place in delivery.places {
     every other_at, other in delivery.places {
       at == other_at
-        or place.holder is :nobody
+        or place.holder.sailor_id() is none
         or place.holder.sailor_id() != other.holder.sailor_id()
     }
   }
@@ -159,4 +159,15 @@ pub fn offers_can_be_answered(before: State, after: State) -> Bool {
       new_row?.status == :active
         or bookings.holding(after, id).all((_, delivery) => delivery.is_accepted_by(id))
     })
+}
+
+pub proof fn a_newcomer_is_no_repeat(was: Delivery, now: Delivery, at: Int) {
+  require now.places.size == was.places.size and 0 <= at < now.places.size
+  require every other_at, other in was.places {
+    other_at == at
+      or (now.places[other_at].holder.sailor_id() == other.holder.sailor_id()
+        and now.places[at].holder.sailor_id() != other.holder.sailor_id())
+  }
+
+  claim if has_no_repeats(was) { has_no_repeats(now) }
 }
