@@ -39,7 +39,7 @@ Of every change that the server can save:
 
 Of deliveries, through every change that the server can save:
 - Nobody ends up with accepted places on two open deliveries at once, or with two places or offers on one.
-- Only you accept a place for yourself, and only while you're in the firm and qualified for it. Nobody changes the level of a place while it stays accepted.
+- Only you accept a place for yourself, and only while you're in the firm and qualified for it. Nobody else can change what your place needs while you hold it.
 - Nobody but a manager plans, changes or cancels one. A sailor can only accept or let go of their own place, or log a delivery.
 - A new one departs today or later, and nobody stays accepted through a new date or port of departure.
 - Only whoever has accepted the skipper's place logs one, and it then links to a new passage of theirs. That passage's details, and who else is named on it, are only tested.
