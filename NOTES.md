@@ -1,9 +1,7 @@
 # Notes
 
 ## Open questions
-- Does a new destination turn acceptances back into offers? "A new departure date or port" is read as the date or the port of departure, so a new destination keeps them, as a new arrival date does.
-- When a new departure turns acceptances back into offers, what of someone who accepted and has since left? Their place is emptied, since leaving ends a person's offers.
-- Should a logged delivery show the skipper's corrections? It keeps the details that the manager planned, and its passage has the corrected ones.
+- What should Restore do if one of the crew has since accepted another open delivery at the same time? Giving their place back would double-book them, so it's refused, naming the sailor and the other yacht. It works once they're off that delivery, or it has been moved, canceled or logged. The other choice is to restore it without that sailor.
 
 ## Rules that always hold
 
@@ -29,18 +27,20 @@
 - Nobody is on two passages at once, so no miles count twice. One may begin on the day that another ends.
 
 ### Deliveries
-- Only a manager plans, changes or cancels a delivery, or offers its places.
+- Only a manager plans, changes, cancels or restores a delivery, or offers its places.
 - A delivery's details are within a passage's limits. When it's first planned, it departs today or later, by the date in Cape Town.
 - It has one to eight places. The first is the skipper's, which needs coastal or ocean skipper and is never removed. Only an empty place has its level changed or is removed.
 - A place is offered only to someone eligible: they're in the firm, are qualified for it, have no other place or offer on that delivery, and haven't accepted another open delivery at the same time. Dates clash as passages' do. An offer books nobody.
 - Only you can accept a place for yourself, and only while you're eligible, and so qualified for it. It's refused if the details or your place have changed since you were shown them.
 - Nobody ever holds accepted places on two open deliveries at once, or two places on one.
-- A new date or port of departure turns acceptances back into offers. Any other change keeps them, and is refused if it would double-book someone.
+- A new date of departure, port of departure or destination turns acceptances back into offers, and empties the place of anyone who has left. Any other change keeps them, and is refused if it would double-book someone.
 - Someone who has left, or whose invitation was deleted, has no offers.
 - An open delivery is "At risk" if anyone who has accepted has left or is no longer qualified for their place, which they keep. It's "Ready" exactly when every place is accepted by someone who is in the firm and qualified for it now. Otherwise it "Needs crew".
 - Risk never forbids a withdrawal or an appointment.
 - Only whoever has accepted the skipper's place logs a delivery. That makes one passage, under all the rules for passages, which names the others who accepted and are still in the firm.
-- A logged or canceled delivery keeps showing who had accepted. It books nobody, has no offers and never changes, except that it shows as "Canceled" once its passage is deleted.
+- A logged or canceled delivery keeps showing who had accepted. It books nobody, has no offers and never changes, except that it shows as "Canceled" once its passage is deleted, and that one which shows as "Canceled" can be restored.
+- Only a delivery that shows as "Canceled" is restored. It's then an ordinary open one, with the details and places that it had, even if its dates have passed. Offers that ended stay ended, and a deleted passage stays deleted.
+- Restoring gives back every place that had been accepted, even to someone who has left or is no longer qualified, and gives nobody any other. It's refused if it would double-book someone.
 - Deliveries move no level, count no miles, send no mail and add nothing to the logbook.
 
 ### Who sees and does what
@@ -86,7 +86,9 @@
 - The logbook keeps a deleted invitee's entries under their name, marked "invitation deleted", with no link to a profile.
 - Logged and canceled deliveries are listed after the open ones, with the latest departure first. An open one stays open after its dates have passed, until it's logged or canceled, and a manager may move it into the past.
 - Everyone in the firm sees who has been offered a place. Only managers see who is eligible. A manager can offer a place to themselves, or to an invitee who has yet to sign in.
-- Any change to the spelling of the port of departure makes it a new port.
+- Any change to the spelling of the port of departure or the destination makes it a new port.
 - An offer stays when its sailor stops being eligible, and puts nothing at risk. They can accept it once they're eligible again.
 - Whatever is pressed about a place is refused if that place has changed since it was shown, even if it has changed back. Changes to other places stop nothing, and changes to the details stop only Accept, Cancel and a form that has them.
+- Cancel and Restore ask first. Each is refused if the delivery has been restored, or its details changed, since it was shown, so a late one can't undo a newer decision.
+- A logged delivery keeps the details that the manager planned, and its passage has the skipper's corrections. So one that's restored after its passage was deleted has the planned details.
 - Passages book nobody. One that clashes with a delivery only stops the skipper from logging it, or a shipmate from confirming it.
