@@ -41,7 +41,7 @@ Of deliveries, through every change that the server can save:
 - Nobody ends up with accepted places on two open deliveries at once, or with two places or offers on one.
 - Only you accept a place for yourself, and only while you're in the firm and qualified for it. Nobody else can change what your place needs while you hold it.
 - Nobody but a manager plans, changes or cancels one. A sailor can only accept or let go of their own place, or log a delivery.
-- A new one departs today or later, and nobody stays accepted through a new date or port of departure.
+- A new one departs today or later, and nobody stays accepted through a new date of departure, port of departure or destination.
 - Only whoever has accepted the skipper's place logs one, and it then links to a new passage of theirs. That passage's details, and who else is named on it, are only tested.
 - Logging or canceling one keeps its details and who had accepted. It never changes after that, and none is removed.
 

@@ -1,4 +1,5 @@
 import tasks
+import test_tabs { css }
 import server/scenarios { wait }
 import ./account { joined, play_with_newcomers }
 import ./crewing
@@ -6,6 +7,7 @@ import ./delivery_views
 import ./firm { hand, the_manager, voyage }
 import ./fleet { crewed_petrel, Job, listed_yachts, mark_as_left, petrel, plan_job, run_of }
 import ./main { play }
+import ./rows { Holder }
 import ./sample { sample_firm }
 
 test "a manager plans deliveries, and a sailor reads them in order of departure" with scenarios {
@@ -91,7 +93,7 @@ test "a new arrival keeps the crew unless it double-books them, and a new depart
   })
 }
 
-test "only a new date or port of departure undoes acceptances, and it empties a leaver's place"
+test "only a new departure or destination undoes acceptances, and it empties a leaver's place"
     with scenarios {
   play(() => {
     (manager, ann, bo) = (the_manager(), hand("Ann", :ocean_skipper), hand("Bo"))
@@ -99,11 +101,37 @@ test "only a new date or port of departure undoes acceptances, and it empties a 
     job.book(0, ann)
     job.book(1, bo)
     mark_as_left(manager, bo.id)
-    job.change(Voyage { ..petrel(), yacht: "Skua", destination: "Rio", miles: 3_300 })
+    job.change(Voyage { ..petrel(), yacht: "Skua", miles: 3_300 })
     expect job.holders() == [:accepted(ann.id), :accepted(bo.id)]
-    job.change(each(Voyage { ..petrel(), origin: "Hout Bay" }, run_of("Petrel", "02-20", "03-24")))
+    job.change(
+      each(
+        Voyage { ..petrel(), origin: "Hout Bay" },
+        Voyage { ..petrel(), destination: "Rio" },
+        run_of("Petrel", "02-20", "03-24"),
+      )
+    )
     expect job.holders() == [:offered(ann.id), :nobody]
     expect job.change(voyage("0027-03-10", "0027-03-24")) fails e and e.field == "departed"
+  })
+}
+
+test "a new destination asks the crew again, as the form says, and new miles don't"
+    with scenarios, test_tabs {
+  play(() => {
+    firm = sample_firm()
+    (job, crew) = (crewed_petrel(firm), [copy firm.anika, copy firm.lerato, copy firm.zanele])
+    tab = firm.manager.client.open_tab("/deliveries/{job.id}")
+    tab.click("Change details")
+    expect tab.has_text(css("dialog"), "or for another destination, the crew have to accept again")
+    tab.type("To", "Walvis Bay")
+    tab.click("Save")
+    expect tab.texts(css("main .status")) == ["Needs crew", "Offered", "Offered", "Offered"]
+    expect job.holders() == crew.map(it => Holder.offered(it.id))
+
+    for at, sailor in crew { job.accept(at, sailor) }
+    expect job.standing() == :ready
+    job.change(Voyage { ..petrel(), destination: "Walvis Bay", miles: 720 })
+    expect job.standing() == :ready
   })
 }
 

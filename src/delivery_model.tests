@@ -20,17 +20,23 @@ type Seat = Int where 0 <= it <= 2
 type Slot = Int where 0 <= it <= 3
 
 // Days of April, chosen so that they touch and overlap in each way, and share departures.
-table Run    | port: Str  | from: Int | to: Int {
-  early      | "Durban"   | 1         | 5
-  overdue    | "Durban"   | 1         | 6
-  elsewhere  | "Hout Bay" | 1         | 5
-  changeover | "Durban"   | 5         | 5
-  late       | "Durban"   | 5         | 9
-  apart      | "Durban"   | 20        | 22
+table Run    | port: Str  | bound_for: Str | from: Int | to: Int {
+  early      | "Durban"   | "St Helena"    | 1         | 5
+  overdue    | "Durban"   | "St Helena"    | 1         | 6
+  elsewhere  | "Hout Bay" | "St Helena"    | 1         | 5
+  diverted   | "Durban"   | "Rio"          | 1         | 6
+  changeover | "Durban"   | "St Helena"    | 5         | 5
+  late       | "Durban"   | "St Helena"    | 5         | 9
+  apart      | "Durban"   | "St Helena"    | 20        | 22
 }
 
 fn Run.voyage(self) -> Voyage {
-  Voyage { ..run_of("Petrel", "04-{@from.zero_pad(2)}", "04-{@to.zero_pad(2)}"), origin: @port }
+  dated = run_of("Petrel", "04-{@from.zero_pad(2)}", "04-{@to.zero_pad(2)}")
+  Voyage { ..dated, origin: @port, destination: @bound_for }
+}
+
+fn Run.needs_asking_after(self, was: Run) -> Bool {
+  (@from, @port, @bound_for) != (was.from, was.port, was.bound_for)
 }
 
 fn Run.clashes_with(self, other: Run) -> Bool {
@@ -109,7 +115,7 @@ fn Model.allows(self, trip: Trip, at: Int, act: Act) -> Bool {
     :set_level(level) => spot.seat is none and (at > 0 or rank_of(level) >= 3)
     :remove => spot.seat is none and at > 0
     :add(_) => trip.spots.size < 8
-    :change(run) => (run.from, run.port) != (trip.run.from, trip.run.port)
+    :change(run) => run.needs_asking_after(trip.run)
       or [0, 1, 2].all(seat => not trip.has_accepted(seat) or @is_free(seat, run, trip.job))
     :end(true) =>
       at == 0 and spot.is_accepted and spot.seat is some(seat) and not @members[seat].has_left
@@ -156,7 +162,7 @@ fn Model.do(edit self, index: Int, at: Int, act: Act) {
     }
     :change(run) => {
       job.change(run.voyage())
-      if (run.from, run.port) != (trip.run.from, trip.run.port) {
+      if run.needs_asking_after(trip.run) {
         for edit spot in trip.spots { spot.is_accepted = false }
       }
 

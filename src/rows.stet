@@ -75,9 +75,9 @@ pub fn Voyage.overlaps(self, other: Voyage) -> Bool {
     or (@departed == other.departed and @arrived == other.arrived)
 }
 
-// Whether they leave from the same port on the same day.
+// Whether they leave from the same port on the same day, for the same destination.
 pub fn Voyage.departs_as(self, other: Voyage) -> Bool {
-  @departed == other.departed and @origin == other.origin
+  @departed == other.departed and @origin == other.origin and @destination == other.destination
 }
 
 // Two day trips on the same date would each end before the other, so neither counts as first.

@@ -270,7 +270,7 @@ pub State is saved_state.Stored {
     proved require kept_acceptance
 
     kept_asking_again = tx.keeps_rule(
-      "nobody stays accepted for a new date or port of departure",
+      "nobody stays accepted for a new departure or destination",
       delivery_rules.new_departure_is_offered_again(before, after),
     )
     proved require kept_asking_again

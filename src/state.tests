@@ -465,11 +465,15 @@ test "only an open delivery has offers, and only for people in the firm" {
   expect broken_by("meg", db => alter(edit db, it => { it.stage = :canceled })) == rule
 }
 
-test "nobody stays accepted for a new date or port of departure" {
+test "nobody stays accepted for a new departure or destination" {
   planned = south([:nobody]).voyage
-  moved = each(voyage("1970-01-02", "1970-01-09"), Voyage { ..planned, origin: "Knysna" })
+  moved = each(
+    voyage("1970-01-02", "1970-01-09"),
+    Voyage { ..planned, origin: "Knysna" },
+    Voyage { ..planned, destination: "Rio" },
+  )
   expect broken_by("meg", db => alter(edit db, it => { it.voyage = moved }))
-    == "nobody stays accepted for a new date or port of departure"
+    == "nobody stays accepted for a new departure or destination"
   expect broken_by("meg", db => {
     alter(edit db, it => { it.voyage = moved })
     hand_over(edit db, 0, :offered("ann"))
