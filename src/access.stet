@@ -166,6 +166,16 @@ pub fn open_delivery(db: State, viewer: Viewer, id: Str) -> Delivery {
   }
 }
 
+pub fn canceled_delivery(db: State, viewer: Viewer, id: Str) -> Delivery {
+  saved = delivery(db, viewer, id)
+  match saved.stage {
+    :open => fail calls.invalid("This delivery is already open.")
+    :logged(passage_id) if db.passages.has(passage_id) =>
+      fail calls.invalid("This delivery has been logged, so it can't be restored.")
+    :logged(_) | :canceled => saved
+  }
+}
+
 pub fn may_log(viewer: Viewer, saved: Delivery) -> Bool {
   saved.stage is :open and saved.places[0].holder == :accepted(viewer.id)
 }

@@ -255,4 +255,5 @@ fn rearrange_a_delivery(manager: Hand, sailor: Hand, yacht: Str) {
   job.empty(1)
   job.remove_place(1)
   job.cancel()
+  job.restore()
 }

@@ -1,4 +1,4 @@
-// Planning, changing and canceling a delivery.
+// Planning, changing, canceling and restoring a delivery.
 import calls { Edit, Seen }
 import server/backend { Staff, Tx }
 import ../share/cape_town
@@ -79,6 +79,17 @@ export mutation cancel(staff: Staff, edit db: State, id: Text, seen: Seen<Voyage
   delivery = access.open_delivery(db, access.manager(staff), id)
   seen.check_unchanged(delivery.voyage)
   db.deliveries.put(id, delivery.closed(:canceled))
+}
+
+// `seen` is the delivery's revision, so that a late request can't undo a newer cancellation.
+export mutation restore(staff: Staff, edit db: State, id: Text, seen: Seen<Int>) {
+  viewer = access.manager(staff)
+  was = access.canceled_delivery(db, viewer, id)
+  seen.check_unchanged(was.revision)
+
+  // Its crew have been free to accept other deliveries since it was closed.
+  check_crew_is_free(db, viewer, id, was, was.voyage)
+  db.deliveries.put(id, Delivery { ..was, stage: :open, revision: was.revision + 1 })
 }
 
 // ## Places

@@ -4,8 +4,11 @@ import server/scenarios { wait }
 import ./account { joined, play_with_newcomers }
 import ./crewing
 import ./delivery_views
-import ./firm { hand, the_manager, voyage }
-import ./fleet { crewed_petrel, Job, listed_yachts, mark_as_left, petrel, plan_job, run_of }
+import ./firm { appoint, hand, the_manager, voyage }
+import ./fleet {
+  crewed_petrel, Job, let_back_in, listed_yachts, mark_as_left, petrel, plan_job, run_of, wait_days,
+}
+import ./home
 import ./main { play }
 import ./rows { Holder }
 import ./sample { sample_firm }
@@ -223,5 +226,135 @@ test "a canceled delivery keeps who had accepted, has no offers and can't be cha
     plan_job(manager, run_of("Dassie", "03-12", "03-14")).cancel()
     plan_job(manager, run_of("Skua", "03-20", "03-27")).book(0, ann)
     expect listed_yachts(bo) == ["Skua", "Dassie", "Petrel"]
+  })
+}
+
+// ## Restoring
+
+test "an offer that ended with a cancellation stays ended when it's restored" with scenarios {
+  play(() => {
+    firm = sample_firm()
+    (job, tom) = (crewed_petrel(firm), firm.tom)
+    crew = job.holders()
+    job.add_place(:deckhand)
+    job.offer(3, tom.id)
+    late = Server.crewing.accept(job.id, job.terms(3))
+    job.cancel()
+    job.restore()
+    expect job.standing() == :needs_crew and job.holders() == crew + [Holder.nobody]
+    expect tom.client.send(Server.home.agenda()).deliveries.is_empty()
+    expect tom.client.send(late) fails e and e.code == "changed_elsewhere"
+
+    job.offer(3, tom.id)
+    expect tom.client.send(late) fails e and e.code == "changed_elsewhere"
+    job.accept(3, tom)
+    expect job.standing() == :ready
+  })
+}
+
+test "a restored delivery is at risk while its crew have left or are unqualified" with scenarios {
+  play(() => {
+    firm = sample_firm()
+    job = crewed_petrel(firm)
+    crew = job.holders()
+    job.cancel()
+    appoint(firm.yusuf, none)
+    mark_as_left(firm.manager, firm.zanele.id)
+    job.restore()
+    expect job.standing() == :at_risk and job.holders() == crew
+    expect job.card().places.map(it => it.risk) == [none, :unqualified, :has_left]
+    expect firm.manager.client.send(Server.home.agenda()).at_risk.map(it => it.id) == [job.id]
+
+    appoint(firm.yusuf, :coastal_skipper)
+    let_back_in(firm.manager, firm.zanele.id)
+    expect job.standing() == :ready
+  })
+}
+
+test "a delivery is restored after its dates have passed, and can then be moved" with scenarios {
+  set_time_limit(5m)
+  play(() => {
+    firm = sample_firm()
+    canceled = crewed_petrel(firm)
+    canceled.cancel()
+    wait_days(32)
+    job = Job { ..canceled, manager: the_manager() }
+    job.restore()
+    expect job.standing() == :ready and job.card().voyage == petrel()
+    job.change(run_of("Petrel", "04-10", "04-24"))
+    expect job.standing() == :needs_crew
+    expect job.holders()
+      == [:offered(firm.anika.id), :offered(firm.lerato.id), :offered(firm.zanele.id)]
+  })
+}
+
+test "a delivery is restored once from two devices, and later without a place that was given up"
+    with scenarios {
+  play(() => {
+    firm = sample_firm()
+    job = crewed_petrel(firm)
+    expect job.restore() fails e and e.message == "This delivery is already open."
+    job.cancel()
+    devices = [copy firm.manager, the_manager()]
+    restoring = Server.deliveries.restore(job.id, job.revision())
+    simulate(only: [], () => {
+      statuses = tasks.map_index(2, i => devices[i].client.post_call(restoring).status())
+      expect statuses.sorted() == [200, 400]
+      expect listed_yachts(firm.tom) == ["Petrel"] and job.standing() == :ready
+    })
+
+    job.give_up(1, firm.lerato)
+    job.cancel()
+    expect firm.manager.client.send(restoring) fails e and e.code == "changed_elsewhere"
+    job.restore()
+    expect job.standing() == :needs_crew
+    expect job.holders() == [:accepted(firm.anika.id), :nobody, :accepted(firm.zanele.id)]
+  })
+}
+
+test "restoring is refused while it would double-book someone, even if they've left"
+    with scenarios {
+  play(() => {
+    (manager, ann, bo) = (the_manager(), hand("Ann", :ocean_skipper), hand("Bo"))
+    job = plan_job(manager, petrel(), [:ocean_skipper, none])
+    job.book(0, ann)
+    job.book(1, bo)
+    job.cancel()
+    dassie = plan_job(manager, run_of("Dassie", "03-23", "03-27"), [:ocean_skipper, none])
+    dassie.offer(0, ann.id)
+    dassie.book(1, bo)
+    plan_job(manager, run_of("Skua", "03-24", "03-27")).book(0, ann)
+    if each(false, true) { mark_as_left(manager, bo.id) }
+    expect job.restore() fails e
+      and e.message == "Bo is booked on Dassie then, from 2027-03-23 to 2027-03-27."
+    expect job.standing() == :canceled
+
+    // Neither Ann's offer nor a delivery that begins as this one ends is in the way.
+    dassie.empty(1)
+    job.restore()
+    expect job.holders() == [:accepted(ann.id), :accepted(bo.id)]
+    expect plan_job(manager, petrel()).eligible(0).is_empty()
+  })
+}
+
+test "of a restoring and a clashing acceptance at the same moment, just one succeeds"
+    with scenarios {
+  play(() => {
+    (manager, ann) = (the_manager(), hand("Ann", :ocean_skipper))
+    (first, other) = (plan_job(manager, petrel()), plan_job(manager, petrel()))
+    first.book(0, ann)
+    first.cancel()
+    other.offer(0, ann.id)
+    (revision, terms) = (first.revision(), other.terms(0))
+    simulate(only: [], () => {
+      statuses = tasks.map_index(2, i => if i == 0 {
+        manager.client.post_call(Server.deliveries.restore(first.id, revision)).status()
+      } else {
+        ann.client.post_call(Server.crewing.accept(other.id, terms)).status()
+      })
+
+      expect statuses.sorted() == [200, 400]
+      expect [first.standing(), other.standing()].count(it => it is :ready) == 1
+    })
   })
 }

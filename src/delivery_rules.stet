@@ -3,6 +3,7 @@ import ../share/cape_town
 import ../share/places { qualifies }
 import ./bookings
 import ./levels
+import ./readiness
 import ./rows { Delivery, Place }
 import ./rules { Actor }
 import ./state { State }
@@ -69,10 +70,15 @@ pub fn new_departure_is_offered_again(before: State, after: State) -> Bool {
   })
 }
 
-pub fn only_open_ones_change(before: State, after: State) -> Bool {
+pub fn closed_ones_are_only_restored(before: State, after: State) -> Bool {
   after.deliveries.all_changes(before.deliveries, (_, old_row, new_row) => {
     was = old_row else return true
-    was.stage is :open and new_row is some(now) and (now.stage is :open or is_only_closed(was, now))
+    now = new_row else return false
+    if was.stage is :open { return now.stage is :open or is_only_closed(was, now) }
+    readiness.shows_as_canceled(before, was)
+      and now.stage is :open
+      and now.voyage == was.voyage
+      and now.places == was.places
   })
 }
 

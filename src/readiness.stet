@@ -28,6 +28,12 @@ pub fn standing(db: State, roll: Roll, delivery: Delivery) -> Standing {
   }
 }
 
+// The rules ask this, and `standing` is proved to agree with it.
+pub fn shows_as_canceled(db: State, delivery: Delivery) -> Bool {
+  delivery.stage is :canceled
+    or (delivery.stage is :logged(passage_id) and not db.passages.has(passage_id))
+}
+
 pub spec fn is_standing_of(db: State, awards: Awards, delivery: Delivery, shown: Standing) -> Bool {
   is_ready = every place in delivery.places {
     place.holder is :accepted(id) and can_fill(db, awards, id, place)
@@ -39,6 +45,7 @@ pub spec fn is_standing_of(db: State, awards: Awards, delivery: Delivery, shown:
 
   (shown is :ready) == (delivery.stage is :open and is_ready)
     and (shown is :at_risk) == (delivery.stage is :open and is_at_risk)
+    and (shown is :canceled) == shows_as_canceled(db, delivery)
 }
 
 spec fn can_fill(db: State, awards: Awards, sailor_id: Text, place: Place) -> Bool {

@@ -113,7 +113,7 @@ pub fn Place.held_by(self, holder: Holder) -> Place {
 
 pub type Stage = open | logged(passage_id: Text) | canceled
 
-// The first place is the skipper's. `revision` counts the changes to `voyage`.
+// The first place is the skipper's. `revision` counts the changes to `voyage`, and each restoring.
 pub data Delivery { voyage: Voyage, places: List<Place>, stage: Stage = :open, revision: Int = 0 }
   where 1 <= places.size <= max_places and suits_skipper(places[0].needs)
 

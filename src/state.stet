@@ -252,7 +252,7 @@ pub State is saved_state.Stored {
     tx.guard_rule("a deleted invitee never comes back", rules.deleted_stay_deleted(before, after))
 
     kept_planning = tx.keeps_rule(
-      "only a manager plans, changes or cancels a delivery",
+      "only a manager plans, changes, cancels or restores a delivery",
       delivery_rules.only_manager_plans(before, after, actor),
     )
     proved require kept_planning
@@ -276,8 +276,8 @@ pub State is saved_state.Stored {
     proved require kept_asking_again
 
     kept_closed = tx.keeps_rule(
-      "no delivery is removed, and only an open one changes",
-      delivery_rules.only_open_ones_change(before, after),
+      "no delivery is removed, and a closed one is only restored as it was",
+      delivery_rules.closed_ones_are_only_restored(before, after),
     )
     proved require kept_closed
 

@@ -2,7 +2,7 @@
 // rule were weakened or removed.
 import ../share/level { Level }
 import ./firm { voyage }
-import ./rows { Deed, Holder, Place, Profile, Voyage }
+import ./rows { Deed, Holder, Place, Profile, Stage, Voyage }
 
 // Ann is a coastal skipper who has logged a passage. Bo and Cy have confirmed it, and Meg hasn't.
 // Ann has vouched for Bo. Wes is waiting to be let in, Lee has left, and Dee's invitation has been
@@ -48,7 +48,15 @@ fn entry(actor_id: Str, sailor_id: Str, deed: Deed) -> Entry {
 
 // Returns the name of the rule that this edit of the sample breaks. Meg is the manager.
 fn broken_by(user_id: Str, logged: Entry? = none, make_edit: fn(edit State)) -> Text? {
-  before = sample()
+  broken_from(sample(), user_id, logged, make_edit)
+}
+
+fn broken_from(
+  before: State,
+  user_id: Str,
+  logged: Entry? = none,
+  make_edit: fn(edit State),
+) -> Text? {
   role = if user_id == "meg" { Role.manager } else { Role.sailor }
   var after = copy before, tx = saved_state.fake_tx(user_id, Moment.epoch(), role.rank())
   make_edit(edit after)
@@ -408,7 +416,7 @@ test "only a manager plans a delivery, which departs today or later" {
     (delivery_on("1970-01-01", "1970-01-09"), delivery_on("1969-12-31", "1970-01-09"))
   expect broken_by("meg", db => db.deliveries.put("new", today)) is none
   expect broken_by("ann", db => db.deliveries.put("new", today))
-    == "only a manager plans, changes or cancels a delivery"
+    == "only a manager plans, changes, cancels or restores a delivery"
   expect broken_by("meg", db => db.deliveries.put("new", yesterday))
     == "a new delivery departs today or later"
 }
@@ -424,7 +432,7 @@ fn hand_over(edit db: State, at: Int, holder: Holder) {
 }
 
 test "a sailor only accepts their own place, or lets it go" {
-  rule = "only a manager plans, changes or cancels a delivery"
+  rule = "only a manager plans, changes, cancels or restores a delivery"
   expect broken_by("bo", db => hand_over(edit db, 1, each(:accepted("bo"), :nobody))) is none
   expect broken_by("bo", db => hand_over(edit db, 1, :offered("cy"))) == rule
   expect broken_by("bo", db => hand_over(edit db, 0, :nobody)) == rule
@@ -480,15 +488,59 @@ test "nobody stays accepted for a new departure or destination" {
   }) is none
 }
 
-test "no delivery is removed, and only an open one changes" {
+test "no delivery is removed, and a closed one is only restored as it was" {
   expect broken_by("meg", db => db.deliveries.remove("south"))
-    == "no delivery is removed, and only an open one changes"
+    == "no delivery is removed, and a closed one is only restored as it was"
   var before = sample()
   alter(edit before, it => { it = it.closed(each(:canceled, :logged("north"))) })
-  expect delivery_rules.only_open_ones_change(sample(), before)
-  expect not delivery_rules.only_open_ones_change(before, sample())
+  expect delivery_rules.closed_ones_are_only_restored(sample(), before)
+
+  // Bo's offer would be back.
+  expect not delivery_rules.closed_ones_are_only_restored(before, sample())
   hand_over(edit before, 0, :nobody)
-  expect not delivery_rules.only_open_ones_change(sample(), before)
+  expect not delivery_rules.closed_ones_are_only_restored(sample(), before)
+}
+
+fn closed_sample(stage: Stage) -> State {
+  var db = sample()
+  alter(edit db, it => { it = it.closed(stage) })
+  db
+}
+
+fn reopen(edit db: State) {
+  alter(edit db, it => { it.stage = :open })
+}
+
+test "only a manager restores a delivery, and only one that shows as canceled" {
+  canceled = closed_sample(each(:canceled, :logged("deleted")))
+  expect broken_from(canceled, "meg", db => reopen(edit db)) is none
+  expect broken_from(canceled, "ann", db => reopen(edit db))
+    == "only a manager plans, changes, cancels or restores a delivery"
+  expect broken_from(closed_sample(:logged("north")), "meg", db => reopen(edit db))
+    == "no delivery is removed, and a closed one is only restored as it was"
+}
+
+test "a canceled delivery changes only by opening again, with the details and places that it had" {
+  rule = "no delivery is removed, and a closed one is only restored as it was"
+  canceled = closed_sample(:canceled)
+  expect broken_from(canceled, "meg", db => alter(edit db, it => { it.revision += 1 })) == rule
+  expect broken_from(canceled, "meg", db => {
+    reopen(edit db)
+    alter(edit db, it => { it.voyage.miles = 9 })
+  }) == rule
+
+  (at, holder) = each((0, Holder.nobody), (1, Holder.offered("bo")), (2, Holder.accepted("meg")))
+  expect broken_from(canceled, "meg", db => {
+    reopen(edit db)
+    hand_over(edit db, at, holder)
+  }) == rule
+}
+
+test "restoring a delivery can't double-book its crew" {
+  var canceled = closed_sample(:canceled)
+  canceled.deliveries.put("next", delivery_on("1970-01-08", "1970-01-12", [:accepted("ann")]))
+  expect broken_from(canceled, "meg", db => reopen(edit db))
+    == "nobody has accepted two open deliveries at once"
 }
 
 test "only its skipper logs a delivery, as a new passage" {
