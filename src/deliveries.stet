@@ -75,13 +75,14 @@ fn offered_again(db: State, place: Place) -> Place {
   place.held_by(if is_in_firm { :offered(sailor_id) } else { :nobody })
 }
 
-export mutation cancel(staff: Staff, edit db: State, id: Text, seen: Seen<Voyage>) {
+// `seen` is the delivery's revision, here and in `restore`, so that a late request for either can't
+// undo a newer one for the other.
+export mutation cancel(staff: Staff, edit db: State, id: Text, seen: Seen<Int>) {
   delivery = access.open_delivery(db, access.manager(staff), id)
-  seen.check_unchanged(delivery.voyage)
+  seen.check_unchanged(delivery.revision)
   db.deliveries.put(id, delivery.closed(:canceled))
 }
 
-// `seen` is the delivery's revision, so that a late request can't undo a newer cancellation.
 export mutation restore(staff: Staff, edit db: State, id: Text, seen: Seen<Int>) {
   viewer = access.manager(staff)
   was = access.canceled_delivery(db, viewer, id)

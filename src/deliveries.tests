@@ -312,6 +312,26 @@ test "a delivery is restored once from two devices, and later without a place th
   })
 }
 
+test "a late Cancel is stopped by a restoring or by new details, and not by a new place"
+    with scenarios {
+  play(() => {
+    (job, office) = (plan_job(the_manager(), petrel()), the_manager().client)
+    late = Server.deliveries.cancel(job.id, job.revision())
+    if each(false, true) {
+      job.cancel()
+      job.restore()
+    } else {
+      job.change(Voyage { ..petrel(), miles: 1_701 })
+    }
+
+    expect office.send(late) fails e and e.code == "changed_elsewhere"
+    fresh = Server.deliveries.cancel(job.id, job.revision())
+    job.add_place(none)
+    office.send(fresh)
+    expect job.standing() == :canceled
+  })
+}
+
 test "restoring is refused while it would double-book someone, even if they've left"
     with scenarios {
   play(() => {

@@ -69,11 +69,9 @@ pub fn Job.change(self, details: Voyage) {
   _ = @manager.client.send(Server.deliveries.change(@id, Edit.of(@card().voyage, details)))
 }
 
-pub fn Job.cancel(self) {
-  @manager.client.send(Server.deliveries.cancel(@id, Seen.of(@card().voyage)))
-}
-
 pub fn Job.revision(self) -> Seen<Int> { Seen.of(@card().revision) }
+
+pub fn Job.cancel(self) { @manager.client.send(Server.deliveries.cancel(@id, @revision())) }
 
 pub fn Job.restore(self) { @manager.client.send(Server.deliveries.restore(@id, @revision())) }
 

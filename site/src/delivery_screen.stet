@@ -76,7 +76,7 @@ view ErrandDialog(delivery: DeliveryCard, errand: Errand, on.close) {
 }
 
 view DeliveryButtons(delivery: DeliveryCard, on.begin: Errand) {
-  live decision = calls.deciding_on(delivery.voyage)
+  live decision = calls.deciding_on(delivery.revision)
 
   fn cancel() {
     if await dialog.confirm(
