@@ -73,6 +73,40 @@ test "a delivery's passage can't clash, and the delivery shows as canceled once 
   })
 }
 
+test "a delivery is restored only once its passage is deleted, and can then be logged again"
+    with scenarios, test_tabs {
+  set_time_limit(5m)
+  play(() => {
+    firm = sample_firm()
+    (job, anika) = (crewed_petrel(firm), firm.anika)
+    miles = miles_of(anika) else panic("she's in the crew list")
+    wait_days(23)
+    job.log(anika, petrel())
+    tab = firm.manager.client.open_tab("/deliveries/{job.id}")
+    expect tab.is_visible("See the passage") and not tab.is_visible("Restore delivery")
+    expect job.restore() fails e
+      and e.message == "This delivery has been logged, so it can't be restored."
+
+    mistake = job.card().passage_id else panic("it has no link")
+    anika.client.send(Server.passages.delete(mistake, Seen.of(petrel())))
+    wait(20s)
+    tab.click("Restore delivery")
+    tab.click("Restore it")
+    expect tab.texts(css(".facts .status")) == ["Ready"] and not tab.is_visible("See the passage")
+    expect miles_of(anika) == miles
+
+    job.log(anika, Voyage { ..petrel(), miles: 1_760 })
+    expect job.standing() == :logged and miles_of(anika) == miles + 1_760
+    expect anika.client.send(Server.passage_views.list()).size == 5 + 1
+    expect anika.client.send(Server.passage_views.one(mistake)) fails e and e.kind is :not_found
+    for shipmate in [copy firm.lerato, copy firm.zanele] {
+      waiting = shipmate.client.send(Server.home.agenda()).to_confirm
+      expect waiting.filter(it => it.voyage.yacht == "Petrel").map(it => some(copy it.id))
+        == [job.card().passage_id]
+    }
+  })
+}
+
 test "an offer doesn't make a skipper or a shipmate, and logging ends it" with scenarios {
   play(() => {
     (manager, ann, bo) = (the_manager(), hand("Ann", :ocean_skipper), hand("Bo"))

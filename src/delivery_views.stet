@@ -48,6 +48,7 @@ pub data DeliveryCard {
   places: List<PlaceCard>,
   passage_id: Text?,  // if it's logged, and that passage hasn't been deleted
   may_change: Bool,
+  may_restore: Bool,
   may_log: Bool,
 }
 
@@ -117,6 +118,7 @@ fn card(db: State, viewer: Viewer, roll: Roll, id: Str, delivery: Delivery) -> D
       none
     },
     may_change: viewer.is_manager and delivery.stage is :open,
+    may_restore: viewer.is_manager and standing is :canceled,
     may_log: access.may_log(viewer, delivery),
   }
 }

@@ -1,7 +1,9 @@
 import test_tabs { BrowserTab, css }
-import server/scenarios
+import server/scenarios { checkpoint, kill, start, wait }
+import ./crew
 import ./firm { appoint, hand, the_manager }
-import ./fleet { crewed_petrel, mark_as_left, petrel, plan_job, run_of }
+import ./fleet { crewed_petrel, Job, listed_yachts, mark_as_left, petrel, plan_job, run_of }
+import ./logbook
 import ./main { play }
 import ./people
 import ./sample { sample_firm }
@@ -120,9 +122,84 @@ test "a manager offers, empties and alters places, changes the details and cance
     expect tab.texts(css(".stats dd")) == ["Mar 10, 2027", "Mar 23, 2027", "1,700"]
 
     tab.click("Cancel delivery")
+    expect tab.texts(css("dialog p"))
+      == ["Its crew will be free for others, and any unanswered offers will end."]
     tab.click("Cancel it")
     expect tab.texts(css("main .status")) == ["Canceled", "Accepted"]
-    expect tab.count(css("main button")) == 0
+    expect tab.texts(css("main button")) == ["Restore delivery"]
+  })
+}
+
+test "only a manager restores a delivery, once they agree, and no other record changes"
+    with scenarios, test_tabs {
+  play(() => {
+    firm = sample_firm()
+    (job, tom) = (crewed_petrel(firm), firm.tom.client)
+    (places, since) = (job.card().places, checkpoint())
+    records = (tom.send(Server.crew.list()), tom.send(Server.logbook.page(none, none)))
+    tab = firm.manager.client.open_tab("/deliveries/{job.id}")
+    expect not tab.is_visible("Restore delivery")
+    tab.click("Cancel delivery")
+    tab.click("Cancel it")
+    for sailor in [copy firm.anika, copy firm.tom] {
+      expect sailor.client.open_tab("/deliveries/{job.id}").count(css("main button")) == 0
+      expect Job { ..job, manager: sailor }.restore() fails e and e.kind is :forbidden
+    }
+
+    tab.click("Restore delivery")
+    tab.click("Leave it canceled")
+    expect job.standing() == :canceled
+    tab.click("Restore delivery")
+    tab.set_network(:lost_reply(1))
+    tab.click("Restore it")
+    wait(20s)
+    expect tab.texts(css("main .status")) == ["Ready", "Accepted", "Accepted", "Accepted"]
+    expect not tab.is_visible("Restore delivery") and not tab.screen().contains("already open")
+    for sailor in [copy firm.anika, copy firm.lerato, copy firm.zanele] {
+      home = sailor.client.open_tab("/")
+      expect home.texts(css(".bookings :is(a, .status)")) == ["Petrel", "Ready"]
+      expect home.count(css(".offer")) == 0
+    }
+
+    kill()
+    start([])
+    card = job.card()
+    expect (card.standing, card.voyage, card.places) == (:ready, petrel(), places)
+    expect listed_yachts(firm.tom) == ["Petrel"]
+    expect (tom.send(Server.crew.list()), tom.send(Server.logbook.page(none, none))) == records
+    expect since.outgoing_calls("").is_empty()
+  })
+}
+
+test "a refused Restore says why, and the manager can go on from the same screen"
+    with scenarios, test_tabs {
+  play(() => {
+    (manager, ann) = (the_manager(), hand("Ann", :ocean_skipper))
+    (job, dassie) =
+      (plan_job(manager, petrel()), plan_job(manager, run_of("Dassie", "03-20", "03-27")))
+    job.book(0, ann)
+    job.cancel()
+    dassie.book(0, ann)
+    tab = manager.client.open_tab("/deliveries/{job.id}")
+    tab.click("Restore delivery")
+    tab.click("Restore it")
+    expect tab.screen().contains("Ann is booked on Dassie then")
+
+    dassie.cancel()
+    tab.click("Restore delivery")
+    job.restore()
+    tab.click("Restore it")
+    expect tab.screen().contains("This delivery is already open.")
+    expect tab.texts(css(".facts .status")) == ["Ready"]
+    for (button, answer, standing) in [
+      ("Cancel delivery", "Cancel it", "Canceled"),
+      ("Restore delivery", "Restore it", "Ready"),
+      ("Cancel delivery", "Cancel it", "Canceled"),
+    ] {
+      tab.click(button)
+      tab.click(answer)
+      expect tab.texts(css(".facts .status")) == [standing]
+    }
   })
 }
 
@@ -181,5 +258,11 @@ test "the screens about deliveries fit a small phone, even with the longest name
       expect not tab.overflows_horizontally(css("dialog"))
       tab.press("escape")
     }
+
+    risky.cancel()
+    tab.reload()
+    expect not tab.overflows_horizontally(css("html"))
+    tab.click("Restore delivery")
+    expect not tab.overflows_horizontally(css("dialog"))
   })
 }

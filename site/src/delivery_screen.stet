@@ -81,12 +81,23 @@ view DeliveryButtons(delivery: DeliveryCard, on.begin: Errand) {
   fn cancel() {
     if await dialog.confirm(
       "Cancel this delivery?",
-      detail: "Its crew will be free for others, and it can't be opened again.",
+      detail: "Its crew will be free for others, and any unanswered offers will end.",
       accept: "Cancel it",
       decline: "Keep it",
       is_destructive: true,
     ) {
       await Server.deliveries.cancel(delivery.id, @decision.seen)
+    }
+  }
+
+  fn restore() {
+    if await dialog.confirm(
+      "Restore this delivery?",
+      detail: "It will be open again, and those who had accepted will have their places back.",
+      accept: "Restore it",
+      decline: "Leave it canceled",
+    ) {
+      await Server.deliveries.restore(delivery.id, @decision.seen)
     }
   }
 
@@ -101,6 +112,7 @@ view DeliveryButtons(delivery: DeliveryCard, on.begin: Errand) {
       <button on.click={on.begin(:change)}>"Change details"</button>
       <button on.click={await cancel()}>"Cancel delivery"</button>
     }
+    if delivery.may_restore { <button on.click={await restore()}>"Restore delivery"</button> }
   </div>
 }
 
