@@ -9,6 +9,7 @@ import ./fleet { Job, let_back_in, mark_as_left, plan_job, run_of }
 import ./home
 import ./main { play }
 import ./passage_views
+import ./passages
 import ./readiness { Standing }
 import ./rows { Holder, Voyage }
 
@@ -66,12 +67,15 @@ type Act =
   | add(Level?)
   | change(Run)
   | end(by_logging: Bool)
+  | restore
 
 type Step =
   | plan(Run)
   | on_first(Slot, Act)
   | on_last(Slot, Act)
   | on_any(Slot, Slot, Act)
+  | restore_closed(Slot)
+  | delete_passage
   | appoint(Seat, Level?)
   | leave_or_return(Seat)
 
@@ -105,9 +109,13 @@ fn Model.standing(self, trip: Trip) -> Standing {
   if accepted.size == trip.spots.size { :ready } else { :needs_crew }
 }
 
+fn Model.is_crew_free(self, trip: Trip, run: Run) -> Bool {
+  [0, 1, 2].all(seat => not trip.has_accepted(seat) or @is_free(seat, run, trip.job))
+}
+
 fn Model.allows(self, trip: Trip, at: Int, act: Act) -> Bool {
   spot = trip.spots[at]
-  trip.ended_as is none and match act {
+  (trip.ended_as is none or act is :restore) and match act {
     :offer(seat) | :offer_and_accept(seat) => spot.seat is none and @is_eligible(seat, trip, at)
     :accept => spot.seat is some(seat) and not spot.is_accepted and @is_eligible(seat, trip, at)
     :give_up => spot.seat is some(seat) and not @members[seat].has_left
@@ -115,12 +123,15 @@ fn Model.allows(self, trip: Trip, at: Int, act: Act) -> Bool {
     :set_level(level) => spot.seat is none and (at > 0 or rank_of(level) >= 3)
     :remove => spot.seat is none and at > 0
     :add(_) => trip.spots.size < 8
-    :change(run) => run.needs_asking_after(trip.run)
-      or [0, 1, 2].all(seat => not trip.has_accepted(seat) or @is_free(seat, run, trip.job))
+    :change(run) => run.needs_asking_after(trip.run) or @is_crew_free(trip, run)
+    :restore => trip.ended_as == :canceled and @is_crew_free(trip, trip.run)
     :end(true) =>
       at == 0 and spot.is_accepted and spot.seat is some(seat) and not @members[seat].has_left
   }
 }
+
+// Each delivery is logged in a year of its own, so that no passages clash.
+fn sailed(index: Int) -> Voyage { voyage("{1950 + index}-01-01", "{1950 + index}-01-02") }
 
 // Sends the act to the server, and does it in the model too unless the server refuses it.
 fn Model.do(edit self, index: Int, at: Int, act: Act) {
@@ -172,8 +183,12 @@ fn Model.do(edit self, index: Int, at: Int, act: Act) {
       job.cancel()
       trip.ended_as = :canceled
     }
+    :restore => {
+      job.restore()
+      trip.ended_as = none
+    }
     :end(true) => {
-      job.log(holder, voyage("{1950 + index}-01-01", "{1950 + index}-01-02"))
+      job.log(holder, sailed(index))
       trip.ended_as = :logged
       named = holder.client.send(Server.passage_views.one(job.card().passage_id else "")).crew
       aboard = [0, 1, 2].filter(seat => trip.has_accepted(seat) and not @members[seat].has_left)
@@ -208,6 +223,16 @@ fn Model.appoint(edit self, seat: Int, level: Level?) {
   @members[seat].rank = rank_of(level)
 }
 
+// The skipper of the first logged delivery deletes its passage, if they're still in the firm.
+fn Model.delete_passage(edit self) {
+  index = @trips.find_where(it => it.ended_as == :logged) else return
+  skipper = copy @members[@trips[index].spots[0].seat else panic("its skipper logged it")]
+  if skipper.has_left { return }
+  passage_id = @trips[index].job.card().passage_id else panic("it has no link")
+  skipper.hand.client.send(Server.passages.delete(passage_id, Seen.of(sailed(index))))
+  @trips[index].ended_as = :canceled
+}
+
 fn Model.take_step(edit self, step: Step) {
   match step {
     :plan(run) => {
@@ -218,6 +243,15 @@ fn Model.take_step(edit self, step: Step) {
       @attempt(@trips.find_where(it => it.ended_as is none) else 0, place, act)
     :on_last(place, act) => @attempt(@trips.size - 1, place, act)
     :on_any(slot, place, act) => @attempt(slot, place, act)
+    :restore_closed(slot) => {
+      var closed = List<Int>()
+      for index, trip in @trips {
+        if trip.ended_as is not none { closed.push(index) }
+      }
+
+      if not closed.is_empty() { @attempt(closed[slot % closed.size], 0, :restore) }
+    }
+    :delete_passage => @delete_passage()
     :appoint(seat, level) => @appoint(seat, level)
     :leave_or_return(seat) => {
       edit member = @members[seat]
@@ -269,10 +303,17 @@ fn Model.expect_same_screens(self) {
   }
 }
 
-// These give the drawn steps something to take apart.
+// These give the drawn steps something to take apart. The first delivery is logged, and the second
+// is canceled, with a crew who then accept others at the same time.
 const opening: [Step] = [
   :appoint(0, :ocean_skipper),
   :appoint(1, :coastal_skipper),
+  :plan(:apart),
+  :on_last(0, :offer_and_accept(1)),
+  :on_last(0, :end(true)),
+  :plan(:elsewhere),
+  :on_last(1, :offer_and_accept(2)),
+  :on_last(0, :end(false)),
   :plan(:early),
   :on_last(0, :offer_and_accept(0)),
   :on_last(1, :offer_and_accept(2)),

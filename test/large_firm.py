@@ -150,6 +150,11 @@ def standings(client):
     return [row["standing"] for row in client.timed("delivery_views/list")]
 
 
+def cancel_and_restore(manager, delivery):
+    manager.timed("deliveries/cancel", id=delivery, seen=0)
+    manager.timed("deliveries/restore", id=delivery, seen=0)
+
+
 def change_and_log(manager, skipper, delivery, planned):
     longer = planned | {"arrived": str(datetime.date.fromisoformat(planned["arrived"]) + datetime.timedelta(366))}
     manager.timed("deliveries/change", id=delivery, change=dict(was=planned, now=longer))
@@ -178,6 +183,7 @@ def build_the_firm():
 
     crew = sailors[-PLACES:]
     deliveries = [crew_a_delivery(manager, crew, number) for number in range(DELIVERIES)]
+    cancel_and_restore(manager, deliveries[0][0])
     change_and_log(manager, crew[0], *deliveries[-1])
     assert len(crew[0].timed("home/agenda")["deliveries"]) == DELIVERIES - 1
     ending = manager.call("appointments/decision", sailor_id=sailors[0].id)["choices"][0]
