@@ -8,6 +8,7 @@ import ./access { Viewer }
 import ./bookings
 import ./crewing
 import ./passages
+import ./readiness
 import ./rows { Delivery, Place, Voyage }
 import ./state { State }
 
@@ -55,16 +56,18 @@ export mutation change(staff: Staff, edit db: State, id: Text, change: Edit<Voya
 }
 
 fn check_crew_is_free(db: State, viewer: Viewer, id: Str, delivery: Delivery, voyage: Voyage) {
-  claim if succeeds {
-    every sailor_id: Text {
-      if delivery.is_accepted_by(sailor_id) { bookings.is_free(db, id, voyage, sailor_id) }
-    }
-  }
+  claim succeeds == is_crew_free(db, id, delivery, voyage)
 
   for sailor_id in delivery.accepted_ids() {
     other = bookings.clash(db, id, voyage, sailor_id) else continue
     name = access.sailor(db, viewer, sailor_id).profile.name
     fail calls.invalid("{name} is {crewing.Obstacle.booked(other).in_words()}.")
+  }
+}
+
+spec fn is_crew_free(db: State, id: Text, delivery: Delivery, voyage: Voyage) -> Bool {
+  every sailor_id: Text {
+    if delivery.is_accepted_by(sailor_id) { bookings.is_free(db, id, voyage, sailor_id) }
   }
 }
 
@@ -84,6 +87,20 @@ export mutation cancel(staff: Staff, edit db: State, id: Text, seen: Seen<Int>) 
 }
 
 export mutation restore(staff: Staff, edit db: State, id: Text, seen: Seen<Int>) {
+  // Neither past dates nor a crew at risk stop it.
+  claim succeeds == is_restorable(old db, id, seen.value)
+  claim if succeeds { db.deliveries.row(id)?.stage == :open }
+
+  // Nobody finds themselves booked for a place, or for details, that they hadn't accepted.
+  claim every other_id, now in db.deliveries.contents() {
+    (old db).deliveries.row(other_id) is some(was)
+      and now.voyage == was.voyage
+      and now.places == was.places
+  }
+
+  // Levels, miles, passages and the logbook all come from the other tables.
+  claim identical(db, State { ..old db, deliveries: db.deliveries })
+
   viewer = access.manager(staff)
   was = access.canceled_delivery(db, viewer, id)
   seen.check_unchanged(was.revision)
@@ -91,6 +108,13 @@ export mutation restore(staff: Staff, edit db: State, id: Text, seen: Seen<Int>)
   // Its crew have been free to accept other deliveries since it was closed.
   check_crew_is_free(db, viewer, id, was, was.voyage)
   db.deliveries.put(id, Delivery { ..was, stage: :open, revision: was.revision + 1 })
+}
+
+spec fn is_restorable(db: State, id: Text, seen_revision: Int) -> Bool {
+  db.deliveries.row(id) is some(it)
+    and readiness.shows_as_canceled(db, it)
+    and it.revision == seen_revision
+    and is_crew_free(db, id, it, it.voyage)
 }
 
 // ## Places

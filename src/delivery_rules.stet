@@ -64,8 +64,8 @@ pub fn new_departure_is_offered_again(before: State, after: State) -> Bool {
   after.deliveries.all_changes(before.deliveries, (_, old_row, new_row) => {
     (some(was), some(now)) = (old_row, new_row) else return true
     (now.voyage.departed == was.voyage.departed
-      and now.voyage.origin == was.voyage.origin
-      and now.voyage.destination == was.voyage.destination)
+        and now.voyage.origin == was.voyage.origin
+        and now.voyage.destination == was.voyage.destination)
       or now.places.all(place => place.holder is not :accepted(_))
   })
 }

@@ -71,9 +71,13 @@ pub fn Job.change(self, details: Voyage) {
 
 pub fn Job.revision(self) -> Seen<Int> { Seen.of(@card().revision) }
 
-pub fn Job.cancel(self) { @manager.client.send(Server.deliveries.cancel(@id, @revision())) }
+pub fn Job.cancel(self) {
+  @manager.client.send(Server.deliveries.cancel(@id, @revision()))
+}
 
-pub fn Job.restore(self) { @manager.client.send(Server.deliveries.restore(@id, @revision())) }
+pub fn Job.restore(self) {
+  @manager.client.send(Server.deliveries.restore(@id, @revision()))
+}
 
 pub fn Job.add_place(self, needs: Level?) {
   @manager.client.send(Server.deliveries.add_place(@id, needs))

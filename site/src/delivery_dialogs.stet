@@ -18,7 +18,9 @@ pub view ChangeDialog(delivery: DeliveryCard, on.close) {
   <dialog.AlertDialog aria-label="Change this delivery" on.close={on.close()}>
     <hgroup>
       <h2>"Change this delivery"</h2>
-      <p>"If it leaves on another day, from another port or for another destination, the crew have to accept again."</p>
+      <p>
+        "If it leaves on another day, from another port or for another destination, the crew have to accept again."
+      </p>
     </hgroup>
     <form
       edits={edit @draft}

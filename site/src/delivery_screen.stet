@@ -112,7 +112,9 @@ view DeliveryButtons(delivery: DeliveryCard, on.begin: Errand) {
       <button on.click={on.begin(:change)}>"Change details"</button>
       <button on.click={await cancel()}>"Cancel delivery"</button>
     }
-    if delivery.may_restore { <button on.click={await restore()}>"Restore delivery"</button> }
+    if delivery.may_restore {
+      <button on.click={await restore()}>"Restore delivery"</button>
+    }
   </div>
 }
 
