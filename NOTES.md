@@ -88,7 +88,7 @@
 - Everyone in the firm sees who has been offered a place. Only managers see who is eligible. A manager can offer a place to themselves, or to an invitee who has yet to sign in.
 - Any change to the spelling of the port of departure or the destination makes it a new port.
 - An offer stays when its sailor stops being eligible, and puts nothing at risk. They can accept it once they're eligible again.
-- Whatever is pressed about a place is refused if that place has changed since it was shown, even if it has changed back. Changes to other places stop nothing, and changes to the details stop only Accept, Cancel and a form that has them.
+- Whatever is pressed about a place is refused if that place has changed since it was shown, even if it has changed back. Changes to other places stop nothing, and changes to the details stop only Accept, Cancel, Restore and a form that has them.
 - Cancel and Restore ask first. Each is refused if the delivery has been restored, or its details changed, since it was shown, so a late one can't undo a newer decision.
 - A logged delivery keeps the details that the manager planned, and its passage has the skipper's corrections. So one that's restored after its passage was deleted has the planned details.
 - Passages book nobody. One that clashes with a delivery only stops the skipper from logging it, or a shipmate from confirming it.

@@ -1,6 +1,6 @@
 # Vouched For at Sea
 
-Crew references for a Cape Town yacht delivery firm. A manager appoints a few senior sailors. After a passage, shipmates say what level each other are ready for, and the app awards the highest level that two qualified people support. Each profile draws the chain of references back to the appointments. Before anyone vouches, withdraws or appoints, they're shown whose levels will move, and a logbook records it afterward. The manager plans deliveries and offers their places to qualified sailors, and is warned when a fallen level or someone's leaving puts one at risk. NOTES.md has the rules.
+Crew references for a Cape Town yacht delivery firm. A manager appoints a few senior sailors. After a passage, shipmates say what level each other are ready for, and the app awards the highest level that two qualified people support. Each profile draws the chain of references back to the appointments. Before anyone vouches, withdraws or appoints, they're shown whose levels will move, and a logbook records it afterward. The manager plans deliveries and offers their places to qualified sailors, and is warned when a fallen level or someone's leaving puts one at risk. A canceled delivery can be restored, with its crew. NOTES.md has the rules.
 
     ADMIN_EMAIL=you@example.com ADMIN_PASSWORD=a-long-password stet run --watch
 
@@ -40,18 +40,20 @@ Of every change that the server can save:
 Of deliveries, through every change that the server can save:
 - Nobody ends up with accepted places on two open deliveries at once, or with two places or offers on one.
 - Only you accept a place for yourself, and only while you're in the firm and qualified for it. Nobody else can change what your place needs while you hold it.
-- Nobody but a manager plans, changes or cancels one. A sailor can only accept or let go of their own place, or log a delivery.
+- Nobody but a manager plans, changes, cancels or restores one. A sailor can only accept or let go of their own place, or log a delivery.
 - A new one departs today or later, and nobody stays accepted through a new date of departure, port of departure or destination.
 - Only whoever has accepted the skipper's place logs one, and it then links to a new passage of theirs. That passage's details, and who else is named on it, are only tested.
-- Logging or canceling one keeps its details and who had accepted. It never changes after that, and none is removed.
+- Logging or canceling one keeps its details and who had accepted. After that it changes only by being restored, and none is removed.
+- Only one that shows as Canceled is restored. It keeps its details and places exactly, so nobody gains a place or an offer.
 
 Of what the server sends about deliveries:
-- In the list, on its own screen and on Home, a delivery is Ready exactly when it's open and every place is accepted by someone who is in the firm and qualified for it now. It's At risk exactly when it's open and someone who accepted isn't. Who is named as the cause, and the other three statuses, are only tested.
+- In the list, on its own screen and on Home, a delivery is Ready exactly when it's open and every place is accepted by someone who is in the firm and qualified for it now. It's At risk exactly when it's open and someone who accepted isn't. It's Canceled exactly when it was canceled or its passage has been deleted. Who is named as the cause, and the other two statuses, are only tested.
 - A manager's Home has every delivery that's at risk.
 
 Of single requests:
 - Make manager refuses anyone who is waiting, was turned away or has left.
 - An Accept succeeds only if the details and the place are those that it says were shown. That the page says so truly is only tested.
+- A manager's Restore opens the delivery exactly when it shows as Canceled, is the version that the request says was shown, and would double-book nobody. It changes none of the firm's other tables. That the page says truly what was shown, and that no mail is sent, is only tested.
 - An invitation sets the role that it names, even when it's sent again.
 - A request to come off a crew is refused if it says that the sailor hadn't confirmed, and they now have. That the page's buttons say so truly is only tested.
 
@@ -62,7 +64,7 @@ These rules in src/state.stet are checked on every change, and aren't proved: no
 
 The rest is tested:
 - That fair requests succeed, and that miles add up. src/model.tests compares the server with a plain model, on generated stories of passages, references and appointments.
-- Who is eligible for a place, that only an empty one is altered or removed, which places a preview names, and that deliveries leave levels, miles, mail and the logbook alone. src/delivery_model.tests compares the server with a plain model of crewing, changes, risk and logging.
+- Who is eligible for a place, that only an empty one is altered or removed, which places a preview names, and that deliveries leave levels, miles, mail and the logbook alone. src/delivery_model.tests compares the server with a plain model of crewing, changes, risk, logging and restoring.
 - That visitors, newcomers and those who have left see nothing of the firm, and that only managers see email addresses.
 - That no other route gives advice away, whether it's written, reworded or withdrawn. Advice is private from the app's users, and not from whoever can read the server's disk or its backups, where a withdrawn reference's words may linger.
 - That previews are right, that a chain shows nobody but those it rests on, that the other replies show the right levels, and all that the page does with a reply, including the chain's drawing.
