@@ -12,12 +12,15 @@ Open http://127.0.0.1:8081 and sign in with those, as the manager. Invite sailor
 Start reading at src/rating.stet, which works out the levels. src/state.stet has the tables and their rules, and src/access.stet says who may do what. src/crewing.stet says who is eligible for a delivery, and src/readiness.stet whether it's ready. The screens are in site/src/.
 
 ## What's proved
-Each proof is about calls that finish, and takes Stet's store and accounts on trust.
+Each proof is about requests that finish, and takes Stet's store and accounts on trust. Three things that several rules rest on are only tested:
+- The page: that it shows what the server sends, and tells the server truly what you were shown.
+- Who is a manager: that only a manager makes another, and that one who has left can't sign in.
+- Today's date in Cape Town.
 
 Of the levels that are worked out from the saved appointments and references:
 - Every level is an appointment, or rests on references by two different people who hold it, in a chain that ends at appointments.
 - Nobody is denied a level that they were appointed to, or that two qualified people support.
-- In a group with no appointment to a level, nobody holds it unless two qualified outsiders support one of them, however they vouch for one another.
+- A circle gains nothing by vouching for one another. If none of them was appointed to a level or above, none holds it unless two qualified outsiders support one of them.
 - The references that you write never raise your own level, and a new reference never lowers anyone's.
 - Those are the levels that the server sends for the crew list and for the sailor on a profile, and that limit what each person may vouch for.
 - The chain that's sent for a profile starts at that sailor. Each link is a saved appointment, or cites standing references by two different qualified people, and every branch ends at an appointment.
@@ -25,39 +28,46 @@ Of the levels that are worked out from the saved appointments and references:
 Of every change that the server can save:
 - Nobody vouches for themselves, in someone else's name, or above their own level.
 - A reference is written only from a passage that both sailors have confirmed.
-- Only its writer withdraws a reference, and only its words and their date can be changed. Its advice goes when it does.
-- A reference is given the time whenever its public words change, and at no other time. Showing that time is only tested.
+- Only its writer withdraws or rewords a reference. Its level, its passage and whom it's for never change, and withdrawing it removes its advice.
+- A reference is marked as reworded, with the time, exactly when its public words change. Showing that mark is only tested.
 - Only a manager lets someone in or changes an appointment, and never their own appointment.
 - Whoever is let in, or let back in, is made a sailor in the same change.
-- Someone who is waiting to be let in changes nothing but their own account. Nobody who is waiting or has left is appointed, or added to a crew.
-- Nobody edits someone else's profile, not even a manager. Only you can confirm that you were aboard, or take that back. When a passage or an invitee is deleted, that's checked on every call.
+- Someone who is waiting to be let in changes nothing but their own account. Nobody who is waiting or has left is appointed, or named on a passage.
+- Nobody edits someone else's profile, not even a manager.
+- Only you can confirm that you were aboard, or take that back. That deleting a passage or an invitee takes away nobody else's confirmation is checked on every call.
 - Nobody is given the name of someone else in the firm. Which spellings count as the same name, and which characters are refused as hidden, is only tested. Names that are already saved stay as they are.
-- Nobody ends up on two passages at once, going by the dates that were logged.
-- No passage is saved with an arrival after today, or a year before 1900. Working out today's date in Cape Town is only tested.
-- Each appointment, reference and withdrawal adds one entry to the logbook, with the right people, deed and time, and just the levels that it moved. No other entry is added, and none is changed or removed. An entry holds accounts, so it shows people under the names that they have now.
-- Whoever is deleted from the firm is left with no appointment and on no passage, and the name that they had is kept for good. The only way that an account is deleted is Stet's for withdrawing an invitation. That it refuses someone who has accepted is only tested, and so is how the logbook shows a deleted invitee.
+- Nobody ends up confirmed on two passages at once, going by the dates that were logged.
+- No passage is saved with an arrival after today, or a year before 1900.
+- Each appointment, reference and withdrawal adds one entry to the logbook, with the right people, deed and time, and just the levels that it moved. No other entry is added, and none is changed or removed. That the logbook shows what was saved, under the right names, is only tested.
+- An account is deleted only by deleting its invitation. That person is left with no appointment and on no passage, and their name is kept for the logbook. That someone who has accepted can't be deleted is only tested.
 
 Of deliveries, through every change that the server can save:
 - Nobody ends up with accepted places on two open deliveries at once, or with two places or offers on one.
-- Only you accept a place for yourself, and only while you're in the firm and qualified for it. Nobody else can change what your place needs while you hold it.
+- Only you accept a place for yourself, and only while you're in the firm and qualified for it. Once you've accepted, nobody else can change the level that it needs without taking you off it.
 - Nobody but a manager plans, changes, cancels or restores one. A sailor can only accept or let go of their own place, or log a delivery.
 - A new one departs today or later, and nobody stays accepted through a new date of departure, port of departure or destination.
 - Only whoever has accepted the skipper's place logs one, and it then links to a new passage of theirs. That passage's details, and who else is named on it, are only tested.
 - Logging or canceling one keeps its details and who had accepted. After that it changes only by being restored, and none is removed.
-- Only one that shows as Canceled is restored. It keeps its details and places exactly, so nobody gains a place or an offer.
+- Only one that shows as Canceled is restored. It keeps its details and places exactly, so nobody gains a place or an offer, and those who had accepted have theirs back, even if they've left.
 
 Of what the server sends about deliveries:
-- In the list, on its own screen and on Home, a delivery is Ready exactly when it's open and every place is accepted by someone who is in the firm and qualified for it now. It's At risk exactly when it's open and someone who accepted isn't. It's Canceled exactly when it was canceled or its passage has been deleted. Who is named as the cause, and the other two statuses, are only tested.
-- A manager's Home has every delivery that's at risk.
+- A delivery is Ready exactly when it's open and every place is accepted by someone who is in the firm and qualified for it now.
+- It's At risk exactly when it's open and someone who accepted has left or is no longer qualified. A manager's Home has every such delivery.
+- It's Canceled exactly when it was canceled or its passage has been deleted.
+
+Those hold in the list, on a delivery's own screen and on Home. The other two statuses are only tested. So are the details and crew that are sent, who is named as the risk, and that none is missing from the list or from your own deliveries.
 
 Of single requests:
 - Make manager refuses anyone who is waiting, was turned away or has left.
-- An Accept succeeds only if the details and the place are those that it says were shown. That the page says so truly is only tested.
-- A manager's Restore opens the delivery exactly when it shows as Canceled, is the version that the request says was shown, and would double-book nobody. It changes none of the firm's other tables. That the page says truly what was shown, and that no mail is sent, is only tested.
-- An invitation sets the role that it names, even when it's sent again.
-- A request to come off a crew is refused if it says that the sailor hadn't confirmed, and they now have. That the page's buttons say so truly is only tested.
+- Accept succeeds only if the details and the place are those that you were shown.
+- A manager's Restore succeeds exactly when the delivery shows as Canceled, is the version that they were shown, and would double-book nobody. It leaves levels, passages and the logbook alone. That it sends no mail is only tested.
+- An invitation sets the role that it names, even when it's sent again. If two cross, the one that reaches the server last wins.
+- An "I wasn't" that you pressed while unconfirmed is refused if you've since confirmed the passage.
 
-Of a reference's private advice, only three exports can open any: a profile, a passage and rewording. None of their replies or refusals depends on the advice, unless the caller is its writer or its sailor. Changing the advice alone changes none of the firm's other records. That doesn't cover how long a reply takes.
+Of a reference's private advice:
+- Only three requests read it: opening a profile, opening a passage and rewording.
+- Their replies and refusals give nothing of it away, except to its writer and the sailor that it's for. That doesn't cover how long a reply takes.
+- Changing only the advice changes none of the firm's other records.
 
 ## What's only checked or tested
 These rules in src/state.stet are checked on every change, and aren't proved: nothing makes a manager of someone who isn't in the firm, a passage that a shipmate has confirmed is changed only by a manager, whoever logged a passage stays on its crew, nobody comes off a passage that their reference rests on, no crew is left without its passage, no account is given a deleted invitee's id, a delivery has one to eight places and begins with a skipper's (which is in src/rows.stet), and only an open delivery has offers, and only for people in the firm.
