@@ -65,6 +65,15 @@ pub fn confirm(sailor: Hand, passage_id: Str) {
   sailor.client.send(Server.passages.confirm(passage_id, seen))
 }
 
+pub fn add_shipmate(actor: Hand, passage_id: Str, sailor_id: Str) {
+  actor.client.send(Server.passages.add_shipmate(passage_id, sailor_id))
+}
+
+pub fn delete_passage(actor: Hand, id: Str) {
+  seen = Seen.of(actor.client.send(Server.passage_views.one(id)).voyage)
+  actor.client.send(Server.passages.delete(id, seen))
+}
+
 // Logs a passage of 800 miles in a month of 2026, which the whole crew confirms.
 pub fn sail(crew: [Hand], month: Int = 1) -> Text {
   prefix = "2026-{month.zero_pad(2)}"
