@@ -7,7 +7,9 @@ import ../share/joining { anyone_may_join }
 import ../share/level { Level }
 import ./account { joined, signed_in }
 import ./deliveries { Plan }
-import ./firm { appoint, Hand, hand, log_passage, sail, signed_in_hand, vouch, voyage, withdraw }
+import ./firm {
+  appoint, Hand, hand, log_passage, sail, signed_in_hand, up_to_date, vouch, voyage, withdraw,
+}
 import ./fleet { petrel, plan_job, run_of }
 import ./main { play }
 import ./passages
@@ -44,8 +46,12 @@ test "only managers can tell what someone's email address is" with scenarios {
     _ = worlds.secretly_either(
       owner: manager,
       outsiders: [bo, anonymous()],
-      () => manager.post_call(Server.people.invite("Ann", "ann@example.com", :sailor)),
-      () => manager.post_call(Server.people.invite("Ann", "amy@example.com", :sailor)),
+      () => manager.post_call(
+        Server.people.invite(up_to_date(), "Ann", "ann@example.com", :sailor)
+      ),
+      () => manager.post_call(
+        Server.people.invite(up_to_date(), "Ann", "amy@example.com", :sailor)
+      ),
     )
   })
 }
@@ -168,10 +174,12 @@ fn set_up_users(name: Str) -> Customer {
   manager = signed_in("manager")
   waiting = if anyone_may_join { joined("new-{name}") } else { copy gone.client }
   expect signed_out.client.post("/_calls/sign_out", "").status() == 204
-  manager.send(Server.people.shut_out(gone.id, Seen.of(:active)))
+  manager.send(Server.people.shut_out(gone.id, up_to_date()))
   (leaver, leaver_id) = invited("left-{name}", :manager)
   newcomer_id = joined("let-in-{name}").send(Server.account.me()).id
-  late_id = manager.send(Server.people.invite("late-{name}", "late-{name}@example.com", :sailor))
+  late_id = manager.send(
+    Server.people.invite(up_to_date(), "late-{name}", "late-{name}@example.com", :sailor)
+  )
 
   writers = seniors.map(senior => signed_in_hand(senior))
   earn_level(skipper, writers, month: if name == access_test.names[0] { 4 } else { 5 })
@@ -182,14 +190,17 @@ fn set_up_users(name: Str) -> Customer {
   for level in Level.all { appoint(signed_out, level) }
   appoint(signed_out, none)
   rearrange_a_delivery(writers[0], writers[1], name)
-  manager.send(Server.people.withdraw(late_id))
+  manager.send(Server.people.withdraw(late_id, up_to_date()))
   if anyone_may_join {
-    manager.send(Server.people.let_in(newcomer_id, Seen.of(:waiting)))
+    manager.send(Server.people.let_in(newcomer_id, up_to_date()))
   }
 
-  for role in [Role.manager, :sailor] { manager.send(Server.people.set_role(newcomer_id, role)) }
-  manager.send(Server.people.shut_out(newcomer_id, Seen.of(:active)))
-  manager.send(Server.people.let_in(newcomer_id, Seen.of(:left)))
+  for role in [Role.manager, :sailor] {
+    manager.send(Server.people.set_role(newcomer_id, up_to_date(), role))
+  }
+
+  manager.send(Server.people.shut_out(newcomer_id, up_to_date()))
+  manager.send(Server.people.let_in(newcomer_id, up_to_date()))
   Customer {
     people: [copy skipper.client, copy mate.client],
     staff: [copy manager] + writers.map(it => copy it.client),
@@ -203,7 +214,7 @@ fn set_up_users(name: Str) -> Customer {
       (waiting, only_for_crew),
       (gone.client, only_for_crew),
     ],
-    leavers: [(leaver, manager.new_call(Server.people.shut_out(leaver_id, Seen.of(:active))))],
+    leavers: [(leaver, manager.new_call(Server.people.shut_out(leaver_id, up_to_date())))],
   }
 }
 

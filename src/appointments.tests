@@ -1,6 +1,6 @@
 import test_tabs { css, role }
 import server/scenarios
-import ./firm { appoint, hand, level_of, the_manager }
+import ./firm { appoint, hand, level_of, the_manager, up_to_date }
 import ./main { play }
 import ./people
 import ./sample { sample_firm }
@@ -42,7 +42,7 @@ test "an appointment isn't overwritten from a screen that's out of date" with sc
 test "someone who has left can lose an appointment, but can't be given one" with scenarios {
   play(() => {
     (manager, ann) = (the_manager().client, hand("Ann", :deckhand))
-    manager.send(Server.people.shut_out(ann.id, Seen.of(:active)))
+    manager.send(Server.people.shut_out(ann.id, up_to_date()))
     expect appoint(ann, :ocean_skipper) fails e and e.message.contains("has left")
     appoint(ann, none)
     expect manager.send(Server.appointments.list()).is_empty()

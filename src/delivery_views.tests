@@ -1,7 +1,7 @@
 import test_tabs { BrowserTab, css }
 import server/scenarios { checkpoint, kill, start, wait }
 import ./crew
-import ./firm { appoint, hand, the_manager }
+import ./firm { appoint, hand, the_manager, up_to_date }
 import ./fleet { crewed_petrel, Job, listed_yachts, mark_as_left, petrel, plan_job, run_of }
 import ./logbook
 import ./main { play }
@@ -210,7 +210,7 @@ test "a fourth place is offered to an invitee, who is deleted, and then it's rem
     (job, office) = (crewed_petrel(firm), firm.manager.client)
     job.add_place(none)
     expect job.standing() == :needs_crew
-    job.offer(3, office.send(Server.people.invite("Ann", "ann@example.com", :sailor)))
+    job.offer(3, office.send(Server.people.invite(up_to_date(), "Ann", "ann@example.com", :sailor)))
     tab = office.open_tab("/people")
     tab.click("Delete ann@example.com")
     tab.click("Delete invitation")

@@ -14,6 +14,9 @@ import ./rows { Voyage }
 
 pub data Hand { client: TestClient, id: Text }
 
+// What a screen that has seen every decision would send, for a test that isn't about late presses.
+pub fn up_to_date() -> Seen<Int> { Seen.of(1_000_000) }
+
 pub fn the_manager() -> Hand { signed_in_hand("manager") }
 
 pub fn signed_in_hand(name: Str) -> Hand {

@@ -6,7 +6,7 @@ import ./arrivals
 import ./crewing { Terms }
 import ./deliveries { Plan }
 import ./delivery_views { DeliveryCard }
-import ./firm { Hand, voyage }
+import ./firm { Hand, up_to_date, voyage }
 import ./people
 import ./readiness { Standing }
 import ./rows { Holder, Place, Voyage }
@@ -108,11 +108,11 @@ pub fn crewed_petrel(firm: Firm) -> Job {
 }
 
 pub fn mark_as_left(manager: Hand, sailor_id: Str) {
-  manager.client.send(Server.people.shut_out(sailor_id, Seen.of(:active)))
+  manager.client.send(Server.people.shut_out(sailor_id, up_to_date()))
 }
 
 pub fn let_back_in(manager: Hand, sailor_id: Str) {
-  manager.client.send(Server.people.let_in(sailor_id, Seen.of(:left)))
+  manager.client.send(Server.people.let_in(sailor_id, up_to_date()))
 }
 
 pub fn listed_yachts(reader: Hand) -> List<Text> {

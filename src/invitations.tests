@@ -7,7 +7,7 @@ import ../share/level { Level }
 import ./account { code_mailed_to, signed_in }
 import ./appointments
 import ./crew
-import ./firm { Hand, hand, level_of, sail, signed_in_hand, the_manager, voyage }
+import ./firm { Hand, hand, level_of, sail, signed_in_hand, the_manager, up_to_date, voyage }
 import ./home
 import ./logbook
 import ./main { play }
@@ -22,7 +22,7 @@ data Invitee { id: Text, code: Text }
 
 fn invite(manager: Hand, name: Str, email: Str) -> Invitee {
   since = checkpoint()
-  id = manager.client.send(Server.people.invite(name, email, :sailor))
+  id = manager.client.send(Server.people.invite(up_to_date(), name, email, :sailor))
   Invitee { id, code: code_mailed_to(email, since) }
 }
 
@@ -111,7 +111,7 @@ test "someone who was marked as having left, and never accepted, is deleted and 
     manager = the_manager()
     first = invite(manager, "Cy", "cy@example.com")
     _ = first.name_on_passage(hand("Bo"))
-    manager.client.send(Server.people.shut_out(first.id, Seen.of(:active)))
+    manager.client.send(Server.people.shut_out(first.id, up_to_date()))
     office = manager.client.open_tab("/people")
     press_delete(office, "cy@example.com")
     expect not office.screen().contains("cy@example.com")
@@ -150,7 +150,7 @@ test "of an acceptance and a deletion at the same moment, just one succeeds" wit
       worked = tasks.map_index(2, i => if i == 0 {
         anonymous().post_call(Server.reset.set_password(di.code, "a-password")).status() == 200
       } else {
-        manager.client.post_call(Server.people.withdraw(di.id)).status() == 200
+        manager.client.post_call(Server.people.withdraw(di.id, up_to_date())).status() == 200
       })
 
       has_accepted = worked[0]
@@ -191,13 +191,13 @@ fn Story.bring_about(edit self, event: Event) {
       office.send(Server.passages.add_shipmate(passage_id, id))
       @passage_ids.push(passage_id)
     }
-    :made_manager => office.send(Server.people.set_role(id, :manager))
+    :made_manager => office.send(Server.people.set_role(id, up_to_date(), :manager))
     :left => {
-      office.send(Server.people.shut_out(id, Seen.of(@status)))
+      office.send(Server.people.shut_out(id, up_to_date()))
       @status = :left
     }
     :let_in => {
-      office.send(Server.people.let_in(id, Seen.of(@status)))
+      office.send(Server.people.let_in(id, up_to_date()))
       @status = :active
     }
   }
@@ -216,7 +216,7 @@ fn Story.expect_invitee_is_gone(self) {
   expect @invitee.accept() fails e and e.kind is :invalid
   expect @invitee.appoint(@manager) fails e and e.kind is :not_found
   expect office.post_call(Server.profiles.one(id)).status() == 404
-  expect office.post_call(Server.people.let_in(id, Seen.of(@status))).status() == 404
+  expect office.post_call(Server.people.let_in(id, up_to_date())).status() == 404
 }
 
 test "whatever befell an invitee, only an appointment stops their deletion" (events: [Event; 6])
@@ -228,13 +228,13 @@ test "whatever befell an invitee, only an appointment stops their deletion" (eve
     var story = Story { manager, invitee: ann }
     for event in events { story.bring_about(event) }
     if story.is_appointed {
-      expect manager.client.send(Server.people.withdraw(ann.id)) fails e
+      expect manager.client.send(Server.people.withdraw(ann.id, up_to_date())) fails e
         and e.message.contains("End it first")
       story.bring_about(:appointment_ended)
     }
 
     entries = logbook_of(manager, about: none)
-    expect manager.client.send(Server.people.withdraw(ann.id)) succeeds
+    expect manager.client.send(Server.people.withdraw(ann.id, up_to_date())) succeeds
     story.expect_invitee_is_gone()
 
     successor = invite(manager, "ANN", "ann@example.com")

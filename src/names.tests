@@ -3,7 +3,7 @@ import server/backend
 import server/scenarios { anonymous, start }
 import ./account { joined, play_with_newcomers, signed_in }
 import ./crew
-import ./firm { Hand, hand, the_manager }
+import ./firm { Hand, hand, the_manager, up_to_date }
 import ./main { play }
 import ./people
 import ./rows { Person, Profile }
@@ -17,12 +17,13 @@ test "nobody comes into the firm, or is renamed, under another sailor's name" wi
       name => Server.account.edit_profile(Edit.of(Profile { name }, Profile { name: " ANN" }))
     )
     expect bo.client.send(renaming[0]) fails e and e.message.contains(taken)
-    expect manager.send(Server.people.invite("ann", "other@example.com", :sailor)) fails e
-      and e.message.contains(taken)
+    expect manager.send(
+      Server.people.invite(up_to_date(), "ann", "other@example.com", :sailor)
+    ) fails e and e.message.contains(taken)
 
     // A newcomer can't learn who is in the firm by trying names, so it's the manager who is told.
     _ = cy.send(renaming[1])
-    letting_in = Server.people.let_in(cy.send(Server.account.me()).id, Seen.of(:waiting))
+    letting_in = Server.people.let_in(cy.send(Server.account.me()).id, up_to_date())
     expect manager.send(letting_in) fails e and e.message.contains(taken)
   })
 }
@@ -31,9 +32,9 @@ test "someone who was turned away isn't let in later under another sailor's name
   play_with_newcomers(() => {
     (newcomer, manager) = (joined("Ann"), the_manager().client)
     id = newcomer.send(Server.account.me()).id
-    manager.send(Server.people.shut_out(id, Seen.of(:waiting)))
-    _ = manager.send(Server.people.invite("Ann", "other@example.com", :sailor))
-    expect manager.send(Server.people.let_in(id, Seen.of(:turned_away))) fails e
+    manager.send(Server.people.shut_out(id, up_to_date()))
+    _ = manager.send(Server.people.invite(up_to_date(), "Ann", "other@example.com", :sailor))
+    expect manager.send(Server.people.let_in(id, up_to_date())) fails e
       and e.message.contains("already has someone called Ann")
   })
 }
@@ -49,13 +50,14 @@ test "each manager that the settings add gets a name of their own" with scenario
 test "a space or a character that the page wouldn't show doesn't make a new name" with scenarios {
   play(() => {
     manager = the_manager().client
-    _ = manager.send(Server.people.invite("Ann Smit", "ann@example.com", :sailor))
+    _ = manager.send(Server.people.invite(up_to_date(), "Ann Smit", "ann@example.com", :sailor))
     for name in ["Ann  Smit", "Ann\tSmit", "Ann\u{a0}Smit", "Ann Smit\u{200b}", "An\u{ad}n Smit"] {
-      expect manager.send(Server.people.invite(name, "other@example.com", :sailor)) fails e
-        and e.message.contains("already has someone called Ann Smit")
+      expect manager.send(
+        Server.people.invite(up_to_date(), name, "other@example.com", :sailor)
+      ) fails e and e.message.contains("already has someone called Ann Smit")
     }
 
-    _ = manager.send(Server.people.invite("Anns Mit", "other@example.com", :sailor))
+    _ = manager.send(Server.people.invite(up_to_date(), "Anns Mit", "other@example.com", :sailor))
   })
 }
 
@@ -63,7 +65,8 @@ test "a space or a character that the page wouldn't show doesn't make a new name
 test "a sailor can't hide a character in a name, or spell one backward" with scenarios {
   play(() => {
     bo = hand("Bo")
-    _ = the_manager().client.send(Server.people.invite("Ann Smit", "smit@example.com", :sailor))
+    _ = the_manager().client
+      .send(Server.people.invite(up_to_date(), "Ann Smit", "smit@example.com", :sailor))
     for name in [
       "Ann Smit\u{2800}",
       "Ann Smit\u{fffc}",
@@ -93,7 +96,7 @@ test "a phone's apostrophe doesn't make a new name" with scenarios {
     taken = "already has someone called Tom O'Brien"
     rename(tom, "Tom O'Brien")
     expect manager.send(
-      Server.people.invite("Tom O\u{2019}Brien", "other@example.com", :sailor)
+      Server.people.invite(up_to_date(), "Tom O\u{2019}Brien", "other@example.com", :sailor)
     ) fails e and e.message.contains(taken)
     expect rename(bo, "Tom O\u{2018}Brien") fails e and e.message.contains(taken)
     rename(bo, "Tom OBrien")

@@ -2,7 +2,9 @@
 import calls { Edit, Seen }
 import test_tabs { BrowserTab, css }
 import server/scenarios { wait }
-import ./firm { appoint_as, confirm, Hand, hand, log_passage, the_manager, vouch, voyage }
+import ./firm {
+  appoint_as, confirm, Hand, hand, log_passage, the_manager, up_to_date, vouch, voyage,
+}
 import ./fleet { Job, plan_job, run_of }
 import ./main { play }
 import ./passages
@@ -88,7 +90,7 @@ fn Scene.bring_about(self, news: News) {
       _ = @manager.client.send(Server.passages.correct(@passage_id, change))
     }
     :sailor_comes_off => @di.client.send(Server.passages.leave(@passage_id, had_confirmed: true))
-    :sailor_leaves_firm => @manager.client.send(Server.people.shut_out(@di.id, Seen.of(:active)))
+    :sailor_leaves_firm => @manager.client.send(Server.people.shut_out(@di.id, up_to_date()))
     :delivery_is_moved => @job.change(run_of("Skua", "03-02", "03-03"))
     :delivery_is_canceled => @job.cancel()
   }

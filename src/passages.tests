@@ -1,6 +1,6 @@
 import tasks
 import server/scenarios { wait }
-import ./firm { confirm, hand, log_passage, the_manager, voyage }
+import ./firm { confirm, hand, log_passage, the_manager, up_to_date, voyage }
 import ./main { play }
 import ./passage_views
 import ./people
@@ -104,7 +104,7 @@ test "once a shipmate has confirmed a passage, it stays, and only a manager corr
 test "a passage can't name a stranger, or someone who has left" with scenarios {
   play(() => {
     (ann, bo, january) = (hand("Ann"), hand("Bo"), voyage("2027-01-04", "2027-01-20"))
-    the_manager().client.send(Server.people.shut_out(bo.id, Seen.of(:active)))
+    the_manager().client.send(Server.people.shut_out(bo.id, up_to_date()))
     expect log_passage(ann, [bo], january) fails e and e.message.contains("Bo has left")
     expect ann.client.send(Server.passages.log(january, ["nobody"])) fails e
       and e.kind is :not_found

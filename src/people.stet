@@ -5,7 +5,7 @@
 // read what's private to them. People choose their own passwords, by a link that's mailed to them.
 import calls { Seen }
 import fields
-import server/backend { After, Staff, Tx }
+import server/backend { Staff, Tx }
 import server/members
 import server/password_reset
 import ./access
@@ -13,6 +13,7 @@ import ./account_mail
 import ./berths
 import ./crewing
 import ./names
+import ./revisions
 import ./roles
 import ./roles { Role }
 import ./rows { Person, Status, UserName }
@@ -43,11 +44,14 @@ pub data Account {
   status: Status,
   is_invited: Bool,
   may_change: Bool,
+  revision: Int,
 }
 
 pub Account is fields.Fields
 
 export query list(staff: Staff) -> List<Account> {
+  // This is read before the members, so that no revision is newer than the role beside it.
+  earlier = database.state()
   database.members().list().items.map(member => {
     person = access.anyone(database.state(), staff, member.id)
     Account {
@@ -58,57 +62,59 @@ export query list(staff: Staff) -> List<Account> {
       status: person.status,
       is_invited: member.invited,
       may_change: member.id != staff.id,
+      revision: revisions.of(earlier, :account(member.id)),
     }
   })
 }
 
+// What an invitation brings back, since it may be for someone who isn't in the list.
+export query revision(_: Staff, db: State) -> Int { revisions.of_accounts(db) }
+
 // Adds someone, mails them a link, and returns their id. Until they've used the link, inviting them
 // again by the same name sends a new one.
-// Checking the mail settings needs a port, which a transaction can't use. So this returns `After`,
-// and Invitation's `save` is the transaction.
 export mutation invite(
-  _: Staff,
+  staff: Staff,
+  edit db: State,
+  edit tx: Tx,
+  seen: Seen<Int>,
   name: UserName,
   email: Text,
   role: Role,
-) -> After<Invitation, Text> {
-  account_mail.check_can_send()
-  After(Invitation { name, email, role })
-}
-
-data Invitation { name: UserName, email: Text, role: Role }
-
-Invitation is backend.Change {
-  fn save(self, staff: Staff, edit db: State, edit tx: Tx) -> Text {
-    // An invitation has the role that was given last, even if it had a higher one before.
-    claim if succeeds {
-      tx.members.new_roles().last() == members.NewRole { id: result, role: @role.rank() }
-    }
-
-    member = password_reset.invite(edit tx, @email, members.as_staff(staff), database)
-    members.set_role(edit tx, member.id, @role.rank(), members.as_staff(staff), database)
-    if db.people.get(member.id)?.profile.name is some(invited) {
-      if names.key(invited) != names.key(@name) {
-        fail calls.invalid(
-          "That address already has an invitation for {invited}. Use that name to send it again.",
-          field: "email",
-        )
-      }
-    } else {
-      names.check_is_free(db, member.id, @name)
-      db.people.insert(member.id, Person(@name, :active))
-    }
-
-    member.id
+) -> Text {
+  // An invitation has the role that was given last, even if it had a higher one before.
+  claim if succeeds {
+    tx.members.new_roles().last() == members.NewRole { id: result, role: role.rank() }
   }
+
+  account_mail.check_can_send()
+  member = password_reset.invite(edit tx, email, members.as_staff(staff), database)
+  revisions.check(db, :deleted_invitation(member.name), seen)
+  revisions.decide(edit db, :account(member.id), seen)
+  members.set_role(edit tx, member.id, role.rank(), members.as_staff(staff), database)
+  if db.people.get(member.id)?.profile.name is some(invited) {
+    if names.key(invited) != names.key(name) {
+      fail calls.invalid(
+        "That address already has an invitation for {invited}. Use that name to send it again.",
+        field: "email",
+      )
+    }
+  } else {
+    names.check_is_free(db, member.id, name)
+    db.people.insert(member.id, Person(name, :active))
+  }
+
+  member.id
 }
 
 // Removes someone who has never accepted, which ends their link and frees their name and address.
-export mutation withdraw(staff: Staff, edit db: State, edit tx: Tx, id: Text) {
+export mutation withdraw(staff: Staff, edit db: State, edit tx: Tx, id: Text, seen: Seen<Int>) {
   name = access.anyone(db, staff, id).profile.name
+  email = tx.members.get(id)?.name else panic("everyone on the roll has an account")
 
   // This refuses anyone who has accepted. It comes first so that no appointment is ended in vain.
   members.withdraw_invitation(edit tx, id, members.as_staff(staff), database)
+  revisions.decide(edit db, :account(id), seen)
+  revisions.count(edit db, :deleted_invitation(email))
   if db.appointments.has(id) {
     fail calls.invalid("{name} holds an appointment. End it first, under Appointments.")
   }
@@ -131,20 +137,28 @@ export mutation withdraw(staff: Staff, edit db: State, edit tx: Tx, id: Text) {
   db.deleted_invitees.put(id, name)
 }
 
-export mutation set_role(staff: Staff, edit db: State, edit tx: Tx, id: Text, role: Role) {
+export mutation set_role(
+  staff: Staff,
+  edit db: State,
+  edit tx: Tx,
+  id: Text,
+  seen: Seen<Int>,
+  role: Role,
+) {
   claim if succeeds and role is :manager { db.people.row(id)?.status == :active }
 
   if role is :manager and access.anyone(db, staff, id).status is not :active {
     fail calls.invalid("Let them in before you make them a manager.")
   }
 
+  revisions.decide(edit db, :account(id), seen)
   members.set_role(edit tx, id, role.rank(), members.as_staff(staff), database)
 }
 
 // For a newcomer, or for someone who has come back. Either way they begin as a sailor.
-export mutation let_in(staff: Staff, edit db: State, edit tx: Tx, id: Text, seen: Seen<Status>) {
+export mutation let_in(staff: Staff, edit db: State, edit tx: Tx, id: Text, seen: Seen<Int>) {
   person = access.anyone(db, staff, id)
-  seen.check_unchanged(person.status)
+  revisions.decide(edit db, :account(id), seen)
   if not person.status.is_listed { names.check_is_free(db, id, person.profile.name) }
   if person.status is not :active {
     members.set_role(edit tx, id, Role.sailor.rank(), members.as_staff(staff), database)
@@ -155,9 +169,9 @@ export mutation let_in(staff: Staff, edit db: State, edit tx: Tx, id: Text, seen
 }
 
 // Turns a newcomer away, or marks someone as having left. Either way they can't sign in again.
-export mutation shut_out(staff: Staff, edit db: State, edit tx: Tx, id: Text, seen: Seen<Status>) {
+export mutation shut_out(staff: Staff, edit db: State, edit tx: Tx, id: Text, seen: Seen<Int>) {
   person = access.anyone(db, staff, id)
-  seen.check_unchanged(person.status)
+  revisions.decide(edit db, :account(id), seen)
   members.disable(edit tx, id, members.as_staff(staff), database)
   status = if person.status.is_listed { Status.left } else { Status.turned_away }
   db.people.put(id, Person { ..person, status })

@@ -1,9 +1,9 @@
 import calls { Seen }
 import tasks
 import test_tabs { open_tab }
-import server/scenarios { TestClient, anonymous, becomes_true, checkpoint }
+import server/scenarios { TestClient, anonymous, becomes_true, checkpoint, kill, start }
 import ./account { join_by_form, joined, mailed_code, play_with_newcomers, signed_in }
-import ./firm { appoint, Hand, level_of, signed_in_hand }
+import ./firm { appoint, Hand, level_of, signed_in_hand, up_to_date }
 import ./main { play }
 import ./people
 import ./reset
@@ -15,7 +15,9 @@ import ./logbook
 // Returns someone whom the manager has invited, and their account's id.
 pub fn invited(name: Str, role: Role = :sailor) -> (TestClient, Text) {
   (manager, since) = (signed_in("manager"), checkpoint())
-  _ = manager.send(Server.people.invite(name, "{name.lower_ascii()}@example.com", role))
+  _ = manager.send(
+    Server.people.invite(up_to_date(), name, "{name.lower_ascii()}@example.com", role)
+  )
   anonymous().send(Server.reset.set_password(mailed_code(name, since), "a-password"))
   (signed_in(name), id_of(manager, name))
 }
@@ -54,10 +56,9 @@ test "a manager invites another, demotes them, and marks them as having left"
 test "a manager can shut out another, even the first, but not themselves" with scenarios {
   play(() => {
     ((ann, ann_id), first) = (invited("ann", :manager), signed_in("manager"))
-    ann.send(Server.people.shut_out(id_of(ann, "manager"), Seen.of(:active)))
+    ann.send(Server.people.shut_out(id_of(ann, "manager"), up_to_date()))
     expect first.send(Server.people.list()) fails e and e.kind is :signed_out
-    expect ann.send(Server.people.shut_out(ann_id, Seen.of(:active))) fails e
-      and e.kind is :forbidden
+    expect ann.send(Server.people.shut_out(ann_id, up_to_date())) fails e and e.kind is :forbidden
   })
 }
 
@@ -69,9 +70,9 @@ test "of two managers who remove each other at the same moment, one is left" wit
       _ = tasks.map_index(2, i => {
         (client, other_id) = (managers[i].0, managers[1 - i].1)
         if is_demotion {
-          client.post_call(Server.people.set_role(other_id, :sailor))
+          client.post_call(Server.people.set_role(other_id, up_to_date(), :sailor))
         } else {
-          client.post_call(Server.people.shut_out(other_id, Seen.of(:active)))
+          client.post_call(Server.people.shut_out(other_id, up_to_date()))
         }
       })
 
@@ -96,11 +97,11 @@ test "a newcomer can't let themselves in, be made a manager, or be turned away u
   play_with_newcomers(() => {
     (ann, manager) = (joined("ann"), signed_in("manager"))
     id = id_of(manager, "ann")
-    expect ann.send(Server.people.let_in(id, Seen.of(:waiting))) fails e and e.kind is :forbidden
-    expect manager.send(Server.people.set_role(id, :manager)) fails e
+    expect ann.send(Server.people.let_in(id, up_to_date())) fails e and e.kind is :forbidden
+    expect manager.send(Server.people.set_role(id, up_to_date(), :manager)) fails e
       and e.message.contains("Let them in")
-    manager.send(Server.people.let_in(id, Seen.of(:waiting)))
-    expect manager.send(Server.people.shut_out(id, Seen.of(:waiting))) fails e
+    manager.send(Server.people.let_in(id, up_to_date()))
+    expect manager.send(Server.people.shut_out(id, Seen.of(0))) fails e
       and e.code == "changed_elsewhere"
   })
 }
@@ -108,7 +109,7 @@ test "a newcomer can't let themselves in, be made a manager, or be turned away u
 test "someone who is waiting or was turned away isn't on the crew list" with scenarios {
   play_with_newcomers(() => {
     (_, bo, manager) = (joined("ann"), joined("bo"), signed_in("manager"))
-    manager.send(Server.people.shut_out(id_of(manager, "bo"), Seen.of(:waiting)))
+    manager.send(Server.people.shut_out(id_of(manager, "bo"), up_to_date()))
     expect bo.send(Server.account.me()) fails e and e.kind is :signed_out
     expect manager.send(Server.crew.list()).map(row => row.name) == ["Manager"]
   })
@@ -118,15 +119,15 @@ test "an invitation can be deleted unless that person holds an appointment" with
   play(() => {
     manager = signed_in("manager")
     for name in ["ann", "bo"] {
-      _ = manager.send(Server.people.invite(name, "{name}@example.com", :sailor))
+      _ = manager.send(Server.people.invite(up_to_date(), name, "{name}@example.com", :sailor))
     }
 
     (ann_id, bo_id) = (id_of(manager, "ann"), id_of(manager, "bo"))
     decision = manager.send(Server.appointments.decision(ann_id))
     manager.send(Server.appointments.set(Seen.of(decision), :deckhand))
-    expect manager.send(Server.people.withdraw(ann_id)) fails e
+    expect manager.send(Server.people.withdraw(ann_id, up_to_date())) fails e
       and e.message.contains("End it first")
-    manager.send(Server.people.withdraw(bo_id))
+    manager.send(Server.people.withdraw(bo_id, up_to_date()))
     expect manager.send(Server.crew.list()).map(row => row.name).sorted() == ["Manager", "ann"]
   })
 }
@@ -134,10 +135,10 @@ test "an invitation can be deleted unless that person holds an appointment" with
 test "inviting someone again doesn't undo marking them as having left" with scenarios {
   play(() => {
     (manager, inviting) =
-      (signed_in("manager"), Server.people.invite("Ann", "ann@example.com", :sailor))
+      (signed_in("manager"), Server.people.invite(up_to_date(), "Ann", "ann@example.com", :sailor))
     id = manager.send(inviting)
     expect manager.send(inviting) == id
-    manager.send(Server.people.shut_out(id, Seen.of(:active)))
+    manager.send(Server.people.shut_out(id, up_to_date()))
     expect manager.post_call(inviting).status() == 409
     expect manager.send(Server.people.list()).first_where(it => it.id == id)?.status == :left
   })
@@ -147,13 +148,14 @@ test "a second invitation to an address doesn't give the first person's level to
     with scenarios {
   play(() => {
     (manager, since) = (signed_in("manager"), checkpoint())
-    id = manager.send(Server.people.invite("Ann Smit", "smits@example.com", :sailor))
+    id = manager.send(Server.people.invite(up_to_date(), "Ann Smit", "smits@example.com", :sailor))
     code = mailed_code("smits", since)
     decision = manager.send(Server.appointments.decision(id))
     manager.send(Server.appointments.set(Seen.of(decision), :ocean_skipper))
 
-    expect manager.send(Server.people.invite("Bob Smit", "smits@example.com", :manager)) fails e
-      and e.message.contains("already has an invitation for Ann Smit")
+    expect manager.send(
+      Server.people.invite(up_to_date(), "Bob Smit", "smits@example.com", :manager)
+    ) fails e and e.message.contains("already has an invitation for Ann Smit")
     expect manager.send(Server.logbook.page(none, none)).lines[0].sailor.name == "Ann Smit"
 
     // The refusal leaves Ann's link and her role as they were.
@@ -166,9 +168,10 @@ test "a second invitation to an address doesn't give the first person's level to
 test "an invitation can be sent again, however its name is capitalized" with scenarios {
   play(() => {
     (manager, first) = (signed_in("manager"), checkpoint())
-    id = manager.send(Server.people.invite("Ann Smit", "ann@example.com", :sailor))
+    id = manager.send(Server.people.invite(up_to_date(), "Ann Smit", "ann@example.com", :sailor))
     (_, second) = (mailed_code("ann", first), checkpoint())
-    expect manager.send(Server.people.invite("ann smit", "ann@example.com", :sailor)) == id
+    expect manager.send(Server.people.invite(up_to_date(), "ann smit", "ann@example.com", :sailor))
+      == id
     anonymous().send(Server.reset.set_password(mailed_code("ann", second), "a-password"))
     expect signed_in("ann").send(Server.account.me()).profile.name == "Ann Smit"
   })
@@ -197,10 +200,21 @@ test "a manager who left comes back as a sailor, with the same level" with scena
   })
 }
 
+test "nobody is invited while the server can't send mail" with scenarios {
+  play(() => {
+    kill()
+    start(["MAIL_FROM="])
+    manager = signed_in("manager")
+    expect manager.send(
+      Server.people.invite(up_to_date(), "Ann", "ann@example.com", :sailor)
+    ) fails e and e.message == "This site can't send email yet."
+  })
+}
+
 test "letting in a manager who is in already doesn't demote them" with scenarios {
   play(() => {
     (meg, id) = invited("meg", :manager)
-    signed_in("manager").send(Server.people.let_in(id, Seen.of(:active)))
+    signed_in("manager").send(Server.people.let_in(id, up_to_date()))
     expect meg.send(Server.account.me()).is_manager
   })
 }
@@ -209,10 +223,10 @@ test "someone who has left or was turned away can't be made a manager" with scen
   play_with_newcomers(() => {
     ((_, ann_id), _, manager) = (invited("ann"), joined("bo"), signed_in("manager"))
     bo_id = id_of(manager, "bo")
-    manager.send(Server.people.shut_out(ann_id, Seen.of(:active)))
-    manager.send(Server.people.shut_out(bo_id, Seen.of(:waiting)))
+    manager.send(Server.people.shut_out(ann_id, up_to_date()))
+    manager.send(Server.people.shut_out(bo_id, up_to_date()))
     for id in [ann_id, bo_id] {
-      expect manager.send(Server.people.set_role(id, :manager)) fails e
+      expect manager.send(Server.people.set_role(id, up_to_date(), :manager)) fails e
         and e.message == "Let them in before you make them a manager."
     }
   })
@@ -224,7 +238,7 @@ test "an invitation that's sent again has the role that was given last" with sce
     var code = ""
     for role in [first_role, last_role] {
       since = checkpoint()
-      _ = manager.send(Server.people.invite("Ann", "ann@example.com", role))
+      _ = manager.send(Server.people.invite(up_to_date(), "Ann", "ann@example.com", role))
       code = mailed_code("ann", since)
     }
 

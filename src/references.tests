@@ -1,7 +1,8 @@
 import tasks
 import server/scenarios { kill, start }
 import ./firm {
-  appoint, confirm, hand, level_of, log_passage, sail, the_manager, vouch, voyage, withdraw,
+  appoint, confirm, hand, level_of, log_passage, sail, the_manager, up_to_date, vouch, voyage,
+  withdraw,
 }
 import ./main { play }
 import ./passages
@@ -119,7 +120,7 @@ test "references by someone who has left go on counting" with scenarios {
     (ann, bo, cy) = (hand("Ann", :deckhand), hand("Bo", :deckhand), hand("Cy"))
     passage = sail([ann, bo, cy])
     _ = (vouch(ann, cy, passage, :deckhand), vouch(bo, cy, passage, :deckhand))
-    the_manager().client.send(Server.people.shut_out(ann.id, Seen.of(:active)))
+    the_manager().client.send(Server.people.shut_out(ann.id, up_to_date()))
     expect level_of(cy) == :deckhand
   })
 }

@@ -2,7 +2,7 @@
 import test_tabs { BrowserTab, css, role }
 import server/scenarios { anonymous, checkpoint, wait }
 import ./account { mailed_code, signed_in }
-import ./firm { appoint, Hand, level_of, withdraw }
+import ./firm { appoint, Hand, level_of, the_manager, withdraw }
 import ./logbook
 import ./main { play }
 import ./people
@@ -100,6 +100,27 @@ test "a slow invitation as a manager doesn't override a later one as a sailor"
 
     anonymous().send(Server.reset.set_password(code, "a-password"))
     expect signed_in("ann").send(Server.account.me()).is_manager == is_invited_again
+  })
+}
+
+test "a slow invitation doesn't bring back one that was deleted, however it was capitalized"
+    with scenarios, test_tabs {
+  play(() => {
+    manager = the_manager()
+    (slow, other) = (slow_tab(manager, "/people"), manager.client.open_tab("/people"))
+    press_invite(slow, "manager", "Ann@Example.com")
+    press_invite(other, "sailor")
+    other.click("Delete ann@example.com")
+    other.click("Delete invitation")
+    wait(2m)
+    expect says_it_has_changed(slow) and manager.client.send(Server.people.list()).size == 1
+
+    since = checkpoint()
+    slow.set_network(:lost_reply(1))
+    slow.click("Invite")
+    wait(2m)
+    expect slow.value("Their name") == "" and is_manager(manager, "Ann")
+    expect since.outgoing_calls("MAIL Ann@Example.com").size == 1
   })
 }
 

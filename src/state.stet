@@ -26,6 +26,9 @@ pub type State {
   // The name that each deleted invitee had, by account id, for the logbook to show.
   pub deleted_invitees: store.Table<Text, UserName> = store.Table(),
   pub deliveries: store.Table<Text, Delivery, store.InMemory, DeliveryIndexes> = store.Table(),
+
+  // These outlast what they're about. src/revisions.stet has the keys.
+  pub revisions: store.Table<(Text, Text), Int> = store.Table(),
 }
 
 pub State is store.Tables
@@ -111,6 +114,7 @@ pub State is saved_state.Stored {
       logbook: _,
       deleted_invitees: _,
       deliveries: _,
+      revisions: _,
     } = after
 
     actor = rules.Actor { id: tx.user_id, is_manager: tx.role >= Role.manager.rank() }

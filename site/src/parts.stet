@@ -1,4 +1,5 @@
 // Small views that several screens draw.
+import calls { Seen }
 import locale
 import text_search
 import widgets/combobox
@@ -11,6 +12,9 @@ pub fn title_of(held: Level?) -> Str { held?.title else "Unrated" }
 
 // The date in Cape Town, so that everyone sees the same one.
 pub fn day_of(at: Moment) -> Text { locale.moment_date(at, zone: "Africa/Johannesburg") }
+
+// For a press that only has to be stopped if its screen hadn't caught up when it was made.
+pub fn as_shown(revision: Int) -> Seen<Int> { Seen.of(revision) }
 
 // An epaulette, with a stripe for each level.
 pub view Stripes(level: Level?, ...span) {

@@ -7,9 +7,11 @@ import widgets/toasts
 import ../../src/people { Account }
 import ../../src/roles { Role }
 import ./layout { Field, Shell }
+import ./parts { as_shown }
 
 view PeopleScreen() at "/people" in Shell {
   live everyone = await Server.people.list()
+  live revision = await Server.people.revision()
   live columns = [
     data_table.column("name", "Name", also_shows: ["email"]),
     data_table.column("role", "Role"),
@@ -26,7 +28,7 @@ view PeopleScreen() at "/people" in Shell {
       "Check who a newcomer is before you let them in, since each account counts as one person."
     </p>
   </hgroup>
-  <InviteForm/>
+  <InviteForm revision={@revision}/>
   <DataTable table={@table} label="People">
     view cell(person, field) {
       match field {
@@ -51,7 +53,7 @@ view StatusWord(person: Account) {
 }
 
 view AccountButtons(person: Account) {
-  live decision = calls.deciding_on(person.status)
+  live decision = calls.deciding_on(person.revision)
   live other_role = if person.role is :manager { Role.sailor } else { Role.manager }
 
   fn change_role(role: Role) {
@@ -62,7 +64,7 @@ view AccountButtons(person: Account) {
           detail: detail,
           accept: "Make them a manager",
         ) {
-      await Server.people.set_role(person.id, role)
+      await Server.people.set_role(person.id, @decision.seen, role)
     }
   }
 
@@ -80,7 +82,7 @@ view AccountButtons(person: Account) {
       accept: "Delete invitation",
       is_destructive: true,
     ) {
-      await Server.people.withdraw(person.id)
+      await Server.people.withdraw(person.id, @decision.seen)
     }
   }
 
@@ -126,11 +128,11 @@ view AccountButtons(person: Account) {
   </div>
 }
 
-view InviteForm() {
+view InviteForm(revision: Int) {
   <form
     class="card invite"
     on.submit={
-      _ = await Server.people.invite(form)
+      _ = await Server.people.invite(as_shown(revision), form)
       form.reset()
       toasts.show("The invitation is on its way.", kind: :success)
     }

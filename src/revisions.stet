@@ -1,0 +1,58 @@
+// Numbers the decisions about each thing, so that a late press is stopped even if the thing has
+// changed back, or has come and gone. A press brings the revision that its screen was sent.
+import calls { Seen }
+import unicode
+import ./state { State }
+
+// What a press decides. A delivery and its places have revisions of their own, in their rows.
+pub type Subject =
+  | account(id: Text)  // someone's role, their status and their invitation
+  | deleted_invitation(email: Text)
+
+// A screen can't be sent a revision for each thing that isn't there. So subjects are numbered in
+// series, and the latest revision in one stands for all of it. This gives the series, and then the
+// subject's name in it. These are saved, so they can't be respelled.
+fn Subject.key(self) -> (Text, Text) {
+  match self {
+    :account(id) => (accounts, id)
+    :deleted_invitation(email) => (accounts, unicode.fold_simple(email))
+  }
+}
+
+const accounts = "accounts"
+
+// It's 0 until the first decision.
+pub fn of(db: State, subject: Subject) -> Int { db.revisions.get(subject.key()) else 0 }
+
+pub fn of_accounts(db: State) -> Int { latest_in(db, accounts) }
+
+fn latest_in(db: State, series: Str) -> Int {
+  db.revisions.all().under(series).values().max() else 0
+}
+
+// Refuses a press that was made before the latest decision about its subject.
+pub fn check(db: State, subject: Subject, seen: Seen<Int>) {
+  claim succeeds == (of(db, subject) <= seen.value)
+
+  seen.check_unchanged(max(seen.value, of(db, subject)), message: refusal(subject))
+}
+
+pub fn count(edit db: State, subject: Subject) {
+  claim of(db, subject) > of(old db, subject)
+
+  db.revisions.put(subject.key(), latest_in(db, subject.key().0) + 1)
+}
+
+// Call this for each decision, once the caller is known to be allowed to make it.
+pub fn decide(edit db: State, subject: Subject, seen: Seen<Int>) {
+  check(db, subject, seen)
+  count(edit db, subject)
+}
+
+fn refusal(subject: Subject) -> Text {
+  what = match subject {
+    :account(_) | :deleted_invitation(_) => "Their role, status or invitation has"
+  }
+
+  "{what} changed since you saw it. Look again."
+}
