@@ -7,6 +7,7 @@ import ./access
 import ./levels
 import ./logbook
 import ./readiness { Endangered }
+import ./revisions
 import ./roll { Roll, Sailor, Shift }
 import ./rows { Appointment, Reason }
 import ./state { State }
@@ -42,7 +43,13 @@ export query list(user: User, db: State) -> List<AppointmentRow> {
 pub data Choice { level: Level?, shifts: List<Shift>, endangered: List<Endangered> = [] }
 
 // All that a manager's decision about one sailor depends on.
-pub data Decision { sailor_id: Text, current: Level?, reason: Text, choices: List<Choice> }
+pub data Decision {
+  sailor_id: Text,
+  current: Level?,
+  reason: Text,
+  revision: Int,
+  choices: List<Choice>,
+}
 
 export query decision(staff: Staff, db: State, sailor_id: Text) -> Decision {
   decision_about(db, access.manager(staff), sailor_id)
@@ -67,7 +74,9 @@ export mutation set(
     fail calls.invalid("{person.profile.name} has left, so this appointment can only be ended.")
   }
 
-  seen.check_unchanged(decision_about(db, viewer, sailor_id))
+  current = decision_about(db, viewer, sailor_id)
+  revisions.decide(edit db, :appointment(sailor_id), Seen.of(seen.value.revision))
+  seen.check_unchanged(current)
   before = levels.awards(db)
   if level is some(given) {
     appointment = Appointment { level: given, reason, manager_id: tx.user_id, made_at: tx.now }
@@ -88,6 +97,7 @@ fn decision_about(db: State, viewer: access.Viewer, sailor_id: Str) -> Decision 
     sailor_id,
     current: current?.level,
     reason: current?.reason else "",
+    revision: revisions.of(db, :appointment(sailor_id)),
     choices: options.map(level => {
       shifts = shifts_if(roll, sailor_id, level)
       Choice { level, endangered: readiness.endangered_by(db, shifts), shifts }

@@ -8,6 +8,7 @@ import ./state { State }
 pub type Subject =
   | account(id: Text)  // someone's role, their status and their invitation
   | deleted_invitation(email: Text)
+  | appointment(sailor_id: Text)
 
 // A screen can't be sent a revision for each thing that isn't there. So subjects are numbered in
 // series, and the latest revision in one stands for all of it. This gives the series, and then the
@@ -16,6 +17,7 @@ fn Subject.key(self) -> (Text, Text) {
   match self {
     :account(id) => (accounts, id)
     :deleted_invitation(email) => (accounts, unicode.fold_simple(email))
+    :appointment(sailor_id) => ("appointment of {sailor_id}", "")
   }
 }
 
@@ -52,6 +54,7 @@ pub fn decide(edit db: State, subject: Subject, seen: Seen<Int>) {
 fn refusal(subject: Subject) -> Text {
   what = match subject {
     :account(_) | :deleted_invitation(_) => "Their role, status or invitation has"
+    :appointment(_) => "Their appointment has"
   }
 
   "{what} changed since you saw it. Look again."
