@@ -64,7 +64,7 @@ test "neither a manager nor another shipmate can tell what a reference's advice 
     writing = ["Reef early", ""].map(
       advice => Server.references.write(
         passage,
-        bo.id,
+        bo.id, up_to_date(),
         Words { remarks: "Sound", advice },
         :deckhand,
       )
@@ -90,7 +90,7 @@ test "nor can they tell whether advice was reworded, or what a withdrawn referen
     (first, later) = (sail([ann, bo, cy]), sail([ann, bo], month: 2))
     was = Words { remarks: "Sound", advice: "Reef early" }
     ids = [first, later].map(
-      passage => ann.client.send(Server.references.write(passage, bo.id, was, :deckhand))
+      passage => ann.client.send(Server.references.write(passage, bo.id, up_to_date(), was, :deckhand))
     )
     _ = worlds.secretly_either(
       owner: ann.client,

@@ -2,7 +2,7 @@ import calls { Seen }
 import server/scenarios
 import ./appointments
 import ./crew
-import ./firm { Hand, hand, sail, the_manager }
+import ./firm { Hand, hand, sail, the_manager, up_to_date }
 import ./main { play }
 import ./references { Words }
 import ./roll { Shift }
@@ -40,7 +40,8 @@ fn Story.toggle(edit self, writer: Seat, sailor: Seat, level: Level) -> List<Shi
   }
 
   option = client.send(Server.references.options(sailor_id)).options[Int(level)]
-  writing = Server.references.write(@passage_id, sailor_id, Words { remarks: "Sound" }, level)
+  writing =
+    Server.references.write(@passage_id, sailor_id, up_to_date(), Words { remarks: "Sound" }, level)
   if writer == sailor or not option.is_allowed {
     expect client.send(writing) fails e and e.kind is :forbidden
     return none

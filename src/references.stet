@@ -8,6 +8,7 @@ import ./levels
 import ./logbook
 import ./rating
 import ./readiness { Endangered }
+import ./revisions
 import ./roll { Roll, Shift }
 import ./rows { Advice, Reference, Remarks }
 import ./state { State }
@@ -18,7 +19,7 @@ pub data Words { remarks: Remarks, advice: Advice = "" }
 pub data Option { level: Level, is_allowed: Bool, shifts: List<Shift> }
 
 // `earlier` is the highest level in the writer's other references for this sailor.
-pub data Options { options: List<Option>, earlier: Level? }
+pub data Options { options: List<Option>, earlier: Level?, revision: Int }
 
 export query options(user: User, db: State, sailor_id: Text) -> Options {
   viewer = access.viewer(db, user)
@@ -33,6 +34,7 @@ export query options(user: User, db: State, sailor_id: Text) -> Options {
       Option { level, is_allowed: reaches(roll.level(viewer.id), level), shifts }
     }),
     earlier: earlier.max_by(it => it.level.rank)?.level,
+    revision: revisions.of_references(db, viewer.id, sailor_id),
   }
 }
 
@@ -41,6 +43,7 @@ export mutation write(
   edit tx: Tx,
   passage_id: Text,
   sailor_id: Text,
+  seen: Seen<Int>,
   words: Words,
   level: Level,
 ) -> Text {
@@ -63,6 +66,7 @@ export mutation write(
 
   own_level = levels.level_of(db, tx.user_id)
   if not reaches(own_level, level) { fail calls.forbidden(too_high(own_level)) }
+  revisions.decide(edit db, :reference(passage_id, tx.user_id, sailor_id), seen)
 
   (id, before) = (tx.new_id(), levels.awards(db))
   db.references.insert(id, Reference {
@@ -131,6 +135,7 @@ export mutation withdraw(edit db: State, edit tx: Tx, seen: Seen<Withdrawal>) {
   before = levels.awards(db)
   db.references.remove(id)
   db.advice.remove(id)
+  revisions.count(edit db, :reference(saved.passage_id, saved.writer_id, saved.sailor_id))
   logbook.record(edit db, edit tx, saved.sailor_id, :withdrew(saved.level), before)
 }
 

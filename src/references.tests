@@ -133,7 +133,8 @@ test "a sailor gains nothing by vouching just as their own support is withdrawn"
     _ = (vouch(ann, cy, passage, :deckhand), vouch(ann, di, passage, :deckhand))
     withdrawing =
       Server.references.withdraw(Seen.of(bo.client.send(Server.references.withdrawal(by_bo))))
-    writing = Server.references.write(passage, di.id, Words { remarks: "Keen" }, :deckhand)
+    writing =
+      Server.references.write(passage, di.id, up_to_date(), Words { remarks: "Keen" }, :deckhand)
     simulate(only: [], () => {
       replies = tasks.map_index(2, i => if i == 0 {
         bo.client.post_call(withdrawing)
@@ -151,7 +152,13 @@ test "a sailor gains nothing by vouching just as their own support is withdrawn"
 test "a reference is saved once, even if the server crashes or its disk fails" with scenarios {
   play(() => {
     (ann, bo) = (hand("Ann", :deckhand), hand("Bo"))
-    writing = Server.references.write(sail([ann, bo]), bo.id, Words { remarks: "Keen" }, :deckhand)
+    writing = Server.references.write(
+      sail([ann, bo]),
+      bo.id,
+      up_to_date(),
+      Words { remarks: "Keen" },
+      :deckhand,
+    )
     same_call = ann.client.with_header("idempotency-key", "first-reference")
     _ = simulate(() => same_call.post_call(writing))
     withdraw(ann, same_call.send(writing))

@@ -9,6 +9,7 @@ pub type Subject =
   | account(id: Text)  // someone's role, their status and their invitation
   | deleted_invitation(email: Text)
   | appointment(sailor_id: Text)
+  | reference(passage_id: Text, writer_id: Text, sailor_id: Text)  // whether there is one
 
 // A screen can't be sent a revision for each thing that isn't there. So subjects are numbered in
 // series, and the latest revision in one stands for all of it. This gives the series, and then the
@@ -18,15 +19,22 @@ fn Subject.key(self) -> (Text, Text) {
     :account(id) => (accounts, id)
     :deleted_invitation(email) => (accounts, unicode.fold_simple(email))
     :appointment(sailor_id) => ("appointment of {sailor_id}", "")
+    :reference(passage_id, writer_id, sailor_id) => (references(writer_id, sailor_id), passage_id)
   }
 }
 
 const accounts = "accounts"
 
+fn references(writer_id: Str, sailor_id: Str) -> Text { "references by {writer_id} for {sailor_id}" }
+
 // It's 0 until the first decision.
 pub fn of(db: State, subject: Subject) -> Int { db.revisions.get(subject.key()) else 0 }
 
 pub fn of_accounts(db: State) -> Int { latest_in(db, accounts) }
+
+pub fn of_references(db: State, writer_id: Str, sailor_id: Str) -> Int {
+  latest_in(db, references(writer_id, sailor_id))
+}
 
 fn latest_in(db: State, series: Str) -> Int {
   db.revisions.all().under(series).values().max() else 0
@@ -55,6 +63,7 @@ fn refusal(subject: Subject) -> Text {
   what = match subject {
     :account(_) | :deleted_invitation(_) => "Their role, status or invitation has"
     :appointment(_) => "Their appointment has"
+    :reference(_, _, _) => "Your reference for them from this passage has"
   }
 
   "{what} changed since you saw it. Look again."

@@ -1,7 +1,7 @@
 // A small firm with a history, for page tests and for screenshots.
 import calls { Edit }
 import ./account
-import ./firm { appoint, confirm, day, Hand, hand, log_passage, the_manager, vouch }
+import ./firm { appoint, confirm, day, Hand, hand, log_passage, the_manager, up_to_date, vouch }
 import ./references { Words }
 import ./rows { Profile, Voyage }
 
@@ -79,7 +79,7 @@ pub fn sample_firm() -> Firm {
     advice: "Reef earlier than you think you need to.",
   }
 
-  _ = thandi.client.send(Server.references.write(namibia, lerato.id, words, :coastal_skipper))
+  _ = thandi.client.send(Server.references.write(namibia, lerato.id, up_to_date(), words, :coastal_skipper))
   knysna = sailed(
     [sipho, lerato, tom, zanele],
     trip("Dassie", "Knysna", "Hout Bay", "2027-01-11", "2027-01-14", 290),

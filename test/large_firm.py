@@ -17,6 +17,7 @@ CREW_SIZE = 6
 ROUNDS = 4  # of passages and references, by everyone
 DELIVERIES = 320  # enough that an appointment's preview is over the usual limit on a request
 PLACES = 8
+UP_TO_DATE = 1_000_000  # the revision of a screen that has seen every decision
 PORT = int(os.environ["PORT"])
 PASSWORD = "a-long-password"
 SETTINGS = {"ADMIN_EMAIL": "manager@example.com", "ADMIN_PASSWORD": PASSWORD, "SMTP": "log"}
@@ -86,7 +87,7 @@ def mailed_codes():
 def invite_everyone(manager):
     names = [f"sailor{number}" for number in range(SAILORS)]
     for name in names:
-        manager.call("people/invite", name=name, email=f"{name}@example.com", role="sailor")
+        manager.call("people/invite", seen=UP_TO_DATE, name=name, email=f"{name}@example.com", role="sailor")
     until("the invitations weren't mailed", lambda: len(mailed_codes()) == SAILORS)
     for code in mailed_codes():
         Client().call("reset/set_password", code=code, password=PASSWORD)
@@ -102,7 +103,8 @@ def sail(crew, day):
         shipmate.call("passages/confirm", id=passage, seen=voyage)
     words = {"remarks": "r" * 1000, "advice": "a" * 1000}
     for writer in reversed(crew[:-1]):
-        writer.call("references/write", passage_id=passage, sailor_id=crew[-1].id, words=words, level="ocean_skipper")
+        occasion = dict(passage_id=passage, sailor_id=crew[-1].id, seen=UP_TO_DATE)
+        writer.call("references/write", **occasion, words=words, level="ocean_skipper")
     return crew[0], passage
 
 
@@ -117,12 +119,12 @@ def ocean_skippers(client):
 
 def delete_a_busy_invitee(manager, passages):
     invitee = Client()
-    invitee.id = manager.call("people/invite", name="Ann Smit", email="ann@exampel.com", role="sailor")
+    invitee.id = manager.call("people/invite", seen=UP_TO_DATE, name="Ann Smit", email="ann@exampel.com", role="sailor")
     for logger, passage in passages:
         logger.call("passages/add_shipmate", id=passage, sailor_id=invitee.id)
     for level in ["ocean_skipper", None]:
         appoint(manager, invitee, level)
-    manager.timed("people/withdraw", id=invitee.id)
+    manager.timed("people/withdraw", id=invitee.id, seen=UP_TO_DATE)
     for _, passage in passages:
         assert all(it["is_confirmed"] for it in manager.call("passage_views/one", id=passage)["crew"])
 

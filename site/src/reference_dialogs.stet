@@ -8,7 +8,7 @@ import ../../src/reference_cards { ReferenceCard }
 import ../../src/references { Options, Withdrawal, Words }
 import ../../src/roll { Sailor }
 import ../../src/rows { Voyage }
-import ./parts { Consequences, EndangeredPlaces, LevelOption }
+import ./parts { as_shown, Consequences, EndangeredPlaces, LevelOption }
 import ./passage_parts { route }
 
 // Whom a new reference is for, and the passage that it comes from.
@@ -35,7 +35,8 @@ pub view VouchDialog(occasion: Occasion, on.close) {
       edits={edit @draft}
       key={occasion.passage_id}
       on.submit={
-        _ = await Server.references.write(occasion.passage_id, occasion.sailor.id, form)
+        seen = as_shown(@loaded?.revision else return)
+        _ = await Server.references.write(occasion.passage_id, occasion.sailor.id, seen, form)
         toasts.show("Your reference has been saved.", kind: :success)
         await on.close()
       }
@@ -48,7 +49,7 @@ pub view VouchDialog(occasion: Occasion, on.close) {
       <WordsFields words={edit @draft}/>
       <footer>
         <button type="button" on.click={on.close()}>"Cancel"</button>
-        <button class="primary">"Save reference"</button>
+        <button class="primary" disabled={@loaded is none}>"Save reference"</button>
       </footer>
     </form>
   </dialog.AlertDialog>
