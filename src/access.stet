@@ -227,6 +227,23 @@ pub spec fn advice_for(db: State, viewer_id: Text, id: Text) -> Text {
   }
 }
 
+// How often a reference has been reworded, or 0 if it isn't by the viewer.
+pub fn rewordings(db: State, viewer: Viewer, id: Str) -> Int {
+  claim result == rewordings_for(db, viewer.id, id)
+
+  if db.references.get(id)?.writer_id != viewer.id { return 0 }
+  stored = db.rewordings.get(id) else return 0
+  stored.read(private_rows.read_as(viewer.id)) else 0
+}
+
+pub spec fn rewordings_for(db: State, viewer_id: Text, id: Text) -> Int {
+  if db.references.row(id)?.writer_id == viewer_id and db.rewordings.row(id) is some(stored) {
+    stored.read(private_rows.read_as(viewer_id)) else 0
+  } else {
+    0
+  }
+}
+
 pub fn own_reference(db: State, viewer: Viewer, id: Str) -> Reference {
   saved = reference(db, viewer, id)
   if saved.writer_id != viewer.id {

@@ -64,7 +64,8 @@ test "neither a manager nor another shipmate can tell what a reference's advice 
     writing = ["Reef early", ""].map(
       advice => Server.references.write(
         passage,
-        bo.id, up_to_date(),
+        bo.id,
+        up_to_date(),
         Words { remarks: "Sound", advice },
         :deckhand,
       )
@@ -90,7 +91,9 @@ test "nor can they tell whether advice was reworded, or what a withdrawn referen
     (first, later) = (sail([ann, bo, cy]), sail([ann, bo], month: 2))
     was = Words { remarks: "Sound", advice: "Reef early" }
     ids = [first, later].map(
-      passage => ann.client.send(Server.references.write(passage, bo.id, up_to_date(), was, :deckhand))
+      passage => ann.client.send(
+        Server.references.write(passage, bo.id, up_to_date(), was, :deckhand)
+      )
     )
     _ = worlds.secretly_either(
       owner: ann.client,
@@ -101,7 +104,7 @@ test "nor can they tell whether advice was reworded, or what a withdrawn referen
 
     // Each outsider guesses at the advice, and is right in the first world.
     for outsider in [cy.client, manager] {
-      _ = outsider.post_call(Server.references.reword(ids[0], Edit.of(was, was)))
+      _ = outsider.post_call(Server.references.reword(ids[0], up_to_date(), Edit.of(was, was)))
       send_awkward_calls(outsider)
     }
 
@@ -122,8 +125,8 @@ fn send_awkward_calls(outsider: TestClient) {
 
 fn reword_both(writer: Hand, ids: [Text], was: Words, advice: Advice) -> Reply {
   change = Edit.of(was, Words { ..was, advice })
-  _ = writer.client.send(Server.references.reword(ids[0], change))
-  writer.client.post_call(Server.references.reword(ids[1], change))
+  _ = writer.client.send(Server.references.reword(ids[0], up_to_date(), change))
+  writer.client.post_call(Server.references.reword(ids[1], up_to_date(), change))
 }
 
 // A broken rule or a panic would reach the person as "something went wrong", in place of a reason.
@@ -237,7 +240,7 @@ fn go_sailing(skipper: Hand, mate: Hand, absent: Hand) {
   id = vouch(skipper, mate, latest, :watch_leader, "Sound")
   (plain, warmer) = (Words { remarks: "Sound" }, Words { remarks: "Very sound" })
   for change in [Edit.of(plain, warmer), Edit.of(warmer, plain)] {
-    _ = skipper.client.send(Server.references.reword(id, change))
+    _ = skipper.client.send(Server.references.reword(id, up_to_date(), change))
   }
 }
 

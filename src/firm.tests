@@ -92,7 +92,9 @@ pub fn vouch(
   level: Level,
   remarks: Str = "Sound",
 ) -> Text {
-  writer.client.send(Server.references.write(passage_id, sailor.id, up_to_date(), Words { remarks }, level))
+  writer.client.send(
+    Server.references.write(passage_id, sailor.id, up_to_date(), Words { remarks }, level)
+  )
 }
 
 pub fn withdraw(writer: Hand, id: Str) {

@@ -23,11 +23,19 @@ import ./references
 import ./routes
 import ./state { database }
 
-// Nothing but access.advice can look inside the private advice.
-claim never uses private_rows.read_as except [access.advice]
+// Nothing else can look inside the private advice, or the counts that would show it had changed.
+claim never uses private_rows.read_as except [access.advice, access.rewordings]
 
-// Only three exports ask it, and src/privacy.stet has a proof for each.
+// Only these exports ask them, and src/privacy.stet has a proof for each.
 claim never uses access.advice except [passage_views.one, profiles.one, references.reword]
+
+claim never uses access.rewordings except [
+  passage_views.one,
+  profiles.one,
+  references.reword,
+  references.withdrawal,
+  references.withdraw,
+]
 
 // An account is only removed by `members.withdraw_invitation`, which refuses one that was accepted.
 claim never uses members.remove_account except [members.withdraw_invitation]
@@ -39,7 +47,8 @@ fn main() {
   port = settings.port("PORT") else 8080
   routes.config().validate(host)  // so that a bad setting stops it before it upgrades the data
   var page = built_page.load()
-  with saved_state.Store = database.open(state.store_options), Given = settings.give(Post.from_settings()) {
+  with saved_state.Store = database.open(state.store_options),
+      Given = settings.give(Post.from_settings()) {
     // After a deploy, a returning visitor then downloads only what has changed in the scripts.
     earlier_pages.remember(edit page, database.upload_folder().path)
     people.add_first_manager()

@@ -14,6 +14,7 @@ pub data ReferenceCard {
   counts_as: Level?,
   remarks: Text,
   advice: Text,
+  rewordings: Int,
   passage_id: Text,
   voyage: Voyage,
   written_at: Moment,
@@ -21,7 +22,7 @@ pub data ReferenceCard {
   is_mine: Bool,
 }
 
-// The newest come first. They have no advice yet.
+// The newest come first. They have no advice or count of rewordings yet.
 pub fn cards(
   db: State,
   viewer: Viewer,
@@ -31,11 +32,15 @@ pub fn cards(
   references.map((id, saved) => card(db, viewer, roll, id, saved)).reversed()
 }
 
-// A query adds the advice last, so that src/privacy.stet can prove that nothing else depends on it.
+// A query adds those last, so that src/privacy.stet can prove that nothing else depends on them.
 pub fn with_advice(db: State, viewer: Viewer, shown: [ReferenceCard]) -> List<ReferenceCard> {
   claim identical(result, advised(db, viewer.id, shown))
 
-  shown.map(it => ReferenceCard { ..it, advice: access.advice(db, viewer, it.id) })
+  shown.map(it => ReferenceCard {
+    ..it,
+    advice: access.advice(db, viewer, it.id),
+    rewordings: access.rewordings(db, viewer, it.id),
+  })
 }
 
 fn card(db: State, viewer: Viewer, roll: Roll, id: Str, saved: Reference) -> ReferenceCard {
@@ -48,6 +53,7 @@ fn card(db: State, viewer: Viewer, roll: Roll, id: Str, saved: Reference) -> Ref
     level: saved.level,
     remarks: saved.remarks,
     advice: "",
+    rewordings: 0,
     passage_id: saved.passage_id,
     voyage: access.passage(db, viewer, saved.passage_id).voyage,
     written_at: saved.written_at,
@@ -58,5 +64,9 @@ fn card(db: State, viewer: Viewer, roll: Roll, id: Str, saved: Reference) -> Ref
 
 pub spec fn advised(db: State, viewer_id: Text, shown: [ReferenceCard]) -> [ReferenceCard] {
   opaque
-  shown.map(it => ReferenceCard { ..it, advice: access.advice_for(db, viewer_id, it.id) })
+  shown.map(it => ReferenceCard {
+    ..it,
+    advice: access.advice_for(db, viewer_id, it.id),
+    rewordings: access.rewordings_for(db, viewer_id, it.id),
+  })
 }

@@ -1,7 +1,9 @@
 import calls { Edit }
 import test_tabs { css }
 import server/scenarios { becomes_true, wait }
-import ./firm { appoint, Hand, hand, level_of, log_passage, sail, the_manager, vouch, voyage }
+import ./firm {
+  appoint, Hand, hand, level_of, log_passage, sail, the_manager, up_to_date, vouch, voyage,
+}
 import ./logbook
 import ./main { play }
 import ./passage_views
@@ -200,7 +202,7 @@ test "a reference shows when its public words last changed, and nothing of its a
 }
 
 fn reword(writer: Hand, id: Str, from: Words, to: Words) {
-  _ = writer.client.send(Server.references.reword(id, Edit.of(from, to)))
+  _ = writer.client.send(Server.references.reword(id, up_to_date(), Edit.of(from, to)))
 }
 
 fn expect_dates(readers: [Hand], addresses: [Text], dates: Str) {

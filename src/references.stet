@@ -88,20 +88,29 @@ fn too_high(own_level: Level?) -> Text {
   "You can vouch only up to your own level, which is {own.noun}."
 }
 
-export mutation reword(edit db: State, edit tx: Tx, id: Text, change: Edit<Words>) -> Words {
+// `seen` is how often it had been reworded.
+export mutation reword(
+  edit db: State,
+  edit tx: Tx,
+  id: Text,
+  seen: Seen<Int>,
+  change: Edit<Words>,
+) -> Words {
   claim if succeeds {
     db.references.row(id)?.remarks == result.remarks
       and access.advice_for(db, tx.user_id, id) == result.advice
   }
 
-  // A change of advice alone leaves no trace in any other table.
+  // A change of advice alone leaves no trace outside the two private tables.
   claim if succeeds and (old db).references.row(id)?.remarks == result.remarks {
-    identical(db, State { ..old db, advice: db.advice })
+    identical(db, State { ..old db, advice: db.advice, rewordings: db.rewordings })
   }
 
   viewer = access.actor(db, tx)
   saved = access.own_reference(db, viewer, id)
   words = change.over(Words { remarks: saved.remarks, advice: access.advice(db, viewer, id) })
+  rewordings = check_wording(db, viewer, id, seen)
+  db.rewordings.put(id, Private(viewer.id, rewordings + 1))
   db.advice.put(id, Private(saved.sailor_id, words.advice))
   if words.remarks != saved.remarks {
     db.references.put(id, Reference { ..saved, remarks: words.remarks, reworded_at: tx.now })
@@ -110,8 +119,23 @@ export mutation reword(edit db: State, edit tx: Tx, id: Text, change: Edit<Words
   words
 }
 
+// Refuses a press that was made before the latest rewording, and returns how many there have been.
+fn check_wording(db: State, viewer: Viewer, id: Str, seen: Seen<Int>) -> Int {
+  rewordings = access.rewordings(db, viewer, id)
+  seen.check_unchanged(
+    max(seen.value, rewordings),
+    message: "Its words have changed since you saw them. Look again.",
+  )
+  rewordings
+}
+
 // What would fall without a reference. Its writer sees this before they withdraw it.
-pub data Withdrawal { id: Text, shifts: List<Shift>, endangered: List<Endangered> = [] }
+pub data Withdrawal {
+  id: Text,
+  rewordings: Int,
+  shifts: List<Shift>,
+  endangered: List<Endangered> = [],
+}
 
 export query withdrawal(user: User, db: State, id: Text) -> Withdrawal {
   viewer = access.viewer(db, user)
@@ -126,6 +150,7 @@ export mutation withdraw(edit db: State, edit tx: Tx, seen: Seen<Withdrawal>) {
 
   (viewer, id) = (access.actor(db, tx), seen.value.id)
   saved = access.own_reference(db, viewer, id)
+  _ = check_wording(db, viewer, id, Seen.of(seen.value.rewordings))
   current = withdrawal_of(db, viewer, id)
   what = if current.shifts == seen.value.shifts { "places" } else { "levels" }
   seen.check_unchanged(
@@ -135,11 +160,17 @@ export mutation withdraw(edit db: State, edit tx: Tx, seen: Seen<Withdrawal>) {
   before = levels.awards(db)
   db.references.remove(id)
   db.advice.remove(id)
+  db.rewordings.remove(id)
   revisions.count(edit db, :reference(saved.passage_id, saved.writer_id, saved.sailor_id))
   logbook.record(edit db, edit tx, saved.sailor_id, :withdrew(saved.level), before)
 }
 
 fn withdrawal_of(db: State, viewer: Viewer, id: Str) -> Withdrawal {
   shifts = Roll(db, viewer).what_if(evidence => evidence.vouches.retain(it => it.id != id))
-  Withdrawal { id, endangered: readiness.endangered_by(db, shifts), shifts }
+  Withdrawal {
+    id,
+    rewordings: access.rewordings(db, viewer, id),
+    endangered: readiness.endangered_by(db, shifts),
+    shifts,
+  }
 }

@@ -92,12 +92,14 @@ test "only its writer withdraws or rewords a reference, and not even a manager" 
     for other in [bo, cy, the_manager()] {
       expect other.client.send(Server.references.withdrawal(id)) fails e and e.kind is :forbidden
       expect other.client.send(Server.references.withdraw(seen)) fails e and e.kind is :forbidden
-      expect other.client.send(Server.references.reword(id, change)) fails e
+      expect other.client.send(Server.references.reword(id, up_to_date(), change)) fails e
         and e.kind is :forbidden
     }
 
-    expect ann.client.send(Server.references.reword(id, change)).remarks == "Steady"
-    ann.client.send(Server.references.withdraw(seen))
+    expect ann.client.send(Server.references.reword(id, up_to_date(), change)).remarks == "Steady"
+    expect ann.client.send(Server.references.withdraw(seen)) fails e
+      and e.message == "Its words have changed since you saw them. Look again."
+    withdraw(ann, id)
     expect ann.client.send(Server.references.withdraw(seen)) fails e
       and e.message.contains("withdrawn")
   })

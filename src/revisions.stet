@@ -25,7 +25,9 @@ fn Subject.key(self) -> (Text, Text) {
 
 const accounts = "accounts"
 
-fn references(writer_id: Str, sailor_id: Str) -> Text { "references by {writer_id} for {sailor_id}" }
+fn references(writer_id: Str, sailor_id: Str) -> Text {
+  "references by {writer_id} for {sailor_id}"
+}
 
 // It's 0 until the first decision.
 pub fn of(db: State, subject: Subject) -> Int { db.revisions.get(subject.key()) else 0 }

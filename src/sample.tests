@@ -79,7 +79,9 @@ pub fn sample_firm() -> Firm {
     advice: "Reef earlier than you think you need to.",
   }
 
-  _ = thandi.client.send(Server.references.write(namibia, lerato.id, up_to_date(), words, :coastal_skipper))
+  _ = thandi.client.send(
+    Server.references.write(namibia, lerato.id, up_to_date(), words, :coastal_skipper)
+  )
   knysna = sailed(
     [sipho, lerato, tom, zanele],
     trip("Dassie", "Knysna", "Hout Bay", "2027-01-11", "2027-01-14", 290),

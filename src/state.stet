@@ -21,6 +21,9 @@ pub type State {
 
   // By reference. Each row's owner is the sailor that it's for.
   pub advice: store.Table<Text, Private<Advice>> = store.Table(),
+
+  // How often each reference has been reworded. That counts its advice, so the writer owns the row.
+  pub rewordings: store.Table<Text, Private<Int>> = store.Table(),
   pub logbook: store.Table<Text, Entry, store.InMemory, EntryIndexes> = store.Table(),
 
   // The name that each deleted invitee had, by account id, for the logbook to show.
@@ -111,6 +114,7 @@ pub State is saved_state.Stored {
       berths: _,
       references: _,
       advice: _,
+      rewordings: _,
       logbook: _,
       deleted_invitees: _,
       deliveries: _,

@@ -14,7 +14,10 @@ pub fn title_of(held: Level?) -> Str { held?.title else "Unrated" }
 pub fn day_of(at: Moment) -> Text { locale.moment_date(at, zone: "Africa/Johannesburg") }
 
 // For a press that only has to be stopped if its screen hadn't caught up when it was made.
-pub fn as_shown(revision: Int) -> Seen<Int> { Seen.of(revision) }
+pub fn as_shown(revision: Int) -> Seen<Int> {
+  // allow(unchecked-edit): nobody reads a revision, and the server does the check
+  Seen.of(revision)
+}
 
 // An epaulette, with a stripe for each level.
 pub view Stripes(level: Level?, ...span) {

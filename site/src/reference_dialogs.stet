@@ -121,7 +121,7 @@ pub view RewordDialog(card: ReferenceCard, on.close) {
       edits={edit @draft}
       key={card.id}
       on.submit={
-        await Server.references.reword(card.id, form)
+        await Server.references.reword(card.id, as_shown(card.rewordings), form)
         await on.close()
       }
     >
