@@ -224,15 +224,15 @@ fn set_up_users(name: Str) -> Customer {
 fn go_sailing(skipper: Hand, mate: Hand, absent: Hand) {
   (wrong, right) = (voyage("2027-01-04", "2027-01-20"), voyage("2027-01-05", "2027-01-20"))
   mistake = log_passage(skipper, [mate, absent], wrong)
-  _ = skipper.client.send(Server.passages.correct(mistake, Edit.of(wrong, right)))
-  mate.client.send(Server.passages.leave(mistake, had_confirmed: false))
-  skipper.client.send(Server.passages.delete(mistake, Seen.of(right)))
+  _ = skipper.client.send(Server.passages.correct(mistake, up_to_date(), Edit.of(wrong, right)))
+  mate.client.send(Server.passages.leave(mistake, up_to_date(), had_confirmed: false))
+  skipper.client.send(Server.passages.delete(mistake, up_to_date()))
 
   unsure = sail([skipper, mate], month: 2)
-  mate.client.send(Server.passages.leave(unsure, had_confirmed: true))
-  skipper.client.send(Server.passages.add_shipmate(unsure, mate.id))
-  skipper.client.send(Server.passages.remove_shipmate(unsure, mate.id))
-  skipper.client.send(Server.passages.add_shipmate(unsure, mate.id))
+  mate.client.send(Server.passages.leave(unsure, up_to_date(), had_confirmed: true))
+  skipper.client.send(Server.passages.add_shipmate(unsure, up_to_date(), mate.id))
+  skipper.client.send(Server.passages.remove_shipmate(unsure, up_to_date(), mate.id))
+  skipper.client.send(Server.passages.add_shipmate(unsure, up_to_date(), mate.id))
 
   passage = sail([skipper, mate])
   withdraw(skipper, vouch(skipper, mate, passage, :deckhand))
@@ -250,7 +250,7 @@ fn go_delivering(manager: Hand, skipper: Hand, mate: Hand, yacht: Str) {
   done.book(0, skipper)
   done.log(skipper, today)
   passage_id = done.card().passage_id else panic("it was logged")
-  skipper.client.send(Server.passages.delete(passage_id, Seen.of(today)))
+  skipper.client.send(Server.passages.delete(passage_id, up_to_date()))
 
   // This is left with a place that's accepted, one that's offered and one that's empty.
   job = plan_job(manager, today, [:ocean_skipper, none, none, :watch_leader])

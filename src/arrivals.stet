@@ -17,7 +17,7 @@ export mutation log(edit db: State, edit tx: Tx, id: Text, change: Edit<Voyage>)
 
   voyage = change.over(delivery.voyage)
   crew = delivery.accepted_ids().filter(it => db.people.get(it)?.status == :active)
-  passage_id = passages.log(edit db, edit tx, voyage, crew)
+  passage_id = passages.add(edit db, edit tx, voyage, crew)
   db.deliveries.put(id, delivery.closed(:logged(passage_id)))
   voyage
 }

@@ -3,7 +3,7 @@ import tasks
 import test_tabs { css }
 import server/scenarios { wait }
 import ./crew
-import ./firm { confirm, Hand, hand, log_passage, signed_in_hand, the_manager }
+import ./firm { confirm, Hand, hand, log_passage, signed_in_hand, the_manager, up_to_date }
 import ./fleet { crewed_petrel, mark_as_left, petrel, plan_job, run_of, wait_days }
 import ./home
 import ./main { play }
@@ -63,11 +63,11 @@ test "a delivery's passage can't clash, and the delivery shows as canceled once 
     separate_id = log_passage(anika, [], separate)
     expect job.log(anika, petrel()) fails e and e.message.contains("two passages at once")
     expect job.standing() == :ready
-    anika.client.send(Server.passages.delete(separate_id, Seen.of(separate)))
+    anika.client.send(Server.passages.delete(separate_id, up_to_date()))
     job.log(anika, petrel())
 
     passage_id = job.card().passage_id else panic("it has no link")
-    anika.client.send(Server.passages.delete(passage_id, Seen.of(petrel())))
+    anika.client.send(Server.passages.delete(passage_id, up_to_date()))
     expect job.standing() == :canceled and job.card().passage_id is none
     expect job.log(anika, petrel()) fails e and e.message == "This delivery has been canceled."
   })
@@ -88,7 +88,7 @@ test "a delivery is restored only once its passage is deleted, and can then be l
       and e.message == "This delivery has been logged, so it can't be restored."
 
     mistake = job.card().passage_id else panic("it has no link")
-    anika.client.send(Server.passages.delete(mistake, Seen.of(petrel())))
+    anika.client.send(Server.passages.delete(mistake, up_to_date()))
     wait(20s)
     tab.click("Restore delivery")
     tab.click("Restore it")

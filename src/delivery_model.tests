@@ -4,7 +4,7 @@ import calls { Seen }
 import server/scenarios
 import ../share/level { Level }
 import ./appointments
-import ./firm { appoint_as, Hand, hand, signed_in_hand, the_manager, voyage }
+import ./firm { appoint_as, Hand, hand, signed_in_hand, the_manager, up_to_date, voyage }
 import ./fleet { Job, let_back_in, mark_as_left, plan_job, run_of }
 import ./home
 import ./main { play }
@@ -229,7 +229,7 @@ fn Model.delete_passage(edit self) {
   skipper = copy @members[@trips[index].spots[0].seat else panic("its skipper logged it")]
   if skipper.has_left { return }
   passage_id = @trips[index].job.card().passage_id else panic("it has no link")
-  skipper.hand.client.send(Server.passages.delete(passage_id, Seen.of(sailed(index))))
+  skipper.hand.client.send(Server.passages.delete(passage_id, up_to_date()))
   @trips[index].ended_as = :canceled
 }
 

@@ -60,21 +60,20 @@ pub fn voyage(departed: Str, arrived: Str, miles: Int = 800) -> Voyage {
 pub fn day(text: Str) -> time.Date { time.Date.parse(text) else panic("{text} isn't a date") }
 
 pub fn log_passage(logger: Hand, shipmates: [Hand], details: Voyage) -> Text {
-  logger.client.send(Server.passages.log(details, shipmates.map(it => it.id)))
+  logger.client.send(Server.passages.log(up_to_date(), details, shipmates.map(it => it.id)))
 }
 
 pub fn confirm(sailor: Hand, passage_id: Str) {
   seen = Seen.of(sailor.client.send(Server.passage_views.one(passage_id)).voyage)
-  sailor.client.send(Server.passages.confirm(passage_id, seen))
+  sailor.client.send(Server.passages.confirm(passage_id, seen, up_to_date()))
 }
 
 pub fn add_shipmate(actor: Hand, passage_id: Str, sailor_id: Str) {
-  actor.client.send(Server.passages.add_shipmate(passage_id, sailor_id))
+  actor.client.send(Server.passages.add_shipmate(passage_id, up_to_date(), sailor_id))
 }
 
 pub fn delete_passage(actor: Hand, id: Str) {
-  seen = Seen.of(actor.client.send(Server.passage_views.one(id)).voyage)
-  actor.client.send(Server.passages.delete(id, seen))
+  actor.client.send(Server.passages.delete(id, up_to_date()))
 }
 
 // Logs a passage of 800 miles in a month of 2026, which the whole crew confirms.

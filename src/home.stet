@@ -7,7 +7,9 @@ import ./berths
 import ./delivery_views { DeliveryCard }
 import ./levels
 import ./progress { Rung }
+import ./revisions
 import ./roll { Roll, Sailor }
+import ./rows { Voyage }
 import ./sea_time { Sailed }
 import ./state { State }
 
@@ -16,12 +18,14 @@ const days_to_prompt = 90
 
 pub data Prompt { sailor: Sailor, passage: Sailed }
 
+pub data Unconfirmed { key id: Text, voyage: Voyage, crew_revision: Int }
+
 // `newcomers` is how many are waiting to be let in, and is 0 for all but a manager. `deliveries`
 // has the open ones on which the user has a place or an offer.
 pub data Agenda {
   me: Sailor,
   ladder: List<Rung>,
-  to_confirm: List<Sailed>,
+  to_confirm: List<Unconfirmed>,
   to_vouch_for: List<Prompt>,
   deliveries: List<DeliveryCard>,
   at_risk: List<DeliveryCard>,
@@ -46,7 +50,11 @@ export query agenda(user: User, db: State, now: Now) -> Agenda {
   Agenda {
     me: roll.sailor(viewer.id),
     ladder: progress.ladder(roll, viewer.id),
-    to_confirm: sea_time.unconfirmed(db, viewer, viewer.id),
+    to_confirm: sea_time.unconfirmed(db, viewer, viewer.id).map(it => Unconfirmed {
+      id: it.id,
+      voyage: it.voyage,
+      crew_revision: revisions.of_crew(db, it.id),
+    }),
     to_vouch_for: prompts(db, viewer, roll, now),
     deliveries: delivery_views.own(db, viewer, roll),
     at_risk: delivery_views.at_risk(db, viewer, roll),

@@ -36,7 +36,7 @@ fn Invitee.appoint(self, manager: Hand, level: Level? = :ocean_skipper) {
 }
 
 fn Invitee.name_on_passage(self, logger: Hand) -> Text {
-  logger.client.send(Server.passages.log(voyage("2027-01-04", "2027-01-20"), [@id]))
+  logger.client.send(Server.passages.log(up_to_date(), voyage("2027-01-04", "2027-01-20"), [@id]))
 }
 
 fn press_delete(office: BrowserTab, email: Str) {
@@ -188,7 +188,7 @@ fn Story.bring_about(edit self, event: Event) {
     }
     :named => {
       passage_id = sail([@manager], month: @passage_ids.size + 1)
-      office.send(Server.passages.add_shipmate(passage_id, id))
+      office.send(Server.passages.add_shipmate(passage_id, up_to_date(), id))
       @passage_ids.push(passage_id)
     }
     :made_manager => office.send(Server.people.set_role(id, up_to_date(), :manager))
@@ -210,7 +210,8 @@ fn Story.expect_invitee_is_gone(self) {
   expect office.send(Server.crew.others()).is_empty()
   for passage_id in @passage_ids {
     expect office.send(Server.passage_views.one(passage_id)).crew.size == 1
-    expect office.post_call(Server.passages.add_shipmate(passage_id, id)).status() == 404
+    expect office.post_call(Server.passages.add_shipmate(passage_id, up_to_date(), id)).status()
+      == 404
   }
 
   expect @invitee.accept() fails e and e.kind is :invalid

@@ -4,7 +4,9 @@ import calls { Edit, Seen }
 import server/scenarios
 import ../share/level { Level, reaches }
 import ./crew
-import ./firm { appoint_as, confirm, Hand, hand, log_passage, the_manager, vouch, voyage, withdraw }
+import ./firm {
+  appoint_as, confirm, Hand, hand, log_passage, the_manager, up_to_date, vouch, voyage, withdraw,
+}
 import ./main { play }
 import ./passage_views
 import ./passages
@@ -116,23 +118,25 @@ fn Model.do(edit self, seat: Int, at: Int, act: Act) {
       @trips[at].crew[seat] = true
     }
     :leave(had_confirmed) => {
-      me.client.send(Server.passages.leave(id, had_confirmed))
+      me.client.send(Server.passages.leave(id, up_to_date(), had_confirmed))
       _ = @trips[at].crew.swap_remove(seat)
     }
     :name(other) => {
-      me.client.send(Server.passages.add_shipmate(id, @hands[other].id))
+      me.client.send(Server.passages.add_shipmate(id, up_to_date(), @hands[other].id))
       if not @trips[at].crew.has(other) { @trips[at].crew[other] = false }
     }
     :unname(other) => {
-      me.client.send(Server.passages.remove_shipmate(id, @hands[other].id))
+      me.client.send(Server.passages.remove_shipmate(id, up_to_date(), @hands[other].id))
       _ = @trips[at].crew.swap_remove(other)
     }
     :correct(new_dates) => {
-      _ = me.client.send(Server.passages.correct(id, Edit.of(dates.voyage(), new_dates.voyage())))
+      _ = me.client.send(
+        Server.passages.correct(id, up_to_date(), Edit.of(dates.voyage(), new_dates.voyage()))
+      )
       @trips[at].dates = new_dates
     }
     :delete => {
-      me.client.send(Server.passages.delete(id, Seen.of(dates.voyage())))
+      me.client.send(Server.passages.delete(id, up_to_date()))
       _ = @trips.remove(at)
     }
     :toggle_reference(other, level) => if @trips[at].reference(seat, other) is some(written) {

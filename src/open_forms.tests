@@ -87,9 +87,10 @@ fn Scene.bring_about(self, news: News) {
     :newer_passage => confirm(@di, log_passage(@ann, [@di], voyage("2027-02-20", "2027-02-22")))
     :passage_is_corrected => {
       change = Edit.of(voyage("2027-02-04", "2027-02-10"), voyage("2026-02-04", "2026-02-10"))
-      _ = @manager.client.send(Server.passages.correct(@passage_id, change))
+      _ = @manager.client.send(Server.passages.correct(@passage_id, up_to_date(), change))
     }
-    :sailor_comes_off => @di.client.send(Server.passages.leave(@passage_id, had_confirmed: true))
+    :sailor_comes_off =>
+      @di.client.send(Server.passages.leave(@passage_id, up_to_date(), had_confirmed: true))
     :sailor_leaves_firm => @manager.client.send(Server.people.shut_out(@di.id, up_to_date()))
     :delivery_is_moved => @job.change(run_of("Skua", "03-02", "03-03"))
     :delivery_is_canceled => @job.cancel()

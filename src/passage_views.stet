@@ -5,6 +5,7 @@ import ../share/level { rank_of }
 import ./access { PassageAction, Viewer }
 import ./berths
 import ./reference_cards { ReferenceCard }
+import ./revisions
 import ./roll { Roll, Sailor }
 import ./rows { Voyage }
 import ./state { State }
@@ -25,6 +26,11 @@ export query list(user: User, db: State) -> List<PassageRow> {
   })
 }
 
+// What Log a passage brings back.
+export query revision(user: User, db: State) -> Int {
+  revisions.of_deletions(db, access.viewer(db, user).id)
+}
+
 pub data Shipmate { sailor: Sailor, is_confirmed: Bool, is_me: Bool, may_vouch: Bool }
 
 pub data PassageDetail {
@@ -34,6 +40,8 @@ pub data PassageDetail {
   crew: List<Shipmate>,
   references: List<ReferenceCard>,
   allowed: List<PassageAction>,
+  revision: Int,
+  crew_revision: Int,
 }
 
 export query one(user: User, db: State, id: Text) -> PassageDetail {
@@ -53,6 +61,8 @@ fn detail_of(db: State, viewer: Viewer, id: Str) -> PassageDetail {
     allowed: PassageAction.all.filter(
       action => access.passage_refusal(db, viewer, id, action) is none
     ),
+    revision: revisions.of_passage(db, id),
+    crew_revision: revisions.of_crew(db, id),
   }
 }
 

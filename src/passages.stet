@@ -4,11 +4,26 @@ import server/backend { Tx }
 import ../share/cape_town
 import ./access { Viewer }
 import ./berths
+import ./revisions
 import ./rows { Berth, Passage, Voyage }
 import ./state { State }
 
+// A sailor has only one passage on any dates, so a late one would bring back one that they've since
+// logged and deleted.
+export mutation log(
+  edit db: State,
+  edit tx: Tx,
+  seen: Seen<Int>,
+  voyage: Voyage,
+  shipmates: List<Text>,
+) -> Text {
+  viewer = access.actor(db, tx)
+  revisions.check(db, :deleted_passage(viewer.id, voyage.departed, voyage.arrived), seen)
+  add(edit db, edit tx, voyage, shipmates)
+}
+
 // Whoever logs a passage was on it. Each of their shipmates has to confirm it for themselves.
-export mutation log(edit db: State, edit tx: Tx, voyage: Voyage, shipmates: List<Text>) -> Text {
+pub fn add(edit db: State, edit tx: Tx, voyage: Voyage, shipmates: [Text]) -> Text {
   viewer = access.actor(db, tx)
   check_dates(voyage, tx.now)
   id = tx.new_id()
@@ -26,19 +41,27 @@ export mutation log(edit db: State, edit tx: Tx, voyage: Voyage, shipmates: List
   id
 }
 
-export mutation correct(edit db: State, edit tx: Tx, id: Text, change: Edit<Voyage>) -> Voyage {
+export mutation correct(
+  edit db: State,
+  edit tx: Tx,
+  id: Text,
+  seen: Seen<Int>,
+  change: Edit<Voyage>,
+) -> Voyage {
   viewer = access.actor(db, tx)
   passage = access.passage_to(db, viewer, id, :correct)
   voyage = change.over(passage.voyage)
+  revisions.decide(edit db, :passage(id), seen)
   check_dates(voyage, tx.now)
   db.passages.put(id, Passage { ..passage, voyage })
   check_crew_is_free(db, viewer, id)
   voyage
 }
 
-export mutation delete(edit db: State, edit tx: Tx, id: Text, seen: Seen<Voyage>) {
-  passage = access.passage_to(db, access.actor(db, tx), id, :delete)
-  seen.check_unchanged(passage.voyage)
+export mutation delete(edit db: State, edit tx: Tx, id: Text, seen: Seen<Int>) {
+  voyage = access.passage_to(db, access.actor(db, tx), id, :delete).voyage
+  revisions.decide(edit db, :passage(id), seen)
+  revisions.count(edit db, :deleted_passage(tx.user_id, voyage.departed, voyage.arrived))
   for sailor_id in berths.named_on(db, id) {
     invariant every key, berth in db.berths.contents() { (old db).berths.row(key) == berth }
 
@@ -54,16 +77,23 @@ export mutation delete(edit db: State, edit tx: Tx, id: Text, seen: Seen<Voyage>
 }
 
 // The sailor confirms the dates and miles that they were shown, and not a later version.
-export mutation confirm(edit db: State, edit tx: Tx, id: Text, seen: Seen<Voyage>) {
+export mutation confirm(
+  edit db: State,
+  edit tx: Tx,
+  id: Text,
+  seen: Seen<Voyage>,
+  seen_crew: Seen<Int>,
+) {
   viewer = access.actor(db, tx)
   seen.check_unchanged(access.passage_to(db, viewer, id, :confirm).voyage)
+  revisions.decide(edit db, :berth(id, tx.user_id), seen_crew)
   db.berths.put((id, tx.user_id), Berth { is_confirmed: true })
   check_is_free(db, viewer, id, tx.user_id)
 }
 
 // The user says that they weren't aboard. `had_confirmed` is how they stood when they pressed, and
 // the call may arrive much later.
-export mutation leave(edit db: State, edit tx: Tx, id: Text, had_confirmed: Bool) {
+export mutation leave(edit db: State, edit tx: Tx, id: Text, seen: Seen<Int>, had_confirmed: Bool) {
   // A confirmation is only taken back by someone who knew of it.
   claim if not had_confirmed and berths.is_confirmed(old db, id, tx.user_id) { fails }
 
@@ -72,16 +102,30 @@ export mutation leave(edit db: State, edit tx: Tx, id: Text, had_confirmed: Bool
     fail calls.invalid("You've since confirmed this passage, so you're still on its crew.")
   }
 
+  revisions.decide(edit db, :berth(id, tx.user_id), seen)
   db.berths.remove((id, tx.user_id))
 }
 
-export mutation add_shipmate(edit db: State, edit tx: Tx, id: Text, sailor_id: Text) {
+export mutation add_shipmate(
+  edit db: State,
+  edit tx: Tx,
+  id: Text,
+  seen: Seen<Int>,
+  sailor_id: Text,
+) {
   viewer = access.actor(db, tx)
   _ = access.passage_to(db, viewer, id, :change_crew)
   name_on(edit db, viewer, id, sailor_id)
+  revisions.decide(edit db, :berth(id, sailor_id), seen)
 }
 
-export mutation remove_shipmate(edit db: State, edit tx: Tx, id: Text, sailor_id: Text) {
+export mutation remove_shipmate(
+  edit db: State,
+  edit tx: Tx,
+  id: Text,
+  seen: Seen<Int>,
+  sailor_id: Text,
+) {
   _ = access.passage_to(db, access.actor(db, tx), id, :change_crew)
   if berths.is_confirmed(db, id, sailor_id) {
     fail calls.forbidden(
@@ -89,6 +133,8 @@ export mutation remove_shipmate(edit db: State, edit tx: Tx, id: Text, sailor_id
     )
   }
 
+  if not db.berths.has((id, sailor_id)) { return }
+  revisions.decide(edit db, :berth(id, sailor_id), seen)
   db.berths.remove((id, sailor_id))
 }
 

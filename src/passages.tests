@@ -13,17 +13,18 @@ test "a passage names its crew, and each confirms for themselves" with scenarios
     confirm(bo, id)
     expect ann.client.send(Server.passage_views.list())[0].crew == "Ann, Bo"
     expect confirm(cy, id) fails e and e.message.contains("aren't named")
-    expect cy.client.send(Server.passages.add_shipmate(id, cy.id)) fails e and e.kind is :forbidden
-    expect ann.client.send(Server.passages.remove_shipmate(id, bo.id)) fails e
+    expect cy.client.send(Server.passages.add_shipmate(id, up_to_date(), cy.id)) fails e
       and e.kind is :forbidden
-    expect ann.client.send(Server.passages.leave(id, had_confirmed: true)) fails e
+    expect ann.client.send(Server.passages.remove_shipmate(id, up_to_date(), bo.id)) fails e
+      and e.kind is :forbidden
+    expect ann.client.send(Server.passages.leave(id, up_to_date(), had_confirmed: true)) fails e
       and e.kind is :forbidden
 
-    bo.client.send(Server.passages.add_shipmate(id, cy.id))
-    expect cy.client.send(Server.passages.remove_shipmate(id, cy.id)) fails e
+    bo.client.send(Server.passages.add_shipmate(id, up_to_date(), cy.id))
+    expect cy.client.send(Server.passages.remove_shipmate(id, up_to_date(), cy.id)) fails e
       and e.kind is :forbidden
-    ann.client.send(Server.passages.remove_shipmate(id, cy.id))
-    bo.client.send(Server.passages.leave(id, had_confirmed: true))
+    ann.client.send(Server.passages.remove_shipmate(id, up_to_date(), cy.id))
+    bo.client.send(Server.passages.leave(id, up_to_date(), had_confirmed: true))
     expect ann.client.send(Server.passage_views.one(id)).crew.size == 1
   })
 }
@@ -36,7 +37,7 @@ test "a passage is logged only once it has arrived, by the date in Cape Town" wi
     wait(1h)
     id = log_passage(ann, [], tomorrows)
     later = Edit.of(tomorrows, voyage("2027-02-20", "2027-03-03"))
-    expect ann.client.send(Server.passages.correct(id, later)) fails e
+    expect ann.client.send(Server.passages.correct(id, up_to_date(), later)) fails e
       and e.message.contains("arrived")
   })
 }
@@ -47,7 +48,7 @@ test "a year that's typed with two digits doesn't let a passage count twice" wit
       (hand("Ann"), voyage("2027-01-04", "2027-01-20"), voyage("0027-01-04", "0027-01-20"))
     id = log_passage(ann, [], right)
     expect log_passage(ann, [], short) fails e and e.message.contains("year in full")
-    expect ann.client.send(Server.passages.correct(id, Edit.of(right, short))) fails e
+    expect ann.client.send(Server.passages.correct(id, up_to_date(), Edit.of(right, short))) fails e
       and e.message.contains("year in full")
   })
 }
@@ -58,12 +59,12 @@ test "nobody is on two passages at once" with scenarios {
     (anns, bos) = (log_passage(ann, [bo], january), log_passage(bo, [ann], january))
     expect confirm(bo, anns) fails e and e.message.starts_with("You were aboard Petrel then")
     expect log_passage(ann, [], voyage("2027-01-19", "2027-01-25")) fails _
-    bo.client.send(Server.passages.delete(bos, Seen.of(january)))
+    bo.client.send(Server.passages.delete(bos, up_to_date()))
     confirm(bo, anns)
 
     _ = log_passage(bo, [], voyage("2027-01-20", "2027-01-25"))
     longer = Edit.of(january, voyage("2027-01-04", "2027-01-21"))
-    expect the_manager().client.send(Server.passages.correct(anns, longer)) fails e
+    expect the_manager().client.send(Server.passages.correct(anns, up_to_date(), longer)) fails e
       and e.message.starts_with("Bo was aboard")
   })
 }
@@ -84,18 +85,17 @@ test "once a shipmate has confirmed a passage, it stays, and only a manager corr
   play(() => {
     (ann, bo, first) = (hand("Ann"), hand("Bo"), voyage("2027-01-04", "2027-01-20"))
     (id, second) = (log_passage(ann, [bo], first), Voyage { ..first, miles: 9_000 })
-    expect bo.client.send(Server.passages.correct(id, Edit.of(first, second))) fails e
+    expect bo.client.send(Server.passages.correct(id, up_to_date(), Edit.of(first, second))) fails e
       and e.kind is :forbidden
-    expect bo.client.send(Server.passages.delete(id, Seen.of(first))) fails e
-      and e.kind is :forbidden
-    _ = ann.client.send(Server.passages.correct(id, Edit.of(first, second)))
-    expect bo.client.send(Server.passages.confirm(id, Seen.of(first))) fails e
+    expect bo.client.send(Server.passages.delete(id, up_to_date())) fails e and e.kind is :forbidden
+    _ = ann.client.send(Server.passages.correct(id, up_to_date(), Edit.of(first, second)))
+    expect bo.client.send(Server.passages.confirm(id, Seen.of(first), up_to_date())) fails e
       and e.code == "changed_elsewhere"
 
     confirm(bo, id)
-    undo = Server.passages.correct(id, Edit.of(second, first))
+    undo = Server.passages.correct(id, up_to_date(), Edit.of(second, first))
     expect ann.client.send(undo) fails e and e.kind is :forbidden
-    expect ann.client.send(Server.passages.delete(id, Seen.of(second))) fails e
+    expect ann.client.send(Server.passages.delete(id, up_to_date())) fails e
       and e.kind is :forbidden
     expect the_manager().client.send(undo) == first
   })
@@ -106,7 +106,7 @@ test "a passage can't name a stranger, or someone who has left" with scenarios {
     (ann, bo, january) = (hand("Ann"), hand("Bo"), voyage("2027-01-04", "2027-01-20"))
     the_manager().client.send(Server.people.shut_out(bo.id, up_to_date()))
     expect log_passage(ann, [bo], january) fails e and e.message.contains("Bo has left")
-    expect ann.client.send(Server.passages.log(january, ["nobody"])) fails e
+    expect ann.client.send(Server.passages.log(up_to_date(), january, ["nobody"])) fails e
       and e.kind is :not_found
     expect ann.client.send(Server.passage_views.list()).is_empty()
   })
@@ -118,9 +118,9 @@ test "of a deletion and a confirmation at the same moment, just one succeeds" wi
     id = log_passage(ann, [bo], january)
     simulate(only: [], () => {
       statuses = tasks.map_index(2, i => if i == 0 {
-        ann.client.post_call(Server.passages.delete(id, Seen.of(january))).status()
+        ann.client.post_call(Server.passages.delete(id, up_to_date())).status()
       } else {
-        bo.client.post_call(Server.passages.confirm(id, Seen.of(january))).status()
+        bo.client.post_call(Server.passages.confirm(id, Seen.of(january), up_to_date())).status()
       })
 
       crews = ann.client.send(Server.passage_views.list()).map(row => row.crew)

@@ -76,10 +76,10 @@ test "a reference takes a passage that both have confirmed, and holds them to it
     confirm(bo, passage)
     (writer, sailor) = each((ann, bo), (bo, ann))
     id = vouch(writer, sailor, passage, :deckhand)
-    expect bo.client.send(Server.passages.leave(passage, had_confirmed: true)) fails e
+    expect bo.client.send(Server.passages.leave(passage, up_to_date(), had_confirmed: true)) fails e
       and e.message.contains("reference")
     withdraw(writer, id)
-    bo.client.send(Server.passages.leave(passage, had_confirmed: true))
+    bo.client.send(Server.passages.leave(passage, up_to_date(), had_confirmed: true))
   })
 }
 

@@ -1,6 +1,7 @@
 // Numbers the decisions about each thing, so that a late press is stopped even if the thing has
 // changed back, or has come and gone. A press brings the revision that its screen was sent.
 import calls { Seen }
+import time
 import unicode
 import ./state { State }
 
@@ -9,6 +10,9 @@ pub type Subject =
   | account(id: Text)  // someone's role, their status and their invitation
   | deleted_invitation(email: Text)
   | appointment(sailor_id: Text)
+  | passage(id: Text)  // its details
+  | deleted_passage(logger_id: Text, departed: time.Date, arrived: time.Date)
+  | berth(passage_id: Text, sailor_id: Text)
   | reference(passage_id: Text, writer_id: Text, sailor_id: Text)  // whether there is one
 
 // A screen can't be sent a revision for each thing that isn't there. So subjects are numbered in
@@ -19,11 +23,20 @@ fn Subject.key(self) -> (Text, Text) {
     :account(id) => (accounts, id)
     :deleted_invitation(email) => (accounts, unicode.fold_simple(email))
     :appointment(sailor_id) => ("appointment of {sailor_id}", "")
+    :passage(id) => (passage(id), "details")
+    :deleted_passage(logger_id, departed, arrived) => (deletions(logger_id), "{departed} {arrived}")
+    :berth(passage_id, sailor_id) => (crew(passage_id), sailor_id)
     :reference(passage_id, writer_id, sailor_id) => (references(writer_id, sailor_id), passage_id)
   }
 }
 
 const accounts = "accounts"
+
+fn passage(id: Str) -> Text { "passage {id}" }
+
+fn deletions(logger_id: Str) -> Text { "deletions by {logger_id}" }
+
+fn crew(passage_id: Str) -> Text { "crew of {passage_id}" }
 
 fn references(writer_id: Str, sailor_id: Str) -> Text {
   "references by {writer_id} for {sailor_id}"
@@ -33,6 +46,12 @@ fn references(writer_id: Str, sailor_id: Str) -> Text {
 pub fn of(db: State, subject: Subject) -> Int { db.revisions.get(subject.key()) else 0 }
 
 pub fn of_accounts(db: State) -> Int { latest_in(db, accounts) }
+
+pub fn of_passage(db: State, id: Str) -> Int { latest_in(db, passage(id)) }
+
+pub fn of_deletions(db: State, logger_id: Str) -> Int { latest_in(db, deletions(logger_id)) }
+
+pub fn of_crew(db: State, passage_id: Str) -> Int { latest_in(db, crew(passage_id)) }
 
 pub fn of_references(db: State, writer_id: Str, sailor_id: Str) -> Int {
   latest_in(db, references(writer_id, sailor_id))
@@ -65,6 +84,9 @@ fn refusal(subject: Subject) -> Text {
   what = match subject {
     :account(_) | :deleted_invitation(_) => "Their role, status or invitation has"
     :appointment(_) => "Their appointment has"
+    :passage(_) => "This passage has"
+    :deleted_passage(_, _, _) => "Your passage on those dates has"
+    :berth(_, _) => "This passage's crew has"
     :reference(_, _, _) => "Your reference for them from this passage has"
   }
 

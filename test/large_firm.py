@@ -98,9 +98,9 @@ def sail(crew, day):
     """The last of the crew gets a reference from each of the others."""
     date = str(datetime.date(2020, 1, 1) + datetime.timedelta(day))
     voyage = dict(yacht="Petrel", origin="Durban", destination="Maputo", departed=date, arrived=date, miles=300)
-    passage = crew[0].call("passages/log", voyage=voyage, shipmates=[it.id for it in crew])
+    passage = crew[0].call("passages/log", seen=UP_TO_DATE, voyage=voyage, shipmates=[it.id for it in crew])
     for shipmate in crew[1:]:
-        shipmate.call("passages/confirm", id=passage, seen=voyage)
+        shipmate.call("passages/confirm", id=passage, seen=voyage, seen_crew=UP_TO_DATE)
     words = {"remarks": "r" * 1000, "advice": "a" * 1000}
     for writer in reversed(crew[:-1]):
         occasion = dict(passage_id=passage, sailor_id=crew[-1].id, seen=UP_TO_DATE)
@@ -121,7 +121,7 @@ def delete_a_busy_invitee(manager, passages):
     invitee = Client()
     invitee.id = manager.call("people/invite", seen=UP_TO_DATE, name="Ann Smit", email="ann@exampel.com", role="sailor")
     for logger, passage in passages:
-        logger.call("passages/add_shipmate", id=passage, sailor_id=invitee.id)
+        logger.call("passages/add_shipmate", id=passage, seen=UP_TO_DATE, sailor_id=invitee.id)
     for level in ["ocean_skipper", None]:
         appoint(manager, invitee, level)
     manager.timed("people/withdraw", id=invitee.id, seen=UP_TO_DATE)

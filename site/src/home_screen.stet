@@ -89,7 +89,11 @@ view Tasks(agenda: Agenda) {
         <h3>"Were you on " <a href="/passages/{passage.id}">{route(passage.voyage)}</a> "?"</h3>
         <p class="muted">{particulars(passage.voyage)}</p>
       </div>
-      <ConfirmButtons id={passage.id} voyage={passage.voyage}/>
+      <ConfirmButtons
+        id={passage.id}
+        voyage={passage.voyage}
+        crew_revision={passage.crew_revision}
+      />
     </div>
   }
   if not agenda.to_vouch_for.is_empty() {

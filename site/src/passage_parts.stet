@@ -5,6 +5,7 @@ import locale
 import ../../src/passages
 import ../../src/rows { Voyage }
 import ./layout { Field }
+import ./parts { as_shown }
 
 pub fn route(voyage: Voyage) -> Text { "{voyage.origin} to {voyage.destination}" }
 
@@ -37,20 +38,20 @@ pub view VoyageFields(edit voyage: Draft<Voyage>, is_planned: Bool = false) {
 }
 
 // The answers to "Were you aboard?"
-pub view ConfirmButtons(id: Text, voyage: Voyage) {
+pub view ConfirmButtons(id: Text, voyage: Voyage, crew_revision: Int) {
   live decision = calls.deciding_on(voyage)
 
   <div class="row">
     <button
       class="primary"
       aria-label="I was aboard {voyage.yacht}"
-      on.click={await Server.passages.confirm(id, @decision.seen)}
+      on.click={await Server.passages.confirm(id, @decision.seen, as_shown(crew_revision))}
     >
       "I was aboard"
     </button>
     <button
       aria-label="I wasn't aboard {voyage.yacht}"
-      on.click={await Server.passages.leave(id, had_confirmed: false)}
+      on.click={await Server.passages.leave(id, as_shown(crew_revision), had_confirmed: false)}
     >
       "I wasn't"
     </button>

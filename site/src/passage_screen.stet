@@ -8,7 +8,7 @@ import widgets/dialog
 import ../../src/passage_views { PassageDetail, Shipmate }
 import ../../src/passages
 import ./layout { Shell }
-import ./parts { LevelTag, SailorLink, SailorPicker }
+import ./parts { as_shown, LevelTag, SailorLink, SailorPicker }
 import ./passage_parts { ConfirmButtons, route, VoyageFields }
 import ./reference_card { ReferenceList }
 import ./reference_dialogs { Occasion, VouchButton, VouchDialog }
@@ -32,7 +32,7 @@ view PassageScreen(id: Text) at "/passages/{id}" in Shell {
         <h2>"Were you aboard?"</h2>
         <p class="muted">"Confirm it to count the miles, and to give and get references."</p>
       </div>
-      <ConfirmButtons id={id} voyage={@voyage}/>
+      <ConfirmButtons id={id} voyage={@voyage} crew_revision={@passage.crew_revision}/>
     </div>
   }
   <dl class="stats">
@@ -47,7 +47,9 @@ view PassageScreen(id: Text) at "/passages/{id}" in Shell {
         <SailorPicker
           label="Add a shipmate"
           leaving_out={@passage.crew.map(it => it.sailor.id)}
-          on.pick={await Server.passages.add_shipmate(id, value.id)}
+          on.pick={
+            await Server.passages.add_shipmate(id, as_shown(@passage.crew_revision), value.id)
+          }
         />
       }
     </header>
@@ -71,6 +73,7 @@ view PassageScreen(id: Text) at "/passages/{id}" in Shell {
 
 view ShipmateRow(passage: PassageDetail, shipmate: Shipmate, on.vouch: Occasion) {
   live sailor = shipmate.sailor
+  live seen = as_shown(passage.crew_revision)
 
   <li>
     <Avatar name={@sailor.name}/>
@@ -81,7 +84,7 @@ view ShipmateRow(passage: PassageDetail, shipmate: Shipmate, on.vouch: Occasion)
         <button
           class="small ghost"
           aria-label="Remove {@sailor.name}"
-          on.click={await Server.passages.remove_shipmate(passage.id, @sailor.id)}
+          on.click={await Server.passages.remove_shipmate(passage.id, @seen, @sailor.id)}
         >
           "Remove"
         </button>
@@ -94,7 +97,7 @@ view ShipmateRow(passage: PassageDetail, shipmate: Shipmate, on.vouch: Occasion)
         class="small ghost"
         on.click={
           if await dialog.confirm("Come off this passage's crew?", accept: "Come off") {
-            await Server.passages.leave(passage.id, had_confirmed: true)
+            await Server.passages.leave(passage.id, @seen, had_confirmed: true)
           }
         }
       >
@@ -105,7 +108,7 @@ view ShipmateRow(passage: PassageDetail, shipmate: Shipmate, on.vouch: Occasion)
 }
 
 view PassageButtons(passage: PassageDetail) {
-  live decision = calls.deciding_on(passage.voyage)
+  live decision = calls.deciding_on(passage.revision)
   var is_correcting = false
 
   <div class="row">
@@ -143,7 +146,7 @@ view CorrectionDialog(passage: PassageDetail, on.close) {
       edits={edit @draft}
       key={passage.id}
       on.submit={
-        await Server.passages.correct(passage.id, form)
+        await Server.passages.correct(passage.id, as_shown(passage.revision), form)
         await on.close()
       }
     >

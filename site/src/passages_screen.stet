@@ -12,6 +12,7 @@ import ../../src/passage_views
 import ../../src/passages
 import ../../src/rows { Voyage }
 import ./layout { Shell }
+import ./parts { as_shown }
 import ./passage_parts { route, VoyageFields }
 
 view PassagesScreen(edit only_mine: Bool = false) at "/passages" in Shell {
@@ -55,6 +56,7 @@ view PassagesScreen(edit only_mine: Bool = false) at "/passages" in Shell {
 
 view LogPassageScreen() at "/log-passage" in Shell {
   live others = await Server.crew.others()
+  live revision = await Server.passage_views.revision()
   var draft = Draft<Voyage>.blank()
   var shipmates = List<combobox.Option>()
   var typed = ""
@@ -74,7 +76,7 @@ view LogPassageScreen() at "/log-passage" in Shell {
     edits={edit @draft}
     key={1}
     on.submit={
-      id = await Server.passages.log(form)
+      id = await Server.passages.log(as_shown(@revision), form)
       router.push("/passages/{id}")
     }
   >
