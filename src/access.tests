@@ -116,7 +116,7 @@ test "nor can they tell whether advice was reworded, or what a withdrawn referen
 // two_worlds can't make up the arguments for these.
 fn send_awkward_calls(outsider: TestClient) {
   profile = outsider.send(Server.account.me()).profile
-  _ = outsider.post_call(Server.account.edit_profile(Edit.of(profile, profile)))
+  _ = outsider.post_call(Server.account.edit_profile(up_to_date(), Edit.of(profile, profile)))
   _ = outsider.post_call(Server.deliveries.plan(Plan {
     voyage: petrel(),
     places: [:ocean_skipper],

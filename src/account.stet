@@ -1,23 +1,36 @@
 // Joining, signing in, and a user's own account.
-import calls { Edit }
+import calls { Edit, Seen }
 import server/backend { Password, Session, User }
 import ../share/joining { anyone_may_join }
 import ./access
 import ./account_mail
 import ./names
+import ./revisions
 import ./rows { Person, Profile, UserName }
 import ./state { database, State }
 
-pub data Me { id: Text, profile: Profile, is_manager: Bool, is_waiting: Bool }
+pub data Me { id: Text, profile: Profile, revision: Int, is_manager: Bool, is_waiting: Bool }
 
 export query me(user: User, db: State) -> Me {
   Person { profile, status } = access.own_row(db, user)
-  Me { id: user.id, profile, is_manager: access.is_manager(user), is_waiting: status is :waiting }
+  Me {
+    id: user.id,
+    profile,
+    revision: revisions.of(db, :profile(user.id)),
+    is_manager: access.is_manager(user),
+    is_waiting: status is :waiting,
+  }
 }
 
-export mutation edit_profile(user: User, edit db: State, change: Edit<Profile>) -> Profile {
+export mutation edit_profile(
+  user: User,
+  edit db: State,
+  seen: Seen<Int>,
+  change: Edit<Profile>,
+) -> Profile {
   var person = access.own_row(db, user)
   profile = change.over(person.profile)
+  revisions.decide(edit db, :profile(user.id), seen)
   if profile.name != person.profile.name {
     names.check_is_plain(profile.name)
     if person.status.is_listed { names.check_is_free(db, user.id, profile.name) }

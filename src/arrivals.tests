@@ -30,7 +30,7 @@ test "the skipper logs a delivery once it has arrived, even at risk, and makes o
 
     sailed = Voyage { ..run_of("Petrel", "03-10", "03-25"), miles: 1_760 }
     devices = [copy firm.anika, signed_in_hand("Anika")]
-    logging = Server.arrivals.log(job.id, Edit.of(petrel(), sailed))
+    logging = Server.arrivals.log(job.id, job.revision(), Edit.of(petrel(), sailed))
     simulate(only: [], () => {
       statuses = tasks.map_index(2, i => devices[i].client.post_call(logging).status())
       expect statuses.sorted() == [200, 400]

@@ -29,7 +29,13 @@ export mutation plan(_: Staff, edit db: State, edit tx: Tx, plan: Plan) -> Text 
   id
 }
 
-export mutation change(staff: Staff, edit db: State, id: Text, change: Edit<Voyage>) -> Voyage {
+export mutation change(
+  staff: Staff,
+  edit db: State,
+  id: Text,
+  seen: Seen<Int>,
+  change: Edit<Voyage>,
+) -> Voyage {
   // Whoever is still booked after a change of details is free at the new dates.
   claim if succeeds and (old db).deliveries.row(id)?.voyage != result {
     every sailor_id: Text {
@@ -42,6 +48,7 @@ export mutation change(staff: Staff, edit db: State, id: Text, change: Edit<Voya
   viewer = access.manager(staff)
   was = access.open_delivery(db, viewer, id)
   voyage = change.over(was.voyage)
+  check_revision(was, seen)
   if voyage == was.voyage { return voyage }
   passages.check_year(voyage)
   places = if voyage.departs_as(was.voyage) {
@@ -53,6 +60,16 @@ export mutation change(staff: Staff, edit db: State, id: Text, change: Edit<Voya
 
   db.deliveries.put(id, Delivery { ..was, voyage, places, revision: was.revision + 1 })
   voyage
+}
+
+// For a form that has the details. Comparing those would miss a change that has been changed back.
+pub fn check_revision(delivery: Delivery, seen: Seen<Int>) {
+  claim succeeds == (delivery.revision == seen.value)
+
+  seen.check_unchanged(
+    delivery.revision,
+    message: "This delivery has changed since you saw it. Look again.",
+  )
 }
 
 fn check_crew_is_free(db: State, viewer: Viewer, id: Str, delivery: Delivery, voyage: Voyage) {

@@ -172,7 +172,8 @@ test "of a later arrival and a clashing acceptance at the same moment, just one 
     (later, terms) = (Edit.of(petrel(), run_of("Petrel", "03-10", "03-25")), next.terms(0))
     simulate(only: [], () => {
       statuses = tasks.map_index(2, i => if i == 0 {
-        manager.client.post_call(Server.deliveries.change(first.id, later)).status()
+        manager.client.post_call(Server.deliveries.change(first.id, first.revision(), later))
+          .status()
       } else {
         ann.client.post_call(Server.crewing.accept(next.id, terms)).status()
       })

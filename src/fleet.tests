@@ -66,7 +66,7 @@ pub fn Job.give_up(self, at: Int, sailor: Hand) {
 pub fn Job.empty(self, at: Int) { @manager.client.send(Server.crewing.empty(@id, @place(at))) }
 
 pub fn Job.change(self, details: Voyage) {
-  _ = @manager.client.send(Server.deliveries.change(@id, Edit.of(@card().voyage, details)))
+  _ = @manager.client.send(Server.deliveries.change(@id, @revision(), Edit.of(@card().voyage, details)))
 }
 
 pub fn Job.revision(self) -> Seen<Int> { Seen.of(@card().revision) }
@@ -92,7 +92,7 @@ pub fn Job.remove_place(self, at: Int) {
 }
 
 pub fn Job.log(self, skipper: Hand, details: Voyage) {
-  _ = skipper.client.send(Server.arrivals.log(@id, Edit.of(@card().voyage, details)))
+  _ = skipper.client.send(Server.arrivals.log(@id, @revision(), Edit.of(@card().voyage, details)))
 }
 
 // A scene starts on 1 March, and this waits so many days.

@@ -207,6 +207,16 @@ fn answers(press: Press) -> List<Text> {
   }
 }
 
+// Makes it again from the same tab, where its form is still open. Returns false if that has gone,
+// along with what it was about.
+fn Press.repeat(self, tab: BrowserTab) -> Bool {
+  has_form = @field is not none or self is :end_appointment | :withdraw
+  submit = css("main form .primary, main form .danger")
+  if not tab.is_visible(if has_form { submit } else { @button }) { return false }
+  if has_form { tab.click(submit) } else { _ = @make(tab) }
+  true
+}
+
 // A second retyping changes it back.
 fn Press.retype(self, tab: BrowserTab, save: Str) -> Text {
   field = @field else panic("this press has no field")
@@ -268,6 +278,12 @@ test "a slow press is refused, and keeps its typing, if the same thing has been 
       // If its whole screen has gone, the page quotes it.
       expect (slow.is_visible(field) and slow.value(field) == typed)
         or slow.screen().contains(typed)
+    }
+
+    if press.repeat(slow) {
+      expect story.records() != decided
+    } else {
+      expect meanwhile[0] is :withdraw | :delete_passage
     }
   })
 }

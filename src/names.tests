@@ -14,7 +14,10 @@ test "nobody comes into the firm, or is renamed, under another sailor's name" wi
     (_, bo, cy, manager) = (hand("Ann"), hand("Bo"), joined("Cy"), the_manager().client)
     taken = "already has someone called Ann"
     renaming = ["Bo", "Cy"].map(
-      name => Server.account.edit_profile(Edit.of(Profile { name }, Profile { name: " ANN" }))
+      name => Server.account.edit_profile(
+        up_to_date(),
+        Edit.of(Profile { name }, Profile { name: " ANN" }),
+      )
     )
     expect bo.client.send(renaming[0]) fails e and e.message.contains(taken)
     expect manager.send(
@@ -74,7 +77,8 @@ test "a sailor can't hide a character in a name, or spell one backward" with sce
       "\u{202e}timS nnA",
       "\u{2800}",
     ] {
-      renaming = Server.account.edit_profile(Edit.of(Profile { name: "Bo" }, Profile { name }))
+      renaming =
+        Server.account.edit_profile(up_to_date(), Edit.of(Profile { name: "Bo" }, Profile { name }))
       expect bo.client.send(renaming) fails e and e.kind is :invalid
     }
   })
@@ -85,7 +89,8 @@ test "a newcomer is told of a hidden character, since only they can mend it" wit
     name = "Cy\u{2800}"
     joining = Server.account.join(name, "cy@example.com", "a-password", none)
     expect anonymous().send(joining) fails e and e.message.contains("hidden character")
-    renaming = Server.account.edit_profile(Edit.of(Profile { name: "Cy" }, Profile { name }))
+    renaming =
+      Server.account.edit_profile(up_to_date(), Edit.of(Profile { name: "Cy" }, Profile { name }))
     expect joined("Cy").send(renaming) fails e and e.message.contains("hidden character")
   })
 }
@@ -108,7 +113,9 @@ test "a phone's apostrophe doesn't make a new name" with scenarios {
 
 fn rename(sailor: Hand, name: Str) {
   was = sailor.client.send(Server.account.me()).profile
-  _ = sailor.client.send(Server.account.edit_profile(Edit.of(was, Profile { ..was, name })))
+  _ = sailor.client.send(
+    Server.account.edit_profile(up_to_date(), Edit.of(was, Profile { ..was, name }))
+  )
 }
 
 test "two people who were saved with different apostrophes can each still edit their home port" {
@@ -118,7 +125,7 @@ test "two people who were saved with different apostrophes can each still edit t
   (before, user) = (copy db, backend.fake_user(each("straight", "curly")))
   was = account.me(user, db).profile
   moved = Profile { ..was, home_port: "Durban" }
-  expect account.edit_profile(user, edit db, Edit.of(was, moved)) == moved
+  expect account.edit_profile(user, edit db, up_to_date(), Edit.of(was, moved)) == moved
   expect rules.only_free_names(before, db)
 }
 

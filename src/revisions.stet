@@ -9,6 +9,7 @@ import ./state { State }
 pub type Subject =
   | account(id: Text)  // someone's role, their status and their invitation
   | deleted_invitation(email: Text)
+  | profile(id: Text)
   | appointment(sailor_id: Text)
   | passage(id: Text)  // its details
   | deleted_passage(logger_id: Text, departed: time.Date, arrived: time.Date)
@@ -22,6 +23,7 @@ fn Subject.key(self) -> (Text, Text) {
   match self {
     :account(id) => (accounts, id)
     :deleted_invitation(email) => (accounts, unicode.fold_simple(email))
+    :profile(id) => ("profile of {id}", "")
     :appointment(sailor_id) => ("appointment of {sailor_id}", "")
     :passage(id) => (passage(id), "details")
     :deleted_passage(logger_id, departed, arrived) => (deletions(logger_id), "{departed} {arrived}")
@@ -83,6 +85,7 @@ pub fn decide(edit db: State, subject: Subject, seen: Seen<Int>) {
 fn refusal(subject: Subject) -> Text {
   what = match subject {
     :account(_) | :deleted_invitation(_) => "Their role, status or invitation has"
+    :profile(_) => "Your profile has"
     :appointment(_) => "Their appointment has"
     :passage(_) => "This passage has"
     :deleted_passage(_, _, _) => "Your passage on those dates has"

@@ -108,7 +108,7 @@ fn sailor(first_name: Str, surname: Str, home_port: Str) -> Hand {
 
 fn set_profile(owner: Hand, profile: Profile) {
   was = owner.client.send(Server.account.me()).profile
-  _ = owner.client.send(Server.account.edit_profile(Edit.of(was, profile)))
+  _ = owner.client.send(Server.account.edit_profile(up_to_date(), Edit.of(was, profile)))
 }
 
 fn trip(

@@ -159,9 +159,9 @@ def cancel_and_restore(manager, delivery):
 
 def change_and_log(manager, skipper, delivery, planned):
     longer = planned | {"arrived": str(datetime.date.fromisoformat(planned["arrived"]) + datetime.timedelta(366))}
-    manager.timed("deliveries/change", id=delivery, change=dict(was=planned, now=longer))
+    manager.timed("deliveries/change", id=delivery, seen=0, change=dict(was=planned, now=longer))
     sailed = planned | {"departed": "2019-01-01", "arrived": "2019-01-01"}
-    skipper.timed("arrivals/log", id=delivery, change=dict(was=longer, now=sailed))
+    skipper.timed("arrivals/log", id=delivery, seen=1, change=dict(was=longer, now=sailed))
     passage = manager.timed("delivery_views/one", id=delivery)["passage_id"]
     assert len(manager.call("passage_views/one", id=passage)["crew"]) == PLACES
 

@@ -4,6 +4,7 @@ import widgets/toasts
 import ../../src/account
 import ../../src/rows { Profile }
 import ./layout { Field, Shell }
+import ./parts { as_shown }
 
 view AccountScreen() at "/account" in Shell {
   live me = await Server.account.me()
@@ -11,12 +12,12 @@ view AccountScreen() at "/account" in Shell {
   <title>"Your account"</title>
   <h1>"Your account"</h1>
   <div class="columns">
-    <ProfileForm profile={@me.profile}/>
+    <ProfileForm profile={@me.profile} revision={@me.revision}/>
     <PasswordForm/>
   </div>
 }
 
-view ProfileForm(profile: Profile) {
+view ProfileForm(profile: Profile, revision: Int) {
   var draft = Draft.of(profile)
 
   <form
@@ -24,7 +25,7 @@ view ProfileForm(profile: Profile) {
     edits={edit @draft}
     key={1}
     on.submit={
-      await Server.account.edit_profile(form)
+      await Server.account.edit_profile(as_shown(revision), form)
       toasts.show("Your profile has been saved.", kind: :success)
     }
   >

@@ -9,7 +9,7 @@ import ../../src/deliveries
 import ../../src/delivery_views { DeliveryCard }
 import ../../src/rows { Place }
 import ./delivery_parts { need_of, needs_for, place_in_words, place_name }
-import ./parts { LevelOption, LevelTag }
+import ./parts { as_shown, LevelOption, LevelTag }
 import ./passage_parts { VoyageFields }
 
 pub view ChangeDialog(delivery: DeliveryCard, on.close) {
@@ -26,7 +26,7 @@ pub view ChangeDialog(delivery: DeliveryCard, on.close) {
       edits={edit @draft}
       key={delivery.id}
       on.submit={
-        await Server.deliveries.change(delivery.id, form)
+        await Server.deliveries.change(delivery.id, as_shown(delivery.revision), form)
         await on.close()
       }
     >
@@ -51,7 +51,7 @@ pub view LogDialog(delivery: DeliveryCard, on.close) {
       edits={edit @draft}
       key={delivery.id}
       on.submit={
-        await Server.arrivals.log(delivery.id, form)
+        await Server.arrivals.log(delivery.id, as_shown(delivery.revision), form)
         await on.close()
       }
     >
