@@ -97,6 +97,11 @@ fn vacate(edit db: State, viewer: access.Viewer, id: Str, seen: Seen<Place>) {
 // For someone who is leaving the firm. They keep the places that they've accepted.
 pub fn end_offers(edit db: State, sailor_id: Str) {
   claim adds_nobody(old db, db)
+  claim every id, was in (old db).deliveries.contents() {
+    db.deliveries.row(id) is some(now)
+      and (was.stage is :open or now == was)
+      and if delivery_rules.has_no_repeats(was) { delivery_rules.has_no_repeats(now) }
+  }
 
   for id, delivery in bookings.holding(db, sailor_id) {
     db.deliveries.put(id, without_offer(delivery, sailor_id))
@@ -119,6 +124,7 @@ spec fn is_within(was: Delivery, now: Delivery) -> Bool {
 
 fn without_offer(delivery: Delivery, sailor_id: Str) -> Delivery {
   claim is_within(delivery, result)
+  claim if delivery_rules.has_no_repeats(delivery) { delivery_rules.has_no_repeats(result) }
 
   places = delivery.places.map(place => if place.holder == :offered(sailor_id) {
     place.held_by(:nobody)

@@ -66,7 +66,9 @@ pub fn Job.give_up(self, at: Int, sailor: Hand) {
 pub fn Job.empty(self, at: Int) { @manager.client.send(Server.crewing.empty(@id, @place(at))) }
 
 pub fn Job.change(self, details: Voyage) {
-  _ = @manager.client.send(Server.deliveries.change(@id, @revision(), Edit.of(@card().voyage, details)))
+  _ = @manager.client.send(
+    Server.deliveries.change(@id, @revision(), Edit.of(@card().voyage, details))
+  )
 }
 
 pub fn Job.revision(self) -> Seen<Int> { Seen.of(@card().revision) }

@@ -16,10 +16,12 @@ import server/saved_state
 import ./access
 import ./account_mail { Post }
 import ./passage_views
+import ./passages
 import ./people
 import ./privacy
 import ./profiles
 import ./references
+import ./revisions
 import ./routes
 import ./state { database }
 
@@ -34,6 +36,15 @@ claim never uses access.rewordings except [
   profiles.one,
   references.reword,
   references.withdrawal,
+  references.withdraw,
+]
+
+// The rules make every change count its decision. So each is checked for lateness too, apart from
+// those that remove something, which check its revision and then leave a trace of it.
+claim never uses revisions.count except [
+  revisions.decide,
+  passages.delete,
+  people.withdraw,
   references.withdraw,
 ]
 

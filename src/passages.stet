@@ -30,8 +30,8 @@ pub fn add(edit db: State, edit tx: Tx, voyage: Voyage, shipmates: [Text]) -> Te
   db.passages.insert(id, Passage { voyage, logger_id: tx.user_id })
   db.berths.put((id, tx.user_id), Berth { is_confirmed: true })
   for shipmate in shipmates {
-    invariant every key, berth in db.berths.contents() {
-      key.0 == id or (old db).berths.row(key) == berth
+    invariant every key: (Text, Text) {
+      key.0 == id or db.berths.row(key) == (old db).berths.row(key)
     }
 
     name_on(edit db, viewer, id, shipmate)
@@ -64,6 +64,9 @@ export mutation delete(edit db: State, edit tx: Tx, id: Text, seen: Seen<Int>) {
   revisions.count(edit db, :deleted_passage(tx.user_id, voyage.departed, voyage.arrived))
   for sailor_id in berths.named_on(db, id) {
     invariant every key, berth in db.berths.contents() { (old db).berths.row(key) == berth }
+    invariant every key, berth in (old db).berths.contents() {
+      key.0 == id or db.berths.row(key) == berth
+    }
 
     // The proof of the rules can't tell this from the refusal above.
     if sailor_id != tx.user_id and berths.is_confirmed(db, id, sailor_id) {

@@ -113,8 +113,6 @@ export mutation withdraw(staff: Staff, edit db: State, edit tx: Tx, id: Text, se
 
   // This refuses anyone who has accepted. It comes first so that no appointment is ended in vain.
   members.withdraw_invitation(edit tx, id, members.as_staff(staff), database)
-  revisions.decide(edit db, :account(id), seen)
-  revisions.count(edit db, :deleted_invitation(email))
   if db.appointments.has(id) {
     fail calls.invalid("{name} holds an appointment. End it first, under Appointments.")
   }
@@ -122,6 +120,10 @@ export mutation withdraw(staff: Staff, edit db: State, edit tx: Tx, id: Text, se
   passage_ids = berths.naming(db, id)
   for done, passage_id in passage_ids {
     invariant every key, berth in db.berths.contents() { (old db).berths.row(key) == berth }
+    invariant every key, berth in (old db).berths.contents() {
+      key.1 == id or db.berths.row(key) == berth
+    }
+
     invariant every earlier in passage_ids[..done] { db.berths.row((earlier, id)) is none }
 
     // The proof of the rules doesn't know this by itself.
@@ -135,6 +137,8 @@ export mutation withdraw(staff: Staff, edit db: State, edit tx: Tx, id: Text, se
   crewing.end_offers(edit db, id)
   db.people.remove(id)
   db.deleted_invitees.put(id, name)
+  revisions.decide(edit db, :account(id), seen)
+  revisions.count(edit db, :deleted_invitation(email))
 }
 
 export mutation set_role(

@@ -101,6 +101,8 @@ export mutation reword(
       and access.advice_for(db, tx.user_id, id) == result.advice
   }
 
+  claim if succeeds { db.rewordings.row(id) != (old db).rewordings.row(id) }
+
   // A change of advice alone leaves no trace outside the two private tables.
   claim if succeeds and (old db).references.row(id)?.remarks == result.remarks {
     identical(db, State { ..old db, advice: db.advice, rewordings: db.rewordings })

@@ -60,6 +60,11 @@ pub fn of_references(db: State, writer_id: Str, sailor_id: Str) -> Int {
 }
 
 fn latest_in(db: State, series: Str) -> Int {
+  claim result >= 0
+  claim every name: Text {
+    if db.revisions.row((series, name)) is some(it) { it <= result }
+  }
+
   db.revisions.all().under(series).values().max() else 0
 }
 
@@ -72,6 +77,9 @@ pub fn check(db: State, subject: Subject, seen: Seen<Int>) {
 
 pub fn count(edit db: State, subject: Subject) {
   claim of(db, subject) > of(old db, subject)
+  claim every key, was in (old db).revisions.contents() {
+    db.revisions.row(key) is some(now) and now >= was
+  }
 
   db.revisions.put(subject.key(), latest_in(db, subject.key().0) + 1)
 }

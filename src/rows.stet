@@ -169,3 +169,7 @@ pub data Entry {
   deed: Deed,
   changes: List<LevelChange>,
 }
+
+// ## Late presses
+
+pub type Revision = Int where it >= 1

@@ -6,8 +6,11 @@ import server/saved_state
 import server/store
 import ./bookings
 import ./delivery_rules
+import ./revision_rules
 import ./roles { Role }
-import ./rows { Advice, Appointment, Berth, Delivery, Entry, Passage, Person, Reference, UserName }
+import ./rows {
+  Advice, Appointment, Berth, Delivery, Entry, Passage, Person, Reference, Revision, UserName,
+}
 import ./rules
 
 pub type State {
@@ -31,7 +34,7 @@ pub type State {
   pub deliveries: store.Table<Text, Delivery, store.InMemory, DeliveryIndexes> = store.Table(),
 
   // These outlast what they're about. src/revisions.stet has the keys.
-  pub revisions: store.Table<(Text, Text), Int> = store.Table(),
+  pub revisions: store.Table<(Text, Text), Revision> = store.Table(),
 }
 
 pub State is store.Tables
@@ -294,6 +297,39 @@ pub State is saved_state.Stored {
       delivery_rules.only_skipper_logs(before, after, actor),
     )
     proved require kept_skipper
+
+    kept_revisions =
+      tx.keeps_rule("no revision is taken back", revision_rules.none_is_taken_back(before, after))
+    proved require kept_revisions
+
+    tx.guard_rule(
+      "each change of role is counted",
+      revision_rules.roles_are_counted(before, after, tx.members.new_roles()),
+    )
+
+    counted_people = tx.keeps_rule(
+      "each change of status or profile is counted",
+      revision_rules.people_are_counted(before, after),
+    )
+    proved require counted_people
+
+    counted_appointments = tx.keeps_rule(
+      "each change to an appointment is counted",
+      revision_rules.appointments_are_counted(before, after),
+    )
+    proved require counted_appointments
+
+    counted_passages = tx.keeps_rule(
+      "each change to a passage or its crew is counted",
+      revision_rules.passages_are_counted(before, after),
+    )
+    proved require counted_passages
+
+    counted_references = tx.keeps_rule(
+      "each change to a reference is counted",
+      revision_rules.references_are_counted(before, after),
+    )
+    proved require counted_references
 
     // These never run, so they can speak of all the rows. Only state.tests skips proofs.
     if not tx.skips_proof {

@@ -2,6 +2,7 @@
 // rule were weakened or removed.
 import ../share/level { Level }
 import ./firm { voyage }
+import ./revisions { Subject }
 import ./rows { Deed, Holder, Place, Profile, Stage, Voyage }
 
 // Ann is a coastal skipper who has logged a passage. Bo and Cy have confirmed it, and Meg hasn't.
@@ -48,21 +49,40 @@ fn entry(actor_id: Str, sailor_id: Str, deed: Deed) -> Entry {
 
 // Returns the name of the rule that this edit of the sample breaks. Meg is the manager.
 fn broken_by(user_id: Str, logged: Entry? = none, make_edit: fn(edit State)) -> Text? {
-  broken_from(sample(), user_id, logged, make_edit)
+  broken_from(sample(), user_id, logged: logged, make_edit)
 }
 
 fn broken_from(
   before: State,
   user_id: Str,
   logged: Entry? = none,
+  is_counted: Bool = true,
   make_edit: fn(edit State),
 ) -> Text? {
   role = if user_id == "meg" { Role.manager } else { Role.sailor }
   var after = copy before, tx = saved_state.fake_tx(user_id, Moment.epoch(), role.rank())
   make_edit(edit after)
+  if is_counted { count_everything(edit after) }
   if logged is some(latest) { after.logbook.insert("latest", latest) }
   saved_state.run_rules(before, after, edit tx)
   tx.broken_rule.map(rule => "{rule.text()}")
+}
+
+// This leaves each test to the rule that it's about.
+fn count_everything(edit db: State) {
+  revisions.count(edit db, :passage("north"))
+  db.rewordings.put("praise", Private("ann", 1))
+  for id in ["meg", "ann", "bo", "cy", "wes", "lee"] {
+    for subject in [
+      Subject.account(id),
+      :profile(id),
+      :appointment(id),
+      :berth("north", id),
+      :reference("north", "ann", id),
+    ] {
+      revisions.count(edit db, subject)
+    }
+  }
 }
 
 test "a sailor changes only their own profile" {
@@ -397,6 +417,57 @@ test "nothing goes in the logbook that wasn't done" {
   )
   expect broken_by("ann", logged: entry("ann", "bo", deed), _ => {})
     == "an entry in the logbook says who did what, to whom and when"
+}
+
+// ## Late presses
+
+fn uncounted(user_id: Str, logged: Entry? = none, make_edit: fn(edit State)) -> Text? {
+  broken_from(sample(), user_id, logged: logged, is_counted: false, make_edit)
+}
+
+test "each change of role, status or profile is counted" {
+  rule = "each change of status or profile is counted"
+  expect uncounted("meg", db => db.people.put("cy", Person("cy", :left))) == rule
+  expect uncounted("meg", db => delete(edit db, "lee")) == rule
+  expect uncounted("cy", db => db.people.put("cy", Person("Cyril", :active))) == rule
+
+  var after = sample()
+  revisions.count(edit after, :account("bo"))
+  expect revision_rules.roles_are_counted(sample(), after, [made("bo", :manager)])
+  expect not revision_rules.roles_are_counted(sample(), after, [made("cy", :manager)])
+}
+
+test "each change to an appointment is counted" {
+  ending = entry("meg", "ann", :ended_appointment)
+  expect uncounted("meg", logged: ending, db => db.appointments.remove("ann"))
+    == "each change to an appointment is counted"
+}
+
+test "each change to a passage or its crew is counted" {
+  (rule, corrected) =
+    ("each change to a passage or its crew is counted", passage_on("1969-06-02", "1969-06-09"))
+  expect uncounted("meg", db => db.passages.put("north", corrected)) == rule
+  expect uncounted("cy", db => db.berths.remove(("north", "cy"))) == rule
+}
+
+test "each change to a reference is counted" {
+  rule = "each change to a reference is counted"
+  expect uncounted("ann", db => db.advice.put("praise", Private("bo", "Reef early"))) == rule
+  expect uncounted("ann", logged: entry("ann", "bo", :withdrew(:deckhand)), db => {
+    db.references.remove("praise")
+    revisions.count(edit db, :reference("north", "ann", "cy"))
+  }) == rule
+}
+
+test "no revision is taken back" {
+  var before = sample()
+  count_everything(edit before)
+  expect broken_from(
+    before,
+    "meg",
+    is_counted: false,
+    db => db.revisions.remove(("accounts", "bo")),
+  ) == "no revision is taken back"
 }
 
 // ## Deliveries
