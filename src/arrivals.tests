@@ -10,7 +10,7 @@ import ./main { play }
 import ./passage_views
 import ./sample { sample_firm }
 
-fn miles_of(sailor: Hand) -> Int? {
+pub fn miles_of(sailor: Hand) -> Int? {
   sailor.client.send(Server.crew.list()).first_where(row => row.id == sailor.id)?.miles
 }
 
