@@ -176,6 +176,7 @@ dialog > :is(h2, hgroup) { margin-bottom: 1rem }
 .places > li > div { flex: 1 1 11rem }
 :is(.places, .bookings) > li > div > * { white-space: normal }
 .places .cell-buttons { margin-inline-start: auto }
+.clashes small { white-space: normal }
 .eligible { max-height: 50dvh; overflow-y: auto }
 .risks { display: grid; gap: .25rem; margin: 0; padding: 0; list-style: none }
 .at-risk { border-color: var(--destructive); background: var(--card) }

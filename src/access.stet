@@ -180,6 +180,15 @@ pub fn may_log(viewer: Viewer, saved: Delivery) -> Bool {
   saved.stage is :open and saved.places[0].holder == :accepted(viewer.id)
 }
 
+pub fn delivery_to_log(db: State, viewer: Viewer, id: Str) -> Delivery {
+  saved = open_delivery(db, viewer, id)
+  if not may_log(viewer, saved) {
+    fail calls.forbidden("Only whoever has accepted the skipper's place can log a delivery.")
+  }
+
+  saved
+}
+
 pub fn check_is_own(viewer: Viewer, place: Place) {
   if place.holder.sailor_id() != viewer.id { fail calls.forbidden("That isn't your place.") }
 }

@@ -252,6 +252,10 @@ fn go_delivering(manager: Hand, skipper: Hand, mate: Hand, yacht: Str) {
   passage_id = done.card().passage_id else panic("it was logged")
   skipper.client.send(Server.passages.delete(passage_id, up_to_date()))
 
+  chosen = plan_job(manager, today)
+  chosen.book(0, skipper)
+  chosen.link(skipper, sail([skipper], month: 6))
+
   // This is left with a place that's accepted, one that's offered and one that's empty.
   job = plan_job(manager, today, [:ocean_skipper, none, none, :watch_leader])
   job.book(0, skipper)

@@ -1,10 +1,14 @@
-// Logging a delivery, which makes an ordinary passage of it.
+// Logging a delivery, as a new passage or as one that's there already.
 import calls { Edit, Seen }
-import server/backend { Tx }
+import server/backend { Tx, User }
 import ./access
+import ./berths
+import ./bookings
 import ./deliveries
 import ./passages
-import ./rows { Voyage }
+import ./revisions
+import ./rows { Delivery, Voyage }
+import ./sea_time { Sailed }
 import ./state { State }
 
 // The skipper's corrections go in the passage, and the delivery keeps the details that were
@@ -16,16 +20,50 @@ export mutation log(
   seen: Seen<Int>,
   change: Edit<Voyage>,
 ) -> Voyage {
-  viewer = access.actor(db, tx)
-  delivery = access.open_delivery(db, viewer, id)
-  if not access.may_log(viewer, delivery) {
-    fail calls.forbidden("Only whoever has accepted the skipper's place can log a delivery.")
-  }
-
+  delivery = access.delivery_to_log(db, access.actor(db, tx), id)
   voyage = change.over(delivery.voyage)
   deliveries.check_revision(delivery, seen)
   crew = delivery.accepted_ids().filter(it => db.people.get(it)?.status == :active)
   passage_id = passages.add(edit db, edit tx, voyage, crew)
-  db.deliveries.put(id, delivery.closed(:logged(passage_id)))
+  close(edit db, id, delivery, passage_id)
   voyage
+}
+
+// The user's confirmed passages that clash with these dates, and that no delivery links to.
+export query clashing(user: User, db: State, voyage: Voyage) -> List<Sailed> {
+  viewer = access.viewer(db, user)
+  sea_time.sailed(db, viewer, viewer.id)
+    .filter(it => it.voyage.overlaps(voyage) and not bookings.is_linked(db, it.id))
+}
+
+// Logs the delivery as the passage that its skipper has chosen.
+export mutation link(edit db: State, edit tx: Tx, id: Text, seen: Seen<Int>, chosen: Seen<Sailed>) {
+  claim if succeeds { db.deliveries.row(id)?.stage == :logged(chosen.value.id) }
+
+  // Passages, their crews, references, miles and the logbook all come from the other tables.
+  claim identical(db, State { ..old db, deliveries: db.deliveries, revisions: db.revisions })
+
+  (viewer, passage_id) = (access.actor(db, tx), chosen.value.id)
+  delivery = access.delivery_to_log(db, viewer, id)
+  deliveries.check_revision(delivery, seen)
+  voyage = access.passage(db, viewer, passage_id).voyage
+  if not berths.is_confirmed(db, passage_id, tx.user_id) {
+    fail calls.forbidden("You can only choose a passage that you've confirmed.")
+  }
+
+  chosen.check_unchanged(
+    Sailed { id: passage_id, voyage },
+    message: "That passage has changed since you saw it. Look again.",
+  )
+
+  close(edit db, id, delivery, passage_id)
+  revisions.count(edit db, :link(passage_id))
+}
+
+fn close(edit db: State, id: Str, delivery: Delivery, passage_id: Str) {
+  if bookings.is_linked(db, passage_id) {
+    fail calls.invalid("That passage already belongs to another delivery.")
+  }
+
+  db.deliveries.put(id, delivery.closed(:logged(passage_id)))
 }

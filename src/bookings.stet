@@ -1,4 +1,5 @@
-// Who is booked on which delivery. Both the rules and the mutations ask these.
+// Who is booked on which delivery, and which passages are deliveries'. Both the rules and the
+// mutations ask these.
 import ./rows { Delivery, Voyage }
 import ./state { State }
 
@@ -51,3 +52,14 @@ pub spec fn nobody_is_double_booked(db: State) -> Bool {
 }
 
 pub proof fn a_new_firm_has_no_double_booking() { claim nobody_is_double_booked(State {}) }
+
+// The ids of the deliveries that were logged as this passage.
+pub fn linking(db: State, passage_id: Str) -> List<Text> {
+  claim every id: Text {
+    result.has(id) == (db.deliveries.row(id)?.stage == :logged(passage_id))
+  }
+
+  db.deliveries.all_with_key(it => it.passage, passage_id).keys()
+}
+
+pub fn is_linked(db: State, passage_id: Str) -> Bool { linking(db, passage_id).first() is not none }

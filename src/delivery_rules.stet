@@ -1,6 +1,7 @@
 // The tests behind those of `State.rules` that are about deliveries.
 import ../share/cape_town
 import ../share/places { qualifies }
+import ./berths
 import ./bookings
 import ./levels
 import ./readiness
@@ -87,9 +88,25 @@ pub fn only_skipper_logs(before: State, after: State, actor: Actor) -> Bool {
     some(:logged(passage_id)) = new_row?.stage else return true
     old_row is some(was)
       and was.places[0].holder == :accepted(actor.id)
-      and not before.passages.has(passage_id)
-      and after.passages.get(passage_id)?.logger_id == actor.id
+      and berths.is_confirmed(after, passage_id, actor.id)
+      and after.passages.get(passage_id) is some(passage)
+      and (before.passages.has(passage_id) or passage.logger_id == actor.id)
   })
+}
+
+pub fn one_delivery_each(before: State, after: State) -> Bool {
+  after.deliveries.all_changes(before.deliveries, (id, _, new_row) => {
+    some(:logged(passage_id)) = new_row?.stage else return true
+    is_only_link(after, id, passage_id)
+  })
+}
+
+fn is_only_link(db: State, id: Str, passage_id: Str) -> Bool {
+  claim result == every other_id, other in db.deliveries.contents() {
+    other_id == id or other.stage != :logged(passage_id)
+  }
+
+  bookings.linking(db, passage_id).all(other_id => other_id == id)
 }
 
 // A proof starts from any rows at all, so these two skip what was there before. At a start nothing

@@ -7,10 +7,12 @@ import ./crewing { Terms }
 import ./deliveries { Plan }
 import ./delivery_views { DeliveryCard }
 import ./firm { Hand, up_to_date, voyage }
+import ./passage_views
 import ./people
 import ./readiness { Standing }
 import ./rows { Holder, Place, Voyage }
 import ./sample { Firm }
+import ./sea_time { Sailed }
 
 // Cape Town to St Helena, between two days of 2027 that are written as in "03-10".
 pub fn run_of(yacht: Str, departs: Str, arrives: Str) -> Voyage {
@@ -96,6 +98,13 @@ pub fn Job.remove_place(self, at: Int) {
 pub fn Job.log(self, skipper: Hand, details: Voyage) {
   _ = skipper.client.send(Server.arrivals.log(@id, @revision(), Edit.of(@card().voyage, details)))
 }
+
+pub fn Job.linking(self, passage_id: Str) -> calls.ExportCall<()> {
+  voyage = @manager.client.send(Server.passage_views.one(passage_id)).voyage
+  Server.arrivals.link(@id, @revision(), Seen.of(Sailed { id: passage_id, voyage }))
+}
+
+pub fn Job.link(self, skipper: Hand, passage_id: Str) { skipper.client.send(@linking(passage_id)) }
 
 // A scene starts on 1 March, and this waits so many days.
 pub fn wait_days(count: Int) { wait(24h * count) }

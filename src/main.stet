@@ -15,6 +15,7 @@ import server/private_rows
 import server/saved_state
 import ./access
 import ./account_mail { Post }
+import ./arrivals
 import ./passage_views
 import ./passages
 import ./people
@@ -39,10 +40,11 @@ claim never uses access.rewordings except [
   references.withdraw,
 ]
 
-// The rules make every change count its decision. So each is checked for lateness too, apart from
-// those that remove something, which check its revision and then leave a trace of it.
+// The rules make every change count its decision, so each is checked for lateness too. These four
+// check what they decide, and then count it under a second subject.
 claim never uses revisions.count except [
   revisions.decide,
+  arrivals.link,
   passages.delete,
   people.withdraw,
   references.withdraw,

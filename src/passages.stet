@@ -30,6 +30,7 @@ pub fn add(edit db: State, edit tx: Tx, voyage: Voyage, shipmates: [Text]) -> Te
   db.passages.insert(id, Passage { voyage, logger_id: tx.user_id })
   db.berths.put((id, tx.user_id), Berth { is_confirmed: true })
   for shipmate in shipmates {
+    invariant berths.is_confirmed(db, id, tx.user_id)
     invariant every key: (Text, Text) {
       key.0 == id or db.berths.row(key) == (old db).berths.row(key)
     }
@@ -60,6 +61,7 @@ export mutation correct(
 
 export mutation delete(edit db: State, edit tx: Tx, id: Text, seen: Seen<Int>) {
   voyage = access.passage_to(db, access.actor(db, tx), id, :delete).voyage
+  revisions.check(db, :link(id), seen)
   revisions.decide(edit db, :passage(id), seen)
   revisions.count(edit db, :deleted_passage(tx.user_id, voyage.departed, voyage.arrived))
   for sailor_id in berths.named_on(db, id) {
@@ -185,5 +187,5 @@ fn check_is_free(db: State, viewer: Viewer, passage_id: Str, sailor_id: Str) {
 
   fail calls.invalid(
     "{who} aboard {other.yacht} then, from {other.departed} to {other.arrived}. Nobody is on two passages at once."
-  )
+  ).with_code("clash")
 }

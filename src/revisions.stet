@@ -11,7 +11,8 @@ pub type Subject =
   | deleted_invitation(email: Text)
   | profile(id: Text)
   | appointment(sailor_id: Text)
-  | passage(id: Text)  // its details
+  | passage(id: Text)       // its details
+  | link(passage_id: Text)  // that a delivery was logged as it
   | deleted_passage(logger_id: Text, departed: time.Date, arrived: time.Date)
   | berth(passage_id: Text, sailor_id: Text)
   | reference(passage_id: Text, writer_id: Text, sailor_id: Text)  // whether there is one
@@ -26,6 +27,7 @@ fn Subject.key(self) -> (Text, Text) {
     :profile(id) => ("profile of {id}", "")
     :appointment(sailor_id) => ("appointment of {sailor_id}", "")
     :passage(id) => (passage(id), "details")
+    :link(passage_id) => (passage(passage_id), "link")
     :deleted_passage(logger_id, departed, arrived) => (deletions(logger_id), "{departed} {arrived}")
     :berth(passage_id, sailor_id) => (crew(passage_id), sailor_id)
     :reference(passage_id, writer_id, sailor_id) => (references(writer_id, sailor_id), passage_id)
@@ -96,6 +98,7 @@ fn refusal(subject: Subject) -> Text {
     :profile(_) => "Your profile has"
     :appointment(_) => "Their appointment has"
     :passage(_) => "This passage has"
+    :link(_) => "This passage is now a delivery's, so it has"
     :deleted_passage(_, _, _) => "Your passage on those dates has"
     :berth(_, _) => "This passage's crew has"
     :reference(_, _, _) => "Your reference for them from this passage has"

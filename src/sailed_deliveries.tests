@@ -1,15 +1,19 @@
 // Logging a delivery as a passage that's there already.
+import calls { Edit }
+import tasks
 import test_tabs { BrowserTab, css }
-import server/scenarios { kill, start }
+import server/scenarios { kill, start, wait }
 import ./arrivals { miles_of }
-import ./firm { confirm, delete_passage, Hand, hand, log_passage, the_manager }
+import ./firm { confirm, delete_passage, Hand, hand, log_passage, sail, the_manager, up_to_date }
 import ./fleet { crewed_petrel, Job, petrel, plan_job, run_of, wait_days }
 import ./home
 import ./logbook
 import ./main { play }
 import ./passage_views
+import ./passages
 import ./rows { Voyage }
 import ./sample { sample_firm }
+import ./slow_presses { says_it_has_changed, slow_tab }
 
 fn submit_log(tab: BrowserTab, dates: Voyage? = none) {
   tab.click("Log delivery")
@@ -66,6 +70,38 @@ test "the skipper chooses the passage that she logged the ordinary way, which st
   })
 }
 
+test "only the skipper chooses a passage, once she has confirmed it, and for just one delivery"
+    with scenarios, test_tabs {
+  set_time_limit(2m)
+  play(() => {
+    firm = sample_firm()
+    (job, anika) = (crewed_petrel(firm), firm.anika)
+    wait_days(23)
+    id = log_passage(firm.lerato, [anika], petrel())
+    for other in [copy firm.manager, copy firm.lerato] {
+      expect job.link(other, id) fails e and e.message.contains("the skipper's place")
+    }
+
+    expect job.link(anika, id) fails e and e.message.contains("that you've confirmed")
+    confirm(anika, id)
+    tab = anika.client.open_tab("/deliveries/{job.id}")
+    submit_log(tab)
+    choose(tab)
+    expect job.standing() == :logged
+
+    skua = plan_job(firm.manager, run_of("Skua", "03-25", "03-30"))
+    skua.book(0, anika)
+    tab.close()
+    wait_days(6)
+    later = anika.client.open_tab("/deliveries/{skua.id}")
+    submit_log(later, petrel())
+    expect later.has_text(css("dialog"), "You were aboard Petrel then")
+      and offered(later).is_empty()
+    expect skua.link(anika, id) fails e and e.message.contains("belongs to another delivery")
+    expect skua.standing() == :ready
+  })
+}
+
 test "a delivery keeps its planned dates, and is canceled when the chosen passage is deleted"
     with scenarios, test_tabs {
   set_time_limit(2m)
@@ -86,6 +122,79 @@ test "a delivery keeps its planned dates, and is canceled when the chosen passag
     expect job.standing() == :canceled
     job.restore()
     expect job.standing() == :ready and job.card().passage_id is none
+  })
+}
+
+test "a yacht that came in early is offered its passage before the planned arrival"
+    with scenarios, test_tabs {
+  play(() => {
+    (manager, ann) = (the_manager(), hand("Ann", :ocean_skipper))
+    job = plan_job(manager, petrel())
+    job.book(0, ann)
+    wait_days(20)
+    id = log_passage(ann, [], run_of("Petrel", "03-10", "03-21"))
+    tab = ann.client.open_tab("/deliveries/{job.id}")
+    submit_log(tab)
+    expect tab.is_focused("None of these")
+    choose(tab)
+    expect job.card().passage_id == id
+  })
+}
+
+test "of two deliveries that are given one passage at the same moment, just one is logged"
+    with scenarios {
+  play(() => {
+    (manager, ann) = (the_manager(), hand("Ann", :ocean_skipper))
+    jobs = [skippered(manager, ann), plan_job(manager, petrel())]
+    jobs[1].book(0, ann)
+    id = sail([ann])
+    requests = jobs.map(job => job.linking(id))
+    simulate(only: [], () => {
+      statuses = tasks.map_index(2, i => ann.client.post_call(requests[i]).status())
+      expect statuses.sorted() == [200, 400]
+      expect jobs.count(job => job.standing() is :logged) == 1
+    })
+  })
+}
+
+test "a passage is chosen once if the reply is lost, and not if it or the delivery has changed"
+    with scenarios, test_tabs {
+  play(() => {
+    (manager, ann, sailed) = (the_manager(), hand("Ann", :ocean_skipper), Days.early.voyage("Skua"))
+    (job, id) = (skippered(manager, ann), log_passage(ann, [], sailed))
+    tab = ann.client.open_tab("/deliveries/{job.id}")
+    submit_log(tab, sailed)
+    tab.set_network(:late_request(20s))
+    choose(tab)
+    if each(false, true) {
+      job.cancel()
+      job.restore()
+    } else {
+      change = Edit.of(sailed, Voyage { ..sailed, miles: 90 })
+      _ = manager.client.send(Server.passages.correct(id, up_to_date(), change))
+    }
+
+    wait(2m)
+    expect job.standing() == :ready and says_it_has_changed(tab)
+    tab.set_network(:lost_reply(1))
+    choose(tab)
+    wait(2m)
+    expect job.card().passage_id == id and tab.count(css("dialog")) == 0
+    expect not says_it_has_changed(tab) and not tab.screen().contains("already")
+  })
+}
+
+test "a slow Delete doesn't cancel a delivery that has since been logged as that passage"
+    with scenarios, test_tabs {
+  play(() => {
+    (manager, ann) = (the_manager(), hand("Ann", :ocean_skipper))
+    (job, id) = (skippered(manager, ann), sail([ann]))
+    slow = slow_tab(ann, "/passages/{id}")
+    slow.click("Delete")
+    slow.click("Delete passage")
+    job.link(ann, id)
+    wait(2m)
+    expect job.standing() == :logged and says_it_has_changed(slow)
   })
 }
 

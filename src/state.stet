@@ -73,8 +73,9 @@ pub EntryIndexes is store.Indexes<Text, Entry> {
   }
 }
 
-// An open delivery is listed under everyone who has a place or an offer on it.
-pub data DeliveryIndexes { holder: store.Index<Text> }
+// An open delivery is listed under everyone who has a place or an offer on it, and a logged one
+// under its passage.
+pub data DeliveryIndexes { holder: store.Index<Text>, passage: store.Index<Text> }
 
 pub DeliveryIndexes is store.Indexes<Text, Delivery> {
   fn add_keys(edit self, _id: Text, delivery: Delivery) {
@@ -83,6 +84,11 @@ pub DeliveryIndexes is store.Indexes<Text, Delivery> {
         == ((old @holder).has(id) or (delivery.stage is :open and delivery.is_held_by(id)))
     }
 
+    claim every id: Text {
+      @passage.has(id) == ((old @passage).has(id) or delivery.stage == :logged(id))
+    }
+
+    if delivery.stage is :logged(passage_id) { @passage.add(passage_id) }
     if delivery.stage is not :open { return }
     for place in delivery.places {
       if place.holder.sailor_id() is some(sailor_id) { @holder.add(sailor_id) }
@@ -293,7 +299,7 @@ pub State is saved_state.Stored {
     proved require kept_closed
 
     kept_skipper = tx.keeps_rule(
-      "only its skipper logs a delivery, as a new passage",
+      "only its skipper logs a delivery, as a passage that they have confirmed",
       delivery_rules.only_skipper_logs(before, after, actor),
     )
     proved require kept_skipper
@@ -382,6 +388,12 @@ pub State is saved_state.Stored {
       delivery_rules.no_double_booking(before, after),
     )
     proved require kept_bookings
+
+    kept_links = checks.keeps_rule(
+      "no passage belongs to two deliveries",
+      delivery_rules.one_delivery_each(before, after),
+    )
+    proved require kept_links
 
     checks.guard_rule(
       "only an open delivery has offers, and only for people in the firm",

@@ -614,8 +614,8 @@ test "restoring a delivery can't double-book its crew" {
     == "nobody has accepted two open deliveries at once"
 }
 
-test "only its skipper logs a delivery, as a new passage" {
-  rule = "only its skipper logs a delivery, as a new passage"
+test "only its skipper logs a delivery, as a passage that they have confirmed" {
+  rule = "only its skipper logs a delivery, as a passage that they have confirmed"
   expect broken_by("ann", db => {
     log_as_ann(edit db, "1969-12-30", "1970-01-01")
     alter(edit db, it => { it = it.closed(:logged("new")) })
@@ -627,7 +627,24 @@ test "only its skipper logs a delivery, as a new passage" {
     alter(edit db, it => { it = it.closed(:logged("new")) })
   }) == rule
 
-  expect broken_by("ann", db => alter(edit db, it => {
-    it = it.closed(:logged(each("north", "new")))
-  })) == rule
+  expect broken_by("ann", db => log_south_as(edit db, "north")) is none
+  expect broken_by("ann", db => log_south_as(edit db, "new")) == rule
+  expect broken_by("cy", db => log_south_as(edit db, "north")) == rule
+
+  var before = sample()
+  before.passages.put("next", Passage { ..passage_on("1969-12-30", "1970-01-01"), logger_id: "bo" })
+  before.berths.put(("next", "bo"), Berth { is_confirmed: true })
+  before.berths.put(("next", "ann"), Berth { is_confirmed: false })
+  expect broken_from(before, "ann", db => log_south_as(edit db, "next")) == rule
+}
+
+fn log_south_as(edit db: State, passage_id: Str) {
+  alter(edit db, it => { it = it.closed(:logged(passage_id)) })
+}
+
+test "no passage belongs to two deliveries" {
+  var before = sample()
+  before.deliveries.put("earlier", south([:accepted("ann")]).closed(:logged("north")))
+  expect broken_from(before, "ann", db => log_south_as(edit db, "north"))
+    == "no passage belongs to two deliveries"
 }

@@ -166,6 +166,14 @@ def change_and_log(manager, skipper, delivery, planned):
     assert len(manager.call("passage_views/one", id=passage)["crew"]) == PLACES
 
 
+def choose_a_passage(skipper, delivery, planned):
+    year = planned | {"departed": "2020-01-01", "arrived": "2020-12-31"}
+    passages = skipper.timed("arrivals/clashing", voyage=year)
+    assert len(passages) == 3 * CREW_SIZE
+    skipper.timed("arrivals/link", id=delivery, seen=0, chosen=passages[0])
+    assert skipper.call("arrivals/clashing", voyage=year) == passages[1:]
+
+
 def build_the_firm():
     manager = signed_in("manager")
     sailors = invite_everyone(manager)
@@ -187,9 +195,10 @@ def build_the_firm():
     deliveries = [crew_a_delivery(manager, crew, number) for number in range(DELIVERIES)]
     cancel_and_restore(manager, deliveries[0][0])
     change_and_log(manager, crew[0], *deliveries[-1])
-    assert len(crew[0].timed("home/agenda")["deliveries"]) == DELIVERIES - 1
+    choose_a_passage(crew[0], *deliveries[-2])
+    assert len(crew[0].timed("home/agenda")["deliveries"]) == DELIVERIES - 2
     ending = manager.call("appointments/decision", sailor_id=sailors[0].id)["choices"][0]
-    assert len(ending["endangered"]) == PLACES * (DELIVERIES - 1)
+    assert len(ending["endangered"]) == PLACES * (DELIVERIES - 2)
     appoint(manager, sailors[0], None)
     assert ocean_skippers(manager) == 1
     return manager, sailors[0]
@@ -199,10 +208,10 @@ def restore_the_firm(manager, senior):
     assert ocean_skippers(manager) == 1
     lines = manager.timed("logbook/page")["lines"]
     assert [it["sailor"]["name"] for it in lines if it["is_invitation_deleted"]] == ["Ann Smit"] * 2
-    assert len(manager.timed("home/agenda")["at_risk"]) == DELIVERIES - 1
+    assert len(manager.timed("home/agenda")["at_risk"]) == DELIVERIES - 2
     appoint(manager, senior, "ocean_skipper")
     assert ocean_skippers(manager) == SAILORS
-    assert standings(manager) == ["ready"] * (DELIVERIES - 1) + ["logged"]
+    assert standings(manager) == ["ready"] * (DELIVERIES - 2) + ["logged"] * 2
 
 
 people = serve(build_the_firm)
