@@ -4,7 +4,10 @@ import calls { Seen }
 import server/scenarios
 import ../share/level { Level }
 import ./appointments
-import ./firm { appoint_as, Hand, hand, signed_in_hand, the_manager, up_to_date, voyage }
+import ./firm {
+  appoint_as, delete_passage, Hand, hand, log_passage, signed_in_hand, the_manager, up_to_date,
+  voyage,
+}
 import ./fleet { Job, let_back_in, mark_as_left, plan_job, run_of }
 import ./home
 import ./main { play }
@@ -55,6 +58,10 @@ data Member { hand: Hand, rank: Int = 0, has_left: Bool = false }
 
 data Model { manager: Hand, members: List<Member>, trips: List<Trip> = [] }
 
+// Which passage is chosen as a delivery's: one that the holder has just logged, one that only names
+// them, or that of a delivery which is logged already.
+type Choice = own | unconfirmed | taken
+
 // Whoever holds the place answers, gives up and logs, so that most of these can work.
 type Act =
   | offer(Seat)
@@ -67,6 +74,7 @@ type Act =
   | add(Level?)
   | change(Run)
   | end(by_logging: Bool)
+  | link(Choice)
   | restore
 
 type Step =
@@ -125,7 +133,8 @@ fn Model.allows(self, trip: Trip, at: Int, act: Act) -> Bool {
     :add(_) => trip.spots.size < 8
     :change(run) => run.needs_asking_after(trip.run) or @is_crew_free(trip, run)
     :restore => trip.ended_as == :canceled and @is_crew_free(trip, trip.run)
-    :end(true) =>
+    :link(:unconfirmed | :taken) => false
+    :end(true) | :link(:own) =>
       at == 0 and spot.is_accepted and spot.seat is some(seat) and not @members[seat].has_left
   }
 }
@@ -187,6 +196,10 @@ fn Model.do(edit self, index: Int, at: Int, act: Act) {
       job.restore()
       trip.ended_as = none
     }
+    :link(choice) => {
+      @link(index, holder, choice)
+      trip.ended_as = :logged
+    }
     :end(true) => {
       job.log(holder, sailed(index))
       trip.ended_as = :logged
@@ -197,6 +210,20 @@ fn Model.do(edit self, index: Int, at: Int, act: Act) {
   }
 
   @trips[index] = trip
+}
+
+fn Model.link(self, index: Int, holder: Hand, choice: Choice) {
+  job = @trips[index].job
+  if choice is :taken and @trips.first_where(it => it.ended_as == :logged) is some(other) {
+    return job.link(holder, other.job.card().passage_id else panic("it has no link"))
+  }
+
+  logger = if choice is :own { copy holder } else { copy @manager }
+  id = log_passage(logger, [holder], sailed(index))
+  job.link(holder, id) catch refusal {
+    delete_passage(logger, id)
+    fail refusal
+  }
 }
 
 fn Model.attempt(edit self, slot: Int, place: Slot, act: Act) {
@@ -303,14 +330,19 @@ fn Model.expect_same_screens(self) {
   }
 }
 
-// These give the drawn steps something to take apart. The first delivery is logged, and the second
-// is canceled, with a crew who then accept others at the same time.
+// These give the drawn steps something to take apart. The first two deliveries are logged, and the
+// third is canceled, with a crew who then accept others at the same time.
 const opening: [Step] = [
   :appoint(0, :ocean_skipper),
   :appoint(1, :coastal_skipper),
   :plan(:apart),
   :on_last(0, :offer_and_accept(1)),
   :on_last(0, :end(true)),
+  :plan(:apart),
+  :on_last(0, :offer_and_accept(1)),
+  :on_last(0, :link(:taken)),
+  :on_last(0, :link(:unconfirmed)),
+  :on_last(0, :link(:own)),
   :plan(:elsewhere),
   :on_last(1, :offer_and_accept(2)),
   :on_last(0, :end(false)),
