@@ -1,6 +1,8 @@
 // A table's search goes by what its rows show.
-import test_tabs { BrowserTab, css }
+import test_tabs { BrowserTab, css, open_blank_tab }
+import text_search
 import server/scenarios { wait }
+import ./account { joined, sign_in_by_form }
 import ./firm { up_to_date }
 import ./fleet { crewed_petrel, mark_as_left }
 import ./main { play }
@@ -43,6 +45,58 @@ test "a search finds a status, a level or a date as it's shown" with scenarios, 
     for words in ["Mar 24", "Mar 10", "At risk"] {
       search(tab, words)
       expect tab.texts(css("tbody a")) == ["Petrel"]
+    }
+  })
+}
+
+// What each row shows, apart from its buttons and its avatar's initials.
+fn rows_of(tab: BrowserTab) -> List<Text> {
+  var rows = List<Text>()
+  for at, whole in tab.texts(css("tbody tr:has(.two-lines)")) {
+    row = "tbody tr:nth-child({at + 1})"
+    var shown = whole
+    for left_out in tab.texts(css("{row} button, {row} .avatar")) {
+      shown = shown.replace(left_out, "")
+    }
+
+    rows.push(shown)
+  }
+
+  rows
+}
+
+// The rows have these, or have them in their buttons, and some that do don't show them.
+const unshown: [Str] = [
+  "active", "Town", "true", "false", "none", "at_risk", "ocean_skipper", "Make", "Change",
+]
+
+test "each word in any table finds the rows that show it, and no others" with scenarios, test_tabs {
+  set_time_limit(5m)
+  play(() => {
+    _ = (firm_with_changes(), joined("Wes"))
+    address =
+      each("/people", "/crew?with_leavers=true", "/appointments", "/passages", "/deliveries")
+
+    // It's the day before there, and an appointment shows its date in Cape Town.
+    tab = open_blank_tab()
+    tab.set_time_zone("Pacific/Honolulu")
+    tab.visit(address)
+    sign_in_by_form(tab, "manager", "a-password")
+    rows = rows_of(tab)
+    words = Set.of(
+      rows.flat_map(row => row.words().list().map(it => Text(it)))
+        + (unshown + ["Feb"]).map(it => Text(it))
+    )
+    for word in words {
+      search(tab, word)
+      (showing, listed) = (rows.filter(row => text_search.contains(row, word)), rows_of(tab))
+
+      // Digits may also find a date as 2027-03-10, or a number without its comma.
+      if word.bytes.any(it => it.is_digit()) {
+        expect (word, showing.filter(row => not listed.has(row))) == (word, [])
+      } else {
+        expect (word, listed) == (word, showing)
+      }
     }
   })
 }
