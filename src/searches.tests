@@ -42,7 +42,7 @@ test "a search finds a status, a level or a date as it's shown" with scenarios, 
     expect found(tab, "Unrated") == ["Ann", "Marike"]
     expect found(tab, "Appointed") == ["Pieter", "Thandi", "Yusuf"]
     tab.visit("/deliveries")
-    for words in ["Mar 24", "Mar 10", "At risk"] {
+    for words in ["Mar 24", "Mar 10", "At risk", "2027-03-10"] {
       search(tab, words)
       expect tab.texts(css("tbody a")) == ["Petrel"]
     }

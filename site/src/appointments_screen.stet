@@ -1,25 +1,32 @@
 // The appointments that every level rests on. Everyone can read them, and managers change them.
+import fields
 import extra/data_table { DataTable }
 import ../../src/account
-import ../../src/appointments
+import ../../src/appointments { AppointmentRow }
 import ../../src/roll { Sailor }
 import ./appointment_dialog { AppointmentDialog }
 import ./layout { Shell }
 import ./parts { day_of, LevelTag, SailorLink, SailorPicker }
 
+// The search reads a row's fields, so the words that a cell makes up are fields too.
+data Row { saved: AppointmentRow, day: Text, by_whom: Text }
+
+Row is fields.Fields
+
 view AppointmentsScreen() at "/appointments" in Shell {
   live me = await Server.account.me()
-  live rows = await Server.appointments.list()
+  live all = await Server.appointments.list()
+  live rows = @all.map(it => Row { saved: it, day: day_of(it.made_at), by_whom: "by {it.manager}" })
   var appointing: Sailor? = none
   live columns = [
-    data_table.column("sailor.name", "Sailor", cell_class: "wrap", also_shows: ["reason"]),
-    data_table.column("level", "Appointed as"),
-    data_table.column("made_at", "Appointed", also_shows: ["manager"]),
-    data_table.column("dependents", "Levels that rest on it"),
+    data_table.column("saved.sailor.name", "Sailor", cell_class: "wrap", also_shows: ["saved.reason"]),
+    data_table.column("saved.level", "Appointed as"),
+    data_table.column("saved.made_at", "Appointed", searchable: false, also_shows: ["day", "by_whom"]),
+    data_table.column("saved.dependents", "Levels that rest on it"),
     data_table.actions_column("Change", width: 110),
   ]
   live table =
-    data_table.table(@rows, row => row.sailor.id, @columns, default_sort: "-level,sailor.name")
+    data_table.table(@rows, row => row.saved.sailor.id, @columns, default_sort: "-saved.level,saved.sailor.name")
 
   <title>"Appointments"</title>
   <header>
@@ -38,19 +45,19 @@ view AppointmentsScreen() at "/appointments" in Shell {
   >
     view cell(row, field) {
       match field {
-        "sailor.name" => <div class="two-lines">
-          <SailorLink sailor={row.sailor}/><small>{row.reason}</small>
+        "saved.sailor.name" => <div class="two-lines">
+          <SailorLink sailor={row.saved.sailor}/><small>{row.saved.reason}</small>
         </div>
-        "level" => <LevelTag level={row.level}/>
-        "made_at" => <div class="two-lines">
-          {day_of(row.made_at)}<small>"by {row.manager}"</small>
+        "saved.level" => <LevelTag level={row.saved.level}/>
+        "saved.made_at" => <div class="two-lines">
+          {row.day}<small>{row.by_whom}</small>
         </div>
-        "dependents" => "{row.dependents}"
-        else => if row.may_change {
+        "saved.dependents" => "{row.saved.dependents}"
+        else => if row.saved.may_change {
           <button
             class="small ghost"
-            aria-label="Change {row.sailor.name}'s appointment"
-            on.click={@appointing = row.sailor}
+            aria-label="Change {row.saved.sailor.name}'s appointment"
+            on.click={@appointing = row.saved.sailor}
           >
             "Change"
           </button>

@@ -1,32 +1,49 @@
 // Everyone in the firm, for choosing a crew.
 import avatar { Avatar }
+import fields
 import locale
 import extra/data_table { DataTable, FilterOption }
 import ../../share/level { Level }
 import ../../src/crew { CrewRow }
 import ./layout { Shell }
-import ./parts { LevelTag }
+import ./parts { LevelTag, title_of }
+
+// The search reads a row's fields, so the words that a cell makes up are fields too.
+data Row { sailor: CrewRow, note: Text, level_words: Text, last_arrival: Text }
+
+Row is fields.Fields
+
+const appointed = "Appointed"
+
+fn Row.new(sailor: CrewRow) -> Row {
+  Row {
+    sailor,
+    note: if sailor.has_left { "Has left the firm" } else { sailor.home_port },
+    level_words: "{title_of(sailor.level)} {if sailor.is_appointed { appointed } else { "" }}",
+    last_arrival: sailor.last_arrived.map(day => locale.date(day)) else "None yet",
+  }
+}
 
 view CrewScreen(edit with_leavers: Bool = false) at "/crew" in Shell {
   live everyone = await Server.crew.list()
-  live rows = @everyone.filter(row => @with_leavers or not row.has_left)
+  live rows = @everyone.filter(row => @with_leavers or not row.has_left).map(it => Row(it))
   live levels =
     Level.all.reversed().map(level => FilterOption { value: level.name, label: level.title })
   live columns = [
-    data_table.column("name", "Sailor", also_shows: ["home_port"]),
-    data_table.column("level", "Level", options: @levels),
-    data_table.column("miles", "Miles"),
-    data_table.column("passages", "Passages"),
-    data_table.column("last_arrived", "Last arrival"),
+    data_table.column("sailor.name", "Sailor", also_shows: ["note"]),
+    data_table.column("sailor.level", "Level", options: @levels, searchable: false, also_shows: ["level_words"]),
+    data_table.column("sailor.miles", "Miles"),
+    data_table.column("sailor.passages", "Passages"),
+    data_table.column("sailor.last_arrived", "Last arrival", also_shows: ["last_arrival"]),
   ]
-  live table = data_table.table(@rows, row => row.id, @columns, default_sort: "-level,name")
+  live table = data_table.table(@rows, row => row.sailor.id, @columns, default_sort: "-sailor.level,sailor.name")
 
   <title>"Crew"</title>
   <hgroup><h1>"Crew"</h1><p>"Open a profile to see the references behind a level."</p></hgroup>
   <dl class="stats">
     for level in Level.all.reversed() {
       <div>
-        <dt><LevelTag level={level}/></dt><dd>"{@rows.count(row => row.level == level)}"</dd>
+        <dt><LevelTag level={level}/></dt><dd>"{@rows.count(row => row.sailor.level == level)}"</dd>
       </div>
     }
   </dl>
@@ -42,23 +59,22 @@ view CrewScreen(edit with_leavers: Bool = false) at "/crew" in Shell {
   </DataTable>
 }
 
-view Cell(row: CrewRow, field: Text) {
+view Cell(row: Row, field: Text) {
+  sailor = row.sailor
   match field {
-    "name" => <div class="row who">
-      <Avatar name={row.name}/>
+    "sailor.name" => <div class="row who">
+      <Avatar name={sailor.name}/>
       <div class="two-lines">
-        <a class="row-link" href="/crew/{row.id}">{row.name}</a>
-        <small>
-          {if row.has_left { "Has left the firm" } else { row.home_port }}
-        </small>
+        <a class="row-link" href="/crew/{sailor.id}">{sailor.name}</a>
+        <small>{row.note}</small>
       </div>
     </div>
-    "level" => <span class="row">
-      <LevelTag level={row.level}/>
-      if row.is_appointed { <span class="badge">"Appointed"</span> }
+    "sailor.level" => <span class="row">
+      <LevelTag level={sailor.level}/>
+      if sailor.is_appointed { <span class="badge">{appointed}</span> }
     </span>
-    "miles" => "{row.miles.with_commas()}"
-    "passages" => "{row.passages}"
-    else => "{row.last_arrived.map(day => locale.date(day)) else "None yet"}"
+    "sailor.miles" => "{sailor.miles.with_commas()}"
+    "sailor.passages" => "{sailor.passages}"
+    else => "{row.last_arrival}"
   }
 }

@@ -1,29 +1,34 @@
 // The firm's deliveries, and the form for planning one.
 import drafts
 import editing { Draft }
+import fields
 import icons { Icon }
 import router
 import extra/data_table { DataTable }
 import ../../share/places { max_places }
 import ../../src/account
 import ../../src/deliveries { Plan }
-import ../../src/delivery_views
+import ../../src/delivery_views { DeliveryRow }
 import ./delivery_parts { dates, need_of, needs_for, place_name, StandingWord }
 import ./layout { Shell }
 import ./passage_parts { route, VoyageFields }
 
+// The search reads a row's fields, so the words that a cell makes up are fields too.
+data Row { delivery: DeliveryRow, route: Text, dates: Text }
+
+Row is fields.Fields
+
 view DeliveriesScreen() at "/deliveries" in Shell {
   live me = await Server.account.me()
-  live rows = await Server.delivery_views.list()
+  live all = await Server.delivery_views.list()
+  live rows = @all.map(it => Row { delivery: it, route: route(it.voyage), dates: dates(it.voyage) })
   live columns = [
-    data_table.column("voyage.yacht", "Delivery", also_shows: [
-      "voyage.origin", "voyage.destination",
-    ]),
-    data_table.column("voyage.departed", "Dates"),
-    data_table.column("crew", "Accepted crew", sortable: false, cell_class: "wrap"),
-    data_table.column("standing", "Status"),
+    data_table.column("delivery.voyage.yacht", "Delivery", also_shows: ["route"]),
+    data_table.column("delivery.voyage.departed", "Dates", also_shows: ["dates", "delivery.voyage.arrived"]),
+    data_table.column("delivery.crew", "Accepted crew", sortable: false, cell_class: "wrap"),
+    data_table.column("delivery.standing", "Status"),
   ]
-  live table = data_table.table(@rows, row => row.id, @columns)
+  live table = data_table.table(@rows, row => row.delivery.id, @columns)
 
   <title>"Deliveries"</title>
   <header>
@@ -38,13 +43,13 @@ view DeliveriesScreen() at "/deliveries" in Shell {
   <DataTable table={@table} label="Deliveries" empty="No delivery has been planned yet.">
     view cell(row, field) {
       match field {
-        "voyage.yacht" => <div class="two-lines">
-          <a class="row-link" href="/deliveries/{row.id}">{row.voyage.yacht}</a>
-          <small>{route(row.voyage)}</small>
+        "delivery.voyage.yacht" => <div class="two-lines">
+          <a class="row-link" href="/deliveries/{row.delivery.id}">{row.delivery.voyage.yacht}</a>
+          <small>{row.route}</small>
         </div>
-        "voyage.departed" => "{dates(row.voyage)}"
-        "crew" => "{row.crew}"
-        else => <StandingWord standing={row.standing}/>
+        "delivery.voyage.departed" => "{row.dates}"
+        "delivery.crew" => "{row.delivery.crew}"
+        else => <StandingWord standing={row.delivery.standing}/>
       }
     }
   </DataTable>

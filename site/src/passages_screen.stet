@@ -1,6 +1,7 @@
 // The firm's passages, and the form for logging one.
 import drafts
 import editing { Draft }
+import fields
 import icons { Icon }
 import locale
 import router
@@ -8,25 +9,30 @@ import text_search
 import extra/data_table { DataTable }
 import widgets/combobox
 import ../../src/crew
-import ../../src/passage_views
+import ../../src/passage_views { PassageRow }
 import ../../src/passages
 import ../../src/rows { Voyage }
 import ./layout { Shell }
 import ./parts { as_shown }
 import ./passage_parts { route, VoyageFields }
 
+// The search reads a row's fields, so the words that a cell makes up are fields too.
+data Row { passage: PassageRow, route: Text }
+
+Row is fields.Fields
+
 view PassagesScreen(edit only_mine: Bool = false) at "/passages" in Shell {
   live all = await Server.passage_views.list()
-  live rows = @all.filter(row => row.is_mine or not @only_mine)
+  live rows = @all.filter(row => row.is_mine or not @only_mine).map(it => Row { passage: it, route: route(it.voyage) })
   live columns = [
-    data_table.column("voyage.destination", "Passage", also_shows: [
-      "voyage.origin", "voyage.yacht",
+    data_table.column("passage.voyage.destination", "Passage", also_shows: [
+      "route", "passage.voyage.yacht",
     ]),
-    data_table.column("crew", "Confirmed crew", sortable: false, cell_class: "wrap"),
-    data_table.column("voyage.arrived", "Arrived"),
-    data_table.column("voyage.miles", "Miles"),
+    data_table.column("passage.crew", "Confirmed crew", sortable: false, cell_class: "wrap"),
+    data_table.column("passage.voyage.arrived", "Arrived"),
+    data_table.column("passage.voyage.miles", "Miles"),
   ]
-  live table = data_table.table(@rows, row => row.id, @columns, default_sort: "-voyage.arrived")
+  live table = data_table.table(@rows, row => row.passage.id, @columns, default_sort: "-passage.voyage.arrived")
 
   <title>"Passages"</title>
   <header>
@@ -42,13 +48,13 @@ view PassagesScreen(edit only_mine: Bool = false) at "/passages" in Shell {
     }
     view cell(row, field) {
       match field {
-        "voyage.destination" => <div class="two-lines">
-          <a class="row-link" href="/passages/{row.id}">{route(row.voyage)}</a>
-          <small>{row.voyage.yacht}</small>
+        "passage.voyage.destination" => <div class="two-lines">
+          <a class="row-link" href="/passages/{row.passage.id}">{row.route}</a>
+          <small>{row.passage.voyage.yacht}</small>
         </div>
-        "crew" => "{row.crew}"
-        "voyage.arrived" => "{locale.date(row.voyage.arrived)}"
-        else => "{row.voyage.miles.with_commas()}"
+        "passage.crew" => "{row.passage.crew}"
+        "passage.voyage.arrived" => "{locale.date(row.passage.voyage.arrived)}"
+        else => "{row.passage.voyage.miles.with_commas()}"
       }
     }
   </DataTable>

@@ -1,6 +1,7 @@
 // The manager's list of accounts. For anyone else the query is refused, and they get the error
 // page.
 import calls
+import fields
 import extra/data_table { DataTable }
 import widgets/dialog
 import widgets/toasts
@@ -9,17 +10,23 @@ import ../../src/roles { Role }
 import ./layout { Field, Shell }
 import ./parts { as_shown }
 
+// The search reads a row's fields, so the words that a cell makes up are fields too.
+data Row { person: Account, status_word: Text }
+
+Row is fields.Fields
+
 view PeopleScreen() at "/people" in Shell {
   live everyone = await Server.people.list()
   live revision = await Server.people.revision()
+  live rows = @everyone.map(person => Row { person, status_word: status_word(person) })
   live columns = [
-    data_table.column("name", "Name", also_shows: ["email"]),
-    data_table.column("role", "Role"),
-    data_table.column("status", "Status"),
+    data_table.column("person.name", "Name", also_shows: ["person.email"]),
+    data_table.column("person.role", "Role"),
+    data_table.column("person.status", "Status", searchable: false, also_shows: ["status_word"]),
     data_table.actions_column("Actions", width: 330),
   ]
   live table =
-    data_table.table(@everyone, person => person.id, @columns, default_sort: "status,name")
+    data_table.table(@rows, row => row.person.id, @columns, default_sort: "person.status,person.name")
 
   <title>"People"</title>
   <hgroup>
@@ -30,26 +37,32 @@ view PeopleScreen() at "/people" in Shell {
   </hgroup>
   <InviteForm revision={@revision}/>
   <DataTable table={@table} label="People">
-    view cell(person, field) {
+    view cell(row, field) {
+      person = row.person
       match field {
-        "name" => <div class="two-lines">{person.name} <small>{person.email}</small></div>
-        "role" => {
+        "person.name" => <div class="two-lines">{person.name} <small>{person.email}</small></div>
+        "person.role" => {
           if person.role is :manager { "Manager" } else { "Sailor" }
         }
-        "status" => <StatusWord person={person}/>
+        "person.status" => <StatusWord person={person}/>
         else => if person.may_change { <AccountButtons person={person}/> }
       }
     }
   </DataTable>
 }
 
+fn status_word(person: Account) -> Text {
+  if person.status is :active and person.is_invited { "Invited" } else { person.status.label }
+}
+
 view StatusWord(person: Account) {
-  match person.status {
-    :active if person.is_invited => <span class="status primary">"Invited"</span>
-    :active => <span class="status success">{person.status.label}</span>
-    :waiting => <span class="status warning">{person.status.label}</span>
-    :turned_away | :left => <span class="status">{person.status.label}</span>
+  tone: Literal = match person.status {
+    :active => if person.is_invited { "primary" } else { "success" }
+    :waiting => "warning"
+    :turned_away | :left => ""
   }
+
+  <span class="status {tone}">{status_word(person)}</span>
 }
 
 view AccountButtons(person: Account) {
