@@ -19,14 +19,22 @@ view AppointmentsScreen() at "/appointments" in Shell {
   live rows = @all.map(it => Row { saved: it, day: day_of(it.made_at), by_whom: "by {it.manager}" })
   var appointing: Sailor? = none
   live columns = [
-    data_table.column("saved.sailor.name", "Sailor", cell_class: "wrap", also_shows: ["saved.reason"]),
+    data_table.column("saved.sailor.name", "Sailor", cell_class: "wrap", also_shows: [
+      "saved.reason",
+    ]),
     data_table.column("saved.level", "Appointed as"),
-    data_table.column("saved.made_at", "Appointed", searchable: false, also_shows: ["day", "by_whom"]),
+    data_table.column("saved.made_at", "Appointed", searchable: false, also_shows: [
+      "day", "by_whom",
+    ]),
     data_table.column("saved.dependents", "Levels that rest on it"),
     data_table.actions_column("Change", width: 110),
   ]
-  live table =
-    data_table.table(@rows, row => row.saved.sailor.id, @columns, default_sort: "-saved.level,saved.sailor.name")
+  live table = data_table.table(
+    @rows,
+    row => row.saved.sailor.id,
+    @columns,
+    default_sort: "-saved.level,saved.sailor.name",
+  )
 
   <title>"Appointments"</title>
   <header>

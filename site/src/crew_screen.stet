@@ -31,12 +31,19 @@ view CrewScreen(edit with_leavers: Bool = false) at "/crew" in Shell {
     Level.all.reversed().map(level => FilterOption { value: level.name, label: level.title })
   live columns = [
     data_table.column("sailor.name", "Sailor", also_shows: ["note"]),
-    data_table.column("sailor.level", "Level", options: @levels, searchable: false, also_shows: ["level_words"]),
+    data_table.column("sailor.level", "Level", options: @levels, searchable: false, also_shows: [
+      "level_words",
+    ]),
     data_table.column("sailor.miles", "Miles"),
     data_table.column("sailor.passages", "Passages"),
     data_table.column("sailor.last_arrived", "Last arrival", also_shows: ["last_arrival"]),
   ]
-  live table = data_table.table(@rows, row => row.sailor.id, @columns, default_sort: "-sailor.level,sailor.name")
+  live table = data_table.table(
+    @rows,
+    row => row.sailor.id,
+    @columns,
+    default_sort: "-sailor.level,sailor.name",
+  )
 
   <title>"Crew"</title>
   <hgroup><h1>"Crew"</h1><p>"Open a profile to see the references behind a level."</p></hgroup>
@@ -61,6 +68,7 @@ view CrewScreen(edit with_leavers: Bool = false) at "/crew" in Shell {
 
 view Cell(row: Row, field: Text) {
   sailor = row.sailor
+
   match field {
     "sailor.name" => <div class="row who">
       <Avatar name={sailor.name}/>

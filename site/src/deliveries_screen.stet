@@ -24,7 +24,9 @@ view DeliveriesScreen() at "/deliveries" in Shell {
   live rows = @all.map(it => Row { delivery: it, route: route(it.voyage), dates: dates(it.voyage) })
   live columns = [
     data_table.column("delivery.voyage.yacht", "Delivery", also_shows: ["route"]),
-    data_table.column("delivery.voyage.departed", "Dates", also_shows: ["dates", "delivery.voyage.arrived"]),
+    data_table.column("delivery.voyage.departed", "Dates", also_shows: [
+      "dates", "delivery.voyage.arrived",
+    ]),
     data_table.column("delivery.crew", "Accepted crew", sortable: false, cell_class: "wrap"),
     data_table.column("delivery.standing", "Status"),
   ]

@@ -23,7 +23,9 @@ Row is fields.Fields
 
 view PassagesScreen(edit only_mine: Bool = false) at "/passages" in Shell {
   live all = await Server.passage_views.list()
-  live rows = @all.filter(row => row.is_mine or not @only_mine).map(it => Row { passage: it, route: route(it.voyage) })
+  live rows = @all
+    .filter(row => row.is_mine or not @only_mine)
+    .map(it => Row { passage: it, route: route(it.voyage) })
   live columns = [
     data_table.column("passage.voyage.destination", "Passage", also_shows: [
       "route", "passage.voyage.yacht",
@@ -32,7 +34,12 @@ view PassagesScreen(edit only_mine: Bool = false) at "/passages" in Shell {
     data_table.column("passage.voyage.arrived", "Arrived"),
     data_table.column("passage.voyage.miles", "Miles"),
   ]
-  live table = data_table.table(@rows, row => row.passage.id, @columns, default_sort: "-passage.voyage.arrived")
+  live table = data_table.table(
+    @rows,
+    row => row.passage.id,
+    @columns,
+    default_sort: "-passage.voyage.arrived",
+  )
 
   <title>"Passages"</title>
   <header>

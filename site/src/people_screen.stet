@@ -25,8 +25,12 @@ view PeopleScreen() at "/people" in Shell {
     data_table.column("person.status", "Status", searchable: false, also_shows: ["status_word"]),
     data_table.actions_column("Actions", width: 330),
   ]
-  live table =
-    data_table.table(@rows, row => row.person.id, @columns, default_sort: "person.status,person.name")
+  live table = data_table.table(
+    @rows,
+    row => row.person.id,
+    @columns,
+    default_sort: "person.status,person.name",
+  )
 
   <title>"People"</title>
   <hgroup>
