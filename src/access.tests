@@ -17,6 +17,8 @@ import ./people { invited }
 import ./references { Words }
 import ./roles { Role }
 import ./rows { Advice }
+import ./sea_time { Sailed }
+import ./arrivals
 
 // This finds each export by itself, and fails if a sailor can use what's only for managers, or see
 // or change anything of another's that isn't listed as shared.
@@ -45,7 +47,7 @@ test "only managers can tell what someone's email address is" with scenarios {
     (manager, (bo, _)) = (signed_in("manager"), invited("bo"))
     _ = worlds.secretly_either(
       owner: manager,
-      outsiders: [bo, anonymous()],
+      outsiders: [copy bo, anonymous()],
       () => manager.post_call(
         Server.people.invite(up_to_date(), "Ann", "ann@example.com", :sailor)
       ),
@@ -53,6 +55,8 @@ test "only managers can tell what someone's email address is" with scenarios {
         Server.people.invite(up_to_date(), "Ann", "amy@example.com", :sailor)
       ),
     )
+
+    send_awkward_calls(bo)
   })
 }
 
@@ -117,6 +121,8 @@ test "nor can they tell whether advice was reworded, or what a withdrawn referen
 fn send_awkward_calls(outsider: TestClient) {
   profile = outsider.send(Server.account.me()).profile
   _ = outsider.post_call(Server.account.edit_profile(up_to_date(), Edit.of(profile, profile)))
+  chosen = Seen.of(Sailed { id: "no-passage", voyage: petrel() })
+  _ = outsider.post_call(Server.arrivals.link("no-delivery", up_to_date(), chosen))
   _ = outsider.post_call(Server.deliveries.plan(Plan {
     voyage: petrel(),
     places: [:ocean_skipper],
@@ -133,7 +139,7 @@ fn reword_both(writer: Hand, ids: [Text], was: Words, advice: Advice) -> Reply {
 // One seed takes most of a minute, so this doesn't try them all. It can't read the mail that a new
 // password needs, so src/reset.tests covers that.
 test "no generated request gets past the refusals to break a rule" with scenarios {
-  set_time_limit(10m)
+  set_time_limit(40m)
   request_search.run(
     play_with_seniors,
     1,

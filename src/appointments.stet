@@ -74,9 +74,9 @@ export mutation set(
     fail calls.invalid("{person.profile.name} has left, so this appointment can only be ended.")
   }
 
-  current = decision_about(db, viewer, sailor_id)
-  revisions.decide(edit db, :appointment(sailor_id), Seen.of(seen.value.revision))
-  seen.check_unchanged(current)
+  revision = seen.value.revision
+  revisions.decide(edit db, :appointment(sailor_id), Seen.of(revision))
+  seen.check_unchanged(Decision { ..decision_about(db, viewer, sailor_id), revision })
   before = levels.awards(db)
   if level is some(given) {
     appointment = Appointment { level: given, reason, manager_id: tx.user_id, made_at: tx.now }

@@ -4,7 +4,7 @@ import time
 import server/scenarios { TestClient }
 import ../share/level { Level }
 import ./account { signed_in }
-import ./appointments
+import ./appointments { Decision }
 import ./crew
 import ./passage_views
 import ./passages
@@ -38,7 +38,8 @@ pub fn appoint(sailor: Hand, level: Level?, reason: Str = "") {
 }
 
 pub fn appoint_as(manager: TestClient, sailor: Hand, level: Level?, reason: Str = "") {
-  decision = manager.send(Server.appointments.decision(sailor.id))
+  shown = manager.send(Server.appointments.decision(sailor.id))
+  decision = Decision { ..shown, revision: up_to_date().value }
   manager.send(Server.appointments.set(Seen.of(decision), level, reason))
 }
 

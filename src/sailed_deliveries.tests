@@ -252,11 +252,12 @@ fn skippered(manager: Hand, skipper: Hand) -> Job {
 
 test "whatever a skipper has sailed, Log delivery works, or offers just the passages that could be it" (
   earlier: [(Days, Part); 3],
+  days: Days,
   pick: u8,
 ) with scenarios, test_tabs {
   set_time_limit(2m)
   play(() => {
-    (manager, ann, days) = (the_manager(), hand("Ann", :ocean_skipper), each(Days.all))
+    (manager, ann) = (the_manager(), hand("Ann", :ocean_skipper))
     made = sail_before(manager, ann, earlier)
     clashes = made.filter(it => it.part is not :only_named and it.days.clashes_with(days))
     choices = clashes
