@@ -1,9 +1,14 @@
 # Notes
 
 ## Open questions
-- What should Restore do if one of the crew has since accepted another open delivery at the same time? Giving their place back would double-book them, so it's refused, naming the sailor and the other yacht. It works once they're off that delivery, or it has been moved, canceled or logged. The other choice is to restore it without that sailor.
+- Should a slow Plan a delivery or Add a place be refused, if the manager has meanwhile made one like it and then canceled or removed that? Two deliveries or places can be alike, so each press is taken to be about a new one. It's saved, and the canceled or removed one stays so.
+- Should a skipper be able to come off a shipmate's passage once she has chosen it as her delivery's? She can, under the usual rules, and the delivery stays Logged. The other choice is to hold her to it, as a reference does.
 
 ## Rules that always hold
+
+### Late presses
+- A late press never undoes a later decision about the same thing. It's refused if that thing has changed since it was shown, even if it has changed back, or has come and gone.
+- The person is told why, and keeps what they typed. Pressing again from an up-to-date screen works, and the retry of a press whose reply was lost succeeds, once.
 
 ### Levels
 - A sailor holds the highest level that they were appointed to, or that two different qualified people support. Someone is qualified for a level if they hold it, or a higher one.
@@ -22,7 +27,6 @@
 - A passage is logged only after it has arrived, going by the date in Cape Town. A year before 1900 is refused, as a slip for one in this century.
 - Whoever logs a passage was on it, and can't come off its crew.
 - Only you can confirm that you were aboard, or take that back.
-- An "I wasn't" that was pressed while you were unconfirmed is refused if you're confirmed when it arrives.
 - Once a shipmate has confirmed a passage, it can't be deleted, and only a manager can correct it.
 - Nobody is on two passages at once, so no miles count twice. One may begin on the day that another ends.
 
@@ -37,10 +41,11 @@
 - Someone who has left, or whose invitation was deleted, has no offers.
 - An open delivery is "At risk" if anyone who has accepted has left or is no longer qualified for their place, which they keep. It's "Ready" exactly when every place is accepted by someone who is in the firm and qualified for it now. Otherwise it "Needs crew".
 - Risk never forbids a withdrawal or an appointment.
-- Only whoever has accepted the skipper's place logs a delivery. That makes one passage, under all the rules for passages, which names the others who accepted and are still in the firm.
+- Only whoever has accepted the skipper's place logs a delivery. That makes one passage, under all the rules for passages, which names the others who accepted and are still in the firm. Or else it links to a passage that she has confirmed and chosen, whoever logged it, and changes nothing about that passage or anyone's miles. The app never chooses for her.
+- No passage belongs to two deliveries.
 - A logged or canceled delivery keeps showing who had accepted. It books nobody, has no offers and never changes, except that it shows as "Canceled" once its passage is deleted, and that one which shows as "Canceled" can be restored.
 - Only a delivery that shows as "Canceled" is restored. It's then an ordinary open one, with the details and places that it had, even if its dates have passed. Offers that ended stay ended, and a deleted passage stays deleted.
-- Restoring gives back every place that had been accepted, even to someone who has left or is no longer qualified, and gives nobody any other. It's refused if it would double-book someone.
+- Restoring gives back every place that had been accepted, even to someone who has left or is no longer qualified, and gives nobody any other. It's refused if it would double-book someone, even a sailor who has left.
 - Deliveries move no level, count no miles, send no mail and add nothing to the logbook.
 
 ### Who sees and does what
@@ -57,6 +62,17 @@
 - Someone who has accepted an invitation, or joined by themselves, is never deleted.
 
 ## Other rules
+- For a late press, each of these is one thing, and a change to one doesn't stop a press about another:
+  - Someone's role, status and invitation. An invitation goes by its address, even once it has been deleted.
+  - Someone's profile.
+  - A sailor's appointment.
+  - One writer's reference for one sailor from one passage, with its words and advice.
+  - A passage's details. Its Delete is also stopped if a delivery has since been logged as it.
+  - One sailor's berth on a passage: whether they're named, and whether they've confirmed.
+  - The passage that a sailor logs for a pair of dates. A late Log a passage is refused if they've since deleted one with the same dates.
+  - A delivery, and each of its places, as below.
+- Saving a profile, a reference's words or a passage's details counts as a decision even if nothing was changed.
+- If a refused press's dialog has gone, along with its reference or passage, what was typed is quoted in a notice.
 - Anyone with a level may vouch, up to that level, and not only a skipper.
 - A reference for a level supports the lower levels too.
 - If a writer's level falls, their references stay, and count only up to the level that they hold now. If they get the level back, so do the references.
@@ -82,13 +98,15 @@
 - Someone who has left can't sign in, be appointed or be named on a new passage. Their profile stays, leaving doesn't change their level, and their references go on counting.
 - Someone who has left can still be vouched for, from a passage that they had confirmed. The first screen prompts for it, and their level can rise.
 - An invitation that's sent again has the role that was given last.
-- A manager can delete anyone who has never accepted their invitation, even if they're marked as having left, once any appointment of theirs has been ended. Delete asks first. They go from every list and passage, their link stops working, and their name and address are free. Whoever takes either inherits nothing.
+- A manager can delete anyone who has never accepted their invitation, even if they're marked as having left, once any appointment of theirs has been ended. Delete asks first. They go from every list and passage, their link stops working, and their name and address are free. Whoever takes either inherits nothing. The server keeps the address, to stop a late invitation, and never shows it.
 - The logbook keeps a deleted invitee's entries under their name, marked "invitation deleted", with no link to a profile.
 - Logged and canceled deliveries are listed after the open ones, with the latest departure first. An open one stays open after its dates have passed, until it's logged or canceled, and a manager may move it into the past.
 - Everyone in the firm sees who has been offered a place. Only managers see who is eligible. A manager can offer a place to themselves, or to an invitee who has yet to sign in.
 - Any change to the spelling of the port of departure or the destination makes it a new port.
 - An offer stays when its sailor stops being eligible, and puts nothing at risk. They can accept it once they're eligible again.
 - Whatever is pressed about a place is refused if that place has changed since it was shown, even if it has changed back. Changes to other places stop nothing, and changes to the details stop only Accept, Cancel, Restore and a form that has them.
-- Cancel and Restore ask first. Each is refused if the delivery has been restored, or its details changed, since it was shown, so a late one can't undo a newer decision.
+- Cancel and Restore ask first. They, Change details and Log delivery are refused if the delivery has been restored, or its details changed, since it was shown.
 - A logged delivery keeps the details that the manager planned, and its passage has the skipper's corrections. So one that's restored after its passage was deleted has the planned details.
-- Passages book nobody. One that clashes with a delivery only stops the skipper from logging it, or a shipmate from confirming it.
+- Passages book nobody. One that clashes with a delivery only stops the skipper from logging it as a new passage, or a shipmate from confirming that.
+- When the dates in Log delivery clash with passages that the skipper has confirmed, she's shown those that no delivery links to, latest first, even if her dates haven't arrived yet. Choosing one drops the corrections that she typed, and is refused if its details aren't those that she was shown. "None of these" takes her back to the form.
+- A table's search finds the rows that have every word, going by what they show, apart from their buttons. It also finds a departure or an arrival as 2027-03-10 and a number without its comma, and still reads a column that the person has hidden.

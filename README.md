@@ -1,6 +1,6 @@
 # Vouched For at Sea
 
-Crew references for a Cape Town yacht delivery firm. A manager appoints a few senior sailors. After a passage, shipmates say what level each other are ready for, and the app awards the highest level that two qualified people support. Each profile draws the chain of references back to the appointments. Before anyone vouches, withdraws or appoints, they're shown whose levels will move, and a logbook records it afterward. The manager plans deliveries and offers their places to qualified sailors, and is warned when a fallen level or someone's leaving puts one at risk. A canceled delivery can be restored, with its crew. NOTES.md has the rules.
+Crew references for a Cape Town yacht delivery firm. A manager appoints a few senior sailors. After a passage, shipmates say what level each other are ready for, and the app awards the highest level that two qualified people support. Each profile draws the chain of references back to the appointments. Before anyone vouches, withdraws or appoints, they're shown whose levels will move, and a logbook records it afterward. The manager plans deliveries and offers their places to qualified sailors, and is warned when a fallen level or someone's leaving puts one at risk. A canceled delivery can be restored, with its crew, and a sailed one is logged as a new passage or as one that its skipper has already confirmed. NOTES.md has the rules.
 
     ADMIN_EMAIL=you@example.com ADMIN_PASSWORD=a-long-password stet run --watch
 
@@ -9,7 +9,7 @@ Open http://127.0.0.1:8081 and sign in with those, as the manager. Invite sailor
     stet prove              # proves the claims
     stet test --scripts     # runs the tests, and the built server too
 
-Start reading at src/rating.stet, which works out the levels. src/state.stet has the tables and their rules, and src/access.stet says who may do what. src/crewing.stet says who is eligible for a delivery, and src/readiness.stet whether it's ready. The screens are in site/src/.
+Start reading at src/rating.stet, which works out the levels. src/state.stet has the tables and their rules, and src/access.stet says who may do what. src/crewing.stet says who is eligible for a delivery, and src/readiness.stet whether it's ready. src/revisions.stet stops a late press. The screens are in site/src/.
 
 ## What's proved
 Each proof is about requests that finish, and takes Stet's store and accounts on trust. Three things that several rules rest on are only tested:
@@ -46,7 +46,8 @@ Of deliveries, through every change that the server can save:
 - Only you accept a place for yourself, and only while you're in the firm and qualified for it. Once you've accepted, nobody else can change the level that it needs without taking you off it.
 - Nobody but a manager plans, changes, cancels or restores one. A sailor can only accept or let go of their own place, or log a delivery.
 - A new one departs today or later, and nobody stays accepted through a new date of departure, port of departure or destination.
-- Only whoever has accepted the skipper's place logs one, and it then links to a new passage of theirs. That passage's details, and who else is named on it, are only tested.
+- Only whoever has accepted the skipper's place logs one, and it then links to a passage that they're confirmed on. A new passage's details, and who else is named on it, are only tested.
+- No delivery is linked to a passage that another links to.
 - Logging or canceling one keeps its details and who had accepted. After that it changes only by being restored, and none is removed.
 - Only one that shows as Canceled is restored. It keeps its details and places exactly, so nobody gains a place or an offer, and those who had accepted have theirs back, even if they've left.
 
@@ -57,29 +58,38 @@ Of what the server sends about deliveries:
 
 Those hold in the list, on a delivery's own screen and on Home. The other two statuses are only tested. So are the details and crew that are sent, who is named as the risk, and that none is missing from the list or from your own deliveries.
 
+Of late presses:
+- Every change to someone's status or profile, an appointment, a passage's details or a sailor's berth raises that thing's revision, and so does writing or withdrawing a reference. Rewording one changes its count. No revision is ever lowered. Logging or deleting a passage, or deleting an invitee, doesn't count the berths that come or go with it.
+- The check of a revision refuses a press exactly when there has been a later decision. Nothing raises one without that check, apart from deleting a passage or an invitee, withdrawing a reference and choosing a delivery's passage.
+
+That each button brings the revision that was shown, that those four have their own checks, and all of this for rewording and for deliveries, is only tested.
+
 Of single requests:
+- Choosing a passage links the delivery to the one that was chosen, and leaves passages, crews, references and the logbook alone. Which passages are offered is only tested.
 - Make manager refuses anyone who is waiting, was turned away or has left.
 - Accept succeeds only if the details and the place are those that you were shown.
 - A manager's Restore succeeds exactly when the delivery shows as Canceled, is the version that they were shown, and would double-book nobody. It leaves levels, passages and the logbook alone. That it sends no mail is only tested.
-- An invitation sets the role that it names, even when it's sent again. If two cross, the one that reaches the server last wins.
+- An invitation sets the role that it names, even when it's sent again.
 - An "I wasn't" that you pressed while unconfirmed is refused if you've since confirmed the passage.
 
-Of a reference's private advice:
-- Only three requests read it: opening a profile, opening a passage and rewording.
-- Their replies and refusals give nothing of it away, except to its writer and the sailor that it's for. That doesn't cover how long a reply takes.
-- Changing only the advice changes none of the firm's other records.
+Of a reference's private advice, and its count of rewordings:
+- Only three requests read the advice: opening a profile, opening a passage and rewording. Withdrawing and its preview read the count too.
+- Their replies and refusals give nothing of either away, except to its writer and the sailor that it's for. That doesn't cover how long a reply takes.
+- Changing only the advice changes nothing but those two.
 
 ## What's only checked or tested
-These rules in src/state.stet are checked on every change, and aren't proved: nothing makes a manager of someone who isn't in the firm, a passage that a shipmate has confirmed is changed only by a manager, whoever logged a passage stays on its crew, nobody comes off a passage that their reference rests on, no crew is left without its passage, no account is given a deleted invitee's id, a delivery has one to eight places and begins with a skipper's (which is in src/rows.stet), and only an open delivery has offers, and only for people in the firm.
+These rules in src/state.stet are checked on every change, and aren't proved: nothing makes a manager of someone who isn't in the firm, each change of role raises a revision, a passage that a shipmate has confirmed is changed only by a manager, whoever logged a passage stays on its crew, nobody comes off a passage that their reference rests on, no crew is left without its passage, no account is given a deleted invitee's id, a delivery has one to eight places and begins with a skipper's (which is in src/rows.stet), and only an open delivery has offers, and only for people in the firm.
 
 The rest is tested:
 - That fair requests succeed, and that miles add up. src/model.tests compares the server with a plain model, on generated stories of passages, references and appointments.
-- Who is eligible for a place, that only an empty one is altered or removed, which places a preview names, and that deliveries leave levels, miles, mail and the logbook alone. src/delivery_model.tests compares the server with a plain model of crewing, changes, risk, logging and restoring.
+- Who is eligible for a place, that only an empty one is altered or removed, which places a preview names, and that deliveries leave levels, miles, mail and the logbook alone. src/delivery_model.tests compares the server with a plain model of crewing, changes, risk, logging, choosing a passage and restoring.
+- That a late press is refused and keeps its typing, and then works when it's pressed again. src/late_decisions.tests holds up each of 29 presses against each decision about the same thing, and against decisions about others.
+- That each word in each table finds the rows that show it.
 - That visitors, newcomers and those who have left see nothing of the firm, and that only managers see email addresses.
 - That no other route gives advice away, whether it's written, reworded or withdrawn. Advice is private from the app's users, and not from whoever can read the server's disk or its backups, where a withdrawn reference's words may linger.
 - That previews are right, that a chain shows nobody but those it rests on, that the other replies show the right levels, and all that the page does with a reply, including the chain's drawing.
 - That neither someone else's change nor a stray click closes a dialog that you're typing in, that Log a passage and Plan a delivery keep their typing through a reload, and that the screens about deliveries fit a phone that's 320 pixels wide.
-- That no request gets an error in place of a reason. A search sends 2,000 generated requests, and gets every write to save except setting a password, accepting a place and logging a delivery, which have scenes.
+- That no request gets an error in place of a reason. A search sends 2,000 generated requests, and gets every write to save except setting a password, accepting a place and logging a delivery in either way, which have scenes.
 
 Scenes cover stale screens, races, lost replies and crashes. test/large_firm.py runs 100 sailors, about 1,900 references and 320 fully crewed deliveries through the built server. Every request works the levels out afresh, and the slowest takes about 30 ms at that size.
 
