@@ -62,7 +62,7 @@ Of late presses:
 - Every change to someone's status or profile, an appointment, a passage's details or a sailor's berth raises that thing's revision, and so does writing or withdrawing a reference. Rewording one changes its count. No revision is ever lowered. Logging or deleting a passage, or deleting an invitee, doesn't count the berths that come or go with it.
 - The check of a revision refuses a press exactly when there has been a later decision. Nothing raises one without that check, apart from deleting a passage or an invitee, withdrawing a reference and choosing a delivery's passage.
 
-That each button brings the revision that was shown, that those four have their own checks, and all of this for rewording and for deliveries, is only tested.
+That each button brings the revision that was shown, that those four and rewording have their own checks, and that a delivery's revision is raised, are only tested.
 
 Of single requests:
 - Choosing a passage links the delivery to the one that was chosen, and leaves passages, crews, references and the logbook alone. Which passages are offered is only tested.
