@@ -1,13 +1,12 @@
 # Notes
 
 ## Open questions
-- Should a slow Plan a delivery or Add a place be refused, if the manager has meanwhile made one like it and then canceled or removed that? Two deliveries or places can be alike, so each press is taken to be about a new one. It's saved, and the canceled or removed one stays so.
-- Should a skipper be able to come off a shipmate's passage once she has chosen it as her delivery's? She can, under the usual rules, and the delivery stays Logged. The other choice is to hold her to it, as a reference does.
+There are none.
 
 ## Rules that always hold
 
 ### Late presses
-- A late press never undoes a later decision about the same thing. It's refused if that thing has changed since it was shown, even if it has changed back, or has come and gone.
+- A late press never undoes a later decision about the same thing. It's refused if that thing has changed since it was shown, even if it has changed back, or has come and gone. A Remove of a shipmate who is already off the passage has nothing left to do, so it changes nothing and isn't refused.
 - The person is told why, and keeps what they typed. Pressing again from an up-to-date screen works, and the retry of a press whose reply was lost succeeds, once.
 
 ### Levels
@@ -71,6 +70,7 @@
   - One sailor's berth on a passage: whether they're named, and whether they've confirmed.
   - The passage that a sailor logs for a pair of dates. A late Log a passage is refused if they've since deleted one with the same dates.
   - A delivery, and each of its places, as below.
+- Plan a delivery and Add a place are always about a new one, so a late one is saved, even if one like it has since been made and then canceled or removed.
 - Saving a profile, a reference's words or a passage's details counts as a decision even if nothing was changed.
 - If a refused press's dialog has gone, along with its reference or passage, what was typed is quoted in a notice.
 - Anyone with a level may vouch, up to that level, and not only a skipper.
@@ -109,4 +109,5 @@
 - A logged delivery keeps the details that the manager planned, and its passage has the skipper's corrections. So one that's restored after its passage was deleted has the planned details.
 - Passages book nobody. One that clashes with a delivery only stops the skipper from logging it as a new passage, or a shipmate from confirming that.
 - When the dates in Log delivery clash with passages that the skipper has confirmed, she's shown those that no delivery links to, latest first, even if her dates haven't arrived yet. Choosing one drops the corrections that she typed, and is refused if its details aren't those that she was shown. "None of these" takes her back to the form.
+- A skipper can come off a shipmate's passage that she chose as her delivery's, as anyone can. The delivery stays Logged, and still links to it.
 - A table's search finds the rows that have every word, going by what they show, apart from their buttons. It also finds a departure or an arrival as 2027-03-10 and a number without its comma, and still reads a column that the person has hidden.
