@@ -6,14 +6,16 @@ import server/two_worlds
 import ../share/joining { anyone_may_join }
 import ../share/level { Level }
 import ./account { joined, signed_in }
+import ./appointments { Decision }
 import ./deliveries { Plan }
 import ./firm {
-  appoint, Hand, hand, log_passage, sail, signed_in_hand, up_to_date, vouch, voyage, withdraw,
+  Hand, hand, log_passage, newcomer, sail, signed_in_hand, the_manager, up_to_date, vouch, voyage,
+  withdraw,
 }
 import ./fleet { petrel, plan_job, run_of }
 import ./main { play }
 import ./passages
-import ./people { invited }
+import ./people
 import ./references { Words }
 import ./roles { Role }
 import ./rows { Advice }
@@ -44,7 +46,7 @@ test "each route keeps users apart" with scenarios {
 test "only managers can tell what someone's email address is" with scenarios {
   set_time_limit(5m)
   two_worlds.run(play, worlds => {
-    (manager, (bo, _)) = (signed_in("manager"), invited("bo"))
+    (manager, bo) = (signed_in("manager"), hand("bo").client)
     _ = worlds.secretly_either(
       owner: manager,
       outsiders: [copy bo, anonymous()],
@@ -161,11 +163,7 @@ const seniors: [Str] = ["Pieter", "Thandi"]
 
 fn play_with_seniors(scene: fn()) {
   play(() => {
-    for name in seniors {
-      (client, id) = invited(name, :manager)
-      appoint(Hand { client, id }, :ocean_skipper)
-    }
-
+    for name in seniors { _ = hand(name, :ocean_skipper, role: :manager) }
     scene()
   })
 }
@@ -184,8 +182,8 @@ fn set_up_users(name: Str) -> Customer {
   waiting = if anyone_may_join { joined("new-{name}") } else { copy gone.client }
   expect signed_out.client.post("/_calls/sign_out", "").status() == 204
   manager.send(Server.people.shut_out(gone.id, up_to_date()))
-  (leaver, leaver_id) = invited("left-{name}", :manager)
-  newcomer_id = joined("let-in-{name}").send(Server.account.me()).id
+  leaver = hand("left-{name}", role: :manager)
+  newcomer_id = newcomer("let-in-{name}").id
   late_id = manager.send(
     Server.people.invite(up_to_date(), "late-{name}", "late-{name}@example.com", :sailor)
   )
@@ -196,8 +194,8 @@ fn set_up_users(name: Str) -> Customer {
   go_delivering(writers[0], skipper, mate, name)
 
   // These come last, so that everyone above can try them first.
-  for level in Level.all { appoint(signed_out, level) }
-  appoint(signed_out, none)
+  for level in Level.all { appoint_repeatably(signed_out, level) }
+  appoint_repeatably(signed_out, none)
   rearrange_a_delivery(writers[0], writers[1], name)
   manager.send(Server.people.withdraw(late_id, up_to_date()))
   if anyone_may_join {
@@ -223,8 +221,16 @@ fn set_up_users(name: Str) -> Customer {
       (waiting, only_for_crew),
       (gone.client, only_for_crew),
     ],
-    leavers: [(leaver, manager.new_call(Server.people.shut_out(leaver_id, up_to_date())))],
+    leavers: [(leaver.client, manager.new_call(Server.people.shut_out(leaver.id, up_to_date())))],
   }
+}
+
+// A copy of `appoint`'s call would be refused as late, so this one has seen every decision.
+fn appoint_repeatably(sailor: Hand, level: Level?) {
+  manager = the_manager().client
+  shown = manager.send(Server.appointments.decision(sailor.id))
+  decision = Decision { ..shown, revision: up_to_date().value }
+  manager.send(Server.appointments.set(Seen.of(decision), level))
 }
 
 fn go_sailing(skipper: Hand, mate: Hand, absent: Hand) {

@@ -2,14 +2,14 @@ import calls { Seen }
 import test_tabs { css, open_tab }
 import server/scenarios
 import ./account { sign_in_by_form }
-import ./firm { up_to_date }
+import ./firm { hand, up_to_date }
 import ./main { play }
-import ./people { invited }
+import ./people
 import ./sample { sample_firm }
 
 test "the crew list has everyone, and a sign-out clears every tab" with scenarios, test_tabs {
   play(() => {
-    (_, _, tab) = (invited("Bo"), invited("Ann"), open_tab("/crew"))
+    (_, _, tab) = (hand("Bo"), hand("Ann"), open_tab("/crew"))
     sign_in_by_form(tab, "ann", "a-password")
     expect tab.texts(css("tbody a")) == ["Ann", "Bo", "Manager"]
     open_tab("/crew").click("Sign out")

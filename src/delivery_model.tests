@@ -5,8 +5,8 @@ import server/scenarios
 import ../share/level { Level }
 import ./appointments
 import ./firm {
-  appoint_as, delete_passage, Hand, hand, log_passage, signed_in_hand, the_manager, up_to_date,
-  voyage,
+  appoint, appoint_as, delete_passage, Hand, hand, log_passage, signed_in_hand, the_manager,
+  up_to_date, voyage,
 }
 import ./fleet { Job, let_back_in, mark_as_left, plan_job, run_of }
 import ./home
@@ -246,7 +246,7 @@ fn Model.appoint(edit self, seat: Int, level: Level?) {
   expect choices[rank_of(level)].endangered.size == held.count(
     it => it.seat == seat and it.is_accepted and rank_of(level) < it.rank <= member.rank
   )
-  appoint_as(@manager.client, member.hand, level)
+  appoint_as(@manager, member.hand.id, level)
   @members[seat].rank = rank_of(level)
 }
 

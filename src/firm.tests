@@ -1,51 +1,80 @@
 // What the scenes share: the people of a firm, and the calls that they make.
-import calls { Seen }
+import calls { Edit, Seen }
 import time
-import server/scenarios { TestClient }
+import server/scenarios { anonymous, checkpoint, TestClient }
 import ../share/level { Level }
-import ./account { signed_in }
-import ./appointments { Decision }
+import ./account { code_mailed_to, joined, signed_in }
+import ./appointments
 import ./crew
 import ./passage_views
 import ./passages
-import ./people { invited }
+import ./people
 import ./references { Words }
-import ./rows { Voyage }
-
-pub data Hand { client: TestClient, id: Text }
+import ./reset
+import ./roles { Role }
+import ./rows { Profile, Voyage }
 
 // What a screen that has seen every decision would send, for a test that isn't about late presses.
 pub fn up_to_date() -> Seen<Int> { Seen.of(1_000_000) }
 
+// ## People
+
+// Someone who is signed in.
+pub data Hand { client: TestClient, id: Text }
+
+fn hand_of(client: TestClient) -> Hand { Hand { id: client.send(Server.account.me()).id, client } }
+
+pub fn signed_in_hand(name: Str) -> Hand { hand_of(signed_in(name)) }
+
+// This signs the manager in afresh, as `hand` and `appoint` do. They keep only 20 sessions, so a
+// long story holds on to one, and uses `appoint_as`.
 pub fn the_manager() -> Hand { signed_in_hand("manager") }
 
-pub fn signed_in_hand(name: Str) -> Hand {
-  client = signed_in(name)
-  Hand { id: client.send(Server.account.me()).id, client }
+// Someone who has accepted an invitation, and been appointed if there's a level.
+pub fn hand(name: Str, level: Level? = none, role: Role = :sailor) -> Hand {
+  invite(the_manager(), name, "{name.lower_ascii()}@example.com", role).accept()
+  sailor = signed_in_hand(name)
+  if level is not none { appoint(sailor, level) }
+  sailor
 }
 
-// Someone who has been invited, and appointed if there's a level.
-pub fn hand(name: Str, level: Level? = none) -> Hand {
-  (client, id) = invited(name)
-  newcomer = Hand { client, id }
-  if level is not none { appoint(newcomer, level) }
-  newcomer
+// Someone who has joined by themselves, and is waiting to be let in.
+pub fn newcomer(name: Str) -> Hand { hand_of(joined(name)) }
+
+// Someone who can't sign in until they accept, by the code that was mailed to them.
+pub data Invitee { id: Text, code: Text }
+
+pub fn invite(manager: Hand, name: Str, email: Str, role: Role = :sailor) -> Invitee {
+  since = checkpoint()
+  id = manager.client.send(Server.people.invite(up_to_date(), name, email, role))
+  Invitee { id, code: code_mailed_to(email, since) }
 }
 
-// This signs the manager in afresh. They keep only 20 sessions, so a long story uses `appoint_as`.
+pub fn Invitee.accept(self) {
+  anonymous().send(Server.reset.set_password(@code, "a-password"))
+}
+
+pub fn set_profile(owner: Hand, profile: Profile) {
+  was = owner.client.send(Server.account.me()).profile
+  _ = owner.client.send(Server.account.edit_profile(up_to_date(), Edit.of(was, profile)))
+}
+
+// ## Levels
+
 pub fn appoint(sailor: Hand, level: Level?, reason: Str = "") {
-  appoint_as(signed_in("manager"), sailor, level, reason)
+  appoint_as(the_manager(), sailor.id, level, reason)
 }
 
-pub fn appoint_as(manager: TestClient, sailor: Hand, level: Level?, reason: Str = "") {
-  shown = manager.send(Server.appointments.decision(sailor.id))
-  decision = Decision { ..shown, revision: up_to_date().value }
-  manager.send(Server.appointments.set(Seen.of(decision), level, reason))
+pub fn appoint_as(manager: Hand, sailor_id: Str, level: Level?, reason: Str = "") {
+  shown = manager.client.send(Server.appointments.decision(sailor_id))
+  manager.client.send(Server.appointments.set(Seen.of(shown), level, reason))
 }
 
 pub fn level_of(sailor: Hand) -> Level? {
   sailor.client.send(Server.crew.list()).first_where(row => row.id == sailor.id)?.level
 }
+
+// ## Passages
 
 pub fn voyage(departed: Str, arrived: Str, miles: Int = 800) -> Voyage {
   Voyage {
@@ -77,13 +106,20 @@ pub fn delete_passage(actor: Hand, id: Str) {
   actor.client.send(Server.passages.delete(id, up_to_date()))
 }
 
-// Logs a passage of 800 miles in a month of 2026, which the whole crew confirms.
-pub fn sail(crew: [Hand], month: Int = 1) -> Text {
-  prefix = "2026-{month.zero_pad(2)}"
-  id = log_passage(crew[0], crew[1..], voyage("{prefix}-04", "{prefix}-20"))
+// The first of the crew logs the passage, and the rest confirm it.
+pub fn sail_on(crew: [Hand], details: Voyage) -> Text {
+  id = log_passage(crew[0], crew[1..], details)
   for shipmate in crew[1..] { confirm(shipmate, id) }
   id
 }
+
+// The same, for a passage of 800 miles in a month of 2026.
+pub fn sail(crew: [Hand], month: Int = 1) -> Text {
+  prefix = "2026-{month.zero_pad(2)}"
+  sail_on(crew, voyage("{prefix}-04", "{prefix}-20"))
+}
+
+// ## References
 
 pub fn vouch(
   writer: Hand,

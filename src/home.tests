@@ -1,10 +1,9 @@
 import test_tabs { css }
 import server/scenarios { wait }
 import ./account { joined, play_with_newcomers }
-import ./firm { appoint, confirm, hand, log_passage, the_manager, vouch, voyage }
+import ./firm { appoint, hand, log_passage, sail_on, the_manager, vouch, voyage }
 import ./fleet { crewed_petrel, let_back_in, mark_as_left, plan_job, run_of }
 import ./main { play }
-import ./people { invited }
 import ./sample { sample_firm }
 
 test "a sailor confirms a passage from home, and their shipmate is prompted to vouch"
@@ -36,8 +35,7 @@ test "a half-written reference stays open when others raise that sailor first"
   play(() => {
     (ann, bo, cy, di) =
       (hand("Ann", :deckhand), hand("Bo", :deckhand), hand("Cy", :deckhand), hand("Di"))
-    id = log_passage(ann, [bo, cy, di], voyage("2027-02-04", "2027-02-20"))
-    for shipmate in [bo, cy, di] { confirm(shipmate, id) }
+    id = sail_on([ann, bo, cy, di], voyage("2027-02-04", "2027-02-20"))
     tab = ann.client.open_tab("/")
     tab.click("Vouch for Di")
     tab.click("Deckhand")
@@ -64,11 +62,8 @@ test "a junior shipmate is prompted for once, for 90 days after the latest passa
   play(() => {
     (ann, bo, cy) = (hand("Ann", :deckhand), hand("Bo"), hand("Cy", :deckhand))
     ids = [voyage("2026-11-01", "2026-12-01"), voyage("2026-12-01", "2026-12-02")].map(
-      it => log_passage(ann, [bo, cy], it)
+      it => sail_on([ann, bo, cy], it)
     )
-    for id in ids {
-      for shipmate in [bo, cy] { confirm(shipmate, id) }
-    }
 
     prompted = Server.home.agenda()
     expect ann.client.send(prompted).to_vouch_for.map(it => (it.sailor.id, it.passage.id))
@@ -153,11 +148,11 @@ test "every manager's home lists the deliveries at risk, and no sailor's does"
     with scenarios, test_tabs {
   play(() => {
     firm = sample_firm()
-    (job, (meg, _)) = (crewed_petrel(firm), invited("Meg", :manager))
+    (job, meg) = (crewed_petrel(firm), hand("Meg", role: :manager))
     _ = plan_job(firm.manager, run_of("Skua", "04-01", "04-08"))
     mark_as_left(firm.manager, firm.zanele.id)
     expect firm.anika.client.open_tab("/").count(css(".at-risk")) == 0
-    tab = each(copy meg, copy firm.manager.client).open_tab("/")
+    tab = each(copy meg, copy firm.manager).client.open_tab("/")
     expect tab.texts(css(".at-risk :is(h3, li)"))
       == ["Petrel is at risk", "Zanele Nkosi has left the firm."]
     expect not tab.has_text(css("main"), "All's well.")

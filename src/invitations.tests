@@ -1,13 +1,14 @@
 // Deleting an invitation that was never accepted.
-import calls { Seen }
 import tasks
 import test_tabs { BrowserTab, css }
-import server/scenarios { anonymous, checkpoint, kill, start, wait }
+import server/scenarios { anonymous, kill, start, wait }
 import ../share/level { Level }
-import ./account { code_mailed_to, signed_in }
-import ./appointments
+import ./account { signed_in }
 import ./crew
-import ./firm { Hand, hand, level_of, sail, signed_in_hand, the_manager, up_to_date, voyage }
+import ./firm {
+  appoint_as, Hand, hand, invite, Invitee, level_of, sail, signed_in_hand, the_manager, up_to_date,
+  voyage,
+}
 import ./home
 import ./logbook
 import ./main { play }
@@ -18,25 +19,10 @@ import ./profiles
 import ./reset
 import ./rows { Status }
 
-data Invitee { id: Text, code: Text }
-
-fn invite(manager: Hand, name: Str, email: Str) -> Invitee {
-  since = checkpoint()
-  id = manager.client.send(Server.people.invite(up_to_date(), name, email, :sailor))
-  Invitee { id, code: code_mailed_to(email, since) }
-}
-
-fn Invitee.accept(self) {
-  anonymous().send(Server.reset.set_password(@code, "a-password"))
-}
-
-fn Invitee.appoint(self, manager: Hand, level: Level? = :ocean_skipper) {
-  decision = manager.client.send(Server.appointments.decision(@id))
-  manager.client.send(Server.appointments.set(Seen.of(decision), level))
-}
-
-fn Invitee.name_on_passage(self, logger: Hand) -> Text {
-  logger.client.send(Server.passages.log(up_to_date(), voyage("2027-01-04", "2027-01-20"), [@id]))
+fn name_on_passage(logger: Hand, invitee: Invitee) -> Text {
+  logger.client.send(Server.passages.log(up_to_date(), voyage("2027-01-04", "2027-01-20"), [
+    invitee.id,
+  ]))
 }
 
 fn press_delete(office: BrowserTab, email: Str) {
@@ -62,8 +48,8 @@ test "a mistyped invitation is deleted, and the real sailor inherits nothing fro
   play(() => {
     (manager, bo) = (the_manager(), hand("Bo"))
     mistake = invite(manager, "Ann Smit", "ann@exampel.com")
-    mistake.appoint(manager)
-    passage = mistake.name_on_passage(bo)
+    appoint_as(manager, mistake.id, :ocean_skipper)
+    passage = name_on_passage(bo, mistake)
 
     office = manager.client.open_tab("/people")
     press_delete(office, "ann@exampel.com")
@@ -110,7 +96,7 @@ test "someone who was marked as having left, and never accepted, is deleted and 
   play(() => {
     manager = the_manager()
     first = invite(manager, "Cy", "cy@example.com")
-    _ = first.name_on_passage(hand("Bo"))
+    _ = name_on_passage(hand("Bo"), first)
     manager.client.send(Server.people.shut_out(first.id, up_to_date()))
     office = manager.client.open_tab("/people")
     press_delete(office, "cy@example.com")
@@ -130,7 +116,7 @@ test "someone who accepts while the screen still offers Delete isn't deleted"
     di = invite(manager, "Di", "di@example.com")
 
     // The manager mustn't be told to end an appointment when that wouldn't help.
-    if each(false, true) { di.appoint(manager) }
+    if each(false, true) { appoint_as(manager, di.id, :ocean_skipper) }
     office = manager.client.open_tab("/people")
     office.set_network(:late_request(5s))
     press_delete(office, "di@example.com")
@@ -145,7 +131,7 @@ test "of an acceptance and a deletion at the same moment, just one succeeds" wit
   play(() => {
     manager = the_manager()
     di = invite(manager, "Di", "di@example.com")
-    passage = di.name_on_passage(manager)
+    passage = name_on_passage(manager, di)
     simulate(only: [], () => {
       worked = tasks.map_index(2, i => if i == 0 {
         anonymous().post_call(Server.reset.set_password(di.code, "a-password")).status() == 200
@@ -179,11 +165,11 @@ fn Story.bring_about(edit self, event: Event) {
   match event {
     :appointed(_) | :named | :made_manager if @status is :left => {}
     :appointed(level) => {
-      @invitee.appoint(@manager, level)
+      appoint_as(@manager, @invitee.id, level)
       @is_appointed = true
     }
     :appointment_ended => {
-      @invitee.appoint(@manager, none)
+      appoint_as(@manager, @invitee.id, none)
       @is_appointed = false
     }
     :named => {
@@ -215,7 +201,7 @@ fn Story.expect_invitee_is_gone(self) {
   }
 
   expect @invitee.accept() fails e and e.kind is :invalid
-  expect @invitee.appoint(@manager) fails e and e.kind is :not_found
+  expect appoint_as(@manager, @invitee.id, :ocean_skipper) fails e and e.kind is :not_found
   expect office.post_call(Server.profiles.one(id)).status() == 404
   expect office.post_call(Server.people.let_in(id, up_to_date())).status() == 404
 }

@@ -2,7 +2,7 @@ import calls { Seen }
 import server/scenarios
 import ./appointments
 import ./crew
-import ./firm { Hand, hand, sail, the_manager, up_to_date }
+import ./firm { appoint, Hand, hand, sail, the_manager, up_to_date }
 import ./main { play }
 import ./references { Words }
 import ./roll { Shift }

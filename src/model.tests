@@ -5,7 +5,8 @@ import server/scenarios
 import ../share/level { Level, reaches }
 import ./crew
 import ./firm {
-  appoint_as, confirm, Hand, hand, log_passage, the_manager, up_to_date, vouch, voyage, withdraw,
+  appoint, appoint_as, confirm, Hand, hand, log_passage, the_manager, up_to_date, vouch, voyage,
+  withdraw,
 }
 import ./main { play }
 import ./passage_views
@@ -161,7 +162,7 @@ fn Model.log(edit self, seat: Int, dates: Dates) {
 }
 
 fn Model.appoint(edit self, seat: Int, level: Level?) {
-  appoint_as(@hands[0].client, @hands[seat], level)
+  appoint_as(@hands[0], @hands[seat].id, level)
   if level is some(given) {
     @appointments["{seat}"] = given
   } else {

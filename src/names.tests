@@ -3,7 +3,7 @@ import server/backend
 import server/scenarios { anonymous, start }
 import ./account { joined, play_with_newcomers, signed_in }
 import ./crew
-import ./firm { Hand, hand, the_manager, up_to_date }
+import ./firm { hand, set_profile, the_manager, up_to_date }
 import ./main { play }
 import ./people
 import ./rows { Person, Profile }
@@ -99,23 +99,17 @@ test "a phone's apostrophe doesn't make a new name" with scenarios {
   play(() => {
     (tom, bo, manager) = (hand("Tom"), hand("Bo"), the_manager().client)
     taken = "already has someone called Tom O'Brien"
-    rename(tom, "Tom O'Brien")
+    set_profile(tom, Profile { name: "Tom O'Brien" })
     expect manager.send(
       Server.people.invite(up_to_date(), "Tom O\u{2019}Brien", "other@example.com", :sailor)
     ) fails e and e.message.contains(taken)
-    expect rename(bo, "Tom O\u{2018}Brien") fails e and e.message.contains(taken)
-    rename(bo, "Tom OBrien")
-    rename(tom, "Tom O\u{2019}Brien")
+    expect set_profile(bo, Profile { name: "Tom O\u{2018}Brien" }) fails e
+      and e.message.contains(taken)
+    set_profile(bo, Profile { name: "Tom OBrien" })
+    set_profile(tom, Profile { name: "Tom O\u{2019}Brien" })
     expect manager.send(Server.crew.list()).map(row => row.name)
       == ["Manager", "Tom O\u{2019}Brien", "Tom OBrien"]
   })
-}
-
-fn rename(sailor: Hand, name: Str) {
-  was = sailor.client.send(Server.account.me()).profile
-  _ = sailor.client.send(
-    Server.account.edit_profile(up_to_date(), Edit.of(was, Profile { ..was, name }))
-  )
 }
 
 test "two people who were saved with different apostrophes can each still edit their home port" {

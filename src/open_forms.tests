@@ -3,7 +3,7 @@ import calls { Edit, Seen }
 import test_tabs { BrowserTab, css }
 import server/scenarios { wait }
 import ./firm {
-  appoint_as, confirm, Hand, hand, log_passage, the_manager, up_to_date, vouch, voyage,
+  appoint_as, confirm, Hand, hand, log_passage, sail_on, the_manager, up_to_date, vouch, voyage,
 }
 import ./fleet { Job, plan_job, run_of }
 import ./main { play }
@@ -27,8 +27,7 @@ data Scene {
 fn set_scene() -> Scene {
   (ann, bo, cy) = (hand("Ann", :deckhand), hand("Bo", :deckhand), hand("Cy", :deckhand))
   (di, ed) = (hand("Di"), hand("Ed"))
-  passage_id = log_passage(ann, [bo, cy, di, ed], voyage("2027-02-04", "2027-02-10"))
-  for shipmate in [bo, cy, di, ed] { confirm(shipmate, passage_id) }
+  passage_id = sail_on([ann, bo, cy, di, ed], voyage("2027-02-04", "2027-02-10"))
   _ = vouch(ann, ed, passage_id, :deckhand)
   job = plan_job(the_manager(), run_of("Dassie", "03-01", "03-01"))
   sam = hand("Sam", :coastal_skipper)
@@ -82,8 +81,8 @@ type News =
 fn Scene.bring_about(self, news: News) {
   match news {
     :others_vouch => for writer in [@bo, @cy] { _ = vouch(writer, @di, @passage_id, :deckhand) }
-    :sailor_is_appointed => appoint_as(@manager.client, @di, :ocean_skipper)
-    :writer_loses_level => appoint_as(@manager.client, @ann, none)
+    :sailor_is_appointed => appoint_as(@manager, @di.id, :ocean_skipper)
+    :writer_loses_level => appoint_as(@manager, @ann.id, none)
     :newer_passage => confirm(@di, log_passage(@ann, [@di], voyage("2027-02-20", "2027-02-22")))
     :passage_is_corrected => {
       change = Edit.of(voyage("2027-02-04", "2027-02-10"), voyage("2026-02-04", "2026-02-10"))

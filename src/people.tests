@@ -1,9 +1,11 @@
 import calls { Seen }
 import tasks
 import test_tabs { open_tab }
-import server/scenarios { TestClient, anonymous, becomes_true, checkpoint, kill, start }
-import ./account { join_by_form, joined, mailed_code, play_with_newcomers, signed_in }
-import ./firm { appoint, Hand, level_of, signed_in_hand, up_to_date }
+import server/scenarios { anonymous, becomes_true, checkpoint, kill, start }
+import ./account { join_by_form, mailed_code, play_with_newcomers, signed_in }
+import ./firm {
+  appoint_as, hand, invite, level_of, newcomer, signed_in_hand, the_manager, up_to_date,
+}
 import ./main { play }
 import ./people
 import ./reset
@@ -11,22 +13,6 @@ import ./roles { Role }
 import ./crew
 import ./appointments
 import ./logbook
-
-// Returns someone whom the manager has invited, and their account's id.
-pub fn invited(name: Str, role: Role = :sailor) -> (TestClient, Text) {
-  (manager, since) = (signed_in("manager"), checkpoint())
-  _ = manager.send(
-    Server.people.invite(up_to_date(), name, "{name.lower_ascii()}@example.com", role)
-  )
-  anonymous().send(Server.reset.set_password(mailed_code(name, since), "a-password"))
-  (signed_in(name), id_of(manager, name))
-}
-
-fn id_of(manager: TestClient, name: Str) -> Text {
-  everyone = manager.send(Server.people.list())
-  copy (everyone.first_where(it => it.email == "{name.lower_ascii()}@example.com")
-    else panic("not listed")).id
-}
 
 test "a manager invites another, demotes them, and marks them as having left"
     with scenarios, test_tabs {
@@ -55,20 +41,21 @@ test "a manager invites another, demotes them, and marks them as having left"
 
 test "a manager can shut out another, even the first, but not themselves" with scenarios {
   play(() => {
-    ((ann, ann_id), first) = (invited("ann", :manager), signed_in("manager"))
-    ann.send(Server.people.shut_out(id_of(ann, "manager"), up_to_date()))
-    expect first.send(Server.people.list()) fails e and e.kind is :signed_out
-    expect ann.send(Server.people.shut_out(ann_id, up_to_date())) fails e and e.kind is :forbidden
+    (ann, first) = (hand("ann", role: :manager), the_manager())
+    ann.client.send(Server.people.shut_out(first.id, up_to_date()))
+    expect first.client.send(Server.people.list()) fails e and e.kind is :signed_out
+    expect ann.client.send(Server.people.shut_out(ann.id, up_to_date())) fails e
+      and e.kind is :forbidden
   })
 }
 
 test "of two managers who remove each other at the same moment, one is left" with scenarios {
   play(() => {
-    managers = [invited("ann", :manager), invited("bo", :manager)]
+    managers = [hand("ann", role: :manager), hand("bo", role: :manager)]
     is_demotion = each(false, true)
     simulate(only: [], () => {
       _ = tasks.map_index(2, i => {
-        (client, other_id) = (managers[i].0, managers[1 - i].1)
+        (client, other_id) = (managers[i].client, managers[1 - i].id)
         if is_demotion {
           client.post_call(Server.people.set_role(other_id, up_to_date(), :sailor))
         } else {
@@ -76,28 +63,28 @@ test "of two managers who remove each other at the same moment, one is left" wit
         }
       })
 
-      expect managers.count(it => it.0.post_call(Server.people.list()).status() == 200) == 1
+      expect managers.count(it => it.client.post_call(Server.people.list()).status() == 200) == 1
     })
   })
 }
 
 test "a newcomer sees nothing until a manager lets them in" with scenarios, test_tabs {
   play_with_newcomers(() => {
-    newcomer = open_tab("/")
-    join_by_form(newcomer, "Ann")
-    expect newcomer.is_visible("You're on the dock") and not newcomer.is_visible("Crew")
+    tab = open_tab("/")
+    join_by_form(tab, "Ann")
+    expect tab.is_visible("You're on the dock") and not tab.is_visible("Crew")
     signed_in("manager").open_tab("/people").click("Let ann@example.com in")
-    expect becomes_true(15s, () => newcomer.is_visible("Welcome aboard, Ann"))
-    expect newcomer.is_visible("Crew")
+    expect becomes_true(15s, () => tab.is_visible("Welcome aboard, Ann"))
+    expect tab.is_visible("Crew")
   })
 }
 
 test "a newcomer can't let themselves in, be made a manager, or be turned away unseen"
     with scenarios {
   play_with_newcomers(() => {
-    (ann, manager) = (joined("ann"), signed_in("manager"))
-    id = id_of(manager, "ann")
-    expect ann.send(Server.people.let_in(id, up_to_date())) fails e and e.kind is :forbidden
+    (ann, manager) = (newcomer("ann"), signed_in("manager"))
+    id = ann.id
+    expect ann.client.send(Server.people.let_in(id, up_to_date())) fails e and e.kind is :forbidden
     expect manager.send(Server.people.set_role(id, up_to_date(), :manager)) fails e
       and e.message.contains("Let them in")
     manager.send(Server.people.let_in(id, up_to_date()))
@@ -108,27 +95,23 @@ test "a newcomer can't let themselves in, be made a manager, or be turned away u
 
 test "someone who is waiting or was turned away isn't on the crew list" with scenarios {
   play_with_newcomers(() => {
-    (_, bo, manager) = (joined("ann"), joined("bo"), signed_in("manager"))
-    manager.send(Server.people.shut_out(id_of(manager, "bo"), up_to_date()))
-    expect bo.send(Server.account.me()) fails e and e.kind is :signed_out
+    (_, bo, manager) = (newcomer("ann"), newcomer("bo"), signed_in("manager"))
+    manager.send(Server.people.shut_out(bo.id, up_to_date()))
+    expect bo.client.send(Server.account.me()) fails e and e.kind is :signed_out
     expect manager.send(Server.crew.list()).map(row => row.name) == ["Manager"]
   })
 }
 
 test "an invitation can be deleted unless that person holds an appointment" with scenarios {
   play(() => {
-    manager = signed_in("manager")
-    for name in ["ann", "bo"] {
-      _ = manager.send(Server.people.invite(up_to_date(), name, "{name}@example.com", :sailor))
-    }
-
-    (ann_id, bo_id) = (id_of(manager, "ann"), id_of(manager, "bo"))
-    decision = manager.send(Server.appointments.decision(ann_id))
-    manager.send(Server.appointments.set(Seen.of(decision), :deckhand))
-    expect manager.send(Server.people.withdraw(ann_id, up_to_date())) fails e
+    manager = the_manager()
+    (ann, bo) = (invite(manager, "ann", "ann@example.com"), invite(manager, "bo", "bo@example.com"))
+    appoint_as(manager, ann.id, :deckhand)
+    expect manager.client.send(Server.people.withdraw(ann.id, up_to_date())) fails e
       and e.message.contains("End it first")
-    manager.send(Server.people.withdraw(bo_id, up_to_date()))
-    expect manager.send(Server.crew.list()).map(row => row.name).sorted() == ["Manager", "ann"]
+    manager.client.send(Server.people.withdraw(bo.id, up_to_date()))
+    expect manager.client.send(Server.crew.list()).map(row => row.name).sorted()
+      == ["Manager", "ann"]
   })
 }
 
@@ -179,9 +162,8 @@ test "an invitation can be sent again, however its name is capitalized" with sce
 
 test "a manager who left comes back as a sailor, with the same level" with scenarios, test_tabs {
   play(() => {
-    ((client, id), (_, bo_id)) = (invited("meg", :manager), invited("bo"))
-    appoint(Hand { client, id }, :coastal_skipper)
-    about_bo = Seen.of(client.send(Server.appointments.decision(bo_id)))
+    (meg_before, bo) = (hand("meg", :coastal_skipper, role: :manager), hand("bo"))
+    about_bo = Seen.of(meg_before.client.send(Server.appointments.decision(bo.id)))
     office = signed_in("manager").open_tab("/people")
     office.click("Mark meg@example.com as having left")
     office.click("They've left")
@@ -213,16 +195,15 @@ test "nobody is invited while the server can't send mail" with scenarios {
 
 test "letting in a manager who is in already doesn't demote them" with scenarios {
   play(() => {
-    (meg, id) = invited("meg", :manager)
-    signed_in("manager").send(Server.people.let_in(id, up_to_date()))
-    expect meg.send(Server.account.me()).is_manager
+    meg = hand("meg", role: :manager)
+    the_manager().client.send(Server.people.let_in(meg.id, up_to_date()))
+    expect meg.client.send(Server.account.me()).is_manager
   })
 }
 
 test "someone who has left or was turned away can't be made a manager" with scenarios {
   play_with_newcomers(() => {
-    ((_, ann_id), _, manager) = (invited("ann"), joined("bo"), signed_in("manager"))
-    bo_id = id_of(manager, "bo")
+    (ann_id, bo_id, manager) = (hand("ann").id, newcomer("bo").id, signed_in("manager"))
     manager.send(Server.people.shut_out(ann_id, up_to_date()))
     manager.send(Server.people.shut_out(bo_id, up_to_date()))
     for id in [ann_id, bo_id] {

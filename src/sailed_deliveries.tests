@@ -4,7 +4,7 @@ import tasks
 import test_tabs { BrowserTab, css }
 import server/scenarios { kill, start, wait }
 import ./arrivals { miles_of }
-import ./firm { confirm, delete_passage, Hand, hand, log_passage, sail, the_manager, up_to_date }
+import ./firm { confirm, Hand, hand, log_passage, sail, the_manager, up_to_date }
 import ./fleet { crewed_petrel, Job, petrel, plan_job, run_of, wait_days }
 import ./home
 import ./logbook

@@ -1,7 +1,8 @@
 // A small firm with a history, for page tests and for screenshots.
-import calls { Edit }
-import ./account
-import ./firm { appoint, confirm, day, Hand, hand, log_passage, the_manager, up_to_date, vouch }
+import ./firm {
+  appoint, confirm, day, Hand, hand, log_passage, sail_on, set_profile, the_manager, up_to_date,
+  vouch,
+}
 import ./references { Words }
 import ./rows { Profile, Voyage }
 
@@ -39,7 +40,7 @@ pub fn sample_firm() -> Firm {
   appoint(firm.yusuf, :coastal_skipper, "Knows every harbour from Lüderitz to Maputo")
   Firm { pieter, thandi, yusuf, anika, sipho, lerato, tom, zanele, .. } = firm
 
-  atlantic = sailed(
+  atlantic = sail_on(
     [pieter, thandi, anika],
     trip("Southern Cross", "Cape Town", "Tortola", "2026-02-02", "2026-03-16", 5_700),
   )
@@ -57,7 +58,7 @@ pub fn sample_firm() -> Firm {
     :ocean_skipper,
     "Jury-rigged the steering in mid-Atlantic without any fuss.",
   )
-  coast = sailed(
+  coast = sail_on(
     [yusuf, anika, sipho],
     trip("Kelp Gull", "Durban", "Cape Town", "2026-05-04", "2026-05-11", 800),
   )
@@ -69,7 +70,7 @@ pub fn sample_firm() -> Firm {
     "Picked his weather for the Wild Coast perfectly.",
   )
   _ = vouch(anika, sipho, coast, :ocean_skipper, "A natural. Give him a crossing.")
-  namibia = sailed(
+  namibia = sail_on(
     [thandi, sipho, lerato],
     trip("Benguela", "Cape Town", "Walvis Bay", "2026-09-07", "2026-09-13", 720),
   )
@@ -82,7 +83,7 @@ pub fn sample_firm() -> Firm {
   _ = thandi.client.send(
     Server.references.write(namibia, lerato.id, up_to_date(), words, :coastal_skipper)
   )
-  knysna = sailed(
+  knysna = sail_on(
     [sipho, lerato, tom, zanele],
     trip("Dassie", "Knysna", "Hout Bay", "2027-01-11", "2027-01-14", 290),
   )
@@ -101,14 +102,9 @@ pub fn sample_firm() -> Firm {
 }
 
 fn sailor(first_name: Str, surname: Str, home_port: Str) -> Hand {
-  newcomer = hand(first_name)
-  set_profile(newcomer, Profile { name: "{first_name} {surname}", home_port })
-  newcomer
-}
-
-fn set_profile(owner: Hand, profile: Profile) {
-  was = owner.client.send(Server.account.me()).profile
-  _ = owner.client.send(Server.account.edit_profile(up_to_date(), Edit.of(was, profile)))
+  member = hand(first_name)
+  set_profile(member, Profile { name: "{first_name} {surname}", home_port })
+  member
 }
 
 fn trip(
@@ -120,10 +116,4 @@ fn trip(
   miles: Int,
 ) -> Voyage {
   Voyage { yacht, origin, destination, departed: day(departed), arrived: day(arrived), miles }
-}
-
-fn sailed(crew: [Hand], details: Voyage) -> Text {
-  id = log_passage(crew[0], crew[1..], details)
-  for shipmate in crew[1..] { confirm(shipmate, id) }
-  id
 }
