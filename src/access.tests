@@ -9,12 +9,12 @@ import ./account { joined, signed_in }
 import ./appointments { Decision }
 import ./deliveries { Plan }
 import ./firm {
-  Hand, hand, log_passage, newcomer, sail, signed_in_hand, the_manager, up_to_date, vouch, voyage,
-  withdraw,
+  add_shipmate, come_off, correct_passage, delete_invitation, delete_passage, Hand, hand, invite,
+  let_in, log_passage, mark_as_left, newcomer, remove_shipmate, reword, sail, set_role,
+  signed_in_hand, the_manager, up_to_date, vouch, voyage, withdraw,
 }
 import ./fleet { petrel, plan_job, run_of }
 import ./main { play }
-import ./passages
 import ./people
 import ./references { Words }
 import ./roles { Role }
@@ -133,7 +133,7 @@ fn send_awkward_calls(outsider: TestClient) {
 
 fn reword_both(writer: Hand, ids: [Text], was: Words, advice: Advice) -> Reply {
   change = Edit.of(was, Words { ..was, advice })
-  _ = writer.client.send(Server.references.reword(ids[0], up_to_date(), change))
+  _ = reword(writer, ids[0], change)
   writer.client.post_call(Server.references.reword(ids[1], up_to_date(), change))
 }
 
@@ -178,15 +178,13 @@ fn earn_level(skipper: Hand, writers: [Hand], month: Int) {
 fn set_up_users(name: Str) -> Customer {
   (skipper, mate, signed_out, gone) =
     (hand(name), hand("mate-{name}"), hand("old-{name}"), hand("gone-{name}"))
-  manager = signed_in("manager")
+  manager = the_manager()
   waiting = if anyone_may_join { joined("new-{name}") } else { copy gone.client }
   expect signed_out.client.post("/_calls/sign_out", "").status() == 204
-  manager.send(Server.people.shut_out(gone.id, up_to_date()))
+  mark_as_left(manager, gone.id)
   leaver = hand("left-{name}", role: :manager)
   newcomer_id = newcomer("let-in-{name}").id
-  late_id = manager.send(
-    Server.people.invite(up_to_date(), "late-{name}", "late-{name}@example.com", :sailor)
-  )
+  late_id = invite(manager, "late-{name}", "late-{name}@example.com").id
 
   writers = seniors.map(senior => signed_in_hand(senior))
   earn_level(skipper, writers, month: if name == access_test.names[0] { 4 } else { 5 })
@@ -197,20 +195,16 @@ fn set_up_users(name: Str) -> Customer {
   for level in Level.all { appoint_repeatably(signed_out, level) }
   appoint_repeatably(signed_out, none)
   rearrange_a_delivery(writers[0], writers[1], name)
-  manager.send(Server.people.withdraw(late_id, up_to_date()))
-  if anyone_may_join {
-    manager.send(Server.people.let_in(newcomer_id, up_to_date()))
-  }
+  delete_invitation(manager, late_id)
+  if anyone_may_join { let_in(manager, newcomer_id) }
 
-  for role in [Role.manager, :sailor] {
-    manager.send(Server.people.set_role(newcomer_id, up_to_date(), role))
-  }
+  for role in [Role.manager, :sailor] { set_role(manager, newcomer_id, role) }
 
-  manager.send(Server.people.shut_out(newcomer_id, up_to_date()))
-  manager.send(Server.people.let_in(newcomer_id, up_to_date()))
+  mark_as_left(manager, newcomer_id)
+  let_in(manager, newcomer_id)
   Customer {
     people: [copy skipper.client, copy mate.client],
-    staff: [copy manager] + writers.map(it => copy it.client),
+    staff: [copy manager.client] + writers.map(it => copy it.client),
     staff_only: [
       "/_calls/people/*", "/_calls/appointments/decision", "/_calls/appointments/set",
       "/_calls/deliveries/*", "/_calls/crewing/eligible", "/_calls/crewing/offer",
@@ -221,7 +215,9 @@ fn set_up_users(name: Str) -> Customer {
       (waiting, only_for_crew),
       (gone.client, only_for_crew),
     ],
-    leavers: [(leaver.client, manager.new_call(Server.people.shut_out(leaver.id, up_to_date())))],
+    leavers: [
+      (leaver.client, manager.client.new_call(Server.people.shut_out(leaver.id, up_to_date()))),
+    ],
   }
 }
 
@@ -236,24 +232,22 @@ fn appoint_repeatably(sailor: Hand, level: Level?) {
 fn go_sailing(skipper: Hand, mate: Hand, absent: Hand) {
   (wrong, right) = (voyage("2027-01-04", "2027-01-20"), voyage("2027-01-05", "2027-01-20"))
   mistake = log_passage(skipper, [mate, absent], wrong)
-  _ = skipper.client.send(Server.passages.correct(mistake, up_to_date(), Edit.of(wrong, right)))
-  mate.client.send(Server.passages.leave(mistake, up_to_date(), had_confirmed: false))
-  skipper.client.send(Server.passages.delete(mistake, up_to_date()))
+  _ = correct_passage(skipper, mistake, Edit.of(wrong, right))
+  come_off(mate, mistake, had_confirmed: false)
+  delete_passage(skipper, mistake)
 
   unsure = sail([skipper, mate], month: 2)
-  mate.client.send(Server.passages.leave(unsure, up_to_date(), had_confirmed: true))
-  skipper.client.send(Server.passages.add_shipmate(unsure, up_to_date(), mate.id))
-  skipper.client.send(Server.passages.remove_shipmate(unsure, up_to_date(), mate.id))
-  skipper.client.send(Server.passages.add_shipmate(unsure, up_to_date(), mate.id))
+  come_off(mate, unsure)
+  add_shipmate(skipper, unsure, mate.id)
+  remove_shipmate(skipper, unsure, mate.id)
+  add_shipmate(skipper, unsure, mate.id)
 
   passage = sail([skipper, mate])
   withdraw(skipper, vouch(skipper, mate, passage, :deckhand))
   latest = sail([skipper, mate], month: 3)
   id = vouch(skipper, mate, latest, :watch_leader, "Sound")
   (plain, warmer) = (Words { remarks: "Sound" }, Words { remarks: "Very sound" })
-  for change in [Edit.of(plain, warmer), Edit.of(warmer, plain)] {
-    _ = skipper.client.send(Server.references.reword(id, up_to_date(), change))
-  }
+  for change in [Edit.of(plain, warmer), Edit.of(warmer, plain)] { _ = reword(skipper, id, change) }
 }
 
 fn go_delivering(manager: Hand, skipper: Hand, mate: Hand, yacht: Str) {
@@ -262,7 +256,7 @@ fn go_delivering(manager: Hand, skipper: Hand, mate: Hand, yacht: Str) {
   done.book(0, skipper)
   done.log(skipper, today)
   passage_id = done.card().passage_id else panic("it was logged")
-  skipper.client.send(Server.passages.delete(passage_id, up_to_date()))
+  delete_passage(skipper, passage_id)
 
   chosen = plan_job(manager, today)
   chosen.book(0, skipper)

@@ -1,8 +1,7 @@
 import test_tabs { css, role }
 import server/scenarios
-import ./firm { appoint, hand, level_of, the_manager, up_to_date }
+import ./firm { appoint, hand, level_of, mark_as_left, the_manager }
 import ./main { play }
-import ./people
 import ./sample { sample_firm }
 
 test "a manager makes, changes and ends an appointment" with scenarios {
@@ -41,11 +40,11 @@ test "an appointment isn't overwritten from a screen that's out of date" with sc
 
 test "someone who has left can lose an appointment, but can't be given one" with scenarios {
   play(() => {
-    (manager, ann) = (the_manager().client, hand("Ann", :deckhand))
-    manager.send(Server.people.shut_out(ann.id, up_to_date()))
+    (manager, ann) = (the_manager(), hand("Ann", :deckhand))
+    mark_as_left(manager, ann.id)
     expect appoint(ann, :ocean_skipper) fails e and e.message.contains("has left")
     appoint(ann, none)
-    expect manager.send(Server.appointments.list()).is_empty()
+    expect manager.client.send(Server.appointments.list()).is_empty()
   })
 }
 

@@ -2,17 +2,14 @@ import calls { Seen }
 import tasks
 import test_tabs { css }
 import server/scenarios { wait }
-import ./crew
-import ./firm { confirm, Hand, hand, log_passage, signed_in_hand, the_manager, up_to_date }
-import ./fleet { crewed_petrel, mark_as_left, petrel, plan_job, run_of, wait_days }
+import ./firm {
+  confirm, delete_passage, hand, log_passage, mark_as_left, miles_of, signed_in_hand, the_manager,
+}
+import ./fleet { crewed_petrel, petrel, plan_job, run_of }
 import ./home
-import ./main { play }
+import ./main { play, wait_days }
 import ./passage_views
 import ./sample { sample_firm }
-
-pub fn miles_of(sailor: Hand) -> Int? {
-  sailor.client.send(Server.crew.list()).first_where(row => row.id == sailor.id)?.miles
-}
 
 test "the skipper logs a delivery once it has arrived, even at risk, and makes one passage"
     with scenarios {
@@ -63,11 +60,11 @@ test "a delivery's passage can't clash, and the delivery shows as canceled once 
     separate_id = log_passage(anika, [], separate)
     expect job.log(anika, petrel()) fails e and e.message.contains("two passages at once")
     expect job.standing() == :ready
-    anika.client.send(Server.passages.delete(separate_id, up_to_date()))
+    delete_passage(anika, separate_id)
     job.log(anika, petrel())
 
     passage_id = job.card().passage_id else panic("it has no link")
-    anika.client.send(Server.passages.delete(passage_id, up_to_date()))
+    delete_passage(anika, passage_id)
     expect job.standing() == :canceled and job.card().passage_id is none
     expect job.log(anika, petrel()) fails e and e.message == "This delivery has been canceled."
   })
@@ -88,7 +85,7 @@ test "a delivery is restored only once its passage is deleted, and can then be l
       and e.message == "This delivery has been logged, so it can't be restored."
 
     mistake = job.card().passage_id else panic("it has no link")
-    anika.client.send(Server.passages.delete(mistake, up_to_date()))
+    delete_passage(anika, mistake)
     wait(20s)
     tab.click("Restore delivery")
     tab.click("Restore it")

@@ -1,10 +1,8 @@
-import calls { Seen }
 import test_tabs { css, open_tab }
 import server/scenarios
 import ./account { sign_in_by_form }
-import ./firm { hand, up_to_date }
+import ./firm { hand, mark_as_left }
 import ./main { play }
-import ./people
 import ./sample { sample_firm }
 
 test "the crew list has everyone, and a sign-out clears every tab" with scenarios, test_tabs {
@@ -33,7 +31,7 @@ test "the crew list has each sailor's level and confirmed miles, most senior fir
     expect tab.texts(css("tbody td:nth-child(5)"))[..3]
       == ["Feb 21, 2027", "Mar 16, 2026", "Sep 13, 2026"]
 
-    firm.manager.client.send(Server.people.shut_out(firm.pieter.id, up_to_date()))
+    mark_as_left(firm.manager, firm.pieter.id)
     tab.reload()
     expect tab.texts(css(".stats dd")) == ["2", "2", "1", "1"]
       and not tab.is_visible("Pieter van Wyk")

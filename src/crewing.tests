@@ -1,9 +1,10 @@
 import tasks
 import server/scenarios
-import ./firm { appoint, hand, signed_in_hand, the_manager, up_to_date }
-import ./fleet { let_back_in, mark_as_left, petrel, plan_job, run_of }
+import ./firm {
+  appoint, delete_invitation, hand, invite, let_in, mark_as_left, signed_in_hand, the_manager,
+}
+import ./fleet { petrel, plan_job, run_of }
 import ./main { play }
-import ./people
 import ./sample { sample_firm }
 
 test "a place is offered only to someone eligible, and they're listed by level and then by name"
@@ -111,7 +112,7 @@ test "leaving, or a deleted invitation, ends all of that person's offers and nob
     with scenarios {
   play(() => {
     (manager, ann, bo) = (the_manager(), hand("Ann"), hand("Bo"))
-    cy_id = manager.client.send(Server.people.invite(up_to_date(), "Cy", "cy@example.com", :sailor))
+    cy_id = invite(manager, "Cy", "cy@example.com").id
     jobs = [1, 2, 3].map(_ => plan_job(manager, petrel(), [:ocean_skipper, none, none, none]))
     for job in jobs {
       for at, id in [copy ann.id, copy bo.id, copy cy_id] { job.offer(at + 1, id) }
@@ -119,8 +120,8 @@ test "leaving, or a deleted invitation, ends all of that person's offers and nob
 
     jobs[0].accept(1, ann)
     mark_as_left(manager, ann.id)
-    let_back_in(manager, ann.id)
-    manager.client.send(Server.people.withdraw(cy_id, up_to_date()))
+    let_in(manager, ann.id)
+    delete_invitation(manager, cy_id)
     expect jobs[0].holders() == [:nobody, :accepted(ann.id), :offered(bo.id), :nobody]
     for job in jobs[1..] {
       expect job.holders() == [:nobody, :nobody, :offered(bo.id), :nobody]

@@ -4,12 +4,10 @@ import server/scenarios { wait }
 import ./account { joined, play_with_newcomers }
 import ./crewing
 import ./delivery_views
-import ./firm { appoint, hand, the_manager, voyage }
-import ./fleet {
-  crewed_petrel, Job, let_back_in, listed_yachts, mark_as_left, petrel, plan_job, run_of, wait_days,
-}
+import ./firm { appoint, hand, let_in, mark_as_left, the_manager, voyage }
+import ./fleet { crewed_petrel, Job, listed_yachts, petrel, plan_job, run_of }
 import ./home
-import ./main { play }
+import ./main { play, wait_days }
 import ./rows { Holder }
 import ./sample { sample_firm }
 
@@ -267,7 +265,7 @@ test "a restored delivery is at risk while its crew have left or are unqualified
     expect firm.manager.client.send(Server.home.agenda()).at_risk.map(it => it.id) == [job.id]
 
     appoint(firm.yusuf, :coastal_skipper)
-    let_back_in(firm.manager, firm.zanele.id)
+    let_in(firm.manager, firm.zanele.id)
     expect job.standing() == :ready
   })
 }

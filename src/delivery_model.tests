@@ -5,14 +5,13 @@ import server/scenarios
 import ../share/level { Level }
 import ./appointments
 import ./firm {
-  appoint, appoint_as, delete_passage, Hand, hand, log_passage, signed_in_hand, the_manager,
-  up_to_date, voyage,
+  appoint, appoint_as, delete_passage, Hand, hand, let_in, log_passage, mark_as_left,
+  signed_in_hand, the_manager, voyage,
 }
-import ./fleet { Job, let_back_in, mark_as_left, plan_job, run_of }
+import ./fleet { Job, plan_job, run_of }
 import ./home
 import ./main { play }
 import ./passage_views
-import ./passages
 import ./readiness { Standing }
 import ./rows { Holder, Voyage }
 
@@ -256,7 +255,7 @@ fn Model.delete_passage(edit self) {
   skipper = copy @members[@trips[index].spots[0].seat else panic("its skipper logged it")]
   if skipper.has_left { return }
   passage_id = @trips[index].job.card().passage_id else panic("it has no link")
-  skipper.hand.client.send(Server.passages.delete(passage_id, up_to_date()))
+  delete_passage(skipper.hand, passage_id)
   @trips[index].ended_as = :canceled
 }
 
@@ -286,7 +285,7 @@ fn Model.take_step(edit self, step: Step) {
       if member.has_left {
         mark_as_left(@manager, member.hand.id)
       } else {
-        let_back_in(@manager, member.hand.id)
+        let_in(@manager, member.hand.id)
         member.hand = signed_in_hand(names[seat])
       }
     }

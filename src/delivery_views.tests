@@ -1,11 +1,10 @@
 import test_tabs { BrowserTab, css }
-import server/scenarios { checkpoint, kill, start, wait }
+import server/scenarios { checkpoint, wait }
 import ./crew
-import ./firm { appoint, hand, the_manager, up_to_date }
-import ./fleet { crewed_petrel, Job, listed_yachts, mark_as_left, petrel, plan_job, run_of }
+import ./firm { appoint, hand, invite, mark_as_left, the_manager }
+import ./fleet { crewed_petrel, Job, listed_yachts, petrel, plan_job, run_of }
 import ./logbook
-import ./main { play }
-import ./people
+import ./main { play, restart }
 import ./sample { sample_firm }
 
 fn fill_in_petrel(tab: BrowserTab, departs: Str) {
@@ -161,8 +160,7 @@ test "only a manager restores a delivery, once they agree, and no other record c
       expect home.count(css(".offer")) == 0
     }
 
-    kill()
-    start([])
+    restart()
     card = job.card()
     expect (card.standing, card.voyage, card.places) == (:ready, petrel(), places)
     expect listed_yachts(firm.tom) == ["Petrel"]
@@ -207,11 +205,11 @@ test "a fourth place is offered to an invitee, who is deleted, and then it's rem
     with scenarios, test_tabs {
   play(() => {
     firm = sample_firm()
-    (job, office) = (crewed_petrel(firm), firm.manager.client)
+    job = crewed_petrel(firm)
     job.add_place(none)
     expect job.standing() == :needs_crew
-    job.offer(3, office.send(Server.people.invite(up_to_date(), "Ann", "ann@example.com", :sailor)))
-    tab = office.open_tab("/people")
+    job.offer(3, invite(firm.manager, "Ann", "ann@example.com").id)
+    tab = firm.manager.client.open_tab("/people")
     tab.click("Delete ann@example.com")
     tab.click("Delete invitation")
     _ = hand("Ann")

@@ -54,6 +54,25 @@ pub fn Invitee.accept(self) {
   anonymous().send(Server.reset.set_password(@code, "a-password"))
 }
 
+pub fn delete_invitation(manager: Hand, id: Str) {
+  manager.client.send(Server.people.withdraw(id, up_to_date()))
+}
+
+pub fn let_in(manager: Hand, id: Str) {
+  manager.client.send(Server.people.let_in(id, up_to_date()))
+}
+
+pub fn mark_as_left(manager: Hand, id: Str) {
+  manager.client.send(Server.people.shut_out(id, up_to_date()))
+}
+
+// It's the same call, which turns away someone who was never let in.
+pub fn turn_away(manager: Hand, id: Str) { mark_as_left(manager, id) }
+
+pub fn set_role(manager: Hand, id: Str, role: Role) {
+  manager.client.send(Server.people.set_role(id, up_to_date(), role))
+}
+
 pub fn set_profile(owner: Hand, profile: Profile) {
   was = owner.client.send(Server.account.me()).profile
   _ = owner.client.send(Server.account.edit_profile(up_to_date(), Edit.of(was, profile)))
@@ -90,7 +109,12 @@ pub fn voyage(departed: Str, arrived: Str, miles: Int = 800) -> Voyage {
 pub fn day(text: Str) -> time.Date { time.Date.parse(text) else panic("{text} isn't a date") }
 
 pub fn log_passage(logger: Hand, shipmates: [Hand], details: Voyage) -> Text {
-  logger.client.send(Server.passages.log(up_to_date(), details, shipmates.map(it => it.id)))
+  log_naming(logger, shipmates.map(it => it.id), details)
+}
+
+// For shipmates who can't sign in, such as invitees.
+pub fn log_naming(logger: Hand, shipmate_ids: List<Text>, details: Voyage) -> Text {
+  logger.client.send(Server.passages.log(up_to_date(), details, shipmate_ids))
 }
 
 pub fn confirm(sailor: Hand, passage_id: Str) {
@@ -98,8 +122,21 @@ pub fn confirm(sailor: Hand, passage_id: Str) {
   sailor.client.send(Server.passages.confirm(passage_id, seen, up_to_date()))
 }
 
+// The sailor's "I wasn't aboard".
+pub fn come_off(sailor: Hand, passage_id: Str, had_confirmed: Bool = true) {
+  sailor.client.send(Server.passages.leave(passage_id, up_to_date(), had_confirmed))
+}
+
 pub fn add_shipmate(actor: Hand, passage_id: Str, sailor_id: Str) {
   actor.client.send(Server.passages.add_shipmate(passage_id, up_to_date(), sailor_id))
+}
+
+pub fn remove_shipmate(actor: Hand, passage_id: Str, sailor_id: Str) {
+  actor.client.send(Server.passages.remove_shipmate(passage_id, up_to_date(), sailor_id))
+}
+
+pub fn correct_passage(actor: Hand, id: Str, change: Edit<Voyage>) -> Voyage {
+  actor.client.send(Server.passages.correct(id, up_to_date(), change))
 }
 
 pub fn delete_passage(actor: Hand, id: Str) {
@@ -119,6 +156,10 @@ pub fn sail(crew: [Hand], month: Int = 1) -> Text {
   sail_on(crew, voyage("{prefix}-04", "{prefix}-20"))
 }
 
+pub fn miles_of(sailor: Hand) -> Int? {
+  sailor.client.send(Server.crew.list()).first_where(row => row.id == sailor.id)?.miles
+}
+
 // ## References
 
 pub fn vouch(
@@ -131,6 +172,10 @@ pub fn vouch(
   writer.client.send(
     Server.references.write(passage_id, sailor.id, up_to_date(), Words { remarks }, level)
   )
+}
+
+pub fn reword(writer: Hand, id: Str, change: Edit<Words>) -> Words {
+  writer.client.send(Server.references.reword(id, up_to_date(), change))
 }
 
 pub fn withdraw(writer: Hand, id: Str) {

@@ -1,14 +1,12 @@
 // What the scenes about deliveries share.
 import calls { Edit, Seen }
-import server/scenarios { wait }
 import ../share/level { Level }
 import ./arrivals
 import ./crewing { Terms }
 import ./deliveries { Plan }
 import ./delivery_views { DeliveryCard }
-import ./firm { Hand, up_to_date, voyage }
+import ./firm { Hand, voyage }
 import ./passage_views
-import ./people
 import ./readiness { Standing }
 import ./rows { Holder, Place, Voyage }
 import ./sample { Firm }
@@ -106,9 +104,6 @@ pub fn Job.linking(self, passage_id: Str) -> calls.ExportCall<()> {
 
 pub fn Job.link(self, skipper: Hand, passage_id: Str) { skipper.client.send(@linking(passage_id)) }
 
-// A scene starts on 1 March, and this waits so many days.
-pub fn wait_days(count: Int) { wait(24h * count) }
-
 // Anika, Lerato and Zanele have accepted places for an ocean skipper, a watch leader and anyone.
 pub fn crewed_petrel(firm: Firm) -> Job {
   job = plan_job(firm.manager, petrel(), [:ocean_skipper, :watch_leader, none])
@@ -116,14 +111,6 @@ pub fn crewed_petrel(firm: Firm) -> Job {
   job.book(1, firm.lerato)
   job.book(2, firm.zanele)
   job
-}
-
-pub fn mark_as_left(manager: Hand, sailor_id: Str) {
-  manager.client.send(Server.people.shut_out(sailor_id, up_to_date()))
-}
-
-pub fn let_back_in(manager: Hand, sailor_id: Str) {
-  manager.client.send(Server.people.let_in(sailor_id, up_to_date()))
 }
 
 pub fn listed_yachts(reader: Hand) -> List<Text> {

@@ -1,8 +1,10 @@
 import test_tabs { css }
 import server/scenarios { wait }
 import ./account { joined, play_with_newcomers }
-import ./firm { appoint, hand, log_passage, sail_on, the_manager, vouch, voyage }
-import ./fleet { crewed_petrel, let_back_in, mark_as_left, plan_job, run_of }
+import ./firm {
+  appoint, hand, let_in, log_passage, mark_as_left, sail_on, the_manager, vouch, voyage,
+}
+import ./fleet { crewed_petrel, plan_job, run_of }
 import ./main { play }
 import ./sample { sample_firm }
 
@@ -156,7 +158,7 @@ test "every manager's home lists the deliveries at risk, and no sailor's does"
     expect tab.texts(css(".at-risk :is(h3, li)"))
       == ["Petrel is at risk", "Zanele Nkosi has left the firm."]
     expect not tab.has_text(css("main"), "All's well.")
-    if each(false, true) { job.cancel() } else { let_back_in(firm.manager, firm.zanele.id) }
+    if each(false, true) { job.cancel() } else { let_in(firm.manager, firm.zanele.id) }
     tab.reload()
     expect tab.count(css(".at-risk")) == 0
   })

@@ -1,28 +1,25 @@
 // Deleting an invitation that was never accepted.
 import tasks
 import test_tabs { BrowserTab, css }
-import server/scenarios { anonymous, kill, start, wait }
+import server/scenarios { anonymous, wait }
 import ../share/level { Level }
 import ./account { signed_in }
 import ./crew
 import ./firm {
-  appoint_as, Hand, hand, invite, Invitee, level_of, sail, signed_in_hand, the_manager, up_to_date,
-  voyage,
+  add_shipmate, appoint_as, delete_invitation, Hand, hand, invite, Invitee, let_in, level_of,
+  log_naming, mark_as_left, sail, set_role, signed_in_hand, the_manager, up_to_date, voyage,
 }
 import ./home
 import ./logbook
-import ./main { play }
+import ./main { play, restart }
 import ./passage_views
-import ./passages
 import ./people
 import ./profiles
 import ./reset
 import ./rows { Status }
 
 fn name_on_passage(logger: Hand, invitee: Invitee) -> Text {
-  logger.client.send(Server.passages.log(up_to_date(), voyage("2027-01-04", "2027-01-20"), [
-    invitee.id,
-  ]))
+  log_naming(logger, [invitee.id], voyage("2027-01-04", "2027-01-20"))
 }
 
 fn press_delete(office: BrowserTab, email: Str) {
@@ -86,18 +83,13 @@ test "a mistyped invitation is deleted, and the real sailor inherits nothing fro
   })
 }
 
-fn restart() {
-  kill()
-  start([])
-}
-
 test "someone who was marked as having left, and never accepted, is deleted and invited afresh"
     with scenarios, test_tabs {
   play(() => {
     manager = the_manager()
     first = invite(manager, "Cy", "cy@example.com")
     _ = name_on_passage(hand("Bo"), first)
-    manager.client.send(Server.people.shut_out(first.id, up_to_date()))
+    mark_as_left(manager, first.id)
     office = manager.client.open_tab("/people")
     press_delete(office, "cy@example.com")
     expect not office.screen().contains("cy@example.com")
@@ -161,7 +153,7 @@ data Story {
 }
 
 fn Story.bring_about(edit self, event: Event) {
-  (office, id) = (copy @manager.client, copy @invitee.id)
+  id = copy @invitee.id
   match event {
     :appointed(_) | :named | :made_manager if @status is :left => {}
     :appointed(level) => {
@@ -174,16 +166,16 @@ fn Story.bring_about(edit self, event: Event) {
     }
     :named => {
       passage_id = sail([@manager], month: @passage_ids.size + 1)
-      office.send(Server.passages.add_shipmate(passage_id, up_to_date(), id))
+      add_shipmate(@manager, passage_id, id)
       @passage_ids.push(passage_id)
     }
-    :made_manager => office.send(Server.people.set_role(id, up_to_date(), :manager))
+    :made_manager => set_role(@manager, id, :manager)
     :left => {
-      office.send(Server.people.shut_out(id, up_to_date()))
+      mark_as_left(@manager, id)
       @status = :left
     }
     :let_in => {
-      office.send(Server.people.let_in(id, up_to_date()))
+      let_in(@manager, id)
       @status = :active
     }
   }
@@ -196,14 +188,13 @@ fn Story.expect_invitee_is_gone(self) {
   expect office.send(Server.crew.others()).is_empty()
   for passage_id in @passage_ids {
     expect office.send(Server.passage_views.one(passage_id)).crew.size == 1
-    expect office.post_call(Server.passages.add_shipmate(passage_id, up_to_date(), id)).status()
-      == 404
+    expect add_shipmate(@manager, passage_id, id) fails e and e.kind is :not_found
   }
 
   expect @invitee.accept() fails e and e.kind is :invalid
   expect appoint_as(@manager, @invitee.id, :ocean_skipper) fails e and e.kind is :not_found
   expect office.post_call(Server.profiles.one(id)).status() == 404
-  expect office.post_call(Server.people.let_in(id, up_to_date())).status() == 404
+  expect let_in(@manager, id) fails e and e.kind is :not_found
 }
 
 test "whatever befell an invitee, only an appointment stops their deletion" (events: [Event; 6])
@@ -215,13 +206,12 @@ test "whatever befell an invitee, only an appointment stops their deletion" (eve
     var story = Story { manager, invitee: ann }
     for event in events { story.bring_about(event) }
     if story.is_appointed {
-      expect manager.client.send(Server.people.withdraw(ann.id, up_to_date())) fails e
-        and e.message.contains("End it first")
+      expect delete_invitation(manager, ann.id) fails e and e.message.contains("End it first")
       story.bring_about(:appointment_ended)
     }
 
     entries = logbook_of(manager, about: none)
-    expect manager.client.send(Server.people.withdraw(ann.id, up_to_date())) succeeds
+    expect delete_invitation(manager, ann.id) succeeds
     story.expect_invitee_is_gone()
 
     successor = invite(manager, "ANN", "ann@example.com")

@@ -4,9 +4,10 @@
 import test_tabs { BrowserTab, css, role }
 import server/scenarios { wait }
 import ./firm {
-  add_shipmate, delete_passage, Hand, hand, log_passage, sail, the_manager, vouch, voyage, withdraw,
+  add_shipmate, delete_passage, Hand, hand, let_in, log_passage, mark_as_left, sail, the_manager,
+  vouch, voyage, withdraw,
 }
-import ./fleet { Job, let_back_in, mark_as_left, plan_job, run_of }
+import ./fleet { Job, plan_job, run_of }
 import ./main { play }
 import ./passage_views
 import ./slow_presses { make_manager, press_appoint, press_invite, press_mark_as_left, press_vouch }
@@ -308,7 +309,7 @@ fn Story.decide_other_things(self) {
   (manager, cy, gus, ed) = (@hand("Manager"), @hand("Cy"), @hand("Gus"), @hand("Ed"))
   hal = hand("Hal", :deckhand)
   mark_as_left(manager, hal.id)
-  let_back_in(manager, hal.id)
+  let_in(manager, hal.id)
   again = sail([cy, @hand("Bo")], month: 2)
   withdraw(cy, vouch(cy, @hand("Bo"), again, :deckhand))
   add_shipmate(gus, @with_flo, hal.id)

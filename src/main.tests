@@ -1,5 +1,5 @@
 // Scenes run the real main on a simulated network, disk and clock.
-import server/scenarios
+import server/scenarios { kill, start, wait }
 import ./fleet { crewed_petrel }  // so that stet eval has it
 import ./sample { sample_firm }   // so that stet eval has it
 
@@ -15,3 +15,12 @@ pub fn play(scene: fn()) {
 
   scenarios.run(main, settings: settings, scene)
 }
+
+// Kills the server, and starts it again on what it had saved.
+pub fn restart() {
+  kill()
+  start([])
+}
+
+// A scene starts on 1 March, and this waits so many days.
+pub fn wait_days(count: Int) { wait(24h * count) }

@@ -5,12 +5,11 @@ import server/scenarios
 import ../share/level { Level, reaches }
 import ./crew
 import ./firm {
-  appoint, appoint_as, confirm, Hand, hand, log_passage, the_manager, up_to_date, vouch, voyage,
-  withdraw,
+  add_shipmate, appoint, appoint_as, come_off, confirm, correct_passage, delete_passage, Hand, hand,
+  log_passage, remove_shipmate, the_manager, vouch, voyage, withdraw,
 }
 import ./main { play }
 import ./passage_views
-import ./passages
 import ./rating { deserves, Evidence, Vouch }
 import ./rows { Voyage }
 
@@ -119,25 +118,23 @@ fn Model.do(edit self, seat: Int, at: Int, act: Act) {
       @trips[at].crew[seat] = true
     }
     :leave(had_confirmed) => {
-      me.client.send(Server.passages.leave(id, up_to_date(), had_confirmed))
+      come_off(me, id, had_confirmed: had_confirmed)
       _ = @trips[at].crew.swap_remove(seat)
     }
     :name(other) => {
-      me.client.send(Server.passages.add_shipmate(id, up_to_date(), @hands[other].id))
+      add_shipmate(me, id, @hands[other].id)
       if not @trips[at].crew.has(other) { @trips[at].crew[other] = false }
     }
     :unname(other) => {
-      me.client.send(Server.passages.remove_shipmate(id, up_to_date(), @hands[other].id))
+      remove_shipmate(me, id, @hands[other].id)
       _ = @trips[at].crew.swap_remove(other)
     }
     :correct(new_dates) => {
-      _ = me.client.send(
-        Server.passages.correct(id, up_to_date(), Edit.of(dates.voyage(), new_dates.voyage()))
-      )
+      _ = correct_passage(me, id, Edit.of(dates.voyage(), new_dates.voyage()))
       @trips[at].dates = new_dates
     }
     :delete => {
-      me.client.send(Server.passages.delete(id, up_to_date()))
+      delete_passage(me, id)
       _ = @trips.remove(at)
     }
     :toggle_reference(other, level) => if @trips[at].reference(seat, other) is some(written) {

@@ -3,42 +3,30 @@ import server/backend
 import server/scenarios { anonymous, start }
 import ./account { joined, play_with_newcomers, signed_in }
 import ./crew
-import ./firm { hand, set_profile, the_manager, up_to_date }
+import ./firm { hand, invite, let_in, newcomer, set_profile, the_manager, turn_away, up_to_date }
 import ./main { play }
-import ./people
 import ./rows { Person, Profile }
 import ./rules
 
 test "nobody comes into the firm, or is renamed, under another sailor's name" with scenarios {
   play_with_newcomers(() => {
-    (_, bo, cy, manager) = (hand("Ann"), hand("Bo"), joined("Cy"), the_manager().client)
+    (_, bo, cy, manager) = (hand("Ann"), hand("Bo"), newcomer("Cy"), the_manager())
     taken = "already has someone called Ann"
-    renaming = ["Bo", "Cy"].map(
-      name => Server.account.edit_profile(
-        up_to_date(),
-        Edit.of(Profile { name }, Profile { name: " ANN" }),
-      )
-    )
-    expect bo.client.send(renaming[0]) fails e and e.message.contains(taken)
-    expect manager.send(
-      Server.people.invite(up_to_date(), "ann", "other@example.com", :sailor)
-    ) fails e and e.message.contains(taken)
+    expect set_profile(bo, Profile { name: " ANN" }) fails e and e.message.contains(taken)
+    expect invite(manager, "ann", "other@example.com") fails e and e.message.contains(taken)
 
     // A newcomer can't learn who is in the firm by trying names, so it's the manager who is told.
-    _ = cy.send(renaming[1])
-    letting_in = Server.people.let_in(cy.send(Server.account.me()).id, up_to_date())
-    expect manager.send(letting_in) fails e and e.message.contains(taken)
+    set_profile(cy, Profile { name: " ANN" })
+    expect let_in(manager, cy.id) fails e and e.message.contains(taken)
   })
 }
 
 test "someone who was turned away isn't let in later under another sailor's name" with scenarios {
   play_with_newcomers(() => {
-    (newcomer, manager) = (joined("Ann"), the_manager().client)
-    id = newcomer.send(Server.account.me()).id
-    manager.send(Server.people.shut_out(id, up_to_date()))
-    _ = manager.send(Server.people.invite(up_to_date(), "Ann", "other@example.com", :sailor))
-    expect manager.send(Server.people.let_in(id, up_to_date())) fails e
-      and e.message.contains("already has someone called Ann")
+    (id, manager) = (newcomer("Ann").id, the_manager())
+    turn_away(manager, id)
+    _ = invite(manager, "Ann", "other@example.com")
+    expect let_in(manager, id) fails e and e.message.contains("already has someone called Ann")
   })
 }
 
@@ -52,15 +40,14 @@ test "each manager that the settings add gets a name of their own" with scenario
 
 test "a space or a character that the page wouldn't show doesn't make a new name" with scenarios {
   play(() => {
-    manager = the_manager().client
-    _ = manager.send(Server.people.invite(up_to_date(), "Ann Smit", "ann@example.com", :sailor))
+    manager = the_manager()
+    _ = invite(manager, "Ann Smit", "ann@example.com")
     for name in ["Ann  Smit", "Ann\tSmit", "Ann\u{a0}Smit", "Ann Smit\u{200b}", "An\u{ad}n Smit"] {
-      expect manager.send(
-        Server.people.invite(up_to_date(), name, "other@example.com", :sailor)
-      ) fails e and e.message.contains("already has someone called Ann Smit")
+      expect invite(manager, name, "other@example.com") fails e
+        and e.message.contains("already has someone called Ann Smit")
     }
 
-    _ = manager.send(Server.people.invite(up_to_date(), "Anns Mit", "other@example.com", :sailor))
+    _ = invite(manager, "Anns Mit", "other@example.com")
   })
 }
 
@@ -68,8 +55,7 @@ test "a space or a character that the page wouldn't show doesn't make a new name
 test "a sailor can't hide a character in a name, or spell one backward" with scenarios {
   play(() => {
     bo = hand("Bo")
-    _ = the_manager().client
-      .send(Server.people.invite(up_to_date(), "Ann Smit", "smit@example.com", :sailor))
+    _ = invite(the_manager(), "Ann Smit", "smit@example.com")
     for name in [
       "Ann Smit\u{2800}",
       "Ann Smit\u{fffc}",
@@ -77,9 +63,7 @@ test "a sailor can't hide a character in a name, or spell one backward" with sce
       "\u{202e}timS nnA",
       "\u{2800}",
     ] {
-      renaming =
-        Server.account.edit_profile(up_to_date(), Edit.of(Profile { name: "Bo" }, Profile { name }))
-      expect bo.client.send(renaming) fails e and e.kind is :invalid
+      expect set_profile(bo, Profile { name }) fails e and e.kind is :invalid
     }
   })
 }
@@ -89,25 +73,23 @@ test "a newcomer is told of a hidden character, since only they can mend it" wit
     name = "Cy\u{2800}"
     joining = Server.account.join(name, "cy@example.com", "a-password", none)
     expect anonymous().send(joining) fails e and e.message.contains("hidden character")
-    renaming =
-      Server.account.edit_profile(up_to_date(), Edit.of(Profile { name: "Cy" }, Profile { name }))
-    expect joined("Cy").send(renaming) fails e and e.message.contains("hidden character")
+    expect set_profile(newcomer("Cy"), Profile { name }) fails e
+      and e.message.contains("hidden character")
   })
 }
 
 test "a phone's apostrophe doesn't make a new name" with scenarios {
   play(() => {
-    (tom, bo, manager) = (hand("Tom"), hand("Bo"), the_manager().client)
+    (tom, bo, manager) = (hand("Tom"), hand("Bo"), the_manager())
     taken = "already has someone called Tom O'Brien"
     set_profile(tom, Profile { name: "Tom O'Brien" })
-    expect manager.send(
-      Server.people.invite(up_to_date(), "Tom O\u{2019}Brien", "other@example.com", :sailor)
-    ) fails e and e.message.contains(taken)
+    expect invite(manager, "Tom O\u{2019}Brien", "other@example.com") fails e
+      and e.message.contains(taken)
     expect set_profile(bo, Profile { name: "Tom O\u{2018}Brien" }) fails e
       and e.message.contains(taken)
     set_profile(bo, Profile { name: "Tom OBrien" })
     set_profile(tom, Profile { name: "Tom O\u{2019}Brien" })
-    expect manager.send(Server.crew.list()).map(row => row.name)
+    expect manager.client.send(Server.crew.list()).map(row => row.name)
       == ["Manager", "Tom O\u{2019}Brien", "Tom OBrien"]
   })
 }

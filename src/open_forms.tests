@@ -3,12 +3,11 @@ import calls { Edit, Seen }
 import test_tabs { BrowserTab, css }
 import server/scenarios { wait }
 import ./firm {
-  appoint_as, confirm, Hand, hand, log_passage, sail_on, the_manager, up_to_date, vouch, voyage,
+  appoint_as, come_off, confirm, correct_passage, Hand, hand, log_passage, mark_as_left, sail_on,
+  the_manager, vouch, voyage,
 }
 import ./fleet { Job, plan_job, run_of }
 import ./main { play }
-import ./passages
-import ./people
 
 // Ann, Bo and Cy are deckhands, who have just sailed with Di and Ed. Ann has vouched for Ed.
 // Sam has accepted the skipper's place on a delivery.
@@ -86,11 +85,10 @@ fn Scene.bring_about(self, news: News) {
     :newer_passage => confirm(@di, log_passage(@ann, [@di], voyage("2027-02-20", "2027-02-22")))
     :passage_is_corrected => {
       change = Edit.of(voyage("2027-02-04", "2027-02-10"), voyage("2026-02-04", "2026-02-10"))
-      _ = @manager.client.send(Server.passages.correct(@passage_id, up_to_date(), change))
+      _ = correct_passage(@manager, @passage_id, change)
     }
-    :sailor_comes_off =>
-      @di.client.send(Server.passages.leave(@passage_id, up_to_date(), had_confirmed: true))
-    :sailor_leaves_firm => @manager.client.send(Server.people.shut_out(@di.id, up_to_date()))
+    :sailor_comes_off => come_off(@di, @passage_id)
+    :sailor_leaves_firm => mark_as_left(@manager, @di.id)
     :delivery_is_moved => @job.change(run_of("Skua", "03-02", "03-03"))
     :delivery_is_canceled => @job.cancel()
   }

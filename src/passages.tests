@@ -1,9 +1,11 @@
 import tasks
 import server/scenarios { wait }
-import ./firm { confirm, hand, log_passage, the_manager, up_to_date, voyage }
+import ./firm {
+  add_shipmate, come_off, confirm, correct_passage, delete_passage, hand, log_naming, log_passage,
+  mark_as_left, remove_shipmate, the_manager, up_to_date, voyage,
+}
 import ./main { play }
 import ./passage_views
-import ./people
 
 test "a passage names its crew, and each confirms for themselves" with scenarios {
   play(() => {
@@ -13,18 +15,14 @@ test "a passage names its crew, and each confirms for themselves" with scenarios
     confirm(bo, id)
     expect ann.client.send(Server.passage_views.list())[0].crew == "Ann, Bo"
     expect confirm(cy, id) fails e and e.message.contains("aren't named")
-    expect cy.client.send(Server.passages.add_shipmate(id, up_to_date(), cy.id)) fails e
-      and e.kind is :forbidden
-    expect ann.client.send(Server.passages.remove_shipmate(id, up_to_date(), bo.id)) fails e
-      and e.kind is :forbidden
-    expect ann.client.send(Server.passages.leave(id, up_to_date(), had_confirmed: true)) fails e
-      and e.kind is :forbidden
+    expect add_shipmate(cy, id, cy.id) fails e and e.kind is :forbidden
+    expect remove_shipmate(ann, id, bo.id) fails e and e.kind is :forbidden
+    expect come_off(ann, id) fails e and e.kind is :forbidden
 
-    bo.client.send(Server.passages.add_shipmate(id, up_to_date(), cy.id))
-    expect cy.client.send(Server.passages.remove_shipmate(id, up_to_date(), cy.id)) fails e
-      and e.kind is :forbidden
-    ann.client.send(Server.passages.remove_shipmate(id, up_to_date(), cy.id))
-    bo.client.send(Server.passages.leave(id, up_to_date(), had_confirmed: true))
+    add_shipmate(bo, id, cy.id)
+    expect remove_shipmate(cy, id, cy.id) fails e and e.kind is :forbidden
+    remove_shipmate(ann, id, cy.id)
+    come_off(bo, id)
     expect ann.client.send(Server.passage_views.one(id)).crew.size == 1
   })
 }
@@ -37,8 +35,7 @@ test "a passage is logged only once it has arrived, by the date in Cape Town" wi
     wait(1h)
     id = log_passage(ann, [], tomorrows)
     later = Edit.of(tomorrows, voyage("2027-02-20", "2027-03-03"))
-    expect ann.client.send(Server.passages.correct(id, up_to_date(), later)) fails e
-      and e.message.contains("arrived")
+    expect correct_passage(ann, id, later) fails e and e.message.contains("arrived")
   })
 }
 
@@ -48,7 +45,7 @@ test "a year that's typed with two digits doesn't let a passage count twice" wit
       (hand("Ann"), voyage("2027-01-04", "2027-01-20"), voyage("0027-01-04", "0027-01-20"))
     id = log_passage(ann, [], right)
     expect log_passage(ann, [], short) fails e and e.message.contains("year in full")
-    expect ann.client.send(Server.passages.correct(id, up_to_date(), Edit.of(right, short))) fails e
+    expect correct_passage(ann, id, Edit.of(right, short)) fails e
       and e.message.contains("year in full")
   })
 }
@@ -59,12 +56,12 @@ test "nobody is on two passages at once" with scenarios {
     (anns, bos) = (log_passage(ann, [bo], january), log_passage(bo, [ann], january))
     expect confirm(bo, anns) fails e and e.message.starts_with("You were aboard Petrel then")
     expect log_passage(ann, [], voyage("2027-01-19", "2027-01-25")) fails _
-    bo.client.send(Server.passages.delete(bos, up_to_date()))
+    delete_passage(bo, bos)
     confirm(bo, anns)
 
     _ = log_passage(bo, [], voyage("2027-01-20", "2027-01-25"))
     longer = Edit.of(january, voyage("2027-01-04", "2027-01-21"))
-    expect the_manager().client.send(Server.passages.correct(anns, up_to_date(), longer)) fails e
+    expect correct_passage(the_manager(), anns, longer) fails e
       and e.message.starts_with("Bo was aboard")
   })
 }
@@ -85,29 +82,26 @@ test "once a shipmate has confirmed a passage, it stays, and only a manager corr
   play(() => {
     (ann, bo, first) = (hand("Ann"), hand("Bo"), voyage("2027-01-04", "2027-01-20"))
     (id, second) = (log_passage(ann, [bo], first), Voyage { ..first, miles: 9_000 })
-    expect bo.client.send(Server.passages.correct(id, up_to_date(), Edit.of(first, second))) fails e
-      and e.kind is :forbidden
-    expect bo.client.send(Server.passages.delete(id, up_to_date())) fails e and e.kind is :forbidden
-    _ = ann.client.send(Server.passages.correct(id, up_to_date(), Edit.of(first, second)))
+    expect correct_passage(bo, id, Edit.of(first, second)) fails e and e.kind is :forbidden
+    expect delete_passage(bo, id) fails e and e.kind is :forbidden
+    _ = correct_passage(ann, id, Edit.of(first, second))
     expect bo.client.send(Server.passages.confirm(id, Seen.of(first), up_to_date())) fails e
       and e.code == "changed_elsewhere"
 
     confirm(bo, id)
-    undo = Server.passages.correct(id, up_to_date(), Edit.of(second, first))
-    expect ann.client.send(undo) fails e and e.kind is :forbidden
-    expect ann.client.send(Server.passages.delete(id, up_to_date())) fails e
-      and e.kind is :forbidden
-    expect the_manager().client.send(undo) == first
+    undo = Edit.of(second, first)
+    expect correct_passage(ann, id, undo) fails e and e.kind is :forbidden
+    expect delete_passage(ann, id) fails e and e.kind is :forbidden
+    expect correct_passage(the_manager(), id, undo) == first
   })
 }
 
 test "a passage can't name a stranger, or someone who has left" with scenarios {
   play(() => {
     (ann, bo, january) = (hand("Ann"), hand("Bo"), voyage("2027-01-04", "2027-01-20"))
-    the_manager().client.send(Server.people.shut_out(bo.id, up_to_date()))
+    mark_as_left(the_manager(), bo.id)
     expect log_passage(ann, [bo], january) fails e and e.message.contains("Bo has left")
-    expect ann.client.send(Server.passages.log(up_to_date(), january, ["nobody"])) fails e
-      and e.kind is :not_found
+    expect log_naming(ann, ["nobody"], january) fails e and e.kind is :not_found
     expect ann.client.send(Server.passage_views.list()).is_empty()
   })
 }

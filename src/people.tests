@@ -4,7 +4,8 @@ import test_tabs { open_tab }
 import server/scenarios { anonymous, becomes_true, checkpoint, kill, start }
 import ./account { join_by_form, mailed_code, play_with_newcomers, signed_in }
 import ./firm {
-  appoint_as, hand, invite, level_of, newcomer, signed_in_hand, the_manager, up_to_date,
+  appoint_as, delete_invitation, hand, invite, let_in, level_of, mark_as_left, newcomer, set_role,
+  signed_in_hand, the_manager, turn_away, up_to_date,
 }
 import ./main { play }
 import ./people
@@ -42,10 +43,9 @@ test "a manager invites another, demotes them, and marks them as having left"
 test "a manager can shut out another, even the first, but not themselves" with scenarios {
   play(() => {
     (ann, first) = (hand("ann", role: :manager), the_manager())
-    ann.client.send(Server.people.shut_out(first.id, up_to_date()))
+    mark_as_left(ann, first.id)
     expect first.client.send(Server.people.list()) fails e and e.kind is :signed_out
-    expect ann.client.send(Server.people.shut_out(ann.id, up_to_date())) fails e
-      and e.kind is :forbidden
+    expect mark_as_left(ann, ann.id) fails e and e.kind is :forbidden
   })
 }
 
@@ -82,23 +82,22 @@ test "a newcomer sees nothing until a manager lets them in" with scenarios, test
 test "a newcomer can't let themselves in, be made a manager, or be turned away unseen"
     with scenarios {
   play_with_newcomers(() => {
-    (ann, manager) = (newcomer("ann"), signed_in("manager"))
+    (ann, manager) = (newcomer("ann"), the_manager())
     id = ann.id
-    expect ann.client.send(Server.people.let_in(id, up_to_date())) fails e and e.kind is :forbidden
-    expect manager.send(Server.people.set_role(id, up_to_date(), :manager)) fails e
-      and e.message.contains("Let them in")
-    manager.send(Server.people.let_in(id, up_to_date()))
-    expect manager.send(Server.people.shut_out(id, Seen.of(0))) fails e
+    expect let_in(ann, id) fails e and e.kind is :forbidden
+    expect set_role(manager, id, :manager) fails e and e.message.contains("Let them in")
+    let_in(manager, id)
+    expect manager.client.send(Server.people.shut_out(id, Seen.of(0))) fails e
       and e.code == "changed_elsewhere"
   })
 }
 
 test "someone who is waiting or was turned away isn't on the crew list" with scenarios {
   play_with_newcomers(() => {
-    (_, bo, manager) = (newcomer("ann"), newcomer("bo"), signed_in("manager"))
-    manager.send(Server.people.shut_out(bo.id, up_to_date()))
+    (_, bo, manager) = (newcomer("ann"), newcomer("bo"), the_manager())
+    turn_away(manager, bo.id)
     expect bo.client.send(Server.account.me()) fails e and e.kind is :signed_out
-    expect manager.send(Server.crew.list()).map(row => row.name) == ["Manager"]
+    expect manager.client.send(Server.crew.list()).map(row => row.name) == ["Manager"]
   })
 }
 
@@ -107,9 +106,8 @@ test "an invitation can be deleted unless that person holds an appointment" with
     manager = the_manager()
     (ann, bo) = (invite(manager, "ann", "ann@example.com"), invite(manager, "bo", "bo@example.com"))
     appoint_as(manager, ann.id, :deckhand)
-    expect manager.client.send(Server.people.withdraw(ann.id, up_to_date())) fails e
-      and e.message.contains("End it first")
-    manager.client.send(Server.people.withdraw(bo.id, up_to_date()))
+    expect delete_invitation(manager, ann.id) fails e and e.message.contains("End it first")
+    delete_invitation(manager, bo.id)
     expect manager.client.send(Server.crew.list()).map(row => row.name).sorted()
       == ["Manager", "ann"]
   })
@@ -117,32 +115,29 @@ test "an invitation can be deleted unless that person holds an appointment" with
 
 test "inviting someone again doesn't undo marking them as having left" with scenarios {
   play(() => {
-    (manager, inviting) =
-      (signed_in("manager"), Server.people.invite(up_to_date(), "Ann", "ann@example.com", :sailor))
-    id = manager.send(inviting)
-    expect manager.send(inviting) == id
-    manager.send(Server.people.shut_out(id, up_to_date()))
-    expect manager.post_call(inviting).status() == 409
-    expect manager.send(Server.people.list()).first_where(it => it.id == id)?.status == :left
+    manager = the_manager()
+    inviting = Server.people.invite(up_to_date(), "Ann", "ann@example.com", :sailor)
+    id = manager.client.send(inviting)
+    expect manager.client.send(inviting) == id
+    mark_as_left(manager, id)
+    expect manager.client.post_call(inviting).status() == 409
+    expect manager.client.send(Server.people.list()).first_where(it => it.id == id)?.status == :left
   })
 }
 
 test "a second invitation to an address doesn't give the first person's level to someone else"
     with scenarios {
   play(() => {
-    (manager, since) = (signed_in("manager"), checkpoint())
-    id = manager.send(Server.people.invite(up_to_date(), "Ann Smit", "smits@example.com", :sailor))
-    code = mailed_code("smits", since)
-    decision = manager.send(Server.appointments.decision(id))
-    manager.send(Server.appointments.set(Seen.of(decision), :ocean_skipper))
+    manager = the_manager()
+    ann = invite(manager, "Ann Smit", "smits@example.com")
+    appoint_as(manager, ann.id, :ocean_skipper)
 
-    expect manager.send(
-      Server.people.invite(up_to_date(), "Bob Smit", "smits@example.com", :manager)
-    ) fails e and e.message.contains("already has an invitation for Ann Smit")
-    expect manager.send(Server.logbook.page(none, none)).lines[0].sailor.name == "Ann Smit"
+    expect invite(manager, "Bob Smit", "smits@example.com", :manager) fails e
+      and e.message.contains("already has an invitation for Ann Smit")
+    expect manager.client.send(Server.logbook.page(none, none)).lines[0].sailor.name == "Ann Smit"
 
     // The refusal leaves Ann's link and her role as they were.
-    anonymous().send(Server.reset.set_password(code, "a-password"))
+    ann.accept()
     me = signed_in("smits").send(Server.account.me())
     expect me.profile.name == "Ann Smit" and not me.is_manager
   })
@@ -150,12 +145,11 @@ test "a second invitation to an address doesn't give the first person's level to
 
 test "an invitation can be sent again, however its name is capitalized" with scenarios {
   play(() => {
-    (manager, first) = (signed_in("manager"), checkpoint())
-    id = manager.send(Server.people.invite(up_to_date(), "Ann Smit", "ann@example.com", :sailor))
-    (_, second) = (mailed_code("ann", first), checkpoint())
-    expect manager.send(Server.people.invite(up_to_date(), "ann smit", "ann@example.com", :sailor))
-      == id
-    anonymous().send(Server.reset.set_password(mailed_code("ann", second), "a-password"))
+    manager = the_manager()
+    first = invite(manager, "Ann Smit", "ann@example.com")
+    second = invite(manager, "ann smit", "ann@example.com")
+    expect second.id == first.id
+    second.accept()
     expect signed_in("ann").send(Server.account.me()).profile.name == "Ann Smit"
   })
 }
@@ -186,28 +180,27 @@ test "nobody is invited while the server can't send mail" with scenarios {
   play(() => {
     kill()
     start(["MAIL_FROM="])
-    manager = signed_in("manager")
-    expect manager.send(
-      Server.people.invite(up_to_date(), "Ann", "ann@example.com", :sailor)
-    ) fails e and e.message == "This site can't send email yet."
+    manager = the_manager()
+    expect invite(manager, "Ann", "ann@example.com") fails e
+      and e.message == "This site can't send email yet."
   })
 }
 
 test "letting in a manager who is in already doesn't demote them" with scenarios {
   play(() => {
     meg = hand("meg", role: :manager)
-    the_manager().client.send(Server.people.let_in(meg.id, up_to_date()))
+    let_in(the_manager(), meg.id)
     expect meg.client.send(Server.account.me()).is_manager
   })
 }
 
 test "someone who has left or was turned away can't be made a manager" with scenarios {
   play_with_newcomers(() => {
-    (ann_id, bo_id, manager) = (hand("ann").id, newcomer("bo").id, signed_in("manager"))
-    manager.send(Server.people.shut_out(ann_id, up_to_date()))
-    manager.send(Server.people.shut_out(bo_id, up_to_date()))
+    (ann_id, bo_id, manager) = (hand("ann").id, newcomer("bo").id, the_manager())
+    mark_as_left(manager, ann_id)
+    turn_away(manager, bo_id)
     for id in [ann_id, bo_id] {
-      expect manager.send(Server.people.set_role(id, up_to_date(), :manager)) fails e
+      expect set_role(manager, id, :manager) fails e
         and e.message == "Let them in before you make them a manager."
     }
   })
@@ -215,15 +208,9 @@ test "someone who has left or was turned away can't be made a manager" with scen
 
 test "an invitation that's sent again has the role that was given last" with scenarios {
   play(() => {
-    (manager, first_role, last_role) = (signed_in("manager"), each(Role.all), each(Role.all))
-    var code = ""
-    for role in [first_role, last_role] {
-      since = checkpoint()
-      _ = manager.send(Server.people.invite(up_to_date(), "Ann", "ann@example.com", role))
-      code = mailed_code("ann", since)
-    }
-
-    anonymous().send(Server.reset.set_password(code, "a-password"))
+    (manager, first_role, last_role) = (the_manager(), each(Role.all), each(Role.all))
+    _ = invite(manager, "Ann", "ann@example.com", first_role)
+    invite(manager, "Ann", "ann@example.com", last_role).accept()
     (ann, is_manager) = (signed_in("ann"), last_role is :manager)
     expect ann.send(Server.account.me()).is_manager == is_manager
     expect ann.post_call(Server.people.list()).status() == if is_manager { 200 } else { 403 }

@@ -1,10 +1,9 @@
 import calls { Seen }
 import test_tabs { css }
 import server/scenarios
-import ./firm { appoint, hand, level_of, sail, the_manager, up_to_date, vouch }
+import ./firm { appoint, hand, level_of, mark_as_left, sail, the_manager, vouch }
 import ./main { play }
 import ./sample { sample_firm }
-import ./people
 
 test "a profile has a sailor's level, progress, references and passages" with scenarios, test_tabs {
   play(() => {
@@ -81,9 +80,9 @@ test "one writer is one backer, and a new reference comes from the latest passag
 
 test "someone who has left keeps their profile and level, and is marked" with scenarios, test_tabs {
   play(() => {
-    (ann, manager) = (hand("Ann", :deckhand), the_manager().client)
-    manager.send(Server.people.shut_out(ann.id, up_to_date()))
-    expect manager.open_tab("/crew/{ann.id}").texts(css(".facts > span"))
+    (ann, manager) = (hand("Ann", :deckhand), the_manager())
+    mark_as_left(manager, ann.id)
+    expect manager.client.open_tab("/crew/{ann.id}").texts(css(".facts > span"))
       == ["Deckhand", "0 nm logged", "Has left the firm"]
   })
 }

@@ -1,12 +1,12 @@
 import calls { Seen }
 import test_tabs { css }
-import server/scenarios { checkpoint, kill, start }
+import server/scenarios { checkpoint }
 import ./appointments
 import ./crew
-import ./firm { appoint, hand, sail, the_manager, vouch }
-import ./fleet { crewed_petrel, let_back_in, mark_as_left, petrel, plan_job, run_of }
+import ./firm { appoint, hand, let_in, mark_as_left, sail, the_manager, vouch }
+import ./fleet { crewed_petrel, petrel, plan_job, run_of }
 import ./logbook
-import ./main { play }
+import ./main { play, restart }
 import ./references
 import ./sample { sample_firm }
 
@@ -25,8 +25,7 @@ test "a delivery is ready once every place is accepted, and changes no other rec
     }
 
     expect job.standing() == :ready
-    kill()
-    start([])
+    restart()
     expect job.standing() == :ready
     expect (tom.send(Server.crew.list()), tom.send(Server.logbook.page(none, none))) == records
     expect since.outgoing_calls("").is_empty()
@@ -40,7 +39,7 @@ test "a delivery is at risk while someone who accepted has left" with scenarios 
     mark_as_left(firm.manager, firm.zanele.id)
     expect job.standing() == :at_risk
     expect job.card().places.map(it => it.risk) == [none, none, :has_left]
-    let_back_in(firm.manager, firm.zanele.id)
+    let_in(firm.manager, firm.zanele.id)
     expect job.standing() == :ready
   })
 }

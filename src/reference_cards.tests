@@ -2,7 +2,7 @@ import calls { Edit }
 import test_tabs { css }
 import server/scenarios { becomes_true, wait }
 import ./firm {
-  appoint, Hand, hand, level_of, log_passage, sail, the_manager, up_to_date, vouch, voyage,
+  appoint, Hand, hand, level_of, log_passage, reword, sail, the_manager, vouch, voyage,
 }
 import ./logbook
 import ./main { play }
@@ -176,7 +176,7 @@ test "a reference shows when its public words last changed, and nothing of its a
 
     wait(24h)
     advised = Words { remarks: "Sound", advice: "Reef early" }
-    reword(pieter, id, Words { remarks: "Sound" }, advised)
+    _ = reword(pieter, id, Edit.of(Words { remarks: "Sound" }, advised))
     expect (manager.client.send(asking_profile), manager.client.send(asking_passage)) == at_first
     screens: List<Text> = [
       "/crew/{tom.id}?show=received",
@@ -187,22 +187,18 @@ test "a reference shows when its public words last changed, and nothing of its a
 
     wait(38h)  // It's 23:00 on 4 March in UTC, and 5 March in Cape Town.
     seasick = Words { ..advised, remarks: "Sound, but seasick" }
-    reword(pieter, id, advised, seasick)
+    _ = reword(pieter, id, Edit.of(advised, seasick))
     expect_dates([pieter, tom, manager], screens, "written Mar 2, 2027 · reworded Mar 5, 2027")
 
     wait(106h)
-    reword(pieter, id, seasick, seasick)
+    _ = reword(pieter, id, Edit.of(seasick, seasick))
     expect_dates([manager], screens, "written Mar 2, 2027 · reworded Mar 5, 2027")
 
     // Going back to the first words is a change too.
-    reword(pieter, id, seasick, advised)
+    _ = reword(pieter, id, Edit.of(seasick, advised))
     expect_dates([manager], screens, "written Mar 2, 2027 · reworded Mar 9, 2027")
     expect manager.client.send(Server.logbook.page(none, none)) == entries
   })
-}
-
-fn reword(writer: Hand, id: Str, from: Words, to: Words) {
-  _ = writer.client.send(Server.references.reword(id, up_to_date(), Edit.of(from, to)))
 }
 
 fn expect_dates(readers: [Hand], addresses: [Text], dates: Str) {

@@ -1,12 +1,10 @@
 import tasks
-import server/scenarios { kill, start }
+import server/scenarios
 import ./firm {
-  appoint, confirm, hand, level_of, log_passage, sail, the_manager, up_to_date, vouch, voyage,
-  withdraw,
+  appoint, come_off, confirm, hand, level_of, log_passage, mark_as_left, reword, sail, the_manager,
+  up_to_date, vouch, voyage, withdraw,
 }
-import ./main { play }
-import ./passages
-import ./people
+import ./main { play, restart }
 
 test "two references give a level, and withdrawing one takes it from all who rest on it"
     with scenarios {
@@ -20,8 +18,7 @@ test "two references give a level, and withdrawing one takes it from all who res
     _ = (vouch(ann, di, passage, :watch_leader), vouch(cy, di, passage, :coastal_skipper))
     expect (level_of(cy), level_of(di)) == (some(:coastal_skipper), some(:watch_leader))
 
-    kill()
-    start([])
+    restart()
     expect level_of(di) == :watch_leader
     withdraw(bo, by_bo)
     expect level_of(cy) is none and level_of(di) is none
@@ -76,10 +73,9 @@ test "a reference takes a passage that both have confirmed, and holds them to it
     confirm(bo, passage)
     (writer, sailor) = each((ann, bo), (bo, ann))
     id = vouch(writer, sailor, passage, :deckhand)
-    expect bo.client.send(Server.passages.leave(passage, up_to_date(), had_confirmed: true)) fails e
-      and e.message.contains("reference")
+    expect come_off(bo, passage) fails e and e.message.contains("reference")
     withdraw(writer, id)
-    bo.client.send(Server.passages.leave(passage, up_to_date(), had_confirmed: true))
+    come_off(bo, passage)
   })
 }
 
@@ -92,11 +88,10 @@ test "only its writer withdraws or rewords a reference, and not even a manager" 
     for other in [bo, cy, the_manager()] {
       expect other.client.send(Server.references.withdrawal(id)) fails e and e.kind is :forbidden
       expect other.client.send(Server.references.withdraw(seen)) fails e and e.kind is :forbidden
-      expect other.client.send(Server.references.reword(id, up_to_date(), change)) fails e
-        and e.kind is :forbidden
+      expect reword(other, id, change) fails e and e.kind is :forbidden
     }
 
-    expect ann.client.send(Server.references.reword(id, up_to_date(), change)).remarks == "Steady"
+    expect reword(ann, id, change).remarks == "Steady"
     expect ann.client.send(Server.references.withdraw(seen)) fails e
       and e.message == "Its words have changed since you saw them. Look again."
     withdraw(ann, id)
@@ -122,7 +117,7 @@ test "references by someone who has left go on counting" with scenarios {
     (ann, bo, cy) = (hand("Ann", :deckhand), hand("Bo", :deckhand), hand("Cy"))
     passage = sail([ann, bo, cy])
     _ = (vouch(ann, cy, passage, :deckhand), vouch(bo, cy, passage, :deckhand))
-    the_manager().client.send(Server.people.shut_out(ann.id, up_to_date()))
+    mark_as_left(the_manager(), ann.id)
     expect level_of(cy) == :deckhand
   })
 }

@@ -2,15 +2,13 @@
 import calls { Edit }
 import tasks
 import test_tabs { BrowserTab, css }
-import server/scenarios { kill, start, wait }
-import ./arrivals { miles_of }
-import ./firm { confirm, Hand, hand, log_passage, sail, the_manager, up_to_date }
-import ./fleet { crewed_petrel, Job, petrel, plan_job, run_of, wait_days }
+import server/scenarios { wait }
+import ./firm { confirm, correct_passage, Hand, hand, log_passage, miles_of, sail, the_manager }
+import ./fleet { crewed_petrel, Job, petrel, plan_job, run_of }
 import ./home
 import ./logbook
-import ./main { play }
+import ./main { play, restart, wait_days }
 import ./passage_views
-import ./passages
 import ./rows { Voyage }
 import ./sample { sample_firm }
 import ./slow_presses { says_it_has_changed, slow_tab }
@@ -53,11 +51,7 @@ test "the skipper chooses the passage that she logged the ordinary way, which st
     expect tab.texts(css(".facts .status")) == ["Logged"] and tab.count(css("dialog")) == 0
 
     for is_restarted in [false, true] {
-      if is_restarted {
-        kill()
-        start([])
-      }
-
+      if is_restarted { restart() }
       expect job.standing() == :logged and job.card().passage_id == id
       for sailor in [copy anika, copy lerato, copy firm.zanele] {
         expect sailor.client.send(Server.home.agenda()).deliveries.is_empty()
@@ -171,7 +165,7 @@ test "a passage is chosen once if the reply is lost, and not if it or the delive
       job.restore()
     } else {
       change = Edit.of(sailed, Voyage { ..sailed, miles: 90 })
-      _ = manager.client.send(Server.passages.correct(id, up_to_date(), change))
+      _ = correct_passage(manager, id, change)
     }
 
     wait(2m)

@@ -3,19 +3,16 @@ import test_tabs { BrowserTab, css, open_blank_tab }
 import text_search
 import server/scenarios { wait }
 import ./account { joined, sign_in_by_form }
-import ./firm { up_to_date }
-import ./fleet { crewed_petrel, mark_as_left }
+import ./firm { invite, mark_as_left }
+import ./fleet { crewed_petrel }
 import ./main { play }
-import ./people
 import ./sample { Firm, sample_firm }
 
 // Ann Smit is invited, and Zanele has left, which puts Petrel at risk.
 fn firm_with_changes() -> Firm {
   firm = sample_firm()
   _ = crewed_petrel(firm)
-  _ = firm.manager.client.send(
-    Server.people.invite(up_to_date(), "Ann Smit", "ann@example.com", :sailor)
-  )
+  _ = invite(firm.manager, "Ann Smit", "ann@example.com")
   mark_as_left(firm.manager, firm.zanele.id)
   firm
 }
