@@ -9,6 +9,7 @@ import ./fleet { crewed_petrel, petrel, plan_job, run_of }
 import ./home
 import ./main { play, wait_days }
 import ./passage_views
+import ./presses { press_delete_passage }
 import ./sample { sample_firm }
 
 test "the skipper logs a delivery once it has arrived, even at risk, and makes one passage"
@@ -153,8 +154,7 @@ test "the skipper logs it from a filled-in form, just once even if the reply is 
     expect tab.texts(css(".stats dd"))[1..]
       == if is_corrected { ["Mar 1, 2027", "90"] } else { ["Mar 3, 2027", "1,700"] }
 
-    tab.click("Delete")
-    tab.click("Delete passage")
+    press_delete_passage(tab)
     tab.visit("/deliveries/{job.id}")
     expect tab.texts(css(".facts .status")) == ["Canceled"]
       and not tab.is_visible("See the passage")

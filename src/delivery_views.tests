@@ -1,22 +1,12 @@
-import test_tabs { BrowserTab, css }
+import test_tabs { css }
 import server/scenarios { checkpoint, wait }
 import ./crew
 import ./firm { appoint, hand, invite, mark_as_left, the_manager }
 import ./fleet { crewed_petrel, Job, listed_yachts, petrel, plan_job, run_of }
 import ./logbook
 import ./main { play, restart }
+import ./presses { press_delete_invitation, type_voyage }
 import ./sample { sample_firm }
-
-fn fill_in_petrel(tab: BrowserTab, departs: Str) {
-  for (label, text) in [
-    ("Yacht", "Petrel"), ("Nautical miles", "1700"), ("From", "Cape Town"), ("To", "St Helena"),
-    ("Arrives", "2027-03-24"),
-  ] {
-    tab.type(label, text)
-  }
-
-  tab.type("Departs", departs)
-}
 
 test "a manager plans a delivery, and keeps the form through a refusal and a reload"
     with scenarios, test_tabs {
@@ -24,7 +14,7 @@ test "a manager plans a delivery, and keeps the form through a refusal and a rel
     tab = the_manager().client.open_tab("/deliveries")
     expect tab.is_visible("No delivery has been planned yet.")
     tab.click("Plan a delivery")
-    fill_in_petrel(tab, "2027-02-28")
+    type_voyage(tab, run_of("Petrel", "02-28", "03-24"), is_planned: true)
     expect tab.texts(css("option")) == ["Coastal skipper", "Ocean skipper"]
     expect tab.is_disabled("Remove the last")
     for _ in 0..7 { tab.click("Add a place") }
@@ -210,8 +200,7 @@ test "a fourth place is offered to an invitee, who is deleted, and then it's rem
     expect job.standing() == :needs_crew
     job.offer(3, invite(firm.manager, "Ann", "ann@example.com").id)
     tab = firm.manager.client.open_tab("/people")
-    tab.click("Delete ann@example.com")
-    tab.click("Delete invitation")
+    press_delete_invitation(tab, "ann@example.com")
     _ = hand("Ann")
     expect job.holders()[3] == :nobody
 

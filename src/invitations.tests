@@ -1,6 +1,6 @@
 // Deleting an invitation that was never accepted.
 import tasks
-import test_tabs { BrowserTab, css }
+import test_tabs { css }
 import server/scenarios { anonymous, wait }
 import ../share/level { Level }
 import ./account { signed_in }
@@ -14,17 +14,13 @@ import ./logbook
 import ./main { play, restart }
 import ./passage_views
 import ./people
+import ./presses { press_delete_invitation }
 import ./profiles
 import ./reset
 import ./rows { Status }
 
 fn name_on_passage(logger: Hand, invitee: Invitee) -> Text {
   log_naming(logger, [invitee.id], voyage("2027-01-04", "2027-01-20"))
-}
-
-fn press_delete(office: BrowserTab, email: Str) {
-  office.click("Delete {email}")
-  office.click("Delete invitation")
 }
 
 test "Delete asks first, and Cancel keeps the invitation" with scenarios, test_tabs {
@@ -49,14 +45,14 @@ test "a mistyped invitation is deleted, and the real sailor inherits nothing fro
     passage = name_on_passage(bo, mistake)
 
     office = manager.client.open_tab("/people")
-    press_delete(office, "ann@exampel.com")
+    press_delete_invitation(office, "ann@exampel.com")
     expect office.screen().contains("Ann Smit holds an appointment. End it first")
     office.visit("/appointments")
     office.click("Change Ann Smit's appointment")
     office.click("No appointment")
     office.click("End appointment")
     office.visit("/people")
-    press_delete(office, "ann@exampel.com")
+    press_delete_invitation(office, "ann@exampel.com")
     expect not office.screen().contains("ann@exampel.com")
 
     is_restarted = each(false, true)
@@ -91,7 +87,7 @@ test "someone who was marked as having left, and never accepted, is deleted and 
     _ = name_on_passage(hand("Bo"), first)
     mark_as_left(manager, first.id)
     office = manager.client.open_tab("/people")
-    press_delete(office, "cy@example.com")
+    press_delete_invitation(office, "cy@example.com")
     expect not office.screen().contains("cy@example.com")
 
     second = invite(manager, "Cy", "cy@example.com")
@@ -111,7 +107,7 @@ test "someone who accepts while the screen still offers Delete isn't deleted"
     if each(false, true) { appoint_as(manager, di.id, :ocean_skipper) }
     office = manager.client.open_tab("/people")
     office.set_network(:late_request(5s))
-    press_delete(office, "di@example.com")
+    press_delete_invitation(office, "di@example.com")
     di.accept()
     wait(20s)
     expect office.screen().contains("That account may be in use")

@@ -10,11 +10,14 @@ import ./firm {
 import ./fleet { Job, plan_job, run_of }
 import ./main { play }
 import ./passage_views
-import ./slow_presses { make_manager, press_appoint, press_invite, press_mark_as_left, press_vouch }
 import ./people
 import ./crew
 import ./logbook
 import ./delivery_views
+import ./presses {
+  press_appoint, press_invite, press_make_manager, press_mark_as_left, press_vouch, type_voyage,
+}
+import ./rows { Voyage }
 
 // These are about Tom's account, Ann's invitation, Bo's appointment, Cy's reference for Bo, Di's
 // profile, a passage of Ed's, Flo's berth on one of Gus's, and a delivery that Sam is to skipper.
@@ -158,8 +161,8 @@ fn Story.open(edit self, press: Press) -> BrowserTab {
 // Makes the press, and returns what was typed.
 fn Press.make(self, tab: BrowserTab) -> Text {
   match self {
-    :promote => make_manager(tab, "tom")
-    :promote_invitee => make_manager(tab, "ann")
+    :promote => press_make_manager(tab, "tom")
+    :promote_invitee => press_make_manager(tab, "ann")
     :mark_as_left => press_mark_as_left(tab, "tom")
     :invite_manager | :invite_sailor => {
       press_invite(tab, if self is :invite_manager { "manager" } else { "sailor" })
@@ -168,13 +171,7 @@ fn Press.make(self, tab: BrowserTab) -> Text {
     :appoint => press_appoint(tab, "Deckhand", "Skua")
     :vouch => press_vouch(tab, "Bo", "Skua")
     :log_passage => {
-      for (field, text) in [
-        ("Yacht", "Skua"), ("Nautical miles", "90"), ("From", "Durban"), ("To", "Maputo"),
-        ("Departed", "2027-02-01"), ("Arrived", "2027-02-03"),
-      ] {
-        tab.type(field, text)
-      }
-
+      type_voyage(tab, Voyage { ..voyage("2027-02-01", "2027-02-03"), yacht: "Skua" })
       tab.click("Log passage")
     }
     :edit_profile => return @retype(tab, "Save profile")

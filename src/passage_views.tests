@@ -3,22 +3,18 @@ import server/scenarios { becomes_true, wait }
 import ./account { sign_in_by_form }
 import ./firm { confirm, hand, log_passage, voyage }
 import ./main { play }
+import ./presses { press_delete_passage, type_dates, type_voyage }
 import ./profiles
 
-fn fill_in(tab: BrowserTab, departed: Str, arrived: Str) {
-  tab.type("Yacht", "Petrel")
-  tab.type("Nautical miles", "1700")
-  tab.type("From", "Cape Town")
-  tab.type("To", "St Helena")
-  tab.type("Departed", departed)
-  tab.type("Arrived", arrived)
+fn to_st_helena() -> Voyage {
+  Voyage { ..voyage("2027-01-04", "2027-01-17", miles: 1_700), destination: "St Helena" }
 }
 
 test "a sailor logs a passage, and a shipmate confirms it" with scenarios, test_tabs {
   play(() => {
     (ann, bo, _) = (hand("Ann"), hand("Bo", :watch_leader), hand("Cy"))
     tab = ann.client.open_tab("/log-passage")
-    fill_in(tab, "2027-01-04", "2027-01-17")
+    type_voyage(tab, to_st_helena())
     tab.type("Shipmates", "b")
     tab.click(role(:option, "Bo"))
     tab.click("Log passage")
@@ -86,7 +82,7 @@ test "whatever was done with the shipmates, a passage can be finished after a re
     tab = ["Ann", "Bo", "Cy", "Di"].map(name => hand(name))[0].client.open_tab("/log-passage")
     (picking, is_picked_first) = (each(Picking.all), each(false, true))
     if is_picked_first { use_picker(tab, picking) }
-    fill_in(tab, "2027-01-04", "2027-01-17")
+    type_voyage(tab, to_st_helena())
     if not is_picked_first { use_picker(tab, picking) }
     is_reloaded = each(true, false)
     if is_reloaded {
@@ -109,7 +105,7 @@ test "the form is blank after Cancel, after logging the passage, and for the nex
     with scenarios, test_tabs {
   play(() => {
     (tab, _) = (hand("Ann").client.open_tab("/log-passage"), hand("Bo"))
-    fill_in(tab, "2027-01-04", "2027-01-17")
+    type_voyage(tab, to_st_helena())
     pick(tab, "Bo")
     button = each("Cancel", "Log passage", "Sign out")
     tab.click(button)
@@ -122,12 +118,13 @@ test "the form is blank after Cancel, after logging the passage, and for the nex
 test "a mistaken date is explained, and what was typed stays" with scenarios, test_tabs {
   play(() => {
     tab = hand("Ann").client.open_tab("/log-passage")
+    type_voyage(tab, to_st_helena())
     for (departed, arrived, message) in [
       ("2027-01-17", "2027-01-04", "A passage can't arrive before it leaves."),
       ("2025-01-04", "2027-01-17", "A passage can't last more than a year."),
       ("2027-02-20", "2027-03-09", "Log a passage once it has arrived."),
     ] {
-      fill_in(tab, departed, arrived)
+      type_dates(tab, departed, arrived)
       tab.click("Log passage")
       expect tab.has_text(css("form"), message) and tab.value("Yacht") == "Petrel"
     }
@@ -138,7 +135,7 @@ test "a passage is logged once, whatever the network does" with scenarios, test_
   play(() => {
     ann = hand("Ann")
     tab = ann.client.open_tab("/log-passage")
-    fill_in(tab, "2027-01-04", "2027-01-17")
+    type_voyage(tab, to_st_helena())
     tab.set_network(each(:lost_request(1), :lost_reply(1)))
     tab.click("Log passage")
     wait(45s)
@@ -157,8 +154,7 @@ test "its logger corrects a passage, and deletes it" with scenarios, test_tabs {
     tab.type("To", "Maputo")
     tab.click("Save")
     expect tab.texts(css("h1")) == ["Cape Town to Maputo"]
-    tab.click("Delete")
-    tab.click("Delete passage")
+    press_delete_passage(tab)
     expect tab.address() == "/passages" and tab.is_visible("There are no passages here yet.")
   })
 }

@@ -9,6 +9,7 @@ import ./firm {
 }
 import ./main { play }
 import ./people
+import ./presses { press_make_manager, press_mark_as_left }
 import ./reset
 import ./roles { Role }
 import ./crew
@@ -29,11 +30,9 @@ test "a manager invites another, demotes them, and marks them as having left"
     expect ann.send(Server.people.list()).size == 2
     office.click("Make ann@example.com a sailor")
     expect ann.send(Server.people.list()) fails e and e.kind is :forbidden
-    office.click("Make ann@example.com a manager")
-    office.click("Make them a manager")
+    press_make_manager(office, "ann")
     expect ann.send(Server.account.me()).is_manager
-    office.click("Mark ann@example.com as having left")
-    office.click("They've left")
+    press_mark_as_left(office, "ann")
     expect ann.send(Server.people.list()) fails e and e.kind is :signed_out
     office.click("Let ann@example.com in")
     expect not signed_in("ann").send(Server.account.me()).is_waiting
@@ -159,8 +158,7 @@ test "a manager who left comes back as a sailor, with the same level" with scena
     (meg_before, bo) = (hand("meg", :coastal_skipper, role: :manager), hand("bo"))
     about_bo = Seen.of(meg_before.client.send(Server.appointments.decision(bo.id)))
     office = signed_in("manager").open_tab("/people")
-    office.click("Mark meg@example.com as having left")
-    office.click("They've left")
+    press_mark_as_left(office, "meg")
     office.click("Let meg@example.com in")
 
     meg = signed_in_hand("meg")
@@ -170,8 +168,7 @@ test "a manager who left comes back as a sailor, with the same level" with scena
     expect meg.client.send(Server.appointments.set(about_bo, :deckhand)) fails e
       and e.kind is :forbidden
 
-    office.click("Make meg@example.com a manager")
-    office.click("Make them a manager")
+    press_make_manager(office, "meg")
     expect meg.client.send(Server.account.me()).is_manager
   })
 }

@@ -9,17 +9,13 @@ import ./home
 import ./logbook
 import ./main { play, restart, wait_days }
 import ./passage_views
+import ./presses { press_delete_passage, says_it_has_changed, slow_tab, type_dates }
 import ./rows { Voyage }
 import ./sample { sample_firm }
-import ./slow_presses { says_it_has_changed, slow_tab }
 
 fn submit_log(tab: BrowserTab, dates: Voyage? = none) {
   tab.click("Log delivery")
-  if dates is some(it) {
-    tab.type("Departed", "{it.departed}")
-    tab.type("Arrived", "{it.arrived}")
-  }
-
+  if dates is some(it) { type_dates(tab, "{it.departed}", "{it.arrived}") }
   tab.click("Log passage")
 }
 
@@ -111,8 +107,7 @@ test "a delivery keeps its planned dates, and is canceled when the chosen passag
 
     tab.click("See the passage")
     expect tab.address() == "/passages/{id}"
-    tab.click("Delete")
-    tab.click("Delete passage")
+    press_delete_passage(tab)
     expect job.standing() == :canceled
     job.restore()
     expect job.standing() == :ready and job.card().passage_id is none
@@ -184,8 +179,7 @@ test "a slow Delete doesn't cancel a delivery that has since been logged as that
     (manager, ann) = (the_manager(), hand("Ann", :ocean_skipper))
     (job, id) = (skippered(manager, ann), sail([ann]))
     slow = slow_tab(ann, "/passages/{id}")
-    slow.click("Delete")
-    slow.click("Delete passage")
+    press_delete_passage(slow)
     job.link(ann, id)
     wait(2m)
     expect job.standing() == :logged and says_it_has_changed(slow)

@@ -1,37 +1,22 @@
 // A press is held up by a bad connection, while the same person carries on from another device.
-import test_tabs { BrowserTab, css, role }
+import test_tabs { css }
 import server/scenarios { anonymous, checkpoint, wait }
 import ./account { mailed_code, signed_in }
 import ./firm { appoint, Hand, level_of, the_manager, withdraw }
 import ./logbook
 import ./main { play }
 import ./people
+import ./presses {
+  press_appoint, press_delete_invitation, press_invite, press_make_manager, press_mark_as_left,
+  press_vouch, says_it_has_changed, slow_tab,
+}
 import ./profiles
 import ./reset
 import ./sample { sample_firm }
 
-// A tab whose next save takes 20 seconds to arrive.
-pub fn slow_tab(owner: Hand, address: Str) -> BrowserTab {
-  tab = owner.client.open_tab(address, browser: "boat")
-  tab.set_network(:late_request(20s))
-  tab
-}
-
-pub fn says_it_has_changed(tab: BrowserTab) -> Bool { tab.screen().contains("changed since") }
-
 fn is_manager(reader: Hand, name: Str) -> Bool {
   reader.client.send(Server.people.list())
     .any(it => it.name.starts_with(name) and it.role is :manager)
-}
-
-pub fn make_manager(tab: BrowserTab, name: Str) {
-  tab.click("Make {name}@example.com a manager")
-  tab.click("Make them a manager")
-}
-
-pub fn press_mark_as_left(tab: BrowserTab, name: Str) {
-  tab.click("Mark {name}@example.com as having left")
-  tab.click("They've left")
 }
 
 test "a slow Make manager doesn't undo a later decision that he's a sailor"
@@ -40,9 +25,9 @@ test "a slow Make manager doesn't undo a later decision that he's a sailor"
   play(() => {
     marike = sample_firm().manager
     (slow, other) = (slow_tab(marike, "/people"), marike.client.open_tab("/people"))
-    make_manager(slow, "tom")
+    press_make_manager(slow, "tom")
     if each(false, true) {
-      make_manager(other, "tom")
+      press_make_manager(other, "tom")
       other.click("Make tom@example.com a sailor")
     } else {
       press_mark_as_left(other, "tom")
@@ -51,7 +36,7 @@ test "a slow Make manager doesn't undo a later decision that he's a sailor"
 
     wait(2m)
     expect not is_manager(marike, "Tom") and says_it_has_changed(slow)
-    make_manager(slow, "tom")
+    press_make_manager(slow, "tom")
     expect is_manager(marike, "Tom")
   })
 }
@@ -61,21 +46,14 @@ test "a slow Make manager isn't stopped by another's role, or by his own profile
   set_time_limit(2m)
   play(() => {
     firm = sample_firm()
-    make_manager(slow_tab(firm.manager, "/people"), "tom")
-    make_manager(firm.manager.client.open_tab("/people"), "sipho")
+    press_make_manager(slow_tab(firm.manager, "/people"), "tom")
+    press_make_manager(firm.manager.client.open_tab("/people"), "sipho")
     account = firm.tom.client.open_tab("/account", browser: "tom")
     account.type("Home port", "Mossel Bay")
     account.click("Save profile")
     wait(2m)
     expect is_manager(firm.manager, "Tom") and is_manager(firm.manager, "Sipho")
   })
-}
-
-pub fn press_invite(tab: BrowserTab, role: Str, email: Str = "ann@example.com") {
-  tab.type("Their name", "Ann Smit")
-  tab.type("Their email", email)
-  tab.type("Their role", role)
-  tab.click("Invite")
 }
 
 test "a slow invitation as a manager doesn't override a later one as a sailor"
@@ -110,8 +88,7 @@ test "a slow invitation doesn't bring back one that was deleted, however it was 
     (slow, other) = (slow_tab(manager, "/people"), manager.client.open_tab("/people"))
     press_invite(slow, "manager", "Ann@Example.com")
     press_invite(other, "sailor")
-    other.click("Delete ann@example.com")
-    other.click("Delete invitation")
+    press_delete_invitation(other, "ann@example.com")
     wait(2m)
     expect says_it_has_changed(slow) and manager.client.send(Server.people.list()).size == 1
 
@@ -127,13 +104,6 @@ test "a slow invitation doesn't bring back one that was deleted, however it was 
 // The sample's logbook fits on one page, with room for these tests.
 fn entry_count(reader: Hand) -> Int {
   reader.client.send(Server.logbook.page(none, none)).lines.size
-}
-
-pub fn press_appoint(tab: BrowserTab, level: Str, reason: Str = "") {
-  tab.click("Appoint")
-  tab.click(role(:radio, level))
-  tab.type("Reason (optional)", reason)
-  tab.click("Save appointment")
 }
 
 test "a slow appointment doesn't bring back one that was ended" with scenarios, test_tabs {
@@ -161,13 +131,6 @@ test "a slow appointment isn't stopped by someone else's" with scenarios, test_t
     wait(2m)
     expect level_of(firm.zanele) == :ocean_skipper
   })
-}
-
-pub fn press_vouch(tab: BrowserTab, name: Str, remarks: Str) {
-  tab.click("Vouch for {name}")
-  tab.click(role(:radio, "Deckhand"))
-  tab.type("What you saw", remarks)
-  tab.click("Save reference")
 }
 
 test "a slow reference doesn't bring back one that was withdrawn" with scenarios, test_tabs {
