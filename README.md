@@ -83,7 +83,7 @@ These rules in src/state.stet are checked on every change, and aren't proved: no
 The rest is tested:
 - That fair requests succeed, and that miles add up. src/model.tests compares the server with a plain model, on generated stories of passages, references and appointments.
 - Who is eligible for a place, that only an empty one is altered or removed, which places a preview names, and that deliveries leave levels, miles, mail and the logbook alone. src/delivery_model.tests compares the server with a plain model of crewing, changes, risk, logging, choosing a passage and restoring.
-- That a late press is refused and keeps its typing, and then works when it's pressed again. src/late_decisions.tests holds up each of 29 presses against each decision about the same thing, and against decisions about others.
+- That a late press is refused and keeps its typing, and then works when it's pressed again. src/late_presses.tests holds up each of 29 presses against each decision about the same thing, and against decisions about others.
 - That each word in each table finds the rows that show it.
 - That visitors, newcomers and those who have left see nothing of the firm, and that only managers see email addresses.
 - That no other route gives advice away, whether it's written, reworded or withdrawn. Advice is private from the app's users, and not from whoever can read the server's disk or its backups, where a withdrawn reference's words may linger.

@@ -73,25 +73,6 @@ test "an offer books nobody, and is accepted only while its sailor is eligible" 
   })
 }
 
-test "a late answer doesn't undo a later one, even if the place has changed back" with scenarios {
-  play(() => {
-    (manager, ann) = (the_manager(), hand("Ann", :ocean_skipper))
-    job = plan_job(manager, petrel())
-    job.offer(0, ann.id)
-    (accepting, declining) =
-      (Server.crewing.accept(job.id, job.terms(0)), Server.crewing.give_up(job.id, job.place(0)))
-    job.accept(0, ann)
-    expect ann.client.send(declining) fails e and e.code == "changed_elsewhere"
-    job.give_up(0, ann)
-    job.offer(0, ann.id)
-    for late in [accepting, declining] {
-      expect ann.client.send(late) fails e and e.code == "changed_elsewhere"
-    }
-
-    expect job.holders() == [:offered(ann.id)]
-  })
-}
-
 test "of two clashing acceptances at the same moment, just one succeeds" with scenarios {
   play(() => {
     (manager, yusuf) = (the_manager(), hand("Yusuf", :coastal_skipper))

@@ -136,29 +136,6 @@ test "a new destination asks the crew again, as the form says, and new miles don
   })
 }
 
-test "Accept is stopped by new details, even if they've changed back, and not by other places"
-    with scenarios {
-  play(() => {
-    (manager, ann, bo) = (the_manager(), hand("Ann"), hand("Bo"))
-    job = plan_job(manager, petrel(), [:ocean_skipper, none, none])
-    job.offer(2, ann.id)
-    stale = job.terms(2)
-    for details in [Voyage { ..petrel(), miles: 1_701 }, petrel()] {
-      job.change(details)
-      expect ann.client.send(Server.crewing.accept(job.id, stale)) fails e
-        and e.code == "changed_elsewhere"
-    }
-
-    fresh = job.terms(2)
-    job.change(petrel())
-    job.remove_place(1)
-    job.add_place(none)
-    job.book(2, bo)
-    ann.client.send(Server.crewing.accept(job.id, fresh))
-    expect job.holders() == [:nobody, :accepted(ann.id), :accepted(bo.id)]
-  })
-}
-
 test "of a later arrival and a clashing acceptance at the same moment, just one succeeds"
     with scenarios {
   play(() => {
@@ -308,26 +285,6 @@ test "a delivery is restored once from two devices, and later without a place th
     job.restore()
     expect job.standing() == :needs_crew
     expect job.holders() == [:accepted(firm.anika.id), :nobody, :accepted(firm.zanele.id)]
-  })
-}
-
-test "a late Cancel is stopped by a restoring or by new details, and not by a new place"
-    with scenarios {
-  play(() => {
-    (job, office) = (plan_job(the_manager(), petrel()), the_manager().client)
-    late = Server.deliveries.cancel(job.id, job.revision())
-    if each(false, true) {
-      job.cancel()
-      job.restore()
-    } else {
-      job.change(Voyage { ..petrel(), miles: 1_701 })
-    }
-
-    expect office.send(late) fails e and e.code == "changed_elsewhere"
-    fresh = Server.deliveries.cancel(job.id, job.revision())
-    job.add_place(none)
-    office.send(fresh)
-    expect job.standing() == :canceled
   })
 }
 

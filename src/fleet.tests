@@ -104,6 +104,13 @@ pub fn Job.linking(self, passage_id: Str) -> calls.ExportCall<()> {
 
 pub fn Job.link(self, skipper: Hand, passage_id: Str) { skipper.client.send(@linking(passage_id)) }
 
+// A day trip on 1 March, which its skipper can log at once.
+pub fn skippered(manager: Hand, skipper: Hand) -> Job {
+  job = plan_job(manager, run_of("Petrel", "03-01", "03-01"))
+  job.book(0, skipper)
+  job
+}
+
 // Anika, Lerato and Zanele have accepted places for an ocean skipper, a watch leader and anyone.
 pub fn crewed_petrel(firm: Firm) -> Job {
   job = plan_job(firm.manager, petrel(), [:ocean_skipper, :watch_leader, none])

@@ -4,7 +4,6 @@ import ./account { sign_in_by_form }
 import ./firm { confirm, hand, log_passage, voyage }
 import ./main { play }
 import ./presses { press_delete_passage, type_dates, type_voyage }
-import ./profiles
 
 fn to_st_helena() -> Voyage {
   Voyage { ..voyage("2027-01-04", "2027-01-17", miles: 1_700), destination: "St Helena" }
@@ -169,25 +168,5 @@ test "the list has the latest arrival first, with those who confirmed" with scen
       == ["Ann, Bo", "Feb 10, 2027", "1,200", "Ann", "Jan 20, 2027", "800"]
     tab.click("Only mine")
     expect tab.texts(css("tbody td:nth-child(2)")) == ["Ann, Bo"]
-  })
-}
-
-test "a slow \"I wasn't\" doesn't undo a later confirmation" with scenarios, test_tabs {
-  play(() => {
-    (ann, bo) = (hand("Ann"), hand("Bo"))
-    id = log_passage(ann, [bo], voyage("2027-01-04", "2027-01-20"))
-    phone = bo.client.open_tab(each("/", "/passages/{id}"), browser: "phone")
-    phone.set_network(:late_request(20s))
-    phone.click("I wasn't aboard Petrel")
-    laptop = bo.client.open_tab("/passages/{id}")
-    laptop.click("I was aboard Petrel")
-    wait(2m)
-    expect bo.client.send(Server.profiles.one(bo.id)).miles == 800
-    expect phone.screen().contains("You've since confirmed this passage")
-
-    laptop.click("I wasn't aboard")
-    laptop.click("Come off")
-    expect laptop.texts(css(".crew a")) == ["Ann"]
-    expect bo.client.send(Server.profiles.one(bo.id)).miles == 0
   })
 }

@@ -4,12 +4,12 @@ import tasks
 import test_tabs { BrowserTab, css }
 import server/scenarios { wait }
 import ./firm { confirm, correct_passage, Hand, hand, log_passage, miles_of, sail, the_manager }
-import ./fleet { crewed_petrel, Job, petrel, plan_job, run_of }
+import ./fleet { crewed_petrel, petrel, plan_job, run_of, skippered }
 import ./home
 import ./logbook
 import ./main { play, restart, wait_days }
 import ./passage_views
-import ./presses { press_delete_passage, says_it_has_changed, slow_tab, type_dates }
+import ./presses { press_delete_passage, says_it_has_changed, type_dates }
 import ./rows { Voyage }
 import ./sample { sample_firm }
 
@@ -173,19 +173,6 @@ test "a passage is chosen once if the reply is lost, and not if it or the delive
   })
 }
 
-test "a slow Delete doesn't cancel a delivery that has since been logged as that passage"
-    with scenarios, test_tabs {
-  play(() => {
-    (manager, ann) = (the_manager(), hand("Ann", :ocean_skipper))
-    (job, id) = (skippered(manager, ann), sail([ann]))
-    slow = slow_tab(ann, "/passages/{id}")
-    press_delete_passage(slow)
-    job.link(ann, id)
-    wait(2m)
-    expect job.standing() == :logged and says_it_has_changed(slow)
-  })
-}
-
 // Days of February, chosen so that they touch and overlap in each way.
 table Days   | from: Int | to: Int {
   early      | 1         | 5
@@ -230,12 +217,6 @@ fn sail_before(manager: Hand, skipper: Hand, wanted: [(Days, Part)]) -> List<Rec
   }
 
   made
-}
-
-fn skippered(manager: Hand, skipper: Hand) -> Job {
-  job = plan_job(manager, run_of("Petrel", "03-01", "03-01"))
-  job.book(0, skipper)
-  job
 }
 
 test "whatever a skipper has sailed, Log delivery works, or offers just the passages that could be it" (

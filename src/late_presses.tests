@@ -1,23 +1,290 @@
-// Holds up each press that decides something, while each decision about the same thing is made and
-// then changed back. It goes only by what the screens show. A delivery's places are in
-// src/crewing.tests.
+// A slow press is held up by a bad connection, while someone carries on from another device. It's
+// late if they've decided the same thing by the time it arrives. src/revisions.stet stops it.
 import test_tabs { BrowserTab, css, role }
-import server/scenarios { wait }
+import server/scenarios { anonymous, checkpoint, wait }
+import ./account { mailed_code, signed_in }
+import ./crew
+import ./crewing
+import ./deliveries
+import ./delivery_views
 import ./firm {
-  add_shipmate, delete_passage, Hand, hand, let_in, log_passage, mark_as_left, sail, the_manager,
-  vouch, voyage, withdraw,
+  add_shipmate, appoint, delete_passage, Hand, hand, let_in, level_of, log_passage, mark_as_left,
+  sail, the_manager, vouch, voyage, withdraw,
 }
-import ./fleet { Job, plan_job, run_of }
+import ./fleet { Job, petrel, plan_job, run_of, skippered }
+import ./logbook
 import ./main { play }
 import ./passage_views
 import ./people
-import ./crew
-import ./logbook
-import ./delivery_views
 import ./presses {
-  press_appoint, press_invite, press_make_manager, press_mark_as_left, press_vouch, type_voyage,
+  press_appoint, press_delete_invitation, press_delete_passage, press_invite, press_make_manager,
+  press_mark_as_left, press_vouch, says_it_has_changed, slow_tab, type_voyage,
 }
+import ./profiles
+import ./reset
 import ./rows { Voyage }
+import ./sample { sample_firm }
+
+// ## People
+
+fn is_manager(reader: Hand, name: Str) -> Bool {
+  reader.client.send(Server.people.list())
+    .any(it => it.name.starts_with(name) and it.role is :manager)
+}
+
+test "a slow Make manager doesn't undo a later decision that he's a sailor"
+    with scenarios, test_tabs {
+  set_time_limit(2m)
+  play(() => {
+    marike = sample_firm().manager
+    (slow, other) = (slow_tab(marike, "/people"), marike.client.open_tab("/people"))
+    press_make_manager(slow, "tom")
+    if each(false, true) {
+      press_make_manager(other, "tom")
+      other.click("Make tom@example.com a sailor")
+    } else {
+      press_mark_as_left(other, "tom")
+      other.click("Let tom@example.com in")
+    }
+
+    wait(2m)
+    expect not is_manager(marike, "Tom") and says_it_has_changed(slow)
+    press_make_manager(slow, "tom")
+    expect is_manager(marike, "Tom")
+  })
+}
+
+test "a slow Make manager isn't stopped by another's role, or by his own profile"
+    with scenarios, test_tabs {
+  set_time_limit(2m)
+  play(() => {
+    firm = sample_firm()
+    press_make_manager(slow_tab(firm.manager, "/people"), "tom")
+    press_make_manager(firm.manager.client.open_tab("/people"), "sipho")
+    account = firm.tom.client.open_tab("/account", browser: "tom")
+    account.type("Home port", "Mossel Bay")
+    account.click("Save profile")
+    wait(2m)
+    expect is_manager(firm.manager, "Tom") and is_manager(firm.manager, "Sipho")
+  })
+}
+
+test "a slow invitation as a manager doesn't override a later one as a sailor"
+    with scenarios, test_tabs {
+  set_time_limit(2m)
+  play(() => {
+    (marike, first) = (sample_firm().manager, checkpoint())
+    slow = slow_tab(marike, "/people")
+    press_invite(slow, "manager")
+    press_invite(marike.client.open_tab("/people"), "sailor")
+    var code = mailed_code("ann", first)
+    wait(2m)
+    expect not is_manager(marike, "Ann") and says_it_has_changed(slow)
+    expect slow.value("Their name") == "Ann Smit" and slow.value("Their role") == "manager"
+
+    is_invited_again = each(false, true)
+    if is_invited_again {
+      second = checkpoint()
+      slow.click("Invite")
+      code = mailed_code("ann", second)
+    }
+
+    anonymous().send(Server.reset.set_password(code, "a-password"))
+    expect signed_in("ann").send(Server.account.me()).is_manager == is_invited_again
+  })
+}
+
+test "a slow invitation doesn't bring back one that was deleted, however it was capitalized"
+    with scenarios, test_tabs {
+  play(() => {
+    manager = the_manager()
+    (slow, other) = (slow_tab(manager, "/people"), manager.client.open_tab("/people"))
+    press_invite(slow, "manager", "Ann@Example.com")
+    press_invite(other, "sailor")
+    press_delete_invitation(other, "ann@example.com")
+    wait(2m)
+    expect says_it_has_changed(slow) and manager.client.send(Server.people.list()).size == 1
+
+    since = checkpoint()
+    slow.set_network(:lost_reply(1))
+    slow.click("Invite")
+    wait(2m)
+    expect slow.value("Their name") == "" and is_manager(manager, "Ann")
+    expect since.outgoing_calls("MAIL Ann@Example.com").size == 1
+  })
+}
+
+// ## Appointments and references
+
+// The sample's logbook fits on one page, with room for these tests.
+fn entry_count(reader: Hand) -> Int {
+  reader.client.send(Server.logbook.page(none, none)).lines.size
+}
+
+test "a slow appointment doesn't bring back one that was ended" with scenarios, test_tabs {
+  set_time_limit(2m)
+  play(() => {
+    firm = sample_firm()
+    (slow, entries) = (slow_tab(firm.manager, "/crew/{firm.zanele.id}"), entry_count(firm.tom))
+    press_appoint(slow, "Ocean skipper", "A quick learner")
+    appoint(firm.zanele, :ocean_skipper)
+    appoint(firm.zanele, none)
+    wait(2m)
+    expect level_of(firm.zanele) is none and entry_count(firm.tom) == entries + 2
+    expect says_it_has_changed(slow) and slow.value("Reason (optional)") == "A quick learner"
+    slow.click("Save appointment")
+    expect level_of(firm.zanele) == :ocean_skipper
+  })
+}
+
+test "a slow appointment isn't stopped by someone else's" with scenarios, test_tabs {
+  set_time_limit(2m)
+  play(() => {
+    firm = sample_firm()
+    press_appoint(slow_tab(firm.manager, "/crew/{firm.zanele.id}"), "Ocean skipper")
+    appoint(firm.tom, :deckhand)
+    wait(2m)
+    expect level_of(firm.zanele) == :ocean_skipper
+  })
+}
+
+test "a slow reference doesn't bring back one that was withdrawn" with scenarios, test_tabs {
+  set_time_limit(2m)
+  play(() => {
+    firm = sample_firm()
+    (profile, entries) = ("/crew/{firm.zanele.id}?show=received", entry_count(firm.tom))
+    (slow, other) = (slow_tab(firm.lerato, profile), firm.lerato.client.open_tab(profile))
+    press_vouch(slow, "Zanele Nkosi", "Quick to learn")
+    press_vouch(other, "Zanele Nkosi", "Quick to learn")
+    other.click("Withdraw your reference for Zanele Nkosi")
+    other.click("Withdraw it")
+    wait(2m)
+    expect level_of(firm.zanele) is none and entry_count(firm.tom) == entries + 2
+    expect says_it_has_changed(slow) and slow.value("What you saw") == "Quick to learn"
+
+    slow.set_network(:lost_reply(1))
+    slow.click("Save reference")
+    wait(2m)
+    expect level_of(firm.zanele) == :deckhand and entry_count(firm.tom) == entries + 3
+    expect slow.count(css("dialog")) == 0 and slow.count(css(".reference")) == 2
+  })
+}
+
+test "a slow reference is saved when only its preview is out of date" with scenarios, test_tabs {
+  set_time_limit(2m)
+  play(() => {
+    firm = sample_firm()
+    asking = Server.profiles.one(firm.zanele.id)
+    press_vouch(slow_tab(firm.lerato, "/crew/{firm.zanele.id}"), "Zanele Nkosi", "Quick to learn")
+    withdraw(firm.sipho, firm.tom.client.send(asking).received[0].id)
+    wait(2m)
+    expect firm.tom.client.send(asking).received.map(it => it.remarks) == ["Quick to learn"]
+    expect level_of(firm.zanele) is none
+  })
+}
+
+// ## Passages
+
+test "a slow \"I wasn't\" doesn't undo a later confirmation" with scenarios, test_tabs {
+  play(() => {
+    (ann, bo) = (hand("Ann"), hand("Bo"))
+    id = log_passage(ann, [bo], voyage("2027-01-04", "2027-01-20"))
+    phone = bo.client.open_tab(each("/", "/passages/{id}"), browser: "phone")
+    phone.set_network(:late_request(20s))
+    phone.click("I wasn't aboard Petrel")
+    laptop = bo.client.open_tab("/passages/{id}")
+    laptop.click("I was aboard Petrel")
+    wait(2m)
+    expect bo.client.send(Server.profiles.one(bo.id)).miles == 800
+    expect phone.screen().contains("You've since confirmed this passage")
+
+    laptop.click("I wasn't aboard")
+    laptop.click("Come off")
+    expect laptop.texts(css(".crew a")) == ["Ann"]
+    expect bo.client.send(Server.profiles.one(bo.id)).miles == 0
+  })
+}
+
+test "a slow Delete doesn't cancel a delivery that has since been logged as that passage"
+    with scenarios, test_tabs {
+  play(() => {
+    (manager, ann) = (the_manager(), hand("Ann", :ocean_skipper))
+    (job, id) = (skippered(manager, ann), sail([ann]))
+    slow = slow_tab(ann, "/passages/{id}")
+    press_delete_passage(slow)
+    job.link(ann, id)
+    wait(2m)
+    expect job.standing() == :logged and says_it_has_changed(slow)
+  })
+}
+
+// ## Deliveries
+
+test "a late answer doesn't undo a later one, even if the place has changed back" with scenarios {
+  play(() => {
+    (manager, ann) = (the_manager(), hand("Ann", :ocean_skipper))
+    job = plan_job(manager, petrel())
+    job.offer(0, ann.id)
+    (accepting, declining) =
+      (Server.crewing.accept(job.id, job.terms(0)), Server.crewing.give_up(job.id, job.place(0)))
+    job.accept(0, ann)
+    expect ann.client.send(declining) fails e and e.code == "changed_elsewhere"
+    job.give_up(0, ann)
+    job.offer(0, ann.id)
+    for late in [accepting, declining] {
+      expect ann.client.send(late) fails e and e.code == "changed_elsewhere"
+    }
+
+    expect job.holders() == [:offered(ann.id)]
+  })
+}
+
+test "Accept is stopped by new details, even if they've changed back, and not by other places"
+    with scenarios {
+  play(() => {
+    (manager, ann, bo) = (the_manager(), hand("Ann"), hand("Bo"))
+    job = plan_job(manager, petrel(), [:ocean_skipper, none, none])
+    job.offer(2, ann.id)
+    stale = job.terms(2)
+    for details in [Voyage { ..petrel(), miles: 1_701 }, petrel()] {
+      job.change(details)
+      expect ann.client.send(Server.crewing.accept(job.id, stale)) fails e
+        and e.code == "changed_elsewhere"
+    }
+
+    fresh = job.terms(2)
+    job.change(petrel())
+    job.remove_place(1)
+    job.add_place(none)
+    job.book(2, bo)
+    ann.client.send(Server.crewing.accept(job.id, fresh))
+    expect job.holders() == [:nobody, :accepted(ann.id), :accepted(bo.id)]
+  })
+}
+
+test "a late Cancel is stopped by a restoring or by new details, and not by a new place"
+    with scenarios {
+  play(() => {
+    (job, office) = (plan_job(the_manager(), petrel()), the_manager().client)
+    late = Server.deliveries.cancel(job.id, job.revision())
+    if each(false, true) {
+      job.cancel()
+      job.restore()
+    } else {
+      job.change(Voyage { ..petrel(), miles: 1_701 })
+    }
+
+    expect office.send(late) fails e and e.code == "changed_elsewhere"
+    fresh = Server.deliveries.cancel(job.id, job.revision())
+    job.add_place(none)
+    office.send(fresh)
+    expect job.standing() == :canceled
+  })
+}
+
+// ## Each press against each decision
+// This holds up each press that decides something, while each decision about the same thing is made
+// and then changed back. It goes only by what the screens show, and leaves out a delivery's places.
 
 // These are about Tom's account, Ann's invitation, Bo's appointment, Cy's reference for Bo, Di's
 // profile, a passage of Ed's, Flo's berth on one of Gus's, and a delivery that Sam is to skipper.
