@@ -1,7 +1,7 @@
-// Deleting an invitation that was never accepted.
+// Sending an invitation, and deleting one that was never accepted.
 import tasks
 import test_tabs { css }
-import server/scenarios { anonymous, wait }
+import server/scenarios { anonymous, kill, start, wait }
 import ../share/level { Level }
 import ./account { signed_in }
 import ./crew
@@ -17,7 +17,86 @@ import ./people
 import ./presses { press_delete_invitation }
 import ./profiles
 import ./reset
+import ./roles { Role }
 import ./rows { Status }
+
+// ## Sending
+
+test "inviting someone again doesn't undo marking them as having left" with scenarios {
+  play(() => {
+    manager = the_manager()
+    inviting = Server.people.invite(up_to_date(), "Ann", "ann@example.com", :sailor)
+    id = manager.client.send(inviting)
+    expect manager.client.send(inviting) == id
+    mark_as_left(manager, id)
+    expect manager.client.post_call(inviting).status() == 409
+    expect manager.client.send(Server.people.list()).first_where(it => it.id == id)?.status == :left
+  })
+}
+
+test "a second invitation to an address doesn't give the first person's level to someone else"
+    with scenarios {
+  play(() => {
+    manager = the_manager()
+    ann = invite(manager, "Ann Smit", "smits@example.com")
+    appoint_as(manager, ann.id, :ocean_skipper)
+
+    expect invite(manager, "Bob Smit", "smits@example.com", :manager) fails e
+      and e.message.contains("already has an invitation for Ann Smit")
+    expect manager.client.send(Server.logbook.page(none, none)).lines[0].sailor.name == "Ann Smit"
+
+    // The refusal leaves Ann's link and her role as they were.
+    ann.accept()
+    me = signed_in("smits").send(Server.account.me())
+    expect me.profile.name == "Ann Smit" and not me.is_manager
+  })
+}
+
+test "an invitation can be sent again, however its name is capitalized" with scenarios {
+  play(() => {
+    manager = the_manager()
+    first = invite(manager, "Ann Smit", "ann@example.com")
+    second = invite(manager, "ann smit", "ann@example.com")
+    expect second.id == first.id
+    second.accept()
+    expect signed_in("ann").send(Server.account.me()).profile.name == "Ann Smit"
+  })
+}
+
+test "an invitation that's sent again has the role that was given last" with scenarios {
+  play(() => {
+    (manager, first_role, last_role) = (the_manager(), each(Role.all), each(Role.all))
+    _ = invite(manager, "Ann", "ann@example.com", first_role)
+    invite(manager, "Ann", "ann@example.com", last_role).accept()
+    (ann, is_manager) = (signed_in("ann"), last_role is :manager)
+    expect ann.send(Server.account.me()).is_manager == is_manager
+    expect ann.post_call(Server.people.list()).status() == if is_manager { 200 } else { 403 }
+  })
+}
+
+test "nobody is invited while the server can't send mail" with scenarios {
+  play(() => {
+    kill()
+    start(["MAIL_FROM="])
+    manager = the_manager()
+    expect invite(manager, "Ann", "ann@example.com") fails e
+      and e.message == "This site can't send email yet."
+  })
+}
+
+// ## Deleting
+
+test "an invitation can be deleted unless that person holds an appointment" with scenarios {
+  play(() => {
+    manager = the_manager()
+    (ann, bo) = (invite(manager, "ann", "ann@example.com"), invite(manager, "bo", "bo@example.com"))
+    appoint_as(manager, ann.id, :deckhand)
+    expect delete_invitation(manager, ann.id) fails e and e.message.contains("End it first")
+    delete_invitation(manager, bo.id)
+    expect manager.client.send(Server.crew.list()).map(row => row.name).sorted()
+      == ["Manager", "ann"]
+  })
+}
 
 fn name_on_passage(logger: Hand, invitee: Invitee) -> Text {
   log_naming(logger, [invitee.id], voyage("2027-01-04", "2027-01-20"))

@@ -1,20 +1,18 @@
 import calls { Seen }
 import tasks
 import test_tabs { open_tab }
-import server/scenarios { anonymous, becomes_true, checkpoint, kill, start }
+import server/scenarios { anonymous, becomes_true, checkpoint }
 import ./account { join_by_form, mailed_code, play_with_newcomers, signed_in }
 import ./firm {
-  appoint_as, delete_invitation, hand, invite, let_in, level_of, mark_as_left, newcomer, set_role,
-  signed_in_hand, the_manager, turn_away, up_to_date,
+  hand, let_in, level_of, mark_as_left, newcomer, set_role, signed_in_hand, the_manager, turn_away,
+  up_to_date,
 }
 import ./main { play }
 import ./people
 import ./presses { press_make_manager, press_mark_as_left }
 import ./reset
-import ./roles { Role }
 import ./crew
 import ./appointments
-import ./logbook
 
 test "a manager invites another, demotes them, and marks them as having left"
     with scenarios, test_tabs {
@@ -100,59 +98,6 @@ test "someone who is waiting or was turned away isn't on the crew list" with sce
   })
 }
 
-test "an invitation can be deleted unless that person holds an appointment" with scenarios {
-  play(() => {
-    manager = the_manager()
-    (ann, bo) = (invite(manager, "ann", "ann@example.com"), invite(manager, "bo", "bo@example.com"))
-    appoint_as(manager, ann.id, :deckhand)
-    expect delete_invitation(manager, ann.id) fails e and e.message.contains("End it first")
-    delete_invitation(manager, bo.id)
-    expect manager.client.send(Server.crew.list()).map(row => row.name).sorted()
-      == ["Manager", "ann"]
-  })
-}
-
-test "inviting someone again doesn't undo marking them as having left" with scenarios {
-  play(() => {
-    manager = the_manager()
-    inviting = Server.people.invite(up_to_date(), "Ann", "ann@example.com", :sailor)
-    id = manager.client.send(inviting)
-    expect manager.client.send(inviting) == id
-    mark_as_left(manager, id)
-    expect manager.client.post_call(inviting).status() == 409
-    expect manager.client.send(Server.people.list()).first_where(it => it.id == id)?.status == :left
-  })
-}
-
-test "a second invitation to an address doesn't give the first person's level to someone else"
-    with scenarios {
-  play(() => {
-    manager = the_manager()
-    ann = invite(manager, "Ann Smit", "smits@example.com")
-    appoint_as(manager, ann.id, :ocean_skipper)
-
-    expect invite(manager, "Bob Smit", "smits@example.com", :manager) fails e
-      and e.message.contains("already has an invitation for Ann Smit")
-    expect manager.client.send(Server.logbook.page(none, none)).lines[0].sailor.name == "Ann Smit"
-
-    // The refusal leaves Ann's link and her role as they were.
-    ann.accept()
-    me = signed_in("smits").send(Server.account.me())
-    expect me.profile.name == "Ann Smit" and not me.is_manager
-  })
-}
-
-test "an invitation can be sent again, however its name is capitalized" with scenarios {
-  play(() => {
-    manager = the_manager()
-    first = invite(manager, "Ann Smit", "ann@example.com")
-    second = invite(manager, "ann smit", "ann@example.com")
-    expect second.id == first.id
-    second.accept()
-    expect signed_in("ann").send(Server.account.me()).profile.name == "Ann Smit"
-  })
-}
-
 test "a manager who left comes back as a sailor, with the same level" with scenarios, test_tabs {
   play(() => {
     (meg_before, bo) = (hand("meg", :coastal_skipper, role: :manager), hand("bo"))
@@ -173,16 +118,6 @@ test "a manager who left comes back as a sailor, with the same level" with scena
   })
 }
 
-test "nobody is invited while the server can't send mail" with scenarios {
-  play(() => {
-    kill()
-    start(["MAIL_FROM="])
-    manager = the_manager()
-    expect invite(manager, "Ann", "ann@example.com") fails e
-      and e.message == "This site can't send email yet."
-  })
-}
-
 test "letting in a manager who is in already doesn't demote them" with scenarios {
   play(() => {
     meg = hand("meg", role: :manager)
@@ -200,16 +135,5 @@ test "someone who has left or was turned away can't be made a manager" with scen
       expect set_role(manager, id, :manager) fails e
         and e.message == "Let them in before you make them a manager."
     }
-  })
-}
-
-test "an invitation that's sent again has the role that was given last" with scenarios {
-  play(() => {
-    (manager, first_role, last_role) = (the_manager(), each(Role.all), each(Role.all))
-    _ = invite(manager, "Ann", "ann@example.com", first_role)
-    invite(manager, "Ann", "ann@example.com", last_role).accept()
-    (ann, is_manager) = (signed_in("ann"), last_role is :manager)
-    expect ann.send(Server.account.me()).is_manager == is_manager
-    expect ann.post_call(Server.people.list()).status() == if is_manager { 200 } else { 403 }
   })
 }

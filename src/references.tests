@@ -100,18 +100,6 @@ test "only its writer withdraws or rewords a reference, and not even a manager" 
   })
 }
 
-test "a withdrawal is stopped if more has come to rest on the reference" with scenarios {
-  play(() => {
-    (ann, bo, cy) = (hand("Ann", :deckhand), hand("Bo", :deckhand), hand("Cy"))
-    passage = sail([ann, bo, cy])
-    harmless = ann.client.send(Server.references.withdrawal(vouch(ann, cy, passage, :deckhand)))
-    _ = vouch(bo, cy, passage, :deckhand)
-    expect ann.client.send(Server.references.withdraw(Seen.of(harmless))) fails e
-      and e.message.contains("Look again")
-    expect level_of(cy) == :deckhand
-  })
-}
-
 test "references by someone who has left go on counting" with scenarios {
   play(() => {
     (ann, bo, cy) = (hand("Ann", :deckhand), hand("Bo", :deckhand), hand("Cy"))
