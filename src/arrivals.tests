@@ -4,7 +4,7 @@ import test_tabs { BrowserTab, css }
 import server/scenarios { wait }
 import ./firm {
   confirm, correct_passage, delete_passage, Hand, hand, log_passage, mark_as_left, miles_of, sail,
-  signed_in_hand, the_manager,
+  sail_on, signed_in_hand, the_manager,
 }
 import ./fleet { crewed_petrel, petrel, plan_job, run_of, skippered }
 import ./home
@@ -265,6 +265,46 @@ test "a delivery keeps its planned dates, and is canceled when the chosen passag
     expect job.standing() == :canceled
     job.restore()
     expect job.standing() == :ready and job.card().passage_id is none
+  })
+}
+
+test "a skipper can come off the shipmate's passage that she chose, and the delivery stays logged"
+    with scenarios, test_tabs {
+  set_time_limit(2m)
+  play(() => {
+    firm = sample_firm()
+    (job, anika) = (crewed_petrel(firm), firm.anika)
+    wait_days(23)
+    id = sail_on([firm.lerato, anika], petrel())
+    job.link(anika, id)
+    expect miles_of(anika) == 9_900
+
+    tab = anika.client.open_tab("/passages/{id}")
+    tab.click("I wasn't aboard")
+    tab.click("Come off")
+    expect miles_of(anika) == 8_200
+    expect job.standing() == :logged and job.card().passage_id == id
+    delete_passage(firm.lerato, id)
+    expect job.standing() == :canceled
+  })
+}
+
+test "None of these goes back to the form, with the corrections as they were typed"
+    with scenarios, test_tabs {
+  play(() => {
+    (manager, ann, sailed) = (the_manager(), hand("Ann", :ocean_skipper), Days.early.voyage("Skua"))
+    (job, _) = (skippered(manager, ann), log_passage(ann, [], sailed))
+    tab = ann.client.open_tab("/deliveries/{job.id}")
+    submit_log(tab, sailed)
+    expect tab.has_text(css("dialog hgroup"), "You were already at sea on those dates.")
+    expect not tab.is_visible("Log passage")
+    tab.click("None of these")
+    expect tab.has_text(css("dialog hgroup"), "Correct whatever didn't go as planned.")
+    expect tab.value("Departed") == "2027-02-01" and offered(tab).is_empty()
+
+    type_dates(tab, "2027-02-20", "2027-02-22")
+    tab.click("Log passage")
+    expect job.standing() == :logged and tab.count(css("dialog")) == 0
   })
 }
 

@@ -136,6 +136,17 @@ test "a new destination asks the crew again, as the form says, and new miles don
   })
 }
 
+test "a stray space makes a new destination" with scenarios, test_tabs {
+  play(() => {
+    job = crewed_petrel(sample_firm())
+    tab = job.manager.client.open_tab("/deliveries/{job.id}")
+    tab.click("Change details")
+    tab.type("To", "St Helena ")
+    tab.click("Save")
+    expect tab.texts(css("main .status")) == ["Needs crew", "Offered", "Offered", "Offered"]
+  })
+}
+
 test "of a later arrival and a clashing acceptance at the same moment, just one succeeds"
     with scenarios {
   play(() => {

@@ -6,6 +6,7 @@ import ./firm {
 }
 import ./fleet { crewed_petrel, plan_job, run_of }
 import ./main { play }
+import ./presses { press_vouch }
 import ./sample { sample_firm }
 
 test "a sailor confirms a passage from home, and their shipmate is prompted to vouch"
@@ -75,6 +76,19 @@ test "a junior shipmate is prompted for once, for 90 days after the latest passa
     wait(24h)
     expect ann.client.send(prompted).to_vouch_for.is_empty()
     _ = vouch(ann, bo, ids[1], :deckhand)
+  })
+}
+
+test "a shipmate who has left is still prompted for, and can earn a level"
+    with scenarios, test_tabs {
+  play(() => {
+    firm = sample_firm()
+    mark_as_left(firm.manager, firm.zanele.id)
+    tab = firm.lerato.client.open_tab("/")
+    press_vouch(tab, "Zanele Nkosi", "Steady")
+    tab.visit("/crew/{firm.zanele.id}")
+    expect tab.texts(css(".facts > span"))
+      == ["Deckhand", "290 nm logged", "Cape Town", "Has left the firm"]
   })
 }
 

@@ -1,5 +1,6 @@
 // A slow press is held up by a bad connection, while someone carries on from another device. It's
 // late if they've decided the same thing by the time it arrives. src/revisions.stet stops it.
+import calls { Edit }
 import test_tabs { BrowserTab, css, role }
 import server/scenarios { anonymous, checkpoint, wait }
 import ./account { mailed_code, signed_in }
@@ -11,7 +12,8 @@ import ./firm {
   add_shipmate, appoint, delete_passage, Hand, hand, let_in, level_of, log_passage, mark_as_left,
   sail, the_manager, vouch, voyage, withdraw,
 }
-import ./fleet { Job, petrel, plan_job, run_of, skippered }
+import ./fleet { crewed_petrel, Job, petrel, plan_job, run_of, skippered }
+import ./home
 import ./logbook
 import ./main { play }
 import ./passage_views
@@ -22,7 +24,7 @@ import ./presses {
 }
 import ./profiles
 import ./reset
-import ./rows { Voyage }
+import ./rows { Holder, Voyage }
 import ./sample { sample_firm }
 
 // ## People
@@ -205,6 +207,21 @@ test "a slow \"I wasn't\" doesn't undo a later confirmation" with scenarios, tes
   })
 }
 
+test "a slow Remove has nothing left to do once that shipmate has come off, and isn't refused"
+    with scenarios, test_tabs {
+  set_time_limit(2m)
+  play(() => {
+    firm = sample_firm()
+    albatross = firm.zanele.client.send(Server.home.agenda()).to_confirm[0].id
+    slow = slow_tab(firm.anika, "/passages/{albatross}")
+    slow.click("Remove Zanele Nkosi")
+    firm.zanele.client.open_tab("/").click("I wasn't aboard Albatross")
+    wait(2m)
+    expect slow.texts(css(".crew a")) == ["Anika Joubert", "Lerato Khumalo"]
+    expect not is_refused(slow)
+  })
+}
+
 test "a slow Delete doesn't cancel a delivery that has since been logged as that passage"
     with scenarios, test_tabs {
   play(() => {
@@ -279,6 +296,43 @@ test "a late Cancel is stopped by a restoring or by new details, and not by a ne
     job.add_place(none)
     office.send(fresh)
     expect job.standing() == :canceled
+  })
+}
+
+test "a late Cancel or Restore is refused in Stet's words, and a late form in the delivery's"
+    with scenarios {
+  play(() => {
+    job = plan_job(the_manager(), petrel())
+    (office, stale) = (job.manager.client, job.revision())
+    job.cancel()
+    job.restore()
+    expect office.send(Server.deliveries.change(job.id, stale, Edit.of(petrel(), petrel()))) fails e
+      and e.message == "This delivery has changed since you saw it. Look again."
+    expect office.send(Server.deliveries.cancel(job.id, stale)) fails e
+      and e.message == usual_refusal
+    job.cancel()
+    expect office.send(Server.deliveries.restore(job.id, stale)) fails e
+      and e.message == usual_refusal
+  })
+}
+
+const usual_refusal = "That didn't go through, because this has changed since you saw it. Please check it and try again."
+
+test "a slow Add a place is saved, even if one like it has since come and gone"
+    with scenarios, test_tabs {
+  set_time_limit(2m)
+  play(() => {
+    job = crewed_petrel(sample_firm())
+    (crew, slow) = (job.holders(), slow_tab(job.manager, "/deliveries/{job.id}"))
+    slow.click("Add a place")
+    slow.click("Deckhand")
+    slow.click("Add place")
+    job.add_place(:deckhand)
+    job.remove_place(3)
+    expect job.standing() == :ready
+    wait(2m)
+    expect job.holders() == crew + [Holder.nobody] and job.standing() == :needs_crew
+    expect job.card().places[3].place.needs == :deckhand and not is_refused(slow)
   })
 }
 

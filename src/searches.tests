@@ -2,8 +2,8 @@
 import test_tabs { BrowserTab, css, open_blank_tab }
 import text_search
 import server/scenarios { wait }
-import ./account { joined, sign_in_by_form }
-import ./firm { invite, mark_as_left }
+import ./account { joined, play_with_newcomers, sign_in_by_form }
+import ./firm { invite, mark_as_left, newcomer, signed_in_hand }
 import ./fleet { crewed_petrel }
 import ./main { play }
 import ./sample { Firm, sample_firm }
@@ -22,10 +22,14 @@ fn search(tab: BrowserTab, words: Str) {
   wait(1s)
 }
 
-// The first word of each row that's found.
+// The first word of each row.
+fn first_words(tab: BrowserTab) -> List<Text> {
+  tab.texts(css("tbody .two-lines")).map(it => Text(it.cut(' ').0))
+}
+
 fn found(tab: BrowserTab, words: Str) -> List<Text> {
   search(tab, words)
-  tab.texts(css("tbody .two-lines")).map(it => Text(it.cut(' ').0)).sorted()
+  first_words(tab).sorted()
 }
 
 test "a search finds a status, a level or a date as it's shown" with scenarios, test_tabs {
@@ -43,6 +47,35 @@ test "a search finds a status, a level or a date as it's shown" with scenarios, 
       search(tab, words)
       expect tab.texts(css("tbody a")) == ["Petrel"]
     }
+  })
+}
+
+test "a newcomer who was turned away is found by that, and let in as a sailor"
+    with scenarios, test_tabs {
+  set_time_limit(2m)
+  play_with_newcomers(() => {
+    (marike, _) = (sample_firm().manager, newcomer("Wes"))
+    office = marike.client.open_tab("/people")
+    office.click("Turn wes@example.com away")
+    expect found(office, "Turned away") == ["Wes"]
+    expect office.texts(css("tbody button")) == ["Let in"]
+    office.click("Let wes@example.com in")
+
+    home = signed_in_hand("Wes").client.open_tab("/", browser: "wes")
+    expect home.has_text(css("hgroup"), "Your level: Unrated.")
+    expect home.is_visible("Crew") and not home.is_visible("People")
+  })
+}
+
+test "a search takes a number without its comma, or two words, and its rows can be sorted"
+    with scenarios, test_tabs {
+  set_time_limit(2m)
+  play(() => {
+    tab = sample_firm().tom.client.open_tab("/crew")
+    expect found(tab, "8200") == ["Anika"] and found(tab, "appointed ocean") == ["Pieter", "Thandi"]
+    search(tab, "skipper")
+    tab.click(css("th button", text: "Miles"))
+    expect first_words(tab) == ["Yusuf", "Sipho", "Pieter", "Thandi", "Anika"]
   })
 }
 
