@@ -74,9 +74,8 @@ export mutation set(
     fail calls.invalid("{person.profile.name} has left, so this appointment can only be ended.")
   }
 
-  revision = seen.value.revision
-  revisions.decide(edit db, :appointment(sailor_id), Seen.of(revision))
-  seen.check_unchanged(Decision { ..decision_about(db, viewer, sailor_id), revision })
+  revisions.decide(edit db, :appointment(sailor_id), Seen.of(seen.value.revision))
+  check_preview(db, viewer, seen)
   before = levels.awards(db)
   if level is some(given) {
     appointment = Appointment { level: given, reason, manager_id: tx.user_id, made_at: tx.now }
@@ -86,6 +85,14 @@ export mutation set(
     db.appointments.remove(sailor_id)
     logbook.record(edit db, edit tx, sailor_id, :ended_appointment, before)
   }
+}
+
+// A preview also goes out of date by other people's changes, which raise no revision of this
+// appointment's. The revision is left out of the comparison, since `decide` has checked it, and
+// has just raised it.
+fn check_preview(db: State, viewer: access.Viewer, seen: Seen<Decision>) {
+  current = decision_about(db, viewer, seen.value.sailor_id)
+  seen.check_unchanged(Decision { ..current, revision: seen.value.revision })
 }
 
 fn decision_about(db: State, viewer: access.Viewer, sailor_id: Str) -> Decision {

@@ -4,7 +4,6 @@ import server/backend { Tx, User }
 import ./access
 import ./berths
 import ./bookings
-import ./deliveries
 import ./passages
 import ./revisions
 import ./rows { Delivery, Voyage }
@@ -22,7 +21,7 @@ export mutation log(
 ) -> Voyage {
   delivery = access.delivery_to_log(db, access.actor(db, tx), id)
   voyage = change.over(delivery.voyage)
-  deliveries.check_revision(delivery, seen)
+  revisions.check_delivery(delivery, seen)
   crew = delivery.accepted_ids().filter(it => db.people.get(it)?.status == :active)
   passage_id = passages.add(edit db, edit tx, voyage, crew)
   close(edit db, id, delivery, passage_id)
@@ -45,7 +44,7 @@ export mutation link(edit db: State, edit tx: Tx, id: Text, seen: Seen<Int>, cho
 
   (viewer, passage_id) = (access.actor(db, tx), chosen.value.id)
   delivery = access.delivery_to_log(db, viewer, id)
-  deliveries.check_revision(delivery, seen)
+  revisions.check_delivery(delivery, seen)
   voyage = access.passage(db, viewer, passage_id).voyage
   if not berths.is_confirmed(db, passage_id, tx.user_id) {
     fail calls.forbidden("You can only choose a passage that you've confirmed.")
@@ -57,7 +56,7 @@ export mutation link(edit db: State, edit tx: Tx, id: Text, seen: Seen<Int>, cho
   )
 
   close(edit db, id, delivery, passage_id)
-  revisions.count(edit db, :link(passage_id))
+  revisions.raise(edit db, :link(passage_id))
 }
 
 fn close(edit db: State, id: Str, delivery: Delivery, passage_id: Str) {

@@ -9,6 +9,7 @@ import ./bookings
 import ./crewing
 import ./passages
 import ./readiness
+import ./revisions
 import ./rows { Delivery, Place, Voyage }
 import ./state { State }
 
@@ -48,7 +49,7 @@ export mutation change(
   viewer = access.manager(staff)
   was = access.open_delivery(db, viewer, id)
   voyage = change.over(was.voyage)
-  check_revision(was, seen)
+  revisions.check_delivery(was, seen)
   if voyage == was.voyage { return voyage }
   passages.check_year(voyage)
   places = if voyage.departs_as(was.voyage) {
@@ -60,16 +61,6 @@ export mutation change(
 
   db.deliveries.put(id, Delivery { ..was, voyage, places, revision: was.revision + 1 })
   voyage
-}
-
-// For a form that has the details. Comparing those would miss a change that has been changed back.
-pub fn check_revision(delivery: Delivery, seen: Seen<Int>) {
-  claim succeeds == (delivery.revision == seen.value)
-
-  seen.check_unchanged(
-    delivery.revision,
-    message: "This delivery has changed since you saw it. Look again.",
-  )
 }
 
 fn check_crew_is_free(db: State, viewer: Viewer, id: Str, delivery: Delivery, voyage: Voyage) {
@@ -95,11 +86,10 @@ fn offered_again(db: State, place: Place) -> Place {
   place.held_by(if is_in_firm { :offered(sailor_id) } else { :nobody })
 }
 
-// `seen` is the delivery's revision, here and in `restore`, so that a late request for either can't
-// undo a newer one for the other.
+// Canceling raises no revision, since only a restoring can follow it, and that does.
 export mutation cancel(staff: Staff, edit db: State, id: Text, seen: Seen<Int>) {
   delivery = access.open_delivery(db, access.manager(staff), id)
-  seen.check_unchanged(delivery.revision)
+  revisions.check_delivery(delivery, seen, message: none)
   db.deliveries.put(id, delivery.closed(:canceled))
 }
 
@@ -120,7 +110,7 @@ export mutation restore(staff: Staff, edit db: State, id: Text, seen: Seen<Int>)
 
   viewer = access.manager(staff)
   was = access.canceled_delivery(db, viewer, id)
-  seen.check_unchanged(was.revision)
+  revisions.check_delivery(was, seen, message: none)
 
   // Its crew have been free to accept other deliveries since it was closed.
   check_crew_is_free(db, viewer, id, was, was.voyage)

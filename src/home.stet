@@ -53,7 +53,7 @@ export query agenda(user: User, db: State, now: Now) -> Agenda {
     to_confirm: sea_time.unconfirmed(db, viewer, viewer.id).map(it => Unconfirmed {
       id: it.id,
       voyage: it.voyage,
-      crew_revision: revisions.of_crew(db, it.id),
+      crew_revision: revisions.latest_in(db, :crew(it.id)),
     }),
     to_vouch_for: prompts(db, viewer, roll, now),
     deliveries: delivery_views.own(db, viewer, roll),

@@ -40,9 +40,9 @@ claim never uses access.rewordings except [
   references.withdraw,
 ]
 
-// The rules make every change count its decision, so each is checked for lateness too. These four
-// check what they decide, and then count it under a second subject.
-claim never uses revisions.count except [
+// The rules make every change raise a revision, so each is checked for lateness too. These four
+// check what they decide, and then raise another subject's revision.
+claim never uses revisions.raise except [
   revisions.decide,
   arrivals.link,
   passages.delete,

@@ -28,7 +28,7 @@ export query list(user: User, db: State) -> List<PassageRow> {
 
 // What Log a passage brings back.
 export query revision(user: User, db: State) -> Int {
-  revisions.of_deletions(db, access.viewer(db, user).id)
+  revisions.latest_in(db, :deletions(access.viewer(db, user).id))
 }
 
 pub data Shipmate { sailor: Sailor, is_confirmed: Bool, is_me: Bool, may_vouch: Bool }
@@ -61,8 +61,8 @@ fn detail_of(db: State, viewer: Viewer, id: Str) -> PassageDetail {
     allowed: PassageAction.all.filter(
       action => access.passage_refusal(db, viewer, id, action) is none
     ),
-    revision: revisions.of_passage(db, id),
-    crew_revision: revisions.of_crew(db, id),
+    revision: revisions.latest_in(db, :passage(id)),
+    crew_revision: revisions.latest_in(db, :crew(id)),
   }
 }
 

@@ -52,7 +52,7 @@ export mutation correct(
   viewer = access.actor(db, tx)
   passage = access.passage_to(db, viewer, id, :correct)
   voyage = change.over(passage.voyage)
-  revisions.decide(edit db, :passage(id), seen)
+  revisions.decide(edit db, :details(id), seen)
   check_dates(voyage, tx.now)
   db.passages.put(id, Passage { ..passage, voyage })
   check_crew_is_free(db, viewer, id)
@@ -62,8 +62,8 @@ export mutation correct(
 export mutation delete(edit db: State, edit tx: Tx, id: Text, seen: Seen<Int>) {
   voyage = access.passage_to(db, access.actor(db, tx), id, :delete).voyage
   revisions.check(db, :link(id), seen)
-  revisions.decide(edit db, :passage(id), seen)
-  revisions.count(edit db, :deleted_passage(tx.user_id, voyage.departed, voyage.arrived))
+  revisions.decide(edit db, :details(id), seen)
+  revisions.raise(edit db, :deleted_passage(tx.user_id, voyage.departed, voyage.arrived))
   for sailor_id in berths.named_on(db, id) {
     invariant every key, berth in db.berths.contents() { (old db).berths.row(key) == berth }
     invariant every key, berth in (old db).berths.contents() {
@@ -96,8 +96,9 @@ export mutation confirm(
   check_is_free(db, viewer, id, tx.user_id)
 }
 
-// The user says that they weren't aboard. `had_confirmed` is how they stood when they pressed, and
-// the call may arrive much later.
+// The user says that they weren't aboard. `had_confirmed` is how they stood when they pressed. If
+// they've confirmed since, the revision would stop the press too, but could only say that the crew
+// has changed. This tells them that they're still on it, and holds whatever revision is sent.
 export mutation leave(edit db: State, edit tx: Tx, id: Text, seen: Seen<Int>, had_confirmed: Bool) {
   // A confirmation is only taken back by someone who knew of it.
   claim if not had_confirmed and berths.is_confirmed(old db, id, tx.user_id) { fails }
@@ -138,6 +139,7 @@ export mutation remove_shipmate(
     )
   }
 
+  // If they're already off it, even a late press has nothing to undo.
   if not db.berths.has((id, sailor_id)) { return }
   revisions.decide(edit db, :berth(id, sailor_id), seen)
   db.berths.remove((id, sailor_id))

@@ -68,7 +68,7 @@ export query list(staff: Staff) -> List<Account> {
 }
 
 // What an invitation brings back, since it may be for someone who isn't in the list.
-export query revision(_: Staff, db: State) -> Int { revisions.of_accounts(db) }
+export query revision(_: Staff, db: State) -> Int { revisions.latest_in(db, :accounts) }
 
 // Adds someone, mails them a link, and returns their id. Until they've used the link, inviting them
 // again by the same name sends a new one.
@@ -138,7 +138,7 @@ export mutation withdraw(staff: Staff, edit db: State, edit tx: Tx, id: Text, se
   db.people.remove(id)
   db.deleted_invitees.put(id, name)
   revisions.decide(edit db, :account(id), seen)
-  revisions.count(edit db, :deleted_invitation(email))
+  revisions.raise(edit db, :deleted_invitation(email))
 }
 
 export mutation set_role(

@@ -34,7 +34,7 @@ export query options(user: User, db: State, sailor_id: Text) -> Options {
       Option { level, is_allowed: reaches(roll.level(viewer.id), level), shifts }
     }),
     earlier: earlier.max_by(it => it.level.rank)?.level,
-    revision: revisions.of_references(db, viewer.id, sailor_id),
+    revision: revisions.latest_in(db, :references(viewer.id, sailor_id)),
   }
 }
 
@@ -124,9 +124,10 @@ export mutation reword(
 // Refuses a press that was made before the latest rewording, and returns how many there have been.
 fn check_wording(db: State, viewer: Viewer, id: Str, seen: Seen<Int>) -> Int {
   rewordings = access.rewordings(db, viewer, id)
-  seen.check_unchanged(
-    max(seen.value, rewordings),
-    message: "Its words have changed since you saw them. Look again.",
+  revisions.check_not_behind(
+    seen,
+    rewordings,
+    "Its words have changed since you saw them. Look again.",
   )
   rewordings
 }
@@ -163,7 +164,7 @@ export mutation withdraw(edit db: State, edit tx: Tx, seen: Seen<Withdrawal>) {
   db.references.remove(id)
   db.advice.remove(id)
   db.rewordings.remove(id)
-  revisions.count(edit db, :reference(saved.passage_id, saved.writer_id, saved.sailor_id))
+  revisions.raise(edit db, :reference(saved.passage_id, saved.writer_id, saved.sailor_id))
   logbook.record(edit db, edit tx, saved.sailor_id, :withdrew(saved.level), before)
 }
 

@@ -35,7 +35,7 @@ pub fn appointments_are_counted(before: State, after: State) -> Bool {
 // A berth isn't decided on by itself if it comes or goes with its passage, or goes with its sailor.
 pub fn passages_are_counted(before: State, after: State) -> Bool {
   after.passages.all_changes(before.passages, (id, old_row, _) => {
-    old_row is none or is_counted(before, after, :passage(id))
+    old_row is none or is_counted(before, after, :details(id))
   })
     and after.berths.all_changes(before.berths, (key, _, _) => {
       not (before.passages.has(key.0) and after.passages.has(key.0) and after.people.has(key.1))

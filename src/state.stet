@@ -33,7 +33,7 @@ pub type State {
   pub deleted_invitees: store.Table<Text, UserName> = store.Table(),
   pub deliveries: store.Table<Text, Delivery, store.InMemory, DeliveryIndexes> = store.Table(),
 
-  // These outlast what they're about. src/revisions.stet has the keys.
+  // These outlast what they're about. src/revisions.stet explains them.
   pub revisions: store.Table<(Text, Text), Revision> = store.Table(),
 }
 

@@ -70,7 +70,7 @@ fn broken_from(
 
 // This leaves each test to the rule that it's about.
 fn count_everything(edit db: State) {
-  revisions.count(edit db, :passage("north"))
+  revisions.raise(edit db, :details("north"))
   db.rewordings.put("praise", Private("ann", 1))
   for id in ["meg", "ann", "bo", "cy", "wes", "lee"] {
     for subject in [
@@ -80,7 +80,7 @@ fn count_everything(edit db: State) {
       :berth("north", id),
       :reference("north", "ann", id),
     ] {
-      revisions.count(edit db, subject)
+      revisions.raise(edit db, subject)
     }
   }
 }
@@ -432,7 +432,7 @@ test "each change of role, status or profile is counted" {
   expect uncounted("cy", db => db.people.put("cy", Person("Cyril", :active))) == rule
 
   var after = sample()
-  revisions.count(edit after, :account("bo"))
+  revisions.raise(edit after, :account("bo"))
   expect revision_rules.roles_are_counted(sample(), after, [made("bo", :manager)])
   expect not revision_rules.roles_are_counted(sample(), after, [made("cy", :manager)])
 }
@@ -455,7 +455,7 @@ test "each change to a reference is counted" {
   expect uncounted("ann", db => db.advice.put("praise", Private("bo", "Reef early"))) == rule
   expect uncounted("ann", logged: entry("ann", "bo", :withdrew(:deckhand)), db => {
     db.references.remove("praise")
-    revisions.count(edit db, :reference("north", "ann", "cy"))
+    revisions.raise(edit db, :reference("north", "ann", "cy"))
   }) == rule
 }
 

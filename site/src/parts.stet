@@ -13,7 +13,8 @@ pub fn title_of(held: Level?) -> Str { held?.title else "Unrated" }
 // The date in Cape Town, so that everyone sees the same one.
 pub fn day_of(at: Moment) -> Text { locale.moment_date(at, zone: "Africa/Johannesburg") }
 
-// For a press that only has to be stopped if its screen hadn't caught up when it was made.
+// Passes a revision for the server alone to check. src/revisions.stet says when to use this, and
+// when to use `calls.deciding_on`.
 pub fn as_shown(revision: Int) -> Seen<Int> {
   // allow(unchecked-edit): nobody reads a revision, and the server does the check
   Seen.of(revision)
