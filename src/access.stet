@@ -1,11 +1,13 @@
-// Who may see and do what. Queries and mutations get their rows from these functions, and don't
-// test the caller themselves.
+// Who may see and do what. Queries and mutations get their rows from these functions, which refuse
+// a caller who has no right to them. What's left to a mutation is whether the change itself is
+// fair, as with a level that's too high, dates that clash or a press that's late.
 import calls
 import server/backend { Staff, Tx, User }
 import server/private_rows
 import server/store
 import ./berths
 import ./bookings
+import ./readiness
 import ./roles
 import ./rows { Appointment, Delivery, Entry, Passage, Person, Place, Reference, UserName }
 import ./state { State }
@@ -22,7 +24,7 @@ fn admit(db: State, id: Str, rank: Int) -> Viewer {
   claim succeeds == (db.people.row(id)?.status == :active)
   claim if succeeds { result.id == id }
 
-  if db.people.get(id)?.status != :active {
+  if not is_in_firm(db, id) {
     fail calls.forbidden("You've joined. The manager has yet to let you in.").with_code("waiting")
   }
 
@@ -35,6 +37,10 @@ pub fn manager(staff: Staff) -> Viewer { Viewer { id: staff.id, is_manager: true
 pub fn is_manager(user: User) -> Bool { roles.with_rank(user.role) is :manager }
 
 // ## People
+
+// They've been invited or let in, and haven't left. The rules and the claims spell this out for
+// themselves, so that one slip can't change both.
+pub fn is_in_firm(db: State, id: Str) -> Bool { db.people.get(id)?.status == :active }
 
 // This is all that someone may see while they wait to be let in.
 pub fn own_row(db: State, user: User) -> Person {
@@ -84,6 +90,15 @@ pub fn appointment(db: State, _viewer: Viewer, sailor_id: Str) -> Appointment? {
 
 pub fn may_appoint(viewer: Viewer, sailor_id: Str) -> Bool {
   viewer.is_manager and viewer.id != sailor_id
+}
+
+// This goes by `tx.user_id`, for the same reason as `actor`.
+pub fn sailor_to_appoint(db: State, staff: Staff, tx: Tx, id: Str) -> Person {
+  if id == tx.user_id {
+    fail calls.forbidden("You can't appoint yourself. That takes another manager.")
+  }
+
+  sailor(db, manager(staff), id)
 }
 
 // ## Passages
@@ -158,21 +173,19 @@ pub fn delivery(db: State, _viewer: Viewer, id: Str) -> Delivery {
 // Only an open delivery can be changed.
 pub fn open_delivery(db: State, viewer: Viewer, id: Str) -> Delivery {
   saved = delivery(db, viewer, id)
-  match saved.stage {
+  match readiness.stage_now(db, saved) {
     :open => saved
-    :logged(passage_id) if db.passages.has(passage_id) =>
-      fail calls.invalid("This delivery has already been logged.")
-    :logged(_) | :canceled => fail calls.invalid("This delivery has been canceled.")
+    :logged(_) => fail calls.invalid("This delivery has already been logged.")
+    :canceled => fail calls.invalid("This delivery has been canceled.")
   }
 }
 
 pub fn canceled_delivery(db: State, viewer: Viewer, id: Str) -> Delivery {
   saved = delivery(db, viewer, id)
-  match saved.stage {
+  match readiness.stage_now(db, saved) {
     :open => fail calls.invalid("This delivery is already open.")
-    :logged(passage_id) if db.passages.has(passage_id) =>
-      fail calls.invalid("This delivery has been logged, so it can't be restored.")
-    :logged(_) | :canceled => saved
+    :logged(_) => fail calls.invalid("This delivery has been logged, so it can't be restored.")
+    :canceled => saved
   }
 }
 
@@ -184,6 +197,16 @@ pub fn delivery_to_log(db: State, viewer: Viewer, id: Str) -> Delivery {
   saved = open_delivery(db, viewer, id)
   if not may_log(viewer, saved) {
     fail calls.forbidden("Only whoever has accepted the skipper's place can log a delivery.")
+  }
+
+  saved
+}
+
+// The passage that a skipper logs their delivery as.
+pub fn passage_to_choose(db: State, viewer: Viewer, id: Str) -> Passage {
+  saved = passage(db, viewer, id)
+  if not berths.is_confirmed(db, id, viewer.id) {
+    fail calls.forbidden("You can only choose a passage that you've confirmed.")
   }
 
   saved

@@ -65,11 +65,7 @@ export mutation set(
   reason: Reason = "",
 ) {
   (viewer, sailor_id) = (access.manager(staff), seen.value.sailor_id)
-  if sailor_id == tx.user_id {
-    fail calls.forbidden("You can't appoint yourself. That takes another manager.")
-  }
-
-  person = access.sailor(db, viewer, sailor_id)
+  person = access.sailor_to_appoint(db, staff, tx, sailor_id)
   if level is not none and person.status is :left {
     fail calls.invalid("{person.profile.name} has left, so this appointment can only be ended.")
   }

@@ -2,7 +2,6 @@
 import calls { Edit, Seen }
 import server/backend { Tx, User }
 import ./access
-import ./berths
 import ./bookings
 import ./passages
 import ./revisions
@@ -22,7 +21,7 @@ export mutation log(
   delivery = access.delivery_to_log(db, access.actor(db, tx), id)
   voyage = change.over(delivery.voyage)
   revisions.check_delivery(delivery, seen)
-  crew = delivery.accepted_ids().filter(it => db.people.get(it)?.status == :active)
+  crew = delivery.accepted_ids().filter(it => access.is_in_firm(db, it))
   passage_id = passages.add(edit db, edit tx, voyage, crew)
   close(edit db, id, delivery, passage_id)
   voyage
@@ -45,11 +44,7 @@ export mutation link(edit db: State, edit tx: Tx, id: Text, seen: Seen<Int>, cho
   (viewer, passage_id) = (access.actor(db, tx), chosen.value.id)
   delivery = access.delivery_to_log(db, viewer, id)
   revisions.check_delivery(delivery, seen)
-  voyage = access.passage(db, viewer, passage_id).voyage
-  if not berths.is_confirmed(db, passage_id, tx.user_id) {
-    fail calls.forbidden("You can only choose a passage that you've confirmed.")
-  }
-
+  voyage = access.passage_to_choose(db, viewer, passage_id).voyage
   chosen.check_unchanged(
     Sailed { id: passage_id, voyage },
     message: "That passage has changed since you saw it. Look again.",

@@ -51,6 +51,6 @@ export query list(user: User, db: State) -> List<CrewRow> {
 // Those whom the user could appoint or name on a passage.
 export query others(user: User, db: State) -> List<Sailor> {
   roll = Roll(db, access.viewer(db, user))
-  ids = roll.people.keys().filter(id => id != user.id and roll.people.get(id)?.status == :active)
+  ids = roll.people.keys().filter(id => id != user.id and access.is_in_firm(db, id))
   ids.map(id => roll.sailor(id)).sorted_by(sailor => unicode.name_key(sailor.name))
 }

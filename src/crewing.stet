@@ -178,7 +178,7 @@ fn obstacle(
       })
       and bookings.is_free(db, id, delivery.voyage, sailor_id))
 
-  if db.people.get(sailor_id)?.status != :active { return :has_left }
+  if not access.is_in_firm(db, sailor_id) { return :has_left }
   if not qualifies(level, delivery.places[at].needs) { return :unqualified }
   for other_at, other in delivery.places {
     if other_at != at and other.holder.sailor_id() == sailor_id { return :has_another_place }

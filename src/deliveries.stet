@@ -82,8 +82,7 @@ spec fn is_crew_free(db: State, id: Text, delivery: Delivery, voyage: Voyage) ->
 // Someone who has left can't have an offer, so their place is emptied.
 fn offered_again(db: State, place: Place) -> Place {
   :accepted(sailor_id) = place.holder else return place
-  is_in_firm = db.people.get(sailor_id)?.status == :active
-  place.held_by(if is_in_firm { :offered(sailor_id) } else { :nobody })
+  place.held_by(if access.is_in_firm(db, sailor_id) { :offered(sailor_id) } else { :nobody })
 }
 
 // Canceling raises no revision, since only a restoring can follow it, and that does.

@@ -2,10 +2,11 @@
 import time
 import ../share/level { Level }
 import ../share/places { qualifies }
+import ./access
 import ./bookings
 import ./rating { Awards }
 import ./roll { Roll, Shift }
-import ./rows { Delivery, Place }
+import ./rows { Delivery, Place, Stage }
 import ./state { State }
 
 pub table Standing | label: Str {
@@ -19,16 +20,24 @@ pub table Standing | label: Str {
 pub fn standing(db: State, roll: Roll, delivery: Delivery) -> Standing {
   claim is_standing_of(db, roll.awards, delivery, result)
 
-  match delivery.stage {
+  match stage_now(db, delivery) {
     :canceled => :canceled
-    :logged(passage_id) => if db.passages.has(passage_id) { :logged } else { :canceled }
+    :logged(_) => :logged
     :open if delivery.places.any(place => risk(db, roll, place) is not none) => :at_risk
     :open if delivery.places.all(place => place.holder is :accepted(_)) => :ready
     :open => :needs_crew
   }
 }
 
-// The rules ask this, and `standing` is proved to agree with it.
+// Deleting a delivery's passage makes it canceled, though its row still says that it was logged.
+pub fn stage_now(db: State, delivery: Delivery) -> Stage {
+  match delivery.stage {
+    :logged(passage_id) if not db.passages.has(passage_id) => :canceled
+    else => delivery.stage
+  }
+}
+
+// The rules and the claims ask this and not `stage_now`, so that one slip can't change both.
 pub fn shows_as_canceled(db: State, delivery: Delivery) -> Bool {
   delivery.stage is :canceled
     or (delivery.stage is :logged(passage_id) and not db.passages.has(passage_id))
@@ -58,8 +67,7 @@ pub type Risk = has_left | unqualified | both
 // Returns why whoever has accepted this place of an open delivery can't fill it.
 pub fn risk(db: State, roll: Roll, place: Place) -> Risk? {
   :accepted(sailor_id) = place.holder else return none
-  is_in_firm = db.people.get(sailor_id)?.status == :active
-  risk_of(is_in_firm, qualifies(roll.level(sailor_id), place.needs))
+  risk_of(access.is_in_firm(db, sailor_id), qualifies(roll.level(sailor_id), place.needs))
 }
 
 table risk_of(is_in_firm: Bool, is_qualified: Bool) -> Risk? {
