@@ -15,43 +15,43 @@ pub type Support = appointed(Anchor) | vouched(List<Citation>)
 
 // Why one sailor holds their level. `height` is 0 for an appointment, and otherwise is one more
 // than the higher of the two writers'.
-pub data Link { sailor: Sailor, height: Int, support: Support }
+pub data Step { sailor: Sailor, height: Int, support: Support }
 
-// The sailor's own link comes first, and everyone's comes before those of the people that it cites.
+// The sailor's own step comes first, and everyone's comes before those of the people that it cites.
 // It's empty if the sailor is unrated.
-pub fn of(db: State, viewer: Viewer, roll: Roll, sailor_id: Str) -> List<Link> {
+pub fn of(db: State, viewer: Viewer, roll: Roll, sailor_id: Str) -> List<Step> {
   proved require levels.is_saved_in(db, roll.evidence)
   claim if succeeds { is_chain(db, roll.awards, sailor_id, result) }
 
   below = reached(roll, sailor_id)
-  var links = List<Link>()
-  for id, award in below { links.push(link_for(db, viewer, roll, id, award)) }
-  prove has_link_for_each(db, roll.awards, below, links)
-  links.sort_by(link => -link.height)
-  prove has_link_for_each(db, roll.awards, below, links)
-  prove every link in links { rests_on_lower(link, links) } by { cites_lower(below, links, link) }
+  var steps = List<Step>()
+  for id, award in below { steps.push(step_for(db, viewer, roll, id, award)) }
+  prove has_step_for_each(db, roll.awards, below, steps)
+  steps.sort_by(step => -step.height)
+  prove has_step_for_each(db, roll.awards, below, steps)
+  prove every step in steps { rests_on_lower(step, steps) } by { cites_lower(below, steps, step) }
 
   // Everyone else in the chain is lower, so the sailor comes first.
   prove if roll.awards.has(sailor_id) {
-    links.first()?.sailor.id == sailor_id
+    steps.first()?.sailor.id == sailor_id
   } else {
-    links.is_empty()
+    steps.is_empty()
   }
 
-  links
+  steps
 }
 
-fn link_for(db: State, viewer: Viewer, roll: Roll, id: Str, award: Award) -> Link {
+fn step_for(db: State, viewer: Viewer, roll: Roll, id: Str, award: Award) -> Step {
   proved require levels.is_saved_in(db, roll.evidence) and roll.awards.get(id) == award
   claim if succeeds {
     result.sailor.id == id
-      and is_true_link(db, roll.awards, result)
+      and is_true_step(db, roll.awards, result)
       and mirrors(roll.awards, result)
   }
 
-  Link {
+  Step {
     sailor: roll.sailor(id),
-    height: award.links,
+    height: award.height,
     support: support(db, viewer, roll, id, award),
   }
 }
@@ -122,36 +122,36 @@ fn citation(db: State, viewer: Viewer, roll: Roll, vouch: Vouch) -> Citation {
 
 // ## What a chain has to be
 
-// Each link rests on an appointment or on two lower links, and none is below 0. So every branch
+// Each step rests on an appointment or on two lower steps, and none is below 0. So every branch
 // ends at an appointment.
-pub spec fn is_chain(db: State, awards: Awards, sailor_id: Text, links: [Link]) -> Bool {
-  (if awards.has(sailor_id) { links.first()?.sailor.id == sailor_id } else { links.is_empty() })
-    and links.all_distinct(link => link.sailor.id)
-    and (every link in links { is_true_link(db, awards, link) })
-    and every link in links { rests_on_lower(link, links) }
+pub spec fn is_chain(db: State, awards: Awards, sailor_id: Text, steps: [Step]) -> Bool {
+  (if awards.has(sailor_id) { steps.first()?.sailor.id == sailor_id } else { steps.is_empty() })
+    and steps.all_distinct(step => step.sailor.id)
+    and (every step in steps { is_true_step(db, awards, step) })
+    and every step in steps { rests_on_lower(step, steps) }
 }
 
-spec fn rests_on_lower(link: Link, links: [Link]) -> Bool {
-  if link.support is :vouched(citations) {
+spec fn rests_on_lower(step: Step, steps: [Step]) -> Bool {
+  if step.support is :vouched(citations) {
     every cited in citations {
-      any lower in links {
-        lower.sailor.id == cited.writer.id and 0 <= lower.height < link.height
+      any lower in steps {
+        lower.sailor.id == cited.writer.id and 0 <= lower.height < step.height
       }
     }
   }
 }
 
-spec fn is_true_link(db: State, awards: Awards, link: Link) -> Bool {
-  awards.get(link.sailor.id) is some(award)
-    and link.sailor.level == award.level
-    and match link.support {
-      :appointed(anchor) => db.appointments.row(link.sailor.id) is some(saved)
+spec fn is_true_step(db: State, awards: Awards, step: Step) -> Bool {
+  awards.get(step.sailor.id) is some(award)
+    and step.sailor.level == award.level
+    and match step.support {
+      :appointed(anchor) => db.appointments.row(step.sailor.id) is some(saved)
         and saved.level == award.level
         and saved.manager_id == anchor.manager.id
       :vouched(citations) => citations.size == 2
         and citations[0].writer.id != citations[1].writer.id
         and every cited in citations {
-          is_standing(db, link.sailor.id, cited)
+          is_standing(db, step.sailor.id, cited)
             and reaches(cited.level, award.level)
             and rating.holds(awards, cited.writer.id, award.level)
         }
@@ -167,13 +167,13 @@ spec fn is_standing(db: State, sailor_id: Text, cited: Citation) -> Bool {
   }
 }
 
-// ## Steps in the proof
+// ## Parts of the proof
 
-spec fn has_link_for_each(db: State, awards: Awards, part: Awards, links: [Link]) -> Bool {
-  (every link in links { is_true_link(db, awards, link) and mirrors(part, link) })
-    and links.all_distinct(link => link.sailor.id)
+spec fn has_step_for_each(db: State, awards: Awards, part: Awards, steps: [Step]) -> Bool {
+  (every step in steps { is_true_step(db, awards, step) and mirrors(part, step) })
+    and steps.all_distinct(step => step.sailor.id)
     and every id, _ in part {
-      any link in links { link.sailor.id == id }
+      any step in steps { step.sailor.id == id }
     }
 }
 
@@ -184,27 +184,27 @@ spec fn is_part_below(awards: Awards, sailor_id: Text, part: Awards) -> Bool {
 }
 
 spec fn is_below(awards: Awards, id: Text, top_id: Text) -> Bool {
-  awards.get(id) is some(own) and awards.get(top_id) is some(top) and own.links < top.links
+  awards.get(id) is some(own) and awards.get(top_id) is some(top) and own.height < top.height
 }
 
-// Whether the link has its award's height, and cites the same people, who are lower.
-spec fn mirrors(awards: Awards, link: Link) -> Bool {
-  awards.get(link.sailor.id) is some(award)
-    and link.height == award.links
-    and if link.support is :vouched(citations) {
+// Whether the step has its award's height, and cites the same people, who are lower.
+spec fn mirrors(awards: Awards, step: Step) -> Bool {
+  awards.get(step.sailor.id) is some(award)
+    and step.height == award.height
+    and if step.support is :vouched(citations) {
       award.basis is :vouched(first, second) and every cited in citations {
         (cited.writer.id == first.writer_id or cited.writer.id == second.writer_id)
-          and is_below(awards, cited.writer.id, link.sailor.id)
+          and is_below(awards, cited.writer.id, step.sailor.id)
       }
     }
 }
 
-proof fn cites_lower(part: Awards, links: [Link], link: Link) {
-  require mirrors(part, link)
-  require every other in links { part.get(other.sailor.id)?.links == other.height }
+proof fn cites_lower(part: Awards, steps: [Step], step: Step) {
+  require mirrors(part, step)
+  require every other in steps { part.get(other.sailor.id)?.height == other.height }
   require every id, _ in part {
-    any other in links { other.sailor.id == id }
+    any other in steps { other.sailor.id == id }
   }
 
-  claim rests_on_lower(link, links)
+  claim rests_on_lower(step, steps)
 }

@@ -99,14 +99,14 @@ fn firm_with(evidence: Evidence) -> State {
   db
 }
 
-// Follows every branch down from this link, as a reader would, and returns whom it met.
-fn follow(db: State, links: [Link], at: Int) -> List<Text> {
-  link = links[at]
-  (id, level) = (link.sailor.id, link.sailor.level else panic("an unrated sailor is in a chain"))
+// Follows every branch down from this step, as a reader would, and returns whom it met.
+fn follow(db: State, steps: [Step], at: Int) -> List<Text> {
+  step = steps[at]
+  (id, level) = (step.sailor.id, step.sailor.level else panic("an unrated sailor is in a chain"))
   var met: List<Text> = [id]
-  match link.support {
+  match step.support {
     :appointed(anchor) => {
-      expect db.appointments.get(id)?.level == level and link.height == 0
+      expect db.appointments.get(id)?.level == level and step.height == 0
       expect anchor.manager.name == "No. meg" and anchor.reason == "Knows {id}"
     }
     :vouched(citations) => {
@@ -118,20 +118,20 @@ fn follow(db: State, links: [Link], at: Int) -> List<Text> {
         expect db.passages.get(cited.passage_id)?.voyage == cited.voyage
         expect reaches(cited.level, level) and reaches(cited.writer.level, level)
 
-        lower = links.find_where(it => it.sailor == cited.writer) else panic("a branch ends early")
+        lower = steps.find_where(it => it.sailor == cited.writer) else panic("a branch ends early")
         expect lower > at
-        highest = max(highest, links[lower].height)
-        met += follow(db, links, lower)
+        highest = max(highest, steps[lower].height)
+        met += follow(db, steps, lower)
       }
 
-      expect link.height == highest + 1
+      expect step.height == highest + 1
     }
   }
 
   met
 }
 
-// The claim on `of` says nothing of a call that fails or panics, or of a link that nobody cites.
+// The claim on `of` says nothing of a call that fails or panics, or of a step that nobody cites.
 test "every branch of a chain ends at an appointment, and it shows nobody else" (
   appointed: [Level; 3],
   vouched: [(Seat, Seat, Level); 24],
@@ -140,9 +140,9 @@ test "every branch of a chain ends at an appointment, and it shows nobody else" 
   viewer = access.actor(db, saved_state.fake_tx("meg", Moment.epoch()))
   roll = Roll(db, viewer)
   for id in roll.people.keys() {
-    links = of(db, viewer, roll, id)
-    expect links.first()?.sailor == roll.level(id).map(_ => roll.sailor(id))
-    if links.is_empty() { continue }
-    expect Set.of(follow(db, links, 0)).size == links.size
+    steps = of(db, viewer, roll, id)
+    expect steps.first()?.sailor == roll.level(id).map(_ => roll.sailor(id))
+    if steps.is_empty() { continue }
+    expect Set.of(follow(db, steps, 0)).size == steps.size
   }
 }

@@ -1,7 +1,7 @@
 // All that the firm knows about one sailor.
 import server/backend { User }
 import ./access
-import ./chain { Link }
+import ./chain { Step }
 import ./levels
 import ./progress { Rung }
 import ./reference_cards { cards, ReferenceCard, with_advice }
@@ -15,7 +15,7 @@ pub data Dossier {
   profile: Profile,
   has_left: Bool,
   ladder: List<Rung>,
-  chain: List<Link>,
+  chain: List<Step>,
   miles: Int,
   passages: List<Sailed>,
   received: List<ReferenceCard>,

@@ -14,8 +14,8 @@ pub data Evidence { appointments: Map<Text, Level> = Map(), vouches: List<Vouch>
 
 pub type Basis = appointed | vouched(first: Vouch, second: Vouch)
 
-// `links` is the length of the longest chain of references from this award to an appointment.
-pub data Award { level: Level, basis: Basis, links: Size }
+// `height` is the length of the longest chain of references from this award to an appointment.
+pub data Award { level: Level, basis: Basis, height: Size }
 
 // Each rated sailor's award, by their id.
 pub type Awards = Map<Text, Award>
@@ -63,7 +63,7 @@ fn award_appointed(evidence: Evidence, level: Level, edit awards: Awards) {
 
   for id, appointed in evidence.appointments {
     if appointed == level and not awards.has(id) {
-      awards[id] = Award { level, basis: :appointed, links: 0 }
+      awards[id] = Award { level, basis: :appointed, height: 0 }
     }
   }
 }
@@ -93,8 +93,8 @@ fn award_vouched(evidence: Evidence, level: Level, edit awards: Awards) -> Bool 
 
     if first_for.get(vouch.sailor_id) is some(first) {
       if first.writer_id == vouch.writer_id { continue }
-      links = 1 + max(links_of(awards, first.writer_id), links_of(awards, vouch.writer_id))
-      awards[vouch.sailor_id] = Award { level, basis: :vouched(first, vouch), links }
+      height = 1 + max(height_of(awards, first.writer_id), height_of(awards, vouch.writer_id))
+      awards[vouch.sailor_id] = Award { level, basis: :vouched(first, vouch), height }
       has_awarded = true
     } else {
       first_for[vouch.sailor_id] = vouch
@@ -104,8 +104,8 @@ fn award_vouched(evidence: Evidence, level: Level, edit awards: Awards) -> Bool 
   has_awarded
 }
 
-fn links_of(awards: Awards, sailor_id: Str) -> Size {
-  awards.get(sailor_id)?.links else panic("only a rated sailor's vouch is cited")
+fn height_of(awards: Awards, sailor_id: Str) -> Size {
+  awards.get(sailor_id)?.height else panic("only a rated sailor's vouch is cited")
 }
 
 // ## What the awards have to be
@@ -124,7 +124,7 @@ pub spec fn supports(awards: Awards, vouch: Vouch, level: Level) -> Bool {
 }
 
 // Each award is an appointment, or cites references by two different qualified people. Those people
-// have fewer links, so following the citations always ends at appointments.
+// have smaller heights, so following the citations always ends at appointments.
 spec fn is_traceable(evidence: Evidence, awards: Awards) -> Bool {
   every id, award in awards {
     match award.basis {
@@ -147,7 +147,7 @@ spec fn is_fair_citation(
     and vouch.sailor_id == id
     and supports(awards, vouch, award.level)
     and awards.get(vouch.writer_id) is some(writers)
-    and writers.links < award.links
+    and writers.height < award.height
 }
 
 // Nobody is denied `level` who was appointed to it, or whom two qualified people support for it.

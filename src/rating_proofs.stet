@@ -15,7 +15,7 @@ pub proof fn a_circle_gains_nothing(
   require is_rating_of(evidence, awards)
   require circle.has(id) and is_on_its_own(evidence, awards, circle, level)
   claim not holds(awards, id, level)
-  decreases awards.get(id)?.links else 0
+  decreases awards.get(id)?.height else 0
 
   if awards.get(id)?.basis is some(:vouched(first, second)) {
     backer = if circle.has(first.writer_id) { first.writer_id } else { second.writer_id }
@@ -91,19 +91,19 @@ spec fn keeps_appointments(from: Evidence, to: Evidence) -> Bool {
   every id, appointed in from.appointments { to.appointments.get(id) == appointed }
 }
 
-// An award depends only on the appointments, and on vouches by people with fewer links.
+// An award depends only on the appointments, and on vouches by people with smaller heights.
 proof fn carries_over(from: Evidence, awards: Awards, to: Evidence, new_awards: Awards, id: Text) {
   require is_rating_of(from, awards)
     and is_rating_of(to, new_awards)
     and keeps_appointments(from, to)
   require awards.get(id) is some(own) and every vouch in from.vouches {
-    if awards.get(vouch.writer_id) is some(writers) and writers.links < own.links {
+    if awards.get(vouch.writer_id) is some(writers) and writers.height < own.height {
       to.vouches.has(vouch)
     }
   }
 
   claim awards.get(id) is some(award) and holds(new_awards, id, award.level)
-  decreases awards.get(id)?.links else 0
+  decreases awards.get(id)?.height else 0
 
   if awards.get(id)?.basis is some(:vouched(first, second)) {
     carries_over(from, awards, to, new_awards, first.writer_id)

@@ -1,14 +1,14 @@
 // A chain of trust as a picture, with the sailor at the top and the manager at the bottom.
 import extra/zoomable { Zoomable }
 import ../../share/level { rank_of }
-import ../../src/chain { Link }
+import ../../src/chain { Step }
 import ../../src/roll { Sailor }
 import ./parts { title_of }
 import ./rigging { card_height, card_width, Knot, Point }
 
-pub view ChainDrawing(links: [Link]) {
-  live managers = managers_in(links)
-  live plan = rigging.plan(knots(links, @managers))
+pub view ChainDrawing(steps: [Step]) {
+  live managers = managers_in(steps)
+  live plan = rigging.plan(knots(steps, @managers))
 
   <Zoomable label="The chain of trust" class="chain">
     <svg
@@ -37,9 +37,9 @@ pub view ChainDrawing(links: [Link]) {
           marker-start="url(#arrow)"
         />
       }
-      for i, link in links key link.sailor.id {
-        corner = @plan.cards.get(link.sailor.id) else continue
-        <SailorCard sailor={link.sailor} corner={corner} is_top={i == 0}/>
+      for i, step in steps key step.sailor.id {
+        corner = @plan.cards.get(step.sailor.id) else continue
+        <SailorCard sailor={step.sailor} corner={corner} is_top={i == 0}/>
       }
       for manager in @managers {
         corner = @plan.cards.get(office + manager.id) else continue
@@ -68,10 +68,10 @@ view SailorCard(sailor: Sailor, corner: Point, is_top: Bool) {
 // A manager may be in the chain as a sailor too, so their knot's id begins with this.
 const office = "office:"
 
-fn managers_in(links: [Link]) -> List<Sailor> {
+fn managers_in(steps: [Step]) -> List<Sailor> {
   var managers = List<Sailor>()
-  for link in links {
-    if link.support is :appointed(anchor) and not managers.has(anchor.manager) {
+  for step in steps {
+    if step.support is :appointed(anchor) and not managers.has(anchor.manager) {
       managers.push(anchor.manager)
     }
   }
@@ -79,13 +79,13 @@ fn managers_in(links: [Link]) -> List<Sailor> {
   managers
 }
 
-fn knots(links: [Link], managers: [Sailor]) -> List<Knot> {
-  links.map(link => Knot { id: link.sailor.id, height: link.height, rests_on: rests_on(link) })
+fn knots(steps: [Step], managers: [Sailor]) -> List<Knot> {
+  steps.map(step => Knot { id: step.sailor.id, height: step.height, rests_on: rests_on(step) })
     + managers.map(manager => Knot { id: office + manager.id, height: -1, rests_on: [] })
 }
 
-fn rests_on(link: Link) -> List<Text> {
-  match link.support {
+fn rests_on(step: Step) -> List<Text> {
+  match step.support {
     :appointed(anchor) => [office + anchor.manager.id]
     :vouched(citations) => citations.map(citation => citation.writer.id)
   }

@@ -1,37 +1,37 @@
 // The chain of references behind a sailor's level.
 import icons { Icon }
 import locale
-import ../../src/chain { Link }
+import ../../src/chain { Step }
 import ./chain_drawing { ChainDrawing }
 import ./parts { day_of, LevelTag, SailorLink }
 import ./passage_parts { route }
 
-pub view Chain(links: [Link]) {
-  if links.is_empty() {
+pub view Chain(steps: [Step]) {
+  if steps.is_empty() {
     <p class="empty">
       "There's no chain yet. A level takes an appointment, or references from two people who hold it."
     </p>
   } else {
     <div class="chain-and-links">
       <figure>
-        <ChainDrawing links={links}/>
+        <ChainDrawing steps={steps}/>
         <figcaption class="muted">
           "A solid arrow is a reference, and a dashed one is an appointment."
         </figcaption>
       </figure>
       <ol class="links" aria-label="The chain, link by link">
-        for link in links key link.sailor.id { <LinkInWords link={link}/> }
+        for step in steps key step.sailor.id { <StepInWords step={step}/> }
       </ol>
     </div>
   }
 }
 
-view LinkInWords(link: Link) {
-  <li class.anchored={link.support is :appointed(_)}>
+view StepInWords(step: Step) {
+  <li class.anchored={step.support is :appointed(_)}>
     <div class="row">
-      <strong><SailorLink sailor={link.sailor}/></strong><LevelTag level={link.sailor.level}/>
+      <strong><SailorLink sailor={step.sailor}/></strong><LevelTag level={step.sailor.level}/>
     </div>
-    match link.support {
+    match step.support {
       :vouched(citations) => for citation in citations key citation.writer.id {
         <p>
           "Vouched for as {citation.level.noun} by {citation.writer.name} "

@@ -41,7 +41,7 @@ view ProfileScreen(id: Text, edit show: Section = :chain) at "/crew/{id}" in She
   </tabs.Tabs>
   <tabs.Panel id="record">
     match @show {
-      :chain => <Chain links={@dossier.chain}/>
+      :chain => <Chain steps={@dossier.chain}/>
       :received => <ReferenceList
         cards={@dossier.received}
         empty="Nobody has vouched for them yet."
