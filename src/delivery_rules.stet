@@ -94,23 +94,8 @@ pub fn only_skipper_logs(before: State, after: State, actor: Actor) -> Bool {
   })
 }
 
-pub fn one_delivery_each(before: State, after: State) -> Bool {
-  after.deliveries.all_changes(before.deliveries, (id, _, new_row) => {
-    some(:logged(passage_id)) = new_row?.stage else return true
-    is_only_link(after, id, passage_id)
-  })
-}
-
-fn is_only_link(db: State, id: Str, passage_id: Str) -> Bool {
-  claim result == every other_id, other in db.deliveries.contents() {
-    other_id == id or other.stage != :logged(passage_id)
-  }
-
-  bookings.linking(db, passage_id).all(other_id => other_id == id)
-}
-
-// A proof starts from any rows at all, so these two skip what was there before. At a start nothing
-// was, and they test every row.
+// A proof starts from any rows at all, so this and `no_double_booking` skip what was there before.
+// At a start nothing was, and they test every row.
 pub fn one_place_each(before: State, after: State) -> Bool {
   after.deliveries.all_changes(before.deliveries, (_, old_row, new_row) => {
     now = new_row else return true
@@ -126,6 +111,17 @@ pub fn has_no_repeats(delivery: Delivery) -> Bool {
         or place.holder.sailor_id() != other.holder.sailor_id()
     }
   }
+}
+
+pub proof fn a_newcomer_is_no_repeat(was: Delivery, now: Delivery, at: Int) {
+  require now.places.size == was.places.size and 0 <= at < now.places.size
+  require every other_at, other in was.places {
+    other_at == at
+      or (now.places[other_at].holder.sailor_id() == other.holder.sailor_id()
+        and now.places[at].holder.sailor_id() != other.holder.sailor_id())
+  }
+
+  claim if has_no_repeats(was) { has_no_repeats(now) }
 }
 
 pub fn no_double_booking(before: State, after: State) -> Bool {
@@ -172,6 +168,21 @@ pub proof fn no_pair_clashes(before: State, after: State) {
   }
 }
 
+pub fn one_delivery_each(before: State, after: State) -> Bool {
+  after.deliveries.all_changes(before.deliveries, (id, _, new_row) => {
+    some(:logged(passage_id)) = new_row?.stage else return true
+    is_only_link(after, id, passage_id)
+  })
+}
+
+fn is_only_link(db: State, id: Str, passage_id: Str) -> Bool {
+  claim result == every other_id, other in db.deliveries.contents() {
+    other_id == id or other.stage != :logged(passage_id)
+  }
+
+  bookings.linking(db, passage_id).all(other_id => other_id == id)
+}
+
 pub fn offers_can_be_answered(before: State, after: State) -> Bool {
   after.deliveries.all_changes(before.deliveries, (_, _, new_row) => {
     now = new_row else return true
@@ -184,15 +195,4 @@ pub fn offers_can_be_answered(before: State, after: State) -> Bool {
       new_row?.status == :active
         or bookings.holding(after, id).all((_, delivery) => delivery.is_accepted_by(id))
     })
-}
-
-pub proof fn a_newcomer_is_no_repeat(was: Delivery, now: Delivery, at: Int) {
-  require now.places.size == was.places.size and 0 <= at < now.places.size
-  require every other_at, other in was.places {
-    other_at == at
-      or (now.places[other_at].holder.sailor_id() == other.holder.sailor_id()
-        and now.places[at].holder.sailor_id() != other.holder.sailor_id())
-  }
-
-  claim if has_no_repeats(was) { has_no_repeats(now) }
 }

@@ -1,4 +1,5 @@
-// The tests behind `State.rules`. Each compares the State before a change with the State after it.
+// The tests behind `State.rules` and `State.invariants`, in the order that src/state.stet lists
+// them. Each compares the State before a change with the State after it.
 import server/members { NewRole }
 import ../share/cape_town
 import ../share/level { Level, reaches }
@@ -12,7 +13,7 @@ import ./state { State }
 // Whoever is making the change.
 pub data Actor { id: Text, is_manager: Bool }
 
-// ## People and appointments
+// ## People
 
 pub fn only_own_profile(before: State, after: State, actor: Actor) -> Bool {
   actor.is_manager or after.people.all_changes(before.people, (id, _, _) => id == actor.id)
@@ -43,6 +44,27 @@ pub fn let_in_as_sailor(before: State, after: State, given: [NewRole]) -> Bool {
 
 pub fn only_crew_is_made_manager(after: State, given: [NewRole]) -> Bool {
   given.all(it => it.role < Role.manager.rank() or after.people.get(it.id)?.status == :active)
+}
+
+// Earlier releases could save two people under one name, so this tests only the names that a change
+// brings into the firm. As an invariant, it would stop the server from starting on those rows.
+pub fn only_free_names(before: State, after: State) -> Bool {
+  after.people.all_changes(before.people, (id, old_row, new_row) => {
+    person = new_row else return true
+    is_kept =
+      old_row is some(was) and was.status.is_listed and was.profile.name == person.profile.name
+    is_kept
+      or not person.status.is_listed
+      or (names.is_plain(person.profile.name) and not has_namesake(after, id, person.profile.name))
+  })
+}
+
+fn has_namesake(db: State, id: Str, name: Str) -> Bool {
+  claim result != names.is_free(db, id, name)
+
+  db.people.all().to_map().any((other_id, other) => {
+    other_id != id and other.status.is_listed and names.key(other.profile.name) == names.key(name)
+  })
 }
 
 pub fn only_crew_acts(before: State, after: State, actor: Actor) -> Bool {
@@ -98,26 +120,7 @@ pub fn deleted_stay_deleted(before: State, after: State) -> Bool {
   })
 }
 
-// Earlier releases could save two people under one name, so this tests only the names that a change
-// brings into the firm. As an invariant, it would stop the server from starting on those rows.
-pub fn only_free_names(before: State, after: State) -> Bool {
-  after.people.all_changes(before.people, (id, old_row, new_row) => {
-    person = new_row else return true
-    is_kept =
-      old_row is some(was) and was.status.is_listed and was.profile.name == person.profile.name
-    is_kept
-      or not person.status.is_listed
-      or (names.is_plain(person.profile.name) and not has_namesake(after, id, person.profile.name))
-  })
-}
-
-fn has_namesake(db: State, id: Str, name: Str) -> Bool {
-  claim result != names.is_free(db, id, name)
-
-  db.people.all().to_map().any((other_id, other) => {
-    other_id != id and other.status.is_listed and names.key(other.profile.name) == names.key(name)
-  })
-}
+// ## Appointments
 
 pub fn only_manager_appoints(before: State, after: State, actor: Actor) -> Bool {
   after.appointments.all_changes(before.appointments, (sailor_id, _, new_row) => {
@@ -156,6 +159,28 @@ pub fn confirmed_passage_is_settled(before: State, after: State, actor: Actor) -
   })
 }
 
+pub fn berths_have_passages(before: State, after: State) -> Bool {
+  after.berths.all_changes(
+    before.berths,
+    (key, _, new_row) => new_row is none or after.passages.has(key.0),
+  )
+    and after.passages.all_changes(before.passages, (id, _, new_row) => {
+      new_row is not none or after.berths.count_under(id) == 0
+    })
+}
+
+pub fn loggers_stay_aboard(before: State, after: State) -> Bool {
+  after.passages.all_changes(before.passages, (id, old_row, new_row) => {
+    now = new_row else return true
+    old_row?.logger_id == now.logger_id or berths.is_confirmed(after, id, now.logger_id)
+  })
+    and after.berths.all_changes(before.berths, (key, old_row, new_row) => {
+      old_row?.is_confirmed != true
+        or new_row?.is_confirmed == true
+        or after.passages.get(key.0)?.logger_id != key.1
+    })
+}
+
 pub fn no_clashes(before: State, after: State) -> Bool {
   after.berths.all_changes(before.berths, (key, _, new_row) => {
     new_row?.is_confirmed != true or has_no_clash(after, key.0, key.1)
@@ -185,28 +210,6 @@ pub spec fn nobody_is_in_two_places(db: State) -> Bool {
 }
 
 pub proof fn a_new_firm_has_no_clashes() { claim nobody_is_in_two_places(State {}) }
-
-pub fn berths_have_passages(before: State, after: State) -> Bool {
-  after.berths.all_changes(
-    before.berths,
-    (key, _, new_row) => new_row is none or after.passages.has(key.0),
-  )
-    and after.passages.all_changes(before.passages, (id, _, new_row) => {
-      new_row is not none or after.berths.count_under(id) == 0
-    })
-}
-
-pub fn loggers_stay_aboard(before: State, after: State) -> Bool {
-  after.passages.all_changes(before.passages, (id, old_row, new_row) => {
-    now = new_row else return true
-    old_row?.logger_id == now.logger_id or berths.is_confirmed(after, id, now.logger_id)
-  })
-    and after.berths.all_changes(before.berths, (key, old_row, new_row) => {
-      old_row?.is_confirmed != true
-        or new_row?.is_confirmed == true
-        or after.passages.get(key.0)?.logger_id != key.1
-    })
-}
 
 // ## References
 
@@ -245,6 +248,19 @@ pub fn rewording_is_dated(before: State, after: State, now: Moment) -> Bool {
   })
 }
 
+pub fn advice_follows_reference(before: State, after: State, actor: Actor) -> Bool {
+  after.advice.all_changes(before.advice, (id, _, new_row) => {
+    stored = new_row else return not after.references.has(id)
+    after.references.get(id) is some(it)
+      and it.writer_id == actor.id
+      and it.sailor_id == stored.owner
+  })
+    and after.references.all_changes(
+      before.references,
+      (id, _, new_row) => new_row is not none or not after.advice.has(id),
+    )
+}
+
 pub fn references_are_between_shipmates(before: State, after: State) -> Bool {
   after.references.all_new_values(
     before.references,
@@ -260,19 +276,6 @@ pub fn cited_berths_stay(before: State, after: State) -> Bool {
   after.berths.all_changes(before.berths, (key, _, new_row) => {
     new_row?.is_confirmed == true or not berths.is_cited(after, key.0, key.1)
   })
-}
-
-pub fn advice_follows_reference(before: State, after: State, actor: Actor) -> Bool {
-  after.advice.all_changes(before.advice, (id, _, new_row) => {
-    stored = new_row else return not after.references.has(id)
-    after.references.get(id) is some(it)
-      and it.writer_id == actor.id
-      and it.sailor_id == stored.owner
-  })
-    and after.references.all_changes(
-      before.references,
-      (id, _, new_row) => new_row is not none or not after.advice.has(id),
-    )
 }
 
 // ## The logbook

@@ -11,7 +11,7 @@ import ./roles { Role }
 import ./rows {
   Advice, Appointment, Berth, Delivery, Entry, Passage, Person, Reference, Revision, UserName,
 }
-import ./rules
+import ./rules { Actor }
 
 pub type State {
   pub people: store.Table<Text, Person> = store.Table(),             // by account id
@@ -130,214 +130,18 @@ pub State is saved_state.Stored {
       revisions: _,
     } = after
 
-    actor = rules.Actor { id: tx.user_id, is_manager: tx.role >= Role.manager.rank() }
+    actor = Actor { id: tx.user_id, is_manager: tx.role >= Role.manager.rank() }
+    rules_for_people(before, after, edit tx, actor)
+    rules_for_appointments(before, after, edit tx, actor)
+    rules_for_passages(before, after, edit tx, actor)
+    rules_for_references(before, after, edit tx, actor)
+    rules_for_the_logbook(before, after, edit tx, actor)
+    rules_for_deliveries(before, after, edit tx, actor)
+    rules_for_late_presses(before, after, edit tx)
 
-    kept_own_profile = tx.keeps_rule(
-      "a sailor changes only their own profile",
-      rules.only_own_profile(before, after, actor),
-    )
-    proved require kept_own_profile
-
-    kept_identity = tx.keeps_rule(
-      "not even a manager edits someone else's profile",
-      rules.only_owner_edits_profile(before, after, actor),
-    )
-    proved require kept_identity
-
-    kept_letting_in = tx.keeps_rule(
-      "only a manager lets someone in",
-      rules.only_manager_lets_in(before, after, actor),
-    )
-    proved require kept_letting_in
-
-    kept_returning = tx.keeps_rule(
-      "whoever is let in is a sailor",
-      rules.let_in_as_sailor(before, after, tx.members.new_roles()),
-    )
-    proved require kept_returning
-
-    tx.guard_rule(
-      "only someone who is in the firm is made a manager",
-      rules.only_crew_is_made_manager(after, tx.members.new_roles()),
-    )
-
-    kept_names = tx.keeps_rule(
-      "nobody takes the name of someone else in the firm",
-      rules.only_free_names(before, after),
-    )
-    proved require kept_names
-
-    kept_appointing = tx.keeps_rule(
-      "only a manager changes an appointment, and never their own",
-      rules.only_manager_appoints(before, after, actor),
-    )
-    proved require kept_appointing
-
-    kept_arrival = tx.keeps_rule(
-      "a passage is logged only after it has arrived",
-      rules.only_arrived_passages(before, after, tx.now),
-    )
-    proved require kept_arrival
-
-    kept_years =
-      tx.keeps_rule("no passage is dated before 1900", rules.only_full_years(before, after))
-    proved require kept_years
-
-    kept_own_berth = tx.keeps_rule(
-      "only you can confirm that you were aboard, or take that back",
-      rules.only_own_confirmation(before, after, actor),
-    )
-    proved require kept_own_berth
-
-    kept_authorship = tx.keeps_rule(
-      "nobody vouches for themselves, or in someone else's name",
-      rules.only_vouches_for_others(before, after, actor),
-    )
-    proved require kept_authorship
-
-    kept_own_level = tx.keeps_rule(
-      "nobody vouches above their own level",
-      rules.only_up_to_own_level(before, after),
-    )
-    proved require kept_own_level
-
-    kept_withdrawal = tx.keeps_rule(
-      "only its writer withdraws or rewords a reference",
-      rules.only_writer_changes(before, after, actor),
-    )
-    proved require kept_withdrawal
-
-    kept_rewording = tx.keeps_rule(
-      "a reference has the time that its public words last changed",
-      rules.rewording_is_dated(before, after, tx.now),
-    )
-    proved require kept_rewording
-
-    kept_logbook = tx.keeps_rule(
-      "nobody alters the logbook",
-      after.logbook.all_old_rows(before.logbook, _ => false),
-    )
-    proved require kept_logbook
-
-    kept_logging = tx.keeps_rule(
-      "every appointment, reference and withdrawal goes in the logbook",
-      rules.deeds_are_logged(before, after),
-    )
-    proved require kept_logging
-
-    kept_entries = tx.keeps_rule(
-      "an entry in the logbook says who did what, to whom and when",
-      rules.entries_are_true(before, after, actor, tx.now),
-    )
-    proved require kept_entries
-
-    kept_advice = tx.keeps_rule(
-      "advice is changed only by its reference's writer, and goes when that does",
-      rules.advice_follows_reference(before, after, actor),
-    )
-    proved require kept_advice
-
-    tx.guard_rule(
-      "a passage that a shipmate has confirmed is changed only by a manager",
-      rules.confirmed_passage_is_settled(before, after, actor),
-    )
-
-    kept_door = tx.keeps_rule(
-      "someone who isn't in the firm changes nothing but their own account",
-      rules.only_crew_acts(before, after, actor),
-    )
-    proved require kept_door
-
-    kept_leavers = tx.keeps_rule(
-      "only someone who is in the firm is appointed or named on a passage",
-      rules.only_crew_is_named(before, after),
-    )
-    proved require kept_leavers
-
-    kept_roll = tx.keeps_rule(
-      "whoever comes off the roll leaves their name, and no appointment or berth",
-      rules.only_a_name_is_left(before, after),
-    )
-    proved require kept_roll
-
-    kept_deleted_names = tx.keeps_rule(
-      "a deleted invitee keeps the name that they had",
-      rules.deleted_names_are_true(before, after),
-    )
-    proved require kept_deleted_names
-
-    tx.guard_rule("a deleted invitee never comes back", rules.deleted_stay_deleted(before, after))
-
-    kept_planning = tx.keeps_rule(
-      "only a manager plans, changes, cancels or restores a delivery",
-      delivery_rules.only_manager_plans(before, after, actor),
-    )
-    proved require kept_planning
-
-    kept_departure = tx.keeps_rule(
-      "a new delivery departs today or later",
-      delivery_rules.only_planned_ahead(before, after, tx.now),
-    )
-    proved require kept_departure
-
-    kept_acceptance = tx.keeps_rule(
-      "only you accept a place, and only while you're qualified for it",
-      delivery_rules.only_own_acceptance(before, after, actor),
-    )
-    proved require kept_acceptance
-
-    kept_asking_again = tx.keeps_rule(
-      "nobody stays accepted for a new departure or destination",
-      delivery_rules.new_departure_is_offered_again(before, after),
-    )
-    proved require kept_asking_again
-
-    kept_closed = tx.keeps_rule(
-      "no delivery is removed, and a closed one is only restored as it was",
-      delivery_rules.closed_ones_are_only_restored(before, after),
-    )
-    proved require kept_closed
-
-    kept_skipper = tx.keeps_rule(
-      "only its skipper logs a delivery, as a passage that they have confirmed",
-      delivery_rules.only_skipper_logs(before, after, actor),
-    )
-    proved require kept_skipper
-
-    kept_revisions =
-      tx.keeps_rule("no revision is taken back", revision_rules.none_is_taken_back(before, after))
-    proved require kept_revisions
-
-    tx.guard_rule(
-      "each change of role is counted",
-      revision_rules.roles_are_counted(before, after, tx.members.new_roles()),
-    )
-
-    counted_people = tx.keeps_rule(
-      "each change of status or profile is counted",
-      revision_rules.people_are_counted(before, after),
-    )
-    proved require counted_people
-
-    counted_appointments = tx.keeps_rule(
-      "each change to an appointment is counted",
-      revision_rules.appointments_are_counted(before, after),
-    )
-    proved require counted_appointments
-
-    counted_passages = tx.keeps_rule(
-      "each change to a passage or its crew is counted",
-      revision_rules.passages_are_counted(before, after),
-    )
-    proved require counted_passages
-
-    counted_references = tx.keeps_rule(
-      "each change to a reference is counted",
-      revision_rules.references_are_counted(before, after),
-    )
-    proved require counted_references
-
-    // These never run, so they can speak of all the rows. Only state.tests skips proofs.
+    // These are proved and never run, so they can speak of all the rows. The `if` lets off
+    // state.tests, whose changes are wrong on purpose, and so can't be proved. It lets off nothing
+    // that the server does, since package.stet forbids `skip_proof`.
     if not tx.skips_proof {
       proved require rules.entries_have_the_changes(before, after)
       proved require if rules.nobody_is_in_two_places(before) {
@@ -355,6 +159,7 @@ pub State is saved_state.Stored {
   // These are true of all the rows, so a new release also tests them on the rows that it starts
   // with.
   fn invariants(before: State, after: State, edit checks: saved_state.Checks) {
+    // Passages
     checks.guard_rule("a berth's passage exists", rules.berths_have_passages(before, after))
 
     checks.guard_rule(
@@ -366,6 +171,7 @@ pub State is saved_state.Stored {
       checks.keeps_rule("nobody is on two passages at once", rules.no_clashes(before, after))
     proved require kept_apart
 
+    // References
     kept_shipmates = checks.keeps_rule(
       "a reference comes from a passage that both sailors have confirmed",
       rules.references_are_between_shipmates(before, after),
@@ -377,6 +183,7 @@ pub State is saved_state.Stored {
       rules.cited_berths_stay(before, after),
     )
 
+    // Deliveries
     kept_one_place = checks.keeps_rule(
       "nobody has two places on one delivery",
       delivery_rules.one_place_each(before, after),
@@ -400,4 +207,226 @@ pub State is saved_state.Stored {
       delivery_rules.offers_can_be_answered(before, after),
     )
   }
+}
+
+// ## The rules, by subject
+// What each rule tests is in rules.stet, delivery_rules.stet or revision_rules.stet, and
+// state.tests breaks it on purpose. Those files go in this order too, with a subject's invariants
+// at its end.
+
+fn rules_for_people(before: State, after: State, edit tx: saved_state.Tx, actor: Actor) {
+  kept_own_profile = tx.keeps_rule(
+    "a sailor changes only their own profile",
+    rules.only_own_profile(before, after, actor),
+  )
+  proved require kept_own_profile
+
+  kept_identity = tx.keeps_rule(
+    "not even a manager edits someone else's profile",
+    rules.only_owner_edits_profile(before, after, actor),
+  )
+  proved require kept_identity
+
+  kept_letting_in = tx.keeps_rule(
+    "only a manager lets someone in",
+    rules.only_manager_lets_in(before, after, actor),
+  )
+  proved require kept_letting_in
+
+  kept_returning = tx.keeps_rule(
+    "whoever is let in is a sailor",
+    rules.let_in_as_sailor(before, after, tx.members.new_roles()),
+  )
+  proved require kept_returning
+
+  tx.guard_rule(
+    "only someone who is in the firm is made a manager",
+    rules.only_crew_is_made_manager(after, tx.members.new_roles()),
+  )
+
+  kept_names = tx.keeps_rule(
+    "nobody takes the name of someone else in the firm",
+    rules.only_free_names(before, after),
+  )
+  proved require kept_names
+
+  kept_door = tx.keeps_rule(
+    "someone who isn't in the firm changes nothing but their own account",
+    rules.only_crew_acts(before, after, actor),
+  )
+  proved require kept_door
+
+  kept_leavers = tx.keeps_rule(
+    "only someone who is in the firm is appointed or named on a passage",
+    rules.only_crew_is_named(before, after),
+  )
+  proved require kept_leavers
+
+  kept_roll = tx.keeps_rule(
+    "whoever comes off the roll leaves their name, and no appointment or berth",
+    rules.only_a_name_is_left(before, after),
+  )
+  proved require kept_roll
+
+  kept_deleted_names = tx.keeps_rule(
+    "a deleted invitee keeps the name that they had",
+    rules.deleted_names_are_true(before, after),
+  )
+  proved require kept_deleted_names
+
+  tx.guard_rule("a deleted invitee never comes back", rules.deleted_stay_deleted(before, after))
+}
+
+fn rules_for_appointments(before: State, after: State, edit tx: saved_state.Tx, actor: Actor) {
+  kept_appointing = tx.keeps_rule(
+    "only a manager changes an appointment, and never their own",
+    rules.only_manager_appoints(before, after, actor),
+  )
+  proved require kept_appointing
+}
+
+fn rules_for_passages(before: State, after: State, edit tx: saved_state.Tx, actor: Actor) {
+  kept_arrival = tx.keeps_rule(
+    "a passage is logged only after it has arrived",
+    rules.only_arrived_passages(before, after, tx.now),
+  )
+  proved require kept_arrival
+
+  kept_years =
+    tx.keeps_rule("no passage is dated before 1900", rules.only_full_years(before, after))
+  proved require kept_years
+
+  kept_own_berth = tx.keeps_rule(
+    "only you can confirm that you were aboard, or take that back",
+    rules.only_own_confirmation(before, after, actor),
+  )
+  proved require kept_own_berth
+
+  tx.guard_rule(
+    "a passage that a shipmate has confirmed is changed only by a manager",
+    rules.confirmed_passage_is_settled(before, after, actor),
+  )
+}
+
+fn rules_for_references(before: State, after: State, edit tx: saved_state.Tx, actor: Actor) {
+  kept_authorship = tx.keeps_rule(
+    "nobody vouches for themselves, or in someone else's name",
+    rules.only_vouches_for_others(before, after, actor),
+  )
+  proved require kept_authorship
+
+  kept_own_level =
+    tx.keeps_rule("nobody vouches above their own level", rules.only_up_to_own_level(before, after))
+  proved require kept_own_level
+
+  kept_withdrawal = tx.keeps_rule(
+    "only its writer withdraws or rewords a reference",
+    rules.only_writer_changes(before, after, actor),
+  )
+  proved require kept_withdrawal
+
+  kept_rewording = tx.keeps_rule(
+    "a reference has the time that its public words last changed",
+    rules.rewording_is_dated(before, after, tx.now),
+  )
+  proved require kept_rewording
+
+  kept_advice = tx.keeps_rule(
+    "advice is changed only by its reference's writer, and goes when that does",
+    rules.advice_follows_reference(before, after, actor),
+  )
+  proved require kept_advice
+}
+
+fn rules_for_the_logbook(before: State, after: State, edit tx: saved_state.Tx, actor: Actor) {
+  kept_logbook = tx.keeps_rule(
+    "nobody alters the logbook",
+    after.logbook.all_old_rows(before.logbook, _ => false),
+  )
+  proved require kept_logbook
+
+  kept_logging = tx.keeps_rule(
+    "every appointment, reference and withdrawal goes in the logbook",
+    rules.deeds_are_logged(before, after),
+  )
+  proved require kept_logging
+
+  kept_entries = tx.keeps_rule(
+    "an entry in the logbook says who did what, to whom and when",
+    rules.entries_are_true(before, after, actor, tx.now),
+  )
+  proved require kept_entries
+}
+
+fn rules_for_deliveries(before: State, after: State, edit tx: saved_state.Tx, actor: Actor) {
+  kept_planning = tx.keeps_rule(
+    "only a manager plans, changes, cancels or restores a delivery",
+    delivery_rules.only_manager_plans(before, after, actor),
+  )
+  proved require kept_planning
+
+  kept_departure = tx.keeps_rule(
+    "a new delivery departs today or later",
+    delivery_rules.only_planned_ahead(before, after, tx.now),
+  )
+  proved require kept_departure
+
+  kept_acceptance = tx.keeps_rule(
+    "only you accept a place, and only while you're qualified for it",
+    delivery_rules.only_own_acceptance(before, after, actor),
+  )
+  proved require kept_acceptance
+
+  kept_asking_again = tx.keeps_rule(
+    "nobody stays accepted for a new departure or destination",
+    delivery_rules.new_departure_is_offered_again(before, after),
+  )
+  proved require kept_asking_again
+
+  kept_closed = tx.keeps_rule(
+    "no delivery is removed, and a closed one is only restored as it was",
+    delivery_rules.closed_ones_are_only_restored(before, after),
+  )
+  proved require kept_closed
+
+  kept_skipper = tx.keeps_rule(
+    "only its skipper logs a delivery, as a passage that they have confirmed",
+    delivery_rules.only_skipper_logs(before, after, actor),
+  )
+  proved require kept_skipper
+}
+
+fn rules_for_late_presses(before: State, after: State, edit tx: saved_state.Tx) {
+  kept_revisions =
+    tx.keeps_rule("no revision is taken back", revision_rules.none_is_taken_back(before, after))
+  proved require kept_revisions
+
+  tx.guard_rule(
+    "each change of role is counted",
+    revision_rules.roles_are_counted(before, after, tx.members.new_roles()),
+  )
+
+  counted_people = tx.keeps_rule(
+    "each change of status or profile is counted",
+    revision_rules.people_are_counted(before, after),
+  )
+  proved require counted_people
+
+  counted_appointments = tx.keeps_rule(
+    "each change to an appointment is counted",
+    revision_rules.appointments_are_counted(before, after),
+  )
+  proved require counted_appointments
+
+  counted_passages = tx.keeps_rule(
+    "each change to a passage or its crew is counted",
+    revision_rules.passages_are_counted(before, after),
+  )
+  proved require counted_passages
+
+  counted_references = tx.keeps_rule(
+    "each change to a reference is counted",
+    revision_rules.references_are_counted(before, after),
+  )
+  proved require counted_references
 }

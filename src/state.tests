@@ -1,5 +1,5 @@
 // These tests break each rule on purpose. The mutations never do, so nothing else would notice if a
-// rule were weakened or removed.
+// rule were weakened or removed. They go in the order of the rules in src/state.stet.
 import ../share/level { Level }
 import ./firm { voyage }
 import ./revisions { Subject }
@@ -26,6 +26,10 @@ fn sample() -> State {
   db.logbook.insert("first", entry("ann", "bo", :vouched(:deckhand)))
   db.deliveries.insert("south", south([:accepted("ann"), :offered("bo"), :nobody]))
   db
+}
+
+fn appointed_by(manager_id: Str) -> Appointment {
+  Appointment { level: :coastal_skipper, reason: "", manager_id, made_at: Moment.epoch() }
 }
 
 fn reference(writer_id: Str, sailor_id: Str, level: Level) -> Reference {
@@ -84,6 +88,8 @@ fn count_everything(edit db: State) {
     }
   }
 }
+
+// ## People
 
 test "a sailor changes only their own profile" {
   renamed = Person("Ann", :active)
@@ -208,9 +214,7 @@ test "a deleted invitee keeps the name that they had, and never comes back" {
     == "a deleted invitee never comes back"
 }
 
-fn appointed_by(manager_id: Str) -> Appointment {
-  Appointment { level: :coastal_skipper, reason: "", manager_id, made_at: Moment.epoch() }
-}
+// ## Appointments
 
 test "only a manager changes an appointment, and never their own" {
   rule = "only a manager changes an appointment, and never their own"
@@ -222,6 +226,8 @@ test "only a manager changes an appointment, and never their own" {
   expect broken_by("ann", db => db.appointments.put("bo", appointed_by("ann"))) == rule
   expect broken_by("bo", db => db.appointments.remove("ann")) == rule
 }
+
+// ## Passages
 
 fn log_as_ann(edit db: State, departed: Str, arrived: Str) {
   db.passages.put("new", passage_on(departed, arrived))
@@ -240,13 +246,6 @@ test "no passage is dated before 1900" {
     == "no passage is dated before 1900"
 }
 
-test "whoever logs a passage stays on its crew" {
-  rule = "whoever logs a passage stays on its crew"
-  expect broken_by("ann", db => db.passages.put("new", passage_on("1969-12-01", "1969-12-02")))
-    == rule
-  expect broken_by("ann", db => db.berths.remove(("north", "ann"))) == rule
-}
-
 test "only you can confirm that you were aboard, or take that back" {
   rule = "only you can confirm that you were aboard, or take that back"
   expect broken_by("meg", db => db.berths.put(("north", "meg"), Berth { is_confirmed: true }))
@@ -263,11 +262,21 @@ test "a passage that a shipmate has confirmed is changed only by a manager" {
     == "a passage that a shipmate has confirmed is changed only by a manager"
 }
 
-test "nobody is on two passages at once, or on one that doesn't exist" {
-  expect broken_by("ann", db => log_as_ann(edit db, "1969-06-08", "1969-06-12"))
-    == "nobody is on two passages at once"
+test "a berth's passage exists" {
   expect broken_by("ann", db => db.berths.put(("new", "bo"), Berth { is_confirmed: false }))
     == "a berth's passage exists"
+}
+
+test "whoever logs a passage stays on its crew" {
+  rule = "whoever logs a passage stays on its crew"
+  expect broken_by("ann", db => db.passages.put("new", passage_on("1969-12-01", "1969-12-02")))
+    == rule
+  expect broken_by("ann", db => db.berths.remove(("north", "ann"))) == rule
+}
+
+test "nobody is on two passages at once" {
+  expect broken_by("ann", db => log_as_ann(edit db, "1969-06-08", "1969-06-12"))
+    == "nobody is on two passages at once"
 }
 
 test "new dates can't make a clash for a sailor whose berths haven't changed" {
@@ -279,6 +288,8 @@ test "new dates can't make a clash for a sailor whose berths haven't changed" {
   after.passages.put("next", passage_on(departed, "1969-06-12"))
   expect rules.no_clashes(before, after) == is_fair
 }
+
+// ## References
 
 test "nobody vouches for themselves, or in someone else's name" {
   rule = "nobody vouches for themselves, or in someone else's name"
@@ -341,6 +352,17 @@ test "a reference has the time that its public words last changed" {
   expect broken_by("ann", db => db.references.put("new", marked)) == rule
 }
 
+test "advice is changed only by its reference's writer, and goes when that does" {
+  rule = "advice is changed only by its reference's writer, and goes when that does"
+  expect broken_by("ann", db => db.advice.put("praise", Private("bo", "Reef early"))) is none
+  expect broken_by("ann", db => db.advice.put("praise", Private("cy", "Reef early"))) == rule
+  expect broken_by("bo", db => db.advice.put("praise", Private("bo", "Reef early"))) == rule
+  expect broken_by("ann", logged: entry("ann", "bo", :withdrew(:deckhand)), db => {
+    db.advice.put("praise", Private("bo", "Reef early"))
+    db.references.remove("praise")
+  }) == rule
+}
+
 test "a reference comes from a passage that both sailors have confirmed" {
   logged = entry("ann", "meg", :vouched(:deckhand))
   expect broken_by(
@@ -353,16 +375,7 @@ test "a reference comes from a passage that both sailors have confirmed" {
     == "a berth that a reference rests on stays confirmed"
 }
 
-test "advice is changed only by its reference's writer, and goes when that does" {
-  rule = "advice is changed only by its reference's writer, and goes when that does"
-  expect broken_by("ann", db => db.advice.put("praise", Private("bo", "Reef early"))) is none
-  expect broken_by("ann", db => db.advice.put("praise", Private("cy", "Reef early"))) == rule
-  expect broken_by("bo", db => db.advice.put("praise", Private("bo", "Reef early"))) == rule
-  expect broken_by("ann", logged: entry("ann", "bo", :withdrew(:deckhand)), db => {
-    db.advice.put("praise", Private("bo", "Reef early"))
-    db.references.remove("praise")
-  }) == rule
-}
+// ## The logbook
 
 test "every deed goes in the logbook, and nobody alters it" {
   rule = "every appointment, reference and withdrawal goes in the logbook"
@@ -419,57 +432,6 @@ test "nothing goes in the logbook that wasn't done" {
     == "an entry in the logbook says who did what, to whom and when"
 }
 
-// ## Late presses
-
-fn uncounted(user_id: Str, logged: Entry? = none, make_edit: fn(edit State)) -> Text? {
-  broken_from(sample(), user_id, logged: logged, is_counted: false, make_edit)
-}
-
-test "each change of role, status or profile is counted" {
-  rule = "each change of status or profile is counted"
-  expect uncounted("meg", db => db.people.put("cy", Person("cy", :left))) == rule
-  expect uncounted("meg", db => delete(edit db, "lee")) == rule
-  expect uncounted("cy", db => db.people.put("cy", Person("Cyril", :active))) == rule
-
-  var after = sample()
-  revisions.raise(edit after, :account("bo"))
-  expect revision_rules.roles_are_counted(sample(), after, [made("bo", :manager)])
-  expect not revision_rules.roles_are_counted(sample(), after, [made("cy", :manager)])
-}
-
-test "each change to an appointment is counted" {
-  ending = entry("meg", "ann", :ended_appointment)
-  expect uncounted("meg", logged: ending, db => db.appointments.remove("ann"))
-    == "each change to an appointment is counted"
-}
-
-test "each change to a passage or its crew is counted" {
-  (rule, corrected) =
-    ("each change to a passage or its crew is counted", passage_on("1969-06-02", "1969-06-09"))
-  expect uncounted("meg", db => db.passages.put("north", corrected)) == rule
-  expect uncounted("cy", db => db.berths.remove(("north", "cy"))) == rule
-}
-
-test "each change to a reference is counted" {
-  rule = "each change to a reference is counted"
-  expect uncounted("ann", db => db.advice.put("praise", Private("bo", "Reef early"))) == rule
-  expect uncounted("ann", logged: entry("ann", "bo", :withdrew(:deckhand)), db => {
-    db.references.remove("praise")
-    revisions.raise(edit db, :reference("north", "ann", "cy"))
-  }) == rule
-}
-
-test "no revision is taken back" {
-  var before = sample()
-  count_everything(edit before)
-  expect broken_from(
-    before,
-    "meg",
-    is_counted: false,
-    db => db.revisions.remove(("accounts", "bo")),
-  ) == "no revision is taken back"
-}
-
 // ## Deliveries
 
 // It has a coastal skipper's place, and then one of no level for each other holder.
@@ -520,28 +482,6 @@ test "only you accept a place, and only while you're qualified for it" {
   expect broken_by("meg", db => {
     alter(edit db, it => { it.places[0].needs = :ocean_skipper })
   }) == rule
-}
-
-test "nobody has two places on one delivery, or has accepted two at once" {
-  expect broken_by("meg", db => hand_over(edit db, 2, :offered(each("ann", "bo"))))
-    == "nobody has two places on one delivery"
-
-  (departs, is_fair) = each(("1970-01-09", true), ("1970-01-08", false))
-  var after = sample()
-  after.deliveries.put("next", delivery_on(departs, "1970-01-12", [:accepted("ann")]))
-  expect delivery_rules.no_double_booking(sample(), after) == is_fair
-  after.deliveries.put("next", delivery_on(departs, "1970-01-12", [
-    :offered("ann"), :accepted("bo"),
-  ]))
-  expect delivery_rules.no_double_booking(sample(), after)
-}
-
-test "only an open delivery has offers, and only for people in the firm" {
-  rule = "only an open delivery has offers, and only for people in the firm"
-  expect broken_by("meg", db => hand_over(edit db, 2, :offered("cy"))) is none
-  expect broken_by("meg", db => hand_over(edit db, 2, :offered(each("wes", "lee", "dee")))) == rule
-  expect broken_by("meg", db => db.people.put("bo", Person("bo", :left))) == rule
-  expect broken_by("meg", db => alter(edit db, it => { it.stage = :canceled })) == rule
 }
 
 test "nobody stays accepted for a new departure or destination" {
@@ -607,11 +547,8 @@ test "a canceled delivery changes only by opening again, with the details and pl
   }) == rule
 }
 
-test "restoring a delivery can't double-book its crew" {
-  var canceled = closed_sample(:canceled)
-  canceled.deliveries.put("next", delivery_on("1970-01-08", "1970-01-12", [:accepted("ann")]))
-  expect broken_from(canceled, "meg", db => reopen(edit db))
-    == "nobody has accepted two open deliveries at once"
+fn log_south_as(edit db: State, passage_id: Str) {
+  alter(edit db, it => { it = it.closed(:logged(passage_id)) })
 }
 
 test "only its skipper logs a delivery, as a passage that they have confirmed" {
@@ -638,8 +575,25 @@ test "only its skipper logs a delivery, as a passage that they have confirmed" {
   expect broken_from(before, "ann", db => log_south_as(edit db, "next")) == rule
 }
 
-fn log_south_as(edit db: State, passage_id: Str) {
-  alter(edit db, it => { it = it.closed(:logged(passage_id)) })
+test "nobody has two places on one delivery, or has accepted two at once" {
+  expect broken_by("meg", db => hand_over(edit db, 2, :offered(each("ann", "bo"))))
+    == "nobody has two places on one delivery"
+
+  (departs, is_fair) = each(("1970-01-09", true), ("1970-01-08", false))
+  var after = sample()
+  after.deliveries.put("next", delivery_on(departs, "1970-01-12", [:accepted("ann")]))
+  expect delivery_rules.no_double_booking(sample(), after) == is_fair
+  after.deliveries.put("next", delivery_on(departs, "1970-01-12", [
+    :offered("ann"), :accepted("bo"),
+  ]))
+  expect delivery_rules.no_double_booking(sample(), after)
+}
+
+test "restoring a delivery can't double-book its crew" {
+  var canceled = closed_sample(:canceled)
+  canceled.deliveries.put("next", delivery_on("1970-01-08", "1970-01-12", [:accepted("ann")]))
+  expect broken_from(canceled, "meg", db => reopen(edit db))
+    == "nobody has accepted two open deliveries at once"
 }
 
 test "no passage belongs to two deliveries" {
@@ -647,4 +601,63 @@ test "no passage belongs to two deliveries" {
   before.deliveries.put("earlier", south([:accepted("ann")]).closed(:logged("north")))
   expect broken_from(before, "ann", db => log_south_as(edit db, "north"))
     == "no passage belongs to two deliveries"
+}
+
+test "only an open delivery has offers, and only for people in the firm" {
+  rule = "only an open delivery has offers, and only for people in the firm"
+  expect broken_by("meg", db => hand_over(edit db, 2, :offered("cy"))) is none
+  expect broken_by("meg", db => hand_over(edit db, 2, :offered(each("wes", "lee", "dee")))) == rule
+  expect broken_by("meg", db => db.people.put("bo", Person("bo", :left))) == rule
+  expect broken_by("meg", db => alter(edit db, it => { it.stage = :canceled })) == rule
+}
+
+// ## Late presses
+
+fn uncounted(user_id: Str, logged: Entry? = none, make_edit: fn(edit State)) -> Text? {
+  broken_from(sample(), user_id, logged: logged, is_counted: false, make_edit)
+}
+
+test "no revision is taken back" {
+  var before = sample()
+  count_everything(edit before)
+  expect broken_from(
+    before,
+    "meg",
+    is_counted: false,
+    db => db.revisions.remove(("accounts", "bo")),
+  ) == "no revision is taken back"
+}
+
+test "each change of role, status or profile is counted" {
+  rule = "each change of status or profile is counted"
+  expect uncounted("meg", db => db.people.put("cy", Person("cy", :left))) == rule
+  expect uncounted("meg", db => delete(edit db, "lee")) == rule
+  expect uncounted("cy", db => db.people.put("cy", Person("Cyril", :active))) == rule
+
+  var after = sample()
+  revisions.raise(edit after, :account("bo"))
+  expect revision_rules.roles_are_counted(sample(), after, [made("bo", :manager)])
+  expect not revision_rules.roles_are_counted(sample(), after, [made("cy", :manager)])
+}
+
+test "each change to an appointment is counted" {
+  ending = entry("meg", "ann", :ended_appointment)
+  expect uncounted("meg", logged: ending, db => db.appointments.remove("ann"))
+    == "each change to an appointment is counted"
+}
+
+test "each change to a passage or its crew is counted" {
+  (rule, corrected) =
+    ("each change to a passage or its crew is counted", passage_on("1969-06-02", "1969-06-09"))
+  expect uncounted("meg", db => db.passages.put("north", corrected)) == rule
+  expect uncounted("cy", db => db.berths.remove(("north", "cy"))) == rule
+}
+
+test "each change to a reference is counted" {
+  rule = "each change to a reference is counted"
+  expect uncounted("ann", db => db.advice.put("praise", Private("bo", "Reef early"))) == rule
+  expect uncounted("ann", logged: entry("ann", "bo", :withdrew(:deckhand)), db => {
+    db.references.remove("praise")
+    revisions.raise(edit db, :reference("north", "ann", "cy"))
+  }) == rule
 }
