@@ -7,8 +7,8 @@ import ../../src/roll { Sailor }
 import ./appointment_dialog { AppointmentDialog }
 import ./layout { Shell }
 import ./parts { day_of, LevelTag, SailorLink, SailorPicker }
+import ./tables { no_such_column }
 
-// The search reads a row's fields, so the words that a cell makes up are fields too.
 data Row { saved: AppointmentRow, day: Text, by_whom: Text }
 
 Row is fields.Fields
@@ -61,7 +61,7 @@ view AppointmentsScreen() at "/appointments" in Shell {
           {row.day}<small>{row.by_whom}</small>
         </div>
         "saved.dependents" => "{row.saved.dependents}"
-        else => if row.saved.may_change {
+        "actions" => if row.saved.may_change {
           <button
             class="small ghost"
             aria-label="Change {row.saved.sailor.name}'s appointment"
@@ -70,6 +70,7 @@ view AppointmentsScreen() at "/appointments" in Shell {
             "Change"
           </button>
         }
+        else => "{no_such_column(field)}"
       }
     }
   </DataTable>

@@ -7,8 +7,8 @@ import ../../share/level { Level }
 import ../../src/crew { CrewRow }
 import ./layout { Shell }
 import ./parts { LevelTag, title_of }
+import ./tables { no_such_column }
 
-// The search reads a row's fields, so the words that a cell makes up are fields too.
 data Row { sailor: CrewRow, note: Text, level_words: Text, last_arrival: Text }
 
 Row is fields.Fields
@@ -83,6 +83,7 @@ view Cell(row: Row, field: Text) {
     </span>
     "sailor.miles" => "{sailor.miles.with_commas()}"
     "sailor.passages" => "{sailor.passages}"
-    else => "{row.last_arrival}"
+    "sailor.last_arrived" => "{row.last_arrival}"
+    else => "{no_such_column(field)}"
   }
 }

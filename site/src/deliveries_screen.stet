@@ -12,8 +12,8 @@ import ../../src/delivery_views { DeliveryRow }
 import ./delivery_parts { dates, need_of, needs_for, place_name, StandingWord }
 import ./layout { Shell }
 import ./passage_parts { route, VoyageFields }
+import ./tables { no_such_column }
 
-// The search reads a row's fields, so the words that a cell makes up are fields too.
 data Row { delivery: DeliveryRow, route: Text, dates: Text }
 
 Row is fields.Fields
@@ -51,7 +51,8 @@ view DeliveriesScreen() at "/deliveries" in Shell {
         </div>
         "delivery.voyage.departed" => "{row.dates}"
         "delivery.crew" => "{row.delivery.crew}"
-        else => <StandingWord standing={row.delivery.standing}/>
+        "delivery.standing" => <StandingWord standing={row.delivery.standing}/>
+        else => "{no_such_column(field)}"
       }
     }
   </DataTable>

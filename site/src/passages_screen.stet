@@ -15,8 +15,8 @@ import ../../src/rows { Voyage }
 import ./layout { Shell }
 import ./parts { as_shown }
 import ./passage_parts { route, VoyageFields }
+import ./tables { no_such_column }
 
-// The search reads a row's fields, so the words that a cell makes up are fields too.
 data Row { passage: PassageRow, route: Text }
 
 Row is fields.Fields
@@ -61,7 +61,8 @@ view PassagesScreen(edit only_mine: Bool = false) at "/passages" in Shell {
         </div>
         "passage.crew" => "{row.passage.crew}"
         "passage.voyage.arrived" => "{locale.date(row.passage.voyage.arrived)}"
-        else => "{row.passage.voyage.miles.with_commas()}"
+        "passage.voyage.miles" => "{row.passage.voyage.miles.with_commas()}"
+        else => "{no_such_column(field)}"
       }
     }
   </DataTable>

@@ -9,8 +9,8 @@ import ../../src/people { Account }
 import ../../src/roles { Role }
 import ./layout { Field, Shell }
 import ./parts { as_shown }
+import ./tables { no_such_column }
 
-// The search reads a row's fields, so the words that a cell makes up are fields too.
 data Row { person: Account, status_word: Text }
 
 Row is fields.Fields
@@ -49,7 +49,8 @@ view PeopleScreen() at "/people" in Shell {
           if person.role is :manager { "Manager" } else { "Sailor" }
         }
         "person.status" => <StatusWord person={person}/>
-        else => if person.may_change { <AccountButtons person={person}/> }
+        "actions" => if person.may_change { <AccountButtons person={person}/> }
+        else => "{no_such_column(field)}"
       }
     }
   </DataTable>
