@@ -4,7 +4,7 @@ import locale
 import ../../src/chain { Step }
 import ./chain_drawing { ChainDrawing }
 import ./parts { day_of, LevelTag, SailorLink }
-import ./passage_parts { route }
+import ./voyage_parts { route }
 
 pub view Chain(steps: [Step]) {
   if steps.is_empty() {

@@ -9,10 +9,10 @@ import ../../share/places { max_places }
 import ../../src/account
 import ../../src/deliveries { Plan }
 import ../../src/delivery_views { DeliveryRow }
-import ./delivery_parts { dates, need_of, needs_for, place_name, StandingWord }
+import ./delivery_parts { need_of, needs_for, place_name, StandingWord }
 import ./layout { Shell }
-import ./passage_parts { route, VoyageFields }
 import ./tables { no_such_column }
+import ./voyage_parts { dates, route, VoyageFields }
 
 data Row { delivery: DeliveryRow, route: Text, dates: Text }
 

@@ -1,18 +1,12 @@
 // What the screens about deliveries share.
 import calls
-import locale
 import ../../share/level { Level }
 import ../../share/places { suits_skipper }
 import ../../src/crewing { Terms }
 import ../../src/delivery_views { DeliveryCard }
 import ../../src/readiness { Standing }
-import ../../src/rows { Voyage }
 import ./parts { SailorLink }
-import ./passage_parts { distance, route }
-
-pub fn dates(voyage: Voyage) -> Text {
-  "{locale.date(voyage.departed)} to {locale.date(voyage.arrived)}"
-}
+import ./voyage_parts { dates, distance, route }
 
 // `at` counts from 0.
 pub fn place_name(at: Int) -> Text {

@@ -6,11 +6,12 @@ import ../../share/places { max_places }
 import ../../src/crewing
 import ../../src/deliveries
 import ../../src/delivery_views { DeliveryCard, PlaceCard }
-import ./delivery_dialogs { AddPlaceDialog, ChangeDialog, LevelDialog, LogDialog, OfferDialog }
+import ./delivery_dialogs { AddPlaceDialog, ChangeDialog, LevelDialog, OfferDialog }
 import ./delivery_parts { offered_at, OfferPrompt, place_in_words, Risks, StandingWord }
 import ./layout { Shell }
+import ./log_dialog { LogDialog }
 import ./parts { SailorLink }
-import ./passage_parts { route }
+import ./voyage_parts { route }
 
 // Which dialog is open. Those about a place have its id.
 type Errand = change | log | add_place | offer(Text) | set_level(Text)

@@ -5,13 +5,14 @@ import ../../src/account
 import ../../src/delivery_views { DeliveryCard }
 import ../../src/home { Agenda, Prompt }
 import ../../src/logbook
-import ./delivery_parts { dates, offered_at, OfferPrompt, Risks, StandingWord }
+import ./delivery_parts { offered_at, OfferPrompt, Risks, StandingWord }
 import ./ladder { Ladder }
 import ./layout { Shell }
 import ./logbook_screen { LogLines }
 import ./parts { SailorLink, title_of }
-import ./passage_parts { ConfirmButtons, particulars, route }
+import ./passage_parts { ConfirmButtons }
 import ./reference_dialogs { Occasion, VouchButton, VouchDialog }
+import ./voyage_parts { dates, particulars, route }
 
 const latest_entries = 6
 

@@ -1,7 +1,6 @@
 // One passage, with its crew.
 import avatar { Avatar }
 import calls
-import editing { Draft }
 import locale
 import router
 import widgets/dialog
@@ -9,9 +8,10 @@ import ../../src/passage_views { PassageDetail, Shipmate }
 import ../../src/passages
 import ./layout { Shell }
 import ./parts { as_shown, LevelTag, SailorLink, SailorPicker }
-import ./passage_parts { ConfirmButtons, route, VoyageFields }
+import ./passage_parts { ConfirmButtons }
 import ./reference_card { ReferenceList }
 import ./reference_dialogs { Occasion, VouchButton, VouchDialog }
+import ./voyage_parts { route, VoyageForm }
 
 view PassageScreen(id: Text) at "/passages/{id}" in Shell {
   live passage = await Server.passage_views.one(id)
@@ -138,23 +138,16 @@ view PassageButtons(passage: PassageDetail) {
 }
 
 view CorrectionDialog(passage: PassageDetail, on.close) {
-  var draft = Draft.of(passage.voyage)
-
   <dialog.AlertDialog aria-label="Correct this passage" on.close={on.close()}>
     <h2>"Correct this passage"</h2>
-    <form
-      edits={edit @draft}
-      key={passage.id}
-      on.submit={
-        await Server.passages.correct(passage.id, as_shown(passage.revision), form)
+    <VoyageForm
+      id={passage.id}
+      voyage={passage.voyage}
+      on.save={
+        await Server.passages.correct(passage.id, as_shown(passage.revision), value)
         await on.close()
       }
-    >
-      <VoyageFields voyage={edit @draft}/>
-      <footer>
-        <button type="button" on.click={on.close()}>"Cancel"</button>
-        <button class="primary">"Save"</button>
-      </footer>
-    </form>
+      on.cancel={on.close()}
+    />
   </dialog.AlertDialog>
 }

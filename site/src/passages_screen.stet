@@ -14,8 +14,8 @@ import ../../src/passages
 import ../../src/rows { Voyage }
 import ./layout { Shell }
 import ./parts { as_shown }
-import ./passage_parts { route, VoyageFields }
 import ./tables { no_such_column }
+import ./voyage_parts { route, VoyageFields }
 
 data Row { passage: PassageRow, route: Text }
 

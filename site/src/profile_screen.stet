@@ -9,9 +9,9 @@ import ./ladder { Ladder }
 import ./layout { Shell }
 import ./logbook_screen { LogLines, OlderLink }
 import ./parts { LevelTag }
-import ./passage_parts { distance, particulars, route }
 import ./reference_card { ReferenceList }
 import ./reference_dialogs { Occasion, VouchButton, VouchDialog }
+import ./voyage_parts { distance, particulars, route }
 
 type Section = chain | received | written | passages | history
 

@@ -3,8 +3,8 @@ import avatar { Avatar }
 import icons { Icon }
 import ../../src/reference_cards { ReferenceCard }
 import ./parts { day_of, LevelTag, SailorLink }
-import ./passage_parts { route }
 import ./reference_dialogs { RewordDialog, WithdrawDialog }
+import ./voyage_parts { route }
 
 pub view ReferenceList(cards: [ReferenceCard], empty: Str) {
   if cards.is_empty() { <p class="empty">{empty}</p> }

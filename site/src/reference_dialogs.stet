@@ -9,7 +9,7 @@ import ../../src/references { Options, Withdrawal, Words }
 import ../../src/roll { Sailor }
 import ../../src/rows { Voyage }
 import ./parts { as_shown, Consequences, EndangeredPlaces, LevelOption }
-import ./passage_parts { route }
+import ./voyage_parts { route }
 
 // Whom a new reference is for, and the passage that it comes from.
 pub data Occasion { sailor: Sailor, passage_id: Text, voyage: Voyage }
