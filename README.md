@@ -1,105 +1,130 @@
 # Vouched For at Sea
 
-Crew references for a Cape Town yacht delivery firm. A manager appoints a few senior sailors. After a passage, shipmates say what level each other are ready for, and the app awards the highest level that two qualified people support. Each profile draws the chain of references back to the appointments. Before anyone vouches, withdraws or appoints, they're shown whose levels will move, and a logbook records it afterward. The manager plans deliveries and offers their places to qualified sailors, and is warned when a fallen level or someone's leaving puts one at risk. A canceled delivery can be restored, with its crew, and a sailed one is logged as a new passage or as one that its skipper has already confirmed. NOTES.md has the rules.
+This is a web app in which a Cape Town yacht delivery firm keeps its crew references. It rates each sailor as a deckhand, a watch leader, a coastal skipper or an ocean skipper, and shows why.
 
-    ADMIN_EMAIL=you@example.com ADMIN_PASSWORD=a-long-password stet run --watch
+A manager appoints a few senior sailors to their levels. After a passage, shipmates write references that say what level each other are ready for, and the app awards the highest level that two qualified people support. Each profile draws the chain of references back to the appointments. Before anyone vouches, withdraws or appoints, they're shown whose levels will move, and a logbook records it afterward.
 
-Open http://127.0.0.1:8081 and sign in with those, as the manager. Invite sailors under People, or let in those who have joined, and appoint at least two of them. `stet run` prints each mail in place of sending it. With no settings the server still starts, but newcomers wait until there's a manager. It needs Node 22.15 or later, and one test needs Python 3.9.
+The manager also plans deliveries and offers their places to qualified sailors. The app warns the manager when a fallen level or someone's leaving puts a delivery at risk. Once it has been sailed, its skipper logs it as a passage.
 
-    stet prove              # proves the claims
-    stet test --scripts     # runs the tests, and the built server too
+SPEC.md is the owner's brief, NOTES.md has the rules in full, and AGENTS.md tells a programmer where things are.
 
-Start reading at src/rating.stet, which works out the levels. src/state.stet has the tables and their rules, and src/access.stet says who may do what. src/crewing.stet says who is eligible for a delivery, and src/readiness.stet whether it's ready. src/revisions.stet stops a late press. The screens are in site/src/.
+## Earning a first level
+You need Stet, and Node 22.15 or later. Start the server from this folder. It saves in data/, and prints each mail in place of sending it.
+
+    ADMIN_EMAIL=you@example.com ADMIN_PASSWORD=a-long-password stet run
+
+1. Open http://127.0.0.1:8080, and sign in with that address and password. You're the manager.
+2. Under **People**, invite Pieter, Thandi and Anika as sailors, at pieter@example.com, thandi@example.com and anika@example.com. The server prints a link for each of them.
+3. Under **Appointments**, pick Pieter in **Appoint someone**, choose **Ocean skipper** and press **Save appointment**. Do the same for Thandi.
+4. Open Anika's link, and set the password `a-long-password`. Press **Sign in with it**, and sign in with her address.
+5. Press **Log a passage**. The yacht is Southern Cross, which sailed 5700 miles from Cape Town to Tortola, between 2 February and 16 March 2026. Pick Pieter and Thandi as shipmates, and press **Log passage**.
+6. Sign in as Pieter, by way of his own link. On Home, open **Cape Town to Tortola**, and press **I was aboard**.
+7. Press **Vouch** beside Anika, choose **Watch leader**, write what you saw and press **Save reference**. She's still unrated, since a level takes two people.
+8. Repeat steps 6 and 7 as Thandi. This time the form says "Anika: Unrated → Watch leader" before you save it.
+9. Press Anika's name. Her profile says that she's a watch leader, and its **Chain of trust** leads through Pieter's and Thandi's references to your two appointments.
+
+People can also create their own accounts, and then wait for a manager to let them in under **People**. With no settings the server still starts, but nobody can be let in until there's a manager.
 
 ## What's proved
-Each proof is about requests that finish, and takes Stet's store and accounts on trust. Three things that several rules rest on are only tested:
-- The page: that it shows what the server sends, and tells the server truly what you were shown.
-- Who is a manager: that only a manager makes another, and that one who has left can't sign in.
-- Today's date in Cape Town.
+A proof covers every input, and a test covers only those that it tries. A few rules are checked on every call, which means that the server saves nothing if one is broken. These two commands run the proofs and the tests, one of which needs Python 3.9.
 
-Of the levels that are worked out from the saved appointments and references:
-- Every level is an appointment, or rests on references by two different people who hold it, in a chain that ends at appointments.
-- Nobody is denied a level that they were appointed to, or that two qualified people support.
-- A circle gains nothing by vouching for one another. If none of them was appointed to a level or above, none holds it unless two qualified outsiders support one of them.
+    stet prove
+    stet test --scripts
+
+Each proof is about requests that finish, and takes Stet's store and accounts on trust. Several of them also rest on three things that are only tested:
+- The page shows what the server sends, and tells the server truly what you were shown.
+- Only a manager makes another, and one who has left can't sign in.
+- The server knows today's date in Cape Town.
+
+### The brief's rules
+All of these are proved.
+- **Nobody vouches for themselves,** in someone else's name, or above their own level.
+- **Only its writer withdraws a reference,** or rewords it.
+- **A reference comes from a passage** that both sailors have confirmed.
+- **Only a manager changes an appointment,** and never their own.
+- **Nobody is denied a level** that they were appointed to, or that two qualified people support.
+- **Every level traces back to the appointments.** It's an appointment, or rests on references by two different people who hold it, in a chain that ends at appointments.
+- **A circle gains nothing by vouching for one another.** If none of them was appointed to a level or above, none holds it unless two qualified outsiders support one of them.
+- **The chain that's sent for a profile is true.** It starts at that sailor, each step is a saved appointment or cites standing references by two different qualified people, and every branch ends at an appointment.
+
+### Levels, references and the logbook
+- The levels above are those that the server sends for the crew list and for the sailor on a profile, and that limit what each person may vouch for.
 - The references that you write never raise your own level, and a new reference never lowers anyone's.
-- Those are the levels that the server sends for the crew list and for the sailor on a profile, and that limit what each person may vouch for.
-- The chain that's sent for a profile starts at that sailor. Each link is a saved appointment, or cites standing references by two different qualified people, and every branch ends at an appointment.
+- A reference's level, its passage and whom it's for never change.
+- A reference is marked as reworded, with the time, exactly when its public words change.
+- Each appointment, reference and withdrawal adds one entry to the logbook, with the right people, deed and time, and just the levels that it moved. No other entry is added, and none is changed or removed.
 
-Of every change that the server can save:
-- Nobody vouches for themselves, in someone else's name, or above their own level.
-- A reference is written only from a passage that both sailors have confirmed.
-- Only its writer withdraws or rewords a reference. Its level, its passage and whom it's for never change, and withdrawing it removes its advice.
-- A reference is marked as reworded, with the time, exactly when its public words change. Showing that mark is only tested.
-- Only a manager lets someone in or changes an appointment, and never their own appointment.
-- Whoever is let in, or let back in, is made a sailor in the same change.
+It's only tested that previews are right, that the other replies have the right levels, and that a chain shows nobody but those it rests on. So is showing the mark of a rewording, and showing the logbook as it was saved, under the right names.
+
+### Private advice
+- Only three requests read a reference's advice: opening a profile, opening a passage and rewording. Withdrawing and its preview also read how often it has been reworded.
+- Their replies and refusals give nothing of either away, except to the writer and the sailor that it's for. That doesn't cover how long a reply takes.
+- Changing only the advice changes nothing but the advice and that count, and withdrawing a reference removes its advice.
+
+It's only tested that no other route gives advice away, whether it's written, reworded or withdrawn.
+
+### People
+- Only a manager lets someone in. Whoever is let in, or let back in, is made a sailor in the same change.
 - Someone who is waiting to be let in changes nothing but their own account. Nobody who is waiting or has left is appointed, or named on a passage.
+- Make manager refuses anyone who is waiting, was turned away or has left.
+- An invitation sets the role that it names, even when it's sent again.
 - Nobody edits someone else's profile, not even a manager.
-- Only you can confirm that you were aboard, or take that back. That deleting a passage or an invitee takes away nobody else's confirmation is checked on every call.
-- Nobody is given the name of someone else in the firm. Which spellings count as the same name, and which characters are refused as hidden, is only tested. Names that are already saved stay as they are.
+- Nobody comes into the firm, or is renamed in it, under the name of someone who is or was in it. Names that an earlier release saved stay as they are.
+- An account is deleted only by deleting its invitation. That person is left with no appointment and on no passage, and their name is kept for the logbook.
+
+It's checked on every call that nothing else makes a manager of someone who isn't in the firm, and that no account is given a deleted invitee's id. It's only tested that someone who has accepted can't be deleted, that only managers see email addresses, and that visitors, newcomers and those who have left see nothing of the firm. So is which spellings count as the same name, and which characters are refused as hidden.
+
+### Passages
+- Only you can confirm that you were aboard, or take that back.
 - Nobody ends up confirmed on two passages at once, going by the dates that were logged.
 - No passage is saved with an arrival after today, or a year before 1900.
-- Each appointment, reference and withdrawal adds one entry to the logbook, with the right people, deed and time, and just the levels that it moved. No other entry is added, and none is changed or removed. That the logbook shows what was saved, under the right names, is only tested.
-- An account is deleted only by deleting its invitation. That person is left with no appointment and on no passage, and their name is kept for the logbook. That someone who has accepted can't be deleted is only tested.
 
-Of deliveries, through every change that the server can save:
+It's checked on every call that deleting a passage or an invitee takes away nobody else's confirmation, and that only a manager changes a passage that a shipmate has confirmed. The same goes for three rules about crews: whoever logged a passage stays on it, nobody comes off one that a reference rests on, and no crew is left without its passage. That miles add up is only tested.
+
+### Deliveries
+- Nobody but a manager plans, changes, cancels or restores a delivery. A sailor can only accept or let go of their own place, or log a delivery.
 - Nobody ends up with accepted places on two open deliveries at once, or with two places or offers on one.
-- Only you accept a place for yourself, and only while you're in the firm and qualified for it. Once you've accepted, nobody else can change the level that it needs without taking you off it.
-- Nobody but a manager plans, changes, cancels or restores one. A sailor can only accept or let go of their own place, or log a delivery.
-- A new one departs today or later, and nobody stays accepted through a new date of departure, port of departure or destination.
-- Only whoever has accepted the skipper's place logs one, and it then links to a passage that they're confirmed on. A new passage's details, and who else is named on it, are only tested.
-- No delivery is linked to a passage that another links to.
-- Logging or canceling one keeps its details and who had accepted. After that it changes only by being restored, and none is removed.
-- Only one that shows as Canceled is restored. It keeps its details and places exactly, so nobody gains a place or an offer, and those who had accepted have theirs back, even if they've left.
+- Only you accept a place for yourself, and only while you're in the firm and qualified for it. Accept succeeds only if the details and the place are those that you were shown. After that, nobody else can change the level that it needs without taking you off it.
+- A new delivery departs today or later, and nobody stays accepted through a new date of departure, port of departure or destination.
+- Only whoever has accepted the skipper's place logs a delivery. It then links to a passage that they've confirmed, and that no other delivery links to.
+- Choosing a passage links the delivery to that one, and leaves passages, crews, references and the logbook alone.
+- Logging or canceling a delivery keeps its details and who had accepted. After that it changes only by being restored, and none is removed.
+- A manager's Restore succeeds exactly when the delivery shows as Canceled, is the version that they were shown, and would double-book nobody. It keeps the details and places exactly, so those who had accepted have theirs back even if they've left, and nobody gains a place or an offer. It leaves levels, passages and the logbook alone.
+- The server sends Ready exactly when a delivery is open, and every place is accepted by someone who is in the firm and qualified for it now. It sends At risk exactly when one is open, and someone who accepted has left or is no longer qualified. It sends Canceled exactly when one was canceled, or its passage has been deleted. That holds in the list, on a delivery's own screen and on Home, and a manager's Home has every delivery that's at risk.
 
-Of what the server sends about deliveries:
-- A delivery is Ready exactly when it's open and every place is accepted by someone who is in the firm and qualified for it now.
-- It's At risk exactly when it's open and someone who accepted has left or is no longer qualified. A manager's Home has every such delivery.
-- It's Canceled exactly when it was canceled or its passage has been deleted.
+It's checked on every call that a delivery has one to eight places and begins with a skipper's, and that only an open one has offers, and only for people in the firm.
 
-Those hold in the list, on a delivery's own screen and on Home. The other two statuses are only tested. So are the details and crew that are sent, who is named as the risk, and that none is missing from the list or from your own deliveries.
+The rest is only tested. That includes the other two statuses, the details and crew that are sent, who is named as the risk, and that no delivery is missing from the list or from your own. It includes who is eligible for a place, that only an empty one is altered or removed, and which places a preview names. It also includes a new passage's details and crew, which passages a skipper is offered, and that deliveries otherwise leave levels, miles, mail and the logbook alone.
 
-Of late presses:
-- Every change to someone's status or profile, an appointment, a passage's details or a sailor's berth raises that thing's revision, and so does writing or withdrawing a reference. Rewording one changes its count. No revision is ever lowered. Logging or deleting a passage, or deleting an invitee, doesn't count the berths that come or go with it.
+### Late presses
+A press is late if what it decides has been decided again since it was shown. The app numbers each thing's decisions with a revision, as src/revisions.stet explains.
+- Every change to someone's status or profile, an appointment, a passage's details or a sailor's berth raises that thing's revision, and so does writing or withdrawing a reference. Rewording one changes its count. No revision is ever lowered. This leaves out the berths that come or go when a passage is logged or deleted, or an invitee is deleted.
 - The check of a revision refuses a press exactly when there has been a later decision. Nothing raises one without that check, apart from deleting a passage or an invitee, withdrawing a reference and choosing a delivery's passage.
-
-That each button brings the revision that was shown, that those four and rewording have their own checks, and that a delivery's revision is raised, are only tested.
-
-Of single requests:
-- Choosing a passage links the delivery to the one that was chosen, and leaves passages, crews, references and the logbook alone. Which passages are offered is only tested.
-- Make manager refuses anyone who is waiting, was turned away or has left.
-- Accept succeeds only if the details and the place are those that you were shown.
-- A manager's Restore succeeds exactly when the delivery shows as Canceled, is the version that they were shown, and would double-book nobody. It leaves levels, passages and the logbook alone. That it sends no mail is only tested.
-- An invitation sets the role that it names, even when it's sent again.
 - An "I wasn't" that you pressed while unconfirmed is refused if you've since confirmed the passage.
 
-Of a reference's private advice, and its count of rewordings:
-- Only three requests read the advice: opening a profile, opening a passage and rewording. Withdrawing and its preview read the count too.
-- Their replies and refusals give nothing of either away, except to its writer and the sailor that it's for. That doesn't cover how long a reply takes.
-- Changing only the advice changes nothing but those two.
+It's checked on every call that a change of role raises a revision. It's only tested that each button brings the revision that was shown, that those four requests and rewording make their own checks, and that a delivery's revision is raised.
 
-## What's only checked or tested
-These rules in src/state.stet are checked on every change, and aren't proved: nothing makes a manager of someone who isn't in the firm, each change of role raises a revision, a passage that a shipmate has confirmed is changed only by a manager, whoever logged a passage stays on its crew, nobody comes off a passage that their reference rests on, no crew is left without its passage, no account is given a deleted invitee's id, a delivery has one to eight places and begins with a skipper's (which is in src/rows.stet), and only an open delivery has offers, and only for people in the firm.
-
-The rest is tested:
-- That fair requests succeed, and that miles add up. src/model.tests compares the server with a plain model, on generated stories of passages, references and appointments.
-- Who is eligible for a place, that only an empty one is altered or removed, which places a preview names, and that deliveries leave levels, miles, mail and the logbook alone. src/delivery_model.tests compares the server with a plain model of crewing, changes, risk, logging, choosing a passage and restoring.
-- That a late press is refused and keeps its typing, and then works when it's pressed again. src/late_presses.tests holds up each of 29 presses against each decision about the same thing, and against decisions about others.
-- That each word in each table finds the rows that show it.
-- That visitors, newcomers and those who have left see nothing of the firm, and that only managers see email addresses.
-- That no other route gives advice away, whether it's written, reworded or withdrawn. Advice is private from the app's users, and not from whoever can read the server's disk or its backups, where a withdrawn reference's words may linger.
-- That previews are right, that a chain shows nobody but those it rests on, that the other replies show the right levels, and all that the page does with a reply, including the chain's drawing.
-- That neither someone else's change nor a stray click closes a dialog that you're typing in, that Log a passage and Plan a delivery keep their typing through a reload, and that the screens about deliveries fit a phone that's 320 pixels wide.
-- That no request gets an error in place of a reason. A search sends 2,000 generated requests, and gets every write to save except setting a password, accepting a place and logging a delivery in either way, which have scenes.
-
-Scenes cover stale screens, races, lost replies and crashes. test/large_firm.py runs 100 sailors, about 1,900 references and 320 fully crewed deliveries through the built server. Every request works the levels out afresh, and the slowest takes about 30 ms at that size.
+## How the rest is tested
+The proofs mostly say what can't happen, so it's the tests that show that fair requests succeed. Everything that the page does is only tested too.
+- src/model.tests compares the server with a plain model, on generated stories of passages, references and appointments. src/delivery_model.tests does the same for deliveries.
+- src/late_presses.tests holds up each of 29 presses against each decision about the same thing, and against decisions about others. A late one has to be refused, keep its typing, and then work when it's pressed again.
+- src/access.tests sends 2,000 generated requests, and none may get an error in place of a reason. It gets every write to save except setting a password, accepting a place and logging a delivery in either way, which have tests of their own.
+- Scenes run the real page against the real server, through stale screens, races, lost replies and crashes. They check the example above, the chain's drawing, and that each word in each table finds the rows that show it. They also check that forms keep their typing, and that the screens about deliveries fit a phone that's 320 pixels wide.
+- test/large_firm.py runs 100 sailors, about 1,900 references and 320 fully crewed deliveries through the built server. Every request works the levels out afresh, and the slowest takes about 30 ms at that size.
 
 ## Limits
-- Nothing can show that two accounts aren't the same person, so a manager has to check that.
-- Look-alike letters, such as a Cyrillic "о", can copy a name, so a manager has to watch for that too.
-- Miles need no witness. A passage with nobody else aboard counts as it was logged.
-- A withdrawal or an appointment sends its preview back, so one that would put more than about 9,000 places at risk is refused as too large.
+- Nothing can show that two accounts aren't the same person, so the manager who invites them or lets them in has to check that.
+- Nobody approves a new name, and look-alike letters, such as a Cyrillic "о", can copy one. A manager has to watch for that too.
+- Someone who was turned away needs another address once their name is taken.
+- People says Invited even when the link is dead. Inviting again sends a new one.
 - Managers can demote or remove each other.
-- One account's saves can hold much of the server's memory for a day: about 270 MB, at Stet's limit of 100,000 saves. Anyone can join and do that, even before they're let in. To make joining by invitation only, set `anyone_may_join` to false in share/joining.stet, build the app again, and turn away anyone who is still waiting.
+- Miles need no witness. A passage with nobody else aboard counts as it was logged, even at 30,000 miles in a day, and a manager can't delete it.
+- A manager can't undo a wrong Log delivery, log a delivery whose skipper has left, or join two records of one passage.
+- Nobody can step off a canceled delivery until it's restored.
+- A stray space makes a new port, as does any other change to its spelling, so a delivery's crew have to accept again.
+- Advice is private from the app's users, and not from whoever can read the server's disk or its backups. A withdrawn reference's words are no longer shown, but may linger there, and for a day the writer's own retry of a rewording gets them back.
+- A withdrawal or an appointment sends its preview back, so one that would put more than about 9,000 places at risk is refused as too large.
+- One account's saves can hold much of the server's memory for a day. That's about 270 MB at Stet's limit of 100,000 retryable saves a day, which is the only limit on an account's use. Anyone can join and do that, even before they're let in. To make joining by invitation only, set `anyone_may_join` to false in share/joining.stet, build the app again, and turn away anyone who is still waiting.
 
 ## Stet's parts
 The page uses the look, data_table, zoomable, dialog, toasts, tabs, combobox, drafts, avatar and icons. It leaves out tree_view, since a chain isn't a tree: one skipper often backs several people in it, and a tree would repeat all that's under them. A passage's crew, a delivery's places and the logbook are short lists that nobody sorts, so they aren't tables. Those eligible for a place are a list and not a combobox, since the manager has to see them all, in order of level.

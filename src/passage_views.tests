@@ -3,7 +3,7 @@ import server/scenarios { becomes_true, wait }
 import ./account { sign_in_by_form }
 import ./firm { confirm, hand, log_passage, voyage }
 import ./main { play }
-import ./presses { press_delete_passage, type_dates, type_voyage }
+import ./presses { pick, press_delete_passage, type_dates, type_voyage }
 
 fn to_st_helena() -> Voyage {
   Voyage { ..voyage("2027-01-04", "2027-01-17", miles: 1_700), destination: "St Helena" }
@@ -56,22 +56,17 @@ fn use_picker(tab: BrowserTab, picking: Picking) {
   match picking {
     :untouched => {}
     :searched => tab.type("Shipmates", "b")
-    :clicked => pick(tab, "Bo")
+    :clicked => pick(tab, "Shipmates", "Bo")
     :keyed => {
       tab.type("Shipmates", "b")
       for key in ["down", "enter"] { tab.press_in("Shipmates", key) }
     }
-    :two_picked => for name in ["Bo", "Cy"] { pick(tab, name) }
+    :two_picked => for name in ["Bo", "Cy"] { pick(tab, "Shipmates", name) }
     :removed => {
-      pick(tab, "Bo")
+      pick(tab, "Shipmates", "Bo")
       tab.click("Remove: Bo")
     }
   }
-}
-
-fn pick(tab: BrowserTab, name: Str) {
-  tab.type("Shipmates", name)
-  tab.click(role(:option, name))
 }
 
 test "whatever was done with the shipmates, a passage can be finished after a reload or Back"
@@ -92,7 +87,7 @@ test "whatever was done with the shipmates, a passage can be finished after a re
     }
 
     expect tab.value("Yacht") == "Petrel"
-    pick(tab, "Di")
+    pick(tab, "Shipmates", "Di")
     tab.click("Log passage")
     expect tab.texts(css("h1")) == ["Cape Town to St Helena"]
     expect tab.texts(css(".stats dd")) == ["Jan 4, 2027", "Jan 17, 2027", "1,700"]
@@ -105,7 +100,7 @@ test "the form is blank after Cancel, after logging the passage, and for the nex
   play(() => {
     (tab, _) = (hand("Ann").client.open_tab("/log-passage"), hand("Bo"))
     type_voyage(tab, to_st_helena())
-    pick(tab, "Bo")
+    pick(tab, "Shipmates", "Bo")
     button = each("Cancel", "Log passage", "Sign out")
     tab.click(button)
     if button == "Sign out" { sign_in_by_form(tab, "Bo", "a-password") }

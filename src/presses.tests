@@ -18,6 +18,11 @@ pub fn type_dates(tab: BrowserTab, from: Str, to: Str, is_planned: Bool = false)
   tab.type(if is_planned { "Arrives" } else { "Arrived" }, to)
 }
 
+pub fn pick(tab: BrowserTab, picker: Str, name: Str) {
+  tab.type(picker, name)
+  tab.click(role(:option, name))
+}
+
 pub fn press_make_manager(tab: BrowserTab, name: Str) {
   tab.click("Make {name}@example.com a manager")
   tab.click("Make them a manager")
