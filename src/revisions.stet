@@ -6,7 +6,8 @@
 // the press if the saved revision has moved on. A revision is kept in one of three places:
 // - Most are in `State.revisions`, and outlast what they're about. A mutation calls `decide`.
 // - A delivery and each of its places have one in their own row. A mutation calls `check_delivery`,
-//   or compares the whole place, and `Place.held_by` raises a place's.
+//   or compares the whole place. New details or a restoring raise a delivery's, and every change to
+//   a place has to go through `Place.held_by`, which raises the place's.
 // - A reference's words have a count in `State.rewordings`, which is private because it counts
 //   changes to the advice too. src/references.stet gives that to `check_not_behind`.
 //
